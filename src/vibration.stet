@@ -1,5 +1,5 @@
-// Reduces the readings of one pass to a few totals. They're all whole numbers, so the order of
-// the additions can't change them.
+// Reduces the readings of one pass to a few totals. This is the plain version, which says what
+// vector_vibration has to give. The totals are whole numbers, so the two can agree exactly.
 //
 // A reading is a vertical acceleration in thousandths of g (mg). Its *swing* is its distance from
 // the baseline, which takes out gravity and the sensor's offset.

@@ -1,0 +1,33 @@
+import random
+
+test "any readings give the plain version's totals" (
+  readings: List<i16>,
+  baseline: i16,
+  threshold: u16,
+) {
+  expect measure(readings, baseline, threshold) == vibration.measure(readings, baseline, threshold)
+}
+
+// A small spread makes ties for the peak, and jolts that run across blocks.
+test "long passes give the plain version's totals" (seed: u32, size: u16, spread: u8) {
+  var rng = random.new(seed)
+  readings = List.filled_by(size % 7000, _ => i16(rng.below(2 * Int(spread) + 1) - spread))
+  threshold = u16(rng.below(Int(spread) + 2))
+  expect measure(readings, 1, threshold) == vibration.measure(readings, 1, threshold)
+}
+
+test "a jolt at the edge of a block is counted once, and its first reading is the peak" {
+  start = block_size + each(-3..2)
+  var readings = List.filled(2 * block_size + 5, i16(0))
+  readings[start..start + each(1..4)].fill(-900)
+  readings[readings.size - 1] = 900
+  totals = measure(readings, 0, 900)
+  expect (totals.jolts, totals.peak, totals.peak_index) == (2, 900, start)
+}
+
+test "the widest swings don't overflow" {
+  totals = measure(List.filled(5000, i16(-32_768)), 32_767, 65_535)
+  square = i128(65_535 * 65_535)
+  expect totals
+    == Totals { squares: 5000 * square, fourths: 5000 * square * square, peak: 65_535, jolts: 1 }
+}
