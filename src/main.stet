@@ -1,8 +1,74 @@
-import ./vector_vibration
-import ./vibration
+import cli
+import io
+import system
+import ./log_files
+import ./passes { Pass }
+import ./report
 
-// The commands come with the log reader. Until then, this measures a made-up pass.
-fn main() {
-  readings: List<i16> = [1000, 2500, 400, 100, 1000]
-  Console.print("{vector_vibration.measure(readings, vibration.baseline(readings), 1000)}")
+const default_jolt_mg = 1000
+
+// Scores streets by how they shake a cargo box, and picks the gentlest route that's on time.
+// A LOG is CSV with the header bike,load_kg,segment,speed_kmh,rate_hz,readings_mg
+data Options {
+  csv: Bool,  // print the table as CSV
+  command: Command,
+}
+
+type Command =
+  | passes(logs: Logs, PassOptions)  // list each ride along a segment, with its vibration
+
+type Logs = List<cli.FileOrDash> where it.size > 0
+type JoltThreshold = u16 where it >= 1
+
+data PassOptions {
+  jolt: JoltThreshold = default_jolt_mg,  // the smallest swing that counts as a jolt, in mg
+}
+
+Options is cli.Cli { command as "COMMAND" }
+PassOptions is cli.Cli { jolt as "--jolt MG" }
+
+type Failure = bad_input(Text) | lost_output(Text)
+
+fn name_of(file: cli.FileOrDash) -> Text {
+  if file.file() is none { "stdin" } else { file.text() }
+}
+
+fn read_log(file: cli.FileOrDash, jolt_threshold: u16) -> List<Pass> {
+  log_files.read_passes(io.reader_or_stdin(file.path()), jolt_threshold) catch e {
+    fail Failure.bad_input(match e {
+      io.Error(error) => "{error.unquoted()}"
+      else => "{name_of(file)}: {e}"
+    })
+  }
+}
+
+fn print(text: Str) {
+  io.with_stdout(add => add(text)) catch e {
+    fail Failure.lost_output("the output is incomplete: {e}")
+  }
+}
+
+fn run(options: Options) {
+  match options.command {
+    :passes(files, chosen) => {
+      logs = files.map(file => (name_of(file), read_log(file, chosen.jolt)))
+      print(report.passes_table(logs).render(options.csv))
+    }
+  }
+}
+
+fn stop(exit_code: u8, message: Str) -> u8 {
+  io.report(exit_code, "bumpmap: {system.unquoted_line(message)}")
+}
+
+fn main() -> u8 {
+  options = cli.read<Options>("bumpmap") catch e { return cli.report(e) }
+  run(options) catch failure {
+    return match failure {
+      :bad_input(message) => stop(2, message)
+      :lost_output(message) => stop(3, message)
+    }
+  }
+
+  0
 }

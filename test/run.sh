@@ -1,5 +1,19 @@
 #!/bin/sh
-# Runs the built program, $PROGRAM, in an empty folder.
+# Runs the built program, $PROGRAM, on a log that it has to read in many pieces.
 set -eu
 
-"$PROGRAM" | grep -q 'peak: 1500'
+awk 'BEGIN {
+  print "bike,load_kg,segment,speed_kmh,rate_hz,readings_mg"
+  for (line = 2; line <= 100001; line++) print "a,0,Dam,18,20,10 -10 " (line == 77777 ? "2000 -2000" : "0 0")
+}' > log
+
+"$PROGRAM" passes log --csv | tail -n +2 > out
+echo 'log:2,Dam,a,0-20,18.0,100000.0,70.0,32002000000000,1,2000,77775.5,77777,3' | diff - out
+
+# The first bad line is the one that's reported, whichever core reaches it.
+sed '60000,$s/Dam//' log > damaged
+code=0
+"$PROGRAM" passes damaged > out 2> err || code=$?
+test "$code" = 2
+test ! -s out
+echo 'bumpmap: damaged: line 60000: the segment is blank' | diff - err

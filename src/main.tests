@@ -1,0 +1,47 @@
+// These tests run the real main on a simulated machine.
+import server/scenarios { CommandResult, run_command, write_file }
+
+const header = "bike,load_kg,segment,speed_kmh,rate_hz,readings_mg\n"
+
+fn with_tool(scene: fn()) { scenarios.run(main, autostart: false, scene) }
+
+fn write_log(name: Str, rows: [Str]) { write_file(name, header + rows.join("\n")) }
+
+fn printed(lines: [Str]) -> CommandResult { CommandResult { stdout: lines.join("\n") + "\n" } }
+
+fn refused(message: Str) -> CommandResult {
+  CommandResult { exit_code: 2, stderr: "bumpmap: {message}\n" }
+}
+
+test "passes lists each pass's totals" with scenarios {
+  with_tool(() => {
+    write_log("log", ["a,25,Dam,18,2,1000 1000", "a,25,Dam,18,2,2000 0", "a,25,Spui,9,1,10 -10"])
+    expect run_command("passes log --csv") == printed([
+      "start,segment,bike,load_kg,kmh,meters,mean_square,fourth_total,jolts,peak_mg,peak_m,peak_line,peak_reading",
+      "log:2,Dam,a,20-40,18.0,10.0,500000.0,2000000000000,1,1000,5.0,3,1",
+      "log:4,Spui,a,20-40,9.0,5.0,100.0,20000,0,10,0.0,4,1",
+    ])
+    expect run_command("passes log --csv --jolt 10").stdout.ends_with(",20000,1,10,0.0,4,1\n")
+  })
+}
+
+test "a log may come from standard input, with a byte-order mark and CR LF" with scenarios {
+  with_tool(() => {
+    input = "\u{feff}{header}a,0,Dam,9,1,10 -10\n".replace("\n", "\r\n")
+    expect run_command("passes - --csv", input: input).stdout.ends_with(",20000,0,10,0.0,2,1\n")
+  })
+}
+
+test "a bad log gives a message and no results" with scenarios {
+  with_tool(() => {
+    write_log("good", ["a,0,Dam,9,1,1"])
+    write_log("bad", ["a,0,Dam,9,1,1", "", "a,0,Dam,fast,1,1"])
+    write_file("empty", "")
+    expect run_command("passes good bad")
+      == refused("bad: line 4: speed_kmh must be a number from 0 to 100")
+    expect run_command("passes empty")
+      == refused("empty: line 1: expected the header {header.trim()}")
+    expect run_command("passes good gone") == refused("gone: no such file or folder")
+    expect run_command(each("passes", "passes good --jolt 0")).exit_code == 2
+  })
+}

@@ -1,0 +1,39 @@
+fn passes_in(rows: [Str]) -> List<Pass> {
+  var recorder = Recorder(5)
+  recorder.add_batch(logs.parse_batch(rows.join("\n"), 2))
+  recorder.finish()
+}
+
+fn outline(rows: [Str]) -> List<Text> {
+  passes_in(rows)
+    .map(pass => "{pass.setup.bike} {pass.setup.load_text()} {pass.segment} {pass.readings}")
+}
+
+test "a pass is measured from its own baseline, across its rows" {
+  [pass] = passes_in(["a,0,Dam,18,2,1001 999", "a,0,Dam,36,4,1000 1000 992 1008 1000 1000"])
+    else panic("that's one pass")
+  expect pass.totals == Totals { squares: 130, fourths: 8194, peak: 8, peak_index: 4, jolts: 1 }
+  expect pass.peak_position == Position { line: 3, reading: 3, meters: 10.0 }
+  expect (pass.meters, pass.mean_speed, pass.mean_squared_speed) == (20.0, 31.5, 1053.0)
+}
+
+test "a new segment or band of load starts a new pass" {
+  expect outline([
+    "a,0,Dam,9,1,1",
+    "a,19.9,Dam,9,1,1",
+    "a,20,Dam,9,1,1",
+    "a,20,Spui,9,1,1",
+    "a,20,Dam,9,1,1",
+  ]) == ["a 0-20 Dam 2", "a 20-40 Dam 1", "a 20-40 Spui 1", "a 20-40 Dam 1"]
+}
+
+test "bikes that share a log keep their own passes" {
+  expect outline(["a,0,Dam,9,1,1", "b,0,Dam,9,1,1", "b,0,Spui,9,1,1", "a,0,Dam,9,1,1"])
+    == ["a 0-20 Dam 2", "b 0-20 Dam 1", "b 0-20 Spui 1"]
+}
+
+test "a parked row neither joins a pass nor ends one" {
+  expect outline(["a,0,Dam,3,1,1", "a,0,Dam,0,1,9000", "a,50,Spui,2.99,1,9000", "a,0,Dam,3,1,1"])
+    == ["a 0-20 Dam 2"]
+  expect outline(["a,0,Dam,0,1,9000"]) == []
+}
