@@ -1,6 +1,7 @@
 import cli
 import io
 import system
+import ./calibration { Calibration }
 import ./log_files
 import ./passes { Pass }
 import ./report
@@ -16,6 +17,7 @@ data Options {
 
 type Command =
   | passes(logs: Logs, PassOptions)  // list each ride along a segment, with its vibration
+  | bikes(logs: Logs)                // list how hard each bike shakes, beside a typical one
 
 type Logs = List<cli.FileOrDash> where it.size > 0
 type JoltThreshold = u16 where it >= 1
@@ -42,6 +44,12 @@ fn read_log(file: cli.FileOrDash, jolt_threshold: u16) -> List<Pass> {
   }
 }
 
+fn calibrate(files: Logs) -> (List<Pass>, Calibration) {
+  passes = files.flat_map(file => read_log(file, default_jolt_mg))
+  calibration = Calibration(passes) catch e { fail Failure.bad_input("{e}") }
+  (passes, calibration)
+}
+
 fn print(text: Str) {
   io.with_stdout(add => add(text)) catch e {
     fail Failure.lost_output("the output is incomplete: {e}")
@@ -53,6 +61,10 @@ fn run(options: Options) {
     :passes(files, chosen) => {
       logs = files.map(file => (name_of(file), read_log(file, chosen.jolt)))
       print(report.passes_table(logs).render(options.csv))
+    }
+    :bikes(files) => {
+      (passes, calibration) = calibrate(files)
+      print(report.bikes_table(passes, calibration).render(options.csv))
     }
   }
 }

@@ -1,11 +1,12 @@
 // These tests run the real main on a simulated machine.
 import server/scenarios { CommandResult, run_command, write_file }
+import ./rides { ride }
 
 const header = "bike,load_kg,segment,speed_kmh,rate_hz,readings_mg\n"
 
 fn with_tool(scene: fn()) { scenarios.run(main, autostart: false, scene) }
 
-fn write_log(name: Str, rows: [Str]) { write_file(name, header + rows.join("\n")) }
+fn write_log(name: Str, rows: [Text]) { write_file(name, header + rows.join("\n")) }
 
 fn printed(lines: [Str]) -> CommandResult { CommandResult { stdout: lines.join("\n") + "\n" } }
 
@@ -43,5 +44,21 @@ test "a bad log gives a message and no results" with scenarios {
       == refused("empty: line 1: expected the header {header.trim()}")
     expect run_command("passes good gone") == refused("gone: no such file or folder")
     expect run_command(each("passes", "passes good --jolt 0")).exit_code == 2
+  })
+}
+
+test "bikes compares setups across logs" with scenarios {
+  with_tool(() => {
+    write_log("one", [ride("stiff", "Dam", 400), ride("loner", "Spui", 50)])
+    write_log("two", [
+      ride("soft", "Dam", 100, load_kg: 30),
+      ride("soft", "Rokin", 70, load_kg: 30),
+    ])
+    expect run_command("bikes one two") == printed([
+      "bike   load_kg     gain  passes",
+      "loner     0-20  unknown       0",
+      "soft     20-40     0.50       2",
+      "stiff     0-20     2.00       1",
+    ])
   })
 }

@@ -1,7 +1,8 @@
 // Lays out the results as tables, for a terminal or as CSV.
 import csv
 import unicode { Align }
-import ./passes { Pass }
+import ./calibration { Calibration }
+import ./passes { Pass, Setup }
 
 pub type Table { columns: List<(Text, Align)>, rows: List<List<Text>> }
 
@@ -55,4 +56,21 @@ fn pass_row(log_name: Str, pass: Pass) -> List<Text> {
     "{pass.peak_position.line}",
     "{pass.peak_position.reading}",
   ]
+}
+
+pub fn bikes_table(passes: [Pass], calibration: Calibration) -> Table {
+  var counts = Map<Setup, Int>()
+  for pass in passes {
+    counts.get_or_insert(pass.setup, 0) += Int(calibration.flaw(pass) is none)
+  }
+
+  Table {
+    columns: [("bike", :left), ("load_kg", :right), ("gain", :right), ("passes", :right)],
+    rows: counts.keys().sorted_by(setup => (setup.bike[..], setup.min_load_kg)).map(setup => [
+      setup.bike,
+      setup.load_text(),
+      if calibration.gain(setup) is some(gain) { gain.to_fixed(2) } else { "unknown" },
+      "{counts[setup]}",
+    ]),
+  }
 }
