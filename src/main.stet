@@ -5,6 +5,7 @@ import ./calibration { Calibration }
 import ./log_files
 import ./passes { Pass }
 import ./report
+import ./streets { StreetMap }
 
 const default_jolt_mg = 1000
 
@@ -18,6 +19,7 @@ data Options {
 type Command =
   | passes(logs: Logs, PassOptions)  // list each ride along a segment, with its vibration
   | bikes(logs: Logs)                // list how hard each bike shakes, beside a typical one
+  | streets(logs: Logs)              // score each segment, roughest first
 
 type Logs = List<cli.FileOrDash> where it.size > 0
 type JoltThreshold = u16 where it >= 1
@@ -50,6 +52,11 @@ fn calibrate(files: Logs) -> (List<Pass>, Calibration) {
   (passes, calibration)
 }
 
+fn map_streets(files: Logs) -> StreetMap {
+  (passes, calibration) = calibrate(files)
+  StreetMap(passes, calibration)
+}
+
 fn print(text: Str) {
   io.with_stdout(add => add(text)) catch e {
     fail Failure.lost_output("the output is incomplete: {e}")
@@ -66,6 +73,7 @@ fn run(options: Options) {
       (passes, calibration) = calibrate(files)
       print(report.bikes_table(passes, calibration).render(options.csv))
     }
+    :streets(files) => print(report.streets_table(map_streets(files)).render(options.csv))
   }
 }
 

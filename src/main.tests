@@ -62,3 +62,42 @@ test "bikes compares setups across logs" with scenarios {
     ])
   })
 }
+
+test "streets lists the roughest first, and gives no score to the unmeasured" with scenarios {
+  with_tool(() => {
+    write_log("log", [
+      ride("a", "Dead", 0),
+      ride("a", "Spui", 90),
+      ride("a", "Rokin", 700),
+      ride("a", "Dam", 90),
+    ])
+    expect run_command("streets log") == printed([
+      "segment    score      rms  passes  longest_m  note",
+      "Rokin        700      700       1          8",
+      "Dam           90       90       1          8",
+      "Spui          90       90       1          8",
+      "Dead     unknown  unknown       0          0  flat readings",
+    ])
+  })
+}
+
+// Few names, so that the generated rows meet on the same streets.
+type Few = Int where 0 <= it <= 2
+data Step { is_parked: Bool, bike: Few, load: Few, street: Few, speed: Few, readings: [i16; 4] }
+
+fn Step.row(self) -> Text {
+  kmh = if @is_parked { ["0", "1.5", "2.99"][@speed] } else { ["3", "14.2", "25"][@speed] }
+  readings = @readings.map(reading => "{reading}").join(" ")
+  "bike {@bike},{15 * @load},street {@street},{kmh},1,{readings}"
+}
+
+test "deleting the parked rows changes no gain and no score" (steps: List<Step>) with scenarios {
+  with_tool(() => {
+    write_log("all", steps.map(step => step.row()))
+    write_log("moving", steps.filter(step => not step.is_parked).map(step => step.row()))
+    for command in ["bikes", "streets"] {
+      output = run_command("{command} all")
+      expect output.stdout.contains("passes") and output == run_command("{command} moving")
+    }
+  })
+}

@@ -3,6 +3,7 @@ import csv
 import unicode { Align }
 import ./calibration { Calibration }
 import ./passes { Pass, Setup }
+import ./streets { StreetMap }
 
 pub type Table { columns: List<(Text, Align)>, rows: List<List<Text>> }
 
@@ -72,5 +73,31 @@ pub fn bikes_table(passes: [Pass], calibration: Calibration) -> Table {
       if calibration.gain(setup) is some(gain) { gain.to_fixed(2) } else { "unknown" },
       "{counts[setup]}",
     ]),
+  }
+}
+
+// The roughest come first, and the unmeasured last.
+pub fn streets_table(map: StreetMap) -> Table {
+  var rows = List<List<Text>>()
+  for entry in map.measured.entry_list().sorted_by(entry => (-entry.value.score, entry.key[..])) {
+    street = entry.value
+    longest = street.longest_pass_meters.to_fixed(0)
+    rows.push([entry.key, "{street.score}", "{street.rms}", "{street.passes}", longest, ""])
+  }
+
+  for segment in map.unmeasured.keys().sorted() {
+    rows.push([segment, "unknown", "unknown", "0", "0", map.unmeasured[segment].message])
+  }
+
+  Table {
+    columns: [
+      ("segment", :left),
+      ("score", :right),
+      ("rms", :right),
+      ("passes", :right),
+      ("longest_m", :right),
+      ("note", :left),
+    ],
+    rows,
   }
 }

@@ -1,0 +1,54 @@
+import ./rides { passes_of, ride }
+
+fn map_of(rows: [Text]) -> StreetMap {
+  passes = passes_of(rows)
+  StreetMap(passes, Calibration(passes))
+}
+
+fn scores_of(rows: [Text]) -> List<Text> {
+  map_of(rows).measured.map((segment, street) => "{segment} {street.score} {street.rms}")
+}
+
+test "a score doesn't depend on which bike measured the street" {
+  expect scores_of([
+    ride("soft", "Dam", 100),
+    ride("soft", "Spui", 150),
+    ride("stiff", "Dam", 400),
+    ride("stiff", "Rokin", 600),
+  ]) == ["Dam 200 200", "Spui 300 300", "Rokin 300 300"]
+}
+
+test "a score doesn't depend on the speed" {
+  expect scores_of([ride("a", "Dam", 100), ride("a", "Spui", 200, kmh: 60.0)])
+    == ["Dam 100 100", "Spui 100 100"]
+  expect scores_of([ride("a", "Dam", 100), ride("a", "Dam", 200, kmh: 60.0)]) == ["Dam 100 100"]
+}
+
+test "a knock scores worse than a buzz with the same mean square" {
+  expect scores_of([
+    "a,0,Buzz,15,1,100 -100 100 -100 100 -100 100 -100",
+    "a,0,Knock,15,1,0 0 0 200 -200 0 0 0",
+  ]) == ["Buzz 100 100", "Knock 141 100"]
+}
+
+test "a longer pass counts for more" {
+  // (3 * 100^4 + 200^4) / 4 is 147.6^4, and (3 * 100^2 + 200^2) / 4 is 132.3^2.
+  quiet = ride("a", "Dam", 100)
+  expect scores_of([quiet, quiet, quiet, ride("a", "Spui", 50), ride("a", "Dam", 200)])
+    == ["Dam 148 132", "Spui 50 50"]
+}
+
+test "a flawed pass never gives a street a score, or changes one" {
+  map = map_of([
+    ride("a", "Dam", 100),
+    ride("a", "Spui", 100),
+    ride("a", "Dam", 0),
+    ride("a", "Dead", 0),
+    ride("a", "Stub", 10, kmh: 4.0),
+    ride("loner", "Island", 10),
+  ])
+
+  expect map.measured.map((_, street) => (street.score, street.passes)) == [(100, 1), (100, 1)]
+  expect map.unmeasured.map((segment, flaw) => "{segment} {flaw.name}")
+    == ["Dead flat", "Stub too_short", "Island unlinked"]
+}
