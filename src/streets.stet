@@ -2,6 +2,11 @@
 import ./calibration { Calibration, Flaw, mean_square_at_reference, reference_kmh }
 import ./passes { Pass }
 
+const bad_cobbles_score = 1000
+
+// A pass over a corner of a street says little about the rest. This leaves room for GPS error.
+const min_coverage = 0.75
+
 pub data Street {
   score: Int,  // the fourth root of the mean fourth power, in mg, so hard knocks count most
   rms: Int,    // the square root of the mean square, in mg
@@ -12,7 +17,11 @@ pub data Street {
 pub type StreetMap {
   pub readonly measured: Map<Text, Street>,
   pub readonly unmeasured: Map<Text, Flaw>,  // ridden, but with no pass that counts
+  pub readonly assumed_score: Int,           // what an unmeasured street is taken to score
 }
+  // It's never smooth, even if every street that's been measured is.
+  claim @assumed_score >= 1000
+  claim every _, street in @measured { street.score <= @assumed_score }
 
 pub fn StreetMap.new(passes: [Pass], calibration: Calibration) -> StreetMap {
   var tallies = Map<Text, Tally>(), unmeasured = Map<Text, Flaw>()
@@ -28,7 +37,28 @@ pub fn StreetMap.new(passes: [Pass], calibration: Calibration) -> StreetMap {
 
   unmeasured.retain((segment, _) => not tallies.has(segment))
   measured = Map.of_pairs(tallies.map((segment, tally) => (copy segment, tally.street())))
-  StreetMap { measured, unmeasured }
+  var assumed_score = bad_cobbles_score
+  for _, street in measured { assumed_score = max(assumed_score, street.score) }
+  StreetMap { measured, unmeasured, assumed_score }
+}
+
+// Whether a single pass has covered most of a segment that's this long.
+pub fn StreetMap.covers(self, segment: Str, meters: F64) -> Bool {
+  claim if result { @measured.has(segment) }
+
+  @measured.get(segment) is some(street) and street.longest_pass_meters >= min_coverage * meters
+}
+
+// Returns the score that a route is charged for a segment that's this long.
+pub fn StreetMap.score_to_charge(self, segment: Str, meters: F64) -> Int {
+  claim if @covers(segment, meters) { result == @measured[segment].score }
+
+  // An unmeasured street never looks smooth, or smoother than any street that has been measured.
+  claim if not @measured.has(segment) or not @covers(segment, meters) {
+    result >= 1000 and every _, street in @measured { street.score <= result }
+  }
+
+  if @covers(segment, meters) { @measured[segment].score } else { @assumed_score }
 }
 
 // A street's passes, each weighted by its length.

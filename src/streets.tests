@@ -1,9 +1,4 @@
-import ./rides { passes_of, ride }
-
-fn map_of(rows: [Text]) -> StreetMap {
-  passes = passes_of(rows)
-  StreetMap(passes, Calibration(passes))
-}
+import ./rides { map_of, ride }
 
 fn scores_of(rows: [Text]) -> List<Text> {
   map_of(rows).measured.map((segment, street) => "{segment} {street.score} {street.rms}")
@@ -51,4 +46,18 @@ test "a flawed pass never gives a street a score, or changes one" {
   expect map.measured.map((_, street) => (street.score, street.passes)) == [(100, 1), (100, 1)]
   expect map.unmeasured.map((segment, flaw) => "{segment} {flaw.name}")
     == ["Dead flat", "Stub too_short", "Island unlinked"]
+}
+
+test "an unmeasured street is charged as bad cobbles, or as the roughest street if that's worse" {
+  expect map_of([]).score_to_charge("New", 10.0) == 1000
+  expect map_of([ride("a", "Dam", 20), ride("a", "Dead", 0)]).score_to_charge("Dead", 1.0) == 1000
+  expect map_of([ride("a", "Dam", 2500), ride("a", "Spui", 20)]).score_to_charge("New", 10.0)
+    == 2500
+}
+
+test "a pass has to cover three quarters of a segment, and two over one corner don't add up" {
+  fifteen_meters = ride("a", "Dam", 30, kmh: 27.0)
+  map = map_of([fifteen_meters, ride("a", "Spui", 30), fifteen_meters])
+  expect map.score_to_charge("Dam", 20.0) == 22
+  expect map.score_to_charge("Dam", 20.1) == 1000
 }

@@ -1,0 +1,80 @@
+// Reads the dispatcher's routes, and picks the gentlest one that's on time.
+import csv
+import ./calibration { reference_kmh }
+import ./streets { StreetMap }
+
+pub type Seconds = Decimal(3)
+
+type Name = Text where not it.is_blank(), "can't be blank"
+type LegMeters = F64 where 0.0 <= it <= 1_000_000.0, "must be from 0 to 1000000"
+type LegSeconds = Seconds where 0 < it <= 1_000_000, "must be above 0, and at most 1000000"
+
+// A leg of 0 meters is a wait, as at a bridge or a ferry.
+pub data Leg { route: Name, segment: Name, meters: LegMeters, seconds: LegSeconds }
+Leg is csv.Csv
+
+pub data Route { name: Text, legs: List<Leg> }
+
+// All the rows with one name are one route, wherever they are in the file.
+pub fn parse(text: Str) -> List<Route> {
+  legs = csv.decode<Leg>(text, ',', csv.RecordOptions { trim_cells: true })
+  legs.group_by(leg => copy leg.route).map((name, route_legs) => Route { name, legs: route_legs })
+}
+
+pub fn Route.seconds(self) -> Seconds { @legs.sum(leg => Seconds(leg.seconds)) }
+
+pub fn Route.is_on_time(self, limit: Duration) -> Bool {
+  @seconds().units <= limit.micros().floor_div(1000)
+}
+
+// Returns the vibration dose: the fourth root of the fourth powers added up over time, in mg·s^¼.
+pub fn Route.dose(self, map: StreetMap) -> Int {
+  total = @legs.sum(leg => {
+    seconds = F64(leg.seconds.units) / 1000.0
+    kmh = 3.6 * leg.meters / seconds
+    F64(map.score_to_charge(leg.segment, leg.meters)).powi(4) * (kmh / reference_kmh).powi(2)
+      * seconds
+  })
+
+  total.sqrt().sqrt().round().to_int() else panic("scores and legs have limits")
+}
+
+pub fn Route.unmeasured_legs(self, map: StreetMap) -> List<Leg> {
+  @legs.filter(leg => leg.meters > 0.0 and not map.covers(leg.segment, leg.meters))
+}
+
+// Returns the position of the gentlest route that's on time. A tie goes to the one with the least
+// unmeasured street, then to the quickest, and then to the first.
+pub fn recommend(routes: [Route], map: StreetMap, limit: Duration) -> Size? {
+  // The legs of the recommended route, waits included, add up to no more than the limit.
+  claim if result is some(chosen) {
+    chosen < routes.size and micros_of(routes[chosen]) <= limit.micros()
+  }
+
+  // There's an answer whenever a route is on time, and none that's on time is gentler.
+  claim every route in routes {
+    if micros_of(route) <= limit.micros() {
+      result is some(chosen) and routes[chosen].dose(map) <= route.dose(map)
+    }
+  }
+
+  var best: Size? = none
+  for i, route in routes {
+    if not route.is_on_time(limit) { continue }
+    if best is some(rival) and not route.is_better(routes[rival], map) { continue }
+    best = i
+  }
+
+  best
+}
+
+spec fn micros_of(route: Route) -> Int { 1000 * route.legs.sum(leg => leg.seconds.units) }
+
+fn Route.is_better(self, rival: Route, map: StreetMap) -> Bool {
+  (@dose(map), @unmeasured_meters(map), @seconds())
+    < (rival.dose(map), rival.unmeasured_meters(map), rival.seconds())
+}
+
+pub fn Route.unmeasured_meters(self, map: StreetMap) -> F64 {
+  @unmeasured_legs(map).sum(leg => leg.meters)
+}
