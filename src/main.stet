@@ -5,6 +5,7 @@ import ./calibration { Calibration }
 import ./log_files
 import ./passes { Pass }
 import ./report
+import ./routes { Route }
 import ./streets { StreetMap }
 
 const default_jolt_mg = 1000
@@ -20,6 +21,7 @@ type Command =
   | passes(logs: Logs, PassOptions)  // list each ride along a segment, with its vibration
   | bikes(logs: Logs)                // list how hard each bike shakes, beside a typical one
   | streets(logs: Logs)              // score each segment, roughest first
+  | route(logs: Logs, RouteOptions)  // pick the gentlest proposed route that's on time
 
 type Logs = List<cli.FileOrDash> where it.size > 0
 type JoltThreshold = u16 where it >= 1
@@ -28,10 +30,16 @@ data PassOptions {
   jolt: JoltThreshold = default_jolt_mg,  // the smallest swing that counts as a jolt, in mg
 }
 
+data RouteOptions {
+  routes: cli.File,  // CSV with the columns route, segment, meters and seconds
+  limit: Duration,   // the time limit, such as 90s or 12m
+}
+
 Options is cli.Cli { command as "COMMAND" }
 PassOptions is cli.Cli { jolt as "--jolt MG" }
+RouteOptions is cli.Cli { routes as "--routes FILE", limit as "--within TIME" }
 
-type Failure = bad_input(Text) | lost_output(Text)
+type Failure = all_late(Text) | bad_input(Text) | lost_output(Text)
 
 fn name_of(file: cli.FileOrDash) -> Text {
   if file.file() is none { "stdin" } else { file.text() }
@@ -57,10 +65,27 @@ fn map_streets(files: Logs) -> StreetMap {
   StreetMap(passes, calibration)
 }
 
+fn read_routes(file: cli.File) -> List<Route> {
+  text = io.read_text(file.path()) catch e { fail Failure.bad_input("{e.unquoted()}") }
+  routes.parse(text) catch e { fail Failure.bad_input("{file.text()}: {e}") }
+}
+
 fn print(text: Str) {
   io.with_stdout(add => add(text)) catch e {
     fail Failure.lost_output("the output is incomplete: {e}")
   }
+}
+
+fn advise(files: Logs, options: RouteOptions, as_csv: Bool) {
+  proposed = read_routes(options.routes)
+  quickest = proposed.min_by(route => route.seconds())
+    else fail Failure.bad_input("{options.routes.text()}: there are no routes")
+
+  map = map_streets(files)
+  recommended = routes.recommend(proposed, map, options.limit)
+  print(report.routes_table(proposed, map, options.limit, recommended).render(as_csv))
+  chosen = recommended else fail Failure.all_late(report.all_late(quickest, options.limit))
+  if not as_csv { print(report.advice(proposed[chosen], map, options.limit)) }
 }
 
 fn run(options: Options) {
@@ -74,6 +99,7 @@ fn run(options: Options) {
       print(report.bikes_table(passes, calibration).render(options.csv))
     }
     :streets(files) => print(report.streets_table(map_streets(files)).render(options.csv))
+    :route(files, chosen) => advise(files, chosen, options.csv)
   }
 }
 
@@ -85,6 +111,7 @@ fn main() -> u8 {
   options = cli.read<Options>("bumpmap") catch e { return cli.report(e) }
   run(options) catch failure {
     return match failure {
+      :all_late(message) => stop(1, message)
       :bad_input(message) => stop(2, message)
       :lost_output(message) => stop(3, message)
     }

@@ -101,3 +101,68 @@ test "deleting the parked rows changes no gain and no score" (steps: List<Step>)
     }
   })
 }
+
+fn write_routes(rows: [Text]) {
+  write_file("routes", "route,segment,meters,seconds\n" + rows.join("\n"))
+}
+
+fn with_town(scene: fn()) {
+  with_tool(() => {
+    write_log(
+      "log",
+      List.filled(12, ride("a", "Asphalt", 100)) + List.filled(12, ride("a", "Brick", 300)),
+    )
+    write_routes([
+      "direct,Brick,100,24", "canal,Asphalt,100,24", "canal,Bridge,0,40.5", "alley,Steeg,50,12",
+    ])
+    scene()
+  })
+}
+
+test "route recommends the gentlest that's on time" with scenarios {
+  with_town(() => {
+    expect run_command("route log --routes routes --within 1m30s") == printed([
+      "route   seconds  meters  unmeasured_m  dose  verdict",
+      "direct       24     100             0   664  on time",
+      "canal      64.5     100             0   221  recommended",
+      "alley        12      50            50  1861  on time",
+      "",
+      "Take canal: 64.5s of the 90s allowed.",
+    ])
+
+    expect run_command("route log --routes routes --within 1m --csv") == printed([
+      "route,seconds,meters,unmeasured_m,dose,verdict",
+      "direct,24,100,0,664,recommended",
+      "canal,64.5,100,0,221,late",
+      "alley,12,50,50,1861,on time",
+    ])
+  })
+}
+
+test "route names the unmeasured streets on the way" with scenarios {
+  with_town(() => {
+    expect run_command("route log --routes routes --within 12s").stdout.ends_with(
+      "Take alley: 12s of the 12s allowed.\nNot fully measured, so assumed to score 1000: Steeg\n"
+    )
+  })
+}
+
+test "route recommends nothing when all are late" with scenarios {
+  with_town(() => {
+    output = run_command("route log --routes routes --within 11s")
+    expect output.exit_code == 1
+    expect output.stderr == "bumpmap: no route arrives within 11s. The quickest is alley, at 12s\n"
+    expect output.stdout.count("late") == 3 and not output.stdout.contains("Take")
+  })
+}
+
+test "route refuses a bad file of routes" with scenarios {
+  with_town(() => {
+    write_routes([])
+    expect run_command("route log --routes routes --within 1m")
+      == refused("routes: there are no routes")
+    write_routes(["a,Brick,100,24", "a,Brick,100,0"])
+    expect run_command("route log --routes routes --within 1m")
+      == refused("routes: seconds: must be above 0, and at most 1000000, on line 3")
+  })
+}

@@ -1,8 +1,10 @@
 // Lays out the results as tables, for a terminal or as CSV.
 import csv
+import printf
 import unicode { Align }
 import ./calibration { Calibration }
 import ./passes { Pass, Setup }
+import ./routes { Route }
 import ./streets { StreetMap }
 
 pub type Table { columns: List<(Text, Align)>, rows: List<List<Text>> }
@@ -101,3 +103,57 @@ pub fn streets_table(map: StreetMap) -> Table {
     rows,
   }
 }
+
+pub fn routes_table(routes: [Route], map: StreetMap, limit: Duration, recommended: Size?) -> Table {
+  var rows = List<List<Text>>()
+  for i, route in routes {
+    verdict = if recommended == i {
+      "recommended"
+    } else if route.is_on_time(limit) {
+      "on time"
+    } else {
+      "late"
+    }
+
+    rows.push([
+      route.name,
+      seconds_text(route),
+      route.legs.sum(leg => F64(leg.meters)).to_fixed(0),
+      route.unmeasured_meters(map).ceil().to_fixed(0),  // A little is never shown as none.
+      "{route.dose(map)}",
+      verdict,
+    ])
+  }
+
+  Table {
+    columns: [
+      ("route", :left),
+      ("seconds", :right),
+      ("meters", :right),
+      ("unmeasured_m", :right),
+      ("dose", :right),
+      ("verdict", :left),
+    ],
+    rows,
+  }
+}
+
+pub fn advice(route: Route, map: StreetMap, limit: Duration) -> Text {
+  name = printf.replace_control_chars(route.name)
+  var text = "\nTake {name}: {seconds_text(route)}s of the {limit} allowed.\n"
+  unmeasured =
+    Set.of(route.unmeasured_legs(map).map(leg => printf.replace_control_chars(leg.segment)))
+  if not unmeasured.is_empty() {
+    text.add(
+      "Not fully measured, so assumed to score {map.assumed_score}: {unmeasured.keys().join("; ")}\n"
+    )
+  }
+
+  text
+}
+
+pub fn all_late(quickest: Route, limit: Duration) -> Text {
+  "no route arrives within {limit}. The quickest is {quickest.name}, at {seconds_text(quickest)}s"
+}
+
+fn seconds_text(route: Route) -> Text { route.seconds().text().without_trailing_zeros() }
