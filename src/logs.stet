@@ -1,7 +1,7 @@
 // Parses the couriers' logs. A log is CSV, and each row has a burst of readings with its labels.
 // No cell holds a line break, so a log can be cut into batches at any line's end.
 import csv
-import ./readings
+import ./vector_readings
 
 const header = "bike,load_kg,segment,speed_kmh,rate_hz,readings_mg"
 
@@ -75,7 +75,7 @@ fn Batch.add_row(edit self, cells: [[u8]; 6], line: Size) {
   rate_hz = Rate.of(number_in(cells[4], :bad_rate)) else fail Problem.bad_rate
 
   start = @readings.size
-  if not readings.parse(cells[5], edit @readings) { fail Problem.bad_reading }
+  if not vector_readings.parse(cells[5], edit @readings) { fail Problem.bad_reading }
   if @readings.size == start { fail Problem.no_readings }
   @rows.push(Row { line, bike, load_kg, segment, speed_kmh, rate_hz, start, end: @readings.size })
 }

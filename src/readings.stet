@@ -1,4 +1,5 @@
-// Parses a log's cell of readings, such as "1012 -80 997".
+// Parses a log's cell of readings, such as "1012 -80 997". This is the plain version, which says
+// what vector_readings has to give.
 
 // Appends the readings, and returns false at the first word that isn't one.
 pub fn parse(cell: [u8], edit readings: List<i16>) -> Bool {
