@@ -1,0 +1,84 @@
+#!/usr/bin/env python3
+"""Runs the built program on a made-up city whose true roughness is known.
+
+The other tests run vector code a lane at a time, so this is what checks the real instructions.
+"""
+import csv
+import io
+import math
+import os
+import random
+import subprocess
+
+HEADER = "bike,load_kg,segment,speed_kmh,rate_hz,readings_mg\n"
+RATE = 400
+rng = random.Random(1)
+roughness = {f"street {i}": rng.uniform(60, 700) for i in range(30)}
+gains = {("a", 0): 2.0, ("a", 45): 1.25, ("b", 0): 0.8, ("c", 70): 0.5}  # Their product is 1.
+
+
+def run(*arguments):
+    output = subprocess.check_output([os.environ["PROGRAM"], *arguments, "--csv"], text=True)
+    return list(csv.DictReader(io.StringIO(output)))
+
+
+def row(bike, load, segment, kmh, readings):
+    return f"{bike},{load},{segment},{kmh},{RATE},{' '.join(map(str, readings))}\n"
+
+
+def plain_pass(placed):
+    """Takes a (reading, line, place in the line) for each reading of a pass."""
+    baseline = (2 * sum(item[0] for item in placed) + len(placed)) // (2 * len(placed))
+    swings = [abs(item[0] - baseline) for item in placed]
+    _, line, place = placed[swings.index(max(swings))]
+    return {
+        "mean_square": sum(swing**2 for swing in swings) / len(swings),
+        "fourth_total": sum(swing**4 for swing in swings),
+        "jolts": sum(before < 1000 <= swing for before, swing in zip([0] + swings, swings)),
+        "peak_mg": max(swings),
+        "peak_line": line,
+        "peak_reading": place,
+    }
+
+
+# Each setup rides 12 streets and shares half of them with the next. A courier often stops, and
+# throws parcels about.
+lines, moving_lines, expected = [HEADER], [HEADER], []
+for number, ((bike, load), gain) in enumerate(gains.items()):
+    for segment in list(roughness)[6 * number : 6 * number + 12] * 2:
+        placed, pace = [], rng.uniform(8, 24)
+        for _ in range(rng.randint(12, 20)):
+            if rng.random() < 0.2:
+                noise = [rng.randint(-32768, 32767) for _ in range(50)]
+                lines.append(row(bike, 99, rng.choice(list(roughness)), 0.4, noise))
+            kmh = round(pace + rng.uniform(-3, 3), 1)
+            spread = roughness[segment] * gain * math.sqrt(kmh / 15)
+            readings = [round(rng.gauss(980, spread)) for _ in range(rng.randint(300, 500))]
+            lines.append(row(bike, load, segment, kmh, readings))
+            moving_lines.append(lines[-1])
+            placed += [(reading, len(lines), i + 1) for i, reading in enumerate(readings)]
+        expected.append(plain_pass(placed))
+
+for name, content in [("log", lines), ("moving", moving_lines)]:
+    with open(name, "w") as file:
+        file.writelines(content)
+
+passes = run("passes", "log")
+assert len(passes) == len(expected)
+for found, wanted in zip(passes, expected):
+    # The mean square is printed to one decimal place, and the rest are exact.
+    assert abs(float(found["mean_square"]) - wanted.pop("mean_square")) < 0.051, found
+    assert {column: int(found[column]) for column in wanted} == wanted, (found, wanted)
+
+for found, gain in zip(run("bikes", "log"), gains.values(), strict=True):
+    assert abs(float(found["gain"]) / gain - 1) < 0.03, found
+
+# The fourth moment of a normal distribution is 3 times its variance squared.
+streets = run("streets", "log")
+assert len(streets) == len(roughness)
+for found in streets:
+    true_rms = roughness[found["segment"]]
+    assert abs(int(found["rms"]) / true_rms - 1) < 0.04, found
+    assert abs(int(found["score"]) / (true_rms * 3**0.25) - 1) < 0.04, found
+
+assert run("streets", "moving") == streets
