@@ -43,6 +43,10 @@ pub fn Route.unmeasured_legs(self, map: StreetMap) -> List<Leg> {
   @legs.filter(leg => leg.meters > 0.0 and not map.covers(leg.segment, leg.meters))
 }
 
+pub fn Route.unmeasured_meters(self, map: StreetMap) -> F64 {
+  @unmeasured_legs(map).sum(leg => leg.meters)
+}
+
 // Returns the position of the gentlest route that's on time. A tie goes to the one with the least
 // unmeasured street, then to the quickest, and then to the first.
 pub fn recommend(routes: [Route], map: StreetMap, limit: Duration) -> Size? {
@@ -58,23 +62,21 @@ pub fn recommend(routes: [Route], map: StreetMap, limit: Duration) -> Size? {
     }
   }
 
-  var best: Size? = none
+  var best: Size? = none, best_rank = (0, 0.0, Seconds(0))
   for i, route in routes {
+    invariant if best is some(leader) { leader < i and best_rank.0 == routes[leader].dose(map) }
+    invariant every earlier in routes[..i] {
+      if micros_of(earlier) <= limit.micros() {
+        best is not none and best_rank.0 <= earlier.dose(map)
+      }
+    }
+
     if not route.is_on_time(limit) { continue }
-    if best is some(rival) and not route.is_better(routes[rival], map) { continue }
-    best = i
+    rank = (route.dose(map), route.unmeasured_meters(map), route.seconds())
+    if best is none or rank < best_rank { (best, best_rank) = (i, rank) }
   }
 
   best
 }
 
 spec fn micros_of(route: Route) -> Int { 1000 * route.legs.sum(leg => leg.seconds.units) }
-
-fn Route.is_better(self, rival: Route, map: StreetMap) -> Bool {
-  (@dose(map), @unmeasured_meters(map), @seconds())
-    < (rival.dose(map), rival.unmeasured_meters(map), rival.seconds())
-}
-
-pub fn Route.unmeasured_meters(self, map: StreetMap) -> F64 {
-  @unmeasured_legs(map).sum(leg => leg.meters)
-}
