@@ -15,4 +15,20 @@
 4. The route that I'm told to take always fits my time limit.
 5. If any proposed route is on time I get one, and no other that's on time is gentler.
 6. A street doesn't look rougher just because a faster rider or a stiffer bike measured it.
-7. A damaged file is refused with its line number, and never gives half an answer.
+7. A row that can't be read is refused with its line number, and I never get half an answer.
+
+## Other rules
+- A load is from 0 to 1,000 kg, a speed from 0 to 100 km/h, and a rate from 1 to 100,000 Hz. A row outside those stops the run, even if it's parked.
+- A leg is at most 1,000,000 meters and 1,000,000 seconds. Its time is above 0, with at most three decimal places.
+- Blank lines are skipped. Spaces around a cell are dropped, but names otherwise have to match exactly, in case too. A log's cell may be quoted, but can't hold a line break.
+- A log may interleave bikes, but each bike's rows have to be in the order they were ridden. A pass never continues into another file, and a log that's named twice counts twice.
+- A stop doesn't end a pass. Nor does turning back within a segment, since a log has no positions to show it, so both ways count toward its coverage.
+- A pass's average is rounded to a whole mg. If several readings tie for the peak, the first is reported. `peak_reading` counts from 1 within `peak_line`.
+- In the fit every pass counts equally, and in a street's score each counts by its length.
+- The main group of bikes is the one that covers the most segments, or in a tie, the one with the first segment by name.
+- If a gain is over a million, or under a millionth, the logs are refused.
+- A segment that was only ever parked on isn't listed.
+- All the rows with one route's name are one route. Nothing checks that its legs join up, or that the routes have the same ends.
+- Doses are compared as printed, in whole numbers. A tie goes to the route with the least unmeasured street, then the quickest, then the first.
+- A route that takes exactly the limit is on time. If none is on time, the table is still printed.
+- With `--csv`, a name that a spreadsheet would run as a formula gets a ' before it.
