@@ -1,5 +1,5 @@
 // Parses the couriers' logs. A log is CSV, and each row has a burst of readings with its labels.
-// No cell holds a line break, so a log can be cut into batches at any line's end.
+// No cell holds a line break, so a log can be cut into parts at any line's end.
 import csv
 import ./vector_readings
 
@@ -10,18 +10,15 @@ pub type Load = F64 where 0.0 <= it <= 1000.0
 pub type Speed = F64 where 0.0 <= it <= 100.0
 pub type Rate = F64 where 1.0 <= it <= 100_000.0
 
+// All of a row but its readings.
 pub data Row {
-  line: Size,
-  bike: Text,
-  load_kg: Load,
-  segment: Text,
-  speed_kmh: Speed,
-  rate_hz: Rate,
-  start: Size,  // where its readings are in the batch
-  end: Size,
+  line: Size = 0,
+  bike: Text = "",
+  load_kg: Load = 0.0,
+  segment: Text = "",
+  speed_kmh: Speed = 0.0,
+  rate_hz: Rate = 1.0,
 }
-
-pub data Batch { rows: List<Row> = [], readings: List<i16> = [] }
 
 pub table Problem | message: Str {
   bad_header      | "expected the header bike,load_kg,segment,speed_kmh,rate_hz,readings_mg"
@@ -49,35 +46,47 @@ pub fn check_header(line: [u8]) {
   }
 }
 
-// Parses some whole lines that come after the header. `first_line` is the number of the first.
-pub fn parse_batch(text: [u8], first_line: Size) -> Batch {
-  var batch = Batch {}, line = first_line
-  for content in text.split('\n') {
-    batch.add_line(content.trim(), line) catch problem { fail BadLine { line, problem } }
-    line += 1
+// Parses lines that come after the header, and numbers them from 1. Each row is written over the
+// one before, so that a row costs no allocation.
+pub type Parser { row: Row = Row {}, readings: List<i16> = [] }
+
+pub fn Parser.new() -> Parser { Parser {} }
+
+// Returns the number of lines so far, blank ones included.
+pub fn Parser.lines(self) -> Size { @row.line }
+
+// Passes each row to `add` with its readings, up to the last line break. Returns where it stopped.
+pub fn Parser.parse(edit self, text: [u8], add: fn(Row, [i16])) -> Size {
+  end = (text.find_last('\n') else return 0) + 1
+  var at: Size = 0
+  while at < end {
+    @row.line += 1
+    line = text[at..].cut('\n').0
+    at += line.size + 1
+    if line.trim().is_empty() { continue }
+    @read_line(line.trim()) catch problem { fail BadLine { line: @row.line, problem } }
+    add(@row, @readings)
   }
 
-  batch
+  end
 }
 
-fn Batch.add_line(edit self, content: [u8], line: Size) {
-  if content.is_empty() { return }
-  if split_unquoted(content) is some(cells) { return @add_row(cells, line) }
+fn Parser.read_line(edit self, content: [u8]) {
+  if split_unquoted(content) is some(cells) { return @read_cells(cells) }
   [a, b, c, d, e, f] = split_quoted(content) else fail Problem.bad_cells
-  @add_row([a.bytes, b.bytes, c.bytes, d.bytes, e.bytes, f.bytes], line)
+  @read_cells([a.bytes, b.bytes, c.bytes, d.bytes, e.bytes, f.bytes])
 }
 
-fn Batch.add_row(edit self, cells: [[u8]; 6], line: Size) {
-  bike = name_in(cells[0]) else fail Problem.no_bike
-  load_kg = Load.of(number_in(cells[1], :bad_load)) else fail Problem.bad_load
-  segment = name_in(cells[2]) else fail Problem.no_segment
-  speed_kmh = Speed.of(number_in(cells[3], :bad_speed)) else fail Problem.bad_speed
-  rate_hz = Rate.of(number_in(cells[4], :bad_rate)) else fail Problem.bad_rate
+fn Parser.read_cells(edit self, cells: [[u8]; 6]) {
+  read_name(cells[0], :no_bike, edit @row.bike)
+  @row.load_kg = Load.of(number_in(cells[1], :bad_load)) else fail Problem.bad_load
+  read_name(cells[2], :no_segment, edit @row.segment)
+  @row.speed_kmh = Speed.of(number_in(cells[3], :bad_speed)) else fail Problem.bad_speed
+  @row.rate_hz = Rate.of(number_in(cells[4], :bad_rate)) else fail Problem.bad_rate
 
-  start = @readings.size
+  @readings.clear()
   if not vector_readings.parse(cells[5], edit @readings) { fail Problem.bad_reading }
-  if @readings.size == start { fail Problem.no_readings }
-  @rows.push(Row { line, bike, load_kg, segment, speed_kmh, rate_hz, start, end: @readings.size })
+  if @readings.is_empty() { fail Problem.no_readings }
 }
 
 // Splits a line without copying it, or returns none if it needs the CSV library. The last cell is
@@ -101,10 +110,11 @@ fn split_quoted(content: [u8]) -> List<Text> {
   rows.flatten()
 }
 
-// Returns none for a blank cell.
-fn name_in(cell: [u8]) -> Text? {
-  name = cell.trim().utf8() else fail Problem.not_utf8
-  if name.is_empty() { none } else { name }
+fn read_name(cell: [u8], if_blank: Problem, edit name: Text) {
+  found = cell.trim().utf8() else fail Problem.not_utf8
+  if found.is_empty() { fail if_blank }
+  name.clear()
+  name.add(found)
 }
 
 fn number_in(cell: [u8], problem: Problem) -> F64 { cell.trim().to_float() else fail problem }

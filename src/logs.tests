@@ -1,16 +1,29 @@
+// Parses the lines as if the header came before them.
+fn rows_in(text: [u8]) -> List<(Row, List<i16>)> {
+  var parser = Parser(), rows = List<(Row, List<i16>)>()
+  _ = parser.parse(concat(["\n", text, "\n"]), (row, readings) => rows.push((row, readings.list())))
+  rows
+}
+
 test "rows keep their labels, readings and line numbers" {
-  batch = parse_batch("a,12.5,Dam,15,200,1 -2 3\r\n\n b , 0 , Spui ,0,50, 4  +5 ", 2)
-  expect batch.readings == [1, -2, 3, 4, 5]
-  expect batch.rows.map(row => "{row.line} {row.bike} {row.segment} {row.start}..{row.end}")
-    == ["2 a Dam 0..3", "4 b Spui 3..5"]
-  expect batch.rows.map(row => (row.load_kg, row.speed_kmh, row.rate_hz))
-    == [(12.5, 15.0, 200.0), (0.0, 0.0, 50.0)]
+  rows = rows_in("a,12.5,Dam,15,200,1 -2 3\r\n\n b , 0 , Spui ,4,50, 4  +5 ")
+  expect rows.map(((row, readings)) => "{row.line} {row.bike} {row.segment} {readings}")
+    == ["2 a Dam [1, -2, 3]", "4 b Spui [4, 5]"]
+  expect rows.map(((row, _)) => (row.load_kg, row.speed_kmh, row.rate_hz))
+    == [(12.5, 15.0, 200.0), (0.0, 4.0, 50.0)]
+}
+
+test "a line that hasn't ended is left for later" {
+  var parser = Parser()
+  expect parser.parse("a,0,Dam,15,200,1\na,0,Da", (_, _) => {}) == 17
+  expect parser.parse("a,0,Da", (_, _) => {}) == 0
+  expect parser.lines() == 1
 }
 
 test "any cell may be quoted" {
   check_header(`"bike","load_kg","segment","speed_kmh","rate_hz","readings_mg"`)
-  expect parse_batch(`a,0,"Dam, ""noord""",15,200,1`, 2).rows[0].segment == `Dam, "noord"`
-  expect parse_batch(`a,0,Dam,15,200,"-32768 32767"`, 2).readings == [-32_768, 32_767]
+  expect rows_in(`a,0,"Dam, ""noord""",15,200,1`)[0].0.segment == `Dam, "noord"`
+  expect rows_in(`a,0,Dam,15,200,"-32768 32767"`)[0].1 == [-32_768, 32_767]
 }
 
 test "columns in another order are refused" {
@@ -21,8 +34,8 @@ test "columns in another order are refused" {
 }
 
 fn problem_with(row: [u8]) -> Problem? {
-  _ = parse_batch(concat(["a,0,Dam,15,200,1\n", row]), 7) catch e {
-    expect e.line == 8
+  _ = rows_in(concat(["a,0,Dam,15,200,1\n", row])) catch e {
+    expect e.line == 3
     return e.problem
   }
 
@@ -54,6 +67,6 @@ test "bad readings are refused" {
 test "one changed byte never causes a panic" (position: u8, byte: u8) {
   var text = copy "a,1.5,\"Dam\",15,200,10 -20\nb,0,Spui,9,50,30 40\n".bytes
   text[Int(position) % text.size] = byte
-  batch = parse_batch(text, 2) catch _ { return }
-  expect batch.rows.all(row => row.start < row.end <= batch.readings.size)
+  rows = rows_in(text) catch _ { return }
+  expect rows.all(((_, readings)) => not readings.is_empty())
 }

@@ -1,5 +1,5 @@
 // Gathers a log's rows into passes. A pass is one ride of one setup along one segment.
-import ./logs { Batch, Row }
+import ./logs { Row }
 import ./vector_vibration
 import ./vibration { Totals }
 
@@ -34,16 +34,21 @@ type Burst { line: Size, size: Size, speed_kmh: F64, meters: F64 }
 // The readings are kept until the pass ends, because the baseline depends on all of them.
 type OpenPass { setup: Setup, segment: Text, bursts: List<Burst> = [], readings: List<i16> = [] }
 
-// Each bike has its own open pass, so a log may interleave several bikes.
-pub type Recorder { jolt_threshold: u16, open: Map<Text, OpenPass> = Map(), done: List<Pass> = [] }
+// One bike's passes that can't be measured yet. The first may have begun in an earlier part of the
+// log, and the open one may go on in a later part.
+type Track { first: OpenPass? = none, open: OpenPass }
+
+// Records one part of a log. Each bike has its own track, so a log may interleave several bikes.
+pub type Recorder {
+  jolt_threshold: u16,
+  tracks: Map<Text, Track> = Map(),
+  latest: Size = 0,  // the position of the last row's track, which saves most rows a lookup
+  done: List<Pass> = [],
+}
 
 pub fn Recorder.new(jolt_threshold: u16) -> Recorder { Recorder { jolt_threshold } }
 
-pub fn Recorder.add_batch(edit self, batch: Batch) {
-  for row in batch.rows { @add(row, batch.readings[row.start..row.end]) }
-}
-
-fn Recorder.add(edit self, row: Row, readings: [i16]) {
+pub fn Recorder.add(edit self, row: Row, readings: [i16]) {
   // A parked row leaves no trace, whatever its labels and readings. It doesn't even end a pass.
   claim if row.speed_kmh < 3.0 { identical(self, old self) }
 
@@ -51,24 +56,103 @@ fn Recorder.add(edit self, row: Row, readings: [i16]) {
 
   min_load_kg =
     (row.load_kg.floor().to_int() else panic("a load is finite")).round_down(load_band_kg)
-  start_pass = OpenPass { setup: Setup { bike: row.bike, min_load_kg }, segment: row.segment }
-  edit pass = @open.get_or_insert(row.bike, start_pass)
-  if pass.segment != row.segment or pass.setup.min_load_kg != min_load_kg {
-    @done.push(pass.close(@jolt_threshold))
-    pass = start_pass
+  if @tracks.is_empty() or @tracks.key_at(@latest) != row.bike {
+    @latest = @tracks.position(row.bike) else @tracks.position_or_insert(row.bike, Track {
+      open: OpenPass { setup: Setup { bike: row.bike, min_load_kg }, segment: row.segment },
+    })
+  }
+
+  edit track = @tracks.value_at(@latest)
+  if not track.open.is_on(row.segment, min_load_kg) {
+    track.end_pass(@jolt_threshold, edit @done)
+    track.open.restart(row.segment, min_load_kg)
   }
 
   meters = row.speed_kmh / 3.6 * F64(readings.size) / row.rate_hz
-  pass.bursts.push(Burst { line: row.line, size: readings.size, speed_kmh: row.speed_kmh, meters })
-  pass.readings.extend(readings)
+  burst = Burst { line: row.line, size: readings.size, speed_kmh: row.speed_kmh, meters }
+  track.open.bursts.push(burst)
+  track.open.readings.extend(readings)
+}
+
+// Adds the next part of the log, whose lines were numbered as if `lines_before` weren't there.
+pub fn Recorder.append(edit self, take part: Recorder, lines_before: Size) {
+  part.renumber(lines_before)
+  @done.append(take part.done)
+  for (bike, later) in part.tracks.into_list() {
+    if edit @tracks.get(bike) is some(track) {
+      track.append(later, @jolt_threshold, edit @done)
+    } else {
+      @tracks[bike] = later
+    }
+  }
+}
+
+fn Recorder.renumber(edit self, lines_before: Size) {
+  for edit pass in @done {
+    pass.line += lines_before
+    pass.peak_position.line += lines_before
+  }
+
+  for _, edit track in @tracks {
+    if edit track.first is some(first) { first.renumber(lines_before) }
+    track.open.renumber(lines_before)
+  }
 }
 
 // Returns the passes in the order in which they started.
 pub fn Recorder.finish(take self) -> List<Pass> {
   var passes = take @done
-  for _, pass in @open { passes.push(pass.close(@jolt_threshold)) }
+  for _, track in @tracks {
+    if track.first is some(first) { passes.push(first.close(@jolt_threshold)) }
+    passes.push(track.open.close(@jolt_threshold))
+  }
+
   passes.sort_by_int(pass => pass.line)
   passes
+}
+
+// The caller then replaces or restarts the open pass.
+fn Track.end_pass(edit self, jolt_threshold: u16, edit done: List<Pass>) {
+  if @first is none { @first = @open } else { done.push(@open.close(jolt_threshold)) }
+}
+
+fn Track.append(edit self, take later: Track, jolt_threshold: u16, edit done: List<Pass>) {
+  Track { first, open } = take later
+  if take first is some(pass) {
+    @resume(pass, jolt_threshold, edit done)
+    @end_pass(jolt_threshold, edit done)
+    @open = open
+  } else {
+    @resume(open, jolt_threshold, edit done)
+  }
+}
+
+// Adds a pass that comes straight after the open one, and so may be the rest of it.
+fn Track.resume(edit self, take pass: OpenPass, jolt_threshold: u16, edit done: List<Pass>) {
+  if @open.is_on(pass.segment, pass.setup.min_load_kg) {
+    @open.bursts.extend(pass.bursts)
+    @open.readings.extend(pass.readings)
+  } else {
+    @end_pass(jolt_threshold, edit done)
+    @open = pass
+  }
+}
+
+fn OpenPass.is_on(self, segment: Str, min_load_kg: Int) -> Bool {
+  @segment == segment and @setup.min_load_kg == min_load_kg
+}
+
+// Starts the bike's next pass in the same memory.
+fn OpenPass.restart(edit self, segment: Str, min_load_kg: Int) {
+  @segment.clear()
+  @segment.add(segment)
+  @setup.min_load_kg = min_load_kg
+  @bursts.clear()
+  @readings.clear()
+}
+
+fn OpenPass.renumber(edit self, lines_before: Size) {
+  for edit burst in @bursts { burst.line += lines_before }
 }
 
 fn OpenPass.close(self, jolt_threshold: u16) -> Pass {

@@ -1,8 +1,8 @@
-fn passes_in(rows: [Str]) -> List<Pass> {
-  var recorder = Recorder(5)
-  recorder.add_batch(logs.parse_batch(rows.join("\n"), 2))
-  recorder.finish()
-}
+import random
+import ./plain_passes
+import ./rides { any_rows, recorder_of }
+
+fn passes_in(rows: [Str]) -> List<Pass> { recorder_of("\n" + rows.join("\n"), 5).finish() }
 
 fn outline(rows: [Str]) -> List<Text> {
   passes_in(rows)
@@ -36,4 +36,16 @@ test "a parked row neither joins a pass nor ends one" {
   expect outline(["a,0,Dam,3,1,1", "a,0,Dam,0,1,9000", "a,50,Spui,2.99,1,9000", "a,0,Dam,3,1,1"])
     == ["a 0-20 Dam 2"]
   expect outline(["a,0,Dam,0,1,9000"]) == []
+}
+
+test "a log that's cut into parts anywhere gives the plain version's passes" (seed: u32) {
+  var rng = random.new(seed), whole = Recorder(300), at = 0
+  rows = any_rows(edit rng)
+  while at < rows.size {
+    end = min(at + rng.below(12), rows.size)
+    whole.append(recorder_of(rows[at..end].join("\n"), 300), 1 + at)
+    at = end
+  }
+
+  expect whole.finish() == plain_passes.passes_in(rows.join("\n"), 300)
 }

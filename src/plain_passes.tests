@@ -1,0 +1,108 @@
+// The plain version of logs, passes and log_files, for the tests to compare them with. It reads a
+// whole log a line at a time, on one core and with no vector code.
+import csv
+import ./logs { BadLine, Load, Problem, Rate, Row, Speed }
+import ./passes { Pass, Position, Setup }
+import ./readings as plain_readings
+import ./vibration
+
+pub data Burst { row: Row, readings: List<i16> }
+
+// `text` is all that comes after the header.
+pub fn bursts_in(text: [u8]) -> List<Burst> {
+  var bursts = List<Burst>(), line = 2
+  for content in text.split('\n') {
+    if not content.trim().is_empty() {
+      bursts.push(burst_of(cells_in(content.trim()), line) catch problem {
+        fail BadLine { line, problem }
+      })
+    }
+
+    line += 1
+  }
+
+  bursts
+}
+
+fn cells_in(content: [u8]) -> List<List<u8>> {
+  cells = content.split_n(',', 6)
+  if cells.size == 6
+      and not cells[..5].any(cell => cell.has('"'))
+      and not cells[5].starts_with(`"`) {
+    return cells.map(cell => cell.list())
+  }
+
+  text = content.utf8() else fail Problem.not_utf8
+  rows = csv.rows(text, ',') catch _ { fail Problem.bad_cells }
+  rows.flatten().map(cell => cell.bytes.list())
+}
+
+fn burst_of(cells: [List<u8>], line: Size) -> Burst {
+  if cells.size != 6 { fail Problem.bad_cells }
+  bike = name_in(cells[0], :no_bike)
+  load_kg = Load.of(number_in(cells[1], :bad_load)) else fail Problem.bad_load
+  segment = name_in(cells[2], :no_segment)
+  speed_kmh = Speed.of(number_in(cells[3], :bad_speed)) else fail Problem.bad_speed
+  rate_hz = Rate.of(number_in(cells[4], :bad_rate)) else fail Problem.bad_rate
+
+  var readings = List<i16>()
+  if not plain_readings.parse(cells[5], edit readings) { fail Problem.bad_reading }
+  if readings.is_empty() { fail Problem.no_readings }
+  Burst { row: Row { line, bike, load_kg, segment, speed_kmh, rate_hz }, readings }
+}
+
+fn name_in(cell: [u8], if_blank: Problem) -> Text {
+  name = cell.trim().utf8() else fail Problem.not_utf8
+  if name.is_empty() { fail if_blank }
+  name
+}
+
+fn number_in(cell: [u8], problem: Problem) -> F64 { cell.trim().to_float() else fail problem }
+
+pub fn passes_in(text: [u8], jolt_threshold: u16) -> List<Pass> {
+  moving = bursts_in(text).filter(burst => burst.row.speed_kmh >= 3.0)
+  var passes = List<Pass>()
+  for _, bursts in moving.group_by(burst => copy burst.row.bike) {
+    for run in bursts.chunks_by(burst => (copy burst.row.segment, band_of(burst.row))) {
+      passes.push(pass_of(run, jolt_threshold))
+    }
+  }
+
+  passes.sorted_by(pass => pass.line)
+}
+
+fn band_of(row: Row) -> Int {
+  (row.load_kg.floor().to_int() else panic("it's finite")) / 20 * 20
+}
+
+fn Burst.meters(self) -> F64 { @row.speed_kmh / 3.6 * F64(@readings.size) / @row.rate_hz }
+
+fn pass_of(bursts: [Burst], jolt_threshold: u16) -> Pass {
+  readings = bursts.flat_map(burst => burst.readings)
+  totals = vibration.measure(readings, vibration.baseline(readings), jolt_threshold)
+  var positions = List<Position>(), meters = 0.0, speeds = 0.0, squared_speeds = 0.0
+  for burst in bursts {
+    size = F64(burst.readings.size)
+    for i in 0..burst.readings.size {
+      along = burst.meters() * F64(i) / size
+      positions.push(Position { line: burst.row.line, reading: i + 1, meters: meters + along })
+    }
+
+    meters += burst.meters()
+    speeds += size * burst.row.speed_kmh
+    squared_speeds += size * burst.row.speed_kmh * burst.row.speed_kmh
+  }
+
+  row = bursts[0].row
+  Pass {
+    line: row.line,
+    setup: Setup { bike: row.bike, min_load_kg: band_of(row) },
+    segment: row.segment,
+    readings: readings.size,
+    meters,
+    mean_speed: speeds / F64(readings.size),
+    mean_squared_speed: squared_speeds / F64(readings.size),
+    totals,
+    peak_position: positions[totals.peak_index],
+  }
+}
