@@ -1,4 +1,4 @@
-// Reads a log in parts. All cores parse and measure them, and they're then joined up in order.
+// Reads logs in parts. All cores read, parse and measure those, and they're joined up in order.
 import cores
 import io
 import streams
@@ -6,44 +6,175 @@ import system
 import ./logs { BadLine, Parser }
 import ./passes { Pass, Recorder }
 
-const piece_bytes = 1 << 18
+// The sizes are in bytes, and change no answer.
+pub data Options {
+  jolt_threshold: u16,
+  part_size: Size = 1 << 22,   // of a file
+  piece_size: Size = 1 << 18,  // of a pipe, whose parts have to wait in memory
+  read_size: Size = 1 << 16,   // small enough to be parsed while it's still in the cache
+}
 
-type Source { reader: io.Reader, lines: streams.LineReader }
+// `log` is a position in the list of logs.
+pub data BadLog { log: Size, bad_line: BadLine }
 
-fn Source.next(edit self) -> List<u8>? {
-  if @lines.next(() => @reader.next()) { @lines.take_line_with_ending() } else { none }
+// Calls `add` with each log's position and passes, in order. A path of none is standard input.
+pub fn fold<S: Owned>(
+  paths: [Path?],
+  options: Options,
+  take initial: S,
+  add: concurrent fn(edit S, Size, List<Pass>),
+) -> S {
+  ((state, _), _) = cores.fold_stream(
+    Source {},
+    (edit source) => source.next(paths, options),
+    :in_order,
+    (initial, Joiner(0, options)),
+    (take job) => job.run(options),
+    (edit joined, take found) => {
+      if take found is some(part) { return joined.1.append(part) }
+      log = joined.1.log
+      add(edit joined.0, log, replace(edit joined.1, Joiner(log + 1, options)).recorder.finish())
+    },
+  )
+
+  state
+}
+
+// A span or a piece has only whole lines.
+type Job = span(io.File, from: Size, to: Size) | piece(List<u8>) | end_of_log
+
+type Source { opened: Size = 0, open: OpenLog? = none }
+
+fn Source.next(edit self, paths: [Path?], options: Options) -> Job? {
+  if @open is none {
+    path = try paths.get(@opened)
+    @open = OpenLog(path, options) catch BadLine(bad_line) {
+      fail BadLog { log: @opened, bad_line }
+    }
+
+    @opened += 1
+  }
+
+  if edit @open is some(log) and log.next(options) is some(job) { return job }
+  @open = none
+  :end_of_log
+}
+
+// A regular file is cut into spans, which the cores read for themselves. Anything else has to be
+// read here, a piece at a time.
+type OpenLog { reader: io.Reader, pieces: streams.LineReader, origin: (Path, system.Stat)? }
+
+fn OpenLog.new(path: Path?, options: Options) -> OpenLog {
+  var origin: (Path, system.Stat)? = none
+  var reader = if path is some(name) {
+    file = io.open(name)
+    origin = (name, file.stat())
+    file.into_reader()
+  } else {
+    io.stdin()
+  }
+
+  logs.check_header(reader.read_line() else [])
+  pieces = streams.LineReader.new_batching(system.no_limit, options.piece_size)
+  OpenLog { reader, pieces, origin }
+}
+
+fn OpenLog.next(edit self, options: Options) -> Job? {
+  if @reader.size() is some(size) and @reopen() is some(file) {
+    from = @reader.position()
+    if from >= size { return none }
+    _ = @reader.seek(min(from + options.part_size, size))
+    _ = @reader.read_until('\n')
+    return :span(file, from, @reader.position())
+  }
+
+  @origin = none
+  has_more = @pieces.next(() => @reader.next()) catch streams.LineTooLong(_) {
+    panic("lines have no limit")
+  }
+
+  if has_more { :piece(@pieces.take_line_with_ending()) } else { none }
+}
+
+// Cores can't share an open file, so each span has its own. This returns none if the log has been
+// moved since it was opened, and the rest is then read in pieces.
+fn OpenLog.reopen(self) -> io.File? {
+  (path, stat) = try @origin
+  file = io.open(path) catch _ { return none }
+  if file.stat().is_same_file(stat) { file } else { none }
 }
 
 // A part's lines are numbered from 1, since it doesn't know how many came before it. That's also
 // why it holds its first bad line, and doesn't fail with it.
-type Part { recorder: Recorder, lines: Size, bad_line: BadLine? = none }
+type Part { recorder: Recorder, lines: Size, bad_line: BadLine? }
 
-fn read_piece(take text: List<u8>, jolt_threshold: u16) -> Part {
-  if not text.ends_with("\n") { text.push('\n') }
-  var parser = Parser(), recorder = Recorder(jolt_threshold)
-  _ = parser.parse(text, (row, readings) => recorder.add(row, readings)) catch bad_line {
-    return Part { recorder, lines: parser.lines(), bad_line }
+// Returns none at the end of a log.
+fn Job.run(take self, options: Options) -> Part? {
+  var parser = Parser(), recorder = Recorder(options.jolt_threshold), bad_line: BadLine? = none
+  {
+    match take self {
+      :span(file, from, to) => read_span(file, from, to, options, edit parser, edit recorder)
+      :piece(text) => read_last_lines(text, edit parser, edit recorder)
+      :end_of_log => return none
+    }
+  } catch BadLine(bad) {
+    bad_line = bad
   }
 
-  Part { recorder, lines: parser.lines() }
+  Part { recorder, lines: parser.lines(), bad_line }
 }
 
-fn Part.append(edit self, take next: Part) {
-  if next.bad_line is some(bad) { fail BadLine { ..bad, line: @lines + bad.line } }
-  @recorder.append(take next.recorder, @lines)
-  @lines += next.lines
+// The system copies a sixth faster to a place that's aligned as the place in the file is.
+const alignment = 64
+
+fn read_span(
+  file: io.File,
+  from: Size,
+  to: Size,
+  options: Options,
+  edit parser: Parser,
+  edit recorder: Recorder,
+) {
+  // The buffer starts with `waiting` bytes of an unfinished line, which lie at `start`.
+  var buffer = List<u8>(), start = 0, waiting = 0, at = from
+  while at < to {
+    // A long line is read in doubling steps, so that it isn't searched again and again.
+    size = min((at + waiting + options.read_size).round_down(options.read_size), to) - at
+    aligned = (at - waiting) % alignment
+    buffer.grow_to(aligned + waiting + size, 0)
+    buffer.copy_items(start, aligned, waiting)
+    edit text = buffer[aligned..aligned + waiting + size]
+    if file.read_at(at, edit text[waiting..]) < size { fail file.error(:busy) }
+
+    parsed = record(text, edit parser, edit recorder)
+    (start, waiting, at) = (aligned + parsed, text.size - parsed, at + size)
+  }
+
+  read_last_lines(buffer[start..start + waiting], edit parser, edit recorder)
 }
 
-pub fn read_passes(take reader: io.Reader, jolt_threshold: u16) -> List<Pass> {
-  logs.check_header(reader.read_line() else [])
-  (whole, _) = cores.fold_stream(
-    Source { reader, lines: streams.LineReader.new_batching(system.no_limit, piece_bytes) },
-    Source.next,
-    :in_order,
-    Part { recorder: Recorder(jolt_threshold), lines: 1 },
-    (take text) => read_piece(text, jolt_threshold),
-    (edit whole, take part) => whole.append(part),
-  )
+// The last line of a log needn't end with a line break.
+fn read_last_lines(text: [u8], edit parser: Parser, edit recorder: Recorder) {
+  rest = text[record(text, edit parser, edit recorder)..]
+  if not rest.is_empty() { _ = record(concat([rest, "\n"]), edit parser, edit recorder) }
+}
 
-  whole.recorder.finish()
+fn record(text: [u8], edit parser: Parser, edit recorder: Recorder) -> Size {
+  parser.parse(text, (row, readings) => recorder.add(row, readings))
+}
+
+// The parts of one log so far, and the header's line.
+type Joiner { log: Size, recorder: Recorder, lines: Size = 1 }
+
+fn Joiner.new(log: Size, options: Options) -> Joiner {
+  Joiner { log, recorder: Recorder(options.jolt_threshold) }
+}
+
+fn Joiner.append(edit self, take part: Part) {
+  if part.bad_line is some(bad) {
+    fail BadLog { log: @log, bad_line: BadLine { ..bad, line: @lines + bad.line } }
+  }
+
+  @recorder.append(take part.recorder, @lines)
+  @lines += part.lines
 }

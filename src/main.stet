@@ -45,17 +45,23 @@ fn name_of(file: cli.FileOrDash) -> Text {
   if file.file() is none { "stdin" } else { file.text() }
 }
 
-fn read_log(file: cli.FileOrDash, jolt_threshold: u16) -> List<Pass> {
-  log_files.read_passes(io.reader_or_stdin(file.path()), jolt_threshold) catch e {
+fn fold_logs<S: Owned>(
+  files: Logs,
+  jolt_threshold: u16,
+  take initial: S,
+  add: concurrent fn(edit S, Size, List<Pass>),
+) -> S {
+  paths = files.map(file => file.path())
+  log_files.fold(paths, log_files.Options { jolt_threshold }, initial, add) catch e {
     fail Failure.bad_input(match e {
       io.Error(error) => "{error.unquoted()}"
-      else => "{name_of(file)}: {e}"
+      log_files.BadLog(bad) => "{name_of(files[bad.log])}: {bad.bad_line}"
     })
   }
 }
 
 fn calibrate(files: Logs) -> (List<Pass>, Calibration) {
-  passes = files.flat_map(file => read_log(file, default_jolt_mg))
+  passes = fold_logs(files, default_jolt_mg, List<Pass>(), (edit all, _, more) => all.extend(more))
   calibration = Calibration(passes) catch e { fail Failure.bad_input("{e}") }
   (passes, calibration)
 }
@@ -91,7 +97,10 @@ fn advise(files: Logs, options: RouteOptions, as_csv: Bool) {
 fn run(options: Options) {
   match options.command {
     :passes(files, chosen) => {
-      logs = files.map(file => (name_of(file), read_log(file, chosen.jolt)))
+      logs = fold_logs(files, chosen.jolt, List<(Text, List<Pass>)>(), (edit all, log, passes) => {
+        all.push((name_of(files[log]), passes))
+      })
+
       print(report.passes_table(logs).render(options.csv))
     }
     :bikes(files) => {
