@@ -1,4 +1,5 @@
 // Reads logs in parts. All cores read, parse and measure those, and they're joined up in order.
+import chip { VectorWidth }
 import cores
 import io
 import streams
@@ -6,9 +7,10 @@ import system
 import ./logs { BadLine, Parser }
 import ./passes { Pass, Recorder }
 
-// The sizes are in bytes, and change no answer.
+// Only the threshold changes any answer. The sizes are in bytes.
 pub data Options {
   jolt_threshold: u16,
+  width: VectorWidth,
   part_size: Size = 1 << 22,   // of a file
   piece_size: Size = 1 << 18,  // of a pipe, whose parts have to wait in memory
   read_size: Size = 1 << 16,   // small enough to be parsed while it's still in the cache
@@ -110,7 +112,9 @@ type Part { recorder: Recorder, lines: Size, bad_line: BadLine? }
 
 // Returns none at the end of a log.
 fn Job.run(take self, options: Options) -> Part? {
-  var parser = Parser(), recorder = Recorder(options.jolt_threshold), bad_line: BadLine? = none
+  var parser = Parser(options.width)
+  var recorder = Recorder(options.jolt_threshold)
+  var bad_line: BadLine? = none
   {
     match take self {
       :span(file, from, to) => read_span(file, from, to, options, edit parser, edit recorder)

@@ -1,9 +1,12 @@
 // Parses the couriers' logs. A log is CSV, and each row has a burst of readings with its labels.
 // No cell holds a line break, so a log can be cut into parts at any line's end.
+import chip { VectorWidth }
 import csv
 import ./vector_readings
+import ./wide_readings { Found }
 
 const header = "bike,load_kg,segment,speed_kmh,rate_hz,readings_mg"
+const parked_below_kmh = 3.0  // GPS speed wanders, even when the bike stands still.
 
 // Beyond these ranges, a number is a logger's fault. A wild speed would make a street look smooth.
 pub type Load = F64 where 0.0 <= it <= 1000.0
@@ -19,6 +22,8 @@ pub data Row {
   speed_kmh: Speed = 0.0,
   rate_hz: Rate = 1.0,
 }
+
+pub fn Row.is_parked(self) -> Bool { @speed_kmh < parked_below_kmh }
 
 pub table Problem | message: Str {
   bad_header      | "expected the header bike,load_kg,segment,speed_kmh,rate_hz,readings_mg"
@@ -48,45 +53,74 @@ pub fn check_header(line: [u8]) {
 
 // Parses lines that come after the header, and numbers them from 1. Each row is written over the
 // one before, so that a row costs no allocation.
-pub type Parser { row: Row = Row {}, readings: List<i16> = [] }
+pub type Parser {
+  width: VectorWidth,
+  row: Row = Row {},
+  readings: List<i16> = [],  // the row's, and then spare room
+}
 
-pub fn Parser.new() -> Parser { Parser {} }
+pub fn Parser.new(width: VectorWidth) -> Parser { Parser { width } }
 
 // Returns the number of lines so far, blank ones included.
 pub fn Parser.lines(self) -> Size { @row.line }
 
 // Passes each row to `add` with its readings, up to the last line break. Returns where it stopped.
+// A parked row's readings are checked, but left out.
 pub fn Parser.parse(edit self, text: [u8], add: fn(Row, [i16])) -> Size {
   end = (text.find_last('\n') else return 0) + 1
   var at: Size = 0
   while at < end {
     @row.line += 1
-    line = text[at..].cut('\n').0
-    at += line.size + 1
-    if line.trim().is_empty() { continue }
-    @read_line(line.trim()) catch problem { fail BadLine { line: @row.line, problem } }
-    add(@row, @readings)
+    found = @read_line(text[at..]) catch problem { fail BadLine { line: @row.line, problem } }
+    if found.count > 0 {
+      add(@row, @readings[..if @row.is_parked() { 0 } else { found.count }])
+    }
+
+    at += found.end + 1
   }
 
   end
 }
 
-fn Parser.read_line(edit self, content: [u8]) {
-  if split_unquoted(content) is some(cells) { return @read_cells(cells) }
+// Reads the first line of the text. A blank one has no readings.
+fn Parser.read_line(edit self, text: [u8]) -> Found {
+  end = text.find_or_end('\n')
+  content = text[..end].trim()
+  if content.is_empty() { return Found { count: 0, end } }
+  if split_unquoted(content) is some(cells) {
+    @read_labels(cells)
+    comma = text[..end].trim_end().size - cells[5].size - 1
+    return @read_wide(text, comma) else Found { count: @read_readings(cells[5]), end }
+  }
+
   [a, b, c, d, e, f] = split_quoted(content) else fail Problem.bad_cells
-  @read_cells([a.bytes, b.bytes, c.bytes, d.bytes, e.bytes, f.bytes])
+  @read_labels([a.bytes, b.bytes, c.bytes, d.bytes, e.bytes, f.bytes])
+  Found { count: @read_readings(f), end }
 }
 
-fn Parser.read_cells(edit self, cells: [[u8]; 6]) {
+fn Parser.read_labels(edit self, cells: [[u8]; 6]) {
   read_name(cells[0], :no_bike, edit @row.bike)
   @row.load_kg = Load.of(number_in(cells[1], :bad_load)) else fail Problem.bad_load
   read_name(cells[2], :no_segment, edit @row.segment)
   @row.speed_kmh = Speed.of(number_in(cells[3], :bad_speed)) else fail Problem.bad_speed
   @row.rate_hz = Rate.of(number_in(cells[4], :bad_rate)) else fail Problem.bad_rate
+}
 
+// Returns none if the readings have to be left to `read_readings`.
+inline fn Parser.read_wide(edit self, text: [u8], comma: Size) -> Found? {
+  if @width is not :bytes64 { return none }
+  if @row.is_parked() { return wide_readings.check(text, comma) }
+  wide_readings.parse(text, comma, edit @readings)
+}
+
+// Returns how many there are, and leaves `read_wide` room for a row that's twice as long.
+fn Parser.read_readings(edit self, cell: [u8]) -> Size {
   @readings.clear()
-  if not vector_readings.parse(cells[5], edit @readings) { fail Problem.bad_reading }
-  if @readings.is_empty() { fail Problem.no_readings }
+  if not vector_readings.parse(cell, edit @readings) { fail Problem.bad_reading }
+  count = @readings.size
+  if count == 0 { fail Problem.no_readings }
+  @readings.grow_by(count + wide_readings.slack, 0)
+  count
 }
 
 // Splits a line without copying it, or returns none if it needs the CSV library. The last cell is

@@ -1,7 +1,13 @@
-// Parses the lines as if the header came before them.
-fn rows_in(text: [u8]) -> List<(Row, List<i16>)> {
-  var parser = Parser(), rows = List<(Row, List<i16>)>()
-  _ = parser.parse(concat(["\n", text, "\n"]), (row, readings) => rows.push((row, readings.list())))
+import random
+import ./plain_passes
+import ./rides { any_rows }
+
+// Parses the lines as if the header came before them. The blank ones after them let the wide code
+// read the last row too.
+fn rows_in(text: [u8], width: VectorWidth = :bytes64) -> List<(Row, List<i16>)> {
+  var parser = Parser(width), rows = List<(Row, List<i16>)>()
+  padded = concat(["\n", text, "\n".repeat(64)])
+  _ = parser.parse(padded, (row, readings) => rows.push((row, readings.list())))
   rows
 }
 
@@ -14,7 +20,7 @@ test "rows keep their labels, readings and line numbers" {
 }
 
 test "a line that hasn't ended is left for later" {
-  var parser = Parser()
+  var parser = Parser(:bytes64)
   expect parser.parse("a,0,Dam,15,200,1\na,0,Da", (_, _) => {}) == 17
   expect parser.parse("a,0,Da", (_, _) => {}) == 0
   expect parser.lines() == 1
@@ -68,5 +74,41 @@ test "one changed byte never causes a panic" (position: u8, byte: u8) {
   var text = copy "a,1.5,\"Dam\",15,200,10 -20\nb,0,Spui,9,50,30 40\n".bytes
   text[Int(position) % text.size] = byte
   rows = rows_in(text) catch _ { return }
-  expect rows.all(((_, readings)) => not readings.is_empty())
+  expect rows.all(((row, readings)) => row.is_parked() or not readings.is_empty())
+}
+
+test "a parked row's readings are checked too" {
+  expect rows_in("a,0,Dam,2.9,200,1 -32768")[0].1 == []
+  expect problem_with("a,0,Dam,0,200,1 {each("32768", "-32769", "1.5", "-", "1-2")}")
+    == :bad_reading
+}
+
+fn expect_same_as_plain(text: [u8], width: VectorWidth) {
+  bursts = plain_passes.bursts_in(text) catch expected {
+    _ = rows_in(text, width) catch found {
+      expect found == expected
+      return
+    }
+
+    panic("it accepted {expected}")
+  }
+
+  expect rows_in(text, width) == bursts.map(
+    burst => (burst.row, if burst.row.speed_kmh < 3.0 { List<i16>() } else { copy burst.readings })
+  )
+}
+
+test "rows with a few changed bytes are read or refused as in the plain version" (
+  seed: u32,
+  width: VectorWidth,
+) {
+  var rng = random.new(seed)
+  var text = any_rows(edit rng).first_items(6).join("\n").into_bytes()
+  for _ in 0..rng.below(4) {
+    at = rng.below(text.size + 1)
+    byte = rng.choice(concat([" ,.-+\"\r\n\t0019e", [0xc3]])) else panic("there's a choice")
+    if at < text.size and rng.below(2) == 0 { text[at] = byte } else { text.insert(at, byte) }
+  }
+
+  expect_same_as_plain(text, width)
 }

@@ -3,7 +3,6 @@ import ./logs { Row }
 import ./vector_vibration
 import ./vibration { Totals }
 
-const parked_below_kmh = 3.0  // GPS speed wanders, even when the bike stands still.
 const load_band_kg = 20
 
 // A load changes how the box shakes, so each bike is calibrated once for each band of load.
@@ -52,7 +51,7 @@ pub fn Recorder.add(edit self, row: Row, readings: [i16]) {
   // A parked row leaves no trace, whatever its labels and readings. It doesn't even end a pass.
   claim if row.speed_kmh < 3.0 { identical(self, old self) }
 
-  if row.speed_kmh < parked_below_kmh { return }
+  if row.is_parked() { return }
 
   min_load_kg =
     (row.load_kg.floor().to_int() else panic("a load is finite")).round_down(load_band_kg)

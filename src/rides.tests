@@ -27,7 +27,7 @@ pub fn any_rows(edit rng: random.Rng) -> List<Text> {
 }
 
 pub fn recorder_of(text: Str, jolt_threshold: u16) -> Recorder {
-  var parser = Parser(), recorder = Recorder(jolt_threshold)
+  var parser = Parser(:bytes64), recorder = Recorder(jolt_threshold)
   _ = parser.parse("{text}\n", (row, readings) => recorder.add(row, readings))
   recorder
 }
