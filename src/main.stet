@@ -9,6 +9,7 @@ import ./routes { Route }
 import ./streets { StreetMap }
 
 const default_jolt_mg = 1000
+const no_jolts = u16.max_value()  // Scores don't depend on jolts, so it's quickest not to find any.
 
 // Scores streets by how they shake a cargo box, and picks the gentlest route that's on time.
 // A LOG is CSV with the header bike,load_kg,segment,speed_kmh,rate_hz,readings_mg
@@ -62,7 +63,7 @@ fn fold_logs<S: Owned>(
 }
 
 fn calibrate(files: Logs) -> (List<Pass>, Calibration) {
-  passes = fold_logs(files, default_jolt_mg, List<Pass>(), (edit all, _, more) => all.extend(more))
+  passes = fold_logs(files, no_jolts, List<Pass>(), (edit all, _, more) => all.extend(more))
   calibration = Calibration(passes) catch e { fail Failure.bad_input("{e}") }
   (passes, calibration)
 }

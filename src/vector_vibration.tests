@@ -31,3 +31,25 @@ test "the widest swings don't overflow" {
   expect totals
     == Totals { squares: 5000 * square, fourths: 5000 * square * square, peak: 65_535, jolts: 1 }
 }
+
+test "any readings give the plain version's baseline" (
+  first: i16,
+  readings: List<i16>,
+  copies: u8,
+) {
+  all = [first].list() + readings.repeat(copies % 100)
+  expect baseline(all) == vibration.baseline(all)
+}
+
+test "the extreme readings' baselines don't overflow" {
+  reading = each(i16(-32_768), i16(32_767))
+  expect baseline(List.filled(3 * block_size + 7, reading)) == reading
+}
+
+// The quick sums hold a whole block's fourth powers up to a swing of 9,741, or 16 at 32,767.
+test "swings on either side of what the quick sums can hold give the plain version's totals" {
+  size = each(9741, 9742, 32_767, 32_768)
+  count = each(1, 2, 16, 17, block_size)
+  readings = List.filled(count, i16(-size)) + List.filled(block_size, i16(0))
+  expect measure(readings, 0, 1000) == vibration.measure(readings, 0, 1000)
+}
