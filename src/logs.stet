@@ -2,6 +2,7 @@
 // No cell holds a line break, so a log can be cut into parts at any line's end.
 import chip { VectorWidth }
 import csv
+import masks
 import ./vector_readings
 import ./wide_readings { Found }
 
@@ -51,12 +52,16 @@ pub fn check_header(line: [u8]) {
   }
 }
 
+// The labels of most rows fit in this many bytes.
+const head_size = 64
+
 // Parses lines that come after the header, and numbers them from 1. Each row is written over the
 // one before, so that a row costs no allocation.
 pub type Parser {
   width: VectorWidth,
   row: Row = Row {},
-  readings: List<i16> = [],  // the row's, and then spare room
+  head: [u8; head_size] = [0; head_size],  // of the line that gave `row` its first three labels
+  readings: List<i16> = [],                // the row's, and then spare room
 }
 
 pub fn Parser.new(width: VectorWidth) -> Parser { Parser { width } }
@@ -66,12 +71,15 @@ pub fn Parser.lines(self) -> Size { @row.line }
 
 // Passes each row to `add` with its readings, up to the last line break. Returns where it stopped.
 // A parked row's readings are checked, but left out.
-pub fn Parser.parse(edit self, text: [u8], add: fn(Row, [i16])) -> Size {
+pub simd fn Parser.parse(edit self, text: [u8], add: fn(Row, [i16])) -> Size {
   end = (text.find_last('\n') else return 0) + 1
   var at: Size = 0
   while at < end {
     @row.line += 1
-    found = @read_line(text[at..]) catch problem { fail BadLine { line: @row.line, problem } }
+    found = (@read_usual_line(text[at..]) else @read_line(text[at..])) catch problem {
+      fail BadLine { line: @row.line, problem }
+    }
+
     if found.count > 0 {
       add(@row, @readings[..if @row.is_parked() { 0 } else { found.count }])
     }
@@ -80,6 +88,32 @@ pub fn Parser.parse(edit self, text: [u8], add: fn(Row, [i16])) -> Size {
   }
 
   end
+}
+
+// The quick way to read the first line of the text, which never has to search for its end. Returns
+// none if it has to be left to `read_line`.
+inline fn Parser.read_usual_line(edit self, text: [u8]) -> Found? {
+  if @width is not :bytes64 or text.size < head_size { return none }
+  var head = [u8(0); head_size]
+  for k in 0..head_size { head[k] = text[k] }
+
+  var commas = masks.bitmask_x64(k => head[k] == ','), ends = [0; 5]
+  for i in 0..5 {
+    ends[i] = masks.first_set_bit(commas)
+    commas = masks.clear_first_set_bit(commas)
+  }
+
+  stop = masks.first_set_bit(masks.bitmask_x64(k => (head[k] == '"') | (head[k] == '\n')))
+  if stop <= ends[4] + 1 { return none }
+
+  // The bike, the load and the segment are usually those of the row before.
+  if masks.first_set_bit(masks.bitmask_x64(k => head[k] != @head[k])) <= ends[2] {
+    @read_setting(text[..ends[0]], text[ends[0] + 1..ends[1]], text[ends[1] + 1..ends[2]])
+    @head = head
+  }
+
+  @read_motion(text[ends[2] + 1..ends[3]], text[ends[3] + 1..ends[4]])
+  @read_wide(text, ends[4])
 }
 
 // Reads the first line of the text. A blank one has no readings.
@@ -99,11 +133,20 @@ fn Parser.read_line(edit self, text: [u8]) -> Found {
 }
 
 fn Parser.read_labels(edit self, cells: [[u8]; 6]) {
-  read_name(cells[0], :no_bike, edit @row.bike)
-  @row.load_kg = Load.of(number_in(cells[1], :bad_load)) else fail Problem.bad_load
-  read_name(cells[2], :no_segment, edit @row.segment)
-  @row.speed_kmh = Speed.of(number_in(cells[3], :bad_speed)) else fail Problem.bad_speed
-  @row.rate_hz = Rate.of(number_in(cells[4], :bad_rate)) else fail Problem.bad_rate
+  @head = [0; head_size]
+  @read_setting(cells[0], cells[1], cells[2])
+  @read_motion(cells[3], cells[4])
+}
+
+fn Parser.read_setting(edit self, bike: [u8], load: [u8], segment: [u8]) {
+  read_name(bike, :no_bike, edit @row.bike)
+  @row.load_kg = Load.of(number_in(load, :bad_load)) else fail Problem.bad_load
+  read_name(segment, :no_segment, edit @row.segment)
+}
+
+inline fn Parser.read_motion(edit self, speed: [u8], rate: [u8]) {
+  @row.speed_kmh = Speed.of(number_in(speed, :bad_speed)) else fail Problem.bad_speed
+  @row.rate_hz = Rate.of(number_in(rate, :bad_rate)) else fail Problem.bad_rate
 }
 
 // Returns none if the readings have to be left to `read_readings`.
@@ -145,10 +188,36 @@ fn split_quoted(content: [u8]) -> List<Text> {
 }
 
 fn read_name(cell: [u8], if_blank: Problem, edit name: Text) {
+  if not cell.is_empty() and cell == name.bytes { return }
   found = cell.trim().utf8() else fail Problem.not_utf8
   if found.is_empty() { fail if_blank }
   name.clear()
   name.add(found)
 }
 
-fn number_in(cell: [u8], problem: Problem) -> F64 { cell.trim().to_float() else fail problem }
+inline fn number_in(cell: [u8], problem: Problem) -> F64 {
+  if short_decimal(cell) is some(number) { return number }
+  cell.trim().to_float() else fail problem
+}
+
+const powers_of_ten = [1.0, 1e1, 1e2, 1e3, 1e4, 1e5, 1e6, 1e7]
+
+// Reads a number such as 14.6. Its digits and the power of ten are exact, so their quotient is the
+// nearest float, as from `to_float`.
+inline fn short_decimal(cell: [u8]) -> F64? {
+  tested claim if result is some(number) { cell.to_float() == number }
+
+  if not (1 <= cell.size <= powers_of_ten.size) { return none }
+  var digits = 0, places = 0
+  for i, byte in cell {
+    if byte.is_digit() {
+      digits = 10 * digits + (byte - '0')
+    } else if byte == '.' and places == 0 and 0 < i < cell.size - 1 {
+      places = cell.size - 1 - i
+    } else {
+      return none
+    }
+  }
+
+  if places == 0 { F64(digits) } else { F64(digits) / powers_of_ten[places] }
+}

@@ -112,3 +112,23 @@ test "rows with a few changed bytes are read or refused as in the plain version"
 
   expect_same_as_plain(text, width)
 }
+
+test "a short decimal is read exactly" (whole: u16, fraction: u8) {
+  cell = each("{whole}", "{whole}.{fraction % 10}", "{whole % 1000}.{fraction.zero_pad(4)}")
+  expect short_decimal(cell) is not none and short_decimal(cell) == cell.to_float()
+  expect short_decimal(each("", ".", "1.", ".5", "1.2.3", "1e2", "-1", "123456789")) is none
+}
+
+test "a row isn't given the labels of an earlier one that starts alike" {
+  between =
+    each(`"b",0,Spui,9,1,1`, "b,0,{"Spui".repeat(20)},9,1,1", "a,0,Dam ,9,1,1", "a,0,Dam2,9,1,1")
+  expect_same_as_plain("a,0,Dam,9,1,1\n{between}\na,0,Dam,9,1,1", :bytes64)
+}
+
+test "labels of any length are read as in the plain version" {
+  for size in 45..60 {
+    for cell in ["1", `"1"`, "", " "] {
+      expect_same_as_plain("a,0,{"x".repeat(size)},9,1,{cell}", :bytes64)
+    }
+  }
+}
