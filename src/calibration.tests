@@ -1,7 +1,7 @@
-import ./rides { passes_of, ride }
+import ./rides { map_of, ride, survey_of }
 
 fn gains_of(rows: [Text]) -> List<Text> {
-  Calibration(passes_of(rows)).gains
+  Calibration(survey_of(rows)).gains
     .map((setup, gain) => { "{setup.bike} {setup.min_load_kg} {gain.to_fixed(3)}" })
 }
 
@@ -50,15 +50,18 @@ test "a tie between groups doesn't depend on the order of the rows" {
 }
 
 test "a short or flat pass neither links a bike nor counts" {
-  passes = passes_of([
+  rows: List<Text> = [
     ride("a", "Dam", 5, kmh: 9.0),
     ride("b", "Dam", 4),
     ride("c", "Dam", 100, kmh: 8.9),
     ride("c", "Spui", 100),
-  ])
+  ]
 
-  calibration = Calibration(passes)
-  expect passes.map(pass => calibration.flaw(pass)) == [none, :flat, :too_short, :unlinked]
+  expect gains_of(rows) == ["a 0 1.000"]
+  expect map_of(rows).measured["Dam"].passes == 1
+  expect map_of(rows).unmeasured["Spui"] == :unlinked
+  expect map_of(rows[1..2]).unmeasured["Dam"] == :flat
+  expect map_of(rows[2..3]).unmeasured["Dam"] == :too_short
 }
 
 test "gains that multiply out of all reason are refused" {

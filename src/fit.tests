@@ -1,5 +1,13 @@
 import random
 
+data Observation { setup: Size, street: Size, level: F64 }
+
+fn offsets_of(observations: [Observation], setups: Size, streets: Size) -> List<F64> {
+  var batch = Observations.with_room(observations.size)
+  for seen in observations { batch.add(seen.setup, seen.street, seen.level) }
+  offsets([batch], List<Size>.filled_by(setups, setup => setup), setups, streets)
+}
+
 fn are_close(found: [F64], expected: [F64]) -> Bool {
   found.size == expected.size
     and List.filled_by(found.size, i => found[i] - expected[i]).all(gap => gap.abs() < 1e-6)
@@ -41,7 +49,7 @@ test "noisy levels give the plain version's offsets" (seed: u32) {
     }
   }
 
-  expect are_close(offsets(observations, setups, 3), plain_offsets(observations, setups, 3))
+  expect are_close(offsets_of(observations, setups, 3), plain_offsets(observations, setups, 3))
 }
 
 test "a long chain of bikes that each share one street with the next is solved" {
@@ -52,10 +60,13 @@ test "a long chain of bikes that each share one street with the next is solved" 
     }
   }
 
-  expect are_close(offsets(observations, 301, 302), List.filled_by(301, i => 0.01 * F64(i - 150)))
+  expect are_close(
+    offsets_of(observations, 301, 302),
+    List.filled_by(301, i => 0.01 * F64(i - 150)),
+  )
 }
 
 test "a lone setup has no offset" {
-  expect offsets([Observation { setup: 0, street: 0, level: 4.0 }], 1, 1) == [0.0]
-  expect offsets([], 0, 0) == []
+  expect offsets_of([Observation { setup: 0, street: 0, level: 4.0 }], 1, 1) == [0.0]
+  expect offsets_of([], 0, 0) == []
 }

@@ -7,6 +7,7 @@ import ./passes { Pass }
 import ./report
 import ./routes { Route }
 import ./streets { StreetMap }
+import ./survey { Survey }
 
 const default_jolt_mg = 1000
 const no_jolts = u16.max_value()  // Scores don't depend on jolts, so it's quickest not to find any.
@@ -62,15 +63,15 @@ fn fold_logs<S: Owned>(
   }
 }
 
-fn calibrate(files: Logs) -> (List<Pass>, Calibration) {
-  passes = fold_logs(files, no_jolts, List<Pass>(), (edit all, _, more) => all.extend(more))
-  calibration = Calibration(passes) catch e { fail Failure.bad_input("{e}") }
-  (passes, calibration)
+fn calibrate(files: Logs) -> (Survey, Calibration) {
+  survey = fold_logs(files, no_jolts, Survey(), (edit so_far, _, passes) => so_far.add_log(passes))
+  calibration = Calibration(survey) catch e { fail Failure.bad_input("{e}") }
+  (survey, calibration)
 }
 
 fn map_streets(files: Logs) -> StreetMap {
-  (passes, calibration) = calibrate(files)
-  StreetMap(passes, calibration)
+  (survey, calibration) = calibrate(files)
+  StreetMap(survey, calibration)
 }
 
 fn read_routes(file: cli.File) -> List<Route> {
@@ -106,8 +107,8 @@ fn run(options: Options) {
       print(report.passes_table(logs).render(options.csv))
     }
     :bikes(files) => {
-      (passes, calibration) = calibrate(files)
-      print(report.bikes_table(passes, calibration).render(options.csv))
+      (survey, calibration) = calibrate(files)
+      print(report.bikes_table(survey, calibration).render(options.csv))
     }
     :streets(files) => print(report.streets_table(map_streets(files)).render(options.csv))
     :route(files, chosen) => advise(files, chosen, options.csv)

@@ -6,6 +6,7 @@ import ./calibration { Calibration }
 import ./passes { Pass, Setup }
 import ./routes { Route }
 import ./streets { StreetMap }
+import ./survey { Survey }
 
 pub type Table { columns: List<(Text, Align)>, rows: List<List<Text>> }
 
@@ -61,10 +62,11 @@ fn pass_row(log_name: Str, pass: Pass) -> List<Text> {
   ]
 }
 
-pub fn bikes_table(passes: [Pass], calibration: Calibration) -> Table {
+pub fn bikes_table(survey: Survey, calibration: Calibration) -> Table {
   var counts = Map<Setup, Int>()
-  for pass in passes {
-    counts.get_or_insert(pass.setup, 0) += Int(calibration.flaw(pass) is none)
+  for setup in survey.flawed_setups { counts[setup] = 0 }
+  for setup, passes in survey.setups {
+    counts[setup] = if calibration.gain(setup) is none { 0 } else { passes }
   }
 
   Table {

@@ -4,6 +4,7 @@ import ./calibration { Calibration }
 import ./logs { Parser }
 import ./passes { Pass, Recorder }
 import ./streets { StreetMap }
+import ./survey { Survey }
 
 // Returns a log row of two seconds, in which every reading is `swing` mg from 1 g.
 pub fn ride(bike: Str, segment: Str, swing: Int, kmh: F64 = 15.0, load_kg: Int = 0) -> Text {
@@ -34,7 +35,13 @@ pub fn recorder_of(text: Str, jolt_threshold: u16) -> Recorder {
 
 pub fn passes_of(rows: [Text]) -> List<Pass> { recorder_of(rows.join("\n"), 1000).finish() }
 
+pub fn survey_of(rows: [Text]) -> Survey {
+  var survey = Survey()
+  survey.add_log(passes_of(rows))
+  survey
+}
+
 pub fn map_of(rows: [Text]) -> StreetMap {
-  passes = passes_of(rows)
-  StreetMap(passes, Calibration(passes))
+  survey = survey_of(rows)
+  StreetMap(survey, Calibration(survey))
 }

@@ -1,7 +1,7 @@
 // Reads the dispatcher's routes, and picks the gentlest one that's on time.
 import csv
-import ./calibration { reference_kmh }
 import ./streets { StreetMap }
+import ./survey { reference_kmh }
 
 pub type Seconds = Decimal(3)
 

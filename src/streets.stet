@@ -1,6 +1,6 @@
 // Scores each street segment, as a typical bike would feel it at the reference speed.
-import ./calibration { Calibration, Flaw, mean_square_at_reference, reference_kmh }
-import ./passes { Pass }
+import ./calibration { Calibration }
+import ./survey { Flaw, Powers, Segment, Survey }
 
 const bad_cobbles_score = 1000
 
@@ -23,20 +23,19 @@ pub type StreetMap {
   claim @assumed_score >= 1000
   claim every _, street in @measured { street.score <= @assumed_score }
 
-pub fn StreetMap.new(passes: [Pass], calibration: Calibration) -> StreetMap {
-  var tallies = Map<Text, Tally>(), unmeasured = Map<Text, Flaw>()
-  for pass in passes {
-    if calibration.flaw(pass) is some(flaw) {
-      unmeasured[pass.segment] = flaw
-      continue
+pub fn StreetMap.new(survey: Survey, calibration: Calibration) -> StreetMap {
+  gains = survey.setups.map((setup, _) => calibration.gain(setup))
+  totals = calibrated_totals(survey, gains)
+  var measured = Map<Text, Street>(), unmeasured = Map<Text, Flaw>()
+  for street, total in totals {
+    (name, segment) = (survey.segments.key_at(street), survey.segments.value_at(street))
+    if segment.passes > 0 and gains[segment.setup] is not none {
+      measured[name] = street_of(segment, total)
+    } else {
+      unmeasured[name] = segment.last_flaw
     }
-
-    gain = calibration.gain(pass.setup) else panic("a pass with no flaw has a gain")
-    tallies.get_or_insert(pass.segment, Tally {}).add(pass, gain)
   }
 
-  unmeasured.retain((segment, _) => not tallies.has(segment))
-  measured = Map.of_pairs(tallies.map((segment, tally) => (copy segment, tally.street())))
   var assumed_score = bad_cobbles_score
   for _, street in measured { assumed_score = max(assumed_score, street.score) }
   StreetMap { measured, unmeasured, assumed_score }
@@ -61,33 +60,31 @@ pub fn StreetMap.score_to_charge(self, segment: Str, meters: F64) -> Int {
   if @covers(segment, meters) { @measured[segment].score } else { @assumed_score }
 }
 
-// A street's passes, each weighted by its length.
-type Tally {
-  passes: Size = 0,
-  meters: F64 = 0.0,
-  longest_pass_meters: F64 = 0.0,
-  squares: F64 = 0.0,
-  fourths: F64 = 0.0,
+// Adds up each street's passes, with their gains divided out. Each is weighted by its length.
+fn calibrated_totals(survey: Survey, gains: [F64?]) -> List<Powers> {
+  var totals = List.filled(survey.segments.size, Powers { squares: 0.0, fourths: 0.0 })
+  for log, batch in survey.observations {
+    powers = survey.powers[log]
+    for run in batch.runs {
+      gain = gains[run.setup] else continue
+      (squared, fourth) = (gain.powi(2), gain.powi(4))
+      for i in run.start..run.end {
+        edit total = totals[batch.streets[i]]
+        total.squares += powers[i].squares / squared
+        total.fourths += powers[i].fourths / fourth
+      }
+    }
+  }
+
+  totals
 }
 
-fn Tally.add(edit self, pass: Pass, gain: F64) {
-  // Squares grow with speed, so fourth powers grow with its square.
-  mean_fourth = F64(pass.totals.fourths) / F64(pass.readings)
-  at_reference = mean_fourth * reference_kmh.powi(2) / pass.mean_squared_speed
-
-  @passes += 1
-  @meters += pass.meters
-  @longest_pass_meters = max(@longest_pass_meters, pass.meters)
-  @squares += pass.meters * mean_square_at_reference(pass) / gain.powi(2)
-  @fourths += pass.meters * at_reference / gain.powi(4)
-}
-
-fn Tally.street(self) -> Street {
+fn street_of(segment: Segment, total: Powers) -> Street {
   Street {
-    score: whole_mg((@fourths / @meters).sqrt().sqrt()),
-    rms: whole_mg((@squares / @meters).sqrt()),
-    passes: @passes,
-    longest_pass_meters: @longest_pass_meters,
+    score: whole_mg((total.fourths / segment.meters).sqrt().sqrt()),
+    rms: whole_mg((total.squares / segment.meters).sqrt()),
+    passes: segment.passes,
+    longest_pass_meters: segment.longest_pass_meters,
   }
 }
 

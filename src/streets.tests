@@ -1,4 +1,6 @@
-import ./rides { map_of, ride }
+import random
+import ./plain_streets
+import ./rides { any_rows, map_of, passes_of, ride }
 
 fn scores_of(rows: [Text]) -> List<Text> {
   map_of(rows).measured.map((segment, street) => "{segment} {street.score} {street.rms}")
@@ -60,4 +62,19 @@ test "a pass has to cover three quarters of a segment, and two over one corner d
   map = map_of([fifteen_meters, ride("a", "Spui", 30), fifteen_meters])
   expect map.score_to_charge("Dam", 20.0) == 22
   expect map.score_to_charge("Dam", 20.1) == 1000
+}
+
+test "any logs give the plain version's gains and streets" (seed: u32) {
+  var rng = random.new(seed), survey = Survey()
+  logs = List.filled_by(
+    1 + rng.below(3),
+    _ => passes_of(any_rows(edit rng).first_items(1 + rng.below(60))),
+  )
+  for passes in logs { survey.add_log(passes) }
+  calibration = Calibration(survey)
+  map = StreetMap(survey, calibration)
+
+  gains = plain_streets.gains_of(logs.flatten())
+  expect logs.flatten().all(pass => calibration.gain(pass.setup) == gains.get(pass.setup))
+  expect (map.measured, map.unmeasured) == plain_streets.streets_of(logs.flatten())
 }
