@@ -1,7 +1,9 @@
 import cli
+import cores
 import io
 import system
 import ./calibration { Calibration }
+import ./listing { Listing }
 import ./log_files
 import ./passes { Pass }
 import ./report
@@ -79,10 +81,25 @@ fn read_routes(file: cli.File) -> List<Route> {
   routes.parse(text) catch e { fail Failure.bad_input("{file.text()}: {e}") }
 }
 
-fn print(text: Str) {
+fn print(text: [u8]) {
   io.with_stdout(add => add(text)) catch e {
     fail Failure.lost_output("the output is incomplete: {e}")
   }
+}
+
+fn list_passes(files: Logs, jolt_threshold: u16, as_csv: Bool) {
+  all = fold_logs(files, jolt_threshold, Listing(), (edit so_far, log, passes) => {
+    so_far.add_log(name_of(files[log]), passes)
+  })
+
+  print(all.heading(as_csv))
+  _ = cores.fold(
+    all.pages,
+    :in_order,
+    0,
+    page => all.render(page, as_csv),
+    (edit _, take text) => print(text),
+  )
 }
 
 fn advise(files: Logs, options: RouteOptions, as_csv: Bool) {
@@ -99,13 +116,7 @@ fn advise(files: Logs, options: RouteOptions, as_csv: Bool) {
 
 fn run(options: Options) {
   match options.command {
-    :passes(files, chosen) => {
-      logs = fold_logs(files, chosen.jolt, List<(Text, List<Pass>)>(), (edit all, log, passes) => {
-        all.push((name_of(files[log]), passes))
-      })
-
-      print(report.passes_table(logs).render(options.csv))
-    }
+    :passes(files, chosen) => list_passes(files, chosen.jolt, options.csv)
     :bikes(files) => {
       (survey, calibration) = calibrate(files)
       print(report.bikes_table(survey, calibration).render(options.csv))

@@ -3,7 +3,7 @@ import csv
 import printf
 import unicode { Align }
 import ./calibration { Calibration }
-import ./passes { Pass, Setup }
+import ./passes { Setup }
 import ./routes { Route }
 import ./streets { StreetMap }
 import ./survey { Survey }
@@ -20,46 +20,6 @@ pub fn Table.render(take self, as_csv: Bool) -> Text {
   var writer = csv.Writer.for_people(',', line_ending: :lf)
   for row in rows { writer.write_row(row) }
   writer.take_text()
-}
-
-// `logs` has the name and the passes of each log.
-pub fn passes_table(logs: [(Text, List<Pass>)]) -> Table {
-  Table {
-    columns: [
-      ("start", :left),
-      ("segment", :left),
-      ("bike", :left),
-      ("load_kg", :right),
-      ("kmh", :right),
-      ("meters", :right),
-      ("mean_square", :right),
-      ("fourth_total", :right),
-      ("jolts", :right),
-      ("peak_mg", :right),
-      ("peak_m", :right),
-      ("peak_line", :right),
-      ("peak_reading", :right),
-    ],
-    rows: logs.flat_map(((name, passes)) => passes.map(pass => pass_row(name, pass))),
-  }
-}
-
-fn pass_row(log_name: Str, pass: Pass) -> List<Text> {
-  [
-    "{log_name}:{pass.line}",
-    pass.segment,
-    pass.setup.bike,
-    pass.setup.load_text(),
-    pass.mean_speed.to_fixed(1),
-    pass.meters.to_fixed(1),
-    pass.mean_square().to_fixed(1),
-    "{pass.totals.fourths}",
-    "{pass.totals.jolts}",
-    "{pass.totals.peak}",
-    pass.peak_position.meters.to_fixed(1),
-    "{pass.peak_position.line}",
-    "{pass.peak_position.reading}",
-  ]
 }
 
 pub fn bikes_table(survey: Survey, calibration: Calibration) -> Table {
