@@ -1,16 +1,15 @@
 // Reads logs in parts. All cores read, parse and measure those, and they're joined up in order.
-import chip { VectorWidth }
 import cores
 import io
 import streams
 import system
 import ./logs { BadLine, Parser }
 import ./passes { Pass, Recorder }
+import ./vector_readings
 
 // Only the threshold changes any answer. The sizes are in bytes.
 pub data Options {
   jolt_threshold: u16,
-  width: VectorWidth,
   part_size: Size = 1 << 22,   // of a file
   piece_size: Size = 1 << 18,  // of a pipe, whose parts have to wait in memory
   read_size: Size = 1 << 16,   // small enough to be parsed while it's still in the cache
@@ -112,7 +111,7 @@ type Part { recorder: Recorder, lines: Size, bad_line: BadLine? }
 
 // Returns none at the end of a log.
 fn Job.run(take self, options: Options) -> Part? {
-  var parser = Parser(options.width)
+  var parser = Parser()
   var recorder = Recorder(options.jolt_threshold)
   var bad_line: BadLine? = none
   {
@@ -128,8 +127,9 @@ fn Job.run(take self, options: Options) -> Part? {
   Part { recorder, lines: parser.lines(), bad_line }
 }
 
-// The system copies a sixth faster to a place that's aligned as the place in the file is.
-const alignment = 64
+// The system copies a sixth faster to a place that's aligned as the place in the file is. The
+// scanner likes that too, and a window's margin before the first line.
+const alignment = vector_readings.window_size
 
 fn read_span(
   file: io.File,
@@ -139,19 +139,19 @@ fn read_span(
   edit parser: Parser,
   edit recorder: Recorder,
 ) {
-  // The buffer starts with `waiting` bytes of an unfinished line, which lie at `start`.
+  // The buffer has `waiting` bytes of an unfinished line, at `start`.
   var buffer = List<u8>(), start = 0, waiting = 0, at = from
   while at < to {
     // A long line is read in doubling steps, so that it isn't searched again and again.
     size = min((at + waiting + options.read_size).round_down(options.read_size), to) - at
-    aligned = (at - waiting) % alignment
+    aligned = alignment + (at - waiting) % alignment
     buffer.grow_to(aligned + waiting + size, 0)
     buffer.copy_items(start, aligned, waiting)
-    edit text = buffer[aligned..aligned + waiting + size]
-    if file.read_at(at, edit text[waiting..]) < size { fail file.error(:busy) }
+    edit text = buffer[..aligned + waiting + size]
+    if file.read_at(at, edit text[aligned + waiting..]) < size { fail file.error(:busy) }
 
-    parsed = record(text, edit parser, edit recorder)
-    (start, waiting, at) = (aligned + parsed, text.size - parsed, at + size)
+    start = record(text, aligned, edit parser, edit recorder)
+    (waiting, at) = (text.size - start, at + size)
   }
 
   read_last_lines(buffer[start..start + waiting], edit parser, edit recorder)
@@ -159,12 +159,14 @@ fn read_span(
 
 // The last line of a log needn't end with a line break.
 fn read_last_lines(text: [u8], edit parser: Parser, edit recorder: Recorder) {
-  rest = text[record(text, edit parser, edit recorder)..]
-  if not rest.is_empty() { _ = record(concat([rest, "\n"]), edit parser, edit recorder) }
+  rest = text[record(text, 0, edit parser, edit recorder)..]
+  if not rest.is_empty() {
+    _ = record(concat([rest, "\n"]), 0, edit parser, edit recorder)
+  }
 }
 
-fn record(text: [u8], edit parser: Parser, edit recorder: Recorder) -> Size {
-  parser.parse(text, (row, readings) => recorder.add(row, readings))
+fn record(text: [u8], start: Size, edit parser: Parser, edit recorder: Recorder) -> Size {
+  parser.parse(text, start, (row, readings) => recorder.add(row, readings))
 }
 
 // The parts of one log so far, and the header's line.

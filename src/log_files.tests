@@ -10,7 +10,6 @@ with Fs, Disk, FileInfo, FileControl = FakeDisk.new(), Stdin = FakeStdin.new("")
 fn any_sizes(edit rng: random.Rng) -> Options {
   Options {
     jolt_threshold: 300,
-    width: rng.choice(VectorWidth.all) else panic("there's a choice"),
     part_size: 1 + rng.below(2000),
     piece_size: 1 + rng.below(2000),
     read_size: 1 + rng.below(700),
@@ -54,7 +53,7 @@ test "the first bad line is reported, even if a later log is missing" (seed: u32
 }
 
 test "a log that's replaced while it's being read is still read to its end" {
-  options = Options { jolt_threshold: 300, width: :bytes64, part_size: 1 }
+  options = Options { jolt_threshold: 300, part_size: 1 }
   io.save("log", header + "a,0,Dam,9,1,1\n".repeat(3))
   var log = OpenLog("log", options), lines = 0
   while log.next(options) is some(job) {
@@ -66,7 +65,7 @@ test "a log that's replaced while it's being read is still read to its end" {
 }
 
 test "a log that shrinks while it's being read is refused" {
-  options = Options { jolt_threshold: 300, width: :bytes64 }
+  options = Options { jolt_threshold: 300 }
   io.save("log", header + "a,0,Dam,9,1,1\n".repeat(3))
   var log = OpenLog("log", options)
   job = log.next(options) else panic("the log has rows")

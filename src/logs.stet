@@ -1,10 +1,8 @@
 // Parses the couriers' logs. A log is CSV, and each row has a burst of readings with its labels.
 // No cell holds a line break, so a log can be cut into parts at any line's end.
-import chip { VectorWidth }
 import csv
 import masks
-import ./vector_readings
-import ./wide_readings { Found }
+import ./vector_readings { Scanner }
 
 const header = "bike,load_kg,segment,speed_kmh,rate_hz,readings_mg"
 const parked_below_kmh = 3.0  // GPS speed wanders, even when the bike stands still.
@@ -55,45 +53,64 @@ pub fn check_header(line: [u8]) {
 // The labels of most rows fit in this many bytes.
 const head_size = 64
 
+// Lines are scanned about this many bytes at a time, which fit in the first-level cache.
+const scan_size = 1 << 14
+
 // Parses lines that come after the header, and numbers them from 1. Each row is written over the
 // one before, so that a row costs no allocation.
 pub type Parser {
-  width: VectorWidth,
   row: Row = Row {},
   head: [u8; head_size] = [0; head_size],  // of the line that gave `row` its first three labels
-  readings: List<i16> = [],                // the row's, and then spare room
+  scanner: Scanner = Scanner(),
 }
 
-pub fn Parser.new(width: VectorWidth) -> Parser { Parser { width } }
+pub fn Parser.new() -> Parser { Parser {} }
 
 // Returns the number of lines so far, blank ones included.
 pub fn Parser.lines(self) -> Size { @row.line }
 
-// Passes each row to `add` with its readings, up to the last line break. Returns where it stopped.
-// A parked row's readings are checked, but left out.
-pub simd fn Parser.parse(edit self, text: [u8], add: fn(Row, [i16])) -> Size {
-  end = (text.find_last('\n') else return 0) + 1
-  var at: Size = 0
+// Passes each row to `add` with its readings, from `start` up to the last line break. Returns where
+// it stopped. A parked row's readings are checked, but left out.
+pub simd fn Parser.parse(edit self, text: [u8], start: Size, add: fn(Row, [i16])) -> Size {
+  end = start + (text[start..].find_last('\n') else return start) + 1
+  var at = start, scanned = start
   while at < end {
+    if at == scanned {
+      near_end = min(at + scan_size, end - 1)
+      scanned = near_end + text[near_end..].find_or_end('\n') + 1
+      @scanner.scan(text, at, scanned)
+    }
+
     @row.line += 1
-    found = (@read_usual_line(text[at..]) else @read_line(text[at..])) catch problem {
-      fail BadLine { line: @row.line, problem }
-    }
-
-    if found.count > 0 {
-      add(@row, @readings[..if @row.is_parked() { 0 } else { found.count }])
-    }
-
-    at += found.end + 1
+    at = @read_line(text, at, add) catch problem { fail BadLine { line: @row.line, problem } }
   }
 
   end
 }
 
-// The quick way to read the first line of the text, which never has to search for its end. Returns
-// none if it has to be left to `read_line`.
-inline fn Parser.read_usual_line(edit self, text: [u8]) -> Found? {
-  if @width is not :bytes64 or text.size < head_size { return none }
+// Returns where the next line starts.
+inline fn Parser.read_line(edit self, text: [u8], at: Size, add: fn(Row, [i16])) -> Size {
+  comma = @read_usual_labels(text[at..]) else @read_unquoted_labels(text[at..].cut('\n').0)
+  if comma is some(offset) and @scanner.line_feed_after(text, at + offset) is some(line_feed) {
+    cell = text[at + offset + 1..line_feed + 1]
+    if cell[0] <= ' ' and cell.trim().is_empty() { fail Problem.no_readings }
+    add(@row, if @row.is_parked() { [] } else { @scanner.readings(text, at + offset, line_feed) })
+    return line_feed + 1
+  }
+
+  line = text[at..].cut('\n').0
+  if not line.trim().is_empty() {
+    readings = @read_odd_line(line.trim())
+    add(@row, if @row.is_parked() { [] } else { readings[..] })
+  }
+
+  at + line.size + 1
+}
+
+// Returns the position of the comma before the readings, or none if the labels are long or quoted.
+// This never has to search for the end of the line.
+inline fn Parser.read_usual_labels(edit self, text: [u8]) -> Size? {
+  if text.size < head_size { return none }
   var head = [u8(0); head_size]
   for k in 0..head_size { head[k] = text[k] }
 
@@ -113,23 +130,26 @@ inline fn Parser.read_usual_line(edit self, text: [u8]) -> Found? {
   }
 
   @read_motion(text[ends[2] + 1..ends[3]], text[ends[3] + 1..ends[4]])
-  @read_wide(text, ends[4])
+  ends[4]
 }
 
-// Reads the first line of the text. A blank one has no readings.
-fn Parser.read_line(edit self, text: [u8]) -> Found {
-  end = text.find_or_end('\n')
-  content = text[..end].trim()
-  if content.is_empty() { return Found { count: 0, end } }
+// The same for labels of any length.
+fn Parser.read_unquoted_labels(edit self, line: [u8]) -> Size? {
+  cells = try split_unquoted(line)
+  @read_labels(cells)
+  line.size - cells[5].size - 1
+}
+
+// Reads any line that isn't blank, and returns its readings.
+fn Parser.read_odd_line(edit self, content: [u8]) -> List<i16> {
   if split_unquoted(content) is some(cells) {
     @read_labels(cells)
-    comma = text[..end].trim_end().size - cells[5].size - 1
-    return @read_wide(text, comma) else Found { count: @read_readings(cells[5]), end }
+    return readings_in(cells[5])
   }
 
   [a, b, c, d, e, f] = split_quoted(content) else fail Problem.bad_cells
   @read_labels([a.bytes, b.bytes, c.bytes, d.bytes, e.bytes, f.bytes])
-  Found { count: @read_readings(f), end }
+  readings_in(f)
 }
 
 fn Parser.read_labels(edit self, cells: [[u8]; 6]) {
@@ -149,21 +169,11 @@ inline fn Parser.read_motion(edit self, speed: [u8], rate: [u8]) {
   @row.rate_hz = Rate.of(number_in(rate, :bad_rate)) else fail Problem.bad_rate
 }
 
-// Returns none if the readings have to be left to `read_readings`.
-inline fn Parser.read_wide(edit self, text: [u8], comma: Size) -> Found? {
-  if @width is not :bytes64 { return none }
-  if @row.is_parked() { return wide_readings.check(text, comma) }
-  wide_readings.parse(text, comma, edit @readings)
-}
-
-// Returns how many there are, and leaves `read_wide` room for a row that's twice as long.
-fn Parser.read_readings(edit self, cell: [u8]) -> Size {
-  @readings.clear()
-  if not vector_readings.parse(cell, edit @readings) { fail Problem.bad_reading }
-  count = @readings.size
-  if count == 0 { fail Problem.no_readings }
-  @readings.grow_by(count + wide_readings.slack, 0)
-  count
+fn readings_in(cell: [u8]) -> List<i16> {
+  var readings = List<i16>()
+  if not vector_readings.parse(cell, edit readings) { fail Problem.bad_reading }
+  if readings.is_empty() { fail Problem.no_readings }
+  readings
 }
 
 // Splits a line without copying it, or returns none if it needs the CSV library. The last cell is

@@ -2,12 +2,12 @@ import random
 import ./plain_passes
 import ./rides { any_rows }
 
-// Parses the lines as if the header came before them. The blank ones after them let the wide code
-// read the last row too.
-fn rows_in(text: [u8], width: VectorWidth = :bytes64) -> List<(Row, List<i16>)> {
-  var parser = Parser(width), rows = List<(Row, List<i16>)>()
+// Parses the lines as if the header came before them. The blank ones after them let the last row's
+// labels be read the usual way.
+fn rows_in(text: [u8]) -> List<(Row, List<i16>)> {
+  var parser = Parser(), rows = List<(Row, List<i16>)>()
   padded = concat(["\n", text, "\n".repeat(64)])
-  _ = parser.parse(padded, (row, readings) => rows.push((row, readings.list())))
+  _ = parser.parse(padded, 0, (row, readings) => rows.push((row, readings.list())))
   rows
 }
 
@@ -20,9 +20,9 @@ test "rows keep their labels, readings and line numbers" {
 }
 
 test "a line that hasn't ended is left for later" {
-  var parser = Parser(:bytes64)
-  expect parser.parse("a,0,Dam,15,200,1\na,0,Da", (_, _) => {}) == 17
-  expect parser.parse("a,0,Da", (_, _) => {}) == 0
+  var parser = Parser()
+  expect parser.parse("a,0,Dam,15,200,1\na,0,Da", 0, (_, _) => {}) == 17
+  expect parser.parse("a,0,Da", 0, (_, _) => {}) == 0
   expect parser.lines() == 1
 }
 
@@ -83,9 +83,9 @@ test "a parked row's readings are checked too" {
     == :bad_reading
 }
 
-fn expect_same_as_plain(text: [u8], width: VectorWidth) {
+fn expect_same_as_plain(text: [u8]) {
   bursts = plain_passes.bursts_in(text) catch expected {
-    _ = rows_in(text, width) catch found {
+    _ = rows_in(text) catch found {
       expect found == expected
       return
     }
@@ -93,15 +93,12 @@ fn expect_same_as_plain(text: [u8], width: VectorWidth) {
     panic("it accepted {expected}")
   }
 
-  expect rows_in(text, width) == bursts.map(
+  expect rows_in(text) == bursts.map(
     burst => (burst.row, if burst.row.speed_kmh < 3.0 { List<i16>() } else { copy burst.readings })
   )
 }
 
-test "rows with a few changed bytes are read or refused as in the plain version" (
-  seed: u32,
-  width: VectorWidth,
-) {
+test "rows with a few changed bytes are read or refused as in the plain version" (seed: u32) {
   var rng = random.new(seed)
   var text = any_rows(edit rng).first_items(6).join("\n").into_bytes()
   for _ in 0..rng.below(4) {
@@ -110,7 +107,7 @@ test "rows with a few changed bytes are read or refused as in the plain version"
     if at < text.size and rng.below(2) == 0 { text[at] = byte } else { text.insert(at, byte) }
   }
 
-  expect_same_as_plain(text, width)
+  expect_same_as_plain(text)
 }
 
 test "a short decimal is read exactly" (whole: u16, fraction: u8) {
@@ -122,13 +119,18 @@ test "a short decimal is read exactly" (whole: u16, fraction: u8) {
 test "a row isn't given the labels of an earlier one that starts alike" {
   between =
     each(`"b",0,Spui,9,1,1`, "b,0,{"Spui".repeat(20)},9,1,1", "a,0,Dam ,9,1,1", "a,0,Dam2,9,1,1")
-  expect_same_as_plain("a,0,Dam,9,1,1\n{between}\na,0,Dam,9,1,1", :bytes64)
+  expect_same_as_plain("a,0,Dam,9,1,1\n{between}\na,0,Dam,9,1,1")
 }
 
 test "labels of any length are read as in the plain version" {
   for size in 45..60 {
-    for cell in ["1", `"1"`, "", " "] {
-      expect_same_as_plain("a,0,{"x".repeat(size)},9,1,{cell}", :bytes64)
-    }
+    for cell in ["1", `"1"`, "", " "] { expect_same_as_plain("a,0,{"x".repeat(size)},9,1,{cell}") }
   }
+}
+
+test "a text of several scans, with a line that's longer than one, is read as in the plain version" {
+  var rng = random.new(1), rows = List<Text>()
+  for _ in 0..20 { rows.append(any_rows(edit rng)) }
+  rows.insert(rows.size / 2, "a,0,Dam,9,1,{"1 -20 300 ".repeat(scan_size / 4)}")
+  expect_same_as_plain(rows.join("\n"))
 }

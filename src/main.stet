@@ -56,8 +56,7 @@ fn fold_logs<S: Owned>(
   add: concurrent fn(edit S, Size, List<Pass>),
 ) -> S {
   paths = files.map(file => file.path())
-  options = log_files.Options { jolt_threshold, width: Chip.vector_width() }
-  log_files.fold(paths, options, initial, add) catch e {
+  log_files.fold(paths, log_files.Options { jolt_threshold }, initial, add) catch e {
     fail Failure.bad_input(match e {
       io.Error(error) => "{error.unquoted()}"
       log_files.BadLog(bad) => "{name_of(files[bad.log])}: {bad.bad_line}"

@@ -28,8 +28,8 @@ pub fn any_rows(edit rng: random.Rng) -> List<Text> {
 }
 
 pub fn recorder_of(text: Str, jolt_threshold: u16) -> Recorder {
-  var parser = Parser(:bytes64), recorder = Recorder(jolt_threshold)
-  _ = parser.parse("{text}\n", (row, readings) => recorder.add(row, readings))
+  var parser = Parser(), recorder = Recorder(jolt_threshold)
+  _ = parser.parse("{text}\n", 0, (row, readings) => recorder.add(row, readings))
   recorder
 }
 

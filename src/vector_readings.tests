@@ -1,21 +1,31 @@
 import random
 
-// Numbers of one to four digits, as a logger writes them. With `digits: 1` they're packed densely.
+// Numbers of one to five digits, as a logger writes them. With `digits: 1` they're packed densely.
 fn usual_cell(seed: u32, count: u8, digits: Int) -> (Text, List<i16>) {
   var rng = random.new(seed)
   numbers = List.filled_by(count, _ => {
-    size = rng.below(10.pow(1 + rng.below(digits)))
+    size = rng.below(min(10.pow(1 + rng.below(digits)), 32_768))
     i16(if rng.below(4) == 0 { -size } else { size })
   })
 
   (numbers.map(number => "{number}").join(" "), numbers)
 }
 
-test "the vector code reads a usual cell by itself" (seed: u32, count: u8, digits: u8) {
-  (cell, numbers) = usual_cell(seed, count, 1 + digits % 4)
-  var readings: List<i16> = [7]
-  expect parse_usual(cell, edit readings)
-  expect readings[0] == 7 and readings[1..] == numbers
+// Returns what the vector code reads by itself, in a scanner that has garbage from an earlier scan.
+fn scanned(cell: Str, offset: Size = 0) -> List<i16> {
+  var scanner = Scanner()
+  garbage = "-12 3-x45678 ".repeat(200) + "\n"
+  scanner.scan(garbage, 0, garbage.size)
+
+  text = garbage[..offset] + "9,{cell}\n"
+  scanner.scan(text, offset, text.size)
+  expect scanner.line_feed_after(text, offset + 1) == text.size - 1
+  scanner.readings(text, offset + 1, text.size - 1).list()
+}
+
+test "the vector code reads a usual cell by itself" (seed: u32, count: u8, digits: u8, offset: u8) {
+  (cell, numbers) = usual_cell(seed, count, 1 + digits % 5)
+  expect scanned(each("", "  ") + cell + each("", " ", "\r"), offset) == numbers
 }
 
 fn expect_same_as_plain(cell: [u8]) {
@@ -25,12 +35,12 @@ fn expect_same_as_plain(cell: [u8]) {
 }
 
 test "a cell with one changed byte reads as in the plain version" (seed: u32, at: u8, byte: u8) {
-  var cell = usual_cell(seed, 60, 4).0.into_bytes()
+  var cell = usual_cell(seed, 60, 5).0.into_bytes()
   cell[Int(at) % cell.size] = byte
   expect_same_as_plain(cell)
 }
 
-test "an odd word reads as in the plain version, on either side of a block's edge" {
+test "an odd word reads as in the plain version, on either side of a window's edge" {
   word = each(
     "-9999",
     "0007",
@@ -38,6 +48,11 @@ test "an odd word reads as in the plain version, on either side of a block's edg
     "10000",
     "-32768",
     "32768",
+    "-32769",
+    "000001",
+    "100000",
+    "1\r2",
+    "1\n2",
     "+5",
     "-",
     "--1",
@@ -48,13 +63,12 @@ test "an odd word reads as in the plain version, on either side of a block's edg
     "/",
     ":",
   )
-  for offset in [0, 1, 57, 58, 59, 60, 61, 62, 63, 64, 65] {
+  for offset in [0, 1, 55, 56, 57, 58, 59, 60, 61, 62, 63, 64, 65] {
     for after in ["", " 12"] { expect_same_as_plain(" ".repeat(offset) + word + after) }
   }
 }
 
-test "a block holds up to 32 readings" {
-  var readings = List<i16>()
-  expect parse_usual("1 ".repeat(100), edit readings)
-  expect readings == List.filled(100, i16(1))
+test "a window holds up to 32 readings, and a row any number of windows" {
+  count = each(100, 5000)
+  expect scanned("1 ".repeat(count)) == List.filled(count, i16(1))
 }
