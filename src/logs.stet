@@ -20,6 +20,9 @@ pub data Row {
   segment: Text = "",
   speed_kmh: Speed = 0.0,
   rate_hz: Rate = 1.0,
+
+  // It starts at 1, and goes up whenever the bike, the load or the segment may have changed.
+  edition: Size = 0,
 }
 
 pub fn Row.is_parked(self) -> Bool { @speed_kmh < parked_below_kmh }
@@ -61,6 +64,7 @@ const scan_size = 1 << 14
 pub type Parser {
   row: Row = Row {},
   head: [u8; head_size] = [0; head_size],  // of the line that gave `row` its first three labels
+  rate_word: u64 = 0,                      // from the start of the cell that gave `row` its rate
   scanner: Scanner = Scanner(),
 }
 
@@ -107,10 +111,10 @@ inline fn Parser.read_line(edit self, text: [u8], at: Size, add: fn(Row, [i16]))
   at + line.size + 1
 }
 
-// Returns the position of the comma before the readings, or none if the labels are long or quoted.
+// Returns the position of the comma before the readings, or none if the labels are long or odd.
 // This never has to search for the end of the line.
 inline fn Parser.read_usual_labels(edit self, text: [u8]) -> Size? {
-  if text.size < head_size { return none }
+  if text.size < head_size + 8 { return none }
   var head = [u8(0); head_size]
   for k in 0..head_size { head[k] = text[k] }
 
@@ -129,7 +133,18 @@ inline fn Parser.read_usual_labels(edit self, text: [u8]) -> Size? {
     @head = head
   }
 
-  @read_motion(text[ends[2] + 1..ends[3]], text[ends[3] + 1..ends[4]])
+  speed = try short_decimal(text.load_le64(ends[2] + 1), ends[3] - ends[2] - 1)
+  @row.speed_kmh = try Speed.of(speed)
+
+  // With its comma, the rate's cell is usually in one word, which is usually the last row's.
+  rate_size = ends[4] - ends[3] - 1
+  if rate_size >= 8 { return none }
+  rate_word = text.load_le64(ends[3] + 1)
+  if (rate_word ^ @rate_word) <<% (56 - 8 * rate_size) != 0 {
+    @row.rate_hz = try Rate.of(try short_decimal(rate_word, rate_size))
+    @rate_word = rate_word
+  }
+
   ends[4]
 }
 
@@ -153,20 +168,17 @@ fn Parser.read_odd_line(edit self, content: [u8]) -> List<i16> {
 }
 
 fn Parser.read_labels(edit self, cells: [[u8]; 6]) {
-  @head = [0; head_size]
+  (@head, @rate_word) = ([0; head_size], 0)
   @read_setting(cells[0], cells[1], cells[2])
-  @read_motion(cells[3], cells[4])
+  @row.speed_kmh = Speed.of(number_in(cells[3], :bad_speed)) else fail Problem.bad_speed
+  @row.rate_hz = Rate.of(number_in(cells[4], :bad_rate)) else fail Problem.bad_rate
 }
 
 fn Parser.read_setting(edit self, bike: [u8], load: [u8], segment: [u8]) {
+  @row.edition += 1
   read_name(bike, :no_bike, edit @row.bike)
   @row.load_kg = Load.of(number_in(load, :bad_load)) else fail Problem.bad_load
   read_name(segment, :no_segment, edit @row.segment)
-}
-
-inline fn Parser.read_motion(edit self, speed: [u8], rate: [u8]) {
-  @row.speed_kmh = Speed.of(number_in(speed, :bad_speed)) else fail Problem.bad_speed
-  @row.rate_hz = Rate.of(number_in(rate, :bad_rate)) else fail Problem.bad_rate
 }
 
 fn readings_in(cell: [u8]) -> List<i16> {
@@ -205,29 +217,32 @@ fn read_name(cell: [u8], if_blank: Problem, edit name: Text) {
   name.add(found)
 }
 
-inline fn number_in(cell: [u8], problem: Problem) -> F64 {
-  if short_decimal(cell) is some(number) { return number }
-  cell.trim().to_float() else fail problem
-}
+fn number_in(cell: [u8], problem: Problem) -> F64 { cell.trim().to_float() else fail problem }
 
 const powers_of_ten = [1.0, 1e1, 1e2, 1e3, 1e4, 1e5, 1e6, 1e7]
+const each_byte: u64 = 0x0101_0101_0101_0101
 
-// Reads a number such as 14.6. Its digits and the power of ten are exact, so their quotient is the
-// nearest float, as from `to_float`.
-inline fn short_decimal(cell: [u8]) -> F64? {
-  tested claim if result is some(number) { cell.to_float() == number }
+// Reads a number such as 14.6 from the first `size` bytes of a word, with no loop to mispredict.
+// Its digits and the power of ten are exact, so their quotient is the nearest float.
+inline fn short_decimal(word: u64, size: Int) -> F64? {
+  tested claim if result is some(number) { word.le_bytes()[..size].to_float() == number }
 
-  if not (1 <= cell.size <= powers_of_ten.size) { return none }
-  var digits = 0, places = 0
-  for i, byte in cell {
-    if byte.is_digit() {
-      digits = 10 * digits + (byte - '0')
-    } else if byte == '.' and places == 0 and 0 < i < cell.size - 1 {
-      places = cell.size - 1 - i
-    } else {
-      return none
-    }
-  }
+  if not (1 <= size <= 8) { return none }
+  aligned = (word ^ ('0' * each_byte)) <<% (64 - 8 * size)
 
-  if places == 0 { F64(digits) } else { F64(digits) / powers_of_ten[places] }
+  // Bit 4 tells a point from a digit. The digits before the point move up into its place.
+  marks = aligned & (0x10 * each_byte)
+  point = (marks & (0 -% marks)) >> 4
+  before = point -% u64(point != 0)
+  digits = ((aligned ^ (point *% ('.' ^ '0'))) & ~before) | ((aligned & before) <<% 8)
+  is_valid = (((digits +% (0x76 * each_byte)) | digits) & (0x80 * each_byte) == 0)
+    & (aligned & (point *% 0xff) == point *% ('.' ^ '0'))
+    & (point < 1 << 56)
+  if not is_valid { return none }
+
+  // Each step joins neighbors, into numbers of two, four and then eight digits.
+  twos = (digits *% (10 << 8 | 1)) >> 8 & 0x00ff_00ff_00ff_00ff
+  fours = (twos *% (100 << 16 | 1)) >> 16 & 0x0000_ffff_0000_ffff
+  whole = (fours *% (10_000 << 32 | 1)) >> 32
+  F64(Int(whole)) / powers_of_ten[point.leading_zeros() / 8 % 8]
 }

@@ -6,8 +6,12 @@ import ./rides { any_rows }
 // labels be read the usual way.
 fn rows_in(text: [u8]) -> List<(Row, List<i16>)> {
   var parser = Parser(), rows = List<(Row, List<i16>)>()
-  padded = concat(["\n", text, "\n".repeat(64)])
-  _ = parser.parse(padded, 0, (row, readings) => rows.push((row, readings.list())))
+  padded = concat(["\n", text, "\n".repeat(2 * head_size)])
+  _ = parser.parse(
+    padded,
+    0,
+    (row, readings) => rows.push((Row { ..row, edition: 0 }, readings.list())),
+  )
   rows
 }
 
@@ -110,15 +114,44 @@ test "rows with a few changed bytes are read or refused as in the plain version"
   expect_same_as_plain(text)
 }
 
+fn decimal_in(cell: Str) -> F64? {
+  short_decimal(concat([cell, ",1.2,345"]).load_le64(0), cell.size)
+}
+
 test "a short decimal is read exactly" (whole: u16, fraction: u8) {
   cell = each("{whole}", "{whole}.{fraction % 10}", "{whole % 1000}.{fraction.zero_pad(4)}")
-  expect short_decimal(cell) is not none and short_decimal(cell) == cell.to_float()
-  expect short_decimal(each("", ".", "1.", ".5", "1.2.3", "1e2", "-1", "123456789")) is none
+  expect decimal_in(cell) is not none and decimal_in(cell) == cell.to_float()
+  expect decimal_in(each("", ".", "1.", "1.2.3", "1e2", "-1", "123456789")) is none
+}
+
+test "no byte makes a short decimal differ from the library's" {
+  for (before, after) in [
+    ("", ""),
+    ("", "5"),
+    ("1", "5"),
+    ("1.", "5"),
+    ("123", "4.56"),
+    ("9", ""),
+  ] {
+    for byte in 0..256 {
+      cell = concat([before, [u8(byte)], after])
+      if short_decimal(cell.load_le64_padded(), cell.size) is some(number) {
+        expect cell.to_float() == number
+      }
+    }
+  }
 }
 
 test "a row isn't given the labels of an earlier one that starts alike" {
-  between =
-    each(`"b",0,Spui,9,1,1`, "b,0,{"Spui".repeat(20)},9,1,1", "a,0,Dam ,9,1,1", "a,0,Dam2,9,1,1")
+  between = each(
+    `"b",0,Spui,9,1,1`,
+    "b,0,{"Spui".repeat(20)},9,1,1",
+    "a,0,Dam ,9,1,1",
+    "a,0,Dam2,9,1,1",
+    "a,0,Dam,9,2e0,1",
+    "a,0,Dam,9,11,1",
+    "a,0,Dam,9,\u{0}1,1",
+  )
   expect_same_as_plain("a,0,Dam,9,1,1\n{between}\na,0,Dam,9,1,1")
 }
 

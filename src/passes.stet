@@ -41,36 +41,41 @@ type Track { first: OpenPass? = none, open: OpenPass }
 pub type Recorder {
   jolt_threshold: u16,
   tracks: Map<Text, Track> = Map(),
-  latest: Size = 0,  // the position of the last row's track, which saves most rows a lookup
+  latest: Size = 0,   // the position of the last row's track
+  edition: Size = 0,  // the last row's
   done: List<Pass> = [],
 }
 
 pub fn Recorder.new(jolt_threshold: u16) -> Recorder { Recorder { jolt_threshold } }
 
-pub fn Recorder.add(edit self, row: Row, readings: [i16]) {
+// The rows have to come from one parser.
+pub inline fn Recorder.add(edit self, row: Row, readings: [i16]) {
   // A parked row leaves no trace, whatever its labels and readings. It doesn't even end a pass.
   claim if row.speed_kmh < 3.0 { identical(self, old self) }
 
   if row.is_parked() { return }
 
+  if row.edition != @edition { @turn_to(row) }
+  edit pass = @tracks.value_at(@latest).open
+  meters = row.speed_kmh / 3.6 * F64(readings.size) / row.rate_hz
+  pass.bursts.push(Burst { line: row.line, size: readings.size, speed_kmh: row.speed_kmh, meters })
+  pass.readings.extend(readings)
+}
+
+// Makes the row's track the latest, with an open pass that the row belongs to.
+fn Recorder.turn_to(edit self, row: Row) {
   min_load_kg =
     (row.load_kg.floor().to_int() else panic("a load is finite")).round_down(load_band_kg)
-  if @tracks.is_empty() or @tracks.key_at(@latest) != row.bike {
-    @latest = @tracks.position(row.bike) else @tracks.position_or_insert(row.bike, Track {
-      open: OpenPass { setup: Setup { bike: row.bike, min_load_kg }, segment: row.segment },
-    })
-  }
+  @edition = row.edition
+  @latest = @tracks.position(row.bike) else @tracks.position_or_insert(row.bike, Track {
+    open: OpenPass { setup: Setup { bike: row.bike, min_load_kg }, segment: row.segment },
+  })
 
   edit track = @tracks.value_at(@latest)
   if not track.open.is_on(row.segment, min_load_kg) {
     track.end_pass(@jolt_threshold, edit @done)
     track.open.restart(row.segment, min_load_kg)
   }
-
-  meters = row.speed_kmh / 3.6 * F64(readings.size) / row.rate_hz
-  burst = Burst { line: row.line, size: readings.size, speed_kmh: row.speed_kmh, meters }
-  track.open.bursts.push(burst)
-  track.open.readings.extend(readings)
 }
 
 // Adds the next part of the log, whose lines were numbered as if `lines_before` weren't there.
