@@ -10,9 +10,10 @@ import ./vector_readings
 // Only the threshold changes any answer. The sizes are in bytes.
 pub data Options {
   jolt_threshold: u16,
-  part_size: Size = 1 << 22,   // of a file
-  piece_size: Size = 1 << 18,  // of a pipe, whose parts have to wait in memory
-  read_size: Size = 1 << 16,   // small enough to be parsed while it's still in the cache
+  part_size: Size = 1 << 26,       // of a file
+  last_part_size: Size = 1 << 22,  // of one of the last few, so that the cores all finish together
+  piece_size: Size = 1 << 18,      // of a pipe, whose parts have to wait in memory
+  read_size: Size = 1 << 17,       // small enough to be parsed while it's still in the cache
 }
 
 // `log` is a position in the list of logs.
@@ -56,7 +57,9 @@ fn Source.next(edit self, paths: [Path?], options: Options) -> Job? {
     @opened += 1
   }
 
-  if edit @open is some(log) and log.next(options) is some(job) { return job }
+  is_near_end = paths.size - @opened < cores.count()
+  part_size = if is_near_end { options.last_part_size } else { options.part_size }
+  if edit @open is some(log) and log.next(part_size) is some(job) { return job }
   @open = none
   :end_of_log
 }
@@ -80,11 +83,11 @@ fn OpenLog.new(path: Path?, options: Options) -> OpenLog {
   OpenLog { reader, pieces, origin }
 }
 
-fn OpenLog.next(edit self, options: Options) -> Job? {
+fn OpenLog.next(edit self, part_size: Size) -> Job? {
   if @reader.size() is some(size) and @reopen() is some(file) {
     from = @reader.position()
     if from >= size { return none }
-    _ = @reader.seek(min(from + options.part_size, size))
+    _ = @reader.seek(min(from + part_size, size))
     _ = @reader.read_until('\n')
     return :span(file, from, @reader.position())
   }

@@ -11,6 +11,7 @@ fn any_sizes(edit rng: random.Rng) -> Options {
   Options {
     jolt_threshold: 300,
     part_size: 1 + rng.below(2000),
+    last_part_size: 1 + rng.below(2000),
     piece_size: 1 + rng.below(2000),
     read_size: 1 + rng.below(700),
   }
@@ -53,10 +54,10 @@ test "the first bad line is reported, even if a later log is missing" (seed: u32
 }
 
 test "a log that's replaced while it's being read is still read to its end" {
-  options = Options { jolt_threshold: 300, part_size: 1 }
+  options = Options { jolt_threshold: 300 }
   io.save("log", header + "a,0,Dam,9,1,1\n".repeat(3))
   var log = OpenLog("log", options), lines = 0
-  while log.next(options) is some(job) {
+  while log.next(1) is some(job) {
     lines += job.run(options)?.lines else 0
     io.save("log", header)
   }
@@ -68,7 +69,7 @@ test "a log that shrinks while it's being read is refused" {
   options = Options { jolt_threshold: 300 }
   io.save("log", header + "a,0,Dam,9,1,1\n".repeat(3))
   var log = OpenLog("log", options)
-  job = log.next(options) else panic("the log has rows")
+  job = log.next(options.part_size) else panic("the log has rows")
   io.open_to_write("log").resize(header.size + 14)
   expect job.run(options) fails io.Error { reason: :busy, .. }
 }

@@ -56,9 +56,6 @@ pub fn check_header(line: [u8]) {
 // The labels of most rows fit in this many bytes.
 const head_size = 64
 
-// Lines are scanned about this many bytes at a time, which fit in the first-level cache.
-const scan_size = 1 << 14
-
 // Parses lines that come after the header, and numbers them from 1. Each row is written over the
 // one before, so that a row costs no allocation.
 pub type Parser {
@@ -77,14 +74,9 @@ pub fn Parser.lines(self) -> Size { @row.line }
 // it stopped. A parked row's readings are checked, but left out.
 pub simd fn Parser.parse(edit self, text: [u8], start: Size, add: fn(Row, [i16])) -> Size {
   end = start + (text[start..].find_last('\n') else return start) + 1
-  var at = start, scanned = start
+  @scanner.scan(text, start, end)
+  var at = start
   while at < end {
-    if at == scanned {
-      near_end = min(at + scan_size, end - 1)
-      scanned = near_end + text[near_end..].find_or_end('\n') + 1
-      @scanner.scan(text, at, scanned)
-    }
-
     @row.line += 1
     at = @read_line(text, at, add) catch problem { fail BadLine { line: @row.line, problem } }
   }

@@ -161,9 +161,9 @@ test "labels of any length are read as in the plain version" {
   }
 }
 
-test "a text of several scans, with a line that's longer than one, is read as in the plain version" {
+test "a long text, with a long line in it, is read as in the plain version" {
   var rng = random.new(1), rows = List<Text>()
   for _ in 0..20 { rows.append(any_rows(edit rng)) }
-  rows.insert(rows.size / 2, "a,0,Dam,9,1,{"1 -20 300 ".repeat(scan_size / 4)}")
+  rows.insert(rows.size / 2, "a,0,Dam,9,1,{"1 -20 300 ".repeat(4096)}")
   expect_same_as_plain(rows.join("\n"))
 }
