@@ -1,5 +1,4 @@
 // Works out each setup's gain, which is how hard it shakes beside a typical one on the same street.
-import graph { UnionFind }
 import ./fit
 import ./passes { Setup }
 import ./survey { Survey }
@@ -38,15 +37,7 @@ pub fn Calibration.gain(self, setup: Setup) -> F64? { @gains.get(setup) }
 // like a stiff one on asphalt. So only the group that covers the most streets is kept. A tie goes
 // to the one with the first street by name, so that the order of the logs doesn't matter.
 fn largest_linked_group(survey: Survey) -> List<Size> {
-  var links = UnionFind(), numbers = List<Size>.filled_by(survey.setups.size, setup => setup)
-  setup_of = List.filled_by(survey.segments.size, street => survey.segments.value_at(street).setup)
-  for batch in survey.observations {
-    for run in batch.runs {
-      for street in batch.streets[run.start..run.end] {
-        _ = links.union(run.setup, setup_of[street])
-      }
-    }
-  }
+  var links = copy survey.links
 
   // Each group's streets are counted downward, so that the group to keep is the least.
   var ranks = Map<Size, (Int, Str)>()
@@ -57,6 +48,7 @@ fn largest_linked_group(survey: Survey) -> List<Size> {
   }
 
   largest = ranks.entry_list().min_by(group => group.value)?.key
-  numbers.retain(setup => links.find(setup) == largest)
-  numbers
+  List<Size>
+    .filled_by(survey.setups.size, setup => setup)
+    .filter(setup => links.find(setup) == largest)
 }

@@ -134,6 +134,9 @@ fn Job.run(take self, options: Options) -> Part? {
 // scanner likes that too, and a window's margin before the first line.
 const alignment = vector_readings.window_size
 
+// Room for a line this long saves the buffer from doubling. A longer one still makes it grow.
+const usual_line_size = 1 << 13
+
 fn read_span(
   file: io.File,
   from: Size,
@@ -144,6 +147,7 @@ fn read_span(
 ) {
   // The buffer has `waiting` bytes of an unfinished line, at `start`.
   var buffer = List<u8>(), start = 0, waiting = 0, at = from
+  buffer.reserve_exact(min(options.read_size, to - from) + usual_line_size)
   while at < to {
     // A long line is read in doubling steps, so that it isn't searched again and again.
     size = min((at + waiting + options.read_size).round_down(options.read_size), to) - at

@@ -1,5 +1,6 @@
 // Keeps the little that calibration and scoring need from each pass, so that passes can be dropped
 // as soon as their log has been read.
+import graph { UnionFind }
 import ./fit { Observations }
 import ./passes { Pass, Setup }
 
@@ -35,6 +36,7 @@ pub type Survey {
   pub readonly setups: Map<Setup, Size> = Map(),  // with their numbers of sound passes
   pub readonly flawed_setups: Set<Setup> = Set(),
   pub readonly segments: Map<Text, Segment> = Map(),
+  pub readonly links: UnionFind = UnionFind(),  // of the setups that share a segment
 
   // Each log has an item in both, with its sound passes in order.
   pub readonly observations: List<Observations> = [],
@@ -58,6 +60,7 @@ pub fn Survey.add_log(edit self, passes: [Pass]) {
 
     setup = @setups.position_or_insert(pass.setup, 0)
     @setups.value_at(setup) += 1
+    if segment.passes > 0 { _ = @links.union(setup, segment.setup) }
     segment = Segment {
       passes: segment.passes + 1,
       meters: segment.meters + pass.meters,
