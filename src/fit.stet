@@ -37,17 +37,17 @@ const tolerance = 1e-10
 // Returns the offsets of the `linked` setups, which average 0. Shared streets have to link all of
 // those, and none of the others.
 pub fn offsets(batches: [Observations], linked: [Size], setups: Size, streets: Size) -> List<F64> {
+  rides = linked_rides(batches, linked, setups)
   var counts = List.filled(streets, 0.0)
-  for batch in batches {
-    for street in batch.streets { counts[street] += 1.0 }
+  for ride in rides {
+    for street in ride.streets { counts[street] += 1.0 }
   }
 
-  var solution = List.filled(linked.size, 0.0), by_setup = List.filled(setups, 0.0)
-  var residual = excess_by_setup(batches, linked, setups, counts, (batch, _, i) => batch.levels[i])
+  var solution = List.filled(linked.size, 0.0)
+  var residual = excess_by_setup(rides, linked.size, counts, (ride, i) => ride.levels[i])
   var direction = copy residual, error = math.dot(residual, residual)
   while error > tolerance * tolerance {
-    for i, setup in linked { by_setup[setup] = direction[i] }
-    effect = excess_by_setup(batches, linked, setups, counts, (_, setup, _) => by_setup[setup])
+    effect = excess_by_setup(rides, linked.size, counts, (ride, _) => direction[ride.setup])
     step = error / math.dot(direction, effect)
     for i in 0..linked.size {
       solution[i] += step * direction[i]
@@ -66,36 +66,47 @@ pub fn offsets(batches: [Observations], linked: [Size], setups: Size, streets: S
   solution.map(offset => offset - average)
 }
 
-// Adds up, for each linked setup, how far its values are above the averages of their streets.
-// `value` takes an observation's batch, its setup and its position.
-inline fn excess_by_setup(
-  batches: [Observations],
-  linked: [Size],
-  setups: Size,
-  counts: [F64],
-  value: fn(Observations, Size, Size) -> F64,
-) -> List<F64> {
-  var averages = List.filled(counts.size, 0.0)
+// A run of a linked setup, which is numbered by its position among those.
+type Ride { setup: Size, streets: [u32], levels: [F64] }
+
+fn linked_rides(batches: [Observations], linked: [Size], setups: Size) -> List<Ride> {
+  var positions = List<Size?>.filled(setups, none), rides = List<Ride>()
+  for position, setup in linked { positions[setup] = position }
   for batch in batches {
     for run in batch.runs {
-      for i in run.start..run.end { averages[batch.streets[i]] += value(batch, run.setup, i) }
+      rides.push(Ride {
+        setup: positions[run.setup] else continue,
+        streets: batch.streets[run.start..run.end],
+        levels: batch.levels[run.start..run.end],
+      })
     }
+  }
+
+  rides
+}
+
+// Adds up, for each setup, how far its values are above the averages of their streets.
+inline fn excess_by_setup(
+  rides: [Ride],
+  setups: Size,
+  counts: [F64],
+  value: fn(Ride, Size) -> F64,
+) -> List<F64> {
+  var averages = List.filled(counts.size, 0.0)
+  for ride in rides {
+    for i, street in ride.streets { averages[street] += value(ride, i) }
   }
 
   for street, count in counts { averages[street] /= count }
 
+  // Only the differences between offsets can be known, so setup 0 is held at 0.
   var excess = List.filled(setups, 0.0)
-  for batch in batches {
-    for run in batch.runs {
-      var sum = excess[run.setup]
-      for i in run.start..run.end {
-        sum += value(batch, run.setup, i) - averages[batch.streets[i]]
-      }
-
-      excess[run.setup] = sum
-    }
+  for ride in rides {
+    if ride.setup == 0 { continue }
+    var sum = excess[ride.setup]
+    for i, street in ride.streets { sum += value(ride, i) - averages[street] }
+    excess[ride.setup] = sum
   }
 
-  // Only the differences between offsets can be known, so the first is held at 0.
-  List.filled_by(linked.size, i => if i == 0 { 0.0 } else { excess[linked[i]] })
+  excess
 }

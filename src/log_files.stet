@@ -88,7 +88,7 @@ fn OpenLog.next(edit self, part_size: Size) -> Job? {
     from = @reader.position()
     if from >= size { return none }
     _ = @reader.seek(min(from + part_size, size))
-    _ = @reader.read_until('\n')
+    skip_line(edit @reader)
     return :span(file, from, @reader.position())
   }
 
@@ -98,6 +98,13 @@ fn OpenLog.next(edit self, part_size: Size) -> Job? {
   }
 
   if has_more { :piece(@pieces.take_line_with_ending()) } else { none }
+}
+
+fn skip_line(edit reader: io.Reader) {
+  while reader.fill(1) > 0 {
+    if reader.buffered().find('\n') is some(end) { return reader.skip(end + 1) }
+    reader.skip(reader.buffered().size)
+  }
 }
 
 // Cores can't share an open file, so each span has its own. This returns none if the log has been
