@@ -49,3 +49,13 @@ test "a log that's cut into parts anywhere gives the plain version's passes" (se
 
   expect whole.finish() == plain_passes.passes_in(rows.join("\n"), 300)
 }
+
+const examples = embed "../examples/"
+
+test "the example logs give the plain version's passes" {
+  for (name, log) in examples {
+    if name == "routes.csv" { continue }
+    rows = log.cut('\n').1?.utf8() else panic("a log is text, with a header")
+    expect recorder_of("\n{rows}", 800).finish() == plain_passes.passes_in(rows, 800)
+  }
+}

@@ -82,3 +82,22 @@ for found in streets:
     assert abs(int(found["score"]) / (true_rms * 3**0.25) - 1) < 0.04, found
 
 assert run("streets", "moving") == streets
+
+# Readings of every length, in a log of several parts that all the cores read at once. It's named
+# often enough that some copies are read whole.
+lines, expected = [HEADER], []
+for number in range(150):
+    placed, sizes = [], rng.choice([[9], [9, 99, 999], [1500] * 99 + [32767], [32767]])
+    for _ in range(rng.randint(1, 60)):
+        readings = [rng.randint(-size, size) for size in rng.choices(sizes, k=rng.randint(1, 800))]
+        lines.append(row("a", 0, f"street {number}", 15, readings))
+        placed += [(reading, len(lines), i + 1) for i, reading in enumerate(readings)]
+    expected.append(plain_pass(placed))
+    del expected[-1]["mean_square"]
+
+with open("knocks", "w") as file:
+    file.writelines(lines)
+
+assert os.path.getsize("knocks") > 1 << 22
+for found, wanted in zip(run("passes", *["knocks"] * 12), expected * 12, strict=True):
+    assert {column: int(found[column]) for column in wanted} == wanted, (found, wanted)
