@@ -47,7 +47,9 @@ A file of **routes** has a row for each leg, with the segment named as in the lo
 A pass doesn't count if it's under 5 m, if its readings are flat (an rms under 5 mg, as from a dead sensor), or if no chain of shared streets links its bike to the main group. A leg is **unmeasured** unless one pass that counts covers three quarters of its length. It's then charged as the roughest measured street, or as bad cobbles (1,000 mg) if that's worse. The speed law and the 1,000 mg haven't been checked against real rides.
 
 ## Speed
-A day of 20 bikes at 400 Hz is 230 million readings, in 1 GB of logs. On a Xeon server, scoring it takes 0.3 s on four cores or 0.75 s on one, in 23 MB. With the plain parser, one core took 2.8 s. The vector reductions take 0.4 ns a reading, and the plain loop 1.7 ns.
+A month of 20 bikes at 400 Hz is 4.6 billion readings, in 20 GB of logs with 360,000 passes. With the logs in the file cache, on four cores of an AMD EPYC with AVX-512, `streets`, `route` and `passes` each take about 0.6 s, in 25 MB. Two fifths of that time is the system copying the files. With only AVX2 they take 1.2 s, and on one core 2.2 s. `slow/month.py FOLDER PROGRAM...` makes up such a month, and times and compares programs on it.
+
+Memory grows by about 28 bytes for each pass, and the log that's being read takes a few hundred for each of its own. Rows with quoted cells take about three times as long, and readings with tabs or plus signs over ten times.
 
 ## What's proved, and what's tested
 Proved, for every input on which the code returns:
@@ -57,7 +59,9 @@ Proved, for every input on which the code returns:
 - A row below 3 km/h changes nothing in the recorder that builds the passes. That deleting such rows from a log changes no gain or score is tested through the whole command.
 
 Only tested:
-- The vector code gives exactly the plain versions' readings, totals, jolt counts and peak positions. It's compared on generated inputs, and the built program is compared with a separate version in Python.
+- The vector code gives exactly the plain versions' readings, averages, totals, jolt counts and peak positions. It's compared on generated inputs, and the built program is compared with a separate version in Python.
+- Reading logs in parts on several cores gives exactly the passes, or the first bad line, that a plain reader finds. Speeds and rates are read as the library reads them.
+- Gains and scores are exactly those of a version that keeps every pass, and the table of passes is exactly a plain one.
 - Calibration agrees with a plain solver, and finds the known gains and roughness of a made-up city to within 4%.
 - Reading the files, refusing bad rows, and printing.
 

@@ -21,7 +21,7 @@ pub data Row {
   speed_kmh: Speed = 0.0,
   rate_hz: Rate = 1.0,
 
-  // It starts at 1, and goes up whenever the bike, the load or the segment may have changed.
+  // The parser raises this whenever the bike, the load or the segment may have changed.
   edition: Size = 0,
 }
 
