@@ -29,6 +29,10 @@ pub fn Route.is_on_time(self, limit: Duration) -> Bool {
 
 // Returns the vibration dose: the fourth root of the fourth powers added up over time, in mg·s^¼.
 pub fn Route.dose(self, map: StreetMap) -> Int {
+  // Each leg is charged for its own street if one pass covers it, and otherwise as a rough one.
+  claim @legs.sum(leg => fourths_at(score_of(leg, map), leg)).sqrt().sqrt().round().to_int()
+    == result
+
   total = @legs.sum(leg => {
     seconds = F64(leg.seconds.units) / 1000.0
     kmh = 3.6 * leg.meters / seconds
@@ -77,6 +81,20 @@ pub fn recommend(routes: [Route], map: StreetMap, limit: Duration) -> Size? {
   }
 
   best
+}
+
+spec fn score_of(leg: Leg, map: StreetMap) -> Int {
+  if map.measured.get(leg.segment) is some(street)
+      and street.longest_pass_meters >= 0.75 * leg.meters {
+    street.score
+  } else {
+    map.assumed_score
+  }
+}
+
+spec fn fourths_at(score: Int, leg: Leg) -> F64 {
+  seconds = F64(leg.seconds.units) / 1000.0
+  F64(score).powi(4) * (3.6 * leg.meters / seconds / 15.0).powi(2) * seconds
 }
 
 spec fn micros_of(route: Route) -> Int { 1000 * route.legs.sum(leg => leg.seconds.units) }

@@ -1,4 +1,5 @@
-import ./rides { map_of, ride }
+import random
+import ./rides { any_rows, map_of, ride }
 
 fn routes_of(rows: [Str]) -> List<Route> {
   parse("route,segment,meters,seconds\n" + rows.join("\n"))
@@ -62,4 +63,32 @@ test "an impossible leg is refused" {
     "a,,5,5",
   )
   expect routes_of([row]) fails csv.RecordError { line: 2, .. }
+}
+
+test "no route gets gentler by swapping a street for an unmeasured one" (seed: u32) {
+  var rng = random.new(seed)
+  map = map_of(any_rows(edit rng))
+  legs = List.filled_by(1 + rng.below(4), _ => {
+    "r,street {rng.below(9)},{rng.below(10.pow(1 + rng.below(4)))},{1 + rng.below(300)}"
+  })
+
+  [route] = routes_of(legs.map(leg => leg[..])) else panic("the legs have one name")
+  for i in 0..route.legs.size {
+    var blind = copy route
+    blind.legs[i].segment = "New"
+    expect blind.dose(map) >= route.dose(map)
+  }
+}
+
+test "a leg that's too long for its street's passes is charged and listed as unmeasured" {
+  [covered, longer, unknown] = routes_of(["a,Asphalt,133,32", "b,Asphalt,134,32", "c,New,134,32"])
+    else panic("that's three routes")
+  expect [covered, longer].map(route => route.unmeasured_meters(town())) == [0.0, 134.0]
+  expect [covered, longer, unknown].map(route => route.dose(town())) == [238, 2384, 2384]
+}
+
+test "the widest swings, on the longest and quickest legs, still have a dose" {
+  map = map_of(["a,0,Dam,3,1,{"-32768 32767 ".repeat(9)}"])
+  [route] = routes_of(List.filled(100, "r,New,1000000,0.001")) else panic("that's one route")
+  expect route.dose(map) > map.assumed_score
 }

@@ -24,10 +24,15 @@ pub type StreetMap {
   claim every _, street in @measured { street.score <= @assumed_score }
 
 pub fn StreetMap.new(survey: Survey, calibration: Calibration) -> StreetMap {
+  // A measured street has a sound pass by a calibrated bike, and isn't credited with a longer one.
+  claim every name, street in result.measured { is_surveyed(name, street, survey, calibration) }
+
   gains = survey.setups.map((setup, _) => calibration.gain(setup))
   totals = calibrated_totals(survey, gains)
   var measured = Map<Text, Street>(), unmeasured = Map<Text, Flaw>()
   for street, total in totals {
+    invariant every name, found in measured { is_surveyed(name, found, survey, calibration) }
+
     (name, segment) = (survey.segments.key_at(street), survey.segments.value_at(street))
     if segment.passes > 0 and gains[segment.setup] is not none {
       measured[name] = street_of(segment, total)
@@ -41,9 +46,18 @@ pub fn StreetMap.new(survey: Survey, calibration: Calibration) -> StreetMap {
   StreetMap { measured, unmeasured, assumed_score }
 }
 
+spec fn is_surveyed(name: Text, street: Street, survey: Survey, calibration: Calibration) -> Bool {
+  survey.segments.get(name) is some(segment)
+    and segment.passes > 0
+    and segment.setup < survey.setups.size
+    and calibration.gain(survey.setups.key_at(segment.setup)) is not none
+    and identical(street.longest_pass_meters, segment.longest_pass_meters)
+}
+
 // Whether a single pass has covered most of a segment that's this long.
 pub fn StreetMap.covers(self, segment: Str, meters: F64) -> Bool {
-  claim if result { @measured.has(segment) }
+  claim result
+    == (@measured.has(segment) and @measured[segment].longest_pass_meters >= 0.75 * meters)
 
   @measured.get(segment) is some(street) and street.longest_pass_meters >= min_coverage * meters
 }

@@ -46,18 +46,31 @@ pub type Survey {
 pub fn Survey.new() -> Survey { Survey {} }
 
 pub fn Survey.add_log(edit self, passes: [Pass]) {
+  // A segment's longest pass is one sound pass along it, so short ones never add up to it.
+  claim every name, found in @segments {
+    (old self).is_longest_from(passes, name, found.longest_pass_meters)
+  }
+
   count = passes.count(pass => own_flaw(pass) is none)
   var observations = Observations.with_room(count), powers = List<Powers>()
   powers.reserve_exact(count)
   for pass in passes {
+    invariant every name, _ in (old self).segments { @segments.has(name) }
+    invariant every name, found in @segments {
+      (old self).is_longest_from(passes, name, found.longest_pass_meters)
+    }
+
+    prove @segments.has(pass.segment) or (old self).is_longest_from(passes, pass.segment, 0.0)
     street = @segments.position_or_insert(pass.segment, Segment {})
     edit segment = @segments.value_at(street)
+    prove (old self).is_longest_from(passes, pass.segment, segment.longest_pass_meters)
     if own_flaw(pass) is some(flaw) {
       segment.last_flaw = flaw
       @flawed_setups.add(pass.setup)
       continue
     }
 
+    prove (old self).is_longest_from(passes, pass.segment, pass.meters)
     setup = @setups.position_or_insert(pass.setup, 0)
     @setups.value_at(setup) += 1
     if segment.passes > 0 { _ = @links.union(setup, segment.setup) }
@@ -79,6 +92,15 @@ pub fn Survey.add_log(edit self, passes: [Pass]) {
   @observations.push(observations)
   @powers.push(powers)
 }
+
+spec fn Survey.is_longest_from(self, passes: [Pass], name: Text, longest: F64) -> Bool {
+  opaque
+  identical(longest, @segments.get(name)?.longest_pass_meters else 0.0) or any pass in passes {
+    pass.segment == name and is_sound(pass) and identical(longest, pass.meters)
+  }
+}
+
+spec fn is_sound(pass: Pass) -> Bool { not (pass.meters < 5.0 or pass.mean_square() < 25.0) }
 
 fn own_flaw(pass: Pass) -> Flaw? {
   if pass.meters < min_pass_meters { return :too_short }
