@@ -14,6 +14,11 @@ import ./survey { Survey }
 const default_jolt_mg = 1000
 const no_jolts = u16.max_value()  // Scores don't depend on jolts, so it's quickest not to find any.
 
+// Nothing is printed until every log has been read and accepted, so there's never half an answer.
+claim before print(_) { log_files.fold returned _ and log_files.fold never failed }
+claim before log_files.fold(_, _, _, _) { print never called }
+claim never uses Stdout except [print, cli.read, cli.report]
+
 // Scores streets by how they shake a cargo box, and picks the gentlest route that's on time.
 // A LOG is CSV with the header bike,load_kg,segment,speed_kmh,rate_hz,readings_mg
 data Options {
@@ -102,6 +107,12 @@ fn list_passes(files: Logs, jolt_threshold: u16, as_csv: Bool) {
 }
 
 fn advise(files: Logs, options: RouteOptions, as_csv: Bool) {
+  // The route that's advised, or marked in the table, fits the limit that the user gave.
+  claim before report.advice(route, _, _) { route.is_on_time(options.limit) }
+  claim before report.routes_table(listed, _, _, marked) {
+    if marked is some(i) { i < listed.size and listed[i].is_on_time(options.limit) }
+  }
+
   proposed = read_routes(options.routes)
   quickest = proposed.min_by(route => route.seconds())
     else fail Failure.bad_input("{options.routes.text()}: there are no routes")

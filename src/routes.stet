@@ -24,6 +24,8 @@ pub fn parse(text: Str) -> List<Route> {
 pub fn Route.seconds(self) -> Seconds { @legs.sum(leg => Seconds(leg.seconds)) }
 
 pub fn Route.is_on_time(self, limit: Duration) -> Bool {
+  claim result == (micros_of(self) <= limit.micros())
+
   @seconds().units <= limit.micros().floor_div(1000)
 }
 
