@@ -160,6 +160,8 @@ fn OpenPass.renumber(edit self, lines_before: Size) {
 }
 
 fn OpenPass.close(self, jolt_threshold: u16) -> Pass {
+  require @readings.size > 0
+
   totals = vector_vibration.measure(@readings, vector_vibration.baseline(@readings), jolt_threshold)
   var meters = 0.0, speeds = 0.0, squared_speeds = 0.0
   for burst in @bursts {

@@ -1,7 +1,11 @@
 // The vector versions of `vibration.baseline` and `vibration.measure`, which the program runs.
+part proofs/vector_vibration
+
 import masks
 import cpu/simd512
-import ./vibration { Totals }
+import ./vibration {
+  Totals, ends_jolting, fourth_of, fourths_in, is_within, jolts_in, square_of, squares_in, swing_of,
+}
 
 const row_size = 32
 const pairs = row_size / 2
@@ -11,37 +15,72 @@ const block_size = 2048
 
 pub simd fn baseline(readings: [i16]) -> i16 {
   require readings.size > 0
-  tested claim same as vibration.baseline
+  claim result == (readings.sum() + readings.size / 2).floor_div(readings.size)
+  claim same as vibration.baseline
 
   simd512.enable()
   var total = 0
   whole = readings.size.round_down(row_size)
   for start in 0..whole by block_size {
-    block = readings[start..min(start + block_size, whole)]
-    var sums = [i32(0); pairs]
-    for at in 0..block.size / row_size {
-      row = row_at(block, at)
+    invariant total == readings[..start].sum()
 
-      // A lane adds up 128 readings, so it never wraps.
-      for k in 0..pairs { sums[k] +%= i32(row[2 * k]) * 1 + i32(row[2 * k + 1]) * 1 }
-    }
-
-    var sum: i32 = 0
-    for k in 0..pairs { sum +%= sums[k] }
-    total += sum
+    total += sum_of(readings[start..min(start + block_size, whole)])
   }
 
-  for reading in readings[whole..] { total += reading }
+  prove total == readings[..whole].sum()
+  for i, reading in readings[whole..] {
+    invariant total == readings[..whole + i].sum()
+
+    total += reading
+  }
+
   i16((total + readings.size / 2).floor_div(readings.size))
 }
 
+inline fn sum_of(block: [i16]) -> i32 {
+  proved require block.size <= block_size and block.size % row_size == 0
+  claim result == block.sum()
+
+  var sums = [i32(0); pairs]
+  for at in 0..block.size / row_size {
+    // A lane adds up 128 readings, so it never wraps.
+    invariant every lane in 0..pairs { -65_536 * at <= sums[lane] <= 65_536 * at }
+    invariant sums.sum() == block[..row_size * at].sum()
+
+    row = row_at(block, at)
+    for k in 0..pairs {
+      invariant every lane in 0..pairs { Int(sums[lane]).abs() <= 65_536 * (at + Int(lane < k)) }
+      invariant sums.sum() == block[..row_size * at + 2 * k].sum()
+
+      sums[k] +%= i32(row[2 * k]) * 1 + i32(row[2 * k + 1]) * 1
+    }
+  }
+
+  var sum: i32 = 0
+  for k in 0..pairs {
+    invariant sum == sums[..k].sum() and -(k << 22) <= sum <= k << 22
+
+    sum +%= sums[k]
+  }
+
+  sum
+}
+
 pub simd fn measure(readings: [i16], baseline: i16, threshold: u16) -> Totals {
-  tested claim same as vibration.measure
+  claim result.is_right_for(readings, baseline, threshold)
+  claim same as vibration.measure
 
   simd512.enable()
   var totals = Totals {}, peak_block: Size = 0
   whole = readings.size.round_down(row_size)
   for start in 0..whole by block_size {
+    invariant totals.squares == squares_in(readings[..start], baseline)
+    invariant totals.fourths == fourths_in(readings[..start], baseline)
+    invariant totals.jolts == jolts_in(readings[..start], baseline, threshold)
+    invariant totals.peak_index == 0 and peak_block <= start and peak_block % row_size == 0
+    invariant is_peak(readings[..start], baseline, totals.peak)
+    invariant totals.peak == 0 or is_within(readings[..peak_block], baseline, totals.peak - 1)
+
     block = readings[start..min(start + block_size, whole)]
     peak = add_powers(block, baseline, edit totals)
 
@@ -51,6 +90,8 @@ pub simd fn measure(readings: [i16], baseline: i16, threshold: u16) -> Totals {
       was_jolting = start > 0 and swing(readings[start - 1], baseline) >= threshold
       totals.jolts += count_jolts(block, baseline, threshold, was_jolting)
     }
+
+    proof jolts_add_up(readings, start, start + block.size, baseline, threshold)
   }
 
   if totals.peak > 0 {
@@ -58,6 +99,8 @@ pub simd fn measure(readings: [i16], baseline: i16, threshold: u16) -> Totals {
   }
 
   for index in whole..readings.size {
+    invariant totals.is_right_for(readings[..index], baseline, threshold)
+
     size = swing(readings[index], baseline)
     square = u64(size) * u64(size)
     totals.squares += i128(square)
@@ -72,6 +115,7 @@ pub simd fn measure(readings: [i16], baseline: i16, threshold: u16) -> Totals {
 
 inline fn row_at(block: [i16], at: Size) -> [i16; row_size] {
   require at < block.size / row_size
+  claim every k in 0..row_size { result[k] == block[row_size * at + k] }
 
   var row = [i16(0); row_size]
   for k in 0..row_size { row[k] = block[row_size * at + k] }
@@ -80,6 +124,8 @@ inline fn row_at(block: [i16], at: Size) -> [i16; row_size] {
 
 // The difference may not fit in an i16, but its 16 bits are right as a u16.
 inline fn swing(reading: i16, baseline: i16) -> u16 {
+  claim result == swing_of(reading, baseline)
+
   u16.wrap(max(reading, baseline) -% min(reading, baseline))
 }
 
@@ -89,44 +135,75 @@ inline fn swing(reading: i16, baseline: i16) -> u16 {
 // come to (a² + b²)² - 2(ab)². The sums are left to wrap, and are only used if the peak shows that
 // they didn't.
 inline fn add_powers(block: [i16], baseline: i16, edit totals: Totals) -> u16 {
+  proved require block.size <= block_size and block.size % row_size == 0
+  proved require 0 <= totals.squares <= 1 << 120 and 0 <= totals.fourths <= 1 << 120
+  claim has_added_powers(totals, old totals, block, baseline)
+  claim is_peak(block, baseline, result)
+  claim never panics
+
+  spec gaps_fit = is_within(block, baseline, 32_767)
   var lowest = [baseline; row_size], highest = [baseline; row_size]
   var packed = [u64(0); 8], uppers = [u64(0); 8], plus = [u64(0); 8], minus = [0; 8]
   for at in 0..block.size / row_size {
-    row = row_at(block, at)
-    var gaps = [i16(0); row_size], turned = [i16(0); row_size]
-    for k in 0..row_size {
-      lowest[k] = min(lowest[k], row[k])
-      highest[k] = max(highest[k], row[k])
-      gaps[k] = row[k] -% baseline
+    spec done = block[..row_size * at]
+
+    invariant have_the_extremes(lowest, highest, done, baseline)
+    invariant if gaps_fit {
+      wraps_to(squares_in(done, baseline), unpacked(packed, uppers))
     }
 
-    for k in 0..pairs { (turned[2 * k], turned[2 * k + 1]) = (gaps[2 * k + 1], 0) }
-    squares = dot_pairs(gaps, gaps)
-    products = dot_pairs(gaps, turned)
-    var bytes = [u8(0); 64], words = [u64(0); 8]
-    for k in 0..pairs { bytes.store_le32(4 * k, u32.wrap(squares[k])) }
-    for k in 0..8 { words[k] = bytes.load_le64(8 * k) }
+    invariant if gaps_fit {
+      wraps_to(fourths_in(done, baseline), plus.sum() - 2 * minus.sum())
+    }
+
+    row = row_at(block, at)
+    spec (was_lowest, was_highest) = (lowest, highest)
+    widen(edit lowest, edit highest, row)
+    proof extremes_widen(was_lowest, was_highest, lowest, highest, block, row_size * at, baseline)
+    (words, products) = pair_up(row, baseline)
 
     // `packed` adds two squares at a time, and `uppers` is what takes them apart again.
     for k in 0..8 {
+      spec added = block[..row_size * at + 4 * k]
+
+      invariant if gaps_fit {
+        wraps_to(squares_in(added, baseline), unpacked(packed, uppers))
+      }
+
+      invariant if gaps_fit {
+        wraps_to(fourths_in(added, baseline), plus.sum() - 2 * minus.sum())
+      }
+
       (lower, upper) = (words[k] & 0xffff_ffff, words[k] >> 32)
       (even, odd) = (Int(products[2 * k]), Int(products[2 * k + 1]))
+      proof if gaps_fit { four_more(block, row, at, k, baseline, words[k], even, odd) }
+      spec before = (unpacked(packed, uppers), plus.sum() - 2 * minus.sum())
       packed[k] +%= words[k]
       uppers[k] +%= upper
       plus[k] +%= lower * lower +% upper * upper
       minus[k] +%= even * even +% odd * odd
+      prove wraps_to(before.0 + lower + upper, unpacked(packed, uppers))
+      prove wraps_to(
+        before.1 + lower * lower + upper * upper - 2 * (even * even + odd * odd),
+        plus.sum() - 2 * minus.sum(),
+      )
     }
   }
 
-  var peak: u16 = 0, squares: u64 = 0, fourths: u64 = 0
-  for k in 0..row_size {
-    peak = max(peak, max(swing(lowest[k], baseline), swing(highest[k], baseline)))
-  }
-
+  peak = largest_swing(lowest, highest, baseline)
+  prove have_the_extremes(lowest, highest, block, baseline)
+  proof peak_of_extremes(lowest, highest, block, baseline, peak)
+  var squares: u64 = 0, fourths: u64 = 0
   for k in 0..8 {
+    invariant wraps_to(unpacked(packed[..k], uppers[..k]), squares)
+    invariant wraps_to(plus[..k].sum() - 2 * minus[..k].sum(), fourths)
+
     squares +%= packed[k] -% (uppers[k] <<% 32) +% uppers[k]
     fourths +%= plus[k] -% u64.wrap(minus[k]) *% 2
   }
+
+  prove if peak <= 32_767 { gaps_fit and squares == squares_in(block, baseline) }
+  proof fourths_are_limited(block, baseline, peak)
 
   // The fourth powers add up to no more than the peak's square times the sum of the squares.
   if peak <= 32_767 and squares.checked_mul(u64(peak) * u64(peak)) is not none {
@@ -139,7 +216,88 @@ inline fn add_powers(block: [i16], baseline: i16, edit totals: Totals) -> u16 {
   peak
 }
 
+inline fn widen(edit lowest: [i16; row_size], edit highest: [i16; row_size], row: [i16; row_size]) {
+  claim every k in 0..row_size {
+    lowest[k] == min((old lowest)[k], row[k]) and highest[k] == max((old highest)[k], row[k])
+  }
+
+  for k in 0..row_size {
+    lowest[k] = min(lowest[k], row[k])
+    highest[k] = max(highest[k], row[k])
+  }
+}
+
+inline fn largest_swing(lowest: [i16; row_size], highest: [i16; row_size], baseline: i16) -> u16 {
+  claim is_within(lowest, baseline, result) and is_within(highest, baseline, result)
+  claim result == 0
+    or not (is_within(lowest, baseline, result - 1) and is_within(highest, baseline, result - 1))
+
+  var peak: u16 = 0
+  for k in 0..row_size {
+    invariant every j in 0..k {
+      max(swing_of(lowest[j], baseline), swing_of(highest[j], baseline)) <= peak
+    }
+
+    invariant peak == 0
+      or not (is_within(lowest, baseline, peak - 1) and is_within(highest, baseline, peak - 1))
+
+    peak = max(peak, max(swing(lowest[k], baseline), swing(highest[k], baseline)))
+  }
+
+  peak
+}
+
+// Returns a² + b² for each two neighbors, with two of those in a word, and ab for each.
+inline fn pair_up(row: [i16; row_size], baseline: i16) -> ([u64; 8], [i32; pairs]) {
+  claim if is_within(row, baseline, 32_767) {
+    every k in 0..8 {
+      is_quad(row, k, baseline, result.0[k], result.1[2 * k], result.1[2 * k + 1])
+    }
+  }
+
+  var gaps = [i16(0); row_size], turned = [i16(0); row_size]
+  for k in 0..row_size { gaps[k] = row[k] -% baseline }
+  for k in 0..pairs {
+    invariant every j in 0..k { turned[2 * j] == gaps[2 * j + 1] and turned[2 * j + 1] == 0 }
+
+    (turned[2 * k], turned[2 * k + 1]) = (gaps[2 * k + 1], 0)
+  }
+
+  squares = dot_pairs(gaps, gaps)
+  products = dot_pairs(gaps, turned)
+  proof if is_within(row, baseline, 32_767) {
+    prove every k in 0..pairs {
+      are_paired(row[2 * k], row[2 * k + 1], baseline, u32.wrap(squares[k]), products[k])
+    } by {
+      gaps_pair_up(row[2 * k], row[2 * k + 1], baseline, squares[k], products[k])
+    }
+  }
+
+  (words_of(squares), products)
+}
+
+inline fn words_of(halves: [i32; pairs]) -> [u64; 8] {
+  claim every k in 0..8 {
+    result[k] & 0xffff_ffff == u32.wrap(halves[2 * k])
+      and result[k] >> 32 == u32.wrap(halves[2 * k + 1])
+  }
+
+  var bytes = [u8(0); 64], words = [u64(0); 8]
+  for k in 0..pairs {
+    invariant every j in 0..k { bytes.load_le32(4 * j) == u32.wrap(halves[j]) }
+
+    bytes.store_le32(4 * k, u32.wrap(halves[k]))
+  }
+
+  for k in 0..8 { words[k] = bytes.load_le64(8 * k) }
+  words
+}
+
 inline fn dot_pairs(a: [i16; row_size], b: [i16; row_size]) -> [i32; pairs] {
+  claim every k in 0..pairs {
+    result[k] == i32(a[2 * k]) * i32(b[2 * k]) +% i32(a[2 * k + 1]) * i32(b[2 * k + 1])
+  }
+
   var sums = [i32(0); pairs]
   for k in 0..pairs {
     sums[k] = i32(a[2 * k]) * i32(b[2 * k]) +% i32(a[2 * k + 1]) * i32(b[2 * k + 1])
@@ -151,9 +309,15 @@ inline fn dot_pairs(a: [i16; row_size], b: [i16; row_size]) -> [i32; pairs] {
 // One fourth power can fill 64 bits, so the two halves of each are added up separately.
 inline fn add_large_powers(block: [i16], baseline: i16, edit totals: Totals) {
   require block.size <= block_size
+  proved require 0 <= totals.squares <= 1 << 120 and 0 <= totals.fourths <= 1 << 120
+  claim has_added_powers(totals, old totals, block, baseline)
 
   var squares: u64 = 0, low: u64 = 0, high: u64 = 0
-  for reading in block {
+  for i, reading in block {
+    invariant squares == squares_in(block[..i], baseline)
+    invariant (Int(high) << 32) + low == fourths_in(block[..i], baseline)
+    invariant low <= i << 32 and high <= i << 32
+
     size = u32(swing(reading, baseline))
     square = u64(size * size)
     fourth = square * square
@@ -168,11 +332,30 @@ inline fn add_large_powers(block: [i16], baseline: i16, edit totals: Totals) {
 
 // Counts the swings that reach the threshold when the one before didn't.
 inline fn count_jolts(block: [i16], baseline: i16, threshold: u16, was_jolting: Bool) -> Int {
+  proved require block.size % row_size == 0
+  claim result == jolts_after(was_jolting, block, baseline, threshold)
+
   var jolts = 0, carried = u32(was_jolting)
   for at in 0..block.size / row_size {
+    invariant jolts == jolts_after(was_jolting, block[..row_size * at], baseline, threshold)
+    invariant carried
+      == u32(is_jolting_after(was_jolting, block[..row_size * at], baseline, threshold))
+
     row = row_at(block, at)
     jolting = masks.bitmask_x32(k => swing(row[k], baseline) >= threshold)
-    jolts += (jolting & ~(jolting <<% 1 | carried)).count_ones()
+    starts = jolting & ~(jolting <<% 1 | carried)
+    prove every k in 0..row_size {
+      has_bit(starts, k)
+        == (has_bit(jolting, k) and not if k == 0 { carried == 1 } else { has_bit(jolting, k - 1) })
+    }
+
+    prove every k in 0..row_size + 1 {
+      jolts_after(was_jolting, block[..row_size * at + k], baseline, threshold)
+        == jolts + ones_below(starts, k)
+    }
+
+    proof counts_ones(starts)
+    jolts += starts.count_ones()
     carried = jolting >> 31
   }
 
@@ -180,7 +363,15 @@ inline fn count_jolts(block: [i16], baseline: i16, threshold: u16, was_jolting: 
 }
 
 inline fn find_swing(readings: [i16], baseline: i16, wanted: u16) -> Size {
+  proved require readings.size % row_size == 0
+  proved require wanted > 0 and is_peak(readings, baseline, wanted)
+  claim result < readings.size and swing_of(readings[result], baseline) == wanted
+  claim is_within(readings[..result], baseline, wanted - 1)
+  claim never panics
+
   for at in 0..readings.size / row_size {
+    invariant is_within(readings[..row_size * at], baseline, wanted - 1)
+
     row = row_at(readings, at)
     found = masks.bitmask_x32(k => swing(row[k], baseline) == wanted)
     if found != 0 { return row_size * at + found.trailing_zeros() }

@@ -15,6 +15,10 @@ pub data Totals {
 // Returns the average reading, to the nearest mg. A half is rounded up.
 pub fn baseline(readings: [i16]) -> i16 {
   require readings.size > 0
+  claim result == (readings.sum() + readings.size / 2).floor_div(readings.size)
+
+  // No whole number is nearer to the average.
+  claim (2 * (result * readings.size - readings.sum())).abs() <= readings.size
 
   var total = 0
   for reading in readings { total += reading }
@@ -22,8 +26,13 @@ pub fn baseline(readings: [i16]) -> i16 {
 }
 
 pub fn measure(readings: [i16], baseline: i16, threshold: u16) -> Totals {
+  claim result.is_right_for(readings, baseline, threshold)
+
   var totals = Totals {}, was_jolting = false
   for index, reading in readings {
+    invariant totals.is_right_for(readings[..index], baseline, threshold)
+    invariant was_jolting == (index > 0 and swing_of(readings[index - 1], baseline) >= threshold)
+
     swing = (Int(reading) - baseline).abs()
     square = i128(swing * swing)
     totals.squares += square
@@ -38,4 +47,73 @@ pub fn measure(readings: [i16], baseline: i16, threshold: u16) -> Totals {
   }
 
   totals
+}
+
+// What the totals mean. Both versions are proved to meet this, and it allows only one answer.
+pub spec fn Totals.is_right_for(self, readings: [i16], baseline: i16, threshold: u16) -> Bool {
+  @squares == squares_in(readings, baseline)
+    and @fourths == fourths_in(readings, baseline)
+    and is_first_peak(readings, baseline, @peak, @peak_index)
+    and @jolts == jolts_in(readings, baseline, threshold)
+}
+
+pub spec fn swing_of(reading: i16, baseline: i16) -> Int { (Int(reading) - baseline).abs() }
+
+pub spec fn square_of(reading: i16, baseline: i16) -> Int {
+  opaque
+
+  claim 0 <= result <= 65_535 * 65_535
+
+  swing_of(reading, baseline) * swing_of(reading, baseline)
+}
+
+pub spec fn fourth_of(reading: i16, baseline: i16) -> Int {
+  opaque
+
+  claim 0 <= result < 1 << 64
+
+  square_of(reading, baseline) * square_of(reading, baseline)
+}
+
+pub spec fn squares_in(readings: [i16], baseline: i16) -> Int {
+  claim 0 <= result <= readings.size << 32
+
+  readings.sum(reading => square_of(reading, baseline))
+}
+
+pub spec fn fourths_in(readings: [i16], baseline: i16) -> Int {
+  claim 0 <= result <= readings.size << 64
+  proof sum_bounds(readings, reading => fourth_of(reading, baseline), 0, 1 << 64)
+
+  readings.sum(reading => fourth_of(reading, baseline))
+}
+
+pub spec fn is_within(readings: [i16], baseline: i16, limit: Int) -> Bool {
+  every i in 0..readings.size { swing_of(readings[i], baseline) <= limit }
+}
+
+pub spec fn is_first_peak(readings: [i16], baseline: i16, peak: Int, index: Int) -> Bool {
+  is_within(readings, baseline, peak)
+    and if peak == 0 {
+      index == 0
+    } else {
+      0 <= index < readings.size
+        and swing_of(readings[index], baseline) == peak
+        and is_within(readings[..index], baseline, peak - 1)
+    }
+}
+
+// A jolt starts at each swing that reaches the threshold when the one before didn't.
+pub spec fn jolts_in(readings: [i16], baseline: i16, threshold: u16) -> Int {
+  claim 0 <= result <= readings.size
+
+  if readings.size == 0 { return 0 }
+  earlier = readings[..readings.size - 1]
+  starts =
+    ends_jolting(readings, baseline, threshold) and not ends_jolting(earlier, baseline, threshold)
+  jolts_in(earlier, baseline, threshold) + Int(starts)
+}
+
+pub spec fn ends_jolting(readings: [i16], baseline: i16, threshold: u16) -> Bool {
+  readings.size > 0 and swing_of(readings[readings.size - 1], baseline) >= threshold
 }
