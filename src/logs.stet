@@ -1,5 +1,7 @@
 // Parses the couriers' logs. A log is CSV, and each row has a burst of readings with its labels.
 // No cell holds a line break, so a log can be cut into parts at any line's end.
+part proofs/decimals
+
 import csv
 import masks
 import ./vector_readings { Scanner }
@@ -215,12 +217,28 @@ const powers_of_ten = [1.0, 1e1, 1e2, 1e3, 1e4, 1e5, 1e6, 1e7]
 const each_byte: u64 = 0x0101_0101_0101_0101
 
 // Reads a number such as 14.6 from the first `size` bytes of a word, with no loop to mispredict.
-// Its digits and the power of ten are exact, so their quotient is the nearest float.
 inline fn short_decimal(word: u64, size: Int) -> F64? {
+  claim identical(result, if 1 <= size <= 8 { decimal_of(word.le_bytes()[..size]) } else { none })
+
+  // The digits and the power of ten are exact, so their quotient is the nearest float. The library
+  // has no claims to prove that with.
   tested claim if result is some(number) { word.le_bytes()[..size].to_float() == number }
 
   if not (1 <= size <= 8) { return none }
   aligned = (word ^ ('0' * each_byte)) <<% (64 - 8 * size)
+  spec cell = word.le_bytes()[..size]
+  proof word_is_aligned(word, size, aligned)
+  proof aligned_is_decimal(cell, aligned)
+  (digits, places) = try without_point(aligned)
+  proof digits_have_value(cell, aligned, digits, places)
+  proof powers_are_exact(places)
+  F64(eight_digits(digits)) / powers_of_ten[places]
+}
+
+// Returns a digit in each byte, and how many of them came after the point.
+inline fn without_point(aligned: u64) -> (u64, Int)? {
+  claim (result is not none) == has_decimal_bytes(aligned) by bits
+  claim if result is some((digits, places)) { has_digits_of(aligned, digits, places) } by bits
 
   // Bit 4 tells a point from a digit. The digits before the point move up into its place.
   marks = aligned & (0x10 * each_byte)
@@ -230,11 +248,43 @@ inline fn short_decimal(word: u64, size: Int) -> F64? {
   is_valid = (((digits +% (0x76 * each_byte)) | digits) & (0x80 * each_byte) == 0)
     & (aligned & (point *% 0xff) == point *% ('.' ^ '0'))
     & (point < 1 << 56)
-  if not is_valid { return none }
+  if is_valid { (digits, point.leading_zeros() / 8 % 8) } else { none }
+}
 
-  // Each step joins neighbors, into numbers of two, four and then eight digits.
+// Each step joins neighbors, into numbers of two, four and then eight digits.
+inline fn eight_digits(digits: u64) -> Int {
+  proved require every k in 0..8 { byte_of(digits, k) <= 9 }
+  claim result == value_of_bytes(digits, 8)
+
   twos = (digits *% (10 << 8 | 1)) >> 8 & 0x00ff_00ff_00ff_00ff
   fours = (twos *% (100 << 16 | 1)) >> 16 & 0x0000_ffff_0000_ffff
-  whole = (fours *% (10_000 << 32 | 1)) >> 32
-  F64(Int(whole)) / powers_of_ten[point.leading_zeros() / 8 % 8]
+  Int((fours *% (10_000 << 32 | 1)) >> 32)
+}
+
+// The number that a cell of up to eight digits spells. One may be a point instead, if it isn't
+// last.
+spec fn decimal_of(cell: [u8]) -> F64? {
+  if not (1 <= cell.size <= 8 and is_decimal(cell)) { return none }
+  F64(digits_in(cell)) / F64(pow10(places_in(cell)))
+}
+
+spec fn is_decimal(cell: [u8]) -> Bool {
+  every i in 0..cell.size {
+    cell[i].is_digit()
+      or (cell[i] == '.' and i < cell.size - 1 and every j in 0..i { cell[j] != '.' })
+  }
+}
+
+spec fn places_in(cell: [u8]) -> Int {
+  claim 0 <= result <= max(cell.size - 1, 0)
+
+  if cell.find_where(byte => byte == '.') is some(point) { cell.size - 1 - point } else { 0 }
+}
+
+spec fn digits_in(cell: [u8]) -> Int {
+  claim 0 <= result < pow10(cell.size)
+
+  last = cell.last() else return 0
+  earlier = digits_in(cell[..cell.size - 1])
+  if '0' <= last <= '9' { 10 * earlier + (last - '0') } else { earlier }
 }
