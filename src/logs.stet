@@ -79,6 +79,8 @@ pub simd fn Parser.parse(edit self, text: [u8], start: Size, add: fn(Row, [i16])
   @scanner.scan(text, start, end)
   var at = start
   while at < end {
+    invariant @scanner.is_scan_of(text, at) and @scanner.end == end
+
     @row.line += 1
     at = @read_line(text, at, add) catch problem { fail BadLine { line: @row.line, problem } }
   }
@@ -88,6 +90,11 @@ pub simd fn Parser.parse(edit self, text: [u8], start: Size, add: fn(Row, [i16])
 
 // Returns where the next line starts.
 inline fn Parser.read_line(edit self, text: [u8], at: Size, add: fn(Row, [i16])) -> Size {
+  proved require @scanner.is_scan_of(text, at) and at < @scanner.end
+  claim if succeeds {
+    @scanner.is_scan_of(text, result) and @scanner.end == old @scanner.end
+  }
+
   comma = @read_usual_labels(text[at..]) else @read_unquoted_labels(text[at..].cut('\n').0)
   if comma is some(offset) and @scanner.line_feed_after(text, at + offset) is some(line_feed) {
     cell = text[at + offset + 1..line_feed + 1]
@@ -108,16 +115,13 @@ inline fn Parser.read_line(edit self, text: [u8], at: Size, add: fn(Row, [i16]))
 // Returns the position of the comma before the readings, or none if the labels are long or odd.
 // This never has to search for the end of the line.
 inline fn Parser.read_usual_labels(edit self, text: [u8]) -> Size? {
-  if text.size < head_size + 8 { return none }
-  var head = [u8(0); head_size]
-  for k in 0..head_size { head[k] = text[k] }
-
-  var commas = masks.bitmask_x64(k => head[k] == ','), ends = [0; 5]
-  for i in 0..5 {
-    ends[i] = masks.first_set_bit(commas)
-    commas = masks.clear_first_set_bit(commas)
+  claim if succeeds and result is some(comma) {
+    1 <= comma < text.cut('\n').0.size and text[comma] == ','
   }
 
+  if text.size < head_size + 8 { return none }
+  head = head_of(text)
+  ends = first_commas(head)
   stop = masks.first_set_bit(masks.bitmask_x64(k => (head[k] == '"') | (head[k] == '\n')))
   if stop <= ends[4] + 1 { return none }
 
@@ -142,8 +146,47 @@ inline fn Parser.read_usual_labels(edit self, text: [u8]) -> Size? {
   ends[4]
 }
 
-// The same for labels of any length.
+inline fn head_of(text: [u8]) -> [u8; head_size] {
+  require text.size >= head_size
+  claim every k in 0..head_size { result[k] == text[k] }
+
+  var head = [u8(0); head_size]
+  for k in 0..head_size { head[k] = text[k] }
+  head
+}
+
+// A comma that's missing is at `head_size`.
+inline fn first_commas(head: [u8; head_size]) -> [Int; 5] {
+  claim every i in 0..5 { is_next_comma(head, cell_start(result, i), result[i]) }
+
+  var commas = masks.bitmask_x64(k => head[k] == ','), ends = [0; 5]
+  for i in 0..5 {
+    invariant every j in 0..i { is_next_comma(head, cell_start(ends, j), ends[j]) }
+    invariant every k in 0..head_size {
+      has_bit(commas, k) == (k >= cell_start(ends, i) and head[k] == ',')
+    }
+
+    ends[i] = masks.first_set_bit(commas)
+    commas = masks.clear_first_set_bit(commas)
+  }
+
+  ends
+}
+
+spec fn cell_start(ends: [Int; 5], i: Int) -> Int {
+  if 0 < i <= 5 { ends[i - 1] + 1 } else { 0 }
+}
+
+spec fn is_next_comma(head: [u8; head_size], from: Int, comma: Int) -> Bool {
+  0 <= min(from, head_size) <= comma <= head_size
+    and (comma == head_size or head[comma] == ',')
+    and every k in from..comma { head[k] != ',' }
+}
+
+// Does what `read_usual_labels` does, for labels of any length.
 fn Parser.read_unquoted_labels(edit self, line: [u8]) -> Size? {
+  claim if succeeds and result is some(comma) { 1 <= comma < line.size and line[comma] == ',' }
+
   cells = try split_unquoted(line)
   @read_labels(cells)
   line.size - cells[5].size - 1
@@ -185,8 +228,16 @@ fn readings_in(cell: [u8]) -> List<i16> {
 // Splits a line without copying it, or returns none if it needs the CSV library. The last cell is
 // most of the line, so it's left to the readings' parser to refuse a comma or a quote inside it.
 fn split_unquoted(content: [u8]) -> [[u8]; 6]? {
+  claim if result is some(cells) {
+    comma = content.size - cells[5].size - 1
+    comma >= 1 and content[comma] == ','
+  }
+
   var cells = [content; 6], rest = content
   for i in 0..5 {
+    invariant rest.size <= content.size - i and rest == content[content.size - rest.size..]
+    invariant i == 0 or content[content.size - rest.size - 1] == ','
+
     (cell, after) = rest.cut(',')
     if cell.has('"') { return none }
     cells[i] = cell

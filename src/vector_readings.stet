@@ -4,6 +4,8 @@
 // mispredict. Those say where a row ends and whether it's valid, which is all that a parked row
 // needs, and which bytes to pack together for its readings. It only knows spaces, minus signs and
 // up to five digits, and leaves any other row to the plain version.
+part proofs/scanning
+
 import masks
 import cpu/filters
 import cpu/simd
@@ -29,7 +31,8 @@ pub const window_size = 64
 
 // The lists only grow, and what lies past the last scan's part of them is garbage.
 pub type Scanner {
-  origin: Size = 0,  // where the first window is in the text
+  origin: Size = 0,                                   // where the first window is in the text
+  pub readonly end: ProofOnly<Size> = proof_only(0),  // of the last scan
 
   // These two have a spare mask before the first window's, and another after the last.
   digits: List<u64> = [],
@@ -50,35 +53,82 @@ pub type Scanner {
   pairs: List<u8> = [],
   numbers: List<i16> = [],
 }
+  claim @kept.size % 64 == 0 and min(@stops.size, @negative.size) >= @kept.size
+  claim @kept.size == 0 or min(@digits.size, @signs.size) >= @kept.size + 2
+  claim @kept.size == 0 or @windows_with_stops.size >= @kept.size / 8 + 8
+  claim @numbers.size >= @pairs.size / 2
 
 pub fn Scanner.new() -> Scanner { Scanner {} }
+
+// Whether the masks are right for the text, from here to the end of the scan.
+pub spec fn Scanner.is_scan_of(self, text: [u8], from: Int) -> Bool {
+  1 <= @origin <= max(from, 1)
+    and is_at(text, @end - 1, '\n')
+    and @end - @origin + 64 <= 64 * @kept.size
+    and are_stops(@stops, text, @origin, @end)
+    and summarizes(@windows_with_stops, @stops, (@end - @origin).ceil_div(64))
+    and are_negative(@negative, text, @origin, @end)
+    and are_kept(@kept, text, @origin, from, @end - 1)
+}
 
 // Scans whole lines, whose first two bytes aren't readings. It's fastest if `text` is aligned.
 pub simd fn Scanner.scan(edit self, text: [u8], from: Size, to: Size) {
   require from < to <= text.size
+  proved require text[to - 1] == '\n'
+  claim @end == to and @is_scan_of(text, from)
+  claim never panics
 
   simd512.enable()
   @origin = max(from.round_down(window_size), 1)
+  @end = proof_only(to)
   windows = (to - @origin).ceil_div(window_size)
   @make_room(windows)
 
   whole = min(windows, (text.size - @origin) / window_size)
   @classify(text[@origin..@origin + whole * window_size], 0)
+  prove are_classified(@digits, @signs, @stops, text, @origin, whole)
   if whole < windows {
     @classify(padded(text[@origin + whole * window_size..]), whole)
+    prove classifies(
+      @digits[whole + 1],
+      @signs[whole + 1],
+      @stops[whole],
+      text,
+      @origin + 64 * whole,
+    )
   }
 
+  spec digits = @digits[..windows.round_up(8) + 2]
+  spec signs = @signs[..windows.round_up(8) + 2]
+  spec spaces = @stops
+  prove are_classified(digits, signs, spaces, text, @origin, windows)
   @mark(windows.round_up(8))
+  prove every p in @origin..to {
+    (p <= first_gap(text, @origin)
+        or (bit_at(@stops, p - @origin) == is_stop(text, p)
+          and bit_at(@negative, p - @origin) == is_negative(text, p)))
+      and (p == to - 1 or bit_at(@kept, p - @origin) == is_kept(text, p))
+  } by {
+    w = (p - @origin) / 64
+    marks_are_right(digits, signs, spaces, text, @origin, to, p, @stops[w], @kept[w], @negative[w])
+  }
 }
 
 // For the last window, if the text ends inside it.
 inline fn padded(rest: [u8]) -> [u8; window_size + 1] {
+  require rest.size <= window_size + 1
+  claim every k in 0..window_size + 1 {
+    result[k] == if k < rest.size { rest[k] } else { 0 }
+  }
+
   var window = [u8(0); window_size + 1]
   window[..rest.size].copy_from(rest)
   window
 }
 
 inline fn Scanner.make_room(edit self, windows: Size) {
+  claim @kept.size > windows and @origin == old @origin and @end == old @end
+
   if @kept.size > windows { return }
   room = (windows + 1).round_up(64)
   @digits.grow_to(room + 2, 0)
@@ -97,73 +147,160 @@ inline fn row_of<T: Plain>(item: fn(masks.Lane64) -> T) -> [T; window_size] {
 
 // Finds the digits, signs and spaces. The spaces go in `stops`, until `mark` replaces them.
 inline fn Scanner.classify(edit self, text: [u8], first: Size) {
+  proved require first + text.size / window_size < @kept.size
+  claim every w in 0..first {
+    @digits[w + 1] == (old @digits)[w + 1]
+      and @signs[w + 1] == (old @signs)[w + 1]
+      and @stops[w] == (old @stops)[w]
+  }
+
+  claim every w in first..first + text.size / window_size {
+    classifies(@digits[w + 1], @signs[w + 1], @stops[w], text, window_size * (w - first))
+  }
+
   count = text.size / window_size
   edit digits = @digits[first + 1..first + 1 + count]
   edit signs = @signs[first + 1..first + 1 + count]
   edit spaces = @stops[first..first + count]
   for w in 0..count {
+    invariant every v in 0..w {
+      classifies(digits[v], signs[v], spaces[v], text, window_size * v)
+    }
+
     window = row_of(k => text[window_size * w + k])
     digits[w] = masks.bitmask_x64(k => window[k] -% '0' < 10)
     signs[w] = masks.bitmask_x64(k => window[k] == '-')
     spaces[w] = masks.bitmask_x64(k => window[k] == ' ')
+    prove classifies(digits[w], signs[w], spaces[w], text, window_size * w)
   }
 }
 
 // Works on the masks alone, so one vector covers 512 bytes of text.
 inline fn Scanner.mark(edit self, windows: Size) {
+  proved require 0 < @kept.size and windows <= @kept.size and windows % 8 == 0
+  claim every w in 0..windows {
+    (digits, signs) = (@digits[..windows + 2], @signs[..windows + 2])
+    marks_stops(@stops[w], digits, signs, (old @stops)[w], w)
+      and marks_kept(@kept[w], digits, w)
+      and marks_negative(@negative[w], digits, signs, w)
+  }
+
+  claim summarizes(@windows_with_stops, @stops, windows)
+
   digits = @digits[..windows + 2]
   signs = @signs[..windows + 2]
   edit stops = @stops[..windows]
   edit kept = @kept[..windows]
   edit negative = @negative[..windows]
   for w in 0..windows {
-    (digit, sign, space) = (digits[w + 1], signs[w + 1], stops[w])
-    (next, second, third) = (ahead(digits, w, 1), ahead(digits, w, 2), ahead(digits, w, 3))
-
-    // The hundreds are two bytes before a run's last digit. For a lone digit, that could be the end
-    // of the run before, so the byte between them gives the 0.
-    kept[w] = (digit & ~next) | (next & second & ~third) | (~digit & next & ~second)
-
-    var after_sign = behind(signs, w, 4), after_four = behind(digits, w, 4)
-    for distance in reverse 1..4 {
-      after_sign = behind(signs, w, distance) | (behind(digits, w, distance) & after_sign)
-      after_four &= behind(digits, w, distance)
+    invariant every v in w..windows { stops[v] == (old @stops)[v] }
+    invariant every v in 0..w {
+      marks_stops(stops[v], digits, signs, (old @stops)[v], v)
+        and marks_kept(kept[v], digits, v)
+        and marks_negative(negative[v], digits, signs, v)
     }
 
-    negative[w] = after_sign
-    misplaced = sign & (behind(digits, w, 1) | ~next)
-    stops[w] = ~(digit | sign | space) | misplaced | (digit & after_four)
+    (stops[w], kept[w], negative[w]) =
+      (stops_in(digits, signs, stops[w], w), kept_in(digits, w), negative_in(digits, signs, w))
   }
 
-  for group in 0..windows / 8 {
+  summarize(stops, edit @windows_with_stops)
+}
+
+inline fn stops_in(digits: [u64], signs: [u64], space: u64, w: Size) -> u64 {
+  require w + 2 < digits.size, w + 2 < signs.size
+  claim marks_stops(result, digits, signs, space, w)
+
+  (digit, sign) = (digits[w + 1], signs[w + 1])
+  misplaced = sign & (behind(digits, w, 1) | ~ahead(digits, w, 1))
+  after_four =
+    behind(digits, w, 1) & behind(digits, w, 2) & behind(digits, w, 3) & behind(digits, w, 4)
+  ~(digit | sign | space) | misplaced | (digit & after_four)
+}
+
+// The hundreds are two bytes before a run's last digit. For a lone digit, that could be the end of
+// the run before, so the byte between them gives the 0.
+inline fn kept_in(digits: [u64], w: Size) -> u64 {
+  require w + 2 < digits.size
+  claim marks_kept(result, digits, w)
+
+  digit = digits[w + 1]
+  (next, second, third) = (ahead(digits, w, 1), ahead(digits, w, 2), ahead(digits, w, 3))
+  (digit & ~next) | (next & second & ~third) | (~digit & next & ~second)
+}
+
+inline fn negative_in(digits: [u64], signs: [u64], w: Size) -> u64 {
+  require w + 2 < digits.size, w + 2 < signs.size
+  claim marks_negative(result, digits, signs, w)
+
+  within_three = behind(signs, w, 3) | (behind(digits, w, 3) & behind(signs, w, 4))
+  within_two = behind(signs, w, 2) | (behind(digits, w, 2) & within_three)
+  behind(signs, w, 1) | (behind(digits, w, 1) & within_two)
+}
+
+inline fn summarize(stops: [u64], edit summary: [u8]) {
+  proved require stops.size % 8 == 0 and stops.size / 8 <= summary.size
+  claim summarizes(summary, stops, stops.size)
+
+  for group in 0..stops.size / 8 {
+    invariant summarizes(summary, stops, 8 * group)
+
     var bits: u8 = 0
     for k in 0..8 {
+      invariant every j in 0..8 { has_bit(bits, j) == (j < k and stops[8 * group + j] != 0) }
+
       bits |= if stops[8 * group + k] != 0 { u8(1) << k } else { 0 }
     }
 
-    @windows_with_stops[group] = bits
+    summary[group] = bits
   }
 }
 
 // For each byte of window `w`, returns the bit of the byte that's this far behind it.
 inline fn behind(bits: [u64], w: Size, distance: Int) -> u64 {
   require w + 2 < bits.size, 0 < distance < 64
+  claim every k in 0..64 { has_bit(result, k) == near(bits, w, k - distance) }
 
   bits[w + 1] <<% distance | bits[w] >> (64 - distance)
 }
 
 inline fn ahead(bits: [u64], w: Size, distance: Int) -> u64 {
   require w + 2 < bits.size, 0 < distance < 64
+  claim every k in 0..64 { has_bit(result, k) == near(bits, w, k + distance) }
 
   bits[w + 1] >> distance | bits[w + 2] <<% (64 - distance)
+}
+
+// Whether the readings between these two are all ones that a scanner can read, and it has their
+// knocks.
+pub spec fn Scanner.has_accepted(self, text: [u8], comma: Int, line_feed: Int) -> Bool {
+  is_usual(text, comma, line_feed) and lists_knocks(@knocks, text, comma, line_feed)
 }
 
 // Returns the end of the scanned line whose readings follow this comma or space, or none if there's
 // anything bad or unusual among them.
 pub inline fn Scanner.line_feed_after(edit self, text: [u8], comma: Size) -> Size? {
+  proved require @is_scan_of(text, comma) and 1 <= comma < @end and text[comma] is ',' | ' '
+  claim identical(self, Scanner { ..old self, knocks: @knocks })
+  claim if result is some(line_feed) {
+    comma < line_feed < @end
+      and text[line_feed] == '\n'
+      and @has_accepted(text, comma, line_feed)
+      and every p in comma..line_feed { text[p].is_digit() or text[p] is ',' | ' ' | '-' | '\r' }
+  }
+
+  claim never panics
+  claim terminates
+
   @knocks.clear()
   var stop = @next_stop(comma + 1)
   while text[stop] != '\n' {
+    invariant identical(self, Scanner { ..old self, knocks: @knocks })
+    invariant comma < stop < @end and is_stop(text, stop) and @knocks.size < stop
+    invariant every p in comma + 1..stop { not is_stop(text, p) or is_knock(text, p) }
+    invariant lists_knocks(@knocks, text, comma, stop)
+    decreases text.size - stop
+
     if text[stop] == '\r' and text[stop + 1] == '\n' { return stop + 1 }
     @knocks.push((stop, try five_digits(text, stop)))
     stop = @next_stop(stop + 1)
@@ -174,15 +311,29 @@ pub inline fn Scanner.line_feed_after(edit self, text: [u8], comma: Size) -> Siz
 
 // The line feed at the end of the scan is a stop, so there always is one.
 inline fn Scanner.next_stop(self, from: Size) -> Size {
+  spec last = @end - 1 - @origin
+  proved require @origin <= from < @end and last + 64 < 64 * @kept.size and bit_at(@stops, last)
+  proved require summarizes(@windows_with_stops, @stops, last / 64 + 1)
+  claim from <= result < @end and bit_at(@stops, result - @origin)
+  claim is_clear(@stops, from - @origin, result - @origin)
+  claim never panics
+  claim terminates
+
   var w = (from - @origin) / window_size
-  near = @stops[w] >> ((from - @origin) % window_size)
-  if near != 0 { return from + near.trailing_zeros() }
+  nearby = @stops[w] >> ((from - @origin) % window_size)
+  proof first_in_window(@stops, from - @origin)
+  if nearby != 0 { return from + nearby.trailing_zeros() }
 
   w += 1
   loop {
+    invariant from - @origin < 64 * w <= last and is_clear(@stops, from - @origin, 64 * w)
+    decreases last - w
+
     windows = @windows_with_stops.load_le64(w / 8) >> (w % 8)
+    proof first_in_summary(@windows_with_stops, @stops, last, w, windows)
     if windows != 0 {
       w += windows.trailing_zeros()
+      proof first_in_window(@stops, 64 * w)
       return @origin + w * window_size + @stops[w].trailing_zeros()
     }
 
@@ -192,14 +343,35 @@ inline fn Scanner.next_stop(self, from: Size) -> Size {
 
 // Reads a knock, given the first stop in it. Returns none if that's anything else.
 inline fn five_digits(text: [u8], last: Size) -> i16? {
+  proved require last + 1 < text.size and is_stop(text, last)
+  proved require if is_digit_at(text, last) { last >= 5 and not is_digit_at(text, last - 5) }
+  claim if result is some(reading) { is_knock(text, last) and reading == number_at(text, last) }
+  claim never panics
+
   if not text[last].is_digit() or text[last + 1].is_digit() { return none }
   var size = 0
-  for digit in text[last - 4..last + 1] { size = 10 * size + (digit - '0') }
+  for i, digit in text[last - 4..last + 1] {
+    invariant size == magnitude_at(text, last - 5 + i) and size < 1 << (4 * i)
+    invariant run_start(text, last - 5 + i) == last - 4
+
+    size = 10 * size + (digit - '0')
+  }
+
   i16.of(if text[last - 5] == '-' { -size } else { size })
 }
 
 // Returns the readings of the line that `line_feed_after` has just accepted.
-pub simd fn Scanner.readings(edit self, text: [u8], comma: Size, line_feed: Size) -> edit [i16] {
+pub inline fn Scanner.readings(edit self, text: [u8], comma: Size, line_feed: Size) -> edit [i16] {
+  count = @decode(text, comma, line_feed)
+  @numbers[..count]
+}
+
+// Puts those readings in `numbers`, and returns how many there are.
+simd fn Scanner.decode(edit self, text: [u8], comma: Size, line_feed: Size) -> Size {
+  proved require @is_scan_of(text, comma) and 1 <= comma < line_feed < @end
+  proved require @has_accepted(text, comma, line_feed)
+  claim @is_scan_of(text, line_feed) and @end == old @end
+
   simd512.enable()
   (first, last) = ((comma - @origin) / window_size, (line_feed - @origin) / window_size)
   if @pairs.size < (last - first + 2) * window_size {
@@ -208,7 +380,9 @@ pub simd fn Scanner.readings(edit self, text: [u8], comma: Size, line_feed: Size
   }
 
   // The first and last windows are shared with labels, whose digits have to be left out.
-  @kept[first] &= ~bits_below(comma - @origin)
+  clear_before(edit @kept, comma - @origin)
+  prove are_kept(@kept, text, @origin, comma, @end - 1)
+  prove are_kept(@kept, text, @origin, line_feed, @end - 1)
   whole = min(last + 1, (text.size - @origin) / window_size)
   var count =
     @pack(text[@origin - 1 + first * window_size..@origin + whole * window_size], first, 0)
@@ -230,11 +404,25 @@ pub simd fn Scanner.readings(edit self, text: [u8], comma: Size, line_feed: Size
       reading
   }
 
-  @numbers[..count / 2]
+  count / 2
 }
 
 // Returns the mask of the bytes before this one in its window.
-inline fn bits_below(position: Size) -> u64 { (u64(1) << (position % window_size)) - 1 }
+inline fn bits_below(position: Size) -> u64 {
+  claim every k in 0..64 { has_bit(result, k) == (k < position % window_size) }
+
+  (u64(1) << (position % window_size)) - 1
+}
+
+inline fn clear_before(edit bits: [u64], position: Size) {
+  require position / window_size < bits.size
+  claim is_clear(bits, window_size * (position / window_size), position)
+  claim every later in position..window_size * bits.size {
+    bit_at(bits, later) == bit_at(old bits, later)
+  }
+
+  bits[position / window_size] &= ~bits_below(position)
+}
 
 // What the byte before a digit adds to it to make its pair, by that byte's last four bits. A space,
 // a sign and a comma all count as no tens.
