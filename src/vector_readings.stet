@@ -4,7 +4,7 @@
 // mispredict. Those say where a row ends and whether it's valid, which is all that a parked row
 // needs, and which bytes to pack together for its readings. It only knows spaces, minus signs and
 // up to five digits, and leaves any other row to the plain version.
-part proofs/scanning
+part proofs/scanning, proofs/decoding
 
 import masks
 import cpu/filters
@@ -371,40 +371,130 @@ simd fn Scanner.decode(edit self, text: [u8], comma: Size, line_feed: Size) -> S
   proved require @is_scan_of(text, comma) and 1 <= comma < line_feed < @end
   proved require @has_accepted(text, comma, line_feed)
   claim @is_scan_of(text, line_feed) and @end == old @end
+  claim result <= @numbers.size and @numbers[..result] == numbers_in(text, comma, line_feed)
+  claim never panics
+  claim terminates
 
   simd512.enable()
+
+  // The first and last windows are shared with labels, whose digits have to be left out.
+  clear_before(edit @kept, comma - @origin)
+  spec start = 64 * ((comma - @origin) / 64)
+  prove are_kept(@kept, text, @origin, comma, @end - 1)
+  prove are_kept(@kept, text, @origin, line_feed, @end - 1)
+  prove first_gap(text, @origin) <= comma
+  prove is_ready(text, @origin, @kept, @negative, start, comma, line_feed)
+  count = @pack_row(text, comma, line_feed)
+  proof row_is_packed(text, @origin, @kept, @negative, start, comma, line_feed, line_feed)
+  prove has_pairs_before(@pairs[..count], text, comma, line_feed)
+  prove count == 2 * runs_in(text, comma, line_feed)
+    and are_joined(decoded(text, comma, line_feed, comma + 1), @pairs[..count])
+  join_pairs(@pairs[..count.round_up(window_size)], edit @numbers)
+  prove @numbers[..count / 2] == decoded(text, comma, line_feed, comma + 1)
+  @put_in_knocks(
+    (comma - @origin) / window_size,
+    proof_only(text),
+    proof_only(comma),
+    proof_only(line_feed),
+  )
+  count / 2
+}
+
+// Puts the row's pairs in `pairs`, and returns how many there are.
+inline fn Scanner.pack_row(edit self, text: [u8], comma: Size, line_feed: Size) -> Size {
+  spec start = 64 * ((comma - old @origin) / 64)
+  proved require 1 <= @origin <= comma < line_feed < text.size
+    and line_feed - @origin < 64 * @kept.size
+  claim identical(self, Scanner { ..old self, pairs: @pairs, numbers: @numbers })
+  claim result + window_size <= @pairs.size
+    and @pairs[..result] == packed(text, @origin, @kept, @negative, start, line_feed - @origin)
+  claim never panics
+
   (first, last) = ((comma - @origin) / window_size, (line_feed - @origin) / window_size)
   if @pairs.size < (last - first + 2) * window_size {
     @pairs.grow_to((last - first + 2) * window_size, 0)
     @numbers.grow_to(@pairs.size / 2, 0)
   }
 
-  // The first and last windows are shared with labels, whose digits have to be left out.
-  clear_before(edit @kept, comma - @origin)
-  prove are_kept(@kept, text, @origin, comma, @end - 1)
-  prove are_kept(@kept, text, @origin, line_feed, @end - 1)
   whole = min(last + 1, (text.size - @origin) / window_size)
-  var count =
-    @pack(text[@origin - 1 + first * window_size..@origin + whole * window_size], first, 0)
+  most = text[@origin - 1 + first * window_size..@origin + whole * window_size]
+  var count = @pack(most, first, 0)
+  proof piece_is_packed(most, text, @origin, @kept, @negative, start, 64 * whole)
+  prove @pairs[..count] == packed(text, @origin, @kept, @negative, start, 64 * whole)
   if whole <= last {
-    count = @pack(padded(text[@origin - 1 + last * window_size..]), last, count)
+    rest = padded(text[@origin - 1 + last * window_size..])
+    count = @pack(rest, last, count)
+    proof piece_is_packed(rest, text, @origin, @kept, @negative, 64 * last, 64 * last + 64)
+    proof packed_joins(text, @origin, @kept, @negative, start, 64 * last, 64 * last + 64)
   }
 
-  count -= (@kept[last] & ~bits_below(line_feed - @origin)).count_ones()
-  @join_pairs(count)
+  prove @pairs[..count] == packed(text, @origin, @kept, @negative, start, 64 * last + 64)
+  proof packed_joins(text, @origin, @kept, @negative, start, line_feed - @origin, 64 * last + 64)
+  proof ones_up_to(@kept, start, line_feed - @origin)
+  count - (@kept[last] & ~bits_below(line_feed - @origin)).count_ones()
+}
+
+// A knock's place among the numbers is half the count of the pairs before it.
+inline fn Scanner.put_in_knocks(
+  edit self,
+  first: Size,
+  text: ProofOnly<List<u8>>,
+  comma: ProofOnly<Size>,
+  line_feed: ProofOnly<Size>,
+) {
+  spec count = runs_in(text, comma, line_feed)
+  proved require is_ready(text, @origin, @kept, @negative, 64 * first, comma, line_feed)
+  proved require lists_knocks(@knocks, text, comma, line_feed)
+    and line_feed - @origin < 64 * @kept.size
+  proved require count <= @numbers.size
+    and @numbers[..count] == decoded(text, comma, line_feed, comma + 1)
+  claim identical(self, Scanner { ..old self, numbers: @numbers })
+  claim count <= @numbers.size and @numbers[..count] == numbers_in(text, comma, line_feed)
+  claim never panics
+  claim terminates
 
   var window = first, pairs = 0
-  for (last_digit, reading) in @knocks {
+  for i, (last_digit, reading) in @knocks {
+    spec exact_to = after_knocks(@knocks, comma, i)
+
+    invariant first <= window
+      and 64 * window <= exact_to - @origin
+      and pairs == ones_in(@kept, 64 * first, 64 * window)
+    invariant count <= @numbers.size
+      and @numbers[..count] == decoded(text, comma, line_feed, exact_to)
+
+    prove comma < last_digit < line_feed
+      and ends_run(text, last_digit)
+      and reading == number_at(text, last_digit)
+      and has_no_knock(text, exact_to, last_digit)
     while window < (last_digit - @origin) / window_size {
+      invariant first <= window <= (last_digit - @origin) / 64
+        and pairs == ones_in(@kept, 64 * first, 64 * window)
+
+      proof ones_in_window(@kept, 64 * first, window, 64)
+      proof counts_ones(@kept[window])
       pairs += @kept[window].count_ones()
       window += 1
     }
 
-    @numbers[(pairs + (@kept[window] & bits_below(last_digit - @origin)).count_ones()) / 2] =
-      reading
+    proof ones_up_to(@kept, 64 * first, last_digit - @origin)
+    proof row_is_packed(text, @origin, @kept, @negative, 64 * first, comma, line_feed, last_digit)
+    prove ones_in(@kept, 64 * first, last_digit - @origin)
+      == 2 * runs_in(text, comma, last_digit) + 1
+    place = (pairs + (@kept[window] & bits_below(last_digit - @origin)).count_ones()) / 2
+    prove place == runs_in(text, comma, last_digit)
+    proof short_numbers_are_exact(text, comma, line_feed, exact_to, last_digit)
+    proof knock_is_put_in(text, comma, line_feed, last_digit)
+    @numbers[place] = reading
   }
 
-  count / 2
+  proof short_numbers_are_exact(
+    text,
+    comma,
+    line_feed,
+    after_knocks(@knocks, comma, @knocks.size),
+    line_feed,
+  )
 }
 
 // Returns the mask of the bytes before this one in its window.
@@ -431,7 +521,15 @@ const tens_less_zero = row_of(k => u8(if k % 16 < 10 { 10 * (k % 16) } else { 0 
 // Appends the pairs to keep, negated if they follow a sign, and returns how many there then are.
 // The text starts a byte before the first window.
 inline fn Scanner.pack(edit self, text: [u8], first: Size, so_far: Size) -> Size {
+  spec from = 64 * first
+  spec to = from + 64 * ((text.size - 1) / 64)
   require text.size >= 1
+  proved require to <= 64 * @kept.size and so_far + to - from <= @pairs.size
+  claim identical(self, Scanner { ..old self, pairs: @pairs }) and @pairs.size == old @pairs.size
+  claim result <= so_far + to - from
+    and @pairs[..result]
+      == (old @pairs)[..so_far] + packed(text, 1 - from, @kept, @negative, from, to)
+  claim never panics
 
   count = (text.size - 1) / window_size
   kept = @kept[first..first + count]
@@ -439,29 +537,79 @@ inline fn Scanner.pack(edit self, text: [u8], first: Size, so_far: Size) -> Size
   edit out = @pairs[..]
   var end = so_far
   for w in 0..count {
-    tens = simd.shuffle_u8x64(tens_less_zero, row_of(k => text[window_size * w + k]))
-    window = row_of(k => text[window_size * w + k + 1])
-    var pairs = row_of(k => if window[k] >= '0' { window[k] +% tens[k] } else { 0 })
-    signed = negative[w]
-    for k in 0..window_size {
-      pairs[k] = if (signed >> k) & 1 != 0 { 0 -% pairs[k] } else { pairs[k] }
+    invariant end <= so_far + 64 * w
+      and out[..end]
+        == (old @pairs)[..so_far] + packed(text, 1 - from, @kept, @negative, from, from + 64 * w)
+
+    pairs = pairs_in(
+      row_of(k => text[window_size * w + k]),
+      row_of(k => text[window_size * w + k + 1]),
+      negative[w],
+    )
+    prove every k in 0..64 {
+      bit_at(@negative, 64 * (first + w) + k) == has_bit(negative[w], k)
     }
 
+    proof window_is_packed(text, 1 - from, @kept, @negative, first + w, pairs, 64)
+    proof packed_joins(text, 1 - from, @kept, @negative, from, from + 64 * w, from + 64 * w + 64)
     end = filters.append_selected_u8(pairs, kept[w], edit out, end)
   }
 
   end
 }
 
+inline fn pairs_in(
+  before: [u8; window_size],
+  window: [u8; window_size],
+  signed: u64,
+) -> [u8; window_size] {
+  claim every k in 0..window_size {
+    result[k] == lane_of(before[k], window[k], has_bit(signed, k))
+  }
+
+  tens = simd.shuffle_u8x64(tens_less_zero, before)
+  prove every k in 0..64 {
+    tens_less_zero[k] == u8(if k % 16 < 10 { 10 * (k % 16) } else { 0 }) -% '0'
+  }
+
+  prove every k in 0..64 {
+    tens[k] == if before[k] >= 128 { 0 } else { tens_less_zero[k / 16 * 16 + before[k] % 16] }
+  }
+
+  var pairs = row_of(k => if window[k] >= '0' { window[k] +% tens[k] } else { 0 })
+  for k in 0..window_size {
+    invariant every j in 0..window_size {
+      pairs[j] == lane_of(before[j], window[j], j < k and has_bit(signed, j))
+    }
+
+    pairs[k] = if (signed >> k) & 1 != 0 { 0 -% pairs[k] } else { pairs[k] }
+  }
+
+  pairs
+}
+
 const pair_weights = row_of(k => u8(if k % 2 == 0 { 100 } else { 1 }))
 
-inline fn Scanner.join_pairs(edit self, count: Size) {
-  rows = count.ceil_div(window_size)
-  pairs = @pairs[..rows * window_size]
-  edit numbers = @numbers[..rows * 32]
+inline fn join_pairs(pairs: [u8], edit room: [i16]) {
+  proved require pairs.size % window_size == 0 and pairs.size / 2 <= room.size
+  claim are_joined(room[..pairs.size / 2], pairs)
+  claim never panics
+
+  rows = pairs.size / window_size
+  edit numbers = room[..rows * 32]
   for r in 0..rows {
-    joined =
-      simd512.mul_add_pairs_u8x64(pair_weights, row_of(k => i8.wrap(pairs[window_size * r + k])))
+    invariant every i in 0..32 * r {
+      numbers[i] == 100 * Int(i8.wrap(pairs[2 * i])) + i8.wrap(pairs[2 * i + 1])
+    }
+
+    joined = join_row(row_of(k => i8.wrap(pairs[window_size * r + k])))
     for k in 0..32 { numbers[32 * r + k] = joined[k] }
   }
+}
+
+inline fn join_row(pairs: [i8; window_size]) -> [i16; 32] {
+  claim every k in 0..32 { result[k] == 100 * Int(pairs[2 * k]) + pairs[2 * k + 1] }
+
+  prove every k in 0..32 { pair_weights[2 * k] == 100 and pair_weights[2 * k + 1] == 1 }
+  simd512.mul_add_pairs_u8x64(pair_weights, pairs)
 }
