@@ -4,7 +4,7 @@
 // mispredict. Those say where a row ends and whether it's valid, which is all that a parked row
 // needs, and which bytes to pack together for its readings. It only knows spaces, minus signs and
 // up to five digits, and leaves any other row to the plain version.
-part proofs/scanning, proofs/decoding
+part proofs/scanning, proofs/decoding, proofs/words
 
 import masks
 import cpu/filters
@@ -13,13 +13,17 @@ import cpu/simd512
 import ./readings as plain
 
 pub fn parse(cell: [u8], edit readings: List<i16>) -> Bool {
-  tested claim same as plain.parse
+  claim same as plain.parse
+  claim result == plain.is_valid(cell)
+  claim if result { plain.has_appended(cell, old readings, readings) }
 
   line = concat(["  ", cell, "\n"])
   var scanner = Scanner()
   scanner.scan(line, 0, line.size)
   if scanner.line_feed_after(line, 1) == line.size - 1 {
+    prove line[2..line.size - 1] == cell
     readings.extend(scanner.readings(line, 1, line.size - 1))
+    prove plain.has_appended(cell, old readings, readings) and plain.is_valid(cell)
     return true
   }
 
@@ -371,7 +375,7 @@ simd fn Scanner.decode(edit self, text: [u8], comma: Size, line_feed: Size) -> S
   proved require @is_scan_of(text, comma) and 1 <= comma < line_feed < @end
   proved require @has_accepted(text, comma, line_feed)
   claim @is_scan_of(text, line_feed) and @end == old @end
-  claim result <= @numbers.size and @numbers[..result] == numbers_in(text, comma, line_feed)
+  claim result <= @numbers.size and plain.spells(text[comma + 1..line_feed], @numbers[..result])
   claim never panics
   claim terminates
 
@@ -397,6 +401,7 @@ simd fn Scanner.decode(edit self, text: [u8], comma: Size, line_feed: Size) -> S
     proof_only(comma),
     proof_only(line_feed),
   )
+  proof row_is_spelled(text, comma, line_feed)
   count / 2
 }
 

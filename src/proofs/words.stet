@@ -1,0 +1,125 @@
+// The lemmas that prove that a usual row's runs of digits are the plain version's words.
+part of vector_readings
+
+proof fn numbers_join(text: [u8], from: Int, middle: Int, to: Int, exact_to: Int) {
+  require from <= middle <= to
+  decreases to - middle
+  claim decoded(text, from, to, exact_to)
+    == decoded(text, from, middle, exact_to) + decoded(text, middle, to, exact_to)
+  claim if every p in middle..to { not ends_run(text, p) } { runs_in(text, middle, to) == 0 }
+
+  if middle < to { numbers_join(text, from, middle, to - 1, exact_to) }
+}
+
+proof fn run_has_value(text: [u8], start: Int, end: Int) {
+  require 0 <= start <= end <= text.size, not is_digit_at(text, start - 1)
+  require every p in start..end { is_digit_at(text, p) }
+  decreases end - start
+  claim value_of_digits(text[start..end], 10) == magnitude_at(text, end - 1)
+  claim run_start(text, end - 1) == start
+
+  if start < end { run_has_value(text, start, end - 1) }
+}
+
+proof fn word_has_value(text: [u8], from: Int, end: Int) {
+  spec start = from + Int(is_at(text, from, '-'))
+
+  require 0 <= from,
+    start < end <= text.size,
+    not is_digit_at(text, from - 1),
+    not is_at(text, from - 1, '-')
+  require every p in start..end { is_digit_at(text, p) }
+
+  claim parsed_int(text[from..end]) == number_at(text, end - 1)
+
+  run_has_value(text, start, end)
+  unfold number_at(text, end - 1)
+  prove is_digit_at(text, start)
+  prove text[from..end].starts_with("-") == is_at(text, from, '-')
+    and not text[from..end].starts_with("+")
+  prove text[from..end][start - from..] == text[start..end]
+  prove every byte in text[start..end] { digit_of(byte) < 10 }
+}
+
+proof fn first_word(cell: [u8], end: Int) {
+  require 0 < end <= cell.size,
+    every i in 0..end { cell[i] > ' ' },
+    end == cell.size or cell[end] is ' ' | '\r'
+  claim cell.word_list() == [cell[..end]] + cell[end..].word_list()
+
+  prove cell.word_start(0) == 0 and cell.word_end(1) == end
+}
+
+proof fn space_is_skipped(cell: [u8]) {
+  require cell.size > 0, cell[0] is ' ' | '\r'
+  claim cell.word_list() == cell[1..].word_list()
+
+  (start, rest) = (cell.word_start(0), cell[1..])
+  prove rest.word_start(0) == start - 1
+  if start < cell.size {
+    end = cell.word_end(start + 1)
+    prove rest.word_end(start) == end - 1
+    prove rest[start - 1..end - 1] == cell[start..end] and rest[end - 1..] == cell[end..]
+  }
+}
+
+proof fn one_more_word(cell: [u8], end: Int, number: Int, later: [Int]) {
+  require 0 < end <= cell.size, cell.word_list() == [cell[..end]] + cell[end..].word_list()
+  require parsed_int(cell[..end]) == number,
+    -32_768 <= number <= 32_767,
+    plain.spells(cell[end..], later)
+  claim plain.spells(cell, [number] + later)
+}
+
+proof fn usual_byte(text: [u8], comma: Int, line_feed: Int, p: Int) {
+  require is_usual(text, comma, line_feed), comma < p < line_feed
+  claim is_digit_at(text, p)
+    or text[p] is ' ' | '\r'
+    or (text[p] == '-' and is_digit_at(text, p + 1) and not is_digit_at(text, p - 1))
+  claim if is_digit_at(text, p) { -32_768 <= number_at(text, p) <= 32_767 }
+
+  unfold is_stop(text, p)
+  if is_digit_at(text, p) and not is_stop(text, p) { short_number_is_joined(text, p) }
+}
+
+// `from` isn't inside a word.
+proof fn rest_is_spelled(text: [u8], comma: Int, line_feed: Int, from: Int) {
+  require is_usual(text, comma, line_feed), comma < from <= line_feed
+  require text[from] is ' ' | '\r' | '\n' or text[from - 1] is ' ' | '\r' | ','
+  decreases line_feed - from
+  claim plain.spells(text[from..line_feed], numbers_in(text, from, line_feed))
+
+  if from == line_feed { return }
+  cell = text[from..line_feed]
+  if text[from] is ' ' | '\r' {
+    rest_is_spelled(text, comma, line_feed, from + 1)
+    numbers_join(text, from, from + 1, line_feed, line_feed)
+    space_is_skipped(cell)
+    prove cell[1..] == text[from + 1..line_feed]
+    prove numbers_in(text, from, line_feed) == numbers_in(text, from + 1, line_feed)
+    return
+  }
+
+  usual_byte(text, comma, line_feed, from)
+  end = first_gap(text, from + Int(is_at(text, from, '-')))
+  prove from < end <= line_feed and ends_run(text, end - 1)
+  usual_byte(text, comma, line_feed, end - 1)
+  if end < line_feed { usual_byte(text, comma, line_feed, end) }
+  rest_is_spelled(text, comma, line_feed, end)
+  word_has_value(text, from, end)
+  first_word(cell, end - from)
+  prove cell[..end - from] == text[from..end] and cell[end - from..] == text[end..line_feed]
+  one_more_word(cell, end - from, number_at(text, end - 1), numbers_in(text, end, line_feed))
+  numbers_join(text, from, from, end - 1, line_feed)
+  numbers_join(text, from, end, line_feed, line_feed)
+  prove decoded(text, from, end, line_feed) == [number_at(text, end - 1)]
+}
+
+proof fn row_is_spelled(text: [u8], comma: Int, line_feed: Int) {
+  require is_usual(text, comma, line_feed)
+  claim plain.spells(text[comma + 1..line_feed], numbers_in(text, comma, line_feed))
+
+  rest_is_spelled(text, comma, line_feed, comma + 1)
+  numbers_join(text, comma, comma + 1, line_feed, line_feed)
+  prove numbers_in(text, comma, line_feed) == numbers_in(text, comma + 1, line_feed)
+}
