@@ -134,7 +134,7 @@ fn Job.run(take self, options: Options) -> Part? {
     bad_line = bad
   }
 
-  Part { recorder, lines: parser.lines(), bad_line }
+  Part { recorder, lines: parser.row.line, bad_line }
 }
 
 // The system copies a sixth faster to a place that's aligned as the place in the file is. The
@@ -152,10 +152,14 @@ fn read_span(
   edit parser: Parser,
   edit recorder: Recorder,
 ) {
+  proved require recorder.follows(parser.row)
+
   // The buffer has `waiting` bytes of an unfinished line, at `start`.
   var buffer = List<u8>(), start = 0, waiting = 0, at = from
   buffer.reserve_exact(min(options.read_size, to - from) + usual_line_size)
   while at < to {
+    invariant recorder.follows(parser.row)
+
     // A long line is read in doubling steps, so that it isn't searched again and again.
     size = min((at + waiting + options.read_size).round_down(options.read_size), to) - at
     aligned = alignment + (at - waiting) % alignment
@@ -164,7 +168,7 @@ fn read_span(
     edit text = buffer[..aligned + waiting + size]
     if file.read_at(at, edit text[aligned + waiting..]) < size { fail file.error(:busy) }
 
-    start = record(text, aligned, edit parser, edit recorder)
+    start = recorder.record(text, aligned, edit parser)
     (waiting, at) = (text.size - start, at + size)
   }
 
@@ -173,14 +177,10 @@ fn read_span(
 
 // The last line of a log needn't end with a line break.
 fn read_last_lines(text: [u8], edit parser: Parser, edit recorder: Recorder) {
-  rest = text[record(text, 0, edit parser, edit recorder)..]
-  if not rest.is_empty() {
-    _ = record(concat([rest, "\n"]), 0, edit parser, edit recorder)
-  }
-}
+  proved require recorder.follows(parser.row)
 
-fn record(text: [u8], start: Size, edit parser: Parser, edit recorder: Recorder) -> Size {
-  parser.parse(text, start, (row, readings) => recorder.add(row, readings))
+  rest = text[recorder.record(text, 0, edit parser)..]
+  if not rest.is_empty() { _ = recorder.record(concat([rest, "\n"]), 0, edit parser) }
 }
 
 // The parts of one log so far, and the header's line.

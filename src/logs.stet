@@ -29,6 +29,14 @@ pub data Row {
 
 pub fn Row.is_parked(self) -> Bool { @speed_kmh < parked_below_kmh }
 
+pub spec fn Row.is_edition_after(self, earlier: Row) -> Bool {
+  @edition > earlier.edition
+    or (@edition == earlier.edition
+      and @bike == earlier.bike
+      and identical(@load_kg, earlier.load_kg)
+      and @segment == earlier.segment)
+}
+
 pub table Problem | message: Str {
   bad_header      | "expected the header bike,load_kg,segment,speed_kmh,rate_hz,readings_mg"
   not_utf8        | "the line isn't UTF-8"
@@ -57,56 +65,85 @@ pub fn check_header(line: [u8]) {
 
 // The labels of most rows fit in this many bytes.
 const head_size = 64
+const no_head = [u8(0); head_size]
 
 // Parses lines that come after the header, and numbers them from 1. Each row is written over the
 // one before, so that a row costs no allocation.
 pub type Parser {
-  row: Row = Row {},
-  head: [u8; head_size] = [0; head_size],  // of the line that gave `row` its first three labels
-  rate_word: u64 = 0,                      // from the start of the cell that gave `row` its rate
+  pub readonly row: Row = Row {},  // Its `line` counts blank lines too.
+  content: Content = :blank,
+  head: [u8; head_size] = no_head,  // of the line that gave `row` its first three labels
+  rate_word: u64 = 0,               // from the start of the cell that gave `row` its rate
   scanner: Scanner = Scanner(),
 }
+  claim @row.edition > 0 or @head == no_head
+
+// What the last line held. A usual row's readings are in the scanner.
+type Content = blank | parked | usual(count: Size) | odd(List<i16>)
 
 pub fn Parser.new() -> Parser { Parser {} }
 
-// Returns the number of lines so far, blank ones included.
-pub fn Parser.lines(self) -> Size { @row.line }
+// Returns the last line's readings, or none if it was blank. A parked row's are checked, but left
+// out.
+pub inline fn Parser.readings(self) -> [i16]? {
+  match @content {
+    :blank => none
+    :parked => []
+    :usual(count) => @scanner.numbers[..count]
+    :odd(readings) => readings[..]
+  }
+}
 
-// Passes each row to `add` with its readings, from `start` up to the last line break. Returns where
-// it stopped. A parked row's readings are checked, but left out.
-pub simd fn Parser.parse(edit self, text: [u8], start: Size, add: fn(Row, [i16])) -> Size {
+pub spec fn Parser.can_read(self, text: [u8], from: Int, to: Int) -> Bool {
+  from == to or (from < to and @scanner.end == to and @scanner.is_scan_of(text, from))
+}
+
+// Gets ready to read the lines from `start` up to the last line break, and returns where they end.
+pub inline fn Parser.scan(edit self, text: [u8], start: Size) -> Size {
+  claim @can_read(text, start, result) and identical(@row, old @row)
+
   end = start + (text[start..].find_last('\n') else return start) + 1
   @scanner.scan(text, start, end)
-  var at = start
-  while at < end {
-    invariant @scanner.is_scan_of(text, at) and @scanner.end == end
-
-    @row.line += 1
-    at = @read_line(text, at, add) catch problem { fail BadLine { line: @row.line, problem } }
-  }
-
   end
 }
 
 // Returns where the next line starts.
-inline fn Parser.read_line(edit self, text: [u8], at: Size, add: fn(Row, [i16])) -> Size {
-  proved require @scanner.is_scan_of(text, at) and at < @scanner.end
-  claim if succeeds {
-    @scanner.is_scan_of(text, result) and @scanner.end == old @scanner.end
-  }
+pub inline fn Parser.read_line(edit self, text: [u8], at: Size, end: ProofOnly<Size>) -> Size {
+  proved require at < end and @can_read(text, at, end)
+  claim if succeeds { @can_read(text, result, end) }
+
+  // The edition never stays the same when the bike, the load or the segment changes.
+  claim @row.is_edition_after(old @row)
+  claim if succeeds and @content is not :blank { @row.edition > 0 }
+
+  @row.line += 1
+  @read_content(text, at) catch problem { fail BadLine { line: @row.line, problem } }
+}
+
+inline fn Parser.read_content(edit self, text: [u8], at: Size) -> Size {
+  proved require at < @scanner.end and @scanner.is_scan_of(text, at)
+  claim if succeeds { @can_read(text, result, old @scanner.end) }
+  claim @row.is_edition_after(old @row)
+  claim if succeeds and @content is not :blank { @row.edition > 0 }
 
   comma = @read_usual_labels(text[at..]) else @read_unquoted_labels(text[at..].cut('\n').0)
   if comma is some(offset) and @scanner.line_feed_after(text, at + offset) is some(line_feed) {
     cell = text[at + offset + 1..line_feed + 1]
     if cell[0] <= ' ' and cell.trim().is_empty() { fail Problem.no_readings }
-    add(@row, if @row.is_parked() { [] } else { @scanner.readings(text, at + offset, line_feed) })
+    @content = if @row.is_parked() {
+      :parked
+    } else {
+      :usual(@scanner.decode(text, at + offset, line_feed))
+    }
+
     return line_feed + 1
   }
 
   line = text[at..].cut('\n').0
+  @content = :blank
   if not line.trim().is_empty() {
     readings = @read_odd_line(line.trim())
-    add(@row, if @row.is_parked() { [] } else { readings[..] })
+    @content = if @row.is_parked() { :parked } else { :odd(readings) }
   }
 
   at + line.size + 1
@@ -115,6 +152,8 @@ inline fn Parser.read_line(edit self, text: [u8], at: Size, add: fn(Row, [i16]))
 // Returns the position of the comma before the readings, or none if the labels are long or odd.
 // This never has to search for the end of the line.
 inline fn Parser.read_usual_labels(edit self, text: [u8]) -> Size? {
+  claim @row.is_edition_after(old @row)
+  claim if succeeds and result is not none { @row.edition > 0 }
   claim if succeeds and result is some(comma) {
     1 <= comma < text.cut('\n').0.size and text[comma] == ','
   }
@@ -205,7 +244,7 @@ fn Parser.read_odd_line(edit self, content: [u8]) -> List<i16> {
 }
 
 fn Parser.read_labels(edit self, cells: [[u8]; 6]) {
-  (@head, @rate_word) = ([0; head_size], 0)
+  (@head, @rate_word) = (no_head, 0)
   @read_setting(cells[0], cells[1], cells[2])
   @row.speed_kmh = Speed.of(number_in(cells[3], :bad_speed)) else fail Problem.bad_speed
   @row.rate_hz = Rate.of(number_in(cells[4], :bad_rate)) else fail Problem.bad_rate

@@ -1,4 +1,5 @@
 import random
+import ./passes { Recorder }
 import ./plain_passes
 import ./rides { any_rows }
 
@@ -7,11 +8,15 @@ import ./rides { any_rows }
 fn rows_in(text: [u8]) -> List<(Row, List<i16>)> {
   var parser = Parser(), rows = List<(Row, List<i16>)>()
   padded = concat(["\n", text, "\n".repeat(2 * head_size)])
-  _ = parser.parse(
-    padded,
-    0,
-    (row, readings) => rows.push((Row { ..row, edition: 0 }, readings.list())),
-  )
+  end = parser.scan(padded, 0)
+  var at = 0
+  while at < end {
+    at = parser.read_line(padded, at, proof_only(end))
+    if parser.readings() is some(readings) {
+      rows.push((Row { ..parser.row, edition: 0 }, readings.list()))
+    }
+  }
+
   rows
 }
 
@@ -24,10 +29,10 @@ test "rows keep their labels, readings and line numbers" {
 }
 
 test "a line that hasn't ended is left for later" {
-  var parser = Parser()
-  expect parser.parse("a,0,Dam,15,200,1\na,0,Da", 0, (_, _) => {}) == 17
-  expect parser.parse("a,0,Da", 0, (_, _) => {}) == 0
-  expect parser.lines() == 1
+  var parser = Parser(), recorder = Recorder(1000)
+  expect recorder.record("a,0,Dam,15,200,1\na,0,Da", 0, edit parser) == 17
+  expect recorder.record("a,0,Da", 0, edit parser) == 0
+  expect parser.row.line == 1
 }
 
 test "any cell may be quoted" {

@@ -1,5 +1,5 @@
 // Gathers a log's rows into passes. A pass is one ride of one setup along one segment.
-import ./logs { Row }
+import ./logs { Parser, Row }
 import ./vector_vibration
 import ./vibration { Totals }
 
@@ -48,8 +48,44 @@ pub type Recorder {
 
 pub fn Recorder.new(jolt_threshold: u16) -> Recorder { Recorder { jolt_threshold } }
 
-// The rows have to come from one parser.
-pub inline fn Recorder.add(edit self, row: Row, readings: [i16]) {
+// Adds the rows from `start` up to the last line break, and returns where it stopped.
+pub simd fn Recorder.record(edit self, text: [u8], start: Size, edit parser: Parser) -> Size {
+  proved require @follows(parser.row)
+  claim @follows(parser.row)
+
+  end = parser.scan(text, start)
+  var at = start
+  while at < end {
+    invariant parser.can_read(text, at, end) and @follows(parser.row)
+
+    at = parser.read_line(text, at, proof_only(end))
+    if parser.readings() is some(readings) { @add(parser.row, readings) }
+  }
+
+  end
+}
+
+// Whether the recorder can trust the editions of the parser that has this row.
+pub spec fn Recorder.follows(self, row: Row) -> Bool {
+  @edition == 0 or @edition < row.edition or (@edition == row.edition and @is_turned_to(row))
+}
+
+spec fn Recorder.is_turned_to(self, row: Row) -> Bool {
+  @latest < @tracks.size
+    and @tracks.key_at(@latest) == row.bike
+    and @tracks.value_at(@latest).open.segment == row.segment
+    and @tracks.value_at(@latest).open.setup.min_load_kg == band_of(row.load_kg)
+}
+
+spec fn band_of(load_kg: F64) -> Int { (load_kg.floor().to_int() else 0).floor_div(20) * 20 }
+
+inline fn Recorder.add(edit self, row: Row, readings: [i16]) {
+  proved require row.edition > 0 and @follows(row)
+  claim @follows(row)
+
+  // A moving row goes to a pass of its own bike, segment and band of load.
+  claim row.speed_kmh < 3.0 or @is_turned_to(row)
+
   // A parked row leaves no trace, whatever its labels and readings. It doesn't even end a pass.
   claim if row.speed_kmh < 3.0 { identical(self, old self) }
 
@@ -64,6 +100,8 @@ pub inline fn Recorder.add(edit self, row: Row, readings: [i16]) {
 
 // Makes the row's track the latest, with an open pass that the row belongs to.
 fn Recorder.turn_to(edit self, row: Row) {
+  claim @edition == row.edition and @is_turned_to(row)
+
   min_load_kg =
     (row.load_kg.floor().to_int() else panic("a load is finite")).round_down(load_band_kg)
   @edition = row.edition

@@ -29,7 +29,7 @@ pub fn any_rows(edit rng: random.Rng) -> List<Text> {
 
 pub fn recorder_of(text: Str, jolt_threshold: u16) -> Recorder {
   var parser = Parser(), recorder = Recorder(jolt_threshold)
-  _ = parser.parse("{text}\n", 0, (row, readings) => recorder.add(row, readings))
+  _ = recorder.record("{text}\n", 0, edit parser)
   recorder
 }
 

@@ -22,7 +22,8 @@ pub fn parse(cell: [u8], edit readings: List<i16>) -> Bool {
   scanner.scan(line, 0, line.size)
   if scanner.line_feed_after(line, 1) == line.size - 1 {
     prove line[2..line.size - 1] == cell
-    readings.extend(scanner.readings(line, 1, line.size - 1))
+    count = scanner.decode(line, 1, line.size - 1)
+    readings.extend(scanner.numbers[..count])
     prove plain.has_appended(cell, old readings, readings) and plain.is_valid(cell)
     return true
   }
@@ -55,7 +56,7 @@ pub type Scanner {
   // These are for one row.
   knocks: List<(Size, i16)> = [],  // the readings of five digits, and where their last digits are
   pairs: List<u8> = [],
-  numbers: List<i16> = [],
+  pub readonly numbers: List<i16> = [],
 }
   claim @kept.size % 64 == 0 and min(@stops.size, @negative.size) >= @kept.size
   claim @kept.size == 0 or min(@digits.size, @signs.size) >= @kept.size + 2
@@ -364,14 +365,9 @@ inline fn five_digits(text: [u8], last: Size) -> i16? {
   i16.of(if text[last - 5] == '-' { -size } else { size })
 }
 
-// Returns the readings of the line that `line_feed_after` has just accepted.
-pub inline fn Scanner.readings(edit self, text: [u8], comma: Size, line_feed: Size) -> edit [i16] {
-  count = @decode(text, comma, line_feed)
-  @numbers[..count]
-}
-
-// Puts those readings in `numbers`, and returns how many there are.
-simd fn Scanner.decode(edit self, text: [u8], comma: Size, line_feed: Size) -> Size {
+// Puts the readings of the line that `line_feed_after` has just accepted at the start of `numbers`,
+// and returns how many there are.
+pub simd fn Scanner.decode(edit self, text: [u8], comma: Size, line_feed: Size) -> Size {
   proved require @is_scan_of(text, comma) and 1 <= comma < line_feed < @end
   proved require @has_accepted(text, comma, line_feed)
   claim @is_scan_of(text, line_feed) and @end == old @end

@@ -20,7 +20,8 @@ fn scanned(cell: Str, offset: Size = 0) -> List<i16> {
   text = garbage[..offset] + "9,{cell}\n"
   scanner.scan(text, offset, text.size)
   expect scanner.line_feed_after(text, offset + 1) == text.size - 1
-  scanner.readings(text, offset + 1, text.size - 1).list()
+  count = scanner.decode(text, offset + 1, text.size - 1)
+  scanner.numbers[..count].list()
 }
 
 test "the vector code reads a usual cell by itself" (seed: u32, count: u8, digits: u8, offset: u8) {
