@@ -1,9 +1,10 @@
 // Parses the couriers' logs. A log is CSV, and each row has a burst of readings with its labels.
 // No cell holds a line break, so a log can be cut into parts at any line's end.
-part proofs/decimals
+part log_format, proofs/decimals, proofs/rows
 
 import csv
 import masks
+import ./readings as plain_readings
 import ./vector_readings { Scanner }
 
 const header = "bike,load_kg,segment,speed_kmh,rate_hz,readings_mg"
@@ -76,7 +77,8 @@ pub type Parser {
   rate_word: u64 = 0,               // from the start of the cell that gave `row` its rate
   scanner: Scanner = Scanner(),
 }
-  claim @row.edition > 0 or @head == no_head
+  // Neither cache is ever stale.
+  claim @row.agrees_with_head(@head) and agrees_with_word(@row.rate_hz, @rate_word)
 
 // What the last line held. A usual row's readings are in the scanner.
 type Content = blank | parked | usual(count: Size) | odd(List<i16>)
@@ -86,12 +88,36 @@ pub fn Parser.new() -> Parser { Parser {} }
 // Returns the last line's readings, or none if it was blank. A parked row's are checked, but left
 // out.
 pub inline fn Parser.readings(self) -> [i16]? {
+  claim result == @held()
+
   match @content {
     :blank => none
     :parked => []
     :usual(count) => @scanner.numbers[..count]
     :odd(readings) => readings[..]
   }
+}
+
+pub spec fn Parser.held(self) -> [i16]? {
+  match @content {
+    :blank => none
+    :parked => []
+    :usual(count) => @scanner.numbers[..min(count, @scanner.numbers.size)]
+    :odd(readings) => readings[..]
+  }
+}
+
+// Whether the row and the readings are what this line says.
+pub spec fn Parser.has_read(self, line: [u8]) -> Bool {
+  readings = @held() else return line.trim().size == 0
+  line.trim().size > 0
+    and @row.edition > 0
+    and entry_of(line, @row.line) is some(entry)
+    and identical(entry, @row.entry(if @row.speed_kmh < 3.0 { entry.readings } else { readings }))
+}
+
+pub spec fn is_bad(line: [u8], number: Int) -> Bool {
+  line.trim().size > 0 and entry_of(line, number) is none
 }
 
 pub spec fn Parser.can_read(self, text: [u8], from: Int, to: Int) -> Bool {
@@ -109,80 +135,142 @@ pub inline fn Parser.scan(edit self, text: [u8], start: Size) -> Size {
 
 // Returns where the next line starts.
 pub inline fn Parser.read_line(edit self, text: [u8], at: Size, end: ProofOnly<Size>) -> Size {
+  spec line = text[at..next_of(text, at, '\n')]
   proved require at < end and @can_read(text, at, end)
-  claim if succeeds { @can_read(text, result, end) }
+  claim if succeeds {
+    result == at + line.size + 1 and @can_read(text, result, end)
+  }
+
+  // A line is read as the format says, or else it's a bad one and is refused with its number.
+  claim @row.line == old @row.line + 1
+  claim if succeeds { @has_read(line) }
+  claim if fails bad { bad.line == @row.line and is_bad(line, @row.line) }
 
   // The edition never stays the same when the bike, the load or the segment changes.
   claim @row.is_edition_after(old @row)
-  claim if succeeds and @content is not :blank { @row.edition > 0 }
 
   @row.line += 1
   @read_content(text, at) catch problem { fail BadLine { line: @row.line, problem } }
 }
 
 inline fn Parser.read_content(edit self, text: [u8], at: Size) -> Size {
+  spec whole = text[at..next_of(text, at, '\n')]
   proved require at < @scanner.end and @scanner.is_scan_of(text, at)
-  claim if succeeds { @can_read(text, result, old @scanner.end) }
-  claim @row.is_edition_after(old @row)
-  claim if succeeds and @content is not :blank { @row.edition > 0 }
+  claim if succeeds {
+    result == at + whole.size + 1 and @can_read(text, result, old @scanner.end)
+  }
 
+  claim if succeeds { @has_read(whole) } else { is_bad(whole, @row.line) }
+  claim @row.is_edition_after(old @row) and @row.line == old @row.line
+
+  prove next_of(text[at..], 0, '\n') == whole.size and text[at..][..whole.size] == whole
+  prove text[at..].cut('\n').0 == whole
   comma = @read_usual_labels(text[at..]) else @read_unquoted_labels(text[at..].cut('\n').0)
   if comma is some(offset) and @scanner.line_feed_after(text, at + offset) is some(line_feed) {
-    cell = text[at + offset + 1..line_feed + 1]
-    if cell[0] <= ' ' and cell.trim().is_empty() { fail Problem.no_readings }
-    @content = if @row.is_parked() {
-      :parked
-    } else {
-      :usual(@scanner.decode(text, at + offset, line_feed))
-    }
-
+    prove line_feed == at + whole.size and text[at + offset + 1..line_feed] == whole[offset + 1..]
+    proof labels_make_entry(@row, whole)
+    proof unquoted_is_not_blank(whole, @row.line)
+    @read_usual_readings(text, at + offset, line_feed)
     return line_feed + 1
   }
 
   line = text[at..].cut('\n').0
   @content = :blank
   if not line.trim().is_empty() {
-    readings = @read_odd_line(line.trim())
+    readings = @read_odd_line(line)
     @content = if @row.is_parked() { :parked } else { :odd(readings) }
   }
 
   at + line.size + 1
 }
 
+inline fn Parser.read_usual_readings(edit self, text: [u8], comma: Size, line_feed: Size) {
+  proved require @scanner.is_scan_of(text, comma) and 1 <= comma < line_feed < @scanner.end
+  proved require @scanner.has_accepted(text, comma, line_feed)
+    and plain_readings.is_valid(text[comma + 1..line_feed])
+  claim identical(@row, old @row) and @can_read(text, line_feed + 1, old @scanner.end)
+  claim fails == (readings_of(text[comma + 1..line_feed]) is none)
+  claim if succeeds {
+    @held() is some(held)
+      and (@row.speed_kmh < 3.0 or readings_of(text[comma + 1..line_feed]) == held)
+  }
+
+  cell = text[comma + 1..line_feed]
+  proof blank_has_no_words(cell)
+  if text[comma + 1] <= ' ' and cell.trim().is_empty() { fail Problem.no_readings }
+  if @row.is_parked() {
+    @content = :parked
+  } else {
+    count = @scanner.decode(text, comma, line_feed)
+    proof spelled_are_read(cell, @scanner.numbers[..count])
+    @content = :usual(count)
+  }
+}
+
 // Returns the position of the comma before the readings, or none if the labels are long or odd.
 // This never has to search for the end of the line.
 inline fn Parser.read_usual_labels(edit self, text: [u8]) -> Size? {
-  claim @row.is_edition_after(old @row)
-  claim if succeeds and result is not none { @row.edition > 0 }
+  spec line = text[..next_of(text, 0, '\n')]
+  claim @row.is_edition_after(old @row) and @row.line == old @row.line
   claim if succeeds and result is some(comma) {
-    1 <= comma < text.cut('\n').0.size and text[comma] == ','
+    comma == comma_of(line, 4) and @row.has_labels_of(line)
   }
+
+  claim if fails { is_bad(line, @row.line) }
 
   if text.size < head_size + 8 { return none }
   head = head_of(text)
   ends = first_commas(head)
   stop = masks.first_set_bit(masks.bitmask_x64(k => (head[k] == '"') | (head[k] == '\n')))
   if stop <= ends[4] + 1 { return none }
+  proof head_has_labels(text, head, ends)
+  proof unquoted_is_not_blank(line, @row.line)
 
   // The bike, the load and the segment are usually those of the row before.
   if masks.first_set_bit(masks.bitmask_x64(k => head[k] != @head[k])) <= ends[2] {
-    @read_setting(text[..ends[0]], text[ends[0] + 1..ends[1]], text[ends[1] + 1..ends[2]])
+    @head = no_head
+    @row.read_setting(text[..ends[0]], text[ends[0] + 1..ends[1]], text[ends[1] + 1..ends[2]])
     @head = head
+  } else {
+    proof start_alike(head, @head, 2)
   }
 
-  speed = try short_decimal(text.load_le64(ends[2] + 1), ends[3] - ends[2] - 1)
-  @row.speed_kmh = try Speed.of(speed)
+  prove @row.has_setting(cell_of(line, 0), cell_of(line, 1), cell_of(line, 2))
+  @row.speed_kmh = try usual_speed(text, ends[2] + 1, ends[3])
+  if @read_usual_rate(text, ends[3] + 1, ends[4]) { ends[4] } else { none }
+}
 
-  // With its comma, the rate's cell is usually in one word, which is usually the last row's.
-  rate_size = ends[4] - ends[3] - 1
-  if rate_size >= 8 { return none }
-  rate_word = text.load_le64(ends[3] + 1)
-  if (rate_word ^ @rate_word) <<% (56 - 8 * rate_size) != 0 {
-    @row.rate_hz = try Rate.of(try short_decimal(rate_word, rate_size))
-    @rate_word = rate_word
+inline fn usual_speed(text: [u8], from: Int, comma: Int) -> Speed? {
+  proved require 0 <= from <= comma <= text.size and from + 8 <= text.size
+  claim if result is some(speed) { is_number(number_of(text[from..comma], 0.0, 100.0), speed) }
+
+  proof word_is_cell(text, from, comma)
+  Speed.of(try short_decimal(text.load_le64(from), comma - from))
+}
+
+// With its comma, the rate's cell is usually in one word, which is usually the last row's. Returns
+// false if it's long or odd.
+inline fn Parser.read_usual_rate(edit self, text: [u8], from: Int, comma: Int) -> Bool {
+  proved require 0 <= from and from + 8 <= text.size and comma == next_of(text, from, ',')
+  claim identical(@row, Row { ..old @row, rate_hz: @row.rate_hz })
+  claim if result {
+    is_number(number_of(text[from..comma], 1.0, 100_000.0), @row.rate_hz)
   }
 
-  ends[4]
+  size = comma - from
+  if size >= 8 { return false }
+  word = text.load_le64(from)
+  if (word ^ @rate_word) <<% (56 - 8 * size) == 0 {
+    proof word_has_rate(text, from, size, @rate_word, @row.rate_hz)
+    return true
+  }
+
+  proof word_is_cell(text, from, comma)
+  number = short_decimal(word, size) else return false
+  rate_hz = Rate.of(number) else return false
+  proof word_has_rate(text, from, size, word, rate_hz)
+  (@row.rate_hz, @rate_word) = (rate_hz, word)
+  true
 }
 
 inline fn head_of(text: [u8]) -> [u8; head_size] {
@@ -196,88 +284,124 @@ inline fn head_of(text: [u8]) -> [u8; head_size] {
 
 // A comma that's missing is at `head_size`.
 inline fn first_commas(head: [u8; head_size]) -> [Int; 5] {
-  claim every i in 0..5 { is_next_comma(head, cell_start(result, i), result[i]) }
+  claim every i in 0..5 { result[i] == comma_of(head, i) }
 
   var commas = masks.bitmask_x64(k => head[k] == ','), ends = [0; 5]
   for i in 0..5 {
-    invariant every j in 0..i { is_next_comma(head, cell_start(ends, j), ends[j]) }
+    invariant every j in 0..i { ends[j] == comma_of(head, j) }
     invariant every k in 0..head_size {
-      has_bit(commas, k) == (k >= cell_start(ends, i) and head[k] == ',')
+      has_bit(commas, k) == (k > comma_of(head, i - 1) and head[k] == ',')
     }
 
     ends[i] = masks.first_set_bit(commas)
+    prove ends[i] == comma_of(head, i)
     commas = masks.clear_first_set_bit(commas)
   }
 
   ends
 }
 
-spec fn cell_start(ends: [Int; 5], i: Int) -> Int {
-  if 0 < i <= 5 { ends[i - 1] + 1 } else { 0 }
-}
-
-spec fn is_next_comma(head: [u8; head_size], from: Int, comma: Int) -> Bool {
-  0 <= min(from, head_size) <= comma <= head_size
-    and (comma == head_size or head[comma] == ',')
-    and every k in from..comma { head[k] != ',' }
-}
-
 // Does what `read_usual_labels` does, for labels of any length.
 fn Parser.read_unquoted_labels(edit self, line: [u8]) -> Size? {
-  claim if succeeds and result is some(comma) { 1 <= comma < line.size and line[comma] == ',' }
+  claim @row.is_edition_after(old @row) and @row.line == old @row.line
+  claim if succeeds {
+    if result is some(comma) {
+      comma == comma_of(line, 4) and @row.has_labels_of(line)
+    } else {
+      not is_unquoted(line)
+    }
+  }
+
+  claim if fails { is_bad(line, @row.line) }
 
   cells = try split_unquoted(line)
+  proof unquoted_is_not_blank(line, @row.line)
   @read_labels(cells)
   line.size - cells[5].size - 1
 }
 
 // Reads any line that isn't blank, and returns its readings.
-fn Parser.read_odd_line(edit self, content: [u8]) -> List<i16> {
-  if split_unquoted(content) is some(cells) {
-    @read_labels(cells)
-    return readings_in(cells[5])
+fn Parser.read_odd_line(edit self, line: [u8]) -> List<i16> {
+  claim @row.is_edition_after(old @row) and @row.line == old @row.line
+  claim if succeeds {
+    @row.edition > 0 and @row.is_from(entry_of(line, @row.line), result)
   }
 
-  [a, b, c, d, e, f] = split_quoted(content) else fail Problem.bad_cells
+  claim if fails { entry_of(line, @row.line) is none }
+
+  if @read_unquoted_labels(line) is some(comma) {
+    proof labels_make_entry(@row, line)
+    return readings_in(line[comma + 1..])
+  }
+
+  proof unfold entry_of(line, @row.line)
+  [a, b, c, d, e, f] = split_quoted(line.trim()) else fail Problem.bad_cells
+  proof unfold entry_from(@row.line, a, b, c, d, e, f)
   @read_labels([a.bytes, b.bytes, c.bytes, d.bytes, e.bytes, f.bytes])
   readings_in(f)
 }
 
 fn Parser.read_labels(edit self, cells: [[u8]; 6]) {
+  claim @row.is_edition_after(old @row) and @row.line == old @row.line
+  claim if succeeds {
+    @row.has_labels(cells[0], cells[1], cells[2], cells[3], cells[4])
+  }
+
+  claim if fails {
+    not are_labels(cells[0], cells[1], cells[2], cells[3], cells[4])
+  }
+
   (@head, @rate_word) = (no_head, 0)
-  @read_setting(cells[0], cells[1], cells[2])
+  prove every rate_hz: F64 { agrees_with_word(rate_hz, 0) }
+  @row.read_setting(cells[0], cells[1], cells[2])
   @row.speed_kmh = Speed.of(number_in(cells[3], :bad_speed)) else fail Problem.bad_speed
   @row.rate_hz = Rate.of(number_in(cells[4], :bad_rate)) else fail Problem.bad_rate
 }
 
-fn Parser.read_setting(edit self, bike: [u8], load: [u8], segment: [u8]) {
-  @row.edition += 1
-  read_name(bike, :no_bike, edit @row.bike)
-  @row.load_kg = Load.of(number_in(load, :bad_load)) else fail Problem.bad_load
-  read_name(segment, :no_segment, edit @row.segment)
+fn Row.read_setting(edit self, bike: [u8], load: [u8], segment: [u8]) {
+  claim @edition > old @edition and @line == old @line and identical(@rate_hz, old @rate_hz)
+  claim if succeeds {
+    @has_setting(bike, load, segment)
+  } else {
+    not is_setting(bike, load, segment)
+  }
+
+  @edition += 1
+  read_name(bike, :no_bike, edit @bike)
+  @load_kg = Load.of(number_in(load, :bad_load)) else fail Problem.bad_load
+  read_name(segment, :no_segment, edit @segment)
 }
 
 fn readings_in(cell: [u8]) -> List<i16> {
+  claim if succeeds { readings_of(cell) == result } else { readings_of(cell) is none }
+
   var readings = List<i16>()
   if not vector_readings.parse(cell, edit readings) { fail Problem.bad_reading }
+  proof spelled_are_read(cell, readings)
   if readings.is_empty() { fail Problem.no_readings }
   readings
 }
 
 // Splits a line without copying it, or returns none if it needs the CSV library. The last cell is
 // most of the line, so it's left to the readings' parser to refuse a comma or a quote inside it.
-fn split_unquoted(content: [u8]) -> [[u8]; 6]? {
+fn split_unquoted(line: [u8]) -> [[u8]; 6]? {
+  claim (result is not none) == is_unquoted(line)
   claim if result is some(cells) {
-    comma = content.size - cells[5].size - 1
-    comma >= 1 and content[comma] == ','
+    is_unquoted(line)
+      and cells[5] == line[comma_of(line, 4) + 1..]
+      and every i in 0..5 { cells[i] == cell_of(line, i) }
   }
 
-  var cells = [content; 6], rest = content
+  var cells = [line; 6], rest = line
   for i in 0..5 {
-    invariant rest.size <= content.size - i and rest == content[content.size - rest.size..]
-    invariant i == 0 or content[content.size - rest.size - 1] == ','
+    spec done = comma_of(line, i - 1) + 1
+
+    invariant done <= line.size and rest == line[done..] and every k in 0..done { line[k] != '"' }
+    invariant every j in 0..i { cells[j] == cell_of(line, j) }
 
     (cell, after) = rest.cut(',')
+    prove done + cell.size == comma_of(line, i) and cell == cell_of(line, i)
+    prove comma_of(line, i) <= comma_of(line, 4)
     if cell.has('"') { return none }
     cells[i] = cell
     rest = try after
@@ -288,20 +412,40 @@ fn split_unquoted(content: [u8]) -> [[u8]; 6]? {
 }
 
 fn split_quoted(content: [u8]) -> List<Text> {
-  text = content.utf8() else fail Problem.not_utf8
-  rows = csv.rows(text, ',') catch _ { fail Problem.bad_cells }
+  claim if succeeds { csv_cells(content) == result } else { csv_cells(content) is none }
+
+  csv_cells(content)
+    else fail if content.utf8() is none { Problem.not_utf8 } else { Problem.bad_cells }
+}
+
+fn csv_cells(content: [u8]) -> List<Text>? {
+  rows = csv.rows(try content.utf8(), ',') catch _ { return none }
   rows.flatten()
 }
 
 fn read_name(cell: [u8], if_blank: Problem, edit name: Text) {
-  if not cell.is_empty() and cell == name.bytes { return }
-  found = cell.trim().utf8() else fail Problem.not_utf8
-  if found.is_empty() { fail if_blank }
+  claim if succeeds { name_of(cell) == name.bytes } else { name_of(cell) is none }
+
+  trimmed = cell.trim()
+  if trimmed.is_empty() { fail if_blank }
+  if trimmed == name.bytes { return }
+  found = trimmed.utf8() else fail Problem.not_utf8
   name.clear()
   name.add(found)
 }
 
-fn number_in(cell: [u8], problem: Problem) -> F64 { cell.trim().to_float() else fail problem }
+fn number_in(cell: [u8], problem: Problem) -> F64 {
+  spec number = decimal_of(cell) else any_decimal(cell)
+  claim if succeeds { is_number(number, result) } else { number is none }
+
+  var word = [u8(0); 8]
+  if cell.size <= 8 { word[..cell.size].copy_from(cell) }
+  proof word_is_cell(word, 0, cell.size)
+  prove cell.size > 8 or word[..cell.size] == cell
+  short_decimal(word.load_le64(0), cell.size) else any_decimal(cell) else fail problem
+}
+
+fn any_decimal(cell: [u8]) -> F64? { cell.trim().to_float() }
 
 const powers_of_ten = [1.0, 1e1, 1e2, 1e3, 1e4, 1e5, 1e6, 1e7]
 const each_byte: u64 = 0x0101_0101_0101_0101
@@ -349,32 +493,4 @@ inline fn eight_digits(digits: u64) -> Int {
   twos = (digits *% (10 << 8 | 1)) >> 8 & 0x00ff_00ff_00ff_00ff
   fours = (twos *% (100 << 16 | 1)) >> 16 & 0x0000_ffff_0000_ffff
   Int((fours *% (10_000 << 32 | 1)) >> 32)
-}
-
-// The number that a cell of up to eight digits spells. One may be a point instead, if it isn't
-// last.
-spec fn decimal_of(cell: [u8]) -> F64? {
-  if not (1 <= cell.size <= 8 and is_decimal(cell)) { return none }
-  F64(digits_in(cell)) / F64(pow10(places_in(cell)))
-}
-
-spec fn is_decimal(cell: [u8]) -> Bool {
-  every i in 0..cell.size {
-    cell[i].is_digit()
-      or (cell[i] == '.' and i < cell.size - 1 and every j in 0..i { cell[j] != '.' })
-  }
-}
-
-spec fn places_in(cell: [u8]) -> Int {
-  claim 0 <= result <= max(cell.size - 1, 0)
-
-  if cell.find_where(byte => byte == '.') is some(point) { cell.size - 1 - point } else { 0 }
-}
-
-spec fn digits_in(cell: [u8]) -> Int {
-  claim 0 <= result < pow10(cell.size)
-
-  last = cell.last() else return 0
-  earlier = digits_in(cell[..cell.size - 1])
-  if '0' <= last <= '9' { 10 * earlier + (last - '0') } else { earlier }
 }

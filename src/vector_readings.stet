@@ -291,6 +291,7 @@ pub inline fn Scanner.line_feed_after(edit self, text: [u8], comma: Size) -> Siz
     comma < line_feed < @end
       and text[line_feed] == '\n'
       and @has_accepted(text, comma, line_feed)
+      and plain.is_valid(text[comma + 1..line_feed])
       and every p in comma..line_feed { text[p].is_digit() or text[p] is ',' | ' ' | '-' | '\r' }
   }
 
@@ -306,11 +307,16 @@ pub inline fn Scanner.line_feed_after(edit self, text: [u8], comma: Size) -> Siz
     invariant lists_knocks(@knocks, text, comma, stop)
     decreases text.size - stop
 
-    if text[stop] == '\r' and text[stop + 1] == '\n' { return stop + 1 }
+    if text[stop] == '\r' and text[stop + 1] == '\n' {
+      proof row_is_spelled(text, comma, stop + 1)
+      return stop + 1
+    }
+
     @knocks.push((stop, try five_digits(text, stop)))
     stop = @next_stop(stop + 1)
   }
 
+  proof row_is_spelled(text, comma, stop)
   stop
 }
 

@@ -1,0 +1,143 @@
+// What the lines of a log mean. The parser is proved to read exactly this, by any of its paths.
+part of logs
+
+pub spec data Entry {
+  line: Int,
+  bike: List<u8>,
+  load_kg: F64,
+  segment: List<u8>,
+  speed_kmh: F64,
+  rate_hz: F64,
+  readings: List<i16>,
+}
+
+pub spec fn Row.entry(self, readings: [i16]) -> Entry {
+  Entry {
+    line: @line,
+    bike: @bike.bytes,
+    load_kg: @load_kg,
+    segment: @segment.bytes,
+    speed_kmh: @speed_kmh,
+    rate_hz: @rate_hz,
+    readings,
+  }
+}
+
+// Returns none for a line that has to be refused, unless it's blank.
+pub spec fn entry_of(line: [u8], number: Int) -> Entry? {
+  opaque
+  if is_unquoted(line) {
+    entry_from(
+      number,
+      cell_of(line, 0),
+      cell_of(line, 1),
+      cell_of(line, 2),
+      cell_of(line, 3),
+      cell_of(line, 4),
+      line[comma_of(line, 4) + 1..],
+    )
+  } else if csv_cells(line.trim()) is some(cells) and cells.size == 6 {
+    entry_from(number, cells[0], cells[1], cells[2], cells[3], cells[4], cells[5])
+  } else {
+    none
+  }
+}
+
+spec fn entry_from(
+  line: Int,
+  bike: [u8],
+  load: [u8],
+  segment: [u8],
+  speed: [u8],
+  rate: [u8],
+  readings: [u8],
+) -> Entry? {
+  opaque
+  Entry {
+    line,
+    bike: try name_of(bike),
+    load_kg: try number_of(load, 0.0, 1000.0),
+    segment: try name_of(segment),
+    speed_kmh: try number_of(speed, 0.0, 100.0),
+    rate_hz: try number_of(rate, 1.0, 100_000.0),
+    readings: try readings_of(readings),
+  }
+}
+
+spec fn name_of(cell: [u8]) -> [u8]? {
+  opaque
+  if cell.trim().size > 0 and is_utf8(cell.trim()) { cell.trim() } else { none }
+}
+
+spec fn number_of(cell: [u8], least: F64, most: F64) -> F64? {
+  opaque
+  number = try (decimal_of(cell) else any_decimal(cell))
+  if least <= number <= most { number } else { none }
+}
+
+spec fn readings_of(cell: [u8]) -> [i16]? {
+  opaque
+  if cell.word_list().size == 0 or not plain_readings.is_valid(cell) { return none }
+  cell.word_list().map(word => i16((parsed_int(word) else 0).clamp(-32_768, 32_767)))
+}
+
+// There's no quote in the five labels, or straight after them.
+spec fn is_unquoted(line: [u8]) -> Bool {
+  comma_of(line, 4) < line.size
+    and every i in 0..min(comma_of(line, 4) + 2, line.size) { line[i] != '"' }
+}
+
+spec fn cell_of(line: [u8], index: Int) -> [u8] {
+  line[min(comma_of(line, index - 1) + 1, line.size)..max(comma_of(line, index), 0)]
+}
+
+// Where a cell ends. A comma that's missing is at the end of the line.
+spec fn comma_of(line: [u8], index: Int) -> Int {
+  decreases max(index + 1, 0)
+  claim min(max(index, -1), line.size) <= result <= line.size
+
+  if index < 0 {
+    -1
+  } else {
+    next_of(line, min(comma_of(line, index - 1) + 1, line.size), ',')
+  }
+}
+
+pub spec fn next_of(text: [u8], from: Int, byte: u8) -> Int {
+  opaque
+
+  require 0 <= from <= text.size
+  decreases text.size - from
+  claim from <= result <= text.size and (result == text.size or text[result] == byte)
+  claim every i in from..result { text[i] != byte }
+
+  if from == text.size or text[from] == byte { from } else { next_of(text, from + 1, byte) }
+}
+
+// The number that a cell of up to eight digits spells. One may be a point instead, if it isn't
+// last.
+spec fn decimal_of(cell: [u8]) -> F64? {
+  if not (1 <= cell.size <= 8 and is_decimal(cell)) { return none }
+  F64(digits_in(cell)) / F64(pow10(places_in(cell)))
+}
+
+spec fn is_decimal(cell: [u8]) -> Bool {
+  every i in 0..cell.size {
+    cell[i].is_digit()
+      or (cell[i] == '.' and i < cell.size - 1 and every j in 0..i { cell[j] != '.' })
+  }
+}
+
+spec fn places_in(cell: [u8]) -> Int {
+  claim 0 <= result <= max(cell.size - 1, 0)
+
+  if cell.find_where(byte => byte == '.') is some(point) { cell.size - 1 - point } else { 0 }
+}
+
+spec fn digits_in(cell: [u8]) -> Int {
+  claim 0 <= result < pow10(cell.size)
+
+  last = cell.last() else return 0
+  earlier = digits_in(cell[..cell.size - 1])
+  if '0' <= last <= '9' { 10 * earlier + (last - '0') } else { earlier }
+}
