@@ -1,5 +1,7 @@
 // Gathers a log's rows into passes. A pass is one ride of one setup along one segment.
-import ./logs { Parser, Row }
+part pass_rules, proofs/passes
+
+import ./logs { Entry, Parser, Row }
 import ./vector_vibration
 import ./vibration { Totals }
 
@@ -31,7 +33,14 @@ pub fn Pass.mean_square(self) -> F64 { F64(@totals.squares) / F64(@readings) }
 type Burst { line: Size, size: Size, speed_kmh: F64, meters: F64 }
 
 // The readings are kept until the pass ends, because the baseline depends on all of them.
-type OpenPass { setup: Setup, segment: Text, bursts: List<Burst> = [], readings: List<i16> = [] }
+type OpenPass {
+  setup: Setup,
+  segment: Text,
+  bursts: List<Burst> = [],
+  readings: List<i16> = [],
+  rows: ProofOnly<List<Entry>> = proof_only([]),
+}
+  claim are_bursts_of(@bursts, @rows) and @readings == readings_in(@rows)
 
 // One bike's passes that can't be measured yet. The first may have begun in an earlier part of the
 // log, and the open one may go on in a later part.
@@ -77,8 +86,6 @@ spec fn Recorder.is_turned_to(self, row: Row) -> Bool {
     and @tracks.value_at(@latest).open.setup.min_load_kg == band_of(row.load_kg)
 }
 
-spec fn band_of(load_kg: F64) -> Int { (load_kg.floor().to_int() else 0).floor_div(20) * 20 }
-
 inline fn Recorder.add(edit self, row: Row, readings: [i16]) {
   proved require row.edition > 0 and @follows(row)
   claim @follows(row)
@@ -92,10 +99,7 @@ inline fn Recorder.add(edit self, row: Row, readings: [i16]) {
   if row.is_parked() { return }
 
   if row.edition != @edition { @turn_to(row) }
-  edit pass = @tracks.value_at(@latest).open
-  meters = row.speed_kmh / 3.6 * F64(readings.size) / row.rate_hz
-  pass.bursts.push(Burst { line: row.line, size: readings.size, speed_kmh: row.speed_kmh, meters })
-  pass.readings.extend(readings)
+  @tracks.value_at(@latest).open.add(row, readings)
 }
 
 // Makes the row's track the latest, with an open pass that the row belongs to.
@@ -172,8 +176,7 @@ fn Track.append(edit self, take later: Track, jolt_threshold: u16, edit done: Li
 // Adds a pass that comes straight after the open one, and so may be the rest of it.
 fn Track.resume(edit self, take pass: OpenPass, jolt_threshold: u16, edit done: List<Pass>) {
   if @open.is_on(pass.segment, pass.setup.min_load_kg) {
-    @open.bursts.extend(pass.bursts)
-    @open.readings.extend(pass.readings)
+    @open.extend(pass)
   } else {
     @end_pass(jolt_threshold, edit done)
     @open = pass
@@ -184,6 +187,23 @@ fn OpenPass.is_on(self, segment: Str, min_load_kg: Int) -> Bool {
   @segment == segment and @setup.min_load_kg == min_load_kg
 }
 
+inline fn OpenPass.add(edit self, row: Row, readings: [i16]) {
+  claim identical(@rows, old @rows + [row.entry(readings)])
+
+  meters = row.speed_kmh / 3.6 * F64(readings.size) / row.rate_hz
+  @bursts.push(Burst { line: row.line, size: readings.size, speed_kmh: row.speed_kmh, meters })
+  @readings.extend(readings)
+  @rows = proof_only(@rows + [row.entry(readings)])
+}
+
+fn OpenPass.extend(edit self, rest: OpenPass) {
+  claim identical(@rows, old @rows + rest.rows)
+
+  @bursts.extend(rest.bursts)
+  @readings.extend(rest.readings)
+  @rows = proof_only(@rows + rest.rows)
+}
+
 // Starts the bike's next pass in the same memory.
 fn OpenPass.restart(edit self, segment: Str, min_load_kg: Int) {
   @segment.clear()
@@ -191,18 +211,26 @@ fn OpenPass.restart(edit self, segment: Str, min_load_kg: Int) {
   @setup.min_load_kg = min_load_kg
   @bursts.clear()
   @readings.clear()
+  @rows = proof_only([])
 }
 
 fn OpenPass.renumber(edit self, lines_before: Size) {
+  claim identical(@rows, renumbered(old @rows, lines_before))
+
   for edit burst in @bursts { burst.line += lines_before }
+  proof only_lines_are_renumbered(@rows, lines_before)
+  @rows = proof_only(renumbered(@rows, lines_before))
 }
 
 fn OpenPass.close(self, jolt_threshold: u16) -> Pass {
   require @readings.size > 0
+  claim result.is_of(@ride(), jolt_threshold) and result.setup == @setup
 
   totals = vector_vibration.measure(@readings, vector_vibration.baseline(@readings), jolt_threshold)
   var meters = 0.0, speeds = 0.0, squared_speeds = 0.0
-  for burst in @bursts {
+  for i, burst in @bursts {
+    invariant identical(Sums { meters, speeds, squared_speeds }, sums_of(@rows[..i]))
+
     meters += burst.meters
     speeds += F64(burst.size) * burst.speed_kmh
     squared_speeds += F64(burst.size) * burst.speed_kmh * burst.speed_kmh
@@ -222,11 +250,21 @@ fn OpenPass.close(self, jolt_threshold: u16) -> Pass {
 }
 
 fn OpenPass.position_of(self, index: Size) -> Position {
+  proved require index < @readings.size
+  claim result.is_at(@rows, index)
+  claim never panics
+
   var rest = index, meters = 0.0
-  for burst in @bursts {
+  for i, burst in @bursts {
+    invariant rest == index - readings_in(@rows[..i]).size
+      and rest >= 0
+      and identical(meters, sums_of(@rows[..i]).meters)
+
     if rest < burst.size {
       meters += burst.meters * F64(rest) / F64(burst.size)
-      return Position { line: burst.line, reading: rest + 1, meters }
+      position = Position { line: burst.line, reading: rest + 1, meters }
+      proof later_rows_move_nothing(position, @rows, i + 1, index)
+      return position
     }
 
     rest -= burst.size

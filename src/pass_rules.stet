@@ -1,0 +1,67 @@
+// Which passes a log's rows make. The recorder is proved to give exactly these.
+part of passes
+
+// The rows of one pass.
+pub spec data Ride { segment: List<u8>, min_load_kg: Int, rows: List<Entry> }
+
+// This fixes all of a pass but its bike, so nothing outside the ride's rows can affect it.
+pub spec fn Pass.is_of(self, ride: Ride, jolt_threshold: u16) -> Bool {
+  opaque
+  (readings, sums) = (readings_in(ride.rows), sums_of(ride.rows))
+  ride.rows.size > 0
+    and @line == ride.rows[0].line
+    and @segment.bytes == ride.segment
+    and @setup.min_load_kg == ride.min_load_kg
+    and @readings == readings.size
+    and identical(@meters, sums.meters)
+    and identical(@mean_speed, sums.speeds / F64(@readings))
+    and identical(@mean_squared_speed, sums.squared_speeds / F64(@readings))
+    and @totals.is_right_for(readings, baseline_of(readings), jolt_threshold)
+    and @peak_position.is_at(ride.rows, @totals.peak_index)
+}
+
+// Whether this names the reading that has `index` others before it.
+spec fn Position.is_at(self, rows: [Entry], index: Int) -> Bool {
+  decreases rows.size
+
+  last = rows.last() else return false
+  earlier = rows[..rows.size - 1]
+  rest = index - readings_in(earlier).size
+  if rest < 0 { return @is_at(earlier, index) }
+  rest < last.readings.size
+    and @line == last.line
+    and @reading == rest + 1
+    and identical(
+      @meters,
+      sums_of(earlier).meters + meters_of(last) * F64(@reading - 1) / size_of(last),
+    )
+}
+
+spec fn readings_in(rows: [Entry]) -> [i16] { rows.flat_map(row => row.readings) }
+
+spec fn baseline_of(readings: [i16]) -> i16 {
+  opaque
+  i16((readings.sum() + readings.size / 2).floor_div(max(readings.size, 1)).clamp(-32_768, 32_767))
+}
+
+spec data Sums { meters: F64 = 0.0, speeds: F64 = 0.0, squared_speeds: F64 = 0.0 }
+
+spec fn sums_of(rows: [Entry]) -> Sums {
+  last = rows.last() else return Sums {}
+  sums = sums_of(rows[..rows.size - 1])
+  Sums {
+    meters: sums.meters + meters_of(last),
+    speeds: sums.speeds + size_of(last) * last.speed_kmh,
+    squared_speeds: sums.squared_speeds + size_of(last) * last.speed_kmh * last.speed_kmh,
+  }
+}
+
+spec fn meters_of(row: Entry) -> F64 { row.speed_kmh / 3.6 * size_of(row) / row.rate_hz }
+
+spec fn size_of(row: Entry) -> F64 { F64(min(row.readings.size, Int.max_value())) }
+
+spec fn band_of(load_kg: F64) -> Int { (load_kg.floor().to_int() else 0).floor_div(20) * 20 }
+
+pub spec fn renumbered(rows: [Entry], lines_before: Int) -> [Entry] {
+  rows.map(row => Entry { ..row, line: row.line + lines_before })
+}
