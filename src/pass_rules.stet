@@ -4,6 +4,51 @@ part of passes
 // The rows of one pass.
 pub spec data Ride { segment: List<u8>, min_load_kg: Int, rows: List<Entry> }
 
+// Whether there's one pass for each ride in these rows, and no other.
+pub spec fn are_passes_of(passes: [Pass], rows: [Entry], jolt_threshold: u16) -> Bool {
+  every bike: Text {
+    are_matched(passes_by(passes, bike), rides_of(rows, bike), jolt_threshold)
+  }
+}
+
+spec fn are_matched(passes: [Pass], rides: [Ride], jolt_threshold: u16) -> Bool {
+  opaque
+  passes.size == rides.size
+    and (every pass in passes {
+      any ride in rides { pass.is_of(ride, jolt_threshold) }
+    })
+    and every ride in rides {
+      any pass in passes { pass.is_of(ride, jolt_threshold) }
+    }
+}
+
+spec fn passes_by(passes: [Pass], bike: [u8]) -> [Pass] {
+  passes.filter(pass => pass.setup.bike.bytes == bike)
+}
+
+// Cuts a bike's rows wherever the segment or the band of load changes.
+spec fn rides_of(rows: [Entry], bike: [u8]) -> [Ride] {
+  decreases rows.size
+
+  last = rows.last() else return []
+  earlier = rides_of(rows[..rows.size - 1], bike)
+  if last.bike == bike { followed_by(earlier, ride_of(last)) } else { earlier }
+}
+
+spec fn ride_of(row: Entry) -> Ride {
+  Ride { segment: row.segment, min_load_kg: band_of(row.load_kg), rows: [row] }
+}
+
+spec fn followed_by(rides: [Ride], next: Ride) -> [Ride] {
+  if rides.last() is some(last)
+      and last.segment == next.segment
+      and last.min_load_kg == next.min_load_kg {
+    rides[..rides.size - 1] + [Ride { ..last, rows: last.rows + next.rows }]
+  } else {
+    rides + [next]
+  }
+}
+
 // This fixes all of a pass but its bike, so nothing outside the ride's rows can affect it.
 pub spec fn Pass.is_of(self, ride: Ride, jolt_threshold: u16) -> Bool {
   opaque

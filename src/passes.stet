@@ -44,16 +44,29 @@ type OpenPass {
 
 // One bike's passes that can't be measured yet. The first may have begun in an earlier part of the
 // log, and the open one may go on in a later part.
-type Track { first: OpenPass? = none, open: OpenPass }
+type Track {
+  first: OpenPass? = none,
+  closed: ProofOnly<List<Ride>> = proof_only([]),  // the rides in between
+  open: OpenPass,
+}
+  claim if @first is some(first) { first.setup.bike == @open.setup.bike } else { @closed.size == 0 }
 
 // Records one part of a log. Each bike has its own track, so a log may interleave several bikes.
 pub type Recorder {
-  jolt_threshold: u16,
+  pub readonly jolt_threshold: u16,
   tracks: Map<Text, Track> = Map(),
   latest: Size = 0,   // the position of the last row's track
   edition: Size = 0,  // the last row's
   done: List<Pass> = [],
+  pub readonly rows: ProofOnly<List<Entry>> = proof_only([]),  // all those that weren't parked
 }
+  claim every bike, track in @tracks { track.bike() == bike }
+
+  // It has exactly each bike's rides, and has measured those between the first and the last.
+  claim every bike: Text { identical(rides_in(@tracks, bike), rides_of(@rows, bike)) }
+  claim every bike: Text {
+    are_of(passes_by(@done, bike), closed_in(@tracks, bike), @jolt_threshold)
+  }
 
 pub fn Recorder.new(jolt_threshold: u16) -> Recorder { Recorder { jolt_threshold } }
 
@@ -90,21 +103,28 @@ inline fn Recorder.add(edit self, row: Row, readings: [i16]) {
   proved require row.edition > 0 and @follows(row)
   claim @follows(row)
 
+  // A parked row leaves no trace, whatever its labels and readings. It doesn't even end a pass.
+  claim if row.speed_kmh < 3.0 {
+    identical(self, old self)
+  } else {
+    identical(@rows, old @rows + [row.entry(readings)])
+  }
+
   // A moving row goes to a pass of its own bike, segment and band of load.
   claim row.speed_kmh < 3.0 or @is_turned_to(row)
 
-  // A parked row leaves no trace, whatever its labels and readings. It doesn't even end a pass.
-  claim if row.speed_kmh < 3.0 { identical(self, old self) }
-
   if row.is_parked() { return }
-
-  if row.edition != @edition { @turn_to(row) }
-  @tracks.value_at(@latest).open.add(row, readings)
+  if row.edition != @edition { return @add_with_new_labels(row, readings) }
+  edit track = @tracks.value_at(@latest)
+  spec before = track.rides()
+  track.open.add(row, readings)
+  prove identical(track.rides(), followed_by(before, ride_of(row.entry(readings))))
+  @rows = proof_only(@rows + [row.entry(readings)])
 }
 
-// Makes the row's track the latest, with an open pass that the row belongs to.
-fn Recorder.turn_to(edit self, row: Row) {
+fn Recorder.add_with_new_labels(edit self, row: Row, readings: [i16]) {
   claim @edition == row.edition and @is_turned_to(row)
+  claim identical(@rows, old @rows + [row.entry(readings)])
 
   min_load_kg =
     (row.load_kg.floor().to_int() else panic("a load is finite")).round_down(load_band_kg)
@@ -114,59 +134,185 @@ fn Recorder.turn_to(edit self, row: Row) {
   })
 
   edit track = @tracks.value_at(@latest)
-  if not track.open.is_on(row.segment, min_load_kg) {
-    track.end_pass(@jolt_threshold, edit @done)
-    track.open.restart(row.segment, min_load_kg)
-  }
+  track.add(row, readings, min_load_kg, @jolt_threshold, edit @done)
+  prove identical(
+    track.rides(),
+    followed_by(rides_of(@rows, row.bike), ride_of(row.entry(readings))),
+  )
+  @rows = proof_only(@rows + [row.entry(readings)])
 }
 
 // Adds the next part of the log, whose lines were numbered as if `lines_before` weren't there.
 pub fn Recorder.append(edit self, take part: Recorder, lines_before: Size) {
+  require part.jolt_threshold == @jolt_threshold
+
+  // It's as if this recorder had been given the part's rows itself.
+  claim identical(@rows, old @rows + renumbered(part.rows, lines_before))
+
   part.renumber(lines_before)
-  @done.append(take part.done)
-  for (bike, later) in part.tracks.into_list() {
+  spec tracks = part.tracks
+  spec rows = part.rows
+  spec done = part.done
+  for i, (bike, later) in part.tracks.into_list() {
+    invariant every name, track in @tracks { track.bike() == name }
+    invariant every name: Text {
+      if tracks.position(name) is some(at) and at < i {
+        is_joined(
+          @tracks.get(name),
+          passes_by(@done, name),
+          rides_in(old @tracks, name),
+          tracks[name],
+          @jolt_threshold,
+        )
+      } else {
+        identical(@tracks.get(name), (old @tracks).get(name))
+          and identical(passes_by(@done, name), passes_by(old @done, name))
+      }
+    }
+
+    prove tracks.position(bike) == i and identical(tracks[bike], later) and later.bike() == bike
     if edit @tracks.get(bike) is some(track) {
       track.append(later, @jolt_threshold, edit @done)
     } else {
       @tracks[bike] = later
     }
+
+    prove is_joined(
+      @tracks.get(tracks.key_at(i)),
+      passes_by(@done, tracks.key_at(i)),
+      rides_in(old @tracks, tracks.key_at(i)),
+      tracks.value_at(i),
+      @jolt_threshold,
+    )
   }
+
+  prove every name: Text {
+    identical(rides_in(@tracks, name), rides_of(@rows + rows, name))
+  } by {
+    rides_join(@rows, rows, name)
+  }
+
+  prove every name: Text {
+    are_of(
+      passes_by(@done, name) + passes_by(done, name),
+      closed_in(@tracks, name),
+      @jolt_threshold,
+    )
+  }
+
+  @done.append(take part.done)
+  @rows = proof_only(@rows + rows)
 }
 
 fn Recorder.renumber(edit self, lines_before: Size) {
+  claim identical(@rows, renumbered(old @rows, lines_before))
+
   for edit pass in @done {
     pass.line += lines_before
     pass.peak_position.line += lines_before
   }
 
-  for _, edit track in @tracks {
-    if edit track.first is some(first) { first.renumber(lines_before) }
-    track.open.renumber(lines_before)
+  prove are_moved(@done, old @done, lines_before)
+  for _, edit track in @tracks { track.renumber(lines_before) }
+  prove every bike: Text {
+    identical(rides_in(@tracks, bike), all_moved(rides_in(old @tracks, bike), lines_before))
+      and identical(closed_in(@tracks, bike), all_moved(closed_in(old @tracks, bike), lines_before))
   }
+
+  prove every bike: Text {
+    identical(rides_in(@tracks, bike), rides_of(renumbered(@rows, lines_before), bike))
+  } by {
+    rides_move(@rows, bike, lines_before)
+  }
+
+  prove every bike: Text {
+    are_of(passes_by(@done, bike), closed_in(@tracks, bike), @jolt_threshold)
+  } by {
+    passes_move(@done, old @done, bike, closed_in(old @tracks, bike), @jolt_threshold, lines_before)
+  }
+
+  @rows = proof_only(renumbered(@rows, lines_before))
 }
 
 // Returns the passes in the order in which they started.
 pub fn Recorder.finish(take self) -> List<Pass> {
-  var passes = take @done
-  for _, track in @tracks {
-    if track.first is some(first) { passes.push(first.close(@jolt_threshold)) }
-    passes.push(track.open.close(@jolt_threshold))
+  // The passes are made from the moving rows alone, however the log was cut into parts.
+  claim are_passes_of(result, @rows, @jolt_threshold)
+  claim every i in 1..result.size { result[i - 1].line <= result[i].line }
+
+  spec whole = self
+  Recorder { jolt_threshold, tracks, done, .. } = take self
+  var passes = done
+  for _, track in tracks {
+    invariant every bike: Text {
+      if _rest.has(bike) {
+        identical(passes_by(passes, bike), passes_by(whole.done, bike))
+      } else {
+        are_matched(passes_by(passes, bike), rides_in(tracks, bike), jolt_threshold)
+      }
+    }
+
+    track.finish(jolt_threshold, edit passes)
   }
 
+  spec unsorted = passes
   passes.sort_by_int(pass => pass.line)
+  prove every bike: Text {
+    are_matched(passes_by(passes, bike), rides_of(whole.rows, bike), jolt_threshold)
+  } by {
+    sorting_keeps_matches(passes, unsorted, bike, rides_of(whole.rows, bike), jolt_threshold)
+  }
+
   passes
+}
+
+fn Track.add(
+  edit self,
+  row: Row,
+  readings: [i16],
+  min_load_kg: Int,
+  jolt_threshold: u16,
+  edit done: List<Pass>,
+) {
+  proved require @is_in(done, jolt_threshold) and min_load_kg == band_of(row.load_kg)
+  claim @bike() == (old self).bike()
+    and has_closed(done, old done, @bike(), @closed, jolt_threshold)
+  claim identical(@rides(), followed_by((old self).rides(), ride_of(row.entry(readings))))
+  claim @open.is_on(row.segment, min_load_kg)
+
+  if not @open.is_on(row.segment, min_load_kg) {
+    @end_pass(jolt_threshold, edit done)
+    @open.restart(row.segment, min_load_kg)
+  }
+
+  @open.add(row, readings)
 }
 
 // The caller then replaces or restarts the open pass.
 fn Track.end_pass(edit self, jolt_threshold: u16, edit done: List<Pass>) {
-  if @first is none { @first = @open } else { done.push(@open.close(jolt_threshold)) }
+  proved require @is_in(done, jolt_threshold)
+  claim identical(@open, old @open) and has_closed(done, old done, @bike(), @closed, jolt_threshold)
+  claim @first is some(first) and identical([first.ride()] + @closed, (old self).rides())
+
+  if @first is none {
+    @first = @open
+  } else {
+    done.push(@open.close(jolt_threshold))
+    @closed = proof_only(@closed + [@open.ride()])
+  }
 }
 
+// The caller adds the passes that `later` has already measured.
 fn Track.append(edit self, take later: Track, jolt_threshold: u16, edit done: List<Pass>) {
-  Track { first, open } = take later
+  proved require @is_in(done, jolt_threshold) and later.bike() == @bike()
+  claim @bike() == (old self).bike() and leaves_others(done, old done, @bike())
+  claim is_joined(self, passes_by(done, @bike()), (old self).rides(), later, jolt_threshold)
+
+  Track { first, closed, open } = take later
   if take first is some(pass) {
     @resume(pass, jolt_threshold, edit done)
     @end_pass(jolt_threshold, edit done)
+    @closed = proof_only(@closed + closed)
     @open = open
   } else {
     @resume(open, jolt_threshold, edit done)
@@ -175,11 +321,44 @@ fn Track.append(edit self, take later: Track, jolt_threshold: u16, edit done: Li
 
 // Adds a pass that comes straight after the open one, and so may be the rest of it.
 fn Track.resume(edit self, take pass: OpenPass, jolt_threshold: u16, edit done: List<Pass>) {
+  proved require @is_in(done, jolt_threshold) and pass.setup.bike == @bike()
+  claim @bike() == (old self).bike()
+    and has_closed(done, old done, @bike(), @closed, jolt_threshold)
+  claim identical(@rides(), followed_by((old self).rides(), pass.ride()))
+
   if @open.is_on(pass.segment, pass.setup.min_load_kg) {
     @open.extend(pass)
   } else {
     @end_pass(jolt_threshold, edit done)
     @open = pass
+  }
+}
+
+fn Track.renumber(edit self, lines_before: Size) {
+  claim @bike() == (old self).bike()
+  claim identical(@rides(), all_moved((old self).rides(), lines_before))
+  claim identical(@closed, all_moved(old @closed, lines_before))
+
+  if edit @first is some(first) { first.renumber(lines_before) }
+  @closed = proof_only(all_moved(@closed, lines_before))
+  @open.renumber(lines_before)
+}
+
+fn Track.finish(self, jolt_threshold: u16, edit done: List<Pass>) {
+  proved require @is_in(done, jolt_threshold)
+  claim leaves_others(done, old done, @bike())
+    and are_matched(passes_by(done, @bike()), @rides(), jolt_threshold)
+
+  if @first is some(first) { done.push(first.close(jolt_threshold)) }
+  done.push(@open.close(jolt_threshold))
+  proof if @first is not none {
+    ends_are_matched(
+      passes_by(old done, @bike()),
+      @rides(),
+      done[done.size - 2],
+      done[done.size - 1],
+      jolt_threshold,
+    )
   }
 }
 
