@@ -3,7 +3,7 @@ import cores
 import io
 import streams
 import system
-import ./logs { BadLine, Parser }
+import ./logs { BadLine, Parser, moving_rows_in, text_of }
 import ./passes { Pass, Recorder }
 import ./vector_readings
 
@@ -35,7 +35,7 @@ pub fn fold<S: Owned>(
     (edit joined, take found) => {
       if take found is some(part) { return joined.1.append(part) }
       log = joined.1.log
-      add(edit joined.0, log, replace(edit joined.1, Joiner(log + 1, options)).recorder.finish())
+      add(edit joined.0, log, replace(edit joined.1, Joiner(log + 1, options)).finish())
     },
   )
 
@@ -117,7 +117,18 @@ fn OpenLog.reopen(self) -> io.File? {
 
 // A part's lines are numbered from 1, since it doesn't know how many came before it. That's also
 // why it holds its first bad line, and doesn't fail with it.
-type Part { recorder: Recorder, lines: Size, bad_line: BadLine? }
+type Part {
+  recorder: Recorder,
+  line_count: Size,
+  bad_line: BadLine?,
+  lines: ProofOnly<List<List<u8>>>,
+}
+  claim @line_count == @lines.size
+  claim if @bad_line is some(bad) {
+    bad.line == @lines.size and logs.end_badly(@lines)
+  } else {
+    logs.are_good(@lines) and identical(@recorder.rows, moving_rows_in(@lines, 0))
+  }
 
 // Returns none at the end of a log.
 fn Job.run(take self, options: Options) -> Part? {
@@ -134,7 +145,7 @@ fn Job.run(take self, options: Options) -> Part? {
     bad_line = bad
   }
 
-  Part { recorder, lines: parser.row.line, bad_line }
+  Part { recorder, line_count: parser.row.line, bad_line, lines: parser.lines }
 }
 
 // The system copies a sixth faster to a place that's aligned as the place in the file is. The
@@ -152,23 +163,56 @@ fn read_span(
   edit parser: Parser,
   edit recorder: Recorder,
 ) {
-  proved require recorder.follows(parser.row)
+  proved require recorder.has_recorded(parser)
+
+  // The parser gets each byte of the span once and in order, if nothing changes the file meanwhile.
+  claim every contents: List<u8> {
+    if succeeds and from < to and io.holds(file.name, contents) {
+      to <= contents.size and has_read(parser, old parser, contents[from..to])
+    }
+  }
+
+  claim if succeeds { recorder.has_recorded(parser) }
+  claim if fails BadLine(bad) {
+    bad.line == parser.lines.size and logs.end_badly(parser.lines)
+  }
 
   // The buffer has `waiting` bytes of an unfinished line, at `start`.
   var buffer = List<u8>(), start = 0, waiting = 0, at = from
   buffer.reserve_exact(min(options.read_size, to - from) + usual_line_size)
   while at < to {
-    invariant recorder.follows(parser.row)
+    invariant recorder.has_recorded(parser)
+    invariant from <= at <= max(from, to)
+      and 0 <= start
+      and 0 <= waiting
+      and start + waiting <= buffer.size
+    invariant every contents: List<u8> {
+      if io.holds(file.name, contents) {
+        (at == from or at <= contents.size)
+          and text_of(parser.lines) + buffer[start..start + waiting]
+            == text_of(old parser.lines) + if at == from { [] } else { contents[from..at] }
+      }
+    }
 
     // A long line is read in doubling steps, so that it isn't searched again and again.
     size = min((at + waiting + options.read_size).round_down(options.read_size), to) - at
     aligned = alignment + (at - waiting) % alignment
+    spec unfinished = buffer[start..start + waiting]
     buffer.grow_to(aligned + waiting + size, 0)
     buffer.copy_items(start, aligned, waiting)
     edit text = buffer[..aligned + waiting + size]
     if file.read_at(at, edit text[aligned + waiting..]) < size { fail file.error(:busy) }
 
+    prove text[aligned..] == unfinished + text[aligned + waiting..]
+    prove every contents: List<u8> {
+      if io.holds(file.name, contents) {
+        at + size <= contents.size and text[aligned + waiting..] == contents[at..at + size]
+      }
+    }
+
+    spec before = text_of(parser.lines)
     start = recorder.record(text, aligned, edit parser)
+    prove text_of(parser.lines) + text[start..] == before + unfinished + text[aligned + waiting..]
     (waiting, at) = (text.size - start, at + size)
   }
 
@@ -177,24 +221,60 @@ fn read_span(
 
 // The last line of a log needn't end with a line break.
 fn read_last_lines(text: [u8], edit parser: Parser, edit recorder: Recorder) {
-  proved require recorder.follows(parser.row)
+  proved require recorder.has_recorded(parser)
+  claim if succeeds {
+    recorder.has_recorded(parser) and has_read(parser, old parser, text)
+  }
+
+  claim if fails bad {
+    bad.line == parser.lines.size and logs.end_badly(parser.lines)
+  }
 
   rest = text[recorder.record(text, 0, edit parser)..]
   if not rest.is_empty() { _ = recorder.record(concat([rest, "\n"]), 0, edit parser) }
 }
 
-// The parts of one log so far, and the header's line.
-type Joiner { log: Size, recorder: Recorder, lines: Size = 1 }
+spec fn has_read(parser: Parser, before: Parser, text: [u8]) -> Bool {
+  all = text_of(before.lines) + text
+  text_of(parser.lines) == all or text_of(parser.lines) == all + ['\n']
+}
+
+// The parts of one log so far. The count of lines includes the header.
+type Joiner {
+  log: Size,
+  recorder: Recorder,
+  line_count: Size = 1,
+  lines: ProofOnly<List<List<u8>>> = proof_only([]),
+}
+  claim @line_count == 1 + @lines.size and logs.are_good(@lines)
+  claim identical(@recorder.rows, moving_rows_in(@lines, 1))
 
 fn Joiner.new(log: Size, options: Options) -> Joiner {
   Joiner { log, recorder: Recorder(options.jolt_threshold) }
 }
 
 fn Joiner.append(edit self, take part: Part) {
-  if part.bad_line is some(bad) {
-    fail BadLog { log: @log, bad_line: BadLine { ..bad, line: @lines + bad.line } }
+  spec lines = old @lines + old part.lines
+  claim if succeeds { @lines == lines }
+
+  // A log is only refused for its first bad line, and with that line's number.
+  claim if fails bad {
+    logs.end_badly(lines) and bad.bad_line.line == 1 + lines.size and bad.log == @log
   }
 
-  @recorder.append(take part.recorder, @lines)
-  @lines += part.lines
+  if part.bad_line is some(bad) {
+    fail BadLog { log: @log, bad_line: BadLine { ..bad, line: @line_count + bad.line } }
+  }
+
+  proof passes.lines_join(@lines, part.lines, 1)
+  @lines = proof_only(@lines + part.lines)
+  @recorder.append(take part.recorder, @line_count)
+  @line_count += part.line_count
+}
+
+fn Joiner.finish(take self) -> List<Pass> {
+  // A log's passes are exactly those that its moving rows make.
+  claim passes.are_passes_of(result, moving_rows_in(@lines, 1), @recorder.jolt_threshold)
+
+  @recorder.finish()
 }

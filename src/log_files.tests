@@ -58,7 +58,7 @@ test "a log that's replaced while it's being read is still read to its end" {
   io.save("log", header + "a,0,Dam,9,1,1\n".repeat(3))
   var log = OpenLog("log", options), lines = 0
   while log.next(1) is some(job) {
-    lines += job.run(options)?.lines else 0
+    lines += job.run(options)?.line_count else 0
     io.save("log", header)
   }
 

@@ -23,6 +23,51 @@ pub spec fn Row.entry(self, readings: [i16]) -> Entry {
   }
 }
 
+pub spec fn text_of(lines: [[u8]]) -> [u8] { lines.flat_map(line => line + ['\n']) }
+
+pub spec fn moving_rows_in(lines: [[u8]], lines_before: Int) -> [Entry] {
+  decreases lines.size
+
+  last = lines.last() else return []
+  earlier = moving_rows_in(lines[..lines.size - 1], lines_before)
+  if is_still(last) { return earlier }
+  row = entry_of(last, lines_before + lines.size) else return earlier
+  earlier + [row]
+}
+
+// Whether the line is blank, or a parked row.
+pub spec fn is_still(line: [u8]) -> Bool {
+  line.trim().size == 0 or (entry_of(line, 0) is some(row) and row.speed_kmh < 3.0)
+}
+
+// Any parked row may be swapped for another, or blanked, and the log has the same moving rows.
+pub proof fn parked_rows_are_ignored(lines: [[u8]], changed: [[u8]], lines_before: Int) {
+  require lines.size == changed.size
+  require every i in 0..lines.size {
+    lines[i] == changed[i] or (is_still(lines[i]) and is_still(changed[i]))
+  }
+
+  decreases lines.size
+  claim identical(moving_rows_in(lines, lines_before), moving_rows_in(changed, lines_before))
+
+  if lines.size > 0 {
+    parked_rows_are_ignored(lines[..lines.size - 1], changed[..lines.size - 1], lines_before)
+  }
+}
+
+pub spec fn are_good(lines: [[u8]]) -> Bool {
+  every line in lines { not is_bad(line, 0) }
+}
+
+// Whether the last line is the first bad one.
+pub spec fn end_badly(lines: [[u8]]) -> Bool {
+  lines.last() is some(last) and is_bad(last, 0) and are_good(lines[..lines.size - 1])
+}
+
+pub spec fn is_bad(line: [u8], number: Int) -> Bool {
+  line.trim().size > 0 and entry_of(line, number) is none
+}
+
 // Returns none for a line that has to be refused, unless it's blank.
 pub spec fn entry_of(line: [u8], number: Int) -> Entry? {
   opaque
@@ -36,7 +81,9 @@ pub spec fn entry_of(line: [u8], number: Int) -> Entry? {
       cell_of(line, 4),
       line[comma_of(line, 4) + 1..],
     )
-  } else if csv_cells(line.trim()) is some(cells) and cells.size == 6 {
+  } else if line.trim().size <= Size.max_items()
+      and csv_cells(line.trim()) is some(cells)
+      and cells.size == 6 {
     entry_from(number, cells[0], cells[1], cells[2], cells[3], cells[4], cells[5])
   } else {
     none
@@ -71,6 +118,7 @@ spec fn name_of(cell: [u8]) -> [u8]? {
 
 spec fn number_of(cell: [u8], least: F64, most: F64) -> F64? {
   opaque
+  if cell.size > Size.max_items() { return none }  // Only a proof's list can be that long.
   number = try (decimal_of(cell) else any_decimal(cell))
   if least <= number <= most { number } else { none }
 }

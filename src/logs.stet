@@ -76,7 +76,10 @@ pub type Parser {
   head: [u8; head_size] = no_head,  // of the line that gave `row` its first three labels
   rate_word: u64 = 0,               // from the start of the cell that gave `row` its rate
   scanner: Scanner = Scanner(),
+  pub readonly lines: ProofOnly<List<List<u8>>> = proof_only([]),  // all that it has read
 }
+  claim @row.line == @lines.size and every line in @lines { not line.has('\n') }
+
   // Neither cache is ever stale.
   claim @row.agrees_with_head(@head) and agrees_with_word(@row.rate_hz, @rate_word)
 
@@ -116,17 +119,14 @@ pub spec fn Parser.has_read(self, line: [u8]) -> Bool {
     and identical(entry, @row.entry(if @row.speed_kmh < 3.0 { entry.readings } else { readings }))
 }
 
-pub spec fn is_bad(line: [u8], number: Int) -> Bool {
-  line.trim().size > 0 and entry_of(line, number) is none
-}
-
 pub spec fn Parser.can_read(self, text: [u8], from: Int, to: Int) -> Bool {
   from == to or (from < to and @scanner.end == to and @scanner.is_scan_of(text, from))
 }
 
 // Gets ready to read the lines from `start` up to the last line break, and returns where they end.
 pub inline fn Parser.scan(edit self, text: [u8], start: Size) -> Size {
-  claim @can_read(text, start, result) and identical(@row, old @row)
+  claim @can_read(text, start, result) and identical(@row, old @row) and @lines == old @lines
+  claim start <= result <= text.size and not text[result..].has('\n')
 
   end = start + (text[start..].find_last('\n') else return start) + 1
   @scanner.scan(text, start, end)
@@ -142,7 +142,7 @@ pub inline fn Parser.read_line(edit self, text: [u8], at: Size, end: ProofOnly<S
   }
 
   // A line is read as the format says, or else it's a bad one and is refused with its number.
-  claim @row.line == old @row.line + 1
+  claim @lines == old @lines + [line]
   claim if succeeds { @has_read(line) }
   claim if fails bad { bad.line == @row.line and is_bad(line, @row.line) }
 
@@ -150,6 +150,7 @@ pub inline fn Parser.read_line(edit self, text: [u8], at: Size, end: ProofOnly<S
   claim @row.is_edition_after(old @row)
 
   @row.line += 1
+  @lines = proof_only(@lines + [line])
   @read_content(text, at) catch problem { fail BadLine { line: @row.line, problem } }
 }
 

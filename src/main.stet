@@ -19,6 +19,10 @@ claim before print(_) { log_files.fold returned _ and log_files.fold never faile
 claim before log_files.fold(_, _, _, _) { print never called }
 claim never uses Stdout except [print, cli.read, cli.report]
 
+// Scores only get to see a log through the passes that `log_files.fold` gives.
+claim never uses files except [log_files.fold, read_routes]
+claim never uses Stdin except [log_files.fold]
+
 // Scores streets by how they shake a cargo box, and picks the gentlest route that's on time.
 // A LOG is CSV with the header bike,load_kg,segment,speed_kmh,rate_hz,readings_mg
 data Options {

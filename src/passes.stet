@@ -1,7 +1,7 @@
 // Gathers a log's rows into passes. A pass is one ride of one setup along one segment.
 part pass_rules, proofs/passes
 
-import ./logs { Entry, Parser, Row }
+import ./logs { Entry, Parser, Row, text_of }
 import ./vector_vibration
 import ./vibration { Totals }
 
@@ -72,14 +72,27 @@ pub fn Recorder.new(jolt_threshold: u16) -> Recorder { Recorder { jolt_threshold
 
 // Adds the rows from `start` up to the last line break, and returns where it stopped.
 pub simd fn Recorder.record(edit self, text: [u8], start: Size, edit parser: Parser) -> Size {
-  proved require @follows(parser.row)
-  claim @follows(parser.row)
+  proved require @has_recorded(parser)
+  claim if succeeds {
+    start <= result <= text.size
+      and not text[result..].has('\n')
+      and @has_recorded(parser)
+      and text_of(parser.lines) == text_of(old parser.lines) + text[start..result]
+  }
+
+  claim if fails bad {
+    bad.line == parser.lines.size and logs.end_badly(parser.lines)
+  }
 
   end = parser.scan(text, start)
   var at = start
   while at < end {
-    invariant parser.can_read(text, at, end) and @follows(parser.row)
+    invariant start <= at and parser.can_read(text, at, end) and @has_recorded(parser)
+    invariant text_of(parser.lines) == text_of(old parser.lines) + text[start..at]
 
+    spec line = text[at..logs.next_of(text, at, '\n')]
+    proof logs.number_is_only_a_label(line, parser.row.line + 1)
+    prove text[start..at + line.size + 1] == text[start..at] + line + ['\n']
     at = parser.read_line(text, at, proof_only(end))
     if parser.readings() is some(readings) { @add(parser.row, readings) }
   }
@@ -87,8 +100,15 @@ pub simd fn Recorder.record(edit self, text: [u8], start: Size, edit parser: Par
   end
 }
 
+// Whether the parser's lines are all good, and the recorder has just their moving rows.
+pub spec fn Recorder.has_recorded(self, parser: Parser) -> Bool {
+  @follows(parser.row)
+    and logs.are_good(parser.lines)
+    and identical(@rows, logs.moving_rows_in(parser.lines, 0))
+}
+
 // Whether the recorder can trust the editions of the parser that has this row.
-pub spec fn Recorder.follows(self, row: Row) -> Bool {
+spec fn Recorder.follows(self, row: Row) -> Bool {
   @edition == 0 or @edition < row.edition or (@edition == row.edition and @is_turned_to(row))
 }
 

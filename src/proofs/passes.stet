@@ -260,3 +260,19 @@ proof fn ends_are_matched(
   prove passes[middle.size].is_of(rides[0], jolt_threshold)
   prove passes[middle.size + 1].is_of(rides[rides.size - 1], jolt_threshold)
 }
+
+pub proof fn lines_join(lines: [[u8]], later: [[u8]], lines_before: Int) {
+  decreases later.size
+  claim identical(
+    logs.moving_rows_in(lines + later, lines_before),
+    logs.moving_rows_in(lines, lines_before)
+      + renumbered(logs.moving_rows_in(later, 0), lines_before + lines.size),
+  )
+
+  if later.size == 0 { return }
+  (most, last) = (later[..later.size - 1], later[later.size - 1])
+  lines_join(lines, most, lines_before)
+  prove (lines + later)[..lines.size + later.size - 1] == lines + most
+  logs.number_is_only_a_label(last, later.size)
+  logs.number_is_only_a_label(last, lines_before + lines.size + later.size)
+}

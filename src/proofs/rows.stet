@@ -182,3 +182,14 @@ proof fn unquoted_is_not_blank(line: [u8], number: Int) {
 
   prove line[comma_of(line, 4)] == ','
 }
+
+pub proof fn number_is_only_a_label(line: [u8], number: Int) {
+  claim if entry_of(line, 0) is some(row) {
+    entry_of(line, number) is some(other) and identical(other, Entry { ..row, line: number })
+  } else {
+    entry_of(line, number) is none
+  }
+
+  unfold entry_of(line, number) 2
+  unfold entry_of(line, 0) 2
+}
