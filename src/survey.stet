@@ -51,10 +51,19 @@ pub fn Survey.add_log(edit self, passes: [Pass]) {
     (old self).is_longest_from(passes, name, found.longest_pass_meters)
   }
 
+  // Every sound pass is counted on its own segment, and no other pass is.
+  claim every name: Text {
+    @passes_on(name) == (old self).passes_on(name) + sound_on(passes, name)
+  }
+
   count = passes.count(pass => own_flaw(pass) is none)
   var observations = Observations.with_room(count), powers = List<Powers>()
   powers.reserve_exact(count)
-  for pass in passes {
+  for i, pass in passes {
+    invariant every name: Text {
+      @passes_on(name) == (old self).passes_on(name) + sound_on(passes[..i], name)
+    }
+
     invariant every name, _ in (old self).segments { @segments.has(name) }
     invariant every name, found in @segments {
       (old self).is_longest_from(passes, name, found.longest_pass_meters)
@@ -100,7 +109,15 @@ spec fn Survey.is_longest_from(self, passes: [Pass], name: Text, longest: F64) -
   }
 }
 
-spec fn is_sound(pass: Pass) -> Bool { not (pass.meters < 5.0 or pass.mean_square() < 25.0) }
+spec fn Survey.passes_on(self, name: Text) -> Int { @segments.get(name)?.passes else 0 }
+
+spec fn sound_on(passes: [Pass], name: Text) -> Int {
+  passes.count(pass => pass.segment == name and is_sound(pass))
+}
+
+spec fn is_sound(pass: Pass) -> Bool {
+  not (pass.meters < 5.0 or F64(pass.totals.squares) / F64(pass.readings) < 25.0)
+}
 
 fn own_flaw(pass: Pass) -> Flaw? {
   if pass.meters < min_pass_meters { return :too_short }
