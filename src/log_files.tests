@@ -53,13 +53,14 @@ test "the first bad line is reported, even if a later log is missing" (seed: u32
   panic("{found.size} logs were accepted")
 }
 
-test "a log that's replaced while it's being read is still read to its end" {
+test "a log that's replaced or removed while it's being read is still read to its end" {
+  is_removed = each(false, true)
   options = Options { jolt_threshold: 300 }
   io.save("log", header + "a,0,Dam,9,1,1\n".repeat(3))
   var log = OpenLog("log", options), lines = 0
   while log.next(1) is some(job) {
     lines += job.run(options)?.line_count else 0
-    io.save("log", header)
+    if is_removed { io.remove("log") } else { io.save("log", header) }
   }
 
   expect lines == 3

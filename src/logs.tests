@@ -129,6 +129,14 @@ test "a short decimal is read exactly" (whole: u16, fraction: u8) {
   expect decimal_in(each("", ".", "1.", "1.2.3", "1e2", "-1", "123456789")) is none
 }
 
+test "every speed of up to two places is read as the library reads it" {
+  places = each(0, 1, 2)
+  for hundredths in 0..=10_000 {
+    cell = (F64(hundredths) / 100.0).to_fixed(places)
+    expect decimal_in(cell) is not none and decimal_in(cell) == cell.to_float()
+  }
+}
+
 test "no byte makes a short decimal differ from the library's" {
   for (before, after) in [
     ("", ""),

@@ -47,6 +47,19 @@ test "a bad log gives a message and no results" with scenarios {
   })
 }
 
+test "logs with a wild gain give a message and no results" with scenarios {
+  with_tool(() => {
+    var rows = List<Text>()
+    for i in 0..6 {
+      rows.extend([ride("{i}", "s{i}", 30_000), ride("{i}", "s{i + 1}", 5)])
+    }
+
+    write_log("log", rows)
+    expect run_command(each("bikes log", "streets log"))
+      == refused("0 with 0-20 kg is over a million times off from the other bikes")
+  })
+}
+
 test "bikes compares setups across logs" with scenarios {
   with_tool(() => {
     write_log("one", [ride("stiff", "Dam", 400), ride("loner", "Spui", 50)])
@@ -158,6 +171,8 @@ test "route recommends nothing when all are late" with scenarios {
 
 test "route refuses a bad file of routes" with scenarios {
   with_town(() => {
+    expect run_command("route log --routes gone --within 1m")
+      == refused("gone: no such file or folder")
     write_routes([])
     expect run_command("route log --routes routes --within 1m")
       == refused("routes: there are no routes")

@@ -20,3 +20,9 @@ code=0
 test "$code" = 2
 test ! -s out
 echo 'bumpmap: damaged: line 60000: the segment is blank' | diff - err
+
+# Output that can't be written has its own exit code.
+code=0
+"$PROGRAM" passes log > /dev/full 2> err || code=$?
+test "$code" = 3
+grep -q '^bumpmap: the output is incomplete' err
