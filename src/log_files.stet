@@ -181,7 +181,6 @@ fn read_span(
   var buffer = List<u8>(), start = 0, waiting = 0, at = from
   buffer.reserve_exact(min(options.read_size, to - from) + usual_line_size)
   while at < to {
-    invariant recorder.has_recorded(parser)
     invariant from <= at <= max(from, to)
       and 0 <= start
       and 0 <= waiting
@@ -197,22 +196,12 @@ fn read_span(
     // A long line is read in doubling steps, so that it isn't searched again and again.
     size = min((at + waiting + options.read_size).round_down(options.read_size), to) - at
     aligned = alignment + (at - waiting) % alignment
-    spec unfinished = buffer[start..start + waiting]
     buffer.grow_to(aligned + waiting + size, 0)
     buffer.copy_items(start, aligned, waiting)
     edit text = buffer[..aligned + waiting + size]
     if file.read_at(at, edit text[aligned + waiting..]) < size { fail file.error(:busy) }
 
-    prove text[aligned..] == unfinished + text[aligned + waiting..]
-    prove every contents: List<u8> {
-      if io.holds(file.name, contents) {
-        at + size <= contents.size and text[aligned + waiting..] == contents[at..at + size]
-      }
-    }
-
-    spec before = text_of(parser.lines)
     start = recorder.record(text, aligned, edit parser)
-    prove text_of(parser.lines) + text[start..] == before + unfinished + text[aligned + waiting..]
     (waiting, at) = (text.size - start, at + size)
   }
 

@@ -168,9 +168,7 @@ inline fn Parser.read_content(edit self, text: [u8], at: Size) -> Size {
   prove text[at..].cut('\n').0 == whole
   comma = @read_usual_labels(text[at..]) else @read_unquoted_labels(text[at..].cut('\n').0)
   if comma is some(offset) and @scanner.line_feed_after(text, at + offset) is some(line_feed) {
-    prove line_feed == at + whole.size and text[at + offset + 1..line_feed] == whole[offset + 1..]
     proof labels_make_entry(@row, whole)
-    proof unquoted_is_not_blank(whole, @row.line)
     @read_usual_readings(text, at + offset, line_feed)
     return line_feed + 1
   }
@@ -197,13 +195,11 @@ inline fn Parser.read_usual_readings(edit self, text: [u8], comma: Size, line_fe
   }
 
   cell = text[comma + 1..line_feed]
-  proof blank_has_no_words(cell)
   if text[comma + 1] <= ' ' and cell.trim().is_empty() { fail Problem.no_readings }
   if @row.is_parked() {
     @content = :parked
   } else {
     count = @scanner.decode(text, comma, line_feed)
-    proof spelled_are_read(cell, @scanner.numbers[..count])
     @content = :usual(count)
   }
 }
@@ -236,7 +232,6 @@ inline fn Parser.read_usual_labels(edit self, text: [u8]) -> Size? {
     proof start_alike(head, @head, 2)
   }
 
-  prove @row.has_setting(cell_of(line, 0), cell_of(line, 1), cell_of(line, 2))
   @row.speed_kmh = try usual_speed(text, ends[2] + 1, ends[3])
   if @read_usual_rate(text, ends[3] + 1, ends[4]) { ends[4] } else { none }
 }
@@ -245,7 +240,6 @@ inline fn usual_speed(text: [u8], from: Int, comma: Int) -> Speed? {
   proved require 0 <= from <= comma <= text.size and from + 8 <= text.size
   claim if result is some(speed) { is_number(number_of(text[from..comma], 0.0, 100.0), speed) }
 
-  proof word_is_cell(text, from, comma)
   Speed.of(try short_decimal(text.load_le64(from), comma - from))
 }
 
@@ -261,12 +255,8 @@ inline fn Parser.read_usual_rate(edit self, text: [u8], from: Int, comma: Int) -
   size = comma - from
   if size >= 8 { return false }
   word = text.load_le64(from)
-  if (word ^ @rate_word) <<% (56 - 8 * size) == 0 {
-    proof word_has_rate(text, from, size, @rate_word, @row.rate_hz)
-    return true
-  }
+  if (word ^ @rate_word) <<% (56 - 8 * size) == 0 { return true }
 
-  proof word_is_cell(text, from, comma)
   number = short_decimal(word, size) else return false
   rate_hz = Rate.of(number) else return false
   proof word_has_rate(text, from, size, word, rate_hz)
@@ -289,7 +279,6 @@ inline fn first_commas(head: [u8; head_size]) -> [Int; 5] {
 
   var commas = masks.bitmask_x64(k => head[k] == ','), ends = [0; 5]
   for i in 0..5 {
-    invariant every j in 0..i { ends[j] == comma_of(head, j) }
     invariant every k in 0..head_size {
       has_bit(commas, k) == (k > comma_of(head, i - 1) and head[k] == ',')
     }
@@ -316,7 +305,6 @@ fn Parser.read_unquoted_labels(edit self, line: [u8]) -> Size? {
   claim if fails { is_bad(line, @row.line) }
 
   cells = try split_unquoted(line)
-  proof unquoted_is_not_blank(line, @row.line)
   @read_labels(cells)
   line.size - cells[5].size - 1
 }
@@ -335,7 +323,6 @@ fn Parser.read_odd_line(edit self, line: [u8]) -> List<i16> {
     return readings_in(line[comma + 1..])
   }
 
-  proof unfold entry_of(line, @row.line)
   [a, b, c, d, e, f] = split_quoted(line.trim()) else fail Problem.bad_cells
   proof unfold entry_from(@row.line, a, b, c, d, e, f)
   @read_labels([a.bytes, b.bytes, c.bytes, d.bytes, e.bytes, f.bytes])
@@ -353,7 +340,6 @@ fn Parser.read_labels(edit self, cells: [[u8]; 6]) {
   }
 
   (@head, @rate_word) = (no_head, 0)
-  prove every rate_hz: F64 { agrees_with_word(rate_hz, 0) }
   @row.read_setting(cells[0], cells[1], cells[2])
   @row.speed_kmh = Speed.of(number_in(cells[3], :bad_speed)) else fail Problem.bad_speed
   @row.rate_hz = Rate.of(number_in(cells[4], :bad_rate)) else fail Problem.bad_rate
@@ -378,7 +364,6 @@ fn readings_in(cell: [u8]) -> List<i16> {
 
   var readings = List<i16>()
   if not vector_readings.parse(cell, edit readings) { fail Problem.bad_reading }
-  proof spelled_are_read(cell, readings)
   if readings.is_empty() { fail Problem.no_readings }
   readings
 }
@@ -398,11 +383,8 @@ fn split_unquoted(line: [u8]) -> [[u8]; 6]? {
     spec done = comma_of(line, i - 1) + 1
 
     invariant done <= line.size and rest == line[done..] and every k in 0..done { line[k] != '"' }
-    invariant every j in 0..i { cells[j] == cell_of(line, j) }
 
     (cell, after) = rest.cut(',')
-    prove done + cell.size == comma_of(line, i) and cell == cell_of(line, i)
-    prove comma_of(line, i) <= comma_of(line, 4)
     if cell.has('"') { return none }
     cells[i] = cell
     rest = try after
@@ -441,8 +423,6 @@ fn number_in(cell: [u8], problem: Problem) -> F64 {
 
   var word = [u8(0); 8]
   if cell.size <= 8 { word[..cell.size].copy_from(cell) }
-  proof word_is_cell(word, 0, cell.size)
-  prove cell.size > 8 or word[..cell.size] == cell
   short_decimal(word.load_le64(0), cell.size) else any_decimal(cell) else fail problem
 }
 

@@ -136,9 +136,7 @@ inline fn Recorder.add(edit self, row: Row, readings: [i16]) {
   if row.is_parked() { return }
   if row.edition != @edition { return @add_with_new_labels(row, readings) }
   edit track = @tracks.value_at(@latest)
-  spec before = track.rides()
   track.open.add(row, readings)
-  prove identical(track.rides(), followed_by(before, ride_of(row.entry(readings))))
   @rows = proof_only(@rows + [row.entry(readings)])
 }
 

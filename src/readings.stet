@@ -15,7 +15,6 @@ pub fn parse(cell: [u8], edit readings: List<i16>) -> Bool {
       and _rest.remaining() == words[done..]
     invariant every i in 0..done { parsed_int(words[i]) == Int(readings[old readings.size + i]) }
 
-    prove word == words[readings.size - old readings.size]
     number = word.to_int() else return false
     readings.push(i16.of(number) else return false)
   }

@@ -71,6 +71,8 @@ pub fn recommend(routes: [Route], map: StreetMap, limit: Duration) -> Size? {
   var best: Size? = none, best_rank = (0, 0.0, Seconds(0))
   for i, route in routes {
     invariant if best is some(leader) { leader < i and best_rank.0 == routes[leader].dose(map) }
+
+    // None of the routes so far is both on time and gentler than the best.
     invariant every earlier in routes[..i] {
       if micros_of(earlier) <= limit.micros() {
         best is not none and best_rank.0 <= earlier.dose(map)

@@ -31,8 +31,6 @@ pub fn StreetMap.new(survey: Survey, calibration: Calibration) -> StreetMap {
   totals = calibrated_totals(survey, gains)
   var measured = Map<Text, Street>(), unmeasured = Map<Text, Flaw>()
   for street, total in totals {
-    invariant every name, found in measured { is_surveyed(name, found, survey, calibration) }
-
     (name, segment) = (survey.segments.key_at(street), survey.segments.value_at(street))
     if segment.passes > 0 and gains[segment.setup] is not none {
       measured[name] = street_of(segment, total)

@@ -21,10 +21,8 @@ pub fn parse(cell: [u8], edit readings: List<i16>) -> Bool {
   var scanner = Scanner()
   scanner.scan(line, 0, line.size)
   if scanner.line_feed_after(line, 1) == line.size - 1 {
-    prove line[2..line.size - 1] == cell
     count = scanner.decode(line, 1, line.size - 1)
     readings.extend(scanner.numbers[..count])
-    prove plain.has_appended(cell, old readings, readings) and plain.is_valid(cell)
     return true
   }
 
@@ -94,19 +92,11 @@ pub simd fn Scanner.scan(edit self, text: [u8], from: Size, to: Size) {
   prove are_classified(@digits, @signs, @stops, text, @origin, whole)
   if whole < windows {
     @classify(padded(text[@origin + whole * window_size..]), whole)
-    prove classifies(
-      @digits[whole + 1],
-      @signs[whole + 1],
-      @stops[whole],
-      text,
-      @origin + 64 * whole,
-    )
   }
 
   spec digits = @digits[..windows.round_up(8) + 2]
   spec signs = @signs[..windows.round_up(8) + 2]
   spec spaces = @stops
-  prove are_classified(digits, signs, spaces, text, @origin, windows)
   @mark(windows.round_up(8))
   prove every p in @origin..to {
     (p <= first_gap(text, @origin)
@@ -168,15 +158,10 @@ inline fn Scanner.classify(edit self, text: [u8], first: Size) {
   edit signs = @signs[first + 1..first + 1 + count]
   edit spaces = @stops[first..first + count]
   for w in 0..count {
-    invariant every v in 0..w {
-      classifies(digits[v], signs[v], spaces[v], text, window_size * v)
-    }
-
     window = row_of(k => text[window_size * w + k])
     digits[w] = masks.bitmask_x64(k => window[k] -% '0' < 10)
     signs[w] = masks.bitmask_x64(k => window[k] == '-')
     spaces[w] = masks.bitmask_x64(k => window[k] == ' ')
-    prove classifies(digits[w], signs[w], spaces[w], text, window_size * w)
   }
 }
 
@@ -198,13 +183,6 @@ inline fn Scanner.mark(edit self, windows: Size) {
   edit kept = @kept[..windows]
   edit negative = @negative[..windows]
   for w in 0..windows {
-    invariant every v in w..windows { stops[v] == (old @stops)[v] }
-    invariant every v in 0..w {
-      marks_stops(stops[v], digits, signs, (old @stops)[v], v)
-        and marks_kept(kept[v], digits, v)
-        and marks_negative(negative[v], digits, signs, v)
-    }
-
     (stops[w], kept[w], negative[w]) =
       (stops_in(digits, signs, stops[w], w), kept_in(digits, w), negative_in(digits, signs, w))
   }
@@ -248,8 +226,6 @@ inline fn summarize(stops: [u64], edit summary: [u8]) {
   claim summarizes(summary, stops, stops.size)
 
   for group in 0..stops.size / 8 {
-    invariant summarizes(summary, stops, 8 * group)
-
     var bits: u8 = 0
     for k in 0..8 {
       invariant every j in 0..8 { has_bit(bits, j) == (j < k and stops[8 * group + j] != 0) }
@@ -301,7 +277,6 @@ pub inline fn Scanner.line_feed_after(edit self, text: [u8], comma: Size) -> Siz
   @knocks.clear()
   var stop = @next_stop(comma + 1)
   while text[stop] != '\n' {
-    invariant identical(self, Scanner { ..old self, knocks: @knocks })
     invariant comma < stop < @end and is_stop(text, stop) and @knocks.size < stop
     invariant every p in comma + 1..stop { not is_stop(text, p) or is_knock(text, p) }
     invariant lists_knocks(@knocks, text, comma, stop)
@@ -363,7 +338,6 @@ inline fn five_digits(text: [u8], last: Size) -> i16? {
   var size = 0
   for i, digit in text[last - 4..last + 1] {
     invariant size == magnitude_at(text, last - 5 + i) and size < 1 << (4 * i)
-    invariant run_start(text, last - 5 + i) == last - 4
 
     size = 10 * size + (digit - '0')
   }
@@ -386,16 +360,13 @@ pub simd fn Scanner.decode(edit self, text: [u8], comma: Size, line_feed: Size) 
   // The first and last windows are shared with labels, whose digits have to be left out.
   clear_before(edit @kept, comma - @origin)
   spec start = 64 * ((comma - @origin) / 64)
-  prove are_kept(@kept, text, @origin, comma, @end - 1)
   prove are_kept(@kept, text, @origin, line_feed, @end - 1)
-  prove first_gap(text, @origin) <= comma
-  prove is_ready(text, @origin, @kept, @negative, start, comma, line_feed)
   count = @pack_row(text, comma, line_feed)
   proof row_is_packed(text, @origin, @kept, @negative, start, comma, line_feed, line_feed)
   prove has_pairs_before(@pairs[..count], text, comma, line_feed)
-  prove count == 2 * runs_in(text, comma, line_feed)
-    and are_joined(decoded(text, comma, line_feed, comma + 1), @pairs[..count])
   join_pairs(@pairs[..count.round_up(window_size)], edit @numbers)
+
+  // All but the knocks are now right.
   prove @numbers[..count / 2] == decoded(text, comma, line_feed, comma + 1)
   @put_in_knocks(
     (comma - @origin) / window_size,
@@ -427,7 +398,6 @@ inline fn Scanner.pack_row(edit self, text: [u8], comma: Size, line_feed: Size) 
   most = text[@origin - 1 + first * window_size..@origin + whole * window_size]
   var count = @pack(most, first, 0)
   proof piece_is_packed(most, text, @origin, @kept, @negative, start, 64 * whole)
-  prove @pairs[..count] == packed(text, @origin, @kept, @negative, start, 64 * whole)
   if whole <= last {
     rest = padded(text[@origin - 1 + last * window_size..])
     count = @pack(rest, last, count)
@@ -435,7 +405,6 @@ inline fn Scanner.pack_row(edit self, text: [u8], comma: Size, line_feed: Size) 
     proof packed_joins(text, @origin, @kept, @negative, start, 64 * last, 64 * last + 64)
   }
 
-  prove @pairs[..count] == packed(text, @origin, @kept, @negative, start, 64 * last + 64)
   proof packed_joins(text, @origin, @kept, @negative, start, line_feed - @origin, 64 * last + 64)
   proof ones_up_to(@kept, start, line_feed - @origin)
   count - (@kept[last] & ~bits_below(line_feed - @origin)).count_ones()
@@ -494,14 +463,6 @@ inline fn Scanner.put_in_knocks(
     proof knock_is_put_in(text, comma, line_feed, last_digit)
     @numbers[place] = reading
   }
-
-  proof short_numbers_are_exact(
-    text,
-    comma,
-    line_feed,
-    after_knocks(@knocks, comma, @knocks.size),
-    line_feed,
-  )
 }
 
 // Returns the mask of the bytes before this one in its window.
@@ -553,9 +514,6 @@ inline fn Scanner.pack(edit self, text: [u8], first: Size, so_far: Size) -> Size
       row_of(k => text[window_size * w + k + 1]),
       negative[w],
     )
-    prove every k in 0..64 {
-      bit_at(@negative, 64 * (first + w) + k) == has_bit(negative[w], k)
-    }
 
     proof window_is_packed(text, 1 - from, @kept, @negative, first + w, pairs, 64)
     proof packed_joins(text, 1 - from, @kept, @negative, from, from + 64 * w, from + 64 * w + 64)
@@ -605,10 +563,6 @@ inline fn join_pairs(pairs: [u8], edit room: [i16]) {
   rows = pairs.size / window_size
   edit numbers = room[..rows * 32]
   for r in 0..rows {
-    invariant every i in 0..32 * r {
-      numbers[i] == 100 * Int(i8.wrap(pairs[2 * i])) + i8.wrap(pairs[2 * i + 1])
-    }
-
     joined = join_row(row_of(k => i8.wrap(pairs[window_size * r + k])))
     for k in 0..32 { numbers[32 * r + k] = joined[k] }
   }
@@ -617,6 +571,5 @@ inline fn join_pairs(pairs: [u8], edit room: [i16]) {
 inline fn join_row(pairs: [i8; window_size]) -> [i16; 32] {
   claim every k in 0..32 { result[k] == 100 * Int(pairs[2 * k]) + pairs[2 * k + 1] }
 
-  prove every k in 0..32 { pair_weights[2 * k] == 100 and pair_weights[2 * k + 1] == 1 }
   simd512.mul_add_pairs_u8x64(pair_weights, pairs)
 }

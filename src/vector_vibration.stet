@@ -27,7 +27,6 @@ pub simd fn baseline(readings: [i16]) -> i16 {
     total += sum_of(readings[start..min(start + block_size, whole)])
   }
 
-  prove total == readings[..whole].sum()
   for i, reading in readings[whole..] {
     invariant total == readings[..whole + i].sum()
 
@@ -49,7 +48,6 @@ inline fn sum_of(block: [i16]) -> i32 {
 
     row = row_at(block, at)
     for k in 0..pairs {
-      invariant every lane in 0..pairs { Int(sums[lane]).abs() <= 65_536 * (at + Int(lane < k)) }
       invariant sums.sum() == block[..row_size * at + 2 * k].sum()
 
       sums[k] +%= i32(row[2 * k]) * 1 + i32(row[2 * k + 1]) * 1
@@ -234,13 +232,6 @@ inline fn largest_swing(lowest: [i16; row_size], highest: [i16; row_size], basel
 
   var peak: u16 = 0
   for k in 0..row_size {
-    invariant every j in 0..k {
-      max(swing_of(lowest[j], baseline), swing_of(highest[j], baseline)) <= peak
-    }
-
-    invariant peak == 0
-      or not (is_within(lowest, baseline, peak - 1) and is_within(highest, baseline, peak - 1))
-
     peak = max(peak, max(swing(lowest[k], baseline), swing(highest[k], baseline)))
   }
 
@@ -257,11 +248,7 @@ inline fn pair_up(row: [i16; row_size], baseline: i16) -> ([u64; 8], [i32; pairs
 
   var gaps = [i16(0); row_size], turned = [i16(0); row_size]
   for k in 0..row_size { gaps[k] = row[k] -% baseline }
-  for k in 0..pairs {
-    invariant every j in 0..k { turned[2 * j] == gaps[2 * j + 1] and turned[2 * j + 1] == 0 }
-
-    (turned[2 * k], turned[2 * k + 1]) = (gaps[2 * k + 1], 0)
-  }
+  for k in 0..pairs { (turned[2 * k], turned[2 * k + 1]) = (gaps[2 * k + 1], 0) }
 
   squares = dot_pairs(gaps, gaps)
   products = dot_pairs(gaps, turned)
@@ -316,7 +303,6 @@ inline fn add_large_powers(block: [i16], baseline: i16, edit totals: Totals) {
   for i, reading in block {
     invariant squares == squares_in(block[..i], baseline)
     invariant (Int(high) << 32) + low == fourths_in(block[..i], baseline)
-    invariant low <= i << 32 and high <= i << 32
 
     size = u32(swing(reading, baseline))
     square = u64(size * size)
@@ -344,10 +330,6 @@ inline fn count_jolts(block: [i16], baseline: i16, threshold: u16, was_jolting: 
     row = row_at(block, at)
     jolting = masks.bitmask_x32(k => swing(row[k], baseline) >= threshold)
     starts = jolting & ~(jolting <<% 1 | carried)
-    prove every k in 0..row_size {
-      has_bit(starts, k)
-        == (has_bit(jolting, k) and not if k == 0 { carried == 1 } else { has_bit(jolting, k - 1) })
-    }
 
     prove every k in 0..row_size + 1 {
       jolts_after(was_jolting, block[..row_size * at + k], baseline, threshold)

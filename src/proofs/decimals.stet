@@ -47,19 +47,8 @@ proof fn word_is_aligned(word: u64, size: Int, aligned: u64) {
   require 1 <= size <= 8, aligned == (word ^ ('0' * each_byte)) <<% (64 - 8 * size)
   claim is_aligned(word.le_bytes()[..size], aligned)
 
-  prove every k in 0..8 { word.le_bytes()[k] == byte_of(word, k) }
   prove every k in 0..8 {
     byte_of(aligned, k) == if k < 8 - size { 0 } else { byte_of(word, k + size - 8) ^ '0' }
-  } by {
-    cases size
-  }
-}
-
-proof fn digits_less_zero() {
-  claim every byte: u8 {
-    (byte ^ '0' <= 9) == ('0' <= byte <= '9')
-      and (byte ^ '0' == '.' ^ '0') == (byte == '.')
-      and (byte ^ '0' > 9 or byte ^ '0' == byte - '0')
   }
 }
 
@@ -67,7 +56,6 @@ proof fn aligned_is_decimal(cell: [u8], aligned: u64) {
   require is_aligned(cell, aligned)
   claim is_decimal(cell) == has_decimal_bytes(aligned)
 
-  digits_less_zero()
   prove every i in 0..cell.size {
     is_point(aligned, i + 8 - cell.size) == (cell[i] == '.')
       and (byte_of(aligned, i + 8 - cell.size) <= 9) == cell[i].is_digit()
@@ -79,9 +67,7 @@ proof fn digits_have_value(cell: [u8], aligned: u64, digits: u64, places: Int) {
   claim digits_in(cell) == value_of_bytes(digits, 8)
   claim places_in(cell) == places
 
-  digits_less_zero()
   prove every i in 0..cell.size { is_point(aligned, i + 8 - cell.size) == (cell[i] == '.') }
-  prove places == 0 or is_point(aligned, 7 - places)
 }
 
 proof fn powers_are_exact(places: Int) {

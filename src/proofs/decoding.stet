@@ -43,15 +43,6 @@ spec fn joined_at(text: [u8], last: Int) -> Int {
 proof fn short_number_is_joined(text: [u8], last: Int) {
   require is_digit_at(text, last), not is_stop(text, last)
   claim joined_at(text, last) == number_at(text, last)
-
-  unfold is_stop(text, last)
-  unfold number_at(text, last)
-  unfold pair_at(text, last)
-  unfold pair_at(text, last - 2)
-  unfold is_negative(text, last)
-  unfold is_negative(text, last - 2)
-  unfold magnitude_at(text, last) 5
-  unfold run_start(text, last) 5
 }
 
 proof fn short_numbers_are_exact(text: [u8], from: Int, to: Int, exact_to: Int, further: Int) {
@@ -208,7 +199,6 @@ proof fn window_is_packed(
 
   if k > 0 {
     window_is_packed(text, origin, kept, negative, w, lanes, k - 1)
-    prove bit_at(kept, 64 * w + k - 1) == has_bit(kept[w], k - 1)
   }
 }
 
@@ -233,14 +223,6 @@ proof fn piece_is_packed(
   }
 }
 
-proof fn none_are_kept(kept: [u64], from: Int, to: Int) {
-  require is_clear(kept, from, to)
-  decreases max(to - from, 0)
-  claim ones_in(kept, from, to) == 0
-
-  if from < to { none_are_kept(kept, from, to - 1) }
-}
-
 // The masks are right for a usual row, and keep nothing between `start` and its comma.
 spec fn is_ready(
   text: [u8],
@@ -257,15 +239,6 @@ spec fn is_ready(
     and is_usual(text, comma, line_feed)
     and (every p in comma..line_feed { bit_at(kept, p - origin) == is_kept(text, p) })
     and every p in comma + 1..line_feed { bit_at(negative, p - origin) == is_negative(text, p) }
-}
-
-proof fn lane_is_pair(before: u8, byte: u8, is_signed: Bool) {
-  spec size = 10 * (if before >= '0' { before - '0' } else { 0 }) + (byte - '0')
-
-  require byte <= '9', byte < '0' or before is '0'..='9' | ' ' | '-' | ','
-
-  claim i8.wrap(lane_of(before, byte, is_signed))
-    == if byte < '0' { 0 } else if is_signed { -Int(size) } else { size }
 }
 
 proof fn byte_is_ready(
@@ -287,30 +260,12 @@ proof fn byte_is_ready(
   )
   claim i8.wrap(lane_at(text, origin, negative, p - origin)) == pair_at(text, p)
   claim start <= comma - origin
-
-  unfold is_ready(text, origin, kept, negative, start, comma, line_feed)
-  unfold is_kept(text, p)
-  unfold is_stop(text, p)
-  unfold is_stop(text, p - 1)
-  unfold pair_at(text, p)
-  lane_is_pair(byte_at(text, p - 1), byte_at(text, p), bit_at(negative, p - origin))
 }
 
 spec fn are_joined(numbers: [Int], pairs: [u8]) -> Bool {
   opaque
   2 * numbers.size <= pairs.size and every i in 0..numbers.size {
     numbers[i] == 100 * Int(i8.wrap(pairs[2 * i])) + i8.wrap(pairs[2 * i + 1])
-  }
-}
-
-proof fn one_more_pair(numbers: [Int], pairs: [u8], pair: u8) {
-  require are_joined(numbers, pairs)
-  claim are_joined(numbers, pairs + [pair])
-  claim if pairs.size == 2 * numbers.size + 1 {
-    are_joined(
-      numbers + [100 * Int(i8.wrap(pairs[pairs.size - 1])) + i8.wrap(pair)],
-      pairs + [pair],
-    )
   }
 }
 
@@ -323,28 +278,6 @@ spec fn has_pairs_before(pairs: [u8], text: [u8], comma: Int, p: Int) -> Bool {
   are_joined(decoded(text, comma, p, comma + 1), pairs)
     and pairs.size == 2 * runs_in(text, comma, p) + Int(is_ending)
     and (not is_ending or i8.wrap(pairs[pairs.size - 1]) == hundreds_at(text, last))
-}
-
-proof fn one_more_byte(pairs: [u8], text: [u8], comma: Int, p: Int, pair: u8) {
-  spec is_taken = keeps(
-    is_digit_at(text, p),
-    is_digit_at(text, p + 1),
-    is_digit_at(text, p + 2),
-    is_digit_at(text, p + 3),
-  )
-
-  require comma <= p,
-    not is_digit_at(text, comma),
-    has_pairs_before(pairs, text, comma, p),
-    i8.wrap(pair) == pair_at(text, p)
-
-  claim if is_taken { has_pairs_before(pairs + [pair], text, comma, p + 1) }
-  claim if not is_taken { has_pairs_before(pairs, text, comma, p + 1) }
-
-  unfold has_pairs_before(pairs, text, comma, p)
-  unfold has_pairs_before(pairs, text, comma, p + 1)
-  unfold has_pairs_before(pairs + [pair], text, comma, p + 1)
-  one_more_pair(decoded(text, comma, p, comma + 1), pairs, pair)
 }
 
 proof fn row_is_packed(
@@ -361,14 +294,8 @@ proof fn row_is_packed(
   decreases p - comma
   claim has_pairs_before(packed(text, origin, kept, negative, start, p - origin), text, comma, p)
 
-  prove not is_digit_at(text, comma)
-
-  if p == comma {
-    none_are_kept(kept, start, comma - origin)
-  } else {
+  if p == comma {} else {
     row_is_packed(text, origin, kept, negative, start, comma, line_feed, p - 1)
     byte_is_ready(text, origin, kept, negative, start, comma, line_feed, p - 1)
-    earlier = packed(text, origin, kept, negative, start, p - 1 - origin)
-    one_more_byte(earlier, text, comma, p - 1, lane_at(text, origin, negative, p - 1 - origin))
   }
 }

@@ -31,10 +31,6 @@ proof fn only_lines_are_renumbered(rows: [Entry], lines_before: Int) {
 
   if rows.size == 0 { return }
   only_lines_are_renumbered(rows[..rows.size - 1], lines_before)
-  prove identical(
-    renumbered(rows, lines_before)[..rows.size - 1],
-    renumbered(rows[..rows.size - 1], lines_before),
-  )
 }
 
 spec fn Track.rides(self) -> [Ride] {
@@ -98,12 +94,7 @@ spec fn joined(rides: [Ride], later: [Ride]) -> [Ride] {
 }
 
 proof fn joining_comes_first(rides: [Ride], later: [Ride], next: Ride) {
-  claim identical(
-    joined(rides, followed_by(later, next)),
-    followed_by(joined(rides, later), next),
-  ) by {
-    cases later.size == 0, later.size == 1
-  }
+  claim identical(joined(rides, followed_by(later, next)), followed_by(joined(rides, later), next))
 }
 
 proof fn rides_join(rows: [Entry], later: [Entry], bike: [u8]) {
@@ -113,7 +104,6 @@ proof fn rides_join(rows: [Entry], later: [Entry], bike: [u8]) {
   if later.size == 0 { return }
   most = later[..later.size - 1]
   rides_join(rows, most, bike)
-  prove identical((rows + later)[..rows.size + later.size - 1], rows + most)
   joining_comes_first(rides_of(rows, bike), rides_of(most, bike), ride_of(later[later.size - 1]))
 }
 
@@ -143,10 +133,6 @@ proof fn rides_move(rows: [Entry], bike: [u8], lines_before: Int) {
   (most, last) = (rows[..rows.size - 1], rows[rows.size - 1])
   rides_move(most, bike, lines_before)
   prove identical(renumbered(rows, lines_before)[..rows.size - 1], renumbered(most, lines_before))
-  prove identical(
-    ride_of(renumbered(rows, lines_before)[rows.size - 1]),
-    ride_of(last).moved(lines_before),
-  )
   moving_comes_first(rides_of(most, bike), ride_of(last), lines_before)
 }
 
@@ -178,7 +164,6 @@ proof fn position_moves(
 
   most = rows[..rows.size - 1]
   only_lines_are_renumbered(most, lines_before)
-  prove identical(renumbered(rows, lines_before)[..rows.size - 1], renumbered(most, lines_before))
   if index < readings_in(most).size { position_moves(position, before, most, index, lines_before) }
 }
 
@@ -186,8 +171,6 @@ proof fn pass_moves(pass: Pass, before: Pass, ride: Ride, jolt_threshold: u16, l
   require before.is_of(ride, jolt_threshold), pass.is_moved(before, lines_before)
   claim pass.is_of(ride.moved(lines_before), jolt_threshold)
 
-  unfold before.is_of(ride, jolt_threshold)
-  unfold pass.is_of(ride.moved(lines_before), jolt_threshold)
   only_lines_are_renumbered(ride.rows, lines_before)
   position_moves(
     pass.peak_position, before.peak_position, ride.rows, before.totals.peak_index, lines_before,
@@ -254,11 +237,6 @@ proof fn ends_are_matched(
   require rides.size >= 2, are_of(middle, rides[1..rides.size - 1], jolt_threshold)
   require first.is_of(rides[0], jolt_threshold), last.is_of(rides[rides.size - 1], jolt_threshold)
   claim are_matched(middle + [first] + [last], rides, jolt_threshold)
-
-  passes = middle + [first] + [last]
-  prove every i in 1..rides.size - 1 { passes[i - 1].is_of(rides[i], jolt_threshold) }
-  prove passes[middle.size].is_of(rides[0], jolt_threshold)
-  prove passes[middle.size + 1].is_of(rides[rides.size - 1], jolt_threshold)
 }
 
 pub proof fn lines_join(lines: [[u8]], later: [[u8]], lines_before: Int) {
@@ -272,7 +250,5 @@ pub proof fn lines_join(lines: [[u8]], later: [[u8]], lines_before: Int) {
   if later.size == 0 { return }
   (most, last) = (later[..later.size - 1], later[later.size - 1])
   lines_join(lines, most, lines_before)
-  prove (lines + later)[..lines.size + later.size - 1] == lines + most
   logs.number_is_only_a_label(last, later.size)
-  logs.number_is_only_a_label(last, lines_before + lines.size + later.size)
 }

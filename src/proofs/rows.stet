@@ -78,9 +78,6 @@ proof fn start_alike(a: [u8], b: [u8], index: Int) {
 
   if index < 0 { return }
   start_alike(a, b, index - 1)
-  prove comma_of(b, index - 1) == comma_of(a, index - 1)
-  prove comma_of(b, index) == comma_of(a, index)
-  prove cell_of(b, index) == cell_of(a, index)
 }
 
 proof fn head_has_labels(text: [u8], head: [u8], ends: [Int; 5]) {
@@ -94,21 +91,7 @@ proof fn head_has_labels(text: [u8], head: [u8], ends: [Int; 5]) {
   claim are_cells(ends, text, head), are_cells(ends, text, line), is_unquoted(line)
   claim ends[4] == next_of(text, ends[3] + 1, ',')
 
-  prove are_commas(ends, head)
-  prove are_cells(ends, text, head)
-  prove line.size > ends[4] + 1
   start_alike(head, line, 4)
-}
-
-proof fn word_is_cell(text: [u8], from: Int, to: Int) {
-  require 0 <= from <= to, from + 8 <= text.size
-  claim if to - from <= 8 {
-    text.load_le64(from).le_bytes()[..to - from] == text[from..to]
-  }
-
-  word = text.load_le64(from)
-  loaded_word_has_bytes(text, from)
-  prove every k in 0..8 { word.le_bytes()[k] == byte_of(word, k) }
 }
 
 proof fn word_has_rate(text: [u8], from: Int, size: Int, word: u64, rate_hz: F64) {
@@ -119,28 +102,12 @@ proof fn word_has_rate(text: [u8], from: Int, size: Int, word: u64, rate_hz: F64
 
   loaded_word_has_bytes(text, from)
   low_bytes_agree(text.load_le64(from), word, size)
-  prove every k in 0..8 { word.le_bytes()[k] == byte_of(word, k) }
   prove every k in 0..size + 1 { word.le_bytes()[k] == text[from + k] }
-  prove next_of(word.le_bytes(), 0, ',') == size
-  prove word.le_bytes()[..size] == text[from..from + size]
 }
 
 proof fn low_bytes_agree(a: u64, b: u64, size: Int) {
   require 0 <= size < 8, (a ^ b) <<% (56 - 8 * size) == 0
   claim every k in 0..8 { k > size or byte_of(a, k) == byte_of(b, k) } by { cases size }
-}
-
-proof fn blank_has_no_words(cell: [u8]) {
-  claim (cell.trim().size == 0) == (cell.word_list().size == 0)
-  claim if cell.size > 0 and cell[0] > ' ' { cell.word_list().size > 0 }
-}
-
-proof fn spelled_are_read(cell: [u8], readings: [i16]) {
-  require plain_readings.spells(cell, readings)
-  claim if readings.size == 0 { readings_of(cell) is none } else { readings_of(cell) == readings }
-
-  unfold plain_readings.spells(cell, readings)
-  unfold readings_of(cell)
 }
 
 spec fn Row.is_from(self, entry: Entry?, readings: [i16]?) -> Bool {
@@ -179,8 +146,6 @@ proof fn unquoted_is_not_blank(line: [u8], number: Int) {
       cell_of(line, 3),
       cell_of(line, 4),
     )
-
-  prove line[comma_of(line, 4)] == ','
 }
 
 pub proof fn number_is_only_a_label(line: [u8], number: Int) {
@@ -189,7 +154,4 @@ pub proof fn number_is_only_a_label(line: [u8], number: Int) {
   } else {
     entry_of(line, number) is none
   }
-
-  unfold entry_of(line, number) 2
-  unfold entry_of(line, 0) 2
 }

@@ -157,45 +157,6 @@ spec fn are_kept(kept: [u64], text: [u8], origin: Int, from: Int, to: Int) -> Bo
   every p in max(from, origin)..to { bit_at(kept, p - origin) == is_kept(text, p) }
 }
 
-proof fn near_is_text(
-  digits: [u64],
-  signs: [u64],
-  spaces: [u64],
-  text: [u8],
-  origin: Int,
-  windows: Int,
-  w: Int,
-  k: Int,
-) {
-  require are_classified(digits, signs, spaces, text, origin, windows),
-    0 <= w < windows,
-    -64 <= k < 128
-  claim if 0 <= 64 * w + k < 64 * windows {
-    near(digits, w, k) == is_digit_at(text, origin + 64 * w + k)
-      and near(signs, w, k) == is_at(text, origin + 64 * w + k, '-')
-  }
-
-  if not (0 <= 64 * w + k < 64 * windows) { return }
-  other = if k < 0 { w - 1 } else if k < 64 { w } else { w + 1 }
-  one_is_classified(
-    digits[other + 1],
-    signs[other + 1],
-    spaces[other],
-    text,
-    origin + 64 * other,
-    k + 64 * (w - other),
-  )
-  unfold near(digits, w, k)
-  unfold near(signs, w, k)
-}
-
-proof fn one_is_classified(digit: u64, sign: u64, space: u64, text: [u8], at: Int, k: Int) {
-  require classifies(digit, sign, space, text, at), 0 <= k < 64
-  claim has_bit(digit, k) == is_digit_at(text, at + k)
-  claim has_bit(sign, k) == is_at(text, at + k, '-')
-  claim has_bit(space, k) == is_at(text, at + k, ' ')
-}
-
 proof fn marks_are_right(
   digits: [u64],
   signs: [u64],
@@ -218,29 +179,17 @@ proof fn marks_are_right(
     marks_kept(kept, digits, w),
     marks_negative(negative, digits, signs, w)
 
-  claim if p > first_gap(text, origin) { has_bit(stops, k) == is_stop(text, p) } by {
-    unfold is_stop(text, p)
-    unfold marks_stops(stops, digits, signs, spaces[w], w)
-  }
+  claim if p > first_gap(text, origin) { has_bit(stops, k) == is_stop(text, p) }
 
-  claim if p > first_gap(text, origin) { has_bit(negative, k) == is_negative(text, p) } by {
-    unfold is_negative(text, p)
-    unfold marks_negative(negative, digits, signs, w)
-  }
+  claim if p > first_gap(text, origin) { has_bit(negative, k) == is_negative(text, p) }
 
-  claim if p < to - 1 { has_bit(kept, k) == is_kept(text, p) } by {
-    unfold is_kept(text, p)
-    unfold marks_kept(kept, digits, w)
-  }
+  claim if p < to - 1 { has_bit(kept, k) == is_kept(text, p) }
 
-  one_is_classified(digits[w + 1], signs[w + 1], spaces[w], text, origin + 64 * w, k)
   prove every j in k - 4..k + 4 {
     if origin <= p + j - k < to {
       near(digits, w, j) == is_digit_at(text, p + j - k)
         and near(signs, w, j) == is_at(text, p + j - k, '-')
     }
-  } by {
-    near_is_text(digits, signs, spaces, text, origin, windows, w, j)
   }
 }
 
@@ -276,7 +225,6 @@ proof fn loaded_bits(bytes: [u8], at: Int, j: Int) {
   require 0 <= at, at + 8 <= bytes.size, 0 <= j < 64
   claim has_bit(bytes.load_le64(at), j) == has_bit(bytes[at + j / 8], j % 8)
 
-  loaded_word_has_bytes(bytes, at)
   prove every word: u64 { has_bit(word, j) == has_bit(byte_of(word, j / 8), j % 8) }
 }
 
@@ -296,9 +244,6 @@ proof fn first_in_summary(summary: [u8], stops: [u64], last: Int, w: Int, window
   } by {
     loaded_bits(summary, w / 8, v - 8 * (w / 8))
   }
-
-  prove stops[last / 64] != 0
-  prove every v in w..min(next, last / 64 + 1) { stops[v] == 0 }
 }
 
 spec fn digit_at(text: [u8], p: Int) -> Int {

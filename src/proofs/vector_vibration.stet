@@ -82,9 +82,6 @@ proof fn gaps_pair_up(a: i16, b: i16, baseline: i16, squares: i32, product: i32)
   require squares == i32(x) * i32(x) +% i32(y) * i32(y), product == i32(x) * i32(y)
 
   claim are_paired(a, b, baseline, u32.wrap(squares), product)
-
-  prove x == Int(a) - baseline and y == Int(b) - baseline
-  prove square_of(a, baseline) == Int(x) * x and square_of(b, baseline) == Int(y) * y
 }
 
 proof fn pair_has_fourths(a: i16, b: i16, baseline: i16, squares: Int, product: Int) {
@@ -95,7 +92,6 @@ proof fn pair_has_fourths(a: i16, b: i16, baseline: i16, squares: Int, product: 
 
   (x, y) = (Int(a) - baseline, Int(b) - baseline)
   prove square_of(a, baseline) == x * x and square_of(b, baseline) == y * y
-  prove fourth_of(a, baseline) == x * x * x * x and fourth_of(b, baseline) == y * y * y * y
   prove squares == x * x + y * y and product == x * y
 }
 
@@ -126,10 +122,7 @@ proof fn four_more(
 
   pair_has_fourths(block[at], block[at + 1], baseline, lower, even)
   pair_has_fourths(block[at + 2], block[at + 3], baseline, upper, odd)
-  one_more(block, at, baseline)
   one_more(block, at + 1, baseline)
-  one_more(block, at + 2, baseline)
-  one_more(block, at + 3, baseline)
 }
 
 proof fn one_more(block: [i16], at: Int, baseline: i16) {
@@ -150,7 +143,6 @@ proof fn fourths_are_limited(block: [i16], baseline: i16, peak: Int) {
     fourths_are_limited(block[..block.size - 1], baseline, peak)
     one_more(block, block.size - 1, baseline)
     prove square_of(last, baseline) <= peak * peak
-    prove fourth_of(last, baseline) <= square_of(last, baseline) * (peak * peak)
   }
 }
 

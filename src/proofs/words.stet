@@ -11,16 +11,6 @@ proof fn numbers_join(text: [u8], from: Int, middle: Int, to: Int, exact_to: Int
   if middle < to { numbers_join(text, from, middle, to - 1, exact_to) }
 }
 
-proof fn run_has_value(text: [u8], start: Int, end: Int) {
-  require 0 <= start <= end <= text.size, not is_digit_at(text, start - 1)
-  require every p in start..end { is_digit_at(text, p) }
-  decreases end - start
-  claim value_of_digits(text[start..end], 10) == magnitude_at(text, end - 1)
-  claim run_start(text, end - 1) == start
-
-  if start < end { run_has_value(text, start, end - 1) }
-}
-
 proof fn word_has_value(text: [u8], from: Int, end: Int) {
   spec start = from + Int(is_at(text, from, '-'))
 
@@ -31,14 +21,6 @@ proof fn word_has_value(text: [u8], from: Int, end: Int) {
   require every p in start..end { is_digit_at(text, p) }
 
   claim parsed_int(text[from..end]) == number_at(text, end - 1)
-
-  run_has_value(text, start, end)
-  unfold number_at(text, end - 1)
-  prove is_digit_at(text, start)
-  prove text[from..end].starts_with("-") == is_at(text, from, '-')
-    and not text[from..end].starts_with("+")
-  prove text[from..end][start - from..] == text[start..end]
-  prove every byte in text[start..end] { digit_of(byte) < 10 }
 }
 
 proof fn first_word(cell: [u8], end: Int) {
@@ -46,21 +28,11 @@ proof fn first_word(cell: [u8], end: Int) {
     every i in 0..end { cell[i] > ' ' },
     end == cell.size or cell[end] is ' ' | '\r'
   claim cell.word_list() == [cell[..end]] + cell[end..].word_list()
-
-  prove cell.word_start(0) == 0 and cell.word_end(1) == end
 }
 
 proof fn space_is_skipped(cell: [u8]) {
   require cell.size > 0, cell[0] is ' ' | '\r'
   claim cell.word_list() == cell[1..].word_list()
-
-  (start, rest) = (cell.word_start(0), cell[1..])
-  prove rest.word_start(0) == start - 1
-  if start < cell.size {
-    end = cell.word_end(start + 1)
-    prove rest.word_end(start) == end - 1
-    prove rest[start - 1..end - 1] == cell[start..end] and rest[end - 1..] == cell[end..]
-  }
 }
 
 proof fn one_more_word(cell: [u8], end: Int, number: Int, later: [Int]) {
@@ -77,9 +49,6 @@ proof fn usual_byte(text: [u8], comma: Int, line_feed: Int, p: Int) {
     or text[p] is ' ' | '\r'
     or (text[p] == '-' and is_digit_at(text, p + 1) and not is_digit_at(text, p - 1))
   claim if is_digit_at(text, p) { -32_768 <= number_at(text, p) <= 32_767 }
-
-  unfold is_stop(text, p)
-  if is_digit_at(text, p) and not is_stop(text, p) { short_number_is_joined(text, p) }
 }
 
 // `from` isn't inside a word.
@@ -121,5 +90,4 @@ proof fn row_is_spelled(text: [u8], comma: Int, line_feed: Int) {
 
   rest_is_spelled(text, comma, line_feed, comma + 1)
   numbers_join(text, comma, comma + 1, line_feed, line_feed)
-  prove numbers_in(text, comma, line_feed) == numbers_in(text, comma + 1, line_feed)
 }
