@@ -166,6 +166,7 @@ fn read_span(
   proved require recorder.has_recorded(parser)
 
   // The parser gets each byte of the span once and in order, if nothing changes the file meanwhile.
+  claim never uses files except [files.read]
   claim every contents: List<u8> {
     if succeeds and from < to and io.holds(file.name, contents) {
       to <= contents.size and has_read(parser, old parser, contents[from..to])

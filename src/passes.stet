@@ -113,10 +113,10 @@ spec fn Recorder.follows(self, row: Row) -> Bool {
 }
 
 spec fn Recorder.is_turned_to(self, row: Row) -> Bool {
-  @latest < @tracks.size
-    and @tracks.key_at(@latest) == row.bike
-    and @tracks.value_at(@latest).open.segment == row.segment
-    and @tracks.value_at(@latest).open.setup.min_load_kg == band_of(row.load_kg)
+  @tracks.entry_list().get(@latest) is some(latest)
+    and latest.key == row.bike
+    and latest.value.open.segment == row.segment
+    and latest.value.open.setup.min_load_kg == band_of(row.load_kg)
 }
 
 inline fn Recorder.add(edit self, row: Row, readings: [i16]) {
@@ -195,11 +195,12 @@ pub fn Recorder.append(edit self, take part: Recorder, lines_before: Size) {
       @tracks[bike] = later
     }
 
+    spec entry = tracks.entry_list()[i]
     prove is_joined(
-      @tracks.get(tracks.key_at(i)),
-      passes_by(@done, tracks.key_at(i)),
-      rides_in(old @tracks, tracks.key_at(i)),
-      tracks.value_at(i),
+      @tracks.get(entry.key),
+      passes_by(@done, entry.key),
+      rides_in(old @tracks, entry.key),
+      entry.value,
       @jolt_threshold,
     )
   }
