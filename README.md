@@ -52,17 +52,39 @@ A month of 20 bikes at 400 Hz is 4.6 billion readings, in 20 GB of logs with 360
 Memory grows by about 28 bytes for each pass, and the log that's being read takes a few hundred for each of its own. Rows with quoted cells take about three times as long, and readings with tabs or plus signs over ten times.
 
 ## What's proved, and what's tested
-Proved, for every input on which the code returns:
-- The recommended route's legs, waits included, add up to no more than the time limit.
-- If any route is on time, one is recommended, and none that's on time has a lower dose. The dose's arithmetic is only tested.
-- The score to charge for a segment with no measurement, or too short a one, is at least 1,000 mg and at least every measured street's. Deciding which passes count and how much they cover, and putting that score into the dose, are only tested.
-- A row below 3 km/h changes nothing in the recorder that builds the passes. That deleting such rows from a log changes no gain or score is tested through the whole command.
+Each proof covers every input on which the code returns. src/log_format.stet says what a log's lines mean, and src/pass_rules.stet says which passes they make.
+
+**Jolts and peaks match a plain version.** Proved:
+- The vector code gives exactly the plain versions' readings, averages, totals, jolt counts and first peaks. That includes the rows that are scanned many at a time.
+- Each row's labels are read as the format says, by the fast path and the slow one alike, and are never left over from an earlier row.
+- A log has one pass for each run of a bike's moving rows on one segment in one band of load, and no others, wherever its lines are cut into parts. A pass's totals are those of its rows, and its peak has the right line and reading.
 
 Only tested:
-- The vector code gives exactly the plain versions' readings, averages, totals, jolt counts and peak positions. It's compared on generated inputs, and the built program is compared with a separate version in Python.
-- Reading logs in parts on several cores gives exactly the passes, or the first bad line, that a plain reader finds. Speeds and rates are read as the library reads them.
-- Gains and scores are exactly those of a version that keeps every pass, and the table of passes is exactly a plain one.
-- Calibration agrees with a plain solver, and finds the known gains and roughness of a made-up city to within 4%.
-- Reading the files, refusing bad rows, and printing.
+- A log is cut at the ends of lines, and all its parts reach the join in order, with the `--jolt` that was given. Whole logs are compared with a plain reader's, on several cores and with parts of many sizes. (Reading each byte of one part of a file once is proved, if the file doesn't change.)
+- The library splits a row with quoted cells, and reads a load, speed or rate that isn't a plain decimal of up to eight characters. The proofs take its answers as given. A plain one is proved to be read as its digits over a power of ten, and is tested against the library.
+- The table of passes is exactly a plain one.
+- The processor's real instructions do what the proofs suppose. The built program is compared with a separate version in Python, as built for this machine and again without AVX-512. So the AVX-512 code is only tried on a machine that has it.
+
+**Parked vibration never counts.** Proved: a log's passes are made from its rows of 3 km/h or more alone. Swapping a parked row for any other parked row, or for a blank line, leaves those the same. Calibration and scoring can't read a log for themselves.
+
+Only tested: deleting the parked rows changes no gain or score that's printed.
+
+**An unmeasured street is never smooth.** Proved:
+- A street is only measured if it has a pass that's at least 5 m and isn't flat. It only covers a leg if a single such pass is at least three quarters of the leg's length.
+- A route's dose charges each leg that isn't covered at least 1,000 mg, and at least every measured street's score. It charges the others their own street's.
+
+Only tested: which bikes are linked to the main group, and that a higher score never makes a lower dose in floating point.
+
+**A recommended route fits the limit.** Proved:
+- The legs of the route that's passed on to be printed, waits included, add up to no more than `--within`.
+- If any route is on time, one is chosen, and none that's on time has a lower dose.
+
+Only tested: reading the routes, and the printed words and table.
+
+**There's never half an answer.** Proved: among the lines that reach the join, a bad row is always refused, a good one never is, and the number given is the first bad line's. No result is printed until the logs have been accepted.
+
+Only tested: checking the header, and which reason a refusal gives.
+
+**Speed and bike are allowed for.** This is only tested. Gains and scores are exactly those of a version that keeps every pass. Calibration agrees with a plain solver, and finds the known gains and roughness of a made-up city to within 4%.
 
 Indexes and sums that the compiler couldn't prove safe are checked at run time.
