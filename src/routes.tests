@@ -46,6 +46,17 @@ test "an unmeasured shortcut loses to a measured way over bricks" {
   expect choice(1h, ["shortcut,New,20,5", "round,Brick,100,24"]) == "round"
 }
 
+test "cobbles don't look gentle because the sensor froze on them" {
+  // Each row is a second, or about 4 m.
+  brick = "a,0,Brick,15,400,{"1300 700 ".repeat(200)}"
+  live = "a,0,Cobbles,15,400,{"1500 500 ".repeat(200)}"
+  frozen = "a,0,Cobbles,15,400,{"1000 ".repeat(400)}"
+  map = map_of(List.filled(48, brick) + List.filled(2, live) + List.filled(46, frozen))
+  routes = routes_of(["cobbles,Cobbles,200,48", "brick,Brick,200,48"])
+  expect recommend(routes, map, 1m) == 1
+  expect routes[0].unmeasured_meters(map) == 200.0
+}
+
 test "a tie goes to the measured route, then the quicker, then the first" {
   expect choice(1h, ["a,New,100,24", "b,Cobbles,100,24", "b,Bridge,0,5"]) == "b"
   expect choice(1h, ["a,Brick,100,24", "a,Bridge,0,5", "b,Brick,100,24"]) == "b"
