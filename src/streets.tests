@@ -50,6 +50,34 @@ test "a flawed pass never gives a street a score, or changes one" {
     == ["Dead flat", "Stub too_short", "Island unlinked"]
 }
 
+test "a pass counts if its sensor worked all the way, and not if it was dead for 10 m" (seed: u32) {
+  var rng = random.new(seed)
+  (kmh, rate_hz) = (rng.between(8, 30), rng.between(10, 400))
+  ten_meters = max((36 * rate_hz).ceil_div(kmh), 64)
+  dead = ten_meters + rng.below(1 + ten_meters * rng.below(3))
+  size = dead + rng.below(1 + ten_meters * rng.below(3))
+  start = rng.choice([0, size - dead, rng.below(size - dead + 1)]) else panic("there's a choice")
+
+  // A dead sensor may stick at any value, and may still hiss a little.
+  (spread, stuck, hiss) = (rng.between(30, 3000), rng.between(-2000, 2000), rng.below(5))
+  live = List.filled_by(size, _ => 1000 + rng.between(-spread, spread))
+  var failing = copy live
+  for i in start..start + dead { failing[i] = stuck + rng.between(-hiss, hiss) }
+
+  row_size = 1 + rng.below(min(size, 10.pow(1 + rng.below(4))))
+  others: List<Text> = [ride("a", "Dam", 100), ride("a", "Spui", 300)]
+  [with_live, with_failing] = [live, failing].map(readings => {
+    map_of(
+      others + readings.chunks(row_size).map(row => {
+        "b,0,Dam,{kmh},{rate_hz},{row.map(reading => "{reading}").join(" ")}"
+      })
+    )
+  }) else panic("that's two maps")
+
+  expect with_live.measured["Dam"].passes == 2
+  expect with_failing.measured == map_of(others).measured
+}
+
 test "an unmeasured street is charged as bad cobbles, or as the roughest street if that's worse" {
   expect map_of([]).score_to_charge("New", 10.0) == 1000
   expect map_of([ride("a", "Dam", 20), ride("a", "Dead", 0)]).score_to_charge("Dead", 1.0) == 1000
