@@ -24,6 +24,7 @@
 - A log may interleave bikes, but each bike's rows have to be in the order they were ridden. A pass never continues into another file, and a log that's named twice counts twice.
 - A stop doesn't end a pass. Nor does turning back within a segment, since a log has no positions to show it, so both ways count toward its coverage.
 - A pass's average is rounded to a whole mg. If several readings tie for the peak, the first is reported. `peak_reading` counts from 1 within `peak_line`.
+- To find a flat stretch, a pass is cut into equal runs of readings, which are 5 m long at its average pace and have at least 32 readings. One flat stretch drops the whole pass from the gains and scores. `passes` still lists it.
 - In the fit every pass counts equally, and in a street's score each counts by its length.
 - The main group of bikes is the one that covers the most segments, or in a tie, the one with the first segment by name.
 - If a gain is over a million, or under a millionth, the logs are refused.

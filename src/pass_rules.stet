@@ -63,6 +63,7 @@ pub spec fn Pass.is_of(self, ride: Ride, jolt_threshold: u16) -> Bool {
     and identical(@mean_squared_speed, sums.squared_speeds / F64(@readings))
     and @totals.is_right_for(readings, baseline_of(readings), jolt_threshold)
     and @peak_position.is_at(ride.rows, @totals.peak_index)
+    and @has_flat_stretch == flatness.is_flat_somewhere(readings, sums.meters)
 }
 
 // Whether this names the reading that has `index` others before it.
@@ -83,11 +84,6 @@ spec fn Position.is_at(self, rows: [Entry], index: Int) -> Bool {
 }
 
 spec fn readings_in(rows: [Entry]) -> [i16] { rows.flat_map(row => row.readings) }
-
-spec fn baseline_of(readings: [i16]) -> i16 {
-  opaque
-  i16((readings.sum() + readings.size / 2).floor_div(max(readings.size, 1)).clamp(-32_768, 32_767))
-}
 
 spec data Sums { meters: F64 = 0.0, speeds: F64 = 0.0, squared_speeds: F64 = 0.0 }
 

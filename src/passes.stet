@@ -1,9 +1,10 @@
 // Gathers a log's rows into passes. A pass is one ride of one setup along one segment.
 part pass_rules, proofs/passes
 
+import ./flatness
 import ./logs { Entry, Parser, Row, text_of }
 import ./vector_vibration
-import ./vibration { Totals }
+import ./vibration { Totals, baseline_of }
 
 const load_band_kg = 20
 
@@ -25,6 +26,7 @@ pub data Pass {
   mean_squared_speed: F64,
   totals: Totals,
   peak_position: Position,
+  has_flat_stretch: Bool,
 }
 
 pub fn Pass.mean_square(self) -> F64 { F64(@totals.squares) / F64(@readings) }
@@ -444,6 +446,7 @@ fn OpenPass.close(self, jolt_threshold: u16) -> Pass {
     mean_squared_speed: squared_speeds / F64(@readings.size),
     totals,
     peak_position: @position_of(totals.peak_index),
+    has_flat_stretch: flatness.has_flat_stretch(@readings, meters),
   }
 }
 

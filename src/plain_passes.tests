@@ -104,5 +104,15 @@ fn pass_of(bursts: [Burst], jolt_threshold: u16) -> Pass {
     mean_squared_speed: squared_speeds / F64(readings.size),
     totals,
     peak_position: positions[totals.peak_index],
+    has_flat_stretch: has_flat_stretch(readings, meters),
   }
+}
+
+pub fn has_flat_stretch(readings: [i16], meters: F64) -> Bool {
+  in_five_meters = (F64(readings.size) * 5.0 / meters).floor().to_int() else panic("it's finite")
+  size = max(in_five_meters, 32)
+  stretches = readings.chunks(size).filter(part => part.size == size) + [readings.last_items(size)]
+  stretches.any(
+    part => vibration.measure(part, vibration.baseline(part), 1).squares < 25 * part.size
+  )
 }

@@ -8,7 +8,7 @@ import ./survey { Flaw }
 
 fn own_flaw(pass: Pass) -> Flaw? {
   if pass.meters < 5.0 { return :too_short }
-  if pass.mean_square() < 25.0 { :flat } else { none }
+  if pass.mean_square() < 25.0 or pass.has_flat_stretch { :flat } else { none }
 }
 
 fn mean_square_at_reference(pass: Pass) -> F64 { pass.mean_square() * 15.0 / pass.mean_speed }

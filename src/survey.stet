@@ -2,6 +2,7 @@
 // as soon as their log has been read.
 import graph { UnionFind }
 import ./fit { Observations }
+import ./flatness { min_mean_square }
 import ./passes { Pass, Setup }
 
 // On a standard random road, mean squared vibration is proportional to speed. So a pass is scaled
@@ -9,7 +10,6 @@ import ./passes { Pass, Setup }
 pub const reference_kmh = 15.0
 
 const min_pass_meters = 5.0
-const min_mean_square = 25.0  // No moving bike shakes by less than 5 mg, but a dead sensor does.
 
 // The reasons that a pass says nothing about its street. A pass is *sound* if it's neither too
 // short nor flat. Whether its bike is linked to the rest isn't known until all the logs are in.
@@ -117,9 +117,10 @@ spec fn sound_on(passes: [Pass], name: Text) -> Int {
 
 spec fn is_sound(pass: Pass) -> Bool {
   not (pass.meters < 5.0 or F64(pass.totals.squares) / F64(pass.readings) < 25.0)
+    and not pass.has_flat_stretch
 }
 
 fn own_flaw(pass: Pass) -> Flaw? {
   if pass.meters < min_pass_meters { return :too_short }
-  if pass.mean_square() < min_mean_square { :flat } else { none }
+  if pass.mean_square() < F64(min_mean_square) or pass.has_flat_stretch { :flat } else { none }
 }

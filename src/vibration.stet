@@ -57,6 +57,11 @@ pub spec fn Totals.is_right_for(self, readings: [i16], baseline: i16, threshold:
     and @jolts == jolts_in(readings, baseline, threshold)
 }
 
+pub spec fn baseline_of(readings: [i16]) -> i16 {
+  opaque
+  i16((readings.sum() + readings.size / 2).floor_div(max(readings.size, 1)).clamp(-32_768, 32_767))
+}
+
 pub spec fn swing_of(reading: i16, baseline: i16) -> Int { (Int(reading) - baseline).abs() }
 
 pub spec fn square_of(reading: i16, baseline: i16) -> Int {
