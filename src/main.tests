@@ -181,3 +181,27 @@ test "route refuses a bad file of routes" with scenarios {
       == refused("routes: seconds: must be above 0, and at most 1000000, on line 3")
   })
 }
+
+test "a file of routes may have a line of spaces, or spaces around quotes" with scenarios {
+  with_town(() => {
+    write_routes(each(["direct,Brick,100,24", "  "], [`direct, "Brick", 100, 24`]))
+    expect run_command("route log --routes routes --within 1m --csv").stdout
+      .ends_with("\ndirect,24,100,0,664,recommended\n")
+  })
+}
+
+test "a log may have spaces around quotes" with scenarios {
+  with_tool(() => {
+    write_log("log", [each(`a, 0, "Dam, noord", 9, 1, 10 -10`, `a, 0, Dam, 9, 1, "10 -10"`)])
+    expect run_command("passes log --csv").stdout.ends_with(",20000,0,10,0.0,2,1\n")
+  })
+}
+
+test "blank lines before a log's header are skipped, and counted" with scenarios {
+  with_tool(() => {
+    write_file("log", "\n \r\n{header}a,0,Dam,9,1,10 -10\n")
+    expect run_command("passes log --csv").stdout.ends_with(",20000,0,10,0.0,4,1\n")
+    write_file("log", "\na,0,Dam,9,1,10 -10\n")
+    expect run_command("passes log") == refused("log: line 2: expected the header {header.trim()}")
+  })
+}
