@@ -1,6 +1,7 @@
 // These tests run the real main on a simulated machine.
+import random
 import server/scenarios { CommandResult, run_command, write_file }
-import ./rides { ride }
+import ./rides { any_rows, ride }
 
 const header = "bike,load_kg,segment,speed_kmh,rate_hz,readings_mg\n"
 
@@ -203,5 +204,44 @@ test "blank lines before a log's header are skipped, and counted" with scenarios
     expect run_command("passes log --csv").stdout.ends_with(",20000,0,10,0.0,4,1\n")
     write_file("log", "\na,0,Dam,9,1,10 -10\n")
     expect run_command("passes log") == refused("log: line 2: expected the header {header.trim()}")
+  })
+}
+
+// Rewrites plain CSV with blank lines anywhere, and with any cell quoted, padded or both.
+fn untidy(lines: [Text], edit rng: random.Rng) -> Text {
+  var text = ""
+  for line in lines {
+    while rng.below(4) == 0 { text.add(any_padding(edit rng) + "\n") }
+    cells = line.split(',').map(cell => {
+      quote = if rng.below(6) == 0 { `"` } else { "" }
+      "{any_padding(edit rng)}{quote}{cell}{quote}{any_padding(edit rng)}"
+    })
+
+    text.add(cells.join(",") + if rng.below(2) == 0 { "\n" } else { "\r\n" })
+  }
+
+  text + any_padding(edit rng)
+}
+
+fn any_padding(edit rng: random.Rng) -> Text { ["", "", " ", "  ", "\t"][rng.below(5)] }
+
+test "blank lines, spaces and quotes change no answer" (seed: u32) with scenarios {
+  var rng = random.new(seed)
+  log = [copy header.trim()] + any_rows(edit rng).first_items(12)
+  legs = ["route,segment,meters,seconds"] + List.filled_by(1 + rng.below(5), _ => {
+    "route {rng.below(3)},street {rng.below(4)},{rng.below(20)},{1 + rng.below(9)}.5"
+  })
+
+  (untidy_log, untidy_legs) = (untidy(log, edit rng), untidy(legs, edit rng))
+  with_tool(() => {
+    write_file("log", log.join("\n"))
+    write_file("routes", legs.join("\n"))
+    commands = ["bikes log", "streets log", "route log --routes routes --within 1m"]
+    answers = commands.map(command => run_command(command))
+    expect answers.all(answer => answer.exit_code == 0)
+
+    write_file("log", untidy_log)
+    write_file("routes", untidy_legs)
+    for i, command in commands { expect run_command(command) == answers[i] }
   })
 }
