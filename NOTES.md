@@ -20,7 +20,7 @@
 ## Other rules
 - A load is from 0 to 1,000 kg, a speed from 0 to 100 km/h, and a rate from 1 to 100,000 Hz. A row outside those stops the run, even if it's parked.
 - A leg is at most 1,000,000 meters and 1,000,000 seconds. Its time is above 0, with at most three decimal places.
-- Blank lines are skipped. Spaces around a cell are dropped, but names otherwise have to match exactly, in case too. A log's cell may be quoted, but can't hold a line break.
+- Blank lines are skipped, even above a header. Spaces around a cell or its quotes are dropped, but names otherwise have to match exactly, in case too. A log's cell may be quoted, but can't hold a line break.
 - A log may interleave bikes, but each bike's rows have to be in the order they were ridden. A pass never continues into another file, and a log that's named twice counts twice.
 - A stop doesn't end a pass. Nor does turning back within a segment, since a log has no positions to show it, so both ways count toward its coverage.
 - A pass's average is rounded to a whole mg. If several readings tie for the peak, the first is reported. `peak_reading` counts from 1 within `peak_line`.

@@ -66,7 +66,12 @@ fn Source.next(edit self, paths: [Path?], options: Options) -> Job? {
 
 // A regular file is cut into spans, which the cores read for themselves. Anything else has to be
 // read here, a piece at a time.
-type OpenLog { reader: io.Reader, pieces: streams.LineReader, origin: (Path, system.Stat)? }
+type OpenLog {
+  reader: io.Reader,
+  pieces: streams.LineReader,
+  origin: (Path, system.Stat)?,
+  blank_lines: List<u8>,  // from above the header, which are passed on so that they're counted
+}
 
 fn OpenLog.new(path: Path?, options: Options) -> OpenLog {
   var origin: (Path, system.Stat)? = none
@@ -78,12 +83,19 @@ fn OpenLog.new(path: Path?, options: Options) -> OpenLog {
     io.stdin()
   }
 
-  logs.check_header(reader.read_line() else [])
+  var header = reader.read_line(), blank_lines = List<u8>()
+  while header is some(line) and line.trim().is_empty() {
+    blank_lines.push('\n')
+    header = reader.read_line()
+  }
+
+  logs.check_header(header else [], 1 + blank_lines.size)
   pieces = streams.LineReader.new_batching(system.no_limit, options.piece_size)
-  OpenLog { reader, pieces, origin }
+  OpenLog { reader, pieces, origin, blank_lines }
 }
 
 fn OpenLog.next(edit self, part_size: Size) -> Job? {
+  if not @blank_lines.is_empty() { return :piece(replace(edit @blank_lines, [])) }
   if @reader.size() is some(size) and @reopen() is some(file) {
     from = @reader.position()
     if from >= size { return none }

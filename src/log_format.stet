@@ -79,7 +79,7 @@ pub spec fn entry_of(line: [u8], number: Int) -> Entry? {
       cell_of(line, 2),
       cell_of(line, 3),
       cell_of(line, 4),
-      line[comma_of(line, 4) + 1..],
+      last_cell_of(line),
     )
   } else if line.trim().size <= Size.max_items()
       and csv_cells(line.trim()) is some(cells)
@@ -137,6 +137,11 @@ spec fn is_unquoted(line: [u8]) -> Bool {
 
 spec fn cell_of(line: [u8], index: Int) -> [u8] {
   line[min(comma_of(line, index - 1) + 1, line.size)..max(comma_of(line, index), 0)]
+}
+
+spec fn last_cell_of(line: [u8]) -> [u8] {
+  cell = line[min(comma_of(line, 4) + 1, line.size)..]
+  if cell.size <= Size.max_items() { without_quotes(cell) } else { cell }
 }
 
 // Where a cell ends. A comma that's missing is at the end of the line.

@@ -57,10 +57,10 @@ BadLine is Shown {
   fn text(self) -> Text { "line {@line}: {@problem.message}" }
 }
 
-pub fn check_header(line: [u8]) {
-  names = split_quoted(line) catch problem { fail BadLine { line: 1, problem } }
+pub fn check_header(line: [u8], number: Size) {
+  names = split_quoted(line) catch problem { fail BadLine { line: number, problem } }
   if names.map(name => name.trim()).join(",") != header {
-    fail BadLine { line: 1, problem: :bad_header }
+    fail BadLine { line: number, problem: :bad_header }
   }
 }
 
@@ -169,6 +169,7 @@ inline fn Parser.read_content(edit self, text: [u8], at: Size) -> Size {
   comma = @read_usual_labels(text[at..]) else @read_unquoted_labels(text[at..].cut('\n').0)
   if comma is some(offset) and @scanner.line_feed_after(text, at + offset) is some(line_feed) {
     proof labels_make_entry(@row, whole)
+    proof readings_have_no_quotes(text[at + offset + 1..line_feed])
     @read_usual_readings(text, at + offset, line_feed)
     return line_feed + 1
   }
@@ -320,7 +321,7 @@ fn Parser.read_odd_line(edit self, line: [u8]) -> List<i16> {
 
   if @read_unquoted_labels(line) is some(comma) {
     proof labels_make_entry(@row, line)
-    return readings_in(line[comma + 1..])
+    return readings_in(without_quotes(line[comma + 1..]))
   }
 
   [a, b, c, d, e, f] = split_quoted(line.trim()) else fail Problem.bad_cells
@@ -402,8 +403,16 @@ fn split_quoted(content: [u8]) -> List<Text> {
 }
 
 fn csv_cells(content: [u8]) -> List<Text>? {
-  rows = csv.rows(try content.utf8(), ',') catch _ { return none }
+  strict = csv.repair(try content.utf8(), ',', csv.Leniency { trim_around_quotes: true })
+  rows = csv.rows(strict, ',') catch _ { return none }
   rows.flatten()
+}
+
+// For readings that have a space before their quotes, which `split_unquoted` doesn't look past.
+fn without_quotes(cell: [u8]) -> [u8] {
+  trimmed = cell.trim()
+  is_quoted = trimmed.size >= 2 and trimmed[0] == '"' and trimmed[trimmed.size - 1] == '"'
+  if is_quoted { trimmed[1..trimmed.size - 1] } else { cell }
 }
 
 fn read_name(cell: [u8], if_blank: Problem, edit name: Text) {

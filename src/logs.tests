@@ -36,13 +36,13 @@ test "a line that hasn't ended is left for later" {
 }
 
 test "any cell may be quoted" {
-  check_header(`"bike","load_kg","segment","speed_kmh","rate_hz","readings_mg"`)
+  check_header(`"bike","load_kg","segment","speed_kmh","rate_hz","readings_mg"`, 1)
   expect rows_in(`a,0,"Dam, ""noord""",15,200,1`)[0].0.segment == `Dam, "noord"`
   expect rows_in(`a,0,Dam,15,200,"-32768 32767"`)[0].1 == [-32_768, 32_767]
 }
 
 test "columns in another order are refused" {
-  expect check_header("bike,speed_kmh,segment,load_kg,rate_hz,readings_mg") fails BadLine {
+  expect check_header("bike,speed_kmh,segment,load_kg,rate_hz,readings_mg", 1) fails BadLine {
     line: 1,
     problem: :bad_header,
   }

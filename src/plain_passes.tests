@@ -29,11 +29,15 @@ fn cells_in(content: [u8]) -> List<List<u8>> {
   if cells.size == 6
       and not cells[..5].any(cell => cell.has('"'))
       and not cells[5].starts_with(`"`) {
-    return cells.map(cell => cell.list())
+    readings = cells[5].trim().strip_prefix(`"`)?.strip_suffix(`"`) else cells[5]
+    return cells[..5].map(cell => cell.list()) + [readings.list()]
   }
 
   text = content.utf8() else fail Problem.not_utf8
-  rows = csv.rows(text, ',') catch _ { fail Problem.bad_cells }
+  rows = csv.rows(csv.repair(text, ',', csv.Leniency { trim_around_quotes: true }), ',') catch _ {
+    fail Problem.bad_cells
+  }
+
   rows.flatten().map(cell => cell.bytes.list())
 }
 

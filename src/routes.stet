@@ -17,7 +17,10 @@ pub data Route { name: Text, legs: List<Leg> }
 
 // All the rows with one name are one route, wherever they are in the file.
 pub fn parse(text: Str) -> List<Route> {
-  legs = csv.decode<Leg>(text, ',', csv.RecordOptions { trim_cells: true })
+  // The library only skips a line that's empty.
+  tidy = text.split('\n').map(line => if line.is_blank() { "" } else { line }).join("\n")
+  strict = csv.repair(tidy, ',', csv.Leniency { trim_around_quotes: true })
+  legs = csv.decode<Leg>(strict, ',', csv.RecordOptions { trim_cells: true })
   legs.group_by(leg => copy leg.route).map((name, route_legs) => Route { name, legs: route_legs })
 }
 

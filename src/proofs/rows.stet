@@ -120,7 +120,12 @@ spec fn Row.is_from(self, entry: Entry?, readings: [i16]?) -> Bool {
 
 proof fn labels_make_entry(row: Row, line: [u8]) {
   require row.has_labels_of(line)
-  claim row.is_from(entry_of(line, row.line), readings_of(line[comma_of(line, 4) + 1..]))
+  claim row.is_from(entry_of(line, row.line), readings_of(last_cell_of(line)))
+}
+
+proof fn readings_have_no_quotes(cell: [u8]) {
+  require cell.size <= Size.max_items(), plain_readings.is_valid(cell)
+  claim without_quotes(cell) == cell
 }
 
 spec fn are_labels(bike: [u8], load: [u8], segment: [u8], speed: [u8], rate: [u8]) -> Bool {
