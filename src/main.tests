@@ -161,6 +161,14 @@ test "route names the unmeasured streets on the way" with scenarios {
   })
 }
 
+test "a route never has more unmeasured meters than meters" with scenarios {
+  with_town(() => {
+    write_routes(["a,Steeg,64.4,15", "a,Hof,0.2,1", "a,Stoep,0.4,1", "b,Steeg,10.2,3"])
+    output = run_command("route log --routes routes --within 1m --csv").stdout
+    expect output.contains(each("\na,17,65,65,", "\nb,3,10,10,"))
+  })
+}
+
 test "route recommends nothing when all are late" with scenarios {
   with_town(() => {
     output = run_command("route log --routes routes --within 11s")
