@@ -169,6 +169,24 @@ test "a route never has more unmeasured meters than meters" with scenarios {
   })
 }
 
+test "the unmeasured meters are shown as a part of the meters" (seed: u32) with scenarios {
+  var rng = random.new(seed)
+  legs = List.filled_by(1 + rng.below(4), _ => {
+    (if rng.below(3) == 0 { "Brick" } else { "Steeg" }, rng.below(10.pow(1 + rng.below(3))))
+  })
+
+  with_town(() => {
+    write_routes(legs.map(((segment, tenths)) => "a,{segment},{tenths / 10}.{tenths % 10},1"))
+    output = run_command("route log --routes routes --within 1m --csv").stdout
+    [_, _, some(meters), some(unmeasured), ..] =
+      output.lines()[1].split(',').map(n => n.to_int()) else panic("the table has the route")
+
+    expect unmeasured <= meters
+    expect (unmeasured > 0) == legs.any(((segment, tenths)) => segment == "Steeg" and tenths > 0)
+    if legs.all(leg => leg.0 == "Steeg") { expect unmeasured == meters }
+  })
+}
+
 test "route recommends nothing when all are late" with scenarios {
   with_town(() => {
     output = run_command("route log --routes routes --within 11s")
