@@ -31,5 +31,6 @@
 - A segment that was only ever parked on isn't listed.
 - All the rows with one route's name are one route. Nothing checks that its legs join up, or that the routes have the same ends.
 - Doses are compared as printed, in whole numbers. A tie goes to the route with the least unmeasured street, then the quickest, then the first.
+- A route's meters and unmeasured meters are rounded to the nearest, but anything above 0 shows as at least 1.
 - A route that takes exactly the limit is on time. If none is on time, the table is still printed.
 - With `--csv`, a name that a spreadsheet would run as a formula gets a ' before it.

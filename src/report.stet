@@ -80,8 +80,8 @@ pub fn routes_table(routes: [Route], map: StreetMap, limit: Duration, recommende
     rows.push([
       route.name,
       seconds_text(route),
-      route.legs.sum(leg => F64(leg.meters)).to_fixed(0),
-      route.unmeasured_meters(map).ceil().to_fixed(0),  // A little is never shown as none.
+      meters_text(route.legs.sum(leg => F64(leg.meters))),
+      meters_text(route.unmeasured_meters(map)),
       "{route.dose(map)}",
       verdict,
     ])
@@ -116,6 +116,11 @@ pub fn advice(route: Route, map: StreetMap, limit: Duration) -> Text {
 
 pub fn all_late(quickest: Route, limit: Duration) -> Text {
   "no route arrives within {limit}. The quickest is {quickest.name}, at {seconds_text(quickest)}s"
+}
+
+// A little is never shown as none.
+fn meters_text(meters: F64) -> Text {
+  if 0.0 < meters < 1.0 { "1" } else { meters.to_fixed(0) }
 }
 
 fn seconds_text(route: Route) -> Text { route.seconds().text().without_trailing_zeros() }
