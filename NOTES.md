@@ -2,11 +2,18 @@
 
 ## Open questions about the spec
 - **What does a log look like?** The spec gives no format, so README.md defines one: CSV, with a burst of vertical readings in each row. It has a column for the sampling rate, which the spec doesn't mention, because distances need it.
-- **When is a bike parked?** Taken as below 3 km/h, since GPS speed wanders while a bike stands still.
+- **When is a bike parked?** Taken as below 3 km/h, since GPS speed wanders while a bike stands still. If it wanders higher, the row counts: one second of loading logged at 3.1 km/h took 100 m of asphalt from 67 to 905. A pass could ignore brief movement between stops, but would lose some real riding.
 - **What is a jolt?** Taken as an unbroken run of readings at least 1 g from the pass's average. `--jolt` changes the 1 g.
 - **How rough is an unmeasured street?** Taken as the roughest measured street, or as bad cobbles (1,000 mg) if that's worse. A route over one can still win, and the answer then says so. The stricter reading would never recommend such a route.
 - **How does speed matter?** Mean squared vibration is taken to grow in proportion to speed, as it does on a standard random road. Neither this nor the 1,000 mg has been checked against real rides.
 - **How does load matter?** Each bike is calibrated separately for each 20 kg band of load.
+- **Does a route that names a segment twice ride it twice?** Taken as yes, so each leg is judged alone. But if a 200 m street is written as two legs of 100 m, an 80 m pass covers both, and the rest is taken to be as smooth with no warning. Adding a segment's legs up would stop that, but would call a measured street unmeasured on a ride there and back.
+- **Does a stop end a pass?** Taken as no, or a traffic light would leave a street uncovered. So riding 75 m into a 200 m street, delivering and riding back covers it, with no warning. Positions in the log would settle this and the question above.
+- **How much shared street calibrates a bike?** Taken as one pass of 5 m. A bike whose only shared pass was 8 m over a speed bump got ten times the gain, and its cobbles scored below the asphalt. Asking for more would leave more streets unmeasured.
+- **Is a last line with no line break complete?** Taken as yes, as CSV allows. So a log that's cut inside a reading is accepted: 1012 cut to 1 made a false peak, and took a street from 67 to 105. Refusing such a line would also refuse some whole logs.
+- **Should each meter of a pass count equally?** Each reading does. So if a logger drops from 400 to 25 Hz on a street's rough half, the street scores 430 and not 772. The alternatives are to weight readings by distance, or to start a new pass when the rate changes.
+- **Should a pass with a dead stretch be dropped?** Taken as yes. Scoring its live part would keep more from a sensor that often stalls.
+- **Is a dispatcher's time believed?** Yes, so 1,000 m in 4 "seconds" that were meant as minutes is on time. Legs could be refused above 100 km/h, as a log's rows are.
 
 ## Rules that must always hold
 1. The jolt counts and peak positions that I see are exactly what a plain loop over my readings gives.
@@ -22,7 +29,6 @@
 - A leg is at most 1,000,000 meters and 1,000,000 seconds. Its time is above 0, with at most three decimal places.
 - Blank lines are skipped, even above a header. Spaces around a cell or its quotes are dropped, but names otherwise have to match exactly, in case too. A log's cell may be quoted, but can't hold a line break.
 - A log may interleave bikes, but each bike's rows have to be in the order they were ridden. A pass never continues into another file, and a log that's named twice counts twice.
-- A stop doesn't end a pass. Nor does turning back within a segment, since a log has no positions to show it, so both ways count toward its coverage.
 - A pass's average is rounded to a whole mg. If several readings tie for the peak, the first is reported. `peak_reading` counts from 1 within `peak_line`.
 - To find a flat stretch, a pass is cut into equal runs of readings, which are 5 m long at its average pace and have at least 32 readings. One flat stretch drops the whole pass from the gains and scores. `passes` still lists it.
 - In the fit every pass counts equally, and in a street's score each counts by its length.

@@ -30,7 +30,7 @@ A **log** is CSV with exactly this header. Each row is a burst of vertical accel
     bike,load_kg,segment,speed_kmh,rate_hz,readings_mg
     tulp,25,Rozengracht,14.6,400,1012 968 1230 -80 997
 
-A file of **routes** has a row for each leg, with the segment named as in the logs. A leg of 0 meters is a wait.
+A file of **routes** has a row for each leg, with the segment named as in the logs. A leg of 0 meters is a wait. Give a ride along a segment as one leg, even if there's a wait on the way, since two legs are taken as riding the same stretch twice.
 
     route,segment,meters,seconds
     over the bridge,Rozengracht,60,14.5
@@ -61,7 +61,7 @@ Each proof covers every input on which the code returns. src/log_format.stet say
 
 Only tested:
 - A log is cut at the ends of lines, and all its parts reach the join in order, with the `--jolt` that was given. Whole logs are compared with a plain reader's, on several cores and with parts of many sizes. (Reading each byte of one part of a file once is proved, if the file doesn't change.)
-- The library splits a row with quoted cells, and reads a load, speed or rate that isn't a plain decimal of up to eight characters. The proofs take its answers as given. A plain one is proved to be read as its digits over a power of ten, and is tested against the library.
+- Taking the quotes off cells, and reading a load, speed or rate that isn't a plain decimal of up to eight characters. The proofs take those answers as given. A plain one is proved to be read as its digits over a power of ten, and is tested against the library.
 - The table of passes is exactly a plain one.
 - The processor's real instructions do what the proofs suppose. The built program is compared with a separate version in Python, as built for this machine and again without AVX-512. So the AVX-512 code is only tried on a machine that has it.
 
@@ -73,13 +73,15 @@ Only tested: deleting the parked rows changes no gain or score that's printed.
 - A street is only measured if it has a pass that's at least 5 m and has no flat stretch. It only covers a leg if a single such pass is at least three quarters of the leg's length.
 - A route's dose charges each leg that isn't covered at least 1,000 mg, and at least every measured street's score. It charges the others their own street's.
 
+That compares lengths alone. Logs have no positions, so a pass that turns back, or a street that's split into several legs, can seem covered when it isn't.
+
 Only tested: that a sensor that's dead for 10 m (and 64 readings) at a steady speed always makes a flat stretch, which bikes are linked to the main group, and that a higher score never makes a lower dose in floating point.
 
 **A recommended route fits the limit.** Proved:
 - The legs of the route that's passed on to be printed, waits included, add up to no more than `--within`.
 - If any route is on time, one is chosen, and none that's on time has a lower dose.
 
-Only tested: reading the routes, and the printed words and table.
+Only tested: reading the routes, that the chosen route is the one passed on, and the printed words and table.
 
 **There's never half an answer.** Proved: among the lines that reach the join, a bad row is always refused, a good one never is, and the number given is the first bad line's. No result is printed until the logs have been accepted.
 

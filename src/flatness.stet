@@ -16,6 +16,7 @@ pub fn has_flat_stretch(readings: [i16], meters: F64) -> Bool {
   size = stretch_size(readings.size, meters)
   var start = 0
   while start < readings.size {
+    // No stretch before `start` is flat.
     invariant start >= 0 and is_flat_from(readings, start, size) == is_flat_from(readings, 0, size)
 
     if is_flat(readings.first_items(start + size).last_items(size)) { return true }
