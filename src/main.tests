@@ -271,3 +271,62 @@ test "blank lines, spaces and quotes change no answer" (seed: u32) with scenario
     for i, command in commands { expect run_command(command) == answers[i] }
   })
 }
+
+// Returns a log row of `count` readings, each of which is `swing` mg from 1 g.
+fn shaken(labels: Str, swing: Int, count: Int) -> Text {
+  "{labels},{"{1000 + swing} {1000 - swing} ".repeat(count / 2).trim()}"
+}
+
+const streets_heading = "segment,score,rms,passes,longest_m,note"
+
+test "loading doesn't count as riding because GPS wandered for a second" with scenarios {
+  with_tool(() => {
+    write_log("log", [
+      shaken("tulp,25,Singel,15,4", 100, 48),
+      shaken("tulp,25,Singel,0,4", 10, 4),
+      shaken("tulp,25,Singel,3.1,4", 1500, 4),
+      shaken("tulp,25,Singel,0.4,4", 10, 4),
+      shaken("tulp,25,Singel,15,4", 100, 48),
+    ])
+    expect run_command("streets log --csv") == printed([streets_heading, "Singel,100,100,1,100,"])
+  })
+}
+
+test "a pass is listed without its short runs, or whole if it has no others" with scenarios {
+  with_tool(() => {
+    write_log("log", [
+      "tulp,25,Dam,3.6,2,4000 -2000",
+      "tulp,25,Dam,0,2,1000 1000",
+      "molen,25,Spui,9,2,1200 800",
+      "tulp,25,Dam,9,2,1100 900",
+      "molen,25,Spui,0,2,1000 1000",
+      "tulp,25,Dam,9,2,900 2100",
+      "tulp,70,Rokin,2.9,2,1000 1000",
+      "tulp,25,Dam,14.4,2,1000 9000",
+      "molen,25,Spui,9,2,1200 800",
+      "tulp,25,Dam,0,2,1000 1000",
+      "molen,25,Spui,0,2,1000 1000",
+      "tulp,25,Dam,18,2,2300 700 0 0",
+      "molen,25,Spui,9,2,1200 800",
+      "tulp,25,Dam,1,2,1000 1000",
+      "tulp,25,Dam,3.6,2,-3000 1000",
+    ])
+    expect run_command("passes log --csv") == printed([
+      "start,segment,bike,load_kg,kmh,meters,mean_square,fourth_total,jolts,peak_mg,peak_m,peak_line,peak_reading",
+      "log:4,Spui,molen,20-40,9.0,7.5,40000.0,9600000000,0,200,0.0,4,1",
+      "log:5,Dam,tulp,20-40,13.5,15.0,627500.0,6328600000000,2,1300,5.0,13,1",
+    ])
+  })
+}
+
+test "a bike that only stood on a street doesn't measure it" with scenarios {
+  with_tool(() => {
+    wander = "tulp,25,Singel,7.2,2,1020 980\ntulp,25,Singel,0,2,1020 980"
+    write_log("log", List<Text>.filled(4, wander) + [shaken("tulp,25,Dam,15,1", 200, 24)])
+    expect run_command("streets log --csv") == printed([
+      streets_heading,
+      "Dam,200,200,1,100,",
+      "Singel,unknown,unknown,0,0,pass under 5 m",
+    ])
+  })
+}
