@@ -330,3 +330,52 @@ test "a bike that only stood on a street doesn't measure it" with scenarios {
     ])
   })
 }
+
+// Returns the rows of a stop, in which GPS wanders for under 5 m at a time. Those rows have the
+// `labels` of a bike, a load and a segment. The parked ones have any load and segment.
+fn any_stop(bike: Str, labels: Str, swing: Int, edit rng: random.Rng) -> List<Text> {
+  var rows = List<Text>()
+  loop {
+    rows.push(shaken("{bike},{rng.below(60)},street {rng.below(4)},{rng.below(3)}.9,1", swing, 2))
+    if rng.below(3) == 0 { return rows }
+
+    // Each row is a quarter of a second, and at most 1.25 m.
+    for _ in 0..rng.between(1, 3) {
+      rows.push(shaken("{labels},{rng.between(3, 18)},8", swing, 2))
+    }
+  }
+}
+
+fn gains_and_scores(rows: [Text]) -> List<CommandResult> {
+  write_log("log", rows)
+  answers = ["bikes", "streets"].map(command => run_command("{command} log --csv"))
+  expect answers.all(answer => answer.exit_code == 0)
+  answers
+}
+
+test "nothing that's recorded at a stop changes a gain or a score" (seed: u32) with scenarios {
+  var rng = random.new(seed)
+  var riding = List<Text>(), stopping = List<Text>(), calm = List<Text>(), rough = List<Text>()
+  for _ in 0..rng.between(1, 8) {
+    bike = "bike {rng.below(2)}"
+    labels = "{bike},{rng.below(30)},street {rng.below(3)}"
+    row = shaken("{labels},{rng.between(9, 25)},1", rng.between(20, 900), 2 * rng.between(1, 3))
+    riding.push(row)
+
+    // A stop within a pass, or at either end of it, might as well not be there.
+    [before, after] = [0, 1].map(_ => any_stop(bike, labels, rng.below(9000), edit rng))
+      else panic("that's two stops")
+    stopping.append(before + [row] + after)
+
+    // One that wanders onto another street can end the pass, but its readings still don't matter.
+    (elsewhere, stop_seed) = ("{bike},{rng.below(30)},street {rng.below(4)}", rng.below(1000))
+    var first = random.new(stop_seed), second = random.new(stop_seed)
+    calm.append([row] + any_stop(bike, elsewhere, 20, edit first))
+    rough.append([row] + any_stop(bike, elsewhere, 9000, edit second))
+  }
+
+  with_tool(() => {
+    expect gains_and_scores(stopping) == gains_and_scores(riding)
+    expect gains_and_scores(rough) == gains_and_scores(calm)
+  })
+}
