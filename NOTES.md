@@ -2,7 +2,6 @@
 
 ## Open questions about the spec
 - **What does a log look like?** The spec gives no format, so README.md defines one: CSV, with a burst of vertical readings in each row. It has a column for the sampling rate, which the spec doesn't mention, because distances need it.
-- **When is a bike parked?** Taken as below 3 km/h, since GPS speed wanders while a bike stands still. If it wanders higher, the row counts: one second of loading logged at 3.1 km/h took 100 m of asphalt from 67 to 905. A pass could ignore brief movement between stops, but would lose some real riding.
 - **What is a jolt?** Taken as an unbroken run of readings at least 1 g from the pass's average. `--jolt` changes the 1 g.
 - **How rough is an unmeasured street?** Taken as the roughest measured street, or as bad cobbles (1,000 mg) if that's worse. A route over one can still win, and the answer then says so. The stricter reading would never recommend such a route.
 - **How does speed matter?** Mean squared vibration is taken to grow in proportion to speed, as it does on a standard random road. Neither this nor the 1,000 mg has been checked against real rides.
@@ -17,7 +16,7 @@
 
 ## Rules that must always hold
 1. The jolt counts and peak positions that I see are exactly what a plain loop over my readings gives.
-2. Whatever shakes my bike while it's parked never changes a street's score.
+2. Whatever shakes my bike while it's parked never changes a gain or a street's score. Nor does any reading in a run under 5 m.
 3. A street that nobody has measured is never taken for a smooth one.
 4. The route that I'm told to take always fits my time limit.
 5. If any proposed route is on time I get one, and no other that's on time is gentler.
@@ -29,6 +28,8 @@
 - A leg is at most 1,000,000 meters and 1,000,000 seconds. Its time is above 0, with at most three decimal places.
 - Blank lines are skipped, even above a header. Spaces around a cell or its quotes are dropped, but names otherwise have to match exactly, in case too. A log's cell may be quoted, but can't hold a line break.
 - A log may interleave bikes, but each bike's rows have to be in the order they were ridden. A pass never continues into another file, and a log that's named twice counts twice.
+- A bike is parked below 3 km/h. Its parked row ends its run, whatever load and segment the row names, and another bike's doesn't. A run also ends with its pass.
+- Passes are divided before their short runs are left out, so GPS that wanders onto another segment still ends a pass. A pass's start is its first row that's kept, and `passes` lists each log's in that order.
 - A pass's average is rounded to a whole mg. If several readings tie for the peak, the first is reported. `peak_reading` counts from 1 within `peak_line`.
 - To find a flat stretch, a pass is cut into equal runs of readings, which are 5 m long at its average pace and have at least 32 readings. One flat stretch drops the whole pass from the gains and scores. `passes` still lists it.
 - In the fit every pass counts equally, and in a street's score each counts by its length.

@@ -37,14 +37,14 @@ A file of **routes** has a row for each leg, with the segment named as in the lo
     over the bridge,Rozenbrug,0,90
 
 ## How it scores
-1. Rows below 3 km/h are **parked**, and are dropped. A **pass** is a run of one bike's other rows on one segment, in one 20 kg band of load.
+1. Rows below 3 km/h are **parked**, and are dropped. A **pass** is a series of one bike's other rows on one segment, in one 20 kg band of load. A stop doesn't end a pass, but cuts it into **runs**. Runs under 5 m are left out, since GPS wanders while a bike is being loaded. If a pass has no others, `passes` lists it whole.
 2. Each reading's **swing** is its distance from the pass's average. Vector code finds the mean squared swing, the total of the fourth powers and the largest swing, and counts **jolts**: unbroken runs of swings of 1,000 mg or more.
 3. Passes are scaled to 15 km/h, taking the mean square to be proportional to speed.
 4. Each bike gets a **gain** for each band of load, by a least-squares fit to the streets that it shares with others. The gains' geometric mean is 1, so compare scores only within one set of logs.
 5. A segment's **score** is the fourth root of its mean fourth power, in mg, with the gains divided out. Hard knocks count for more in it than in the `rms` beside it.
 6. A route's **dose** adds up those fourth powers over each leg's time, at that leg's speed, and takes the fourth root. Lower is gentler.
 
-A pass doesn't count if it's under 5 m, if any 5 m stretch of it is flat (an rms under 5 mg, as from a dead sensor), or if no chain of shared streets links its bike to the main group. A leg is **unmeasured** unless one pass that counts covers three quarters of its length. It's then charged as the roughest measured street, or as bad cobbles (1,000 mg) if that's worse. The speed law and the 1,000 mg haven't been checked against real rides.
+A pass doesn't count if it has no run of 5 m, if any 5 m stretch of it is flat (an rms under 5 mg, as from a dead sensor), or if no chain of shared streets links its bike to the main group. A leg is **unmeasured** unless one pass that counts covers three quarters of its length. It's then charged as the roughest measured street, or as bad cobbles (1,000 mg) if that's worse. The speed law and the 1,000 mg haven't been checked against real rides.
 
 ## Speed
 A month of 20 bikes at 400 Hz is 4.6 billion readings, in 20 GB of logs with 360,000 passes. With the logs in the file cache, on four cores of an AMD EPYC with AVX-512, `streets`, `route` and `passes` each take about 0.6 s, in 25 MB. Two fifths of that time is the system copying the files. With only AVX2 they take 1.2 s, and on one core 2.2 s. `slow/month.py FOLDER PROGRAM...` makes up such a month, and times and compares programs on it.
@@ -57,7 +57,7 @@ Each proof covers every input on which the code returns. src/log_format.stet say
 **Jolts and peaks match a plain version.** Proved:
 - The vector code gives exactly the plain versions' readings, averages, totals, jolt counts and first peaks. That includes the rows that are scanned many at a time.
 - Each row's labels are read as the format says, by the fast path and the slow one alike, and are never left over from an earlier row.
-- A log has one pass for each run of a bike's moving rows on one segment in one band of load, and no others, wherever its lines are cut into parts. A pass's totals are those of its rows, and its peak has the right line and reading.
+- A log has one pass for each series of a bike's moving rows on one segment in one band of load, and no others, wherever its lines are cut into parts. A pass's totals are those of the rows that it keeps, and its peak has the right line and reading.
 
 Only tested:
 - A log is cut at the ends of lines, and all its parts reach the join in order, with the `--jolt` that was given. Whole logs are compared with a plain reader's, on several cores and with parts of many sizes. (Reading each byte of one part of a file once is proved, if the file doesn't change.)
@@ -65,12 +65,15 @@ Only tested:
 - The table of passes is exactly a plain one.
 - The processor's real instructions do what the proofs suppose. The built program is compared with a separate version in Python, as built for this machine and again without AVX-512. So the AVX-512 code is only tried on a machine that has it.
 
-**Parked vibration never counts.** Proved: a log's passes are made from its rows of 3 km/h or more alone. Swapping a parked row for any other parked row, or for a blank line, leaves those the same. Calibration and scoring can't read a log for themselves.
+**Parked vibration never counts.** Proved:
+- All that a log's passes take from a row below 3 km/h is that its bike stopped there. Swapping it for any other parked row of that bike changes nothing that they're made from.
+- A pass that has a run of 5 m or more is made from those runs alone, and any other pass is never counted on its street.
+- Calibration and scoring can't read a log for themselves.
 
-Only tested: deleting the parked rows changes no gain or score that's printed.
+Only tested: no reading in a parked row or a run under 5 m changes a gain or a score that's printed.
 
 **An unmeasured street is never smooth.** Proved:
-- A street is only measured if it has a pass that's at least 5 m and has no flat stretch. It only covers a leg if a single such pass is at least three quarters of the leg's length.
+- A street is only measured if it has a pass with a run of at least 5 m and no flat stretch. It only covers a leg if a single such pass is at least three quarters of the leg's length.
 - A route's dose charges each leg that isn't covered at least 1,000 mg, and at least every measured street's score. It charges the others their own street's.
 
 That compares lengths alone. Logs have no positions, so a pass that turns back, or a street that's split into several legs, can seem covered when it isn't.

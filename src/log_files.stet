@@ -3,7 +3,7 @@ import cores
 import io
 import streams
 import system
-import ./logs { BadLine, Parser, moving_rows_in, text_of }
+import ./logs { BadLine, Parser, entries_in, text_of }
 import ./passes { Pass, Recorder }
 import ./vector_readings
 
@@ -139,7 +139,7 @@ type Part {
   claim if @bad_line is some(bad) {
     bad.line == @lines.size and logs.end_badly(@lines)
   } else {
-    logs.are_good(@lines) and identical(@recorder.rows, moving_rows_in(@lines, 0))
+    logs.are_good(@lines) and identical(@recorder.rows, entries_in(@lines, 0))
   }
 
 // Returns none at the end of a log.
@@ -249,7 +249,7 @@ type Joiner {
   lines: ProofOnly<List<List<u8>>> = proof_only([]),
 }
   claim @line_count == 1 + @lines.size and logs.are_good(@lines)
-  claim identical(@recorder.rows, moving_rows_in(@lines, 1))
+  claim identical(@recorder.rows, entries_in(@lines, 1))
 
 fn Joiner.new(log: Size, options: Options) -> Joiner {
   Joiner { log, recorder: Recorder(options.jolt_threshold) }
@@ -275,8 +275,8 @@ fn Joiner.append(edit self, take part: Part) {
 }
 
 fn Joiner.finish(take self) -> List<Pass> {
-  // A log's passes are exactly those that its moving rows make.
-  claim passes.are_passes_of(result, moving_rows_in(@lines, 1), @recorder.jolt_threshold)
+  // A log's passes are exactly those that its moving rows and its stops make.
+  claim passes.are_passes_of(result, entries_in(@lines, 1), @recorder.jolt_threshold)
 
   @recorder.finish()
 }

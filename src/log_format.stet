@@ -9,6 +9,14 @@ pub spec data Entry {
   speed_kmh: F64,
   rate_hz: F64,
   readings: List<i16>,
+  is_before_stop: Bool = false,  // No line says this. It's set when the bike's rides are made.
+}
+
+pub spec fn Entry.is_parked(self) -> Bool { @speed_kmh < 3.0 }
+
+// All that's kept of a parked row is which bike stopped, and where in the log.
+pub spec fn stop_at(line: Int, bike: [u8]) -> Entry {
+  Entry { line, bike, load_kg: 0.0, segment: [], speed_kmh: 0.0, rate_hz: 1.0, readings: [] }
 }
 
 pub spec fn Row.entry(self, readings: [i16]) -> Entry {
@@ -25,32 +33,39 @@ pub spec fn Row.entry(self, readings: [i16]) -> Entry {
 
 pub spec fn text_of(lines: [[u8]]) -> [u8] { lines.flat_map(line => line + ['\n']) }
 
-pub spec fn moving_rows_in(lines: [[u8]], lines_before: Int) -> [Entry] {
+pub spec fn entries_in(lines: [[u8]], lines_before: Int) -> [Entry] {
   decreases lines.size
 
   last = lines.last() else return []
-  earlier = moving_rows_in(lines[..lines.size - 1], lines_before)
-  if is_still(last) { return earlier }
+  earlier = entries_in(lines[..lines.size - 1], lines_before)
+  if last.trim().size == 0 { return earlier }
   row = entry_of(last, lines_before + lines.size) else return earlier
-  earlier + [row]
+  earlier + [if row.is_parked() { stop_at(row.line, row.bike) } else { row }]
 }
 
-// Whether the line is blank, or a parked row.
-pub spec fn is_still(line: [u8]) -> Bool {
-  line.trim().size == 0 or (entry_of(line, 0) is some(row) and row.speed_kmh < 3.0)
+// Returns none unless the line is a parked row.
+pub spec fn parked_bike(line: [u8]) -> [u8]? {
+  if line.trim().size > 0 and entry_of(line, 0) is some(row) and row.is_parked() {
+    row.bike[..]
+  } else {
+    none
+  }
 }
 
-// Any parked row may be swapped for another, or blanked, and the log has the same moving rows.
+// Any parked row may be swapped for another of the same bike, and the log has the same entries.
 pub proof fn parked_rows_are_ignored(lines: [[u8]], changed: [[u8]], lines_before: Int) {
   require lines.size == changed.size
   require every i in 0..lines.size {
-    lines[i] == changed[i] or (is_still(lines[i]) and is_still(changed[i]))
+    lines[i] == changed[i]
+      or (parked_bike(lines[i]) is some(bike) and parked_bike(changed[i]) == bike)
   }
 
   decreases lines.size
-  claim identical(moving_rows_in(lines, lines_before), moving_rows_in(changed, lines_before))
+  claim identical(entries_in(lines, lines_before), entries_in(changed, lines_before))
 
   if lines.size > 0 {
+    number_is_only_a_label(lines[lines.size - 1], lines_before + lines.size)
+    number_is_only_a_label(changed[lines.size - 1], lines_before + lines.size)
     parked_rows_are_ignored(lines[..lines.size - 1], changed[..lines.size - 1], lines_before)
   }
 }

@@ -97,7 +97,7 @@ test "streets lists the roughest first, and gives no score to the unmeasured" wi
 
 // Few names, so that the generated rows meet on the same streets.
 type Few = Int where 0 <= it <= 2
-data Step { is_parked: Bool, bike: Few, load: Few, street: Few, speed: Few, readings: [i16; 4] }
+data Step { is_parked: Bool, bike: Few, load: Few, street: Few, speed: Few, readings: [i16; 7] }
 
 fn Step.row(self) -> Text {
   kmh = if @is_parked { ["0", "1.5", "2.99"][@speed] } else { ["3", "14.2", "25"][@speed] }
@@ -105,6 +105,7 @@ fn Step.row(self) -> Text {
   "bike {@bike},{15 * @load},street {@street},{kmh},1,{readings}"
 }
 
+// Each moving row is over 5 m, so no stop makes a short run.
 test "deleting the parked rows changes no gain and no score" (steps: List<Step>) with scenarios {
   with_tool(() => {
     write_log("all", steps.map(step => step.row()))

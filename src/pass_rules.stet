@@ -1,7 +1,7 @@
 // Which passes a log's rows make. The recorder is proved to give exactly these.
 part of passes
 
-// The rows of one pass.
+// The moving rows of one pass.
 pub spec data Ride { segment: List<u8>, min_load_kg: Int, rows: List<Entry> }
 
 // Whether there's one pass for each ride in these rows, and no other.
@@ -26,13 +26,25 @@ spec fn passes_by(passes: [Pass], bike: [u8]) -> [Pass] {
   passes.filter(pass => pass.setup.bike.bytes == bike)
 }
 
-// Cuts a bike's rows wherever the segment or the band of load changes.
+// Cuts a bike's moving rows wherever the segment or the band of load changes, and marks its stops.
 spec fn rides_of(rows: [Entry], bike: [u8]) -> [Ride] {
   decreases rows.size
+  claim every ride in result { ride.rows.size > 0 }
 
   last = rows.last() else return []
   earlier = rides_of(rows[..rows.size - 1], bike)
-  if last.bike == bike { followed_by(earlier, ride_of(last)) } else { earlier }
+  if last.bike != bike { return earlier }
+  if last.is_parked() { stopped(earlier) } else { followed_by(earlier, ride_of(last)) }
+}
+
+spec fn stopped(rides: [Ride]) -> [Ride] {
+  last = rides.last() else return []
+  rides[..rides.size - 1] + [Ride { ..last, rows: with_stop(last.rows) }]
+}
+
+spec fn with_stop(rows: [Entry]) -> [Entry] {
+  last = rows.last() else return []
+  rows[..rows.size - 1] + [Entry { ..last, is_before_stop: true }]
 }
 
 spec fn ride_of(row: Entry) -> Ride {
@@ -49,8 +61,35 @@ spec fn followed_by(rides: [Ride], next: Ride) -> [Ride] {
   }
 }
 
-// This fixes all of a pass but its bike, so nothing outside the ride's rows can affect it.
+// Stops cut a ride into runs. `long` has the rows of those that have ended and were long enough,
+// and `open` has the rows since the last stop.
+spec data Runs { long: List<Entry> = [], open: List<Entry> = [] }
+
+spec fn runs_of(rows: [Entry]) -> Runs {
+  decreases rows.size
+
+  last = rows.last() else return Runs {}
+  runs = runs_of(rows[..rows.size - 1])
+  open = runs.open + [last]
+  if last.is_before_stop { Runs { long: runs.long + if_long(open) } } else { Runs { ..runs, open } }
+}
+
+spec fn if_long(run: [Entry]) -> [Entry] {
+  if sums_of(run).meters < 5.0 { [] } else { run }
+}
+
+spec fn long_runs_in(rows: [Entry]) -> [Entry] { runs_of(rows).long + if_long(runs_of(rows).open) }
+
+// A pass is made of its ride's runs of 5 m or more, or of the whole ride if there are none.
 pub spec fn Pass.is_of(self, ride: Ride, jolt_threshold: u16) -> Bool {
+  opaque
+  long = long_runs_in(ride.rows)
+  @has_long_run == (long.size > 0)
+    and @is_made_of(if long.size > 0 { Ride { ..ride, rows: long } } else { ride }, jolt_threshold)
+}
+
+// This fixes all the rest of a pass but its bike, so nothing outside these rows can affect it.
+spec fn Pass.is_made_of(self, ride: Ride, jolt_threshold: u16) -> Bool {
   opaque
   (readings, sums) = (readings_in(ride.rows), sums_of(ride.rows))
   ride.rows.size > 0

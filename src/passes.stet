@@ -8,6 +8,9 @@ import ./vibration { Totals, baseline_of }
 
 const load_band_kg = 20
 
+// A bike's stops cut its pass into *runs*. A shorter one may be just GPS wandering during a stop.
+const min_run_meters = 5.0
+
 // A load changes how the box shakes, so each bike is calibrated once for each band of load.
 pub data Setup { bike: Text, min_load_kg: Int }
 
@@ -27,12 +30,13 @@ pub data Pass {
   totals: Totals,
   peak_position: Position,
   has_flat_stretch: Bool,
+  has_long_run: Bool,  // If so, its short runs have been left out.
 }
 
 pub fn Pass.mean_square(self) -> F64 { F64(@totals.squares) / F64(@readings) }
 
 // One row's share of a pass.
-type Burst { line: Size, size: Size, speed_kmh: F64, meters: F64 }
+type Burst { line: Size, size: Size, speed_kmh: F64, meters: F64, is_before_stop: Bool = false }
 
 // The readings are kept until the pass ends, because the baseline depends on all of them.
 type OpenPass {
@@ -60,8 +64,12 @@ pub type Recorder {
   latest: Size = 0,   // the position of the last row's track
   edition: Size = 0,  // the last row's
   done: List<Pass> = [],
-  pub readonly rows: ProofOnly<List<Entry>> = proof_only([]),  // all those that weren't parked
+
+  // The bikes whose first row here was parked. That stop belongs to a pass in an earlier part.
+  parked_first: Set<Text> = Set(),
+  pub readonly rows: ProofOnly<List<Entry>> = proof_only([]),
 }
+  claim every bike: Text { @parked_first.has(bike) == starts_parked(@rows, bike) }
   claim every bike, track in @tracks { track.bike() == bike }
 
   // It has exactly each bike's rides, and has measured those between the first and the last.
@@ -102,11 +110,11 @@ pub simd fn Recorder.record(edit self, text: [u8], start: Size, edit parser: Par
   end
 }
 
-// Whether the parser's lines are all good, and the recorder has just their moving rows.
+// Whether the parser's lines are all good, and the recorder has just their entries.
 pub spec fn Recorder.has_recorded(self, parser: Parser) -> Bool {
   @follows(parser.row)
     and logs.are_good(parser.lines)
-    and identical(@rows, logs.moving_rows_in(parser.lines, 0))
+    and identical(@rows, logs.entries_in(parser.lines, 0))
 }
 
 // Whether the recorder can trust the editions of the parser that has this row.
@@ -125,9 +133,9 @@ inline fn Recorder.add(edit self, row: Row, readings: [i16]) {
   proved require row.edition > 0 and @follows(row)
   claim @follows(row)
 
-  // A parked row leaves no trace, whatever its labels and readings. It doesn't even end a pass.
+  // A parked row is only a stop by its bike, whatever its other labels and its readings.
   claim if row.speed_kmh < 3.0 {
-    identical(self, old self)
+    identical(@rows, old @rows + [logs.stop_at(row.line, row.bike)])
   } else {
     identical(@rows, old @rows + [row.entry(readings)])
   }
@@ -135,14 +143,43 @@ inline fn Recorder.add(edit self, row: Row, readings: [i16]) {
   // A moving row goes to a pass of its own bike, segment and band of load.
   claim row.speed_kmh < 3.0 or @is_turned_to(row)
 
-  if row.is_parked() { return }
+  if row.is_parked() { return @add_stop(row) }
   if row.edition != @edition { return @add_with_new_labels(row, readings) }
   edit track = @tracks.value_at(@latest)
   track.open.add(row, readings)
   @rows = proof_only(@rows + [row.entry(readings)])
 }
 
+fn Recorder.add_stop(edit self, row: Row) {
+  proved require @follows(row)
+  claim @follows(row) and identical(@rows, old @rows + [logs.stop_at(row.line, row.bike)])
+
+  // It's usually the last row's bike, which needn't be looked up.
+  if @latest < @tracks.size and @tracks.key_at(@latest) == row.bike {
+    edit track = @tracks.value_at(@latest)
+    track.open.stop()
+  } else {
+    stop(row.bike, edit @tracks, edit @parked_first)
+  }
+
+  @rows = proof_only(@rows + [logs.stop_at(row.line, row.bike)])
+}
+
+// Ends the bike's run, but not its pass.
+fn stop(bike: Str, edit tracks: Map<Text, Track>, edit parked_first: Set<Text>) {
+  proved require every name, track in tracks { track.bike() == name }
+  claim every name, track in tracks { track.bike() == name }
+  claim every name: Text { has_stopped(tracks, old tracks, name, name == bike) }
+  claim every name: Text {
+    parked_first.has(name)
+      == ((old parked_first).has(name) or (name == bike and not tracks.has(name)))
+  }
+
+  if edit tracks.get(bike) is some(track) { track.open.stop() } else { parked_first.add(bike) }
+}
+
 fn Recorder.add_with_new_labels(edit self, row: Row, readings: [i16]) {
+  proved require row.speed_kmh >= 3.0
   claim @edition == row.edition and @is_turned_to(row)
   claim identical(@rows, old @rows + [row.entry(readings)])
 
@@ -170,6 +207,22 @@ pub fn Recorder.append(edit self, take part: Recorder, lines_before: Size) {
   claim identical(@rows, old @rows + renumbered(part.rows, lines_before))
 
   part.renumber(lines_before)
+  for bike in part.parked_first {
+    invariant every name, track in @tracks { track.bike() == name }
+    invariant every name: Text {
+      has_stopped(@tracks, old @tracks, name, part.parked_first.has(name) and not _rest.has(name))
+    }
+
+    invariant every name: Text {
+      @parked_first.has(name)
+        == ((old @parked_first).has(name)
+          or (part.parked_first.has(name) and not _rest.has(name) and not @tracks.has(name)))
+    }
+
+    stop(bike, edit @tracks, edit @parked_first)
+  }
+
+  spec earlier = @tracks
   spec tracks = part.tracks
   spec rows = part.rows
   spec done = part.done
@@ -180,12 +233,12 @@ pub fn Recorder.append(edit self, take part: Recorder, lines_before: Size) {
         is_joined(
           @tracks.get(name),
           passes_by(@done, name),
-          rides_in(old @tracks, name),
+          rides_in(earlier, name),
           tracks[name],
           @jolt_threshold,
         )
       } else {
-        identical(@tracks.get(name), (old @tracks).get(name))
+        identical(@tracks.get(name), earlier.get(name))
           and identical(passes_by(@done, name), passes_by(old @done, name))
       }
     }
@@ -201,7 +254,7 @@ pub fn Recorder.append(edit self, take part: Recorder, lines_before: Size) {
     prove is_joined(
       @tracks.get(entry.key),
       passes_by(@done, entry.key),
-      rides_in(old @tracks, entry.key),
+      rides_in(earlier, entry.key),
       entry.value,
       @jolt_threshold,
     )
@@ -209,6 +262,7 @@ pub fn Recorder.append(edit self, take part: Recorder, lines_before: Size) {
 
   prove every name: Text {
     identical(rides_in(@tracks, name), rides_of(@rows + rows, name))
+      and @parked_first.has(name) == starts_parked(@rows + rows, name)
   } by {
     rides_join(@rows, rows, name)
   }
@@ -242,6 +296,7 @@ fn Recorder.renumber(edit self, lines_before: Size) {
 
   prove every bike: Text {
     identical(rides_in(@tracks, bike), rides_of(renumbered(@rows, lines_before), bike))
+      and @parked_first.has(bike) == starts_parked(renumbered(@rows, lines_before), bike)
   } by {
     rides_move(@rows, bike, lines_before)
   }
@@ -257,7 +312,8 @@ fn Recorder.renumber(edit self, lines_before: Size) {
 
 // Returns the passes in the order in which they started.
 pub fn Recorder.finish(take self) -> List<Pass> {
-  // The passes are made from the moving rows alone, however the log was cut into parts.
+  // The passes are made from the moving rows and the stops alone, however the log was cut into
+  // parts.
   claim are_passes_of(result, @rows, @jolt_threshold)
   claim every i in 1..result.size { result[i - 1].line <= result[i].line }
 
@@ -396,6 +452,13 @@ inline fn OpenPass.add(edit self, row: Row, readings: [i16]) {
   @rows = proof_only(@rows + [row.entry(readings)])
 }
 
+fn OpenPass.stop(edit self) {
+  claim identical(@rows, with_stop(old @rows)) and @setup == old @setup and @segment == old @segment
+
+  @bursts[@bursts.size - 1].is_before_stop = true
+  @rows = proof_only(with_stop(@rows))
+}
+
 fn OpenPass.extend(edit self, rest: OpenPass) {
   claim identical(@rows, old @rows + rest.rows)
 
@@ -423,8 +486,82 @@ fn OpenPass.renumber(edit self, lines_before: Size) {
 }
 
 fn OpenPass.close(self, jolt_threshold: u16) -> Pass {
-  require @readings.size > 0
   claim result.is_of(@ride(), jolt_threshold) and result.setup == @setup
+
+  // Most passes have nothing to leave out, and aren't copied.
+  if not @has_short_run() { return @measure(jolt_threshold, has_long_run: true) }
+  kept = @long_runs()
+  if kept.bursts.is_empty() {
+    @measure(jolt_threshold, has_long_run: false)
+  } else {
+    kept.measure(jolt_threshold, has_long_run: true)
+  }
+}
+
+fn OpenPass.has_short_run(self) -> Bool {
+  claim result or identical(long_runs_in(@rows), @rows)
+
+  var meters = 0.0
+  spec var start = 0
+  for i, burst in @bursts {
+    invariant 0 <= start <= i
+      and (i < @rows.size or start == i)
+      and are_runs_until(@rows, i, @rows[..start], start)
+    invariant identical(meters, sums_of(@rows[start..i]).meters)
+
+    prove identical(@rows[start..i + 1], @rows[start..i] + [@rows[i]])
+    meters += burst.meters
+    if @ends_run(i) {
+      if meters < min_run_meters { return true }
+      meters = 0.0
+      spec start = i + 1
+    }
+  }
+
+  false
+}
+
+fn OpenPass.long_runs(self) -> OpenPass {
+  claim identical(result.ride(), Ride { ..@ride(), rows: long_runs_in(@rows) })
+    and result.setup == @setup
+
+  var kept = OpenPass { setup: @setup, segment: @segment }
+
+  // The run's first burst, its readings and its length.
+  var start = 0, from = 0, to = 0, meters = 0.0
+  for i, burst in @bursts {
+    invariant are_runs_until(@rows, i, kept.rows, start)
+    invariant from == readings_in(@rows[..start]).size and to == readings_in(@rows[..i]).size
+    invariant identical(meters, sums_of(@rows[start..i]).meters)
+    invariant kept.setup == @setup and kept.segment == @segment
+    invariant are_bursts_of(kept.bursts, kept.rows) and kept.readings == readings_in(kept.rows)
+
+    prove identical(@rows[start..i + 1], @rows[start..i] + [@rows[i]])
+    to += burst.size
+    meters += burst.meters
+    if not @ends_run(i) { continue }
+    if not (meters < min_run_meters) {
+      prove identical(@rows, @rows[..start] + @rows[start..i + 1] + @rows[i + 1..])
+      prove @readings[from..to] == readings_in(@rows[start..i + 1])
+      kept.bursts.extend(@bursts[start..i + 1])
+      kept.readings.extend(@readings[from..to])
+      kept.rows = proof_only(kept.rows + @rows[start..i + 1])
+    }
+
+    (start, from, meters) = (i + 1, to, 0.0)
+  }
+
+  kept
+}
+
+fn OpenPass.ends_run(self, burst: Size) -> Bool {
+  @bursts[burst].is_before_stop or burst == @bursts.size - 1
+}
+
+fn OpenPass.measure(self, jolt_threshold: u16, has_long_run: Bool) -> Pass {
+  require @readings.size > 0
+  claim result.is_made_of(@ride(), jolt_threshold)
+  claim result.setup == @setup and result.has_long_run == has_long_run
 
   totals = vector_vibration.measure(@readings, vector_vibration.baseline(@readings), jolt_threshold)
   var meters = 0.0, speeds = 0.0, squared_speeds = 0.0
@@ -447,6 +584,7 @@ fn OpenPass.close(self, jolt_threshold: u16) -> Pass {
     totals,
     peak_position: @position_of(totals.peak_index),
     has_flat_stretch: flatness.has_flat_stretch(@readings, meters),
+    has_long_run,
   }
 }
 

@@ -38,6 +38,27 @@ test "a parked row neither joins a pass nor ends one" {
   expect outline(["a,0,Dam,0,1,9000"]) == []
 }
 
+test "only a bike's own stops cut its pass into runs, and a run of exactly 5 m is kept" {
+  (half, stop) = ("a,0,Dam,9,1,1", "a,50,Spui,0,1,1")
+  expect outline([half, stop, half, "b,0,Dam,0,1,1", half, stop, stop, half]) == ["a 0-20 Dam 2"]
+  expect outline([half, half, stop, half, stop, half, half]) == ["a 0-20 Dam 4"]
+}
+
+test "a short run on another segment still divides passes" {
+  (long, stop) = ("a,0,Dam,18,1,1", "a,0,Dam,0,1,1")
+  expect outline([long, stop, "a,0,Spui,4,1,1", stop, long])
+    == ["a 0-20 Dam 1", "a 0-20 Spui 1", "a 0-20 Dam 1"]
+}
+
+test "a stop ends a run even if it's in another part of the log" {
+  var whole = Recorder(5)
+  for at, row in ["a,0,Dam,18,1,1", "a,0,Dam,0,1,1", "b,0,Dam,0,1,1", "a,0,Dam,4,1,9000"] {
+    whole.append(recorder_of(row, 5), 1 + at)
+  }
+
+  expect whole.finish().map(pass => (pass.line, pass.readings)) == [(2, 1)]
+}
+
 test "a log that's cut into parts anywhere gives the plain version's passes" (seed: u32) {
   var rng = random.new(seed), whole = Recorder(300), at = 0
   rows = any_rows(edit rng)

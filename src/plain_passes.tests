@@ -64,11 +64,19 @@ fn name_in(cell: [u8], if_blank: Problem) -> Text {
 fn number_in(cell: [u8], problem: Problem) -> F64 { cell.trim().to_float() else fail problem }
 
 pub fn passes_in(text: [u8], jolt_threshold: u16) -> List<Pass> {
-  moving = bursts_in(text).filter(burst => burst.row.speed_kmh >= 3.0)
   var passes = List<Pass>()
-  for _, bursts in moving.group_by(burst => copy burst.row.bike) {
-    for run in bursts.chunks_by(burst => (copy burst.row.segment, band_of(burst.row))) {
-      passes.push(pass_of(run, jolt_threshold))
+  for _, bursts in bursts_in(text).group_by(burst => copy burst.row.bike) {
+    // Each moving row, after the number of its bike's parked rows that came before it.
+    var moving = List<(Int, Burst)>(), stops = 0
+    for burst in bursts {
+      if burst.row.speed_kmh < 3.0 { stops += 1 } else { moving.push((stops, burst)) }
+    }
+
+    for ride in moving.chunks_by(((_, burst)) => (copy burst.row.segment, band_of(burst.row))) {
+      runs = ride.chunks_by(row => row.0).map(run => run.map(row => row.1))
+      long = runs.filter(run => run.sum(burst => burst.meters()) >= 5.0)
+      kept = if long.is_empty() { runs.flatten() } else { long.flatten() }
+      passes.push(pass_of(kept, jolt_threshold, has_long_run: not long.is_empty()))
     }
   }
 
@@ -81,7 +89,7 @@ fn band_of(row: Row) -> Int {
 
 fn Burst.meters(self) -> F64 { @row.speed_kmh / 3.6 * F64(@readings.size) / @row.rate_hz }
 
-fn pass_of(bursts: [Burst], jolt_threshold: u16) -> Pass {
+fn pass_of(bursts: [Burst], jolt_threshold: u16, has_long_run: Bool) -> Pass {
   readings = bursts.flat_map(burst => burst.readings)
   totals = vibration.measure(readings, vibration.baseline(readings), jolt_threshold)
   var positions = List<Position>(), meters = 0.0, speeds = 0.0, squared_speeds = 0.0
@@ -109,6 +117,7 @@ fn pass_of(bursts: [Burst], jolt_threshold: u16) -> Pass {
     totals,
     peak_position: positions[totals.peak_index],
     has_flat_stretch: has_flat_stretch(readings, meters),
+    has_long_run,
   }
 }
 

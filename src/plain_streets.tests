@@ -7,7 +7,7 @@ import ./streets { Street }
 import ./survey { Flaw }
 
 fn own_flaw(pass: Pass) -> Flaw? {
-  if pass.meters < 5.0 { return :too_short }
+  if not pass.has_long_run { return :too_short }
   if pass.mean_square() < 25.0 or pass.has_flat_stretch { :flat } else { none }
 }
 

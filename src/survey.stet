@@ -9,8 +9,6 @@ import ./passes { Pass, Setup }
 // to this speed before it's compared with another.
 pub const reference_kmh = 15.0
 
-const min_pass_meters = 5.0
-
 // The reasons that a pass says nothing about its street. A pass is *sound* if it's neither too
 // short nor flat. Whether its bike is linked to the rest isn't known until all the logs are in.
 pub table Flaw | message: Str {
@@ -116,11 +114,12 @@ spec fn sound_on(passes: [Pass], name: Text) -> Int {
 }
 
 spec fn is_sound(pass: Pass) -> Bool {
-  not (pass.meters < 5.0 or F64(pass.totals.squares) / F64(pass.readings) < 25.0)
+  pass.has_long_run
+    and not (F64(pass.totals.squares) / F64(pass.readings) < 25.0)
     and not pass.has_flat_stretch
 }
 
 fn own_flaw(pass: Pass) -> Flaw? {
-  if pass.meters < min_pass_meters { return :too_short }
+  if not pass.has_long_run { return :too_short }
   if pass.mean_square() < F64(min_mean_square) or pass.has_flat_stretch { :flat } else { none }
 }

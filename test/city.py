@@ -42,24 +42,30 @@ def plain_pass(placed):
 
 
 # Each setup rides 12 streets and shares half of them with the next. A courier often stops, and
-# throws parcels about.
-lines, moving_lines, expected = [HEADER], [HEADER], []
+# throws parcels about. Only the runs of 5 m or more between stops count.
+lines, kept_lines, expected = [HEADER], [HEADER], []
 for number, ((bike, load), gain) in enumerate(gains.items()):
     for segment in list(roughness)[6 * number : 6 * number + 12] * 2:
-        placed, pace = [], rng.uniform(8, 24)
+        runs, pace = [[]], rng.uniform(8, 24)
         for _ in range(rng.randint(12, 20)):
             if rng.random() < 0.2:
                 noise = [rng.randint(-32768, 32767) for _ in range(50)]
                 lines.append(row(bike, 99, rng.choice(list(roughness)), 0.4, noise))
+                runs.append([])
             kmh = round(pace + rng.uniform(-3, 3), 1)
             spread = roughness[segment] * gain * math.sqrt(kmh / 15)
             readings = [round(rng.gauss(980, spread)) for _ in range(rng.randint(300, 500))]
             lines.append(row(bike, load, segment, kmh, readings))
-            moving_lines.append(lines[-1])
-            placed += [(reading, len(lines), i + 1) for i, reading in enumerate(readings)]
+            runs[-1].append((kmh / 3.6 * len(readings) / RATE, len(lines), readings))
+        placed = []
+        for rows in runs:
+            if sum(meters for meters, _, _ in rows) >= 5:
+                for _, line, readings in rows:
+                    kept_lines.append(lines[line - 1])
+                    placed += [(reading, line, i + 1) for i, reading in enumerate(readings)]
         expected.append(plain_pass(placed))
 
-for name, content in [("log", lines), ("moving", moving_lines)]:
+for name, content in [("log", lines), ("kept", kept_lines)]:
     with open(name, "w") as file:
         file.writelines(content)
 
@@ -81,7 +87,7 @@ for found in streets:
     assert abs(int(found["rms"]) / true_rms - 1) < 0.04, found
     assert abs(int(found["score"]) / (true_rms * 3**0.25) - 1) < 0.04, found
 
-assert run("streets", "moving") == streets
+assert run("streets", "kept") == streets
 
 # Readings of every length, in a log of several parts that all the cores read at once. It's named
 # often enough that some copies are read whole.

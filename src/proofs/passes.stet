@@ -7,6 +7,7 @@ spec fn are_bursts_of(bursts: [Burst], rows: [Entry]) -> Bool {
       and bursts[i].size == rows[i].readings.size
       and identical(bursts[i].speed_kmh, rows[i].speed_kmh)
       and identical(bursts[i].meters, meters_of(rows[i]))
+      and bursts[i].is_before_stop == rows[i].is_before_stop
   }
 }
 
@@ -33,6 +34,17 @@ proof fn only_lines_are_renumbered(rows: [Entry], lines_before: Int) {
   only_lines_are_renumbered(rows[..rows.size - 1], lines_before)
 }
 
+// Of the first `count` rows, the long runs that have ended are `long`, and the rest start at
+// `start`. The last run ends with the last row.
+spec fn are_runs_until(rows: [Entry], count: Int, long: [Entry], start: Int) -> Bool {
+  0 <= start <= count <= rows.size
+    and if count == rows.size {
+      identical(long_runs_in(rows), long)
+    } else {
+      identical(runs_of(rows[..count]), Runs { long, open: rows[start..count] })
+    }
+}
+
 spec fn Track.rides(self) -> [Ride] {
   if @first is some(first) { [first.ride()] + @closed + [@open.ride()] } else { [@open.ride()] }
 }
@@ -41,6 +53,27 @@ spec fn Track.bike(self) -> Text { @open.setup.bike }
 
 spec fn rides_in(tracks: Map<Text, Track>, bike: Text) -> [Ride] {
   if tracks.get(bike) is some(track) { track.rides() } else { [] }
+}
+
+spec fn starts_parked(rows: [Entry], bike: [u8]) -> Bool {
+  decreases rows.size
+
+  last = rows.last() else return false
+  earlier = rows[..rows.size - 1]
+  starts_parked(earlier, bike)
+    or (last.bike == bike and last.is_parked() and rides_of(earlier, bike).size == 0)
+}
+
+// The bike's run has been ended if `is_parked`, and nothing else about it has changed.
+spec fn has_stopped(
+  tracks: Map<Text, Track>,
+  before: Map<Text, Track>,
+  bike: Text,
+  is_parked: Bool,
+) -> Bool {
+  tracks.has(bike) == before.has(bike)
+    and identical(rides_in(tracks, bike), stopped_if(is_parked, rides_in(before, bike)))
+    and identical(closed_in(tracks, bike), closed_in(before, bike))
 }
 
 spec fn closed_in(tracks: Map<Text, Track>, bike: Text) -> [Ride] {
@@ -97,14 +130,42 @@ proof fn joining_comes_first(rides: [Ride], later: [Ride], next: Ride) {
   claim identical(joined(rides, followed_by(later, next)), followed_by(joined(rides, later), next))
 }
 
+spec fn stopped_if(is_parked: Bool, rides: [Ride]) -> [Ride] {
+  if is_parked { stopped(rides) } else { rides }
+}
+
+proof fn stopping_comes_first(rides: [Ride], later: [Ride]) {
+  require later.size > 0, later[later.size - 1].rows.size > 0
+  claim identical(joined(rides, stopped(later)), stopped(joined(rides, later)))
+}
+
+proof fn one_stop_is_enough(rides: [Ride]) {
+  claim identical(stopped(stopped(rides)), stopped(rides))
+}
+
 proof fn rides_join(rows: [Entry], later: [Entry], bike: [u8]) {
   decreases later.size
-  claim identical(rides_of(rows + later, bike), joined(rides_of(rows, bike), rides_of(later, bike)))
+  claim identical(
+    rides_of(rows + later, bike),
+    joined(stopped_if(starts_parked(later, bike), rides_of(rows, bike)), rides_of(later, bike)),
+  )
+  claim starts_parked(rows + later, bike)
+    == (starts_parked(rows, bike)
+      or (rides_of(rows, bike).size == 0 and starts_parked(later, bike)))
 
   if later.size == 0 { return }
-  most = later[..later.size - 1]
+  (most, last) = (later[..later.size - 1], later[later.size - 1])
   rides_join(rows, most, bike)
-  joining_comes_first(rides_of(rows, bike), rides_of(most, bike), ride_of(later[later.size - 1]))
+  prove identical((rows + later)[..rows.size + most.size], rows + most)
+  if last.bike != bike { return }
+  earlier = stopped_if(starts_parked(most, bike), rides_of(rows, bike))
+  if not last.is_parked() {
+    joining_comes_first(earlier, rides_of(most, bike), ride_of(last))
+  } else if rides_of(most, bike).size > 0 {
+    stopping_comes_first(earlier, rides_of(most, bike))
+  } else {
+    one_stop_is_enough(rides_of(rows, bike))
+  }
 }
 
 spec fn Ride.moved(self, lines_before: Int) -> Ride {
@@ -122,18 +183,42 @@ proof fn moving_comes_first(rides: [Ride], next: Ride, lines_before: Int) {
   )
 }
 
+proof fn stops_move(rides: [Ride], lines_before: Int) {
+  claim identical(all_moved(stopped(rides), lines_before), stopped(all_moved(rides, lines_before)))
+}
+
 proof fn rides_move(rows: [Entry], bike: [u8], lines_before: Int) {
   decreases rows.size
   claim identical(
     rides_of(renumbered(rows, lines_before), bike),
     all_moved(rides_of(rows, bike), lines_before),
   )
+  claim starts_parked(renumbered(rows, lines_before), bike) == starts_parked(rows, bike)
 
   if rows.size == 0 { return }
   (most, last) = (rows[..rows.size - 1], rows[rows.size - 1])
   rides_move(most, bike, lines_before)
   prove identical(renumbered(rows, lines_before)[..rows.size - 1], renumbered(most, lines_before))
   moving_comes_first(rides_of(most, bike), ride_of(last), lines_before)
+  stops_move(rides_of(most, bike), lines_before)
+}
+
+proof fn runs_move(rows: [Entry], lines_before: Int) {
+  decreases rows.size
+  claim identical(
+    runs_of(renumbered(rows, lines_before)).long,
+    renumbered(runs_of(rows).long, lines_before),
+  )
+  claim identical(
+    runs_of(renumbered(rows, lines_before)).open,
+    renumbered(runs_of(rows).open, lines_before),
+  )
+
+  if rows.size == 0 { return }
+  (most, last) = (rows[..rows.size - 1], rows[rows.size - 1])
+  runs_move(most, lines_before)
+  prove identical(renumbered(rows, lines_before)[..rows.size - 1], renumbered(most, lines_before))
+  only_lines_are_renumbered(runs_of(most).open + [last], lines_before)
 }
 
 spec fn Position.is_moved(self, before: Position, lines_before: Int) -> Bool {
@@ -170,6 +255,18 @@ proof fn position_moves(
 proof fn pass_moves(pass: Pass, before: Pass, ride: Ride, jolt_threshold: u16, lines_before: Int) {
   require before.is_of(ride, jolt_threshold), pass.is_moved(before, lines_before)
   claim pass.is_of(ride.moved(lines_before), jolt_threshold)
+
+  runs_move(ride.rows, lines_before)
+  only_lines_are_renumbered(runs_of(ride.rows).open, lines_before)
+  long = long_runs_in(ride.rows)
+  prove identical(long_runs_in(renumbered(ride.rows, lines_before)), renumbered(long, lines_before))
+  kept = if long.size > 0 { Ride { ..ride, rows: long } } else { ride }
+  totals_move(pass, before, kept, jolt_threshold, lines_before)
+}
+
+proof fn totals_move(pass: Pass, before: Pass, ride: Ride, jolt_threshold: u16, lines_before: Int) {
+  require before.is_made_of(ride, jolt_threshold), pass.is_moved(before, lines_before)
+  claim pass.is_made_of(ride.moved(lines_before), jolt_threshold)
 
   only_lines_are_renumbered(ride.rows, lines_before)
   position_moves(
@@ -242,9 +339,9 @@ proof fn ends_are_matched(
 pub proof fn lines_join(lines: [[u8]], later: [[u8]], lines_before: Int) {
   decreases later.size
   claim identical(
-    logs.moving_rows_in(lines + later, lines_before),
-    logs.moving_rows_in(lines, lines_before)
-      + renumbered(logs.moving_rows_in(later, 0), lines_before + lines.size),
+    logs.entries_in(lines + later, lines_before),
+    logs.entries_in(lines, lines_before)
+      + renumbered(logs.entries_in(later, 0), lines_before + lines.size),
   )
 
   if later.size == 0 { return }
