@@ -380,3 +380,49 @@ test "nothing that's recorded at a stop changes a gain or a score" (seed: u32) w
     expect gains_and_scores(rough) == gains_and_scores(calm)
   })
 }
+
+const routes_heading = "route,seconds,meters,unmeasured_m,dose,verdict"
+
+test "splitting a leg doesn't hide an unmeasured street" with scenarios {
+  with_tool(() => {
+    write_log("log", [
+      shaken("tulp,25,Singel,15,2.5", 100, 48),
+      shaken("tulp,25,Rokin,15,1", 300, 48),
+    ])
+    write_routes([
+      "canal,Singel,100,24", "canal,Torensluis,0,20", "brick,Rokin,200,48", "canal,Singel,100,24",
+    ])
+    expect run_command("route log --routes routes --within 2m --csv") == printed([
+      routes_heading,
+      "canal,68,200,200,2632,on time",
+      "brick,48,200,0,790,recommended",
+    ])
+  })
+}
+
+test "legs are judged together until another segment is ridden, each at its own speed"
+    with scenarios {
+  with_tool(() => {
+    write_log("log", [
+      shaken("tulp,25,Singel,18,1", 120, 18),
+      shaken("tulp,25,Rokin,18,1", 240, 10),
+    ])
+    write_routes([
+      "just covered,Singel,80,16",
+      "just covered,Singel,40,16",
+      "just over,Singel,80,16",
+      "just over,Singel,41,16",
+      "loop,Singel,100,20",
+      "loop,Rokin,50,10",
+      "loop,Singel,100,20",
+      "flat out,Rokin,25,0.9",
+    ])
+    expect run_command("route log --routes routes --within 1m --csv") == printed([
+      routes_heading,
+      "just covered,32,120,0,255,recommended",
+      "just over,32,121,121,2322,on time",
+      "loop,50,250,0,452,on time",
+      "flat out,0.9,25,0,551,on time",
+    ])
+  })
+}
