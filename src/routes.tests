@@ -103,3 +103,31 @@ test "the widest swings, on the longest and quickest legs, still have a dose" {
   [route] = routes_of(List.filled(100, "r,New,1000000,0.001")) else panic("that's one route")
   expect route.dose(map) > map.assumed_score
 }
+
+test "splitting a leg, with or without waits, never changes what's measured" (seed: u32) {
+  var rng = random.new(seed)
+  map = map_of(["a,0,Dam,18,1,{"900 1100 ".repeat(9)}", "a,0,Spui,18,1,{"700 1300 ".repeat(3)}"])
+
+  // The passes are 90 m and 30 m. A leg is often just covered, or a tenth of a meter too long.
+  var whole = List<Text>(), split = List<Text>()
+  for _ in 0..rng.between(1, 4) {
+    (segment, limit) = [("Dam", 1200), ("Spui", 400), ("New", 400)][rng.below(3)]
+    var tenths = [limit, limit + 1, rng.between(1, 3 * limit)][rng.below(3)]
+    whole.push("r,{segment},{F64(tenths) / 10.0},{tenths}")
+    while tenths > 0 {
+      part = rng.between(1, tenths)
+      split.push("r,{segment},{F64(part) / 10.0},{part}")
+      if rng.below(3) == 0 {
+        split.push("r,{["Dam", "Spui", "Ferry"][rng.below(3)]},0,60")
+      }
+
+      if rng.below(3) == 0 { split.push("other,Spui,10,5") }
+      tenths -= part
+    }
+  }
+
+  (before, after) =
+    (routes_of(whole.map(leg => leg[..]))[0], routes_of(split.map(leg => leg[..]))[0])
+  expect after.unmeasured_meters(map).to_fixed(1) == before.unmeasured_meters(map).to_fixed(1)
+  expect after.dose(map) == before.dose(map)
+}
