@@ -6,8 +6,7 @@
 - **How rough is an unmeasured street?** Taken as the roughest measured street, or as bad cobbles (1,000 mg) if that's worse. A route over one can still win, and the answer then says so. The stricter reading would never recommend such a route.
 - **How does speed matter?** Mean squared vibration is taken to grow in proportion to speed, as it does on a standard random road. Neither this nor the 1,000 mg has been checked against real rides.
 - **How does load matter?** Each bike is calibrated separately for each 20 kg band of load.
-- **Does a route that names a segment twice ride it twice?** Taken as yes, so each leg is judged alone. But if a 200 m street is written as two legs of 100 m, an 80 m pass covers both, and the rest is taken to be as smooth with no warning. Adding a segment's legs up would stop that, but would call a measured street unmeasured on a ride there and back.
-- **Does a stop end a pass?** Taken as no, or a traffic light would leave a street uncovered. So riding 75 m into a 200 m street, delivering and riding back covers it, with no warning. Positions in the log would settle this and the question above.
+- **Does a stop end a pass?** Taken as no, or a traffic light would leave a street uncovered. So riding 75 m into a 200 m street, delivering and riding back covers it, with no warning. Positions in the log would settle this.
 - **How much shared street calibrates a bike?** Taken as one pass of 5 m. A bike whose only shared pass was 8 m over a speed bump got ten times the gain, and its cobbles scored below the asphalt. Asking for more would leave more streets unmeasured.
 - **Is a last line with no line break complete?** Taken as yes, as CSV allows. So a log that's cut inside a reading is accepted: 1012 cut to 1 made a false peak, and took a street from 67 to 105. Refusing such a line would also refuse some whole logs.
 - **Should each meter of a pass count equally?** Each reading does. So if a logger drops from 400 to 25 Hz on a street's rough half, the street scores 430 and not 772. The alternatives are to weight readings by distance, or to start a new pass when the rate changes.
@@ -17,7 +16,7 @@
 ## Rules that must always hold
 1. The jolt counts and peak positions that I see are exactly what a plain loop over my readings gives.
 2. Whatever shakes my bike while it's parked never changes a gain or a street's score. Nor does any reading in a run under 5 m.
-3. A street that nobody has measured is never taken for a smooth one.
+3. A street that nobody has measured is never taken for a smooth one. Splitting a leg, with or without a wait, never makes an unmeasured street measured.
 4. The route that I'm told to take always fits my time limit.
 5. If any proposed route is on time I get one, and no other that's on time is gentler.
 6. A street doesn't look rougher just because a faster rider or a stiffer bike measured it.
@@ -37,6 +36,7 @@
 - If a gain is over a million, or under a millionth, the logs are refused.
 - A segment that was only ever parked on isn't listed.
 - All the rows with one route's name are one route. Nothing checks that its legs join up, or that the routes have the same ends.
+- A wait never parts a visit, whatever segment it names, and nor do other routes' rows. A ridden leg on another segment does, however short. A visit's meters are added up to the nearest nanometer.
 - Doses are compared as printed, in whole numbers. A tie goes to the route with the least unmeasured street, then the quickest, then the first.
 - A route's meters and unmeasured meters are rounded to the nearest, but anything above 0 shows as at least 1.
 - A route that takes exactly the limit is on time. If none is on time, the table is still printed.

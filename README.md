@@ -30,7 +30,7 @@ A **log** is CSV with exactly this header. Each row is a burst of vertical accel
     bike,load_kg,segment,speed_kmh,rate_hz,readings_mg
     tulp,25,Rozengracht,14.6,400,1012 968 1230 -80 997
 
-A file of **routes** has a row for each leg, with the segment named as in the logs. A leg of 0 meters is a wait. Give a ride along a segment as one leg, even if there's a wait on the way, since two legs are taken as riding the same stretch twice.
+A file of **routes** has a row for each leg, with the segment named as in the logs. A leg of 0 meters is a wait. Legs that a route rides one after another on the same segment, with or without waits between them, are one **visit** to it.
 
     route,segment,meters,seconds
     over the bridge,Rozengracht,60,14.5
@@ -44,7 +44,7 @@ A file of **routes** has a row for each leg, with the segment named as in the lo
 5. A segment's **score** is the fourth root of its mean fourth power, in mg, with the gains divided out. Hard knocks count for more in it than in the `rms` beside it.
 6. A route's **dose** adds up those fourth powers over each leg's time, at that leg's speed, and takes the fourth root. Lower is gentler.
 
-A pass doesn't count if it has no run of 5 m, if any 5 m stretch of it is flat (an rms under 5 mg, as from a dead sensor), or if no chain of shared streets links its bike to the main group. A leg is **unmeasured** unless one pass that counts covers three quarters of its length. It's then charged as the roughest measured street, or as bad cobbles (1,000 mg) if that's worse. The speed law and the 1,000 mg haven't been checked against real rides.
+A pass doesn't count if it has no run of 5 m, if any 5 m stretch of it is flat (an rms under 5 mg, as from a dead sensor), or if no chain of shared streets links its bike to the main group. A visit's legs are all **unmeasured** unless one pass that counts covers three quarters of their total length. They're then charged as the roughest measured street, or as bad cobbles (1,000 mg) if that's worse. The speed law and the 1,000 mg haven't been checked against real rides.
 
 ## Speed
 A month of 20 bikes at 400 Hz is 4.6 billion readings, in 20 GB of logs with 360,000 passes. With the logs in the file cache, on four cores of an AMD EPYC with AVX-512, `streets`, `route` and `passes` each take about 0.6 s, in 25 MB. Two fifths of that time is the system copying the files. With only AVX2 they take 1.2 s, and on one core 2.2 s. `slow/month.py FOLDER PROGRAM...` makes up such a month, and times and compares programs on it.
@@ -73,12 +73,12 @@ Only tested:
 Only tested: no reading in a parked row or a run under 5 m changes a gain or a score that's printed.
 
 **An unmeasured street is never smooth.** Proved:
-- A street is only measured if it has a pass with a run of at least 5 m and no flat stretch. It only covers a leg if a single such pass is at least three quarters of the leg's length.
-- A route's dose charges each leg that isn't covered at least 1,000 mg, and at least every measured street's score. It charges the others their own street's.
+- A street is only measured if it has a pass with a run of at least 5 m and no flat stretch. It only covers a visit if a single such pass is at least three quarters of the legs' total length.
+- A route's dose charges each leg of a visit that isn't covered at least 1,000 mg, and at least every measured street's score. It charges the others their own street's.
 
-That compares lengths alone. Logs have no positions, so a pass that turns back, or a street that's split into several legs, can seem covered when it isn't.
+That compares lengths alone, since logs have no positions.
 
-Only tested: that a sensor that's dead for 10 m (and 64 readings) at a steady speed always makes a flat stretch, which bikes are linked to the main group, and that a higher score never makes a lower dose in floating point.
+Only tested: that splitting a leg changes neither the dose nor the unmeasured meters, that a sensor that's dead for 10 m (and 64 readings) at a steady speed always makes a flat stretch, which bikes are linked to the main group, and that a higher score never makes a lower dose in floating point.
 
 **A recommended route fits the limit.** Proved:
 - The legs of the route that's passed on to be printed, waits included, add up to no more than `--within`.

@@ -32,24 +32,50 @@ pub fn Route.is_on_time(self, limit: Duration) -> Bool {
   @seconds().units <= limit.micros().floor_div(1000)
 }
 
+// Returns the legs that aren't waits, in *visits*: those that are ridden one after another on one
+// segment. A visit is covered or unmeasured as a whole, however many legs it was written as.
+fn Route.visits(self) -> List<List<Leg>> {
+  claim identical(result, visits_of(self))
+
+  @legs.filter(leg => leg.meters > 0.0).chunks_by(leg => copy leg.segment).map(legs => legs.list())
+}
+
+// This is to the nearest nanometer, or a sum's last bit could decide whether a visit is covered.
+fn length_of(visit: [Leg]) -> F64 { (1e9 * visit.sum(leg => F64(leg.meters))).round() / 1e9 }
+
 // Returns the vibration dose: the fourth root of the fourth powers added up over time, in mg·s^¼.
 pub fn Route.dose(self, map: StreetMap) -> Int {
-  // Each leg is charged for its own street if one pass covers it, and otherwise as a rough one.
-  claim @legs.sum(leg => fourths_at(score_of(leg, map), leg)).sqrt().sqrt().round().to_int()
+  // Each leg is charged for its own street if one pass covers its whole visit, and otherwise as a
+  // rough one.
+  claim visits_of(self).sum(visit => fourths_of(visit, map)).sqrt().sqrt().round().to_int()
     == result
 
-  total = @legs.sum(leg => {
-    seconds = F64(leg.seconds.units) / 1000.0
-    kmh = 3.6 * leg.meters / seconds
-    F64(map.score_to_charge(leg.segment, leg.meters)).powi(4) * (kmh / reference_kmh).powi(2)
-      * seconds
-  })
-
+  total = @visits().sum(visit => charge_for(visit, map))
   total.sqrt().sqrt().round().to_int() else panic("scores and legs have limits")
 }
 
+fn charge_for(visit: [Leg], map: StreetMap) -> F64 {
+  claim identical(result, fourths_of(visit, map))
+
+  meters = length_of(visit)
+  var total = 0.0
+  for i, leg in visit {
+    invariant identical(
+      total,
+      visit[..i].sum(done => fourths_at(score_of(done, meters_of(visit), map), done)),
+    )
+
+    seconds = F64(leg.seconds.units) / 1000.0
+    kmh = 3.6 * leg.meters / seconds
+    total += F64(map.score_to_charge(leg.segment, meters)).powi(4) * (kmh / reference_kmh).powi(2)
+      * seconds
+  }
+
+  total
+}
+
 pub fn Route.unmeasured_legs(self, map: StreetMap) -> List<Leg> {
-  @legs.filter(leg => leg.meters > 0.0 and not map.covers(leg.segment, leg.meters))
+  @visits().filter(visit => not map.covers(visit[0].segment, length_of(visit))).flatten()
 }
 
 pub fn Route.unmeasured_meters(self, map: StreetMap) -> F64 {
@@ -90,9 +116,21 @@ pub fn recommend(routes: [Route], map: StreetMap, limit: Duration) -> Size? {
   best
 }
 
-spec fn score_of(leg: Leg, map: StreetMap) -> Int {
-  if map.measured.get(leg.segment) is some(street)
-      and street.longest_pass_meters >= 0.75 * leg.meters {
+spec fn visits_of(route: Route) -> List<List<Leg>> {
+  route.legs.filter(leg => leg.meters > 0.0).chunks_by(leg => leg.segment)
+}
+
+spec fn fourths_of(visit: [Leg], map: StreetMap) -> F64 {
+  visit.sum(leg => fourths_at(score_of(leg, meters_of(visit), map), leg))
+}
+
+spec fn meters_of(visit: [Leg]) -> F64 {
+  opaque
+  (1e9 * visit.sum(leg => F64(leg.meters))).round() / 1e9
+}
+
+spec fn score_of(leg: Leg, meters: F64, map: StreetMap) -> Int {
+  if map.measured.get(leg.segment) is some(street) and street.longest_pass_meters >= 0.75 * meters {
     street.score
   } else {
     map.assumed_score

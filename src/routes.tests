@@ -24,9 +24,11 @@ test "doses worked out by hand" {
     "slow,Asphalt,100,384",
     "twice,Asphalt,100,24",
     "twice,Asphalt,100,24",
+    "halves,Asphalt,50,12",
+    "halves,Asphalt,50,12",
     "wait,Ferry,0,600",
     "unmeasured,New,100,24",
-  ]).map(route => route.dose(town())) == [221, 111, 263, 0, 2213]
+  ]).map(route => route.dose(town())) == [221, 111, 2632, 221, 0, 2213]
 }
 
 test "the gentlest route wins only if it's on time, to the millisecond" {
@@ -39,7 +41,7 @@ test "the gentlest route wins only if it's on time, to the millisecond" {
 }
 
 test "a route's rows count even when they're apart" {
-  expect choice(30s, ["a,Asphalt,100,24", "b,Brick,100,24", "a,Asphalt,100,24"]) == "b"
+  expect choice(30s, ["a,Asphalt,50,24", "b,Brick,100,24", "a,Asphalt,50,24"]) == "b"
 }
 
 test "an unmeasured shortcut loses to a measured way over bricks" {
@@ -84,9 +86,18 @@ test "no route gets gentler by swapping a street for an unmeasured one" (seed: u
   })
 
   [route] = routes_of(legs.map(leg => leg[..])) else panic("the legs have one name")
-  for i in 0..route.legs.size {
+  for i, leg in route.legs {
     var blind = copy route
     blind.legs[i].segment = "New"
+
+    // Swapping just a part of an unmeasured visit would leave a shorter one, which may be covered.
+    if route.visits().any(visit => visit.size > 1 and visit.has(leg))
+        and route.unmeasured_legs(map).has(leg) {
+      for edit other in blind.legs {
+        if other.segment == leg.segment { other.segment = "New" }
+      }
+    }
+
     expect blind.dose(map) >= route.dose(map)
   }
 }
@@ -96,6 +107,13 @@ test "a leg that's too long for its street's passes is charged and listed as unm
     else panic("that's three routes")
   expect [covered, longer].map(route => route.unmeasured_meters(town())) == [0.0, 134.0]
   expect [covered, longer, unknown].map(route => route.dose(town())) == [238, 2384, 2384]
+}
+
+test "legs that add up to just what a pass covers are covered, though floats add up to more" {
+  map = map_of(["a,0,Dam,18,1,{"900 1100 ".repeat(9)}"])
+  [route] =
+    routes_of(["r,Dam,40.1,9", "r,Dam,40.2,9", "r,Dam,39.7,9"]) else panic("that's one route")
+  expect route.legs.sum(leg => F64(leg.meters)) > 120.0 and route.unmeasured_meters(map) == 0.0
 }
 
 test "the widest swings, on the longest and quickest legs, still have a dose" {
