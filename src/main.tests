@@ -426,3 +426,35 @@ test "legs are judged together until another segment is ridden, each at its own 
     ])
   })
 }
+
+test "one bump doesn't calibrate a bike" with scenarios {
+  with_tool(() => {
+    write_log("log", [
+      shaken("tulp,25,Singel,15,1", 150, 24),
+      shaken("tulp,25,Dam,15,1", 100, 22) + " 1900 100",
+      "molen,25,Dam,14.4,1,1900 100",
+      shaken("molen,25,Begijnhof,15,1", 400, 24),
+    ])
+    expect run_command("streets log --csv") == printed([
+      streets_heading,
+      "Dam,484,277,1,100,",
+      "Singel,150,150,1,100,",
+      "Begijnhof,unknown,unknown,0,0,bike not calibrated",
+    ])
+  })
+}
+
+test "half of the longest sound pass calibrates a bike, and less still counts in a score"
+    with scenarios {
+  with_tool(() => {
+    write_log("log", [
+      shaken("tulp,25,Dam,15,1", 100, 24),
+      shaken("molen,25,Dam,15,1", 400, 12),
+      shaken("molen,25,Spui,15,1", 200, 24),
+      shaken("molen,25,Dam,15,1", 1200, 6),
+      shaken("tulp,25,Spui,15,1", 0, 60),
+    ])
+    expect run_command("streets log --csv")
+      == printed([streets_heading, "Dam,376,293,3,100,", "Spui,100,100,1,100,"])
+  })
+}
