@@ -1,4 +1,6 @@
-import ./rides { map_of, ride, survey_of }
+import random
+import ./passes { Pass }
+import ./rides { any_rows, map_of, passes_of, ride, survey_of }
 
 fn gains_of(rows: [Text]) -> List<Text> {
   Calibration(survey_of(rows)).gains
@@ -71,4 +73,33 @@ test "gains that multiply out of all reason are refused" {
   }
 
   expect gains_of(rows) fails WildGain { .. }
+}
+
+fn exact_gains(logs: [List<Pass>]) -> Map<Setup, F64> {
+  var survey = Survey()
+  for passes in logs { survey.add_log(passes) }
+  Calibration(survey).gains
+}
+
+test "no pass under half its segment's longest changes a gain, in any bit" (seed: u32) {
+  var rng = random.new(seed)
+  logs = List.filled_by(1 + rng.below(3), _ => passes_of(any_rows(edit rng)))
+  sound = logs.flatten()
+    .filter(pass => pass.has_long_run and not pass.has_flat_stretch and pass.mean_square() >= 25.0)
+
+  var without = copy logs, shaken = copy logs
+  for edit passes in without { passes.retain(pass => not is_outdone(pass, sound)) }
+  for edit passes in shaken {
+    for edit pass in passes {
+      // A factor of 0 makes it flat.
+      if is_outdone(pass, sound) { pass.totals.squares *= rng.below(3) * 10 }
+    }
+  }
+
+  expect exact_gains(without) == exact_gains(logs)
+  expect exact_gains(shaken) == exact_gains(logs)
+}
+
+fn is_outdone(pass: Pass, others: [Pass]) -> Bool {
+  others.any(other => other.segment == pass.segment and other.meters > 2.0 * pass.meters)
 }
