@@ -7,7 +7,6 @@
 - **How does speed matter?** Mean squared vibration is taken to grow in proportion to speed, as it does on a standard random road. Neither this nor the 1,000 mg has been checked against real rides.
 - **How does load matter?** Each bike is calibrated separately for each 20 kg band of load.
 - **Does a stop end a pass?** Taken as no, or a traffic light would leave a street uncovered. So riding 75 m into a 200 m street, delivering and riding back covers it, with no warning. Positions in the log would settle this.
-- **How much shared street calibrates a bike?** Taken as one pass of 5 m. A bike whose only shared pass was 8 m over a speed bump got ten times the gain, and its cobbles scored below the asphalt. Asking for more would leave more streets unmeasured.
 - **Is a last line with no line break complete?** Taken as yes, as CSV allows. So a log that's cut inside a reading is accepted: 1012 cut to 1 made a false peak, and took a street from 67 to 105. Refusing such a line would also refuse some whole logs.
 - **Should each meter of a pass count equally?** Each reading does. So if a logger drops from 400 to 25 Hz on a street's rough half, the street scores 430 and not 772. The alternatives are to weight readings by distance, or to start a new pass when the rate changes.
 - **Should a pass with a dead stretch be dropped?** Taken as yes. Scoring its live part would keep more from a sensor that often stalls.
@@ -19,7 +18,7 @@
 3. A street that nobody has measured is never taken for a smooth one. Splitting a leg, with or without a wait, never makes an unmeasured street measured.
 4. The route that I'm told to take always fits my time limit.
 5. If any proposed route is on time I get one, and no other that's on time is gentler.
-6. A street doesn't look rougher just because a faster rider or a stiffer bike measured it.
+6. A street doesn't look rougher just because a faster rider or a stiffer bike measured it. No reading in a pass under half its segment's longest changes a gain.
 7. A row that can't be read is refused with its line number, and I never get half an answer.
 
 ## Other rules
@@ -31,8 +30,10 @@
 - Passes are divided before their short runs are left out, so GPS that wanders onto another segment still ends a pass. A pass's start is its first row that's kept, and `passes` lists each log's in that order.
 - A pass's average is rounded to a whole mg. If several readings tie for the peak, the first is reported. `peak_reading` counts from 1 within `peak_line`.
 - To find a flat stretch, a pass is cut into equal runs of readings, which are 5 m long at its average pace and have at least 32 readings. One flat stretch drops the whole pass from the gains and scores. `passes` still lists it.
-- In the fit every pass counts equally, and in a street's score each counts by its length.
-- The main group of bikes is the one that covers the most segments, or in a tie, the one with the first segment by name.
+- A segment's longest pass is found over all the logs, and may be by a bike that isn't calibrated. Flat passes and those with no run of 5 m are ignored. A pass of exactly half that length isn't brief.
+- A brief pass whose bike and load have a gain counts in its street's score, in coverage and in the numbers of passes. `longest_m` is the longest pass that counts.
+- In the fit every pass that isn't brief counts equally, and in a street's score each pass counts by its length.
+- The main group of bikes is the one that covers the most segments with passes that aren't brief, or in a tie, the one with the first segment by name.
 - If a gain is over a million, or under a millionth, the logs are refused.
 - A segment that was only ever parked on isn't listed.
 - All the rows with one route's name are one route. Nothing checks that its legs join up, or that the routes have the same ends.

@@ -1,7 +1,8 @@
 // Works out each setup's gain, which is how hard it shakes beside a typical one on the same street.
-import ./fit
+import graph { UnionFind }
+import ./fit { Observations }
 import ./passes { Setup }
-import ./survey { Survey }
+import ./survey { Segment, Survey }
 
 const max_gain = 1e6  // This keeps scores, and their fourth powers, in range.
 
@@ -16,8 +17,15 @@ WildGain is Shown {
 }
 
 pub fn Calibration.new(survey: Survey) -> Calibration {
-  linked = largest_linked_group(survey)
-  offsets = fit.offsets(survey.observations, linked, survey.setups.size, survey.segments.size)
+  // Which passes are brief isn't known until all the logs are in.
+  var observations = Observations.with_room(survey.samples.size)
+  for sample in survey.samples {
+    if survey.is_brief(sample) { continue }
+    observations.add(sample.setup, sample.street, sample.mean_square.sqrt().ln())
+  }
+
+  linked = largest_linked_group(observations, survey.segments)
+  offsets = fit.offsets(observations, linked, survey.setups.size, survey.segments.size)
 
   var gains = Map<Setup, F64>()
   for index, number in linked {
@@ -36,19 +44,26 @@ pub fn Calibration.gain(self, setup: Setup) -> F64? { @gains.get(setup) }
 // Setups that share no street, even through others, can't be compared: a soft bike on cobbles reads
 // like a stiff one on asphalt. So only the group that covers the most streets is kept. A tie goes
 // to the one with the first street by name, so that the order of the logs doesn't matter.
-fn largest_linked_group(survey: Survey) -> List<Size> {
-  var links = copy survey.links
+fn largest_linked_group(observations: Observations, segments: Map<Text, Segment>) -> List<Size> {
+  // The setups are in the order of their first observations, so brief passes can't even change how
+  // the fit's sums are rounded.
+  var setups = Set<Size>(), links = UnionFind(), setup_on = List<Size?>.filled(segments.size, none)
+  for run in observations.runs {
+    setups.add(run.setup)
+    for street in observations.streets[run.start..run.end] {
+      if setup_on[street] is some(other) { _ = links.union(run.setup, other) }
+      setup_on[street] = run.setup
+    }
+  }
 
   // Each group's streets are counted downward, so that the group to keep is the least.
   var ranks = Map<Size, (Int, Str)>()
-  for name, segment in survey.segments {
-    if segment.passes == 0 { continue }
-    edit rank = ranks.get_or_insert(links.find(segment.setup), (0, name))
+  for street, setup in setup_on {
+    name = segments.key_at(street)
+    edit rank = ranks.get_or_insert(links.find(setup else continue), (0, name))
     rank = (rank.0 - 1, min(rank.1, name[..]))
   }
 
   largest = ranks.entry_list().min_by(group => group.value)?.key
-  List<Size>
-    .filled_by(survey.setups.size, setup => setup)
-    .filter(setup => links.find(setup) == largest)
+  setups.keys().filter(setup => links.find(setup) == largest)
 }

@@ -26,8 +26,8 @@ test "bikes that never meet are compared through a third" {
 }
 
 test "a fast rider's bike isn't taken for a stiff one" {
-  expect gains_of([ride("a", "Dam", 100, kmh: 10.0), ride("b", "Dam", 200, kmh: 40.0)])
-    == ["a 0 1.000", "b 0 1.000"]
+  slow = List.filled(4, ride("a", "Dam", 100, kmh: 10.0))
+  expect gains_of(slow + [ride("b", "Dam", 200, kmh: 40.0)]) == ["a 0 1.000", "b 0 1.000"]
 }
 
 test "a loaded bike has its own gain" {
@@ -43,6 +43,12 @@ test "only the group that covers the most streets is calibrated" {
     ride("c", "Rokin", 99),
   ]) == ["c 0 1.000"]
   expect gains_of([]) == []
+}
+
+test "brief passes don't make a group the main one" {
+  long = ["Dam", "Spui"].flat_map(segment => List.filled(3, ride("a", segment, 99)))
+  expect gains_of(["Dam", "Spui", "Amstel"].map(segment => ride("b", segment, 99)).list() + long)
+    == ["a 0 1.000"]
 }
 
 test "a tie between groups doesn't depend on the order of the rows" {

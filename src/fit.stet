@@ -36,8 +36,8 @@ const tolerance = 1e-10
 
 // Returns the offsets of the `linked` setups, which average 0. Shared streets have to link all of
 // those, and none of the others.
-pub fn offsets(batches: [Observations], linked: [Size], setups: Size, streets: Size) -> List<F64> {
-  rides = linked_rides(batches, linked, setups)
+pub fn offsets(seen: Observations, linked: [Size], setups: Size, streets: Size) -> List<F64> {
+  rides = linked_rides(seen, linked, setups)
   var counts = List.filled(streets, 0.0)
   for ride in rides {
     for street in ride.streets { counts[street] += 1.0 }
@@ -69,17 +69,15 @@ pub fn offsets(batches: [Observations], linked: [Size], setups: Size, streets: S
 // A run of a linked setup, which is numbered by its position among those.
 type Ride { setup: Size, streets: [u32], levels: [F64] }
 
-fn linked_rides(batches: [Observations], linked: [Size], setups: Size) -> List<Ride> {
+fn linked_rides(seen: Observations, linked: [Size], setups: Size) -> List<Ride> {
   var positions = List<Size?>.filled(setups, none), rides = List<Ride>()
   for position, setup in linked { positions[setup] = position }
-  for batch in batches {
-    for run in batch.runs {
-      rides.push(Ride {
-        setup: positions[run.setup] else continue,
-        streets: batch.streets[run.start..run.end],
-        levels: batch.levels[run.start..run.end],
-      })
-    }
+  for run in seen.runs {
+    rides.push(Ride {
+      setup: positions[run.setup] else continue,
+      streets: seen.streets[run.start..run.end],
+      levels: seen.levels[run.start..run.end],
+    })
   }
 
   rides

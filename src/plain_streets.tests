@@ -61,7 +61,11 @@ fn excess_by_setup(numbered: Numbered, value: fn(Observation) -> F64) -> List<F6
 }
 
 pub fn gains_of(passes: [Pass]) -> Map<Setup, F64> {
-  numbered = number(largest_linked_group(passes.filter(pass => own_flaw(pass) is none)))
+  sound = passes.filter(pass => own_flaw(pass) is none)
+  numbered = number(largest_linked_group(sound.filter(pass => {
+    sound.all(other => other.segment != pass.segment or pass.meters >= other.meters / 2.0)
+  })))
+
   var solution = List.filled(numbered.setups.size, 0.0)
   var residual = excess_by_setup(numbered, seen => seen.level)
   var direction = copy residual, error = math.dot(residual, residual)

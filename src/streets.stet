@@ -1,6 +1,6 @@
 // Scores each street segment, as a typical bike would feel it at the reference speed.
 import ./calibration { Calibration }
-import ./survey { Flaw, Powers, Segment, Survey }
+import ./survey { Flaw, Sample, Survey }
 
 const bad_cobbles_score = 1000
 
@@ -31,11 +31,13 @@ pub fn StreetMap.new(survey: Survey, calibration: Calibration) -> StreetMap {
   totals = calibrated_totals(survey, gains)
   var measured = Map<Text, Street>(), unmeasured = Map<Text, Flaw>()
   for street, total in totals {
-    (name, segment) = (survey.segments.key_at(street), survey.segments.value_at(street))
-    if segment.passes > 0 and gains[segment.setup] is not none {
-      measured[name] = street_of(segment, total)
+    invariant every known, found in measured { is_surveyed(known, found, survey, calibration) }
+
+    name = survey.segments.key_at(street)
+    if total.passes > 0 {
+      measured[name] = street_of(total)
     } else {
-      unmeasured[name] = segment.last_flaw
+      unmeasured[name] = survey.segments.value_at(street).last_flaw
     }
   }
 
@@ -45,11 +47,12 @@ pub fn StreetMap.new(survey: Survey, calibration: Calibration) -> StreetMap {
 }
 
 spec fn is_surveyed(name: Text, street: Street, survey: Survey, calibration: Calibration) -> Bool {
-  survey.segments.get(name) is some(segment)
-    and segment.passes > 0
-    and segment.setup < survey.setups.size
-    and calibration.gain(survey.setups.key_at(segment.setup)) is not none
-    and identical(street.longest_pass_meters, segment.longest_pass_meters)
+  any sample in survey.samples {
+    survey.segments.keys().get(sample.street) == name
+      and sample.setup < survey.setups.size
+      and calibration.gain(survey.setups.key_at(sample.setup)) is not none
+      and identical(street.longest_pass_meters, sample.meters)
+  }
 }
 
 // Whether a single pass has covered most of a segment that's this long.
@@ -72,31 +75,55 @@ pub fn StreetMap.score_to_charge(self, segment: Str, meters: F64) -> Int {
   if @covers(segment, meters) { @measured[segment].score } else { @assumed_score }
 }
 
-// Adds up each street's passes, with their gains divided out. Each is weighted by its length.
-fn calibrated_totals(survey: Survey, gains: [F64?]) -> List<Powers> {
-  var totals = List.filled(survey.segments.size, Powers { squares: 0.0, fourths: 0.0 })
-  for log, batch in survey.observations {
-    powers = survey.powers[log]
-    for run in batch.runs {
-      gain = gains[run.setup] else continue
-      (squared, fourth) = (gain.powi(2), gain.powi(4))
-      for i in run.start..run.end {
-        edit total = totals[batch.streets[i]]
-        total.squares += powers[i].squares / squared
-        total.fourths += powers[i].fourths / fourth
-      }
+// A street's passes that count. Their powers have the gains divided out, and are weighted by
+// length.
+type Total {
+  passes: Size = 0,
+  meters: F64 = 0.0,
+  longest_pass_meters: F64 = 0.0,
+  squares: F64 = 0.0,
+  fourths: F64 = 0.0,
+}
+
+fn calibrated_totals(survey: Survey, gains: [F64?]) -> List<Total> {
+  claim result.size == survey.segments.size
+  claim every street, total in result { total.is_from(survey.samples, street, gains) }
+
+  var totals = List.filled(survey.segments.size, Total {})
+  for sample in survey.samples {
+    invariant totals.size == survey.segments.size
+    invariant every street, found in totals { found.is_from(survey.samples, street, gains) }
+
+    gain = gains[sample.setup] else continue
+    edit total = totals[sample.street]
+    if total.passes == 0 or sample.meters > total.longest_pass_meters {
+      total.longest_pass_meters = sample.meters
     }
+
+    total.passes += 1
+    total.meters += sample.meters
+    total.squares += sample.meters * sample.mean_square / gain.powi(2)
+    total.fourths += sample.meters * sample.mean_fourth / gain.powi(4)
   }
 
   totals
 }
 
-fn street_of(segment: Segment, total: Powers) -> Street {
+spec fn Total.is_from(self, samples: [Sample], street: Int, gains: [F64?]) -> Bool {
+  @passes == 0 or any sample in samples {
+    sample.street == street
+      and sample.setup < gains.size
+      and gains[sample.setup] is not none
+      and identical(@longest_pass_meters, sample.meters)
+  }
+}
+
+fn street_of(total: Total) -> Street {
   Street {
-    score: whole_mg((total.fourths / segment.meters).sqrt().sqrt()),
-    rms: whole_mg((total.squares / segment.meters).sqrt()),
-    passes: segment.passes,
-    longest_pass_meters: segment.longest_pass_meters,
+    score: whole_mg((total.fourths / total.meters).sqrt().sqrt()),
+    rms: whole_mg((total.squares / total.meters).sqrt()),
+    passes: total.passes,
+    longest_pass_meters: total.longest_pass_meters,
   }
 }
 

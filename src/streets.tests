@@ -65,7 +65,10 @@ test "a pass counts if its sensor worked all the way, and not if it was dead for
   for i in start..start + dead { failing[i] = stuck + rng.between(-hiss, hiss) }
 
   row_size = 1 + rng.below(min(size, 10.pow(1 + rng.below(4))))
-  others: List<Text> = [ride("a", "Dam", 100), ride("a", "Spui", 300)]
+
+  // The other bike rides about as far along Dam, so that neither pass is brief.
+  others = List.filled((kmh * size).ceil_div(30 * rate_hz), ride("a", "Dam", 100))
+    + [ride("a", "Spui", 300)]
   [with_live, with_failing] = [live, failing].map(readings => {
     map_of(
       others + readings.chunks(row_size).map(row => {
@@ -90,6 +93,16 @@ test "a pass has to cover three quarters of a segment, and two over one corner d
   map = map_of([fifteen_meters, ride("a", "Spui", 30), fifteen_meters])
   expect map.score_to_charge("Dam", 20.0) == 22
   expect map.score_to_charge("Dam", 20.1) == 1000
+}
+
+test "a brief pass covers only its own length, if the longest is by a bike that isn't calibrated" {
+  map = map_of(
+    [ride("a", "Spui", 100), ride("a", "Rokin", 100), ride("a", "Dam", 50)]
+      + List.filled(12, ride("loner", "Dam", 900))
+  )
+
+  expect (map.measured["Dam"].score, map.measured["Dam"].passes) == (50, 1)
+  expect map.covers("Dam", 11.0) and not map.covers("Dam", 12.0)
 }
 
 test "any logs give the plain version's gains and streets" (seed: u32) {

@@ -1,7 +1,5 @@
 // Keeps the little that calibration and scoring need from each pass, so that passes can be dropped
 // as soon as their log has been read.
-import graph { UnionFind }
-import ./fit { Observations }
 import ./flatness { min_mean_square }
 import ./passes { Pass, Setup }
 
@@ -17,28 +15,20 @@ pub table Flaw | message: Str {
   unlinked     | "bike not calibrated"
 }
 
-// A segment's sound passes. Their setups are linked by it, so either all of them count or none do.
 pub data Segment {
-  passes: Size = 0,
-  meters: F64 = 0.0,
-  longest_pass_meters: F64 = 0.0,
-  setup: u32 = 0,               // of any of them
-  last_flaw: Flaw = :unlinked,  // of its last pass of any kind, if the segment doesn't count
+  longest_pass_meters: F64 = 0.0,  // of its sound passes, whether or not they count
+  last_flaw: Flaw = :unlinked,     // of its last pass of any kind, if none of them counts
 }
 
-// A sound pass's mean square and mean fourth power at the reference speed, times its length.
-pub data Powers { squares: F64, fourths: F64 }
+// What's kept of a sound pass. The means are at the reference speed.
+pub data Sample { setup: u32, street: u32, meters: F64, mean_square: F64, mean_fourth: F64 }
 
 // Setups and segments are numbered by their positions in the maps.
 pub type Survey {
   pub readonly setups: Map<Setup, Size> = Map(),  // with their numbers of sound passes
   pub readonly flawed_setups: Set<Setup> = Set(),
   pub readonly segments: Map<Text, Segment> = Map(),
-  pub readonly links: UnionFind = UnionFind(),  // of the setups that share a segment
-
-  // Each log has an item in both, with its sound passes in order.
-  pub readonly observations: List<Observations> = [],
-  pub readonly powers: List<List<Powers>> = [],
+  pub readonly samples: List<Sample> = [],
 }
 
 pub fn Survey.new() -> Survey { Survey {} }
@@ -49,19 +39,11 @@ pub fn Survey.add_log(edit self, passes: [Pass]) {
     (old self).is_longest_from(passes, name, found.longest_pass_meters)
   }
 
-  // Every sound pass is counted on its own segment, and no other pass is.
-  claim every name: Text {
-    @passes_on(name) == (old self).passes_on(name) + sound_on(passes, name)
-  }
+  // Every sound pass is kept, with its own segment, setup and length, and no other pass is.
+  claim @has_added(old self, passes)
 
-  count = passes.count(pass => own_flaw(pass) is none)
-  var observations = Observations.with_room(count), powers = List<Powers>()
-  powers.reserve_exact(count)
   for i, pass in passes {
-    invariant every name: Text {
-      @passes_on(name) == (old self).passes_on(name) + sound_on(passes[..i], name)
-    }
-
+    invariant @has_added(old self, passes[..i])
     invariant every name, _ in (old self).segments { @segments.has(name) }
     invariant every name, found in @segments {
       (old self).is_longest_from(passes, name, found.longest_pass_meters)
@@ -80,24 +62,25 @@ pub fn Survey.add_log(edit self, passes: [Pass]) {
     prove (old self).is_longest_from(passes, pass.segment, pass.meters)
     setup = @setups.position_or_insert(pass.setup, 0)
     @setups.value_at(setup) += 1
-    if segment.passes > 0 { _ = @links.union(setup, segment.setup) }
-    segment = Segment {
-      passes: segment.passes + 1,
-      meters: segment.meters + pass.meters,
-      longest_pass_meters: max(segment.longest_pass_meters, pass.meters),
-      setup: u32(setup),
-    }
+    segment = Segment { longest_pass_meters: max(segment.longest_pass_meters, pass.meters) }
 
     // Squares grow with speed, so fourth powers grow with its square.
     mean_square = pass.mean_square() * reference_kmh / pass.mean_speed
     mean_fourth = F64(pass.totals.fourths) / F64(pass.readings) * reference_kmh.powi(2)
       / pass.mean_squared_speed
-    observations.add(setup, street, mean_square.sqrt().ln())
-    powers.push(Powers { squares: pass.meters * mean_square, fourths: pass.meters * mean_fourth })
+    @samples.push(Sample {
+      setup: u32(setup),
+      street: u32(street),
+      meters: pass.meters,
+      mean_square,
+      mean_fourth,
+    })
   }
+}
 
-  @observations.push(observations)
-  @powers.push(powers)
+// A brief pass may have met just one bump of its street, so it can't be compared with the others.
+pub fn Survey.is_brief(self, sample: Sample) -> Bool {
+  2.0 * sample.meters < @segments.value_at(sample.street).longest_pass_meters
 }
 
 spec fn Survey.is_longest_from(self, passes: [Pass], name: Text, longest: F64) -> Bool {
@@ -107,10 +90,19 @@ spec fn Survey.is_longest_from(self, passes: [Pass], name: Text, longest: F64) -
   }
 }
 
-spec fn Survey.passes_on(self, name: Text) -> Int { @segments.get(name)?.passes else 0 }
+spec fn Survey.has_added(self, before: Survey, passes: [Pass]) -> Bool {
+  sound = passes.filter(pass => is_sound(pass))
+  @samples.size == before.samples.size + sound.size
+    and identical(@samples[..before.samples.size], before.samples)
+    and before.segments.keys().is_prefix_of(@segments.keys())
+    and before.setups.keys().is_prefix_of(@setups.keys())
+    and every i, pass in sound { @is_sample_of(@samples[before.samples.size + i], pass) }
+}
 
-spec fn sound_on(passes: [Pass], name: Text) -> Int {
-  passes.count(pass => pass.segment == name and is_sound(pass))
+spec fn Survey.is_sample_of(self, sample: Sample, pass: Pass) -> Bool {
+  @segments.keys().get(sample.street) == pass.segment
+    and @setups.keys().get(sample.setup) == pass.setup
+    and identical(sample.meters, pass.meters)
 }
 
 spec fn is_sound(pass: Pass) -> Bool {
