@@ -458,3 +458,12 @@ test "half of the longest sound pass calibrates a bike, and less still counts in
       == printed([streets_heading, "Dam,376,293,3,100,", "Spui,100,100,1,100,"])
   })
 }
+
+test "a route that can't be ridden is refused, and not called on time" with scenarios {
+  with_tool(() => {
+    write_log("log", [shaken("tulp,25,Singel,15,1", 100, 24)])
+    write_routes(["canal,Singel,100,24", "canal,Haarlemmerdijk,1000,4"])
+    output = run_command("route log --routes routes --within 1m")
+    expect output.exit_code == 2 and output.stdout == "" and output.stderr.contains("line 3")
+  })
+}
