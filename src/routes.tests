@@ -149,3 +149,21 @@ test "splitting a leg, with or without waits, never changes what's measured" (se
   expect after.unmeasured_meters(map).to_fixed(1) == before.unmeasured_meters(map).to_fixed(1)
   expect after.dose(map) == before.dose(map)
 }
+
+test "a leg is accepted up to exactly 100 km/h, and refused with its line above that" (seed: u32) {
+  var rng = random.new(seed)
+
+  // At 100 km/h, a centimeter takes 0.36 ms. Many legs are at that speed, or next to it.
+  at_limit = rng.between(1, 10.pow(rng.below(7)))
+  ms = 9 * at_limit + if rng.below(2) == 0 { 0 } else { rng.below(9) }
+  cm = if rng.below(2) == 0 { 25 * at_limit + rng.between(-1, 1) } else { rng.below(50 * at_limit) }
+  leg = "b,Dam,{cm / 100}.{(cm % 100).zero_pad(2)},{ms / 1000}.{(ms % 1000).zero_pad(3)}"
+  before = List<Str>.filled_by(rng.below(4), _ => ["a,Dam,100,24", "b,Brug,0,60", ""][rng.below(3)])
+
+  rows = before + [leg[..], "b,Spui,10,600"]
+  if 36 * cm <= 100 * ms {
+    expect routes_of(rows).any(route => route.name == "b")
+  } else {
+    expect routes_of(rows) fails csv.RecordError { line: 2 + before.size, .. }
+  }
+}
