@@ -10,7 +10,6 @@
 - **Is a last line with no line break complete?** Taken as yes, as CSV allows. So a log that's cut inside a reading is accepted: 1012 cut to 1 made a false peak, and took a street from 67 to 105. Refusing such a line would also refuse some whole logs.
 - **Should each meter of a pass count equally?** Each reading does. So if a logger drops from 400 to 25 Hz on a street's rough half, the street scores 430 and not 772. The alternatives are to weight readings by distance, or to start a new pass when the rate changes.
 - **Should a pass with a dead stretch be dropped?** Taken as yes. Scoring its live part would keep more from a sensor that often stalls.
-- **Is a dispatcher's time believed?** Yes, so 1,000 m in 4 "seconds" that were meant as minutes is on time. Legs could be refused above 100 km/h, as a log's rows are.
 
 ## Rules that must always hold
 1. The jolt counts and peak positions that I see are exactly what a plain loop over my readings gives.
@@ -24,6 +23,7 @@
 ## Other rules
 - A load is from 0 to 1,000 kg, a speed from 0 to 100 km/h, and a rate from 1 to 100,000 Hz. A row outside those stops the run, even if it's parked.
 - A leg is at most 1,000,000 meters and 1,000,000 seconds. Its time is above 0, with at most three decimal places.
+- One leg that's faster than 100 km/h refuses the whole file of routes, with exit code 2. Exactly 100 km/h is allowed. Each leg is judged alone, and any slower time is believed.
 - Blank lines are skipped, even above a header. Spaces around a cell or its quotes are dropped, but names otherwise have to match exactly, in case too. A log's cell may be quoted, but can't hold a line break.
 - A log may interleave bikes, but each bike's rows have to be in the order they were ridden. A pass never continues into another file, and a log that's named twice counts twice.
 - A bike is parked below 3 km/h. Its parked row ends its run, whatever load and segment the row names, and another bike's doesn't. A run also ends with its pass.

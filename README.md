@@ -30,7 +30,7 @@ A **log** is CSV with exactly this header. Each row is a burst of vertical accel
     bike,load_kg,segment,speed_kmh,rate_hz,readings_mg
     tulp,25,Rozengracht,14.6,400,1012 968 1230 -80 997
 
-A file of **routes** has a row for each leg, with the segment named as in the logs. A leg of 0 meters is a wait. Legs that a route rides one after another on the same segment, with or without waits between them, are one **visit** to it.
+A file of **routes** has a row for each leg, with the segment named as in the logs. A leg of 0 meters is a wait, and one that's faster than 100 km/h is refused. Legs that a route rides one after another on the same segment, with or without waits between them, are one **visit** to it.
 
     route,segment,meters,seconds
     over the bridge,Rozengracht,60,14.5
@@ -84,7 +84,7 @@ Only tested: that splitting a leg changes neither the dose nor the unmeasured me
 - The legs of the route that's passed on to be printed, waits included, add up to no more than `--within`.
 - If any route is on time, one is chosen, and none that's on time has a lower dose.
 
-Only tested: reading the routes, that the chosen route is the one passed on, and the printed words and table.
+Only tested: reading the routes, refusing just the legs that are over 100 km/h, that the chosen route is the one passed on, and the printed words and table.
 
 **There's never half an answer.** Proved: among the lines that reach the join, a bad row is always refused, a good one never is, and the number given is the first bad line's. No result is printed until the logs have been accepted.
 

@@ -177,7 +177,7 @@ test "the unmeasured meters are shown as a part of the meters" (seed: u32) with 
   })
 
   with_town(() => {
-    write_routes(legs.map(((segment, tenths)) => "a,{segment},{tenths / 10}.{tenths % 10},1"))
+    write_routes(legs.map(((segment, tenths)) => "a,{segment},{tenths / 10}.{tenths % 10},4"))
     output = run_command("route log --routes routes --within 1m --csv").stdout
     [_, _, some(meters), some(unmeasured), ..] =
       output.lines()[1].split(',').map(n => n.to_int()) else panic("the table has the route")
@@ -463,7 +463,7 @@ test "a route that can't be ridden is refused, and not called on time" with scen
   with_tool(() => {
     write_log("log", [shaken("tulp,25,Singel,15,1", 100, 24)])
     write_routes(["canal,Singel,100,24", "canal,Haarlemmerdijk,1000,4"])
-    output = run_command("route log --routes routes --within 1m")
-    expect output.exit_code == 2 and output.stdout == "" and output.stderr.contains("line 3")
+    expect run_command("route log --routes routes --within 1m")
+      == refused("routes: the leg is faster than 100 km/h, on line 3")
   })
 }

@@ -9,8 +9,11 @@ type Name = Text where not it.is_blank(), "can't be blank"
 type LegMeters = F64 where 0.0 <= it <= 1_000_000.0, "must be from 0 to 1000000"
 type LegSeconds = Seconds where 0 < it <= 1_000_000, "must be above 0, and at most 1000000"
 
-// A leg of 0 meters is a wait, as at a bridge or a ferry.
+// A leg of 0 meters is a wait, as at a bridge or a ferry. At 100 km/h a meter takes 36 ms, and
+// comparing times leaves no rounding to refuse a leg at exactly that speed.
 pub data Leg { route: Name, segment: Name, meters: LegMeters, seconds: LegSeconds }
+  where 36.0 * meters <= F64(seconds.units), "the leg is faster than 100 km/h"
+
 Leg is csv.Csv
 
 pub data Route { name: Text, legs: List<Leg> }

@@ -82,7 +82,8 @@ test "no route gets gentler by swapping a street for an unmeasured one" (seed: u
   var rng = random.new(seed)
   map = map_of(any_rows(edit rng))
   legs = List.filled_by(1 + rng.below(4), _ => {
-    "r,street {rng.below(9)},{rng.below(10.pow(1 + rng.below(4)))},{1 + rng.below(300)}"
+    meters = rng.below(10.pow(1 + rng.below(4)))
+    "r,street {rng.below(9)},{meters},{36 * meters / 1000 + 1 + rng.below(300)}"
   })
 
   [route] = routes_of(legs.map(leg => leg[..])) else panic("the legs have one name")
@@ -118,7 +119,7 @@ test "legs that add up to just what a pass covers are covered, though floats add
 
 test "the widest swings, on the longest and quickest legs, still have a dose" {
   map = map_of(["a,0,Dam,3,1,{"-32768 32767 ".repeat(9)}"])
-  [route] = routes_of(List.filled(100, "r,New,1000000,0.001")) else panic("that's one route")
+  [route] = routes_of(List.filled(100, "r,New,1000000,36000")) else panic("that's one route")
   expect route.dose(map) > map.assumed_score
 }
 
