@@ -45,6 +45,13 @@ test "only the group that covers the most streets is calibrated" {
   expect gains_of([]) == []
 }
 
+test "a pass of exactly half the longest calibrates a bike, however many rows it's in" {
+  (kmh, count) = (F64(each(10, 14, 15, 22)), each(1..20))
+  rows = List.filled(2 * count, ride("a", "Dam", 100, kmh))
+    + List.filled(count, ride("b", "Dam", 400, kmh))
+  expect gains_of(rows) == ["a 0 0.500", "b 0 2.000"]
+}
+
 test "brief passes don't make a group the main one" {
   long = ["Dam", "Spui"].flat_map(segment => List.filled(3, ride("a", segment, 99)))
   expect gains_of(["Dam", "Spui", "Amstel"].map(segment => ride("b", segment, 99)).list() + long)

@@ -44,6 +44,14 @@ test "only a bike's own stops cut its pass into runs, and a run of exactly 5 m i
   expect outline([half, half, stop, half, stop, half, half]) == ["a 0-20 Dam 4"]
 }
 
+test "a run of exactly 5 m is kept, however many rows it's in" {
+  // Each of these speeds takes a whole number of readings over 5 m.
+  (kmh, count) = (each(3, 4, 6, 9, 12, 15, 18, 20, 24), each(1, 2, 3, 5, 6, 10, 15))
+  readings = 1800 * count / kmh
+  row = "a,0,Dam,{kmh},{100 * count},{"1 ".repeat(readings / count)}"
+  expect passes_in(List.filled(count, row[..]))[0].has_long_run
+}
+
 test "a short run on another segment still divides passes" {
   (long, stop) = ("a,0,Dam,18,1,1", "a,0,Dam,0,1,1")
   expect outline([long, stop, "a,0,Spui,4,1,1", stop, long])
