@@ -27,6 +27,7 @@
 - Blank lines are skipped, even above a header. Spaces around a cell or its quotes are dropped, but names otherwise have to match exactly, in case too. A log's cell may be quoted, but can't hold a line break.
 - A log may interleave bikes, but each bike's rows have to be in the order they were ridden. A pass never continues into another file, and a log that's named twice counts twice.
 - A bike is parked below 3 km/h. Its parked row ends its run, whatever load and segment the row names, and another bike's doesn't. A run also ends with its pass.
+- A run of exactly 5 m is kept. That test and the one for a brief pass allow a trillionth for rounding.
 - Passes are divided before their short runs are left out, so GPS that wanders onto another segment still ends a pass. A pass's start is its first row that's kept, and `passes` lists each log's in that order.
 - A pass's average is rounded to a whole mg. If several readings tie for the peak, the first is reported. `peak_reading` counts from 1 within `peak_line`.
 - To find a flat stretch, a pass is cut into equal runs of readings, which are 5 m long at its average pace and have at least 32 readings. One flat stretch drops the whole pass from the gains and scores. `passes` still lists it.

@@ -114,5 +114,5 @@ test "no pass under half its segment's longest changes a gain, in any bit" (seed
 }
 
 fn is_outdone(pass: Pass, others: [Pass]) -> Bool {
-  others.any(other => other.segment == pass.segment and other.meters > 2.0 * pass.meters)
+  others.any(other => other.segment == pass.segment and other.meters / pass.meters > 2.0 + 2e-12)
 }

@@ -74,8 +74,9 @@ spec fn runs_of(rows: [Entry]) -> Runs {
   if last.is_before_stop { Runs { long: runs.long + if_long(open) } } else { Runs { ..runs, open } }
 }
 
+// This is 5 m, less a trillionth for rounding.
 spec fn if_long(run: [Entry]) -> [Entry] {
-  if sums_of(run).meters < 5.0 { [] } else { run }
+  if sums_of(run).meters < 5.0 * 0.999_999_999_999 { [] } else { run }
 }
 
 spec fn long_runs_in(rows: [Entry]) -> [Entry] { runs_of(rows).long + if_long(runs_of(rows).open) }

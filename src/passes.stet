@@ -11,6 +11,9 @@ const load_band_kg = 20
 // A bike's stops cut its pass into *runs*. A shorter one may be just GPS wandering during a stop.
 const min_run_meters = 5.0
 
+// Rows' lengths can add up to a last bit less than they should, and that isn't falling short.
+pub fn falls_short(meters: F64, needed: F64) -> Bool { meters < needed * 0.999_999_999_999 }
+
 // A load changes how the box shakes, so each bike is calibrated once for each band of load.
 pub data Setup { bike: Text, min_load_kg: Int }
 
@@ -512,7 +515,7 @@ fn OpenPass.has_short_run(self) -> Bool {
     prove identical(@rows[start..i + 1], @rows[start..i] + [@rows[i]])
     meters += burst.meters
     if @ends_run(i) {
-      if meters < min_run_meters { return true }
+      if falls_short(meters, min_run_meters) { return true }
       meters = 0.0
       spec start = i + 1
     }
@@ -540,7 +543,7 @@ fn OpenPass.long_runs(self) -> OpenPass {
     to += burst.size
     meters += burst.meters
     if not @ends_run(i) { continue }
-    if not (meters < min_run_meters) {
+    if not falls_short(meters, min_run_meters) {
       prove identical(@rows, @rows[..start] + @rows[start..i + 1] + @rows[i + 1..])
       prove @readings[from..to] == readings_in(@rows[start..i + 1])
       kept.bursts.extend(@bursts[start..i + 1])

@@ -74,7 +74,7 @@ pub fn passes_in(text: [u8], jolt_threshold: u16) -> List<Pass> {
 
     for ride in moving.chunks_by(((_, burst)) => (copy burst.row.segment, band_of(burst.row))) {
       runs = ride.chunks_by(row => row.0).map(run => run.map(row => row.1))
-      long = runs.filter(run => run.sum(burst => burst.meters()) >= 5.0)
+      long = runs.filter(run => run.sum(burst => burst.meters()) >= 5.0 - 5e-12)
       kept = if long.is_empty() { runs.flatten() } else { long.flatten() }
       passes.push(pass_of(kept, jolt_threshold, has_long_run: not long.is_empty()))
     }

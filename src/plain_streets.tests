@@ -63,7 +63,7 @@ fn excess_by_setup(numbered: Numbered, value: fn(Observation) -> F64) -> List<F6
 pub fn gains_of(passes: [Pass]) -> Map<Setup, F64> {
   sound = passes.filter(pass => own_flaw(pass) is none)
   numbered = number(largest_linked_group(sound.filter(pass => {
-    sound.all(other => other.segment != pass.segment or pass.meters >= other.meters / 2.0)
+    sound.all(other => other.segment != pass.segment or pass.meters / other.meters >= 0.5 - 5e-13)
   })))
 
   var solution = List.filled(numbered.setups.size, 0.0)

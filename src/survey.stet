@@ -1,7 +1,7 @@
 // Keeps the little that calibration and scoring need from each pass, so that passes can be dropped
 // as soon as their log has been read.
 import ./flatness { min_mean_square }
-import ./passes { Pass, Setup }
+import ./passes { Pass, Setup, falls_short }
 
 // On a standard random road, mean squared vibration is proportional to speed. So a pass is scaled
 // to this speed before it's compared with another.
@@ -80,7 +80,7 @@ pub fn Survey.add_log(edit self, passes: [Pass]) {
 
 // A brief pass may have met just one bump of its street, so it can't be compared with the others.
 pub fn Survey.is_brief(self, sample: Sample) -> Bool {
-  2.0 * sample.meters < @segments.value_at(sample.street).longest_pass_meters
+  falls_short(sample.meters, @segments.value_at(sample.street).longest_pass_meters / 2.0)
 }
 
 spec fn Survey.is_longest_from(self, passes: [Pass], name: Text, longest: F64) -> Bool {
