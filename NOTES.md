@@ -1,15 +1,7 @@
 # Notes
 
 ## Open questions about the spec
-- **What does a log look like?** The spec gives no format, so README.md defines one: CSV, with a burst of vertical readings in each row. It has a column for the sampling rate, which the spec doesn't mention, because distances need it.
-- **What is a jolt?** Taken as an unbroken run of readings at least 1 g from the pass's average. `--jolt` changes the 1 g.
-- **How rough is an unmeasured street?** Taken as the roughest measured street, or as bad cobbles (1,000 mg) if that's worse. A route over one can still win, and the answer then says so. The stricter reading would never recommend such a route.
-- **How does speed matter?** Mean squared vibration is taken to grow in proportion to speed, as it does on a standard random road. Neither this nor the 1,000 mg has been checked against real rides.
-- **How does load matter?** Each bike is calibrated separately for each 20 kg band of load.
-- **Does a stop end a pass?** Taken as no, or a traffic light would leave a street uncovered. So riding 75 m into a 200 m street, delivering and riding back covers it, with no warning. Positions in the log would settle this.
-- **Is a last line with no line break complete?** Taken as yes, as CSV allows. So a log that's cut inside a reading is accepted: 1012 cut to 1 made a false peak, and took a street from 67 to 105. Refusing such a line would also refuse some whole logs.
-- **Should each meter of a pass count equally?** Each reading does. So if a logger drops from 400 to 25 Hz on a street's rough half, the street scores 430 and not 772. The alternatives are to weight readings by distance, or to start a new pass when the rate changes.
-- **Should a pass with a dead stretch be dropped?** Taken as yes. Scoring its live part would keep more from a sensor that often stalls.
+None.
 
 ## Rules that must always hold
 1. The jolt counts and peak positions that I see are exactly what a plain loop over my readings gives.
@@ -21,16 +13,20 @@
 7. A row that can't be read is refused with its line number, and I never get half an answer.
 
 ## Other rules
-- A load is from 0 to 1,000 kg, a speed from 0 to 100 km/h, and a rate from 1 to 100,000 Hz. A row outside those stops the run, even if it's parked.
+- A log's format is the one that README.md gives. A last line with no line break is accepted as complete.
+- A load is from 0 to 1,000 kg, a speed from 0 to 100 km/h, and a rate from 1 to 100,000 Hz. A row outside those is refused, even if it's parked.
 - A leg is at most 1,000,000 meters and 1,000,000 seconds. Its time is above 0, with at most three decimal places.
 - One leg that's faster than 100 km/h refuses the whole file of routes, with exit code 2. Exactly 100 km/h is allowed. Each leg is judged alone, and any slower time is believed.
 - Blank lines are skipped, even above a header. Spaces around a cell or its quotes are dropped, but names otherwise have to match exactly, in case too. A log's cell may be quoted, but can't hold a line break.
 - A log may interleave bikes, but each bike's rows have to be in the order they were ridden. A pass never continues into another file, and a log that's named twice counts twice.
 - A bike is parked below 3 km/h. Its parked row ends its run, whatever load and segment the row names, and another bike's doesn't. A run also ends with its pass.
-- A run of exactly 5 m is kept. That test and the one for a brief pass allow a trillionth for rounding.
+- A run of exactly 5 m is kept. That limit, and the one for a brief pass, allow a trillionth for rounding.
 - Passes are divided before their short runs are left out, so GPS that wanders onto another segment still ends a pass. A pass's start is its first row that's kept, and `passes` lists each log's in that order.
+- A stop doesn't end a pass, and nor does a change of rate. Each reading counts equally within its pass.
+- A jolt is an unbroken series of readings at least 1 g from the pass's average. `--jolt` changes the 1 g.
+- Mean squared vibration is taken to grow in proportion to speed, and each bike is calibrated separately for each 20 kg band of load.
 - A pass's average is rounded to a whole mg. If several readings tie for the peak, the first is reported. `peak_reading` counts from 1 within `peak_line`.
-- To find a flat stretch, a pass is cut into equal runs of readings, which are 5 m long at its average pace and have at least 32 readings. One flat stretch drops the whole pass from the gains and scores. `passes` still lists it.
+- To find a flat stretch, a pass is cut into stretches with equal numbers of readings, which are 5 m long at its average pace and have at least 32 readings. One flat stretch drops the whole pass from the gains and scores. `passes` still lists it.
 - A segment's longest pass is found over all the logs, and may be by a bike that isn't calibrated. Flat passes and those with no run of 5 m are ignored. A pass of exactly half that length isn't brief.
 - A brief pass whose bike and load have a gain counts in its street's score, in coverage and in the numbers of passes. `longest_m` is the longest pass that counts.
 - In the fit every pass that isn't brief counts equally, and in a street's score each pass counts by its length.
@@ -39,6 +35,7 @@
 - A segment that was only ever parked on isn't listed.
 - All the rows with one route's name are one route. Nothing checks that its legs join up, or that the routes have the same ends.
 - A wait never parts a visit, whatever segment it names, and nor do other routes' rows. A ridden leg on another segment does, however short. A visit's meters are added up to the nearest nanometer.
+- An unmeasured street is charged as the roughest measured one, or as 1,000 mg if that's worse. A route over one may still win, and the answer then says so.
 - Doses are compared as printed, in whole numbers. A tie goes to the route with the least unmeasured street, then the quickest, then the first.
 - A route's meters and unmeasured meters are rounded to the nearest, but anything above 0 shows as at least 1.
 - A route that takes exactly the limit is on time. If none is on time, the table is still printed.

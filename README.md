@@ -38,13 +38,18 @@ A file of **routes** has a row for each leg, with the segment named as in the lo
 
 ## How it scores
 1. Rows below 3 km/h are **parked**, and are dropped. A **pass** is a series of one bike's other rows on one segment, in one 20 kg band of load. A stop doesn't end a pass, but cuts it into **runs**. Runs under 5 m are left out, since GPS wanders while a bike is being loaded. If a pass has no others, `passes` lists it whole.
-2. Each reading's **swing** is its distance from the pass's average. Vector code finds the mean squared swing, the total of the fourth powers and the largest swing, and counts **jolts**: unbroken runs of swings of 1,000 mg or more.
+2. Each reading's **swing** is its distance from the pass's average. Vector code finds the mean squared swing, the total of the fourth powers and the largest swing, and counts **jolts**: unbroken series of swings of 1,000 mg or more.
 3. Passes are scaled to 15 km/h, taking the mean square to be proportional to speed.
 4. Each bike gets a **gain** for each band of load, by a least-squares fit to the streets that it shares with others. A **brief** pass, which is under half as long as the longest on its segment, takes no part in that and links no bikes. The gains' geometric mean is 1, so compare scores only within one set of logs.
 5. A segment's **score** is the fourth root of its mean fourth power, in mg, with the gains divided out. Hard knocks count for more in it than in the `rms` beside it.
 6. A route's **dose** adds up those fourth powers over each leg's time, at that leg's speed, and takes the fourth root. Lower is gentler.
 
 A pass doesn't count if it has no run of 5 m, if any 5 m stretch of it is flat (an rms under 5 mg, as from a dead sensor), or if no chain of shared streets links its bike to the main group. A visit's legs are all **unmeasured** unless one pass that counts covers three quarters of their total length. They're then charged as the roughest measured street, or as bad cobbles (1,000 mg) if that's worse. The speed law and the 1,000 mg haven't been checked against real rides.
+
+## Limits
+- GPS that wanders for 5 m during a stop, or straight into a real ride, still counts as riding.
+- Logs have no positions. So a pass that turns back can seem to cover a street, and a route that goes there and back along one can be called unmeasured.
+- A log that's cut inside its last reading, or that changes its rate within a pass, can skew that pass.
 
 ## Speed
 A month of 20 bikes at 400 Hz is 4.6 billion readings, in 20 GB of logs with 360,000 passes. With the logs in the file cache, on four cores of an AMD EPYC with AVX-512, `streets`, `route` and `passes` each take about 0.6 s, in under 30 MB. Two fifths of that time is the system copying the files. With only AVX2 they take 1.2 s, and on one core 2.2 s. `slow/month.py FOLDER PROGRAM...` makes up such a month, and times and compares programs on it.
