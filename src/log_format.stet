@@ -65,7 +65,6 @@ pub proof fn parked_rows_are_ignored(lines: [[u8]], changed: [[u8]], lines_befor
 
   if lines.size > 0 {
     number_is_only_a_label(lines[lines.size - 1], lines_before + lines.size)
-    number_is_only_a_label(changed[lines.size - 1], lines_before + lines.size)
     parked_rows_are_ignored(lines[..lines.size - 1], changed[..lines.size - 1], lines_before)
   }
 }

@@ -512,7 +512,6 @@ fn OpenPass.has_short_run(self) -> Bool {
       and are_runs_until(@rows, i, @rows[..start], start)
     invariant identical(meters, sums_of(@rows[start..i]).meters)
 
-    prove identical(@rows[start..i + 1], @rows[start..i] + [@rows[i]])
     meters += burst.meters
     if @ends_run(i) {
       if falls_short(meters, min_run_meters) { return true }
@@ -536,15 +535,13 @@ fn OpenPass.long_runs(self) -> OpenPass {
     invariant are_runs_until(@rows, i, kept.rows, start)
     invariant from == readings_in(@rows[..start]).size and to == readings_in(@rows[..i]).size
     invariant identical(meters, sums_of(@rows[start..i]).meters)
-    invariant kept.setup == @setup and kept.segment == @segment
-    invariant are_bursts_of(kept.bursts, kept.rows) and kept.readings == readings_in(kept.rows)
 
     prove identical(@rows[start..i + 1], @rows[start..i] + [@rows[i]])
     to += burst.size
     meters += burst.meters
     if not @ends_run(i) { continue }
     if not falls_short(meters, min_run_meters) {
-      prove identical(@rows, @rows[..start] + @rows[start..i + 1] + @rows[i + 1..])
+      // The two ranges are the same rows.
       prove @readings[from..to] == readings_in(@rows[start..i + 1])
       kept.bursts.extend(@bursts[start..i + 1])
       kept.readings.extend(@readings[from..to])

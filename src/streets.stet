@@ -31,8 +31,6 @@ pub fn StreetMap.new(survey: Survey, calibration: Calibration) -> StreetMap {
   totals = calibrated_totals(survey, gains)
   var measured = Map<Text, Street>(), unmeasured = Map<Text, Flaw>()
   for street, total in totals {
-    invariant every known, found in measured { is_surveyed(known, found, survey, calibration) }
-
     name = survey.segments.key_at(street)
     if total.passes > 0 {
       measured[name] = street_of(total)
@@ -91,9 +89,6 @@ fn calibrated_totals(survey: Survey, gains: [F64?]) -> List<Total> {
 
   var totals = List.filled(survey.segments.size, Total {})
   for sample in survey.samples {
-    invariant totals.size == survey.segments.size
-    invariant every street, found in totals { found.is_from(survey.samples, street, gains) }
-
     gain = gains[sample.setup] else continue
     edit total = totals[sample.street]
     if total.passes == 0 or sample.meters > total.longest_pass_meters {

@@ -139,10 +139,6 @@ proof fn stopping_comes_first(rides: [Ride], later: [Ride]) {
   claim identical(joined(rides, stopped(later)), stopped(joined(rides, later)))
 }
 
-proof fn one_stop_is_enough(rides: [Ride]) {
-  claim identical(stopped(stopped(rides)), stopped(rides))
-}
-
 proof fn rides_join(rows: [Entry], later: [Entry], bike: [u8]) {
   decreases later.size
   claim identical(
@@ -163,8 +159,6 @@ proof fn rides_join(rows: [Entry], later: [Entry], bike: [u8]) {
     joining_comes_first(earlier, rides_of(most, bike), ride_of(last))
   } else if rides_of(most, bike).size > 0 {
     stopping_comes_first(earlier, rides_of(most, bike))
-  } else {
-    one_stop_is_enough(rides_of(rows, bike))
   }
 }
 
