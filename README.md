@@ -52,9 +52,9 @@ A pass doesn't count if it has no run of 5 m, if any 5 m stretch of it is flat (
 - A log that's cut inside its last reading, or that changes its rate within a pass, can skew that pass.
 
 ## Speed
-A month of 20 bikes at 400 Hz is 4.6 billion readings, in 20 GB of logs with 360,000 passes. With the logs in the file cache, on four cores of an AMD EPYC with AVX-512, `streets`, `route` and `passes` each take about 0.6 s, in under 30 MB. Two fifths of that time is the system copying the files. With only AVX2 they take 1.2 s, and on one core 2.2 s. `slow/month.py FOLDER PROGRAM...` makes up such a month, and times and compares programs on it.
+A month of 20 bikes at 400 Hz is 4.6 billion readings, in 20 GB of logs with 360,000 passes. With the logs in the file cache, on four cores of an AMD EPYC with AVX-512, `streets`, `route` and `passes` each take about 0.6 s, in about 30 MB. Two fifths of that time is the system copying the files. With only AVX2 they take 1.2 s, and on one core 2.2 s. `slow/month.py FOLDER PROGRAM...` makes up such a month, and times and compares programs on it.
 
-Memory grows by up to 44 bytes for each pass, and the log that's being read takes a few hundred for each of its own. Rows with quoted cells take about three times as long, and readings with tabs or plus signs over ten times.
+Memory grows by about 44 bytes for each pass, and the log that's being read takes a few hundred for each of its own. A pass's readings are held until it ends, and are then copied once if it has a run to leave out. Rows with quoted cells take about three times as long, and readings with tabs or plus signs over ten times.
 
 ## What's proved, and what's tested
 Each proof covers every input on which the code returns. src/log_format.stet says what a log's lines mean, and src/pass_rules.stet says which passes they make.
@@ -72,7 +72,7 @@ Only tested:
 
 **Parked vibration never counts.** Proved:
 - All that a log's passes take from a row below 3 km/h is that its bike stopped there. Swapping it for any other parked row of that bike changes nothing that they're made from.
-- A pass that has a run of 5 m or more is made from those runs alone, and any other pass is never counted on its street.
+- A pass that has a run of 5 m or more is made from those runs alone, and any other pass is dropped before calibration and scoring.
 - Calibration and scoring can't read a log for themselves.
 
 Only tested: no reading in a parked row or a run under 5 m changes a gain or a score that's printed.
@@ -81,9 +81,9 @@ Only tested: no reading in a parked row or a run under 5 m changes a gain or a s
 - A street is only measured if it has a pass with a run of at least 5 m and no flat stretch. It only covers a visit if a single such pass is at least three quarters of the legs' total length.
 - A route's dose charges each leg of a visit that isn't covered at least 1,000 mg, and at least every measured street's score. It charges the others their own street's.
 
-That compares lengths alone, since logs have no positions.
+That compares lengths alone, since logs have no positions. A run may be short by a trillionth, and a visit's total is rounded to a nanometer.
 
-Only tested: that splitting a leg changes neither the dose nor the unmeasured meters, that a sensor that's dead for 10 m (and 64 readings) at a steady speed always makes a flat stretch, which bikes are linked to the main group, and that a higher score never makes a lower dose in floating point.
+Only tested: that splitting a leg into parts at the same speed changes neither the dose nor the unmeasured meters, that a sensor that's dead for 10 m (and 64 readings) at a steady speed always makes a flat stretch, which bikes are linked to the main group, and that a higher score never makes a lower dose in floating point.
 
 **A recommended route fits the limit.** Proved:
 - The legs of the route that's passed on to be printed, waits included, add up to no more than `--within`.
