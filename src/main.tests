@@ -183,7 +183,14 @@ test "the unmeasured meters are shown as a part of the meters" (seed: u32) with 
       output.lines()[1].split(',').map(n => n.to_int()) else panic("the table has the route")
 
     expect unmeasured <= meters
-    expect (unmeasured > 0) == legs.any(((segment, tenths)) => segment == "Steeg" and tenths > 0)
+
+    // Brick's pass is 100 m, which covers a visit of up to 133.3 m.
+    visits = legs
+      .filter(leg => leg.1 > 0)
+      .chunks_by(leg => leg.0)
+      .map(visit => (visit[0].0, visit.sum(leg => leg.1)))
+    expect (unmeasured > 0)
+      == visits.any(((segment, tenths)) => segment == "Steeg" or tenths > 1333)
     if legs.all(leg => leg.0 == "Steeg") { expect unmeasured == meters }
   })
 }
