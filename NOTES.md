@@ -11,6 +11,9 @@ None.
 5. If any proposed route is on time I get one, and no other that's on time is gentler.
 6. A street doesn't look rougher just because a faster rider or a stiffer bike measured it. No reading in a pass under half its segment's longest changes a gain.
 7. A row that can't be read is refused with its line number, and I never get half an answer.
+8. At most a quarter of a street's passes that aren't brief are ever set aside, and never a pass whose own score is lower than one that's kept there.
+9. `odd` lists every pass that's set aside, and no other.
+10. An odd pass measures nothing: so long as the same passes are odd, none of its readings changes a gain, a street's score or a dose.
 
 ## Other rules
 - A log's format is the one that README.md gives. A last line with no line break is accepted as complete.
@@ -27,11 +30,16 @@ None.
 - Mean squared vibration is taken to grow in proportion to speed, and each bike is calibrated separately for each 20 kg band of load.
 - A pass's average is rounded to a whole mg. If several readings tie for the peak, the first is reported. `peak_reading` counts from 1 within `peak_line`.
 - To find a flat stretch, a pass is cut into stretches with equal numbers of readings, which are 5 m long at its average pace and have at least 32 readings. One flat stretch drops the whole pass from the gains and scores. `passes` still lists it.
-- A segment's longest pass is found over all the logs, and may be by a bike that isn't calibrated. Flat passes and those with no run of 5 m are ignored. A pass of exactly half that length isn't brief.
-- A brief pass whose bike and load have a gain counts in its street's score, in coverage and in the numbers of passes. `longest_m` is the longest pass that counts.
-- In the fit every pass that isn't brief counts equally, and in a street's score each pass counts by its length.
+- A segment's longest pass is found over all the logs, and may be odd, or by a bike that isn't calibrated. Flat passes and those with no run of 5 m are ignored. A pass of exactly half that length isn't brief.
+- A brief pass that isn't odd, and whose bike and load have a gain, counts in its street's score, in coverage and in the numbers of passes. `longest_m` is the longest pass that counts.
+- In a fit every pass that takes part counts equally, and in a street's score each pass counts by its length.
 - The main group of bikes is the one that covers the most segments with passes that aren't brief, or in a tie, the one with the first segment by name.
-- If a gain is over a million, or under a millionth, the logs are refused.
+- If a gain is over a million, or under a millionth, in either fit, the logs are refused, by `odd` too. With `--keep-odd` there's only the first fit.
+- The `score` and `usual` that `odd` prints use the first fit's gains, so they needn't be on the scale of `streets`.
+- A pass that stops counting because its bike is no longer calibrated hasn't been set aside, and `odd` doesn't list it.
+- If another group of bikes becomes the main one in the second fit, its passes count without being judged.
+- The advice names a ridden street that had odd passes even if that street is now unknown.
+- `--keep-odd` comes after the command's name, as `--jolt` and `--routes` do.
 - A segment that was only ever parked on isn't listed.
 - All the rows with one route's name are one route. Nothing checks that its legs join up, or that the routes have the same ends.
 - A wait never parts a visit, whatever segment it names, and nor do other routes' rows. A ridden leg on another segment does, however short. A visit's meters are added up to the nearest nanometer.
