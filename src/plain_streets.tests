@@ -1,5 +1,6 @@
-// The plain version of survey, calibration, fit and streets, for the tests to compare them with. It
-// keeps every pass. Its sums are in the same order as theirs, so the two agree to the last bit.
+// The plain version of survey, calibration, fit, odd_passes and streets, for the tests to compare
+// them with. It keeps every pass. Its sums are in the same order as theirs, so the two agree to the
+// last bit.
 import graph { UnionFind }
 import math
 import ./passes { Pass, Setup }
@@ -60,11 +61,17 @@ fn excess_by_setup(numbered: Numbered, value: fn(Observation) -> F64) -> List<F6
   excess
 }
 
+fn is_brief(pass: Pass, all: [Pass]) -> Bool {
+  all.any(other => {
+    other.segment == pass.segment
+      and own_flaw(other) is none
+      and pass.meters / other.meters < 0.5 - 5e-13
+  })
+}
+
 pub fn gains_of(passes: [Pass]) -> Map<Setup, F64> {
   sound = passes.filter(pass => own_flaw(pass) is none)
-  numbered = number(largest_linked_group(sound.filter(pass => {
-    sound.all(other => other.segment != pass.segment or pass.meters / other.meters >= 0.5 - 5e-13)
-  })))
+  numbered = number(largest_linked_group(sound.filter(pass => not is_brief(pass, passes))))
 
   var solution = List.filled(numbered.setups.size, 0.0)
   var residual = excess_by_setup(numbered, seen => seen.level)
@@ -87,6 +94,27 @@ pub fn gains_of(passes: [Pass]) -> Map<Setup, F64> {
 
   average = math.sum(solution) / F64(solution.size)
   Map.of_pairs(numbered.setups.map((setup, i) => (setup, (solution[i] - average).exp())))
+}
+
+// Returns the own score and the usual score of each odd pass, by its position.
+pub fn odd_in(passes: [Pass]) -> Map<Size, (Int, Int)> {
+  gains = gains_of(passes)
+  var scores = Map<Size, Int>(), odd = Map<Size, (Int, Int)>()
+  for i, pass in passes {
+    if own_flaw(pass) is none and gains.has(pass.setup) {
+      scores[i] = street_of([pass], gains).score
+    }
+  }
+
+  compared = scores.keys().filter(i => not is_brief(passes[i], passes))
+  for i, score in scores {
+    others = compared.filter(j => passes[j].segment == passes[i].segment).map(j => scores[j])
+    if others.size < 4 { continue }
+    usual = others.sorted().reversed()[others.size / 4..].max() else panic("some are left")
+    if score > usual + usual { odd[i] = (score, usual) }
+  }
+
+  odd
 }
 
 // Returns the measured streets and the unmeasured.

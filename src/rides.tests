@@ -27,6 +27,32 @@ pub fn any_rows(edit rng: random.Rng) -> List<Text> {
   })
 }
 
+// Returns rows that ride a few streets often enough to have odd passes. Some passes are brief or
+// flat, scores often tie or are just twice another, and each bike keeps to a few of the streets.
+pub fn any_busy_rows(edit rng: random.Rng) -> List<Text> {
+  bikes = rng.between(1, 4)
+  List
+    .filled_by(rng.below(60), _ => {
+      bike = rng.below(1 + rng.below(bikes))
+      street = 2 * bike + rng.below(3)
+      swings: List<Int> = if rng.below(5) == 0 {
+        [0, 20, 200, 201, 900, 9000]
+      } else {
+        [90, 100, 100]
+      }
+
+      swing = swings[rng.below(swings.size)]
+      readings = "{1000 + swing} {1000 - swing} ".repeat(rng.between(2, 3))
+
+      // The flat row ends the pass, even if the bike's next is on the same street.
+      [
+        "bike {bike},0,street {street},{[15, 15, 15, 12, 20][rng.below(5)]},1,{readings}",
+        ride("bike {bike}", "Depot", 0),
+      ].list()
+    })
+    .flatten()
+}
+
 pub fn recorder_of(text: Str, jolt_threshold: u16) -> Recorder {
   var parser = Parser(), recorder = Recorder(jolt_threshold)
   _ = recorder.record("{text}\n", 0, edit parser)

@@ -83,6 +83,21 @@ type Total {
   fourths: F64 = 0.0,
 }
 
+fn Total.add(edit self, sample: Sample, gain: F64) {
+  if @passes == 0 or sample.meters > @longest_pass_meters { @longest_pass_meters = sample.meters }
+  @passes += 1
+  @meters += sample.meters
+  @squares += sample.meters * sample.mean_square / gain.powi(2)
+  @fourths += sample.meters * sample.mean_fourth / gain.powi(4)
+}
+
+// Returns what a street would score from this pass alone.
+pub fn own_score(sample: Sample, gain: F64) -> Int {
+  var total = Total {}
+  total.add(sample, gain)
+  street_of(total).score
+}
+
 fn calibrated_totals(survey: Survey, gains: [F64?]) -> List<Total> {
   claim result.size == survey.segments.size
   claim every street, total in result { total.is_from(survey.samples, street, gains) }
@@ -90,15 +105,7 @@ fn calibrated_totals(survey: Survey, gains: [F64?]) -> List<Total> {
   var totals = List.filled(survey.segments.size, Total {})
   for sample in survey.samples {
     gain = gains[sample.setup] else continue
-    edit total = totals[sample.street]
-    if total.passes == 0 or sample.meters > total.longest_pass_meters {
-      total.longest_pass_meters = sample.meters
-    }
-
-    total.passes += 1
-    total.meters += sample.meters
-    total.squares += sample.meters * sample.mean_square / gain.powi(2)
-    total.fourths += sample.meters * sample.mean_fourth / gain.powi(4)
+    totals[sample.street].add(sample, gain)
   }
 
   totals

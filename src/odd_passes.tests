@@ -1,0 +1,55 @@
+import random
+import ./plain_streets
+import ./rides { any_busy_rows, any_rows, passes_of, ride, survey_of }
+
+expect usual_score([]) is none
+expect usual_score([1, 2, 900]) is none
+expect usual_score([4, 1, 3, 2]) == 3
+expect usual_score([7, 6, 5, 4, 3, 2, 1]) == 6
+expect usual_score([8, 7, 6, 5, 4, 3, 2, 1]) == 6
+expect usual_score([9, 1, 9, 1]) == 9
+
+// Returns a pass of this many rows for each swing. A flat pass elsewhere ends each.
+fn laps(bike: Str, segment: Str, swings: [Int], rows: Size = 1) -> List<Text> {
+  swings.flat_map(swing => List.filled(rows, ride(bike, segment, swing)) + [ride(bike, "Depot", 0)])
+}
+
+fn odd_in(rows: [Text]) -> List<(Int, Int)> {
+  survey = survey_of(rows)
+  find(survey, Calibration(survey)).map(odd => (odd.score, odd.usual))
+}
+
+test "a pass is odd if it's over twice the usual, and not if it's exactly twice, or gentle" {
+  expect odd_in(laps("a", "Dam", [100, 201, 90, 80])) == [(201, 100)]
+  expect odd_in(laps("a", "Dam", [100, each(200, 5), 90, 80])) == []
+  expect odd_in([]) == []
+}
+
+test "scores are compared in whole mg" {
+  // At 14.9 km/h the own score is 200.67, and at 14.95 it's 200.33.
+  usual = laps("a", "Dam", [100, 100, 100])
+  expect odd_in(usual + [ride("a", "Dam", 200, kmh: 14.9)]) == [(201, 100)]
+  expect odd_in(usual + [ride("a", "Dam", 200, kmh: 14.95)]) == []
+}
+
+test "a brief pass can be odd, but isn't one of the four and doesn't change what's usual" {
+  brief = laps("a", "Dam", [900, 800, 150])
+  expect odd_in(brief + laps("a", "Dam", [100, 100, 100], rows: 3)) == []
+  expect odd_in(brief + laps("a", "Dam", [100, 100, 100, 100], rows: 3)) == [(900, 100), (800, 100)]
+}
+
+test "a pass that doesn't count isn't judged, and isn't one of the four" {
+  expect odd_in(laps("a", "Dam", [100, 100, 0, 900])) == []
+  expect odd_in(laps("a", "Dam", [100, 100, 100, 100], rows: 3) + laps("loner", "Dam", [900])) == []
+}
+
+test "a stiff bike or a fast rider isn't odd" {
+  other = each(ride("stiff", "Dam", 900), ride("a", "Dam", 240, kmh: 86.4))
+  expect odd_in(laps("a", "Dam", [100, 100, 100, 100], rows: each(2, 3)) + [other]) == []
+}
+
+test "any log has the plain version's odd passes" (seed: u32) {
+  var rng = random.new(seed)
+  rows = any_busy_rows(edit rng) + any_rows(edit rng).first_items(rng.below(10))
+  expect odd_in(rows) == plain_streets.odd_in(passes_of(rows)).values()
+}
