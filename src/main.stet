@@ -5,6 +5,7 @@ import system
 import ./calibration { Calibration }
 import ./listing { Listing }
 import ./log_files
+import ./odd_passes
 import ./passes { Pass }
 import ./report
 import ./routes { Route }
@@ -32,8 +33,8 @@ data Options {
 
 type Command =
   | passes(logs: Logs, PassOptions)  // list each ride along a segment, with its vibration
-  | bikes(logs: Logs)                // list how hard each bike shakes, beside a typical one
-  | streets(logs: Logs)              // score each segment, roughest first
+  | bikes(logs: Logs, MapOptions)    // list how hard each bike shakes, beside a typical one
+  | streets(logs: Logs, MapOptions)  // score each segment, roughest first
   | route(logs: Logs, RouteOptions)  // pick the gentlest proposed route that's on time
 
 type Logs = List<cli.FileOrDash> where it.size > 0
@@ -43,13 +44,19 @@ data PassOptions {
   jolt: JoltThreshold = default_jolt_mg,  // the smallest swing that counts as a jolt, in mg
 }
 
+data MapOptions {
+  keep_odd: Bool,  // count the odd passes too
+}
+
 data RouteOptions {
   routes: cli.File,  // CSV with the columns route, segment, meters and seconds
   limit: Duration,   // the time limit, such as 90s or 12m
+  keep_odd: Bool,    // count the odd passes too
 }
 
 Options is cli.Cli { command as "COMMAND" }
 PassOptions is cli.Cli { jolt as "--jolt MG" }
+MapOptions is cli.Cli
 RouteOptions is cli.Cli { routes as "--routes FILE", limit as "--within TIME" }
 
 type Failure = all_late(Text) | bad_input(Text) | lost_output(Text)
@@ -73,14 +80,22 @@ fn fold_logs<S: Owned>(
   }
 }
 
-fn calibrate(files: Logs) -> (Survey, Calibration) {
-  survey = fold_logs(files, no_jolts, Survey(), (edit so_far, _, passes) => so_far.add_log(passes))
-  calibration = Calibration(survey) catch e { fail Failure.bad_input("{e}") }
-  (survey, calibration)
+fn read_survey(files: Logs) -> Survey {
+  fold_logs(files, no_jolts, Survey(), (edit so_far, _, passes) => so_far.add_log(passes))
 }
 
-fn map_streets(files: Logs) -> StreetMap {
-  (survey, calibration) = calibrate(files)
+fn calibrate(take survey: Survey, keep_odd: Bool) -> (Survey, Calibration) {
+  {
+    var calibration = Calibration(survey)
+    if not keep_odd { _ = odd_passes.set_aside(edit survey, edit calibration) }
+    (survey, calibration)
+  } catch e {
+    fail Failure.bad_input("{e}")
+  }
+}
+
+fn map_streets(files: Logs, keep_odd: Bool) -> StreetMap {
+  (survey, calibration) = calibrate(read_survey(files), keep_odd)
   StreetMap(survey, calibration)
 }
 
@@ -121,7 +136,7 @@ fn advise(files: Logs, options: RouteOptions, as_csv: Bool) {
   quickest = proposed.min_by(route => route.seconds())
     else fail Failure.bad_input("{options.routes.text()}: there are no routes")
 
-  map = map_streets(files)
+  map = map_streets(files, options.keep_odd)
   recommended = routes.recommend(proposed, map, options.limit)
   print(report.routes_table(proposed, map, options.limit, recommended).render(as_csv))
   chosen = recommended else fail Failure.all_late(report.all_late(quickest, options.limit))
@@ -131,11 +146,13 @@ fn advise(files: Logs, options: RouteOptions, as_csv: Bool) {
 fn run(options: Options) {
   match options.command {
     :passes(files, chosen) => list_passes(files, chosen.jolt, options.csv)
-    :bikes(files) => {
-      (survey, calibration) = calibrate(files)
+    :bikes(files, chosen) => {
+      (survey, calibration) = calibrate(read_survey(files), chosen.keep_odd)
       print(report.bikes_table(survey, calibration).render(options.csv))
     }
-    :streets(files) => print(report.streets_table(map_streets(files)).render(options.csv))
+    :streets(files, chosen) => {
+      print(report.streets_table(map_streets(files, chosen.keep_odd)).render(options.csv))
+    }
     :route(files, chosen) => advise(files, chosen, options.csv)
   }
 }

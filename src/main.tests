@@ -1,7 +1,7 @@
 // These tests run the real main on a simulated machine.
 import random
 import server/scenarios { CommandResult, run_command, write_file }
-import ./rides { any_rows, ride }
+import ./rides { any_rows, knock, laps, ride }
 
 const header = "bike,load_kg,segment,speed_kmh,rate_hz,readings_mg\n"
 
@@ -472,5 +472,102 @@ test "a route that can't be ridden is refused, and not called on time" with scen
     write_routes(["canal,Singel,100,24", "canal,Haarlemmerdijk,1000,4"])
     expect run_command("route log --routes routes --within 1m")
       == refused("routes: the leg is faster than 100 km/h, on line 3")
+  })
+}
+
+// Returns a pass of 50 m for each segment and swing.
+fn tour(bike: Str, stops: [(Str, Int)]) -> List<Text> {
+  stops.map(((segment, swing)) => shaken("{bike},25,{segment},15,1", swing, 12))
+}
+
+fn with_kerb(scene: fn()) {
+  with_tool(() => {
+    rounds = [100, 100, 1500].flat_map(swing => tour("tulp", [("Asphalt", swing), ("Brick", 300)]))
+    write_log("log", rounds + tour("tulp", [("Asphalt", 100)]))
+    write_routes(["smooth,Asphalt,50,12", "bumpy,Brick,50,12", "alley,Steeg,50,12"])
+    scene()
+  })
+}
+
+test "one kerb doesn't send the cake over brick" with scenarios {
+  with_kerb(() => {
+    expect run_command("route log --routes routes --within 30s") == printed([
+      "route   seconds  meters  unmeasured_m  dose  verdict",
+      "smooth       12      50             0   186  recommended",
+      "bumpy        12      50             0   558  on time",
+      "alley        12      50            50  1861  on time",
+      "",
+      "Take smooth: 12s of the 30s allowed.",
+    ])
+  })
+}
+
+test "--keep-odd counts every pass" with scenarios {
+  with_kerb(() => {
+    expect run_command("route log --routes routes --within 30s --keep-odd") == printed([
+      "route   seconds  meters  unmeasured_m  dose  verdict",
+      "smooth       12      50             0  1975  on time",
+      "bumpy        12      50             0   558  recommended",
+      "alley        12      50            50  1975  on time",
+      "",
+      "Take bumpy: 12s of the 30s allowed.",
+    ])
+    expect run_command("streets log --csv --keep-odd")
+      == printed([streets_heading, "Asphalt,1061,755,4,50,", "Brick,300,300,3,50,"])
+    expect run_command("bikes --keep-odd log --csv")
+      == printed(["bike,load_kg,gain,passes", "tulp,20-40,1.00,7"])
+
+    refusal = run_command("passes log --keep-odd")
+    expect refusal.exit_code == 2 and refusal.stdout == ""
+  })
+}
+
+// Each bike has an odd pass on Dam. Tulp's is brief, and molen's has a stop in it.
+fn two_mishaps() -> (List<Text>, List<Text>) {
+  tulp =
+    tour("tulp", [("Dam", 100), ("Spui", 200)]).repeat(3) + [shaken("tulp,25,Dam,15,1", 700, 2)]
+  molen = tour("molen", [("Dam", 200), ("Spui", 400)]) + [
+    shaken("molen,25,Dam,15,1", 200, 6),
+    "molen,25,Dam,0,1,9000 -9000",
+    "molen,25,Dam,15,1,1200 800 7000 -5000 1200 800",
+    shaken("molen,25,Spui,60,1", 800, 4),
+    shaken("molen,25,Kade,15,1", 1200, 12),
+  ]
+
+  (tulp, molen)
+}
+
+test "bikes are calibrated again without their odd passes" with scenarios {
+  with_tool(() => {
+    (tulp, molen) = two_mishaps()
+    write_log("tulp.csv", tulp)
+    write_log("molen.csv", molen)
+    expect run_command("bikes tulp.csv molen.csv --csv")
+      == printed(["bike,load_kg,gain,passes", "molen,20-40,1.41,4", "tulp,20-40,0.71,6"])
+  })
+}
+
+test "a bike whose only pass is odd is still listed" with scenarios {
+  with_tool(() => {
+    write_log("log", laps("a", "Dam", [100, 100, 100]) + [knock("b", "Dam")])
+    expect run_command("bikes log --csv")
+      == printed(["bike,load_kg,gain,passes", "a,0-20,1.00,3", "b,0-20,unknown,0"])
+  })
+}
+
+test "a gain that's only wild in the second fit refuses the logs" with scenarios {
+  with_tool(() => {
+    // Each bike of a chain shakes 900 times less than the last. One more at each end keeps the
+    // gains centered, until the soft one loses its only link.
+    var rows = laps("4", "end", [100, 100, 100]) + [knock("soft", "end")]
+    rows.extend([ride("0", "start", 100), ride("stiff", "start", 100)])
+    for i in 0..4 {
+      rows.extend([ride("{i}", "s{i}", 9000), ride("{i + 1}", "s{i}", 10)])
+    }
+
+    write_log("log", rows)
+    expect run_command("bikes log --keep-odd").exit_code == 0
+    expect run_command(each("bikes log", "streets log"))
+      == refused("4 with 0-20 kg is over a million times off from the other bikes")
   })
 }

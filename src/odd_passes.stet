@@ -7,6 +7,14 @@ import ./survey { Sample, Survey }
 // `position` is among the survey's samples, as they were when it was judged.
 pub data OddPass { position: Size, sample: Sample, score: Int, usual: Int }
 
+// Takes the odd passes out of the survey, calibrates again without them, and returns them in order.
+pub fn set_aside(edit survey: Survey, edit calibration: Calibration) -> List<OddPass> {
+  odd = find(survey, calibration)
+  survey.set_aside(Set.of(odd.map(pass => pass.position)))
+  calibration = Calibration(survey)
+  odd
+}
+
 // Only the passes that count with this calibration are judged.
 fn find(survey: Survey, calibration: Calibration) -> List<OddPass> {
   gains = survey.setups.map((setup, _) => calibration.gain(setup))

@@ -1,6 +1,7 @@
 import random
 import ./plain_streets
-import ./rides { any_busy_rows, any_rows, passes_of, ride, survey_of }
+import ./rides { any_busy_rows, any_rows, laps, passes_of, ride, splitting_group, survey_of }
+import ./streets { StreetMap }
 
 expect usual_score([]) is none
 expect usual_score([1, 2, 900]) is none
@@ -8,11 +9,6 @@ expect usual_score([4, 1, 3, 2]) == 3
 expect usual_score([7, 6, 5, 4, 3, 2, 1]) == 6
 expect usual_score([8, 7, 6, 5, 4, 3, 2, 1]) == 6
 expect usual_score([9, 1, 9, 1]) == 9
-
-// Returns a pass of this many rows for each swing. A flat pass elsewhere ends each.
-fn laps(bike: Str, segment: Str, swings: [Int], rows: Size = 1) -> List<Text> {
-  swings.flat_map(swing => List.filled(rows, ride(bike, segment, swing)) + [ride(bike, "Depot", 0)])
-}
 
 fn odd_in(rows: [Text]) -> List<(Int, Int)> {
   survey = survey_of(rows)
@@ -52,4 +48,45 @@ test "any log has the plain version's odd passes" (seed: u32) {
   var rng = random.new(seed)
   rows = any_busy_rows(edit rng) + any_rows(edit rng).first_items(rng.below(10))
   expect odd_in(rows) == plain_streets.odd_in(passes_of(rows)).values()
+}
+
+// Returns the survey and the calibration without the odd passes, and those passes.
+fn judged(rows: [Text]) -> (Survey, Calibration, List<OddPass>) {
+  var survey = survey_of(rows), calibration = Calibration(survey)
+  odd = set_aside(edit survey, edit calibration)
+  (survey, calibration, odd)
+}
+
+fn map_without_odd(rows: [Text]) -> StreetMap {
+  (survey, calibration, _) = judged(rows)
+  StreetMap(survey, calibration)
+}
+
+test "a pass stays brief when the longest is set aside, so it still links no bike" {
+  map = map_without_odd(
+    laps("a", "Dam", [100, 100, 100], rows: 3)
+      + laps("a", "Dam", [900], rows: 5)
+      + laps("b", "Dam", [100], rows: 2)
+      + laps("b", "Spui", [100])
+  )
+
+  expect map.measured["Dam"].passes == 3 and map.unmeasured["Spui"] == :unlinked
+}
+
+test "another group can become the main one, and its passes aren't judged" {
+  map = map_without_odd(splitting_group())
+  expect map.measured.map((segment, street) => "{segment} {street.passes}") == ["Rokin 4", "Spui 1"]
+}
+
+test "any log has the plain version's gains and streets, without its odd passes" (seed: u32) {
+  var rng = random.new(seed)
+  rows = any_busy_rows(edit rng) + any_rows(edit rng).first_items(rng.below(10))
+  (survey, calibration, _) = judged(rows)
+  map = StreetMap(survey, calibration)
+
+  passes = passes_of(rows)
+  odd = plain_streets.odd_in(passes).keys()
+  gains = plain_streets.gains_of(passes, odd)
+  expect passes.all(pass => calibration.gain(pass.setup) == gains.get(pass.setup))
+  expect (map.measured, map.unmeasured) == plain_streets.streets_of(passes, odd)
 }

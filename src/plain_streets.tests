@@ -69,8 +69,17 @@ fn is_brief(pass: Pass, all: [Pass]) -> Bool {
   })
 }
 
-pub fn gains_of(passes: [Pass]) -> Map<Setup, F64> {
-  sound = passes.filter(pass => own_flaw(pass) is none)
+fn without(passes: [Pass], positions: [Size]) -> List<Pass> {
+  var kept = List<Pass>()
+  for i, pass in passes {
+    if not positions.has(i) { kept.push(pass) }
+  }
+
+  kept
+}
+
+pub fn gains_of(passes: [Pass], odd: [Size] = []) -> Map<Setup, F64> {
+  sound = without(passes, odd).filter(pass => own_flaw(pass) is none)
   numbered = number(largest_linked_group(sound.filter(pass => not is_brief(pass, passes))))
 
   var solution = List.filled(numbered.setups.size, 0.0)
@@ -118,11 +127,12 @@ pub fn odd_in(passes: [Pass]) -> Map<Size, (Int, Int)> {
 }
 
 // Returns the measured streets and the unmeasured.
-pub fn streets_of(passes: [Pass]) -> (Map<Text, Street>, Map<Text, Flaw>) {
-  gains = gains_of(passes)
+pub fn streets_of(passes: [Pass], odd: [Size] = []) -> (Map<Text, Street>, Map<Text, Flaw>) {
+  gains = gains_of(passes, odd)
+  kept = without(passes, odd).filter(pass => own_flaw(pass) is none and gains.has(pass.setup))
   var measured = Map<Text, Street>(), unmeasured = Map<Text, Flaw>()
   for segment, all in passes.group_by(pass => copy pass.segment) {
-    counted = all.filter(pass => own_flaw(pass) is none and gains.has(pass.setup))
+    counted = kept.filter(pass => pass.segment == segment)
     if counted.is_empty() {
       unmeasured[segment] = own_flaw(all[all.size - 1]) else :unlinked
     } else {

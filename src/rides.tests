@@ -11,6 +11,26 @@ pub fn ride(bike: Str, segment: Str, swing: Int, kmh: F64 = 15.0, load_kg: Int =
   "{bike},{load_kg},{segment},{kmh},1,{1000 + swing} {1000 - swing}"
 }
 
+// Returns a row as long as a `ride`, with an rms of 100 and a score of 224. Gains are fitted to the
+// rms, so this stands out even if it's its bike's only pass.
+pub fn knock(bike: Str, segment: Str) -> Text {
+  "{bike},0,{segment},15,25,1500 {"1000 ".repeat(48)}500"
+}
+
+// Returns a pass of this many rows for each swing. A flat pass elsewhere ends each.
+pub fn laps(bike: Str, segment: Str, swings: [Int], rows: Size = 1) -> List<Text> {
+  swings.flat_map(swing => List.filled(rows, ride(bike, segment, swing)) + [ride(bike, "Depot", 0)])
+}
+
+// The group of a and b ties with c's, and is the main one until its only link is set aside.
+pub fn splitting_group() -> List<Text> {
+  laps("a", "Dam", [100, 100, 100])
+    + [knock("b", "Dam")]
+    + laps("b", "Kade", [100])
+    + laps("c", "Rokin", [100, 100, 100, 900])
+    + laps("c", "Spui", [100])
+}
+
 // Returns valid rows, with few enough names that bikes meet and come back to the same streets.
 pub fn any_rows(edit rng: random.Rng) -> List<Text> {
   bikes = 1 + rng.below(4)
@@ -31,26 +51,17 @@ pub fn any_rows(edit rng: random.Rng) -> List<Text> {
 // flat, scores often tie or are just twice another, and each bike keeps to a few of the streets.
 pub fn any_busy_rows(edit rng: random.Rng) -> List<Text> {
   bikes = rng.between(1, 4)
-  List
-    .filled_by(rng.below(60), _ => {
-      bike = rng.below(1 + rng.below(bikes))
-      street = 2 * bike + rng.below(3)
-      swings: List<Int> = if rng.below(5) == 0 {
-        [0, 20, 200, 201, 900, 9000]
-      } else {
-        [90, 100, 100]
-      }
+  var rows = List<Text>()
+  for _ in 0..rng.below(60) {
+    number = rng.below(1 + rng.below(bikes))
+    (bike, street) = ("bike {number}", "street {2 * number + rng.below(3)}")
+    swing = if rng.below(5) == 0 { [0, 20, 90, 200, 201, 900, 9000][rng.below(7)] } else { 100 }
+    kmh = [15.0, 15.0, 15.0, 10.0, 24.0][rng.below(5)]
+    row = if rng.below(10) == 0 { knock(bike, street) } else { ride(bike, street, swing, kmh) }
+    rows.append(List.filled(rng.between(2, 3), row) + [ride(bike, "Depot", 0)])
+  }
 
-      swing = swings[rng.below(swings.size)]
-      readings = "{1000 + swing} {1000 - swing} ".repeat(rng.between(2, 3))
-
-      // The flat row ends the pass, even if the bike's next is on the same street.
-      [
-        "bike {bike},0,street {street},{[15, 15, 15, 12, 20][rng.below(5)]},1,{readings}",
-        ride("bike {bike}", "Depot", 0),
-      ].list()
-    })
-    .flatten()
+  rows
 }
 
 pub fn recorder_of(text: Str, jolt_threshold: u16) -> Recorder {

@@ -25,7 +25,7 @@ pub data Sample { setup: u32, street: u32, meters: F64, mean_square: F64, mean_f
 
 // Setups and segments are numbered by their positions in the maps.
 pub type Survey {
-  pub readonly setups: Map<Setup, Size> = Map(),  // with their numbers of sound passes
+  pub readonly setups: Map<Setup, Size> = Map(),  // with their numbers of samples
   pub readonly flawed_setups: Set<Setup> = Set(),
   pub readonly segments: Map<Text, Segment> = Map(),
   pub readonly samples: List<Sample> = [],
@@ -76,6 +76,23 @@ pub fn Survey.add_log(edit self, passes: [Pass]) {
       mean_fourth,
     })
   }
+}
+
+// Drops the samples at these positions. Each segment keeps its longest pass's length, so the same
+// passes are brief as before.
+pub fn Survey.set_aside(edit self, positions: Set<Size>) {
+  var kept = 0
+  for position in 0..@samples.size {
+    sample = @samples[position]
+    if positions.has(position) {
+      @setups.value_at(sample.setup) -= 1
+    } else {
+      @samples[kept] = sample
+      kept += 1
+    }
+  }
+
+  @samples.truncate(kept)
 }
 
 // A brief pass may have met just one bump of its street, so it can't be compared with the others.
