@@ -1,7 +1,7 @@
 // These tests run the real main on a simulated machine.
 import random
 import server/scenarios { CommandResult, run_command, write_file }
-import ./rides { any_rows, knock, laps, ride }
+import ./rides { any_rows, knock, laps, ride, splitting_group }
 
 const header = "bike,load_kg,segment,speed_kmh,rate_hz,readings_mg\n"
 
@@ -498,6 +498,7 @@ test "one kerb doesn't send the cake over brick" with scenarios {
       "alley        12      50            50  1861  on time",
       "",
       "Take smooth: 12s of the 30s allowed.",
+      "Odd passes were set aside on: Asphalt",
     ])
   })
 }
@@ -569,5 +570,94 @@ test "a gain that's only wild in the second fit refuses the logs" with scenarios
     expect run_command("bikes log --keep-odd").exit_code == 0
     expect run_command(each("bikes log", "streets log"))
       == refused("4 with 0-20 kg is over a million times off from the other bikes")
+  })
+}
+
+test "streets says how many odd passes each had" with scenarios {
+  with_tool(() => {
+    streets: List<(Str, List<Int>)> = [
+      ("Two of eight", [100, 900, 100, 100, 250, 100, 100, 100]),
+      ("Two of seven", [100, 900, 100, 100, 900, 100, 100]),
+      ("Few", [100, 100, 900, 0]),
+      ("Once", [100, 100, 100, 300, 900]),
+      ("Twice", [100, 100, 100, 200]),
+      ("Over", [100, 201, 100, 100]),
+      ("Gentle", [400, 400, 20, 400]),
+    ]
+
+    var rows = List<Text>()
+    for round in 0..8 {
+      rows.append(tour("tulp", streets.filter_map(street => (street.0, try street.1.get(round)))))
+      if round < 2 { rows.push(shaken("tulp,25,Few,15,1", [100, 2000][round], 2)) }
+    }
+
+    write_log("log", rows)
+    expect run_command("streets log --csv") == printed([
+      streets_heading,
+      "Few,999,670,5,50,",
+      "Two of seven,658,488,7,50,",
+      "Gentle,372,347,4,50,",
+      "Once,214,173,4,50,1 odd pass",
+      "Twice,148,132,4,50,",
+      "Over,100,100,3,50,1 odd pass",
+      "Two of eight,100,100,6,50,2 odd passes",
+    ])
+  })
+}
+
+test "a bike whose only link is odd isn't calibrated" with scenarios {
+  with_tool(() => {
+    write_log(
+      "log",
+      tour("tulp", [("Dam", 100), ("Spui", 200), ("Dam", 100), ("Spui", 200), ("Dam", 100)])
+        + ["molen,25,Dam,15,4,{"1100 900 ".repeat(12)}6000 -4000{" 1100 900".repeat(11)}"]
+        + tour("molen", [("Kade", 600)]),
+    )
+    expect run_command("streets log --csv") == printed([
+      streets_heading,
+      "Spui,200,200,2,50,",
+      "Dam,100,100,3,50,1 odd pass",
+      "Kade,unknown,unknown,0,0,bike not calibrated",
+    ])
+  })
+}
+
+test "the advice names each ridden street that had odd passes once, in riding order"
+    with scenarios {
+  with_tool(() => {
+    rounds = [100, 100, 600].flat_map(swing => {
+      [shaken("tulp,25,Singel,15,1", 100, 14)] + tour("tulp", [("Dam", 100), ("Brug", swing)])
+    })
+
+    // The only pass that covers 100 m of Singel is odd.
+    last = [shaken("tulp,25,Singel,15,1", 800, 24)] + tour("tulp", [("Dam", 500), ("Brug", 100)])
+    write_log("log", rounds + last)
+    write_routes(["only,Singel,100,24", "only,Brug,0,10", "only,Dam,25,6", "only,Dam,25,6"])
+    expect run_command("route log --routes routes --within 50s") == printed([
+      "route  seconds  meters  unmeasured_m  dose  verdict",
+      "only        46     150           100  2213  recommended",
+      "",
+      "Take only: 46s of the 50s allowed.",
+      "Not fully measured, so assumed to score 1000: Singel",
+      "Odd passes were set aside on: Singel; Dam",
+    ])
+    expect run_command("route log --routes routes --within 50s --csv")
+      == printed([routes_heading, "only,46,150,100,2213,recommended"])
+
+    write_routes(["a,Singel,0,5", "a,Dam,25,6", "a,Singel,25,6", "a,Dam,25,6", "late,Brug,25,60"])
+    expect run_command("route log --routes routes --within 50s").stdout
+      .ends_with("allowed.\nOdd passes were set aside on: Dam; Singel\n")
+  })
+}
+
+test "a street that's left unknown keeps its note, and is still named in the advice"
+    with scenarios {
+  with_tool(() => {
+    write_log("log", splitting_group())
+    write_routes(["only,Dam,8,2"])
+    expect run_command("streets log --csv").stdout
+      .contains("\nDam,unknown,unknown,0,0,bike not calibrated\n")
+    expect run_command("route log --routes routes --within 1m").stdout
+      .ends_with("assumed to score 1000: Dam\nOdd passes were set aside on: Dam\n")
   })
 }

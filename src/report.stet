@@ -46,7 +46,8 @@ pub fn streets_table(map: StreetMap) -> Table {
   for entry in map.measured.entry_list().sorted_by(entry => (-entry.value.score, entry.key[..])) {
     street = entry.value
     longest = street.longest_pass_meters.to_fixed(0)
-    rows.push([entry.key, "{street.score}", "{street.rms}", "{street.passes}", longest, ""])
+    note = odd_note(map.odd_counts.get(entry.key) else 0)
+    rows.push([entry.key, "{street.score}", "{street.rms}", "{street.passes}", longest, note])
   }
 
   for segment in map.unmeasured.keys().sorted() {
@@ -63,6 +64,14 @@ pub fn streets_table(map: StreetMap) -> Table {
       ("note", :left),
     ],
     rows,
+  }
+}
+
+fn odd_note(count: Int) -> Text {
+  match count {
+    0 => ""
+    1 => "1 odd pass"
+    else => "{count} odd passes"
   }
 }
 
@@ -109,6 +118,11 @@ pub fn advice(route: Route, map: StreetMap, limit: Duration) -> Text {
     text.add(
       "Not fully measured, so assumed to score {map.assumed_score}: {unmeasured.keys().join("; ")}\n"
     )
+  }
+
+  with_odd = route.ridden_segments().filter(segment => map.odd_counts.has(segment))
+  if not with_odd.is_empty() {
+    text.add("Odd passes were set aside on: {printf.replace_control_chars(with_odd.join("; "))}\n")
   }
 
   text

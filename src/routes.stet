@@ -43,6 +43,11 @@ fn Route.visits(self) -> List<List<Leg>> {
   @legs.filter(leg => leg.meters > 0.0).chunks_by(leg => copy leg.segment).map(legs => legs.list())
 }
 
+// Returns each segment once, in riding order.
+pub fn Route.ridden_segments(self) -> List<Text> {
+  Set<Text>.of(@visits().map(visit => visit[0].segment)).keys()
+}
+
 // This is to the nearest nanometer, or a sum's last bit could decide whether a visit is covered.
 fn length_of(visit: [Leg]) -> F64 { (1e9 * visit.sum(leg => F64(leg.meters))).round() / 1e9 }
 

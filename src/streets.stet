@@ -18,6 +18,7 @@ pub type StreetMap {
   pub readonly measured: Map<Text, Street>,
   pub readonly unmeasured: Map<Text, Flaw>,  // ridden, but with no pass that counts
   pub readonly assumed_score: Int,           // what an unmeasured street is taken to score
+  pub readonly odd_counts: Map<Text, Int>,   // for the streets that had odd passes, measured or not
 }
   // It's never smooth, even if every street that's been measured is.
   claim @assumed_score >= 1000
@@ -41,7 +42,7 @@ pub fn StreetMap.new(survey: Survey, calibration: Calibration) -> StreetMap {
 
   var assumed_score = bad_cobbles_score
   for _, street in measured { assumed_score = max(assumed_score, street.score) }
-  StreetMap { measured, unmeasured, assumed_score }
+  StreetMap { measured, unmeasured, assumed_score, odd_counts: survey.odd_counts }
 }
 
 spec fn is_surveyed(name: Text, street: Street, survey: Survey, calibration: Calibration) -> Bool {

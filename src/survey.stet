@@ -29,6 +29,7 @@ pub type Survey {
   pub readonly flawed_setups: Set<Setup> = Set(),
   pub readonly segments: Map<Text, Segment> = Map(),
   pub readonly samples: List<Sample> = [],
+  pub readonly odd_counts: Map<Text, Int> = Map(),  // for the segments that had passes set aside
 }
 
 pub fn Survey.new() -> Survey { Survey {} }
@@ -86,6 +87,7 @@ pub fn Survey.set_aside(edit self, positions: Set<Size>) {
     sample = @samples[position]
     if positions.has(position) {
       @setups.value_at(sample.setup) -= 1
+      @odd_counts.increment(@segments.key_at(sample.street))
     } else {
       @samples[kept] = sample
       kept += 1
