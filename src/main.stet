@@ -5,12 +5,12 @@ import system
 import ./calibration { Calibration }
 import ./listing { Listing }
 import ./log_files
-import ./odd_passes
+import ./odd_passes { OddPass }
 import ./passes { Pass }
 import ./report
 import ./routes { Route }
 import ./streets { StreetMap }
-import ./survey { Survey }
+import ./survey { Survey, TracedSurvey }
 
 const default_jolt_mg = 1000
 const no_jolts = u16.max_value()  // Scores don't depend on jolts, so it's quickest not to find any.
@@ -35,6 +35,7 @@ type Command =
   | passes(logs: Logs, PassOptions)  // list each ride along a segment, with its vibration
   | bikes(logs: Logs, MapOptions)    // list how hard each bike shakes, beside a typical one
   | streets(logs: Logs, MapOptions)  // score each segment, roughest first
+  | odd(logs: Logs)                  // list the passes that are set aside as far rougher than usual
   | route(logs: Logs, RouteOptions)  // pick the gentlest proposed route that's on time
 
 type Logs = List<cli.FileOrDash> where it.size > 0
@@ -84,18 +85,20 @@ fn read_survey(files: Logs) -> Survey {
   fold_logs(files, no_jolts, Survey(), (edit so_far, _, passes) => so_far.add_log(passes))
 }
 
-fn calibrate(take survey: Survey, keep_odd: Bool) -> (Survey, Calibration) {
+// Returns what's left of the survey, its calibration, and the passes that were set aside.
+fn calibrate(take survey: Survey, keep_odd: Bool) -> (Survey, Calibration, List<OddPass>) {
   {
     var calibration = Calibration(survey)
-    if not keep_odd { _ = odd_passes.set_aside(edit survey, edit calibration) }
-    (survey, calibration)
+    if keep_odd { return (survey, calibration, []) }
+    odd = odd_passes.set_aside(edit survey, edit calibration)
+    (survey, calibration, odd)
   } catch e {
     fail Failure.bad_input("{e}")
   }
 }
 
 fn map_streets(files: Logs, keep_odd: Bool) -> StreetMap {
-  (survey, calibration) = calibrate(read_survey(files), keep_odd)
+  (survey, calibration, _) = calibrate(read_survey(files), keep_odd)
   StreetMap(survey, calibration)
 }
 
@@ -125,6 +128,16 @@ fn list_passes(files: Logs, jolt_threshold: u16, as_csv: Bool) {
   )
 }
 
+fn list_odd(files: Logs, as_csv: Bool) {
+  traced = fold_logs(files, no_jolts, TracedSurvey(), (edit so_far, log, passes) => {
+    so_far.add_log(log, passes)
+  })
+
+  (whole, origins) = traced.finish()
+  (survey, _, odd) = calibrate(whole, keep_odd: false)
+  print(report.odd_table(odd, survey, origins, files.map(name_of)).render(as_csv))
+}
+
 fn advise(files: Logs, options: RouteOptions, as_csv: Bool) {
   // The route that's advised, or marked in the table, fits the limit that the user gave.
   claim before report.advice(route, _, _) { route.is_on_time(options.limit) }
@@ -147,12 +160,13 @@ fn run(options: Options) {
   match options.command {
     :passes(files, chosen) => list_passes(files, chosen.jolt, options.csv)
     :bikes(files, chosen) => {
-      (survey, calibration) = calibrate(read_survey(files), chosen.keep_odd)
+      (survey, calibration, _) = calibrate(read_survey(files), chosen.keep_odd)
       print(report.bikes_table(survey, calibration).render(options.csv))
     }
     :streets(files, chosen) => {
       print(report.streets_table(map_streets(files, chosen.keep_odd)).render(options.csv))
     }
+    :odd(files) => list_odd(files, options.csv)
     :route(files, chosen) => advise(files, chosen, options.csv)
   }
 }

@@ -56,7 +56,7 @@ test "logs with a wild gain give a message and no results" with scenarios {
     }
 
     write_log("log", rows)
-    expect run_command(each("bikes log", "streets log"))
+    expect run_command(each("bikes log", "streets log", "odd log"))
       == refused("0 with 0-20 kg is over a million times off from the other bikes")
   })
 }
@@ -518,7 +518,7 @@ test "--keep-odd counts every pass" with scenarios {
     expect run_command("bikes --keep-odd log --csv")
       == printed(["bike,load_kg,gain,passes", "tulp,20-40,1.00,7"])
 
-    refusal = run_command("passes log --keep-odd")
+    refusal = run_command("{each("passes", "odd")} log --keep-odd")
     expect refusal.exit_code == 2 and refusal.stdout == ""
   })
 }
@@ -568,7 +568,7 @@ test "a gain that's only wild in the second fit refuses the logs" with scenarios
 
     write_log("log", rows)
     expect run_command("bikes log --keep-odd").exit_code == 0
-    expect run_command(each("bikes log", "streets log"))
+    expect run_command(each("bikes log", "streets log", "odd log"))
       == refused("4 with 0-20 kg is over a million times off from the other bikes")
   })
 }
@@ -659,5 +659,50 @@ test "a street that's left unknown keeps its note, and is still named in the adv
       .contains("\nDam,unknown,unknown,0,0,bike not calibrated\n")
     expect run_command("route log --routes routes --within 1m").stdout
       .ends_with("assumed to score 1000: Dam\nOdd passes were set aside on: Dam\n")
+  })
+}
+
+const odd_heading = "start,segment,bike,load_kg,meters,score,usual,peak_mg,peak_line,peak_reading"
+
+test "odd lists the odd passes, with the scores that were compared" with scenarios {
+  with_tool(() => {
+    (tulp, molen) = two_mishaps()
+    write_log("tulp.csv", tulp)
+    input = header + molen.join("\n")
+    expect run_command("odd tulp.csv - --csv", input: input) == printed([
+      odd_heading,
+      "tulp.csv:8,Dam,tulp,20-40,8.3,1354,193,700,8,1",
+      "stdin:4,Dam,molen,20-40,50.0,1981,193,6000,6,3",
+    ])
+    expect run_command("odd - tulp.csv", input: input) == printed([
+      "start       segment  bike   load_kg  meters  score  usual  peak_mg  peak_line  peak_reading",
+      "stdin:4     Dam      molen    20-40    50.0   1981    193     6000          6             3",
+      "tulp.csv:8  Dam      tulp     20-40     8.3   1354    193      700          8             1",
+    ])
+  })
+}
+
+test "loading, speed and a stiff bike aren't odd, which leaves just the heading" with scenarios {
+  with_tool(() => {
+    rows = tour("tulp", [("Dam", 100), ("Spui", 200)]).repeat(3) + [
+      shaken("tulp,25,Dam,15,1", 100, 6),
+      "tulp,25,Dam,0,1,9000 -9000",
+      "tulp,25,Dam,3.6,1,9000 -9000",
+      "tulp,25,Dam,1,1,1000 1000",
+      shaken("tulp,25,Dam,15,1", 100, 6),
+      "tulp,25,Spui,90,1,1490 510",
+    ]
+
+    write_log("log", rows + tour("molen", [("Dam", 300), ("Spui", 600)]))
+    expect run_command("odd log --csv") == printed([odd_heading])
+  })
+}
+
+test "odd refuses what streets does, and lists nothing first" with scenarios {
+  with_kerb(() => {
+    write_log("bad", ["a,0,Dam,fast,1,1"])
+    logs = each("log bad", "log gone", "log -")
+    answer = run_command("odd {logs}")
+    expect answer.exit_code == 2 and answer.stdout == "" and answer == run_command("streets {logs}")
   })
 }

@@ -3,10 +3,11 @@ import csv
 import printf
 import unicode { Align }
 import ./calibration { Calibration }
+import ./odd_passes { OddPass }
 import ./passes { Setup }
 import ./routes { Route }
 import ./streets { StreetMap }
-import ./survey { Survey }
+import ./survey { Origin, Survey }
 
 pub type Table { columns: List<(Text, Align)>, rows: List<List<Text>> }
 
@@ -72,6 +73,39 @@ fn odd_note(count: Int) -> Text {
     0 => ""
     1 => "1 odd pass"
     else => "{count} odd passes"
+  }
+}
+
+pub fn odd_table(odd: [OddPass], survey: Survey, origins: [Origin], log_names: [Text]) -> Table {
+  Table {
+    columns: [
+      ("start", :left),
+      ("segment", :left),
+      ("bike", :left),
+      ("load_kg", :right),
+      ("meters", :right),
+      ("score", :right),
+      ("usual", :right),
+      ("peak_mg", :right),
+      ("peak_line", :right),
+      ("peak_reading", :right),
+    ],
+    rows: odd.map(pass => {
+      origin = origins[pass.position]
+      setup = survey.setups.key_at(pass.sample.setup)
+      [
+        "{log_names[origin.log]}:{origin.line}",
+        survey.segments.key_at(pass.sample.street),
+        setup.bike,
+        setup.load_text(),
+        pass.sample.meters.to_fixed(1),
+        "{pass.score}",
+        "{pass.usual}",
+        "{origin.peak_mg}",
+        "{origin.peak_line}",
+        "{origin.peak_reading}",
+      ]
+    }),
   }
 }
 

@@ -134,3 +134,28 @@ fn own_flaw(pass: Pass) -> Flaw? {
   if not pass.has_long_run { return :too_short }
   if pass.mean_square() < F64(min_mean_square) or pass.has_flat_stretch { :flat } else { none }
 }
+
+// Where a sample's pass and its sharpest jolt are. `log` is a position in the list of logs.
+pub data Origin { log: Size, line: Size, peak_mg: u16, peak_line: Size, peak_reading: Size }
+
+// A survey with the origin of each sample. Those take more room than the samples do, so they're
+// only kept when passes have to be named.
+pub type TracedSurvey { survey: Survey = Survey(), origins: List<Origin> = [] }
+
+pub fn TracedSurvey.new() -> TracedSurvey { TracedSurvey {} }
+
+pub fn TracedSurvey.add_log(edit self, log: Size, passes: [Pass]) {
+  @survey.add_log(passes)
+  for pass in passes {
+    if own_flaw(pass) is not none { continue }
+    @origins.push(Origin {
+      log,
+      line: pass.line,
+      peak_mg: pass.totals.peak,
+      peak_line: pass.peak_position.line,
+      peak_reading: pass.peak_position.reading,
+    })
+  }
+}
+
+pub fn TracedSurvey.finish(take self) -> (Survey, List<Origin>) { (take @survey, take @origins) }
