@@ -1,7 +1,8 @@
 // These tests run the real main on a simulated machine.
 import random
 import server/scenarios { CommandResult, run_command, write_file }
-import ./rides { any_rows, knock, laps, ride, splitting_group }
+import ./plain_streets
+import ./rides { any_busy_rows, any_rows, knock, laps, passes_of, ride, splitting_group }
 
 const header = "bike,load_kg,segment,speed_kmh,rate_hz,readings_mg\n"
 
@@ -704,5 +705,63 @@ test "odd refuses what streets does, and lists nothing first" with scenarios {
     logs = each("log bad", "log gone", "log -")
     answer = run_command("odd {logs}")
     expect answer.exit_code == 2 and answer.stdout == "" and answer == run_command("streets {logs}")
+  })
+}
+
+// Returns the cells of the rows below the heading.
+fn cells_of(command: Str) -> List<List<Text>> {
+  answer = run_command("{command} --csv")
+  expect answer.exit_code == 0
+  answer.stdout.lines()[1..].map(line => line.split(',').map(cell => copy cell))
+}
+
+test "odd lists just the passes that are set aside, as passes does" (seed: u32) with scenarios {
+  var rng = random.new(seed)
+  logs = [any_rows(edit rng).first_items(8) + any_busy_rows(edit rng), any_busy_rows(edit rng)]
+  passes = logs.flat_map(rows => passes_of(rows))
+  odd = plain_streets.odd_in(passes)
+  (measured, _) = plain_streets.streets_of(passes, odd.keys())
+  with_tool(() => {
+    write_log("one", logs[0])
+    write_log("two", logs[1])
+    all = cells_of("passes one two")
+    listed = cells_of("odd one two")
+    expect listed == odd.map((i, scores) => {
+      all[i][..4].list()
+        + [all[i][5], "{scores.0}", "{scores.1}", all[i][9], all[i][11], all[i][12]]
+    })
+
+    for row in cells_of("streets one two") {
+      street = measured.get(row[0]) else continue
+      count = listed.count(pass => pass[1] == row[0])
+      expect row[1] == "{street.score}" and row[3] == "{street.passes}"
+      expect row[5] == if count == 0 { "" } else { count.with_noun("odd pass", "odd passes") }
+    }
+  })
+}
+
+test "no reading of an odd pass changes a gain, a score or a dose" (seed: u32) with scenarios {
+  var rng = random.new(seed)
+  rows = any_busy_rows(edit rng)
+  with_tool(() => {
+    write_routes(List.filled_by(9, i => "route {i % 3},street {i},15,4"))
+    route = "route log --routes routes --within 1m"
+    before = gains_and_scores(rows) + [run_command(route)]
+    odd = cells_of("odd log")
+
+    // Each odd pass's peak is made sharper. That changes the first fit, and so maybe what's odd.
+    var sharper = copy rows
+    for pass in odd {
+      [.., some(line), some(reading)] = pass.map(cell => cell.to_int()) else panic("it has a peak")
+      (labels, some(cell)) = rows[line - 2].cut_last(',') else panic("a row has commas")
+      var readings = cell.words().filter_map(word => word.to_int())
+      readings[reading - 1] += rng.between(1, 300)
+      sharper[line - 2] = "{labels},{readings.map(mg => "{mg}").join(" ")}"
+    }
+
+    after = gains_and_scores(sharper) + [run_command(route)]
+    if cells_of("odd log").map(pass => pass[0]) == odd.map(pass => pass[0]) {
+      expect after == before
+    }
   })
 }

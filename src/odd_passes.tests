@@ -90,3 +90,38 @@ test "any log has the plain version's gains and streets, without its odd passes"
   expect passes.all(pass => calibration.gain(pass.setup) == gains.get(pass.setup))
   expect (map.measured, map.unmeasured) == plain_streets.streets_of(passes, odd)
 }
+
+test "at most a quarter are set aside, and none that's gentler than one that's kept" (seed: u32) {
+  var rng = random.new(seed)
+  rows = any_busy_rows(edit rng)
+  whole = survey_of(rows)
+  first = Calibration(whole)
+  (left, _, odd) = judged(rows)
+  expect left.samples.size + odd.size == whole.samples.size
+  for street in 0..whole.segments.size {
+    before = whole.samples.count(sample => sample.street == street and not whole.is_brief(sample))
+    after = left.samples.count(sample => sample.street == street and not whole.is_brief(sample))
+    expect 4 * after >= 3 * before
+  }
+
+  for kept in left.samples {
+    score = own_score(kept, first.gain(whole.setups.key_at(kept.setup)) else continue)
+    expect odd.all(pass => pass.sample.street != kept.street or pass.score > score)
+  }
+}
+
+test "no brief pass changes a gain in the second fit either, in any bit" (seed: u32) {
+  var rng = random.new(seed)
+  rows = any_busy_rows(edit rng)
+  (survey, calibration, _) = judged(rows)
+
+  // These are 5 m long, and any other sound pass is over 11 m.
+  brief = survey.samples.map(sample => {
+    segment = survey.segments.key_at(sample.street)
+    bike = "bike {rng.below(5)}"
+    "{ride(bike, segment, rng.below(9000), kmh: 9.0)}\n{ride(bike, "Depot", 0)}"
+  })
+
+  (crowded, with_brief, _) = judged(brief + rows)
+  expect crowded.setups.all((setup, _) => with_brief.gain(setup) == calibration.gain(setup))
+}
