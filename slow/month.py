@@ -92,7 +92,8 @@ if not os.path.exists("routes.csv"):
     write_routes()
 
 logs = [f"log{number}.csv" for number in range(BIKES * DAYS)] * 4
-for command in [["streets"], ["route", "--routes", "routes.csv", "--within", "20m"], ["passes"]]:
+route = ["route", "--routes", "routes.csv", "--within", "20m"]
+for command in [["streets"], ["odd"], route, ["passes"]]:
     outputs = set()
     for program in programs:
         seconds, megabytes, output = min(run(program, command + logs) for _ in range(3))

@@ -88,6 +88,33 @@ for found in streets:
     assert abs(int(found["score"]) / (true_rms * 3**0.25) - 1) < 0.04, found
 
 assert run("streets", "kept") == streets
+assert run("odd", "log") == []
+
+# Every setup rides every street twice, and a few passes hit a kerb.
+lines, kerbs = [HEADER], []
+for (bike, load), gain in gains.items():
+    for segment in list(roughness) * 2:
+        spread, start = roughness[segment] * gain, len(lines) + 1
+        rows = [[round(rng.gauss(980, spread)) for _ in range(RATE)] for _ in range(6)]
+        if rng.random() < 0.03:
+            second, place = rng.randrange(len(rows)), rng.randrange(RATE)
+            rows[second][place] = round(980 - 24 * spread)
+            kerbs.append([f"kerbs:{start}", segment, str(start + second), str(place + 1)])
+        lines += [row(bike, load, segment, 15, readings) for readings in rows]
+
+with open("kerbs", "w") as file:
+    file.writelines(lines)
+
+columns = ["start", "segment", "peak_line", "peak_reading"]
+assert [[found[column] for column in columns] for found in run("odd", "kerbs")] == kerbs
+
+
+def worst_error(streets):
+    return max(abs(int(s["score"]) / (roughness[s["segment"]] * 3**0.25) - 1) for s in streets)
+
+
+assert worst_error(run("streets", "kerbs")) < 0.04
+assert worst_error(run("streets", "kerbs", "--keep-odd")) > 0.5
 
 # Readings of every length, in a log of several parts that all the cores read at once. It's named
 # often enough that some copies are read whole.
