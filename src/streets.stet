@@ -94,9 +94,21 @@ fn Total.add(edit self, sample: Sample, gain: F64) {
 
 // Returns what a street would score from this pass alone.
 pub fn own_score(sample: Sample, gain: F64) -> Int {
+  claim result == own_score_of(sample, gain)
+
   var total = Total {}
   total.add(sample, gain)
   street_of(total).score
+}
+
+// Its sums start from 0.0, as a street's do.
+pub spec fn own_score_of(sample: Sample, gain: F64) -> Int {
+  opaque
+
+  claim result >= 0
+
+  fourths = 0.0 + sample.meters * sample.mean_fourth / gain.powi(4)
+  (fourths / (0.0 + sample.meters)).sqrt().sqrt().round().to_int() else 0
 }
 
 fn calibrated_totals(survey: Survey, gains: [F64?]) -> List<Total> {

@@ -82,8 +82,15 @@ pub fn Survey.add_log(edit self, passes: [Pass]) {
 // Drops the samples at these positions. Each segment keeps its longest pass's length, so the same
 // passes are brief as before.
 pub fn Survey.set_aside(edit self, positions: Set<Size>) {
+  claim identical(@samples, without(old @samples, positions))
+  claim identical(@segments, old @segments)
+
   var kept = 0
   for position in 0..@samples.size {
+    invariant 0 <= kept <= position and @samples.size == (old @samples).size
+    invariant identical(@samples[..kept], without((old @samples)[..position], positions))
+    invariant identical(@samples[position..], (old @samples)[position..])
+
     sample = @samples[position]
     if positions.has(position) {
       @setups.value_at(sample.setup) -= 1
@@ -95,6 +102,12 @@ pub fn Survey.set_aside(edit self, positions: Set<Size>) {
   }
 
   @samples.truncate(kept)
+}
+
+pub spec fn without(samples: [Sample], positions: Set<Size>) -> [Sample] {
+  last = samples.last() else return []
+  earlier = samples[..samples.size - 1]
+  without(earlier, positions) + if positions.has(earlier.size) { [] } else { [last] }
 }
 
 // A brief pass may have met just one bump of its street, so it can't be compared with the others.
@@ -145,8 +158,14 @@ pub type TracedSurvey { survey: Survey = Survey(), origins: List<Origin> = [] }
 pub fn TracedSurvey.new() -> TracedSurvey { TracedSurvey {} }
 
 pub fn TracedSurvey.add_log(edit self, log: Size, passes: [Pass]) {
+  // Each sound pass adds one sample and one origin, so the two lists stay in step.
+  claim @survey.has_added(old @survey, passes)
+  claim @origins == old @origins + origins_in(passes, log)
+
   @survey.add_log(passes)
-  for pass in passes {
+  for i, pass in passes {
+    invariant @origins == old @origins + origins_in(passes[..i], log)
+
     if own_flaw(pass) is not none { continue }
     @origins.push(Origin {
       log,
@@ -156,6 +175,16 @@ pub fn TracedSurvey.add_log(edit self, log: Size, passes: [Pass]) {
       peak_reading: pass.peak_position.reading,
     })
   }
+}
+
+spec fn origins_in(passes: [Pass], log: Size) -> [Origin] {
+  passes.filter(pass => is_sound(pass)).map(pass => Origin {
+    log,
+    line: pass.line,
+    peak_mg: pass.totals.peak,
+    peak_line: pass.peak_position.line,
+    peak_reading: pass.peak_position.reading,
+  })
 }
 
 pub fn TracedSurvey.finish(take self) -> (Survey, List<Origin>) { (take @survey, take @origins) }
