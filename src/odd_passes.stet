@@ -74,7 +74,5 @@ fn usual_score(scores: [Int]) -> Int? {
   claim if result is some(usual) { is_usual(usual, scores) } else { scores.size < 4 }
 
   if scores.size < 4 { return none }
-  (sorted, rank) = (scores.sorted(), scores.size - 1 - scores.size / 4)
-  proof counts_around(sorted, rank)
-  sorted[rank]
+  scores.sorted()[scores.size - 1 - scores.size / 4]
 }

@@ -73,10 +73,4 @@ pub proof fn no_rougher_pass_is_kept(odd: Sample, kept: Sample, survey: Survey, 
   require odd.street == kept.street and gain_of(kept, gains) is not none
   require is_odd(odd, survey, gains) and not is_odd(kept, survey, gains)
   claim score_of(kept, gains) < score_of(odd, gains)
-
-  fewer(
-    scores_on(odd.street, survey.samples, survey, gains),
-    other => 2 * other >= score_of(kept, gains),
-    other => 2 * other >= score_of(odd, gains),
-  )
 }

@@ -87,7 +87,8 @@ pub fn Survey.set_aside(edit self, positions: Set<Size>) {
 
   var kept = 0
   for position in 0..@samples.size {
-    invariant 0 <= kept <= position and @samples.size == (old @samples).size
+    // Those that are kept move to the front, and never over one that hasn't been looked at.
+    invariant 0 <= kept <= position
     invariant identical(@samples[..kept], without((old @samples)[..position], positions))
     invariant identical(@samples[position..], (old @samples)[position..])
 

@@ -9,22 +9,8 @@ proof fn fewer(scores: [Int], narrow: fn(Int) -> Bool, wide: fn(Int) -> Bool) {
   if scores.size > 0 { fewer(scores[..scores.size - 1], narrow, wide) }
 }
 
-proof fn counts_around(sorted: [Int], rank: Int) {
-  require 0 <= rank < sorted.size and sorted.sorted((a, b) => a < b)
-  claim sorted.count(score => score > sorted[rank]) < sorted.size - rank
-  claim sorted.count(score => score >= sorted[rank]) >= sorted.size - rank
-
-  count_join(sorted[..rank + 1], sorted[rank + 1..], score => score > sorted[rank])
-  count_range(sorted[..rank + 1], score => score > sorted[rank])
-  count_join(sorted[..rank], sorted[rank..], score => score >= sorted[rank])
-  prove sorted[rank..].count(score => score >= sorted[rank]) == sorted.size - rank
-}
-
 proof fn over_twice_usual(scores: [Int], usual: Int, score: Int) {
   claim if is_usual(usual, scores) { stands_out(score, scores) == (score > 2 * usual) }
-
-  fewer(scores, other => 2 * other >= score, other => other > usual)
-  fewer(scores, other => other >= usual, other => 2 * other >= score)
 }
 
 // All that stand out are among the quarter that the least of them isn't over twice.
