@@ -88,9 +88,12 @@ fn read_survey(files: Logs) -> Survey {
 // Returns what's left of the survey, its calibration, and the passes that were set aside.
 fn calibrate(take survey: Survey, keep_odd: Bool) -> (Survey, Calibration, List<OddPass>) {
   {
-    var calibration = Calibration(survey)
-    if keep_odd { return (survey, calibration, []) }
-    odd = odd_passes.set_aside(edit survey, edit calibration)
+    (calibration, odd) = if keep_odd {
+      (Calibration(survey), List<OddPass>())
+    } else {
+      odd_passes.set_aside(edit survey)
+    }
+
     (survey, calibration, odd)
   } catch e {
     fail Failure.bad_input("{e}")

@@ -9,25 +9,28 @@ import ./survey { Sample, Survey, without }
 // `position` is among the survey's samples, as they were when it was judged.
 pub data OddPass { position: Size, sample: Sample, score: Int, usual: Int }
 
-// Takes the odd passes out of the survey, calibrates again without them, and returns them in order.
-pub fn set_aside(edit survey: Survey, edit calibration: Calibration) -> List<OddPass> {
-  spec whole = old survey
-  spec gains = gains_in(old survey, old calibration)
-
+// Takes the odd passes out of the survey. Returns the calibration without them, and them in order.
+pub fn set_aside(edit survey: Survey) -> (Calibration, List<OddPass>) {
   // The survey loses exactly the odd passes, and those are the ones that are returned.
-  claim identical(survey.samples, whole.samples.filter(sample => not is_odd(sample, whole, gains)))
-  claim if succeeds { lists_odd(result, whole.samples.size, whole, gains) }
+  claim if succeeds {
+    whole = old survey
+    gains = gains_in(whole, Calibration(whole))
+    identical(survey.samples, whole.samples.filter(sample => not is_odd(sample, whole, gains)))
+      and lists_odd(result.1, whole.samples.size, whole, gains)
+  }
 
-  // The new gains come from what's left, and which passes are brief doesn't change.
-  claim if succeeds { identical(calibration, Calibration(survey)) }
-  claim identical(survey.segments, whole.segments)
+  // The gains come from what's left, and which passes are brief doesn't change.
+  claim if succeeds { identical(result.0, Calibration(survey)) }
+  claim identical(survey.segments, old survey.segments)
 
-  odd = find(survey, calibration)
+  first = Calibration(survey)
+  odd = find(survey, first)
+  if odd.is_empty() { return (first, odd) }
+
   positions = Set.of(odd.map(pass => pass.position))
-  proof without_is_filter(whole.samples, positions, whole, gains)
+  proof without_is_filter(survey.samples, positions, survey, gains_in(survey, first))
   survey.set_aside(positions)
-  calibration = Calibration(survey)
-  odd
+  (Calibration(survey), odd)
 }
 
 // Only the passes that count with this calibration are judged.

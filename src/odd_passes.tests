@@ -52,8 +52,8 @@ test "any log has the plain version's odd passes" (seed: u32) {
 
 // Returns the survey and the calibration without the odd passes, and those passes.
 fn judged(rows: [Text]) -> (Survey, Calibration, List<OddPass>) {
-  var survey = survey_of(rows), calibration = Calibration(survey)
-  odd = set_aside(edit survey, edit calibration)
+  var survey = survey_of(rows)
+  (calibration, odd) = set_aside(edit survey)
   (survey, calibration, odd)
 }
 
