@@ -22,6 +22,15 @@ Three more commands show the steps on the way:
     ../tmp/bumpmap bikes tulp.csv molen.csv      # how hard each bike shakes
     ../tmp/bumpmap streets tulp.csv molen.csv    # each segment's score, roughest first
 
+One kerb or loose lid would outweigh every other pass on its street, so such **odd** passes are set aside. `odd` lists them, each with the line and the reading of its sharpest jolt:
+
+    ../tmp/bumpmap odd tulp.csv molen.csv kerb.csv
+
+    start       segment      bike  load_kg  meters  score  usual  peak_mg  peak_line  peak_reading
+    kerb.csv:8  Rozengracht  tulp    20-40    61.9   1078    156     3339          9            42
+
+With those logs, `streets` scores Rozengracht 143 and notes "1 odd pass", and the advice ends with `Odd passes were set aside on: Rozengracht`. `--keep-odd` makes `bikes`, `streets` and `route` count the odd passes too, and Rozengracht then scores 762.
+
 `--csv` prints just the table, as CSV, and a log named `-` is standard input. The exit code is 1 if no route is on time, 2 for bad input or options, and 3 if the output couldn't be written.
 
 ## The files
@@ -42,19 +51,24 @@ A file of **routes** has a row for each leg, with the segment named as in the lo
 3. Passes are scaled to 15 km/h, taking the mean square to be proportional to speed.
 4. Each bike gets a **gain** for each band of load, by a least-squares fit to the streets that it shares with others. A **brief** pass, which is under half as long as the longest on its segment, takes no part in that and links no bikes. The gains' geometric mean is 1, so compare scores only within one set of logs.
 5. A segment's **score** is the fourth root of its mean fourth power, in mg, with the gains divided out. Hard knocks count for more in it than in the `rms` beside it.
-6. A route's **dose** adds up those fourth powers over each leg's time, at that leg's speed, and takes the fourth root. Lower is gentler.
+6. A pass's **own score** is what its street would score from it alone. If a street has four or more passes that count and aren't brief, its **usual** score is their highest, after skipping the roughest quarter (rounded down). Any pass that counts there, brief or not, is **odd** if it scores over twice that. Steps 4 and 5 are then done again without the odd passes. Passes are judged just once, and which are brief doesn't change.
+7. A route's **dose** adds up those fourth powers over each leg's time, at that leg's speed, and takes the fourth root. Lower is gentler.
 
-A pass doesn't count if it has no run of 5 m, if any 5 m stretch of it is flat (an rms under 5 mg, as from a dead sensor), or if no chain of shared streets links its bike to the main group. A visit's legs are all **unmeasured** unless one pass that counts covers three quarters of their total length. They're then charged as the roughest measured street, or as bad cobbles (1,000 mg) if that's worse. The speed law and the 1,000 mg haven't been checked against real rides.
+A pass doesn't count if it has no run of 5 m, if any 5 m stretch of it is flat (an rms under 5 mg, as from a dead sensor), if it's odd, or if no chain of shared streets links its bike to the main group. A visit's legs are all **unmeasured** unless one pass that counts covers three quarters of their total length. They're then charged as the roughest measured street, or as bad cobbles (1,000 mg) if that's worse. The speed law and the 1,000 mg haven't been checked against real rides.
 
 ## Limits
 - GPS that wanders for 5 m during a stop, or straight into a real ride, still counts as riding.
 - Logs have no positions. So a pass that turns back can seem to cover a street, and a route that goes there and back along one can be called unmeasured.
 - A log that's cut inside its last reading, or that changes its rate within a pass, can skew that pass.
+- A real pothole that a quarter of a street's passes or fewer hit can be set aside too.
+- A mishap can be missed if its street, or its bike, has few passes to compare.
+- Any ridden leg on another segment parts a visit, however short it is.
+- One long pass can make the others on its segment brief, whichever bike rode it.
 
 ## Speed
-A month of 20 bikes at 400 Hz is 4.6 billion readings, in 20 GB of logs with 360,000 passes. With the logs in the file cache, on four cores of an AMD EPYC with AVX-512, `streets`, `route` and `passes` each take about 0.6 s, in about 30 MB. Two fifths of that time is the system copying the files. With only AVX2 they take 1.2 s, and on one core 2.2 s. `slow/month.py FOLDER PROGRAM...` makes up such a month, and times and compares programs on it.
+A month of 20 bikes at 400 Hz is 4.6 billion readings, in 20 GB of logs with 360,000 passes. With the logs in the file cache, on four cores of an AMD EPYC with AVX-512, `streets`, `route` and `passes` each take about 0.6 s, in about 30 MB. Two fifths of that time is the system copying the files. With only AVX2 they take 1.2 s, and on one core 2.2 s. `odd` takes about as long as `streets`, in about 45 MB. `slow/month.py FOLDER PROGRAM...` makes up such a month, and times and compares programs on it.
 
-Memory grows by about 44 bytes for each pass, and the log that's being read takes a few hundred for each of its own. A pass's readings are held until it ends, and are then copied once if it has a run to leave out. Rows with quoted cells take about three times as long, and readings with tabs or plus signs over ten times.
+Memory grows by about 50 bytes for each pass, or 90 with `odd`, and the log that's being read takes a few hundred for each of its own. A pass's readings are held until it ends, and are then copied once if it has a run to leave out. Rows with quoted cells take about three times as long, and readings with tabs or plus signs over ten times.
 
 ## What's proved, and what's tested
 Each proof covers every input on which the code returns. src/log_format.stet says what a log's lines mean, and src/pass_rules.stet says which passes they make.
@@ -84,6 +98,15 @@ Only tested: no reading in a parked row or a run under 5 m changes a gain or a s
 That compares lengths alone, since logs have no positions. A run may be short by a trillionth, and a visit's total is rounded to a nanometer.
 
 Only tested: that splitting a leg into parts at the same speed changes neither the dose nor the unmeasured meters, that a sensor that's dead for 10 m (and 64 readings) at a steady speed always makes a flat stretch, which bikes are linked to the main group, and that a higher score never makes a lower dose in floating point.
+
+**Only odd passes are set aside, and they measure nothing.** Proved:
+- The passes that are taken out are exactly those whose own score, with the first fit's gains, is over twice their street's usual. Just those are passed on to be listed, once each and in order, with both scores.
+- At most a quarter of a street's passes that aren't brief are taken out. Any pass that is has a higher own score than every judged pass that's kept there.
+- The final gains are fitted to what's left. An odd pass's length still decides which passes are brief.
+
+Those proofs take the gains, and which passes are brief, as given.
+
+Only tested: that no reading of an odd pass changes a printed gain, score or dose while the same passes are odd, the rows that `odd` prints, the notes in `streets`, the line in the advice, and `--keep-odd`.
 
 **A recommended route fits the limit.** Proved:
 - The legs of the route that's passed on to be printed, waits included, add up to no more than `--within`.
