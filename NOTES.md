@@ -1,19 +1,21 @@
 # Notes
 
 ## Open questions about the spec
-None.
+- What should `--ease` advise if the eased route would be late? The ticket doesn't say, and rule 4 forbids advising it. For now no leg is eased: the answer is as without `--ease`, and a line on standard error gives the time that easing would need. Easing just some of the streets would take a rule for which come first.
 
 ## Rules that must always hold
 1. The jolt counts and peak positions that I see are exactly what a plain loop over my readings gives.
 2. Whatever shakes my bike while it's parked never changes a gain or a street's score. Nor does any reading in a run under 5 m.
 3. A street that nobody has measured is never taken for a smooth one. Splitting a leg, with or without a wait, never makes an unmeasured street measured.
-4. The route that I'm told to take always fits my time limit.
+4. The route that I'm told to take always fits my time limit, with any eased legs.
 5. If any proposed route is on time I get one, and no other that's on time is gentler.
 6. A street doesn't look rougher just because a faster rider or a stiffer bike measured it. No reading in a pass under half its segment's longest changes a gain.
 7. A row that can't be read is refused with its line number, and I never get half an answer.
 8. At most a quarter of a street's passes that aren't brief are ever set aside, and never a pass whose own score is lower than one that's kept there.
 9. `odd` lists every pass that's set aside, and no other.
 10. An odd pass measures nothing: so long as the same passes are odd, none of its readings changes a gain, a street's score or a dose.
+11. The time and the dose that I'm told with `--ease` are just what the route would get if I wrote the eased times into my file of routes.
+12. Easing never makes a dose higher.
 
 ## Other rules
 - A log's format is the one that README.md gives. A last line with no line break is accepted as complete.
@@ -47,4 +49,8 @@ None.
 - Doses are compared as printed, in whole numbers. A tie goes to the route with the least unmeasured street, then the quickest, then the first.
 - A route's meters and unmeasured meters are rounded to the nearest, but anything above 0 shows as at least 1.
 - A route that takes exactly the limit is on time. If none is on time, the table is still printed.
+- `--ease` never changes which route is chosen, even if another would be gentler once eased, or would leave time to ease.
+- A wait isn't a visit, so it never makes a street rough.
+- An eased time that's just halfway between two milliseconds is rounded up.
+- The line about easing is printed whenever a leg is eased, even if the two doses print the same.
 - With `--csv`, a name that a spreadsheet would run as a formula gets a ' before it.
