@@ -1,7 +1,9 @@
-// Reads the dispatcher's routes, and picks the gentlest one that's on time.
+// Reads the dispatcher's routes, picks the gentlest one that's on time, and eases its rough legs.
 import csv
 import ./streets { StreetMap }
 import ./survey { reference_kmh }
+
+pub const eased_kmh = 10
 
 pub type Seconds = Decimal(3)
 
@@ -122,6 +124,39 @@ pub fn recommend(routes: [Route], map: StreetMap, limit: Duration) -> Size? {
   }
 
   best
+}
+
+// Returns the route with its legs on rough streets slowed to 10 km/h. A street is rough if any
+// visit to it is charged `rough_score` or more.
+pub fn Route.eased(self, map: StreetMap, rough_score: Int) -> Route {
+  rough = @rough_segments(map, rough_score)
+  legs = @legs.map(leg => if rough.has(leg.segment) { leg.eased() } else { leg })
+  Route { name: @name, legs }
+}
+
+fn Route.rough_segments(self, map: StreetMap, rough_score: Int) -> Set<Text> {
+  var rough = Set<Text>()
+  for visit in @visits() {
+    segment = visit[0].segment
+    if map.score_to_charge(segment, length_of(visit)) >= rough_score { rough.add(segment) }
+  }
+
+  rough
+}
+
+// A leg that's slow enough keeps its time, and so does a wait.
+fn Leg.eased(self) -> Leg {
+  ms = eased_ms(@meters)
+  if ms > @seconds.units { Leg { ..self, seconds: Seconds.units(ms) } } else { self }
+}
+
+// Returns the nearest millisecond, and rounds a half up. Halves are judged in meters, since a
+// product that should end in one can fall just short of it.
+fn eased_ms(meters: LegMeters) -> Int {
+  ms_per_meter = 3600.0 / F64(eased_kmh)
+  below = (ms_per_meter * meters).floor()
+  nearest = if meters >= (below + 0.5) / ms_per_meter { below + 1.0 } else { below }
+  nearest.to_int() else panic("a leg's meters have a limit")
 }
 
 spec fn visits_of(route: Route) -> List<List<Leg>> {
