@@ -40,6 +40,7 @@ type Command =
 
 type Logs = List<cli.FileOrDash> where it.size > 0
 type JoltThreshold = u16 where it >= 1
+type RoughScore = Int where 1 <= it <= 100_000
 
 data PassOptions {
   jolt: JoltThreshold = default_jolt_mg,  // the smallest swing that counts as a jolt, in mg
@@ -50,15 +51,19 @@ data MapOptions {
 }
 
 data RouteOptions {
-  routes: cli.File,  // CSV with the columns route, segment, meters and seconds
-  limit: Duration,   // the time limit, such as 90s or 12m
-  keep_odd: Bool,    // count the odd passes too
+  routes: cli.File,   // CSV with the columns route, segment, meters and seconds
+  limit: Duration,    // the time limit, such as 90s or 12m
+  keep_odd: Bool,     // count the odd passes too
+  ease: RoughScore?,  // advise 10 km/h on streets that score this or more, if there's time
 }
 
 Options is cli.Cli { command as "COMMAND" }
 PassOptions is cli.Cli { jolt as "--jolt MG" }
 MapOptions is cli.Cli
-RouteOptions is cli.Cli { routes as "--routes FILE", limit as "--within TIME" }
+
+RouteOptions is cli.Cli {
+  routes as "--routes FILE", limit as "--within TIME", ease as "--ease SCORE"
+}
 
 type Failure = all_late(Text) | bad_input(Text) | lost_output(Text)
 
@@ -143,7 +148,7 @@ fn list_odd(files: Logs, as_csv: Bool) {
 
 fn advise(files: Logs, options: RouteOptions, as_csv: Bool) {
   // The route that's advised, or marked in the table, fits the limit that the user gave.
-  claim before report.advice(route, _, _) { route.is_on_time(options.limit) }
+  claim before report.advice(route, _, _, _) { route.is_on_time(options.limit) }
   claim before report.routes_table(listed, _, _, marked) {
     if marked is some(i) { i < listed.size and listed[i].is_on_time(options.limit) }
   }
@@ -156,7 +161,16 @@ fn advise(files: Logs, options: RouteOptions, as_csv: Bool) {
   recommended = routes.recommend(proposed, map, options.limit)
   print(report.routes_table(proposed, map, options.limit, recommended).render(as_csv))
   chosen = recommended else fail Failure.all_late(report.all_late(quickest, options.limit))
-  if not as_csv { print(report.advice(proposed[chosen], map, options.limit)) }
+  if as_csv { return }
+
+  planned = proposed[chosen]
+  eased = if options.ease is some(score) { planned.eased(map, score) } else { planned }
+  if eased.is_on_time(options.limit) {
+    print(report.advice(eased, planned, map, options.limit))
+  } else {
+    print(report.advice(planned, planned, map, options.limit))
+    io.print_error("bumpmap: {report.no_time_to_ease(eased, options.limit)}")
+  }
 }
 
 fn run(options: Options) {

@@ -765,3 +765,187 @@ test "no reading of an odd pass changes a gain, a score or a dose" (seed: u32) w
     }
   })
 }
+
+// Returns a pass of 100 m for each segment and swing.
+fn long_tour(stops: [(Str, Int)]) -> List<Text> {
+  stops.map(((segment, swing)) => shaken("tulp,25,{segment},15,1", swing, 24))
+}
+
+fn with_canals(scene: fn()) {
+  with_tool(() => {
+    write_log("log", long_tour([("Dam", 100), ("Singel", 500), ("Spui", 499), ("Kade", 600)]))
+    write_routes(["canal,Dam,100,24", "canal,Singel,100,20", "quay,Kade,100,20", "quay,Spui,60,12"])
+    scene()
+  })
+}
+
+const canals_table: List<Str> = [
+  "route  seconds  meters  unmeasured_m  dose  verdict",
+  "canal       44     200             0  1159  recommended",
+  "quay        32     160             0  1480  on time",
+  "",
+]
+
+const ease = "route log --routes routes --within 10m --ease"
+
+test "--ease says where to slow down, and leaves the table as it was" with scenarios {
+  with_canals(() => {
+    expect run_command("{ease} 400") == printed(
+      canals_table + [
+        "Take canal: 60s of the 600s allowed.",
+        "For a dose of 1001 instead of 1159, keep to 10 km/h on: Singel",
+      ]
+    )
+    expect run_command("{ease} {each(501, 100_000)}")
+      == printed(canals_table + ["Take canal: 44s of the 600s allowed."])
+    expect run_command("route log --routes routes --within 10m --csv --ease 400")
+      == printed([routes_heading, "canal,44,200,0,1159,recommended", "quay,32,160,0,1480,on time"])
+  })
+}
+
+test "no leg is eased if that would make the route late, even by a microsecond" with scenarios {
+  with_canals(() => {
+    command = "route log --routes routes --ease 400 --within"
+    expect run_command("{command} 1m") == printed(
+      canals_table + [
+        "Take canal: 60s of the 60s allowed.",
+        "For a dose of 1001 instead of 1159, keep to 10 km/h on: Singel",
+      ]
+    )
+
+    limit = each("44s", "59.999s", "59.999999s")
+    expect run_command("{command} {limit}") == CommandResult {
+      ..printed(canals_table + ["Take canal: 44s of the {limit} allowed."]),
+      stderr: "bumpmap: no leg is eased, since the route would then take 60s of the {limit} allowed\n",
+    }
+  })
+}
+
+test "--ease changes nothing with --csv, or if every route is late" with scenarios {
+  with_canals(() => {
+    command = "route log --routes routes --within {each("50s --csv", "30s")}"
+    expect run_command("{command} --ease 400") == run_command(command)
+  })
+}
+
+test "each eased street is named once, in the order of their first eased legs" with scenarios {
+  with_canals(() => {
+    write_routes([
+      "round,Singel,0,15",
+      "round,Kade,50,10",
+      "round,Kade,0,30",
+      "round,Kade,50,9",
+      "round,Spui,100,20",
+      "round,Singel,100,18",
+      "round,Dam,100,24",
+      "round,Kade,25,5",
+    ])
+    expect run_command("{ease} 500") == printed([
+      "route  seconds  meters  unmeasured_m  dose  verdict",
+      "round      131     425             0  1716  recommended",
+      "",
+      "Take round: 170s of the 600s allowed.",
+      "For a dose of 1523 instead of 1716, keep to 10 km/h on: Kade; Singel",
+    ])
+
+    write_routes(["a,Singel,10,9", "a,Kade,10,2", "a,Singel,10,2"])
+    expect run_command("{ease} 500").stdout.ends_with(" on: Kade; Singel\n")
+  })
+}
+
+test "a rough street that's already ridden slowly isn't named" with scenarios {
+  with_canals(() => {
+    write_routes([
+      "canal,Kade,100,36",
+      "canal,Singel,50,25",
+      "canal,Singel,12.34,2",
+      "canal,Spui,10.01,2.5",
+      "canal,Dam,100,20",
+    ])
+    expect run_command("{ease} 400") == printed([
+      "route  seconds  meters  unmeasured_m  dose  verdict",
+      "canal     85.5     272             0  1300  recommended",
+      "",
+      "Take canal: 89.046s of the 600s allowed.",
+      "For a dose of 1277 instead of 1300, keep to 10 km/h on: Singel; Spui",
+    ])
+  })
+}
+
+test "easing doesn't change which route is chosen" with scenarios {
+  with_canals(() => {
+    write_routes(["brick,Spui,100,20", "cobbles,Singel,100,20"])
+    expect run_command("{ease} 500") == printed([
+      "route    seconds  meters  unmeasured_m  dose  verdict",
+      "brick         20     100             0  1156  recommended",
+      "cobbles       20     100             0  1158  on time",
+      "",
+      "Take brick: 20s of the 600s allowed.",
+    ])
+  })
+}
+
+test "unmeasured streets are eased by their assumed score, ahead of the other lines"
+    with scenarios {
+  with_tool(() => {
+    write_log("log", long_tour([
+      ("Dam", 100),
+      ("Singel", 500),
+      ("Dam", 100),
+      ("Spui", 499),
+      ("Dam", 100),
+      ("Kade", 600),
+      ("Dam", 900),
+    ]))
+    write_routes([
+      "north,Dam,100,20",
+      "north,Steeg,50,10",
+      "north,Singel,100,20",
+      "north,Kade,100,20",
+      "north,Singel,200,40",
+    ])
+    expect run_command("{ease} 1000") == printed([
+      "route  seconds  meters  unmeasured_m  dose  verdict",
+      "north      110     550           250  2967  recommended",
+      "",
+      "Take north: 166s of the 600s allowed.",
+      "For a dose of 2586 instead of 2967, keep to 10 km/h on: Steeg; Singel",
+      "Not fully measured, so assumed to score 1000: Steeg; Singel",
+      "Odd passes were set aside on: Dam",
+    ])
+
+    // Dam scores 100, or 636 with its odd pass.
+    expect run_command("{ease} {each("636", "637 --keep-odd")}").stdout
+      .contains("on: Steeg; Singel\n")
+    expect run_command("{ease} 636 --keep-odd").stdout.contains("on: Dam; Steeg; Singel\n")
+  })
+}
+
+test "an eased street's name can't add a line, or act on the terminal" with scenarios {
+  with_canals(() => {
+    write_routes(["a,\"St\u{1b}ee\ng\",50,10"])
+    output = run_command("{ease} 1").stdout
+    expect output.contains("km/h on: St") and output.lines().size == 6
+    expect not output.contains("\u{1b}")
+  })
+}
+
+test "--ease takes a whole number from 1 to 100,000, and only on route" with scenarios {
+  with_canals(() => {
+    answer = run_command(
+      each(
+        "{ease} 0",
+        "{ease} 100001",
+        "{ease} -1",
+        "{ease} 400.5",
+        "{ease} rough",
+        ease,
+        "passes log --ease 400",
+        "bikes log --ease 400",
+        "streets log --ease 400",
+        "odd log --ease 400",
+      )
+    )
+    expect answer.exit_code == 2 and answer.stdout == "" and answer.stderr.contains("--ease")
+  })
+}

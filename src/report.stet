@@ -5,7 +5,7 @@ import unicode { Align }
 import ./calibration { Calibration }
 import ./odd_passes { OddPass }
 import ./passes { Setup }
-import ./routes { Route }
+import ./routes { Route, eased_kmh }
 import ./streets { StreetMap }
 import ./survey { Origin, Survey }
 
@@ -143,9 +143,16 @@ pub fn routes_table(routes: [Route], map: StreetMap, limit: Duration, recommende
   }
 }
 
-pub fn advice(route: Route, map: StreetMap, limit: Duration) -> Text {
+// `route` is the `planned` one, with any of its legs eased.
+pub fn advice(route: Route, planned: Route, map: StreetMap, limit: Duration) -> Text {
   name = printf.replace_control_chars(route.name)
   var text = "\nTake {name}: {seconds_text(route)}s of the {limit} allowed.\n"
+  eased = printf.replace_control_chars(route.segments_slower_than(planned).join("; "))
+  if not eased.is_empty() {
+    doses = "{route.dose(map)} instead of {planned.dose(map)}"
+    text.add("For a dose of {doses}, keep to {eased_kmh} km/h on: {eased}\n")
+  }
+
   unmeasured =
     Set.of(route.unmeasured_legs(map).map(leg => printf.replace_control_chars(leg.segment)))
   if not unmeasured.is_empty() {
@@ -164,6 +171,10 @@ pub fn advice(route: Route, map: StreetMap, limit: Duration) -> Text {
 
 pub fn all_late(quickest: Route, limit: Duration) -> Text {
   "no route arrives within {limit}. The quickest is {quickest.name}, at {seconds_text(quickest)}s"
+}
+
+pub fn no_time_to_ease(eased: Route, limit: Duration) -> Text {
+  "no leg is eased, since the route would then take {seconds_text(eased)}s of the {limit} allowed"
 }
 
 // A little is never shown as none.

@@ -159,6 +159,18 @@ fn eased_ms(meters: LegMeters) -> Int {
   nearest.to_int() else panic("a leg's meters have a limit")
 }
 
+// Returns each segment once, in the order of their first legs that take longer than was `planned`.
+pub fn Route.segments_slower_than(self, planned: Route) -> List<Text> {
+  require @legs.size == planned.legs.size
+
+  var slower = Set<Text>()
+  for i, leg in @legs {
+    if leg.seconds > planned.legs[i].seconds { slower.add(leg.segment) }
+  }
+
+  slower.keys()
+}
+
 spec fn visits_of(route: Route) -> List<List<Leg>> {
   route.legs.filter(leg => leg.meters > 0.0).chunks_by(leg => leg.segment)
 }
