@@ -949,3 +949,69 @@ test "--ease takes a whole number from 1 to 100,000, and only on route" with sce
     expect answer.exit_code == 2 and answer.stdout == "" and answer.stderr.contains("--ease")
   })
 }
+
+data PlainLeg { segment: Text, cm: Int, ms: Int }
+
+fn write_legs(legs: [PlainLeg]) {
+  write_routes(legs.map(leg => "r,{leg.segment},{F64(leg.cm) / 100.0},{F64(leg.ms) / 1000.0}"))
+}
+
+// Eases the legs by the ticket's words, in whole numbers, for the log of `with_canals`.
+fn plainly_eased(legs: [PlainLeg], rough_score: Int) -> List<PlainLeg> {
+  scores = Map<Text, Int>.of_pairs([("Dam", 100), ("Singel", 500), ("Spui", 499), ("Kade", 600)])
+  visits = legs.filter(leg => leg.cm > 0).chunks_by(leg => copy leg.segment)
+  legs.map(leg => {
+    is_rough = visits.any(visit => {
+      is_covered = 3 * visit.sum(part => part.cm) <= 4 * 10_000
+      charged = if is_covered { scores.get(leg.segment) else 1000 } else { 1000 }
+      visit[0].segment == leg.segment and charged >= rough_score
+    })
+
+    PlainLeg { ..leg, ms: if is_rough { max(leg.ms, (36 * leg.cm + 5) / 10) } else { leg.ms } }
+  })
+}
+
+test "the advice is what the eased times get in the file, and is never late" (seed: u32)
+    with scenarios {
+  var rng = random.new(seed)
+  legs = List.filled_by(rng.between(1, 7), _ => {
+    cm = if rng.below(5) == 0 { 0 } else { rng.below([9, 9000, 20_000][rng.below(3)]) }
+    near_eased = 36 * cm / 10 + rng.between(-1, 2)
+    ms = max(1, if rng.below(3) == 0 { near_eased } else { cm * rng.between(4, 45) / 10 + 1 })
+    PlainLeg { segment: ["Dam", "Singel", "Spui", "Kade", "Steeg"][rng.below(5)], cm, ms }
+  })
+
+  score = [1, 101, 499, 500, 501, 1000, 1001][rng.below(7)]
+  eased = plainly_eased(legs, score)
+  var names = List<Text>()
+  for i, leg in eased {
+    if leg != legs[i] { names.push_unique(leg.segment) }
+  }
+
+  (planned_ms, eased_ms) = (legs.sum(leg => leg.ms), eased.sum(leg => leg.ms))
+  with_canals(() => {
+    command = "route log --routes routes --within {eased_ms}ms"
+    write_legs(eased)
+    (dose, take_line) = (cells_of(command)[0][4], run_command(command).stdout.lines()[3])
+
+    write_legs(legs)
+    planned_dose = cells_of(command)[0][4]
+    expect (dose.to_int() else panic("it's a number"))
+      <= (planned_dose.to_int() else panic("it's a number"))
+
+    var lines = run_command(command).stdout.lines().map(line => copy line)
+    lines[3] = take_line
+    if eased_ms > planned_ms {
+      lines.insert(
+        4,
+        "For a dose of {dose} instead of {planned_dose}, keep to 10 km/h on: {names.join("; ")}",
+      )
+
+      tight = "route log --routes routes --within {rng.between(planned_ms, eased_ms - 1)}ms"
+      late = run_command("{tight} --ease {score}")
+      expect late.stdout == run_command(tight).stdout and late.exit_code == 0
+    }
+
+    expect run_command("{command} --ease {score}") == printed(lines.map(line => line[..]))
+  })
+}

@@ -205,3 +205,23 @@ test "an eased time is to the nearest millisecond, and a half is rounded up" (se
     expect eased_ms(meters) == (360 * micrometers + 500_000) / 1_000_000
   }
 }
+
+test "easing never makes a dose higher, or changes what's measured" (seed: u32) {
+  var rng = random.new(seed)
+  map = map_of(any_rows(edit rng))
+
+  // Legs are of any length, and many are only eased by a millisecond, where rounding could tell.
+  legs = List.filled_by(1 + rng.below(8), _ => {
+    mm = rng.below(10.pow(rng.below(10)) + 1)
+    ms = if rng.below(2) == 0 { 36 * mm / 100 - 1 } else { rng.between(36 * mm / 1000, mm / 2) + 1 }
+    "r,street {rng.below(9)},{F64(mm) / 1000.0},{F64(max(ms, 36 * mm / 1000 + 1)) / 1000.0}"
+  })
+
+  [route] = routes_of(legs.map(leg => leg[..])) else panic("the legs have one name")
+  eased = route.eased(map, 1 + rng.below(map.assumed_score))
+  expect eased.dose(map) <= route.dose(map)
+  expect eased.unmeasured_meters(map) == route.unmeasured_meters(map)
+  for i, visit in eased.visits() {
+    expect charge_for(visit, map) <= charge_for(route.visits()[i], map)
+  }
+}
