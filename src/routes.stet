@@ -4,6 +4,7 @@ import ./streets { StreetMap }
 import ./survey { reference_kmh }
 
 pub const eased_kmh = 10
+const eased_ms_per_meter = 3600.0 / F64(eased_kmh)
 
 pub type Seconds = Decimal(3)
 
@@ -129,15 +130,39 @@ pub fn recommend(routes: [Route], map: StreetMap, limit: Duration) -> Size? {
 // Returns the route with its legs on rough streets slowed to 10 km/h. A street is rough if any
 // visit to it is charged `rough_score` or more.
 pub fn Route.eased(self, map: StreetMap, rough_score: Int) -> Route {
+  // It's the same ride, and no leg of it is quicker.
+  claim result.name == @name and result.legs.size == @legs.size
+  claim every i, leg in @legs { is_same_or_slower(result.legs[i], leg) }
+
+  // Just the legs on rough streets are eased, and only if that takes longer.
+  claim every i, leg in @legs {
+    result.legs[i].seconds.units
+      == if is_rough(leg.segment, visits_of(self), map, rough_score) {
+        max(leg.seconds.units, eased_ms(leg.meters))
+      } else {
+        leg.seconds.units
+      }
+  }
+
   rough = @rough_segments(map, rough_score)
   legs = @legs.map(leg => if rough.has(leg.segment) { leg.eased() } else { leg })
   Route { name: @name, legs }
 }
 
 fn Route.rough_segments(self, map: StreetMap, rough_score: Int) -> Set<Text> {
+  claim every segment: Text {
+    result.has(segment) == is_rough(segment, visits_of(self), map, rough_score)
+  }
+
   var rough = Set<Text>()
-  for visit in @visits() {
+  visits = @visits()
+  for i, visit in visits {
+    invariant every name: Text {
+      rough.has(name) == is_rough(name, visits[..i], map, rough_score)
+    }
+
     segment = visit[0].segment
+    prove identical(length_of(visit), meters_of(visit))
     if map.score_to_charge(segment, length_of(visit)) >= rough_score { rough.add(segment) }
   }
 
@@ -153,10 +178,10 @@ fn Leg.eased(self) -> Leg {
 // Returns the nearest millisecond, and rounds a half up. Halves are judged in meters, since a
 // product that should end in one can fall just short of it.
 fn eased_ms(meters: LegMeters) -> Int {
-  ms_per_meter = 3600.0 / F64(eased_kmh)
-  below = (ms_per_meter * meters).floor()
-  nearest = if meters >= (below + 0.5) / ms_per_meter { below + 1.0 } else { below }
-  nearest.to_int() else panic("a leg's meters have a limit")
+  claim (F64(result) - 360.0 * meters).abs() <= 0.500001
+
+  below = (eased_ms_per_meter * meters).to_int() else panic("a leg's meters have a limit")
+  if meters >= (F64(below) + 0.5) / eased_ms_per_meter { below + 1 } else { below }
 }
 
 // Returns each segment once, in the order of their first legs that take longer than was `planned`.
@@ -171,8 +196,51 @@ pub fn Route.segments_slower_than(self, planned: Route) -> List<Text> {
   slower.keys()
 }
 
+// Easing never makes a leg add more to a dose, even with rounding.
+pub proof fn easing_is_gentler(leg: Leg, score: Int) {
+  require 0 <= score <= 1_000_000_000
+
+  claim fourths_at(score, leg.eased()) <= fourths_at(score, leg)
+
+  eased = leg.eased()
+  if score > 0 and eased.seconds > leg.seconds {
+    prove 1.0 <= F64(score) <= 1e9
+    prove 1.0 <= F64(score).powi(4) <= 2e36
+    prove 0.001 <= leg.meters <= 1e6
+    slower_is_gentler(
+      F64(score).powi(4),
+      leg.meters,
+      F64(leg.seconds.units),
+      F64(eased.seconds.units),
+    )
+  }
+}
+
+proof fn slower_is_gentler(weight: F64, meters: F64, ms: F64, slower_ms: F64) {
+  require 1.0 <= weight <= 2e36, 0.001 <= meters <= 1e6
+  require 1.0 <= ms <= 4e8, ms + 1.0 <= slower_ms <= 4e8
+
+  spec (seconds, slower_seconds) = (ms / 1000.0, slower_ms / 1000.0)
+  spec (pace, slower_pace) = (3.6 * meters / seconds / 15.0, 3.6 * meters / slower_seconds / 15.0)
+  claim weight * (slower_pace * slower_pace) * slower_seconds <= weight * (pace * pace) * seconds
+}
+
 spec fn visits_of(route: Route) -> List<List<Leg>> {
   route.legs.filter(leg => leg.meters > 0.0).chunks_by(leg => leg.segment)
+}
+
+spec fn is_rough(segment: Text, visits: [List<Leg>], map: StreetMap, rough_score: Int) -> Bool {
+  any visit in visits {
+    visit.first() is some(leg)
+      and leg.segment == segment
+      and score_of(leg, meters_of(visit), map) >= rough_score
+  }
+}
+
+spec fn is_same_or_slower(leg: Leg, planned: Leg) -> Bool {
+  leg.segment == planned.segment
+    and identical(leg.meters, planned.meters)
+    and leg.seconds >= planned.seconds
 }
 
 spec fn fourths_of(visit: [Leg], map: StreetMap) -> F64 {
