@@ -16,6 +16,13 @@ That prints, for some made-up rides:
 
     Take main roads: 49s of the 60s allowed.
 
+`--ease SCORE` tells the courier where to slow down, on streets that score that much or more. With `--ease 250`, the table is the same, and the advice is:
+
+    Take main roads: 59.6s of the 60s allowed.
+    For a dose of 556 instead of 611, keep to 10 km/h on: Westerstraat
+
+SCORE is a whole number from 1 to 100,000. If easing would make the route late, as `--ease 100` would here, no leg is eased, and a line on standard error gives the time that it would need. With `--csv`, the option changes nothing.
+
 Three more commands show the steps on the way:
 
     ../tmp/bumpmap passes molen.csv --jolt 800   # each pass's vibration, jolts and sharpest jolt
@@ -53,6 +60,7 @@ A file of **routes** has a row for each leg, with the segment named as in the lo
 5. A segment's **score** is the fourth root of its mean fourth power, in mg, with the gains divided out. Hard knocks count for more in it than in the `rms` beside it.
 6. A pass's **own score** is what its street would score from it alone. If a street has four or more passes that count and aren't brief, its **usual** score is their highest, after skipping the roughest quarter (rounded down). Any pass that counts there, brief or not, is **odd** if it scores over twice that. Steps 4 and 5 are then done again without the odd passes. Passes are judged just once, and which are brief doesn't change.
 7. A route's **dose** adds up those fourth powers over each leg's time, at that leg's speed, and takes the fourth root. Lower is gentler.
+8. With `--ease`, a street is **rough** if any of the recommended route's visits to it is charged SCORE or more, by its own score or as unmeasured. Each of the route's legs there is **eased** to 10 km/h: it takes 0.36 s a meter, to the nearest millisecond, unless it's already as slow.
 
 A pass doesn't count if it has no run of 5 m, if any 5 m stretch of it is flat (an rms under 5 mg, as from a dead sensor), if it's odd, or if no chain of shared streets links its bike to the main group. A visit's legs are all **unmeasured** unless one pass that counts covers three quarters of their total length. They're then charged as the roughest measured street, or as bad cobbles (1,000 mg) if that's worse. The speed law and the 1,000 mg haven't been checked against real rides.
 
@@ -109,10 +117,16 @@ Those proofs take the gains, and which passes are brief, as given.
 Only tested: that no reading of an odd pass changes a printed gain, score or dose while the same passes are odd, the rows that `odd` prints, the notes in `streets`, the line in the advice, and `--keep-odd`.
 
 **A recommended route fits the limit.** Proved:
-- The legs of the route that's passed on to be printed, waits included, add up to no more than `--within`.
+- The legs of the route that's passed on to be printed, with its waits and any eased times, add up to no more than `--within`.
 - If any route is on time, one is chosen, and none that's on time has a lower dose.
 
 Only tested: reading the routes, refusing just the legs that are over 100 km/h, that the chosen route is the one passed on, and the printed words and table.
+
+**Easing slows just the rough streets, and never makes a dose higher.** Proved:
+- An eased route has the same segments and meters, in the same order. Each leg on a rough street takes the longer of its own time and 0.36 s a meter, to within 0.500001 ms. Every other leg keeps its time.
+- An eased leg adds no more to a dose than it did, even with rounding, at any score up to a billion.
+
+Only tested: that the whole route's dose is then no higher, that the time and dose that are printed are what the eased times get in a file of routes, that half a millisecond is rounded up, that the route is eased whenever there's time, and which streets are named.
 
 **There's never half an answer.** Proved: among the lines that reach the join, a bad row is always refused, a good one never is, and the number given is the first bad line's. No result is printed until the logs have been accepted.
 
