@@ -79,59 +79,61 @@ A month of 20 bikes at 400 Hz is 4.6 billion readings, in 20 GB of logs with 360
 Memory grows by about 50 bytes for each pass, or 90 with `odd`, and the log that's being read takes a few hundred for each of its own. A pass's readings are held until it ends, and are then copied once if it has a run to leave out. Rows with quoted cells take about three times as long, and readings with tabs or plus signs over ten times.
 
 ## What's proved, and what's tested
-Each proof covers every input on which the code returns. src/log_format.stet says what a log's lines mean, and src/pass_rules.stet says which passes they make.
+Each rule is in bold, followed by the parts of it that are proved and those that are only tested. A proof covers every input on which the code returns. Indexes and sums that the compiler couldn't prove safe are checked at run time. src/log_format.stet says what a log's lines mean, and src/pass_rules.stet says which passes they make.
+
+These are only tested, and several of the rules rely on them:
+- **The arithmetic of gains and scores.** That includes scaling a pass to 15 km/h, which passes are brief, and which bikes are linked to the main group.
+- **What's printed,** and that options such as `--jolt`, `--keep-odd` and `--ease` reach the proved code as they were given.
+- **Reading a file of routes,** and refusing just the legs that are over 100 km/h.
+- **Reading a log in parts,** on several cores: that it's cut at the ends of lines, and that every part is put back in order. (Within one part of a file that doesn't change, each byte is proved to be read once.)
+- **Checking a log's header, taking the quotes off cells,** and reading a load, speed or rate that isn't a plain decimal of up to eight characters.
+- **That the processor's instructions do what the proofs suppose.** The built program is compared with a separate version in Python, with and without AVX-512. The AVX-512 code is only tried on a machine that has it.
 
 **Jolts and peaks match a plain version.** Proved:
-- The vector code gives exactly the plain versions' readings, averages, totals, jolt counts and first peaks. That includes the rows that are scanned many at a time.
-- Each row's labels are read as the format says, by the fast path and the slow one alike, and are never left over from an earlier row.
-- A log has one pass for each series of a bike's moving rows on one segment in one band of load, and no others, wherever its lines are cut into parts. A pass's totals are those of the rows that it keeps, and its peak has the right line and reading.
-
-Only tested:
-- A log is cut at the ends of lines, and all its parts reach the join in order, with the `--jolt` that was given. Whole logs are compared with a plain reader's, on several cores and with parts of many sizes. (Reading each byte of one part of a file once is proved, if the file doesn't change.)
-- Taking the quotes off cells, and reading a load, speed or rate that isn't a plain decimal of up to eight characters. The proofs take those answers as given. A plain one is proved to be read as its digits over a power of ten, and is tested against the library.
-- The table of passes is exactly a plain one.
-- The processor's real instructions do what the proofs suppose. The built program is compared with a separate version in Python, as built for this machine and again without AVX-512. So the AVX-512 code is only tried on a machine that has it.
+- The vector code gives exactly the plain versions' readings, averages, totals, jolt counts and first peaks.
+- Each row gets the bike, load, segment, speed and rate that its own line gives.
+- A log has one pass for each series of a bike's moving rows on one segment in one band of load, and no others. A pass's totals are those of the rows that it keeps, and its peak has the right line and reading.
 
 **Parked vibration never counts.** Proved:
-- All that a log's passes take from a row below 3 km/h is that its bike stopped there. Swapping it for any other parked row of that bike changes nothing that they're made from.
-- A pass that has a run of 5 m or more is made from those runs alone, and any other pass is dropped before calibration and scoring.
-- Calibration and scoring can't read a log for themselves.
+- A row below 3 km/h only says that its bike stopped there. Its readings, load and segment change no pass.
+- A pass that has a run of 5 m or more is made from those runs alone. Any other pass is dropped before calibration and scoring, which can't read a log for themselves.
 
-Only tested: no reading in a parked row or a run under 5 m changes a gain or a score that's printed.
+Only tested: that no reading in a parked row or a run under 5 m changes a printed gain or score.
 
 **An unmeasured street is never smooth.** Proved:
-- A street is only measured if it has a pass with a run of at least 5 m and no flat stretch. It only covers a visit if a single such pass is at least three quarters of the legs' total length.
-- A route's dose charges each leg of a visit that isn't covered at least 1,000 mg, and at least every measured street's score. It charges the others their own street's.
+- A street is only measured if it has a pass with a run of at least 5 m, in which no flat stretch was found.
+- A visit is only measured if a single such pass is at least three quarters as long.
+- In a dose, each leg of an unmeasured visit is charged at least 1,000 mg, and at least every measured street's score. Any other leg is charged its own street's score.
 
-That compares lengths alone, since logs have no positions. A run may be short by a trillionth, and a visit's total is rounded to a nanometer.
+Only tested: that a street with a good pass does get measured, that splitting a leg at the same speed changes neither the dose nor the unmeasured meters, and that a higher score never makes a lower dose.
 
-Only tested: that splitting a leg into parts at the same speed changes neither the dose nor the unmeasured meters, that a sensor that's dead for 10 m (and 64 readings) at a steady speed always makes a flat stretch, which bikes are linked to the main group, and that a higher score never makes a lower dose in floating point.
+Finding a dead sensor is only tested too, where it's dead for at least 10 m and 64 readings, at a steady speed. Otherwise it can be missed, and its street then counts as measured.
 
 **Only odd passes are set aside, and they measure nothing.** Proved:
-- The passes that are taken out are exactly those whose own score, with the first fit's gains, is over twice their street's usual. Just those are passed on to be listed, once each and in order, with both scores.
-- At most a quarter of a street's passes that aren't brief are taken out. Any pass that is has a higher own score than every judged pass that's kept there.
-- The final gains are fitted to what's left. An odd pass's length still decides which passes are brief.
+- The passes that are set aside are exactly those whose own score is over twice their street's usual, using the gains from before any were set aside. Just those are kept for `odd` to list, once each and in order, with both scores.
+- At most a quarter of a street's passes that aren't brief are set aside.
+- A pass that's set aside scores higher than every pass that was judged and kept on its street.
+- The final gains are fitted to the passes that are left. An odd pass's length still decides which passes are brief.
 
-Those proofs take the gains, and which passes are brief, as given.
-
-Only tested: that no reading of an odd pass changes a printed gain, score or dose while the same passes are odd, the rows that `odd` prints, the notes in `streets`, the line in the advice, and `--keep-odd`.
+Only tested: that no reading of an odd pass changes a printed gain, score or dose, so long as the same passes are odd.
 
 **A recommended route fits the limit.** Proved:
-- The legs of the route that's passed on to be printed, with its waits and any eased times, add up to no more than `--within`.
-- If any route is on time, one is chosen, and none that's on time has a lower dose.
+- The advised route's legs, with its waits and any eased times, add up to no more than `--within`.
+- If any route is on time, one is chosen, and none that's on time has a lower dose. Doses are compared as whole numbers, before any easing.
 
-Only tested: reading the routes, refusing just the legs that are over 100 km/h, that the chosen route is the one passed on, and the printed words and table.
+Only tested: which route wins a tie, and that the advice is for the route that was chosen.
 
 **Easing slows just the rough streets, and never makes a dose higher.** Proved:
-- An eased route has the same segments and meters, in the same order. Each leg on a rough street takes the longer of its own time and 0.36 s a meter, to within 0.500001 ms. Every other leg keeps its time.
-- An eased leg adds no more to a dose than it did, even with rounding, at any score up to a billion.
+- An eased route has the same segments and meters, in the same order.
+- Each leg on a rough street takes the longer of its own time and 0.36 s a meter, rounded to a millisecond. Every other leg keeps its time.
+- No leg adds more to a dose once it's eased, at any score up to a billion.
 
-Only tested: that the whole route's dose is then no higher, that the time and dose that are printed are what the eased times get in a file of routes, that half a millisecond is rounded up, that the route is eased whenever there's time, and which streets are named.
+Only tested: that the whole route's dose is then no higher, that the printed time and dose are what the eased times get in a file of routes, that half a millisecond is rounded up, that the route is eased whenever there's time, and which streets are named.
 
-**There's never half an answer.** Proved: among the lines that reach the join, a bad row is always refused, a good one never is, and the number given is the first bad line's. No result is printed until the logs have been accepted.
+**There's never half an answer.** Proved:
+- A bad row in a log is always refused, and a good one never is. The line number given is the first bad row's.
+- No result is printed until all the logs have been accepted.
 
-Only tested: checking the header, and which reason a refusal gives.
+Only tested: which reason a refusal gives. A log or a file of routes that's been cut short is accepted, if what's left can be read.
 
-**Speed and bike are allowed for.** This is only tested. Gains and scores are exactly those of a version that keeps every pass. Deleting or changing the brief passes changes no gain. Calibration agrees with a plain solver, and finds the known gains and roughness of a made-up city to within 4%.
-
-Indexes and sums that the compiler couldn't prove safe are checked at run time.
+**Speed and bike are allowed for.** This is only tested. Gains and scores match a plain version's. Deleting or changing the brief passes changes no gain. Calibration finds the known gains and roughness of a made-up city to within 4%.
