@@ -68,3 +68,68 @@ A smooth street can look rough, or unknown:
 The advice can be of little use:
 - **A mistyped route name, or a file of routes that's cut short, gives part of a route,** which tends to win. With `canal` on one leg and `Canal` on the other, a 40 s route is advised as "20s of the 30s allowed".
 - **`--ease` eases nothing if it can't ease everything.** With 20 s to spare, and 16 s needed for the brick alone, the courier is told to slow down nowhere. Standard error says why. This is the open question in NOTES.md.
+
+## 2027-01-08, at b37c6ab
+A second review of the same code, which looked where the first didn't. It found two more bugs, and bugs 1 and 2 are still open.
+
+### Tried
+- 40 random logs of 13 MB, so that each is read in parts, with up to 2,000 interleaved bikes, extreme readings and mixed quoting. Each was read with and without AVX-512, on one core and from a pipe. Starts, fourth totals, jolts and peaks all matched a separate version, and a bad row late in each file got the right line.
+- Names made with 129,000 different characters, odd file names, 34 odd files of routes, closed streams, and 5,000 logs with only 32 open files allowed. There was no panic.
+- 3,000 bikes with known gains, linked in five shapes, with the rows in two orders. Every gain was right. A chain with very uneven links took 26 s, but no real fleet is like it.
+- Rides made from a known street by README.md's own speed law, with braking, partial passes and mishaps.
+
+### Bug 3: a rider's change of speed within a pass changes the street's score, so the rougher route wins
+Kade and Dam each have 30 m of the same asphalt and then 10 m of cobbles, and Dam's cobbles are a quarter rougher. The courier brakes for Dam's, to a quarter of the speed. By README.md's speed law, that halves the swings, from 750 to 375. log.csv:
+
+    bike,load_kg,segment,speed_kmh,rate_hz,readings_mg
+    tulp,25,Kade,18,1,100 -100 100 -100 100 -100
+    tulp,25,Kade,18,1,600 -600
+    tulp,25,Dam,18,1,100 -100 100 -100 100 -100
+    tulp,25,Dam,4.5,1,375 -375 375 -375 375 -375 375 -375
+
+routes.csv:
+
+    route,segment,meters,seconds
+    kade,Kade,40,8
+    dam,Dam,40,8
+
+Run `bumpmap route log.csv --routes routes.csv --within 1m`.
+
+**Right:** take kade. No meter of Dam is smoother, and SPEC.md says that scores allow for speed.
+
+**Seen:** `Take dam`, with a dose of 665 against 715, and no warning. `streets` scores Kade 388. Dam's score depends on how it was ridden, though its `rms` is always 351:
+
+| km/h on the asphalt (swing) | km/h on the cobbles (swing) | Dam's score |
+|-|-|-|
+| 18 (100) | 18 (750) | 484 |
+| 4.5 (50) | 4.5 (375) | 484 |
+| 18 (100) | 4.5 (375) | 361 |
+| 4.5 (50) | 18 (750) | 595 |
+
+So a street does look rougher because a rider went faster, against rule 6 in NOTES.md. It shows with noisy readings at 400 Hz too: braking from 20 to 8 km/h for 10 m of cobbles takes a 100 m street from 465 to 363. Couriers with cakes will often brake like that. The owner has settled that each reading counts equally within its pass, which bears on this, but README.md's limits warn only of a change of rate.
+
+### Bug 4: a row of routes that isn't UTF-8 is refused without its line number
+A spreadsheet on Windows may save Curaçaostraat like this. Use the same log.csv and command:
+
+    printf 'route,segment,meters,seconds\na,Kade,40,8\na,Cura\347aostraat,40,8\n' > routes.csv
+
+**Right:** a refusal that names line 3, by rule 7 in NOTES.md. The same byte in a log gets its line number.
+
+**Seen:** `bumpmap: routes.csv: it isn't UTF-8 text`, with exit code 2.
+
+### For the owner to decide
+None of these breaks a written rule. Each was tried, could hurt a user, and isn't in the list above.
+
+The rougher route wins:
+- **The wrong pass can be set aside, which makes a mishap worse.** Two equal bikes share two asphalt streets. Tulp rides Kade three times and Dam once, with a loose lid on Dam (nine times the swings). The other rides each once. `odd` blames the other bike's ordinary pass on Kade, and the loose lid is then the only link. Asphalt that only that bike rode scores 301, and loses to cobbles at 167. With `--keep-odd` the asphalt wins, by 156 to 323.
+- **Brief passes over a smooth end outvote the rest of a street.** With 20 m of asphalt and 80 m of cobbles, a street scores 426. Thirty passes over just the asphalt, as to a depot's door, make that 263, and it beats brick at 300.
+- **A wait that's included in a leg's time looks like gentle riding.** 100 m in 24 s with a 90 s wait has a dose of 885. As one leg of 114 s it has 600, and `--ease` doesn't name it.
+- **A route of nothing but waits has a dose of 0.** So a mistyped name on a bridge's row is advised, with 0 meters.
+
+A smooth street that was ridden from end to end is unmeasured, and loses to brick:
+- **One GPS fix on a side street,** at a crossing halfway along, cuts each of ten rides in two. A log that moves on to a new file there does the same to its ride.
+- **A load that flickers between 19.9 and 20.1 kg** makes each 4 m row a pass. The street's note is "pass under 5 m".
+
+Rows of routes can be lost:
+- **Two ditto marks (`"`) in the route column are read as one quoted name.** With `kade,Kade,50,12`, `",Brug,0,900` and `",Brick,50,12`, a 924 s route is advised as "12s of the 600s allowed". The only sign is a garbled name in the table.
+- **If `--routes` is given twice,** the first file is ignored without a word.
