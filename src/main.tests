@@ -1015,3 +1015,60 @@ test "the advice is what the eased times get in the file, and is never late" (se
     expect run_command("{command} --ease {score}") == printed(lines.map(line => line[..]))
   })
 }
+
+test "braking for cobbles doesn't hide them" with scenarios {
+  with_tool(() => {
+    write_log("log", [
+      shaken("tulp,25,Kade,18,1", 100, 6),
+      shaken("tulp,25,Kade,18,1", 600, 2),
+      shaken("tulp,25,Dam,18,1", 100, 6),
+      shaken("tulp,25,Dam,4.5,1", 375, 8),
+    ])
+    write_routes(["kade,Kade,40,8", "dam,Dam,40,8"])
+    expect run_command("route log --routes routes --within 1m") == printed([
+      "route  seconds  meters  unmeasured_m  dose  verdict",
+      "kade         8      40             0   715  recommended",
+      "dam          8      40             0   892  on time",
+      "",
+      "Take kade: 8s of the 60s allowed.",
+    ])
+  })
+}
+
+test "30 m of asphalt and 10 m of cobbles score the same at any speeds and rates" with scenarios {
+  with_tool(() => {
+    write_log("log", [
+      shaken("tulp,25,Steady,18,1", 100, 6),
+      shaken("tulp,25,Steady,18,1", 750, 2),
+      shaken("tulp,25,Slow,4.5,1", 50, 24),
+      shaken("tulp,25,Slow,4.5,1", 375, 8),
+      shaken("tulp,25,Braking,18,1", 100, 6),
+      shaken("tulp,25,Braking,4.5,1", 375, 8),
+      shaken("tulp,25,Sprint,4.5,1", 50, 24),
+      shaken("tulp,25,Sprint,18,1", 750, 2),
+      shaken("tulp,25,Rates,18,4", 100, 24),
+      shaken("tulp,25,Rates,18,1", 750, 2),
+    ])
+    expect run_command("streets log --csv") == printed([
+      streets_heading,
+      "Braking,484,351,1,40,",
+      "Rates,484,351,1,40,",
+      "Slow,484,351,1,40,",
+      "Sprint,484,351,1,40,",
+      "Steady,484,351,1,40,",
+    ])
+  })
+}
+
+test "a change of speed and rate within a pass doesn't skew a gain" with scenarios {
+  with_tool(() => {
+    write_log("log", [
+      shaken("tulp,25,Dam,18,1", 100, 6),
+      shaken("tulp,25,Dam,18,1", 750, 2),
+      shaken("molen,25,Dam,18,4", 400, 24),
+      shaken("molen,25,Dam,4.5,1", 1500, 8),
+    ])
+    expect run_command("bikes log --csv")
+      == printed(["bike,load_kg,gain,passes", "molen,20-40,2.00,1", "tulp,20-40,0.50,1"])
+  })
+}
