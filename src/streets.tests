@@ -1,6 +1,6 @@
 import random
 import ./plain_streets
-import ./rides { any_rows, map_of, passes_of, ride }
+import ./rides { any_rows, map_of, passes_of, ride, survey_of }
 
 fn scores_of(rows: [Text]) -> List<Text> {
   map_of(rows).measured.map((segment, street) => "{segment} {street.score} {street.rms}")
@@ -19,6 +19,52 @@ test "a score doesn't depend on the speed" {
   expect scores_of([ride("a", "Dam", 100), ride("a", "Spui", 200, kmh: 60.0)])
     == ["Dam 100 100", "Spui 100 100"]
   expect scores_of([ride("a", "Dam", 100), ride("a", "Dam", 200, kmh: 60.0)]) == ["Dam 100 100"]
+}
+
+// Rides a street whose swings at 15 km/h are 2.5 mg for each unit of each 5 m's `roughness`. Every
+// row has its own speed and rate. At 2.4 k² km/h, the speed law makes that k mg a unit.
+fn any_lawful_pass(bike: Str, segment: Str, roughness: [Int], edit rng: random.Rng) -> List<Text> {
+  var rows = List<Text>()
+  for units in roughness {
+    parts = rng.between(1, 4)
+    for _ in 0..parts {
+      (k, pairs) = (rng.between(2, 6), rng.between(1, 20))
+      kmh = F64(24 * k * k) / 10.0
+      rate_hz = kmh / 3.6 * F64(2 * pairs * parts) / 5.0
+      readings = "{1000 + k * units} {1000 - k * units} ".repeat(pairs)
+      rows.push("{bike},0,{segment},{kmh},{rate_hz},{readings}")
+    }
+  }
+
+  rows
+}
+
+// Whether `mg` is the root of the mean power of that street's swings, with a half rounded up.
+fn is_root_mean(mg: Int, roughness: [Int], power: Int) -> Bool {
+  total = roughness.sum(units => (5 * units).pow(power))
+  roughness.size * (2 * mg - 1).pow(power) <= total < roughness.size * (2 * mg + 1).pow(power)
+}
+
+test "a street gets its true score, at whatever speeds and rates its parts were ridden" (
+  seed: u32,
+) {
+  var rng = random.new(seed)
+
+  // Some streets are the same all along, and so may score a whole number and exactly a half.
+  (least, spread) = (rng.between(3, 300), [0, 30, 3000][rng.below(3)])
+  roughness = List.filled_by(rng.between(1, 8), _ => least + rng.between(0, spread))
+  rides: List<(Str, Str)> = [("a", "Dam"), ("a", "Spui"), ("b", "Spui"), ("b", "Rokin")]
+  survey = survey_of(
+    rides.flat_map(((bike, segment)) => any_lawful_pass(bike, segment, roughness, edit rng))
+  )
+  map = StreetMap(survey, Calibration(survey))
+
+  expect map.measured.size == 3
+  for _, street in map.measured {
+    expect is_root_mean(street.score, roughness, 4) and is_root_mean(street.rms, roughness, 2)
+  }
+
+  for sample in survey.samples { expect is_root_mean(own_score(sample, 1.0), roughness, 4) }
 }
 
 test "a knock scores worse than a buzz with the same mean square" {
