@@ -16,6 +16,7 @@
 10. An odd pass measures nothing: so long as the same passes are odd, none of its readings changes a gain, a street's score or a dose.
 11. The time and the dose that I'm told with `--ease` are just what the route would get if I wrote the eased times into my file of routes.
 12. Easing never makes a dose higher.
+13. If a pass's swings follow the speed law, the speeds and rates at which its parts were ridden and logged don't change its score.
 
 ## Other rules
 - A log's format is the one that README.md gives. A last line with no line break is accepted as complete.
@@ -27,7 +28,9 @@
 - A bike is parked below 3 km/h. Its parked row ends its run, whatever load and segment the row names, and another bike's doesn't. A run also ends with its pass.
 - A run of exactly 5 m is kept. That limit, and the one for a brief pass, allow a trillionth for rounding.
 - Passes are divided before their short runs are left out, so GPS that wanders onto another segment still ends a pass. A pass's start is its first row that's kept, and `passes` lists each log's in that order.
-- A stop doesn't end a pass, and nor does a change of rate. Each reading counts equally within its pass.
+- A stop doesn't end a pass, and nor does a change of rate.
+- Scores, the `rms` and gains scale each reading by its row's speed, and count it by its length. A pass's average, whether it's flat, and all that `passes` prints take the readings as they were logged, and count each equally.
+- A score or an `rms` that's halfway between two whole numbers, to within a trillionth, is rounded up.
 - A jolt is an unbroken series of readings at least 1 g from the pass's average. `--jolt` changes the 1 g.
 - Mean squared vibration is taken to grow in proportion to speed, and each bike is calibrated separately for each 20 kg band of load.
 - A pass's average is rounded to a whole mg. If several readings tie for the peak, the first is reported. `peak_reading` counts from 1 within `peak_line`.

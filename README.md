@@ -55,7 +55,7 @@ A file of **routes** has a row for each leg, with the segment named as in the lo
 ## How it scores
 1. Rows below 3 km/h are **parked**, and are dropped. A **pass** is a series of one bike's other rows on one segment, in one 20 kg band of load. A stop doesn't end a pass, but cuts it into **runs**. Runs under 5 m are left out, since GPS wanders while a bike is being loaded. If a pass has no others, `passes` lists it whole.
 2. Each reading's **swing** is its distance from the pass's average. Vector code finds the mean squared swing, the total of the fourth powers and the largest swing, and counts **jolts**: unbroken series of swings of 1,000 mg or more.
-3. Passes are scaled to 15 km/h, taking the mean square to be proportional to speed.
+3. Each swing is scaled to 15 km/h by its own row's speed, taking its square to be proportional to speed. It counts in its pass by the length of street that it covers: its row's meters, divided by that row's number of readings.
 4. Each bike gets a **gain** for each band of load, by a least-squares fit to the streets that it shares with others. A **brief** pass, which is under half as long as the longest on its segment, takes no part in that and links no bikes. The gains' geometric mean is 1, so compare scores only within one set of logs.
 5. A segment's **score** is the fourth root of its mean fourth power, in mg, with the gains divided out. Hard knocks count for more in it than in the `rms` beside it.
 6. A pass's **own score** is what its street would score from it alone. If a street has four or more passes that count and aren't brief, its **usual** score is their highest, after skipping the roughest quarter (rounded down). Any pass that counts there, brief or not, is **odd** if it scores over twice that. Steps 4 and 5 are then done again without the odd passes. Passes are judged just once, and which are brief doesn't change.
@@ -67,7 +67,7 @@ A pass doesn't count if it has no run of 5 m, if any 5 m stretch of it is flat (
 ## Limits
 - GPS that wanders for 5 m during a stop, or straight into a real ride, still counts as riding.
 - Logs have no positions. So a pass that turns back can seem to cover a street, and a route that goes there and back along one can be called unmeasured.
-- A log that's cut inside its last reading, or that changes its rate within a pass, can skew that pass.
+- A log that's cut inside its last reading can skew that pass.
 - A real pothole that a quarter of a street's passes or fewer hit can be set aside too.
 - A mishap can be missed if its street, or its bike, has few passes to compare.
 - Any ridden leg on another segment parts a visit, however short it is.

@@ -93,6 +93,7 @@ pub spec fn Pass.is_of(self, ride: Ride, jolt_threshold: u16) -> Bool {
 spec fn Pass.is_made_of(self, ride: Ride, jolt_threshold: u16) -> Bool {
   opaque
   (readings, sums) = (readings_in(ride.rows), sums_of(ride.rows))
+  scaled = scaled_sums_of(ride.rows, baseline_of(readings))
   ride.rows.size > 0
     and @line == ride.rows[0].line
     and @segment.bytes == ride.segment
@@ -100,7 +101,8 @@ spec fn Pass.is_made_of(self, ride: Ride, jolt_threshold: u16) -> Bool {
     and @readings == readings.size
     and identical(@meters, sums.meters)
     and identical(@mean_speed, sums.speeds / F64(@readings))
-    and identical(@mean_squared_speed, sums.squared_speeds / F64(@readings))
+    and identical(@roughness.mean_square, scaled.squares / sums.meters)
+    and identical(@roughness.mean_fourth, scaled.fourths / sums.meters)
     and @totals.is_right_for(readings, baseline_of(readings), jolt_threshold)
     and @peak_position.is_at(ride.rows, @totals.peak_index)
     and @has_flat_stretch == flatness.is_flat_somewhere(readings, sums.meters)
@@ -125,7 +127,7 @@ spec fn Position.is_at(self, rows: [Entry], index: Int) -> Bool {
 
 spec fn readings_in(rows: [Entry]) -> [i16] { rows.flat_map(row => row.readings) }
 
-spec data Sums { meters: F64 = 0.0, speeds: F64 = 0.0, squared_speeds: F64 = 0.0 }
+spec data Sums { meters: F64 = 0.0, speeds: F64 = 0.0 }
 
 spec fn sums_of(rows: [Entry]) -> Sums {
   last = rows.last() else return Sums {}
@@ -133,7 +135,20 @@ spec fn sums_of(rows: [Entry]) -> Sums {
   Sums {
     meters: sums.meters + meters_of(last),
     speeds: sums.speeds + size_of(last) * last.speed_kmh,
-    squared_speeds: sums.squared_speeds + size_of(last) * last.speed_kmh * last.speed_kmh,
+  }
+}
+
+spec data ScaledSums { squares: F64 = 0.0, fourths: F64 = 0.0 }
+
+// Each reading is scaled to 15 km/h by its own row's speed, and counts by its share of that row's
+// meters.
+spec fn scaled_sums_of(rows: [Entry], baseline: i16) -> ScaledSums {
+  last = rows.last() else return ScaledSums {}
+  sums = scaled_sums_of(rows[..rows.size - 1], baseline)
+  (share, scale) = (meters_of(last) / size_of(last), 15.0 / last.speed_kmh)
+  ScaledSums {
+    squares: sums.squares + share * scale * F64(squares_in(last.readings, baseline)),
+    fourths: sums.fourths + share * scale * scale * F64(fourths_in(last.readings, baseline)),
   }
 }
 

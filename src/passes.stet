@@ -4,9 +4,13 @@ part pass_rules, proofs/passes
 import ./flatness
 import ./logs { Entry, Parser, Row, text_of }
 import ./vector_vibration
-import ./vibration { Totals, baseline_of }
+import ./vibration { Totals, baseline_of, fourths_in, squares_in }
 
 const load_band_kg = 20
+
+// On a standard random road, mean squared vibration is proportional to speed. So a reading is
+// scaled to this speed before it's compared with another.
+pub const reference_kmh = 15.0
 
 // A bike's stops cut its pass into *runs*. A shorter one may be just GPS wandering during a stop.
 const min_run_meters = 5.0
@@ -22,6 +26,9 @@ pub fn Setup.load_text(self) -> Text { "{@min_load_kg}-{@min_load_kg + load_band
 // Where a reading is in the log, and how far along its pass. `reading` counts from 1 in the line.
 pub data Position { line: Size, reading: Size, meters: F64 }
 
+// A pass's mean powers at the reference speed. Each reading counts by the length that it covers.
+pub data Roughness { mean_square: F64, mean_fourth: F64 }
+
 pub data Pass {
   line: Size,  // where it starts
   setup: Setup,
@@ -29,8 +36,8 @@ pub data Pass {
   readings: Size,
   meters: F64,
   mean_speed: F64,  // in km/h, over the readings
-  mean_squared_speed: F64,
   totals: Totals,
+  roughness: Roughness,
   peak_position: Position,
   has_flat_stretch: Bool,
   has_long_run: Bool,  // If so, its short runs have been left out.
@@ -563,14 +570,23 @@ fn OpenPass.measure(self, jolt_threshold: u16, has_long_run: Bool) -> Pass {
   claim result.is_made_of(@ride(), jolt_threshold)
   claim result.setup == @setup and result.has_long_run == has_long_run
 
-  totals = vector_vibration.measure(@readings, vector_vibration.baseline(@readings), jolt_threshold)
-  var meters = 0.0, speeds = 0.0, squared_speeds = 0.0
+  baseline = vector_vibration.baseline(@readings)
+  totals = vector_vibration.measure(@readings, baseline, jolt_threshold)
+  var from = 0, meters = 0.0, speeds = 0.0, squares = 0.0, fourths = 0.0
   for i, burst in @bursts {
-    invariant identical(Sums { meters, speeds, squared_speeds }, sums_of(@rows[..i]))
+    invariant from == readings_in(@rows[..i]).size
+    invariant identical(Sums { meters, speeds }, sums_of(@rows[..i]))
+    invariant identical(ScaledSums { squares, fourths }, scaled_sums_of(@rows[..i], baseline))
 
     meters += burst.meters
     speeds += F64(burst.size) * burst.speed_kmh
-    squared_speeds += F64(burst.size) * burst.speed_kmh * burst.speed_kmh
+
+    // Squares grow with speed, so fourth powers grow with its square.
+    powers = vector_vibration.measure(@readings[from..from + burst.size], baseline, u16.max_value())
+    (meters_each, scale) = (burst.meters / F64(burst.size), reference_kmh / burst.speed_kmh)
+    squares += meters_each * scale * F64(powers.squares)
+    fourths += meters_each * scale * scale * F64(powers.fourths)
+    from += burst.size
   }
 
   Pass {
@@ -580,8 +596,8 @@ fn OpenPass.measure(self, jolt_threshold: u16, has_long_run: Bool) -> Pass {
     readings: @readings.size,
     meters,
     mean_speed: speeds / F64(@readings.size),
-    mean_squared_speed: squared_speeds / F64(@readings.size),
     totals,
+    roughness: Roughness { mean_square: squares / meters, mean_fourth: fourths / meters },
     peak_position: @position_of(totals.peak_index),
     has_flat_stretch: flatness.has_flat_stretch(@readings, meters),
     has_long_run,

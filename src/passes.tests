@@ -14,7 +14,14 @@ test "a pass is measured from its own baseline, across its rows" {
     else panic("that's one pass")
   expect pass.totals == Totals { squares: 130, fourths: 8194, peak: 8, peak_index: 4, jolts: 1 }
   expect pass.peak_position == Position { line: 3, reading: 3, meters: 10.0 }
-  expect (pass.meters, pass.mean_speed, pass.mean_squared_speed) == (20.0, 31.5, 1053.0)
+  expect (pass.meters, pass.mean_speed) == (20.0, 31.5)
+}
+
+test "each row's swings are from the pass's average, at its own speed, and count by its length" {
+  // The average is 1000. At 15 km/h, the squared swings are 1,500 for 2.5 m and 50 for 12.5 m.
+  [pass] = passes_in(["a,0,Dam,9,1,1030", "a,0,Dam,30,2,990 990 990"]) else panic("that's one pass")
+  expect pass.roughness.mean_square.to_fixed(6) == "291.666667"
+  expect pass.roughness.mean_fourth.to_fixed(6) == "377083.333333"
 }
 
 test "a new segment or band of load starts a new pass" {

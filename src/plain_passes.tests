@@ -2,7 +2,7 @@
 // whole log a line at a time, on one core and with no vector code.
 import csv
 import ./logs { BadLine, Load, Problem, Rate, Row, Speed }
-import ./passes { Pass, Position, Setup }
+import ./passes { Pass, Position, Roughness, Setup }
 import ./readings as plain_readings
 import ./vibration
 
@@ -92,7 +92,7 @@ fn Burst.meters(self) -> F64 { @row.speed_kmh / 3.6 * F64(@readings.size) / @row
 fn pass_of(bursts: [Burst], jolt_threshold: u16, has_long_run: Bool) -> Pass {
   readings = bursts.flat_map(burst => burst.readings)
   totals = vibration.measure(readings, vibration.baseline(readings), jolt_threshold)
-  var positions = List<Position>(), meters = 0.0, speeds = 0.0, squared_speeds = 0.0
+  var positions = List<Position>(), meters = 0.0, speeds = 0.0
   for burst in bursts {
     size = F64(burst.readings.size)
     for i in 0..burst.readings.size {
@@ -102,7 +102,6 @@ fn pass_of(bursts: [Burst], jolt_threshold: u16, has_long_run: Bool) -> Pass {
 
     meters += burst.meters()
     speeds += size * burst.row.speed_kmh
-    squared_speeds += size * burst.row.speed_kmh * burst.row.speed_kmh
   }
 
   row = bursts[0].row
@@ -113,12 +112,24 @@ fn pass_of(bursts: [Burst], jolt_threshold: u16, has_long_run: Bool) -> Pass {
     readings: readings.size,
     meters,
     mean_speed: speeds / F64(readings.size),
-    mean_squared_speed: squared_speeds / F64(readings.size),
     totals,
+    roughness: roughness_of(bursts, vibration.baseline(readings), meters),
     peak_position: positions[totals.peak_index],
     has_flat_stretch: has_flat_stretch(readings, meters),
     has_long_run,
   }
+}
+
+fn roughness_of(bursts: [Burst], baseline: i16, meters: F64) -> Roughness {
+  var squares = 0.0, fourths = 0.0
+  for burst in bursts {
+    totals = vibration.measure(burst.readings, baseline, 1)
+    (length, to_15_kmh) = (burst.meters() / F64(burst.readings.size), 15.0 / burst.row.speed_kmh)
+    squares += length * to_15_kmh * F64(totals.squares)
+    fourths += length * to_15_kmh * to_15_kmh * F64(totals.fourths)
+  }
+
+  Roughness { mean_square: squares / meters, mean_fourth: fourths / meters }
 }
 
 pub fn has_flat_stretch(readings: [i16], meters: F64) -> Bool {

@@ -12,8 +12,6 @@ fn own_flaw(pass: Pass) -> Flaw? {
   if pass.mean_square() < 25.0 or pass.has_flat_stretch { :flat } else { none }
 }
 
-fn mean_square_at_reference(pass: Pass) -> F64 { pass.mean_square() * 15.0 / pass.mean_speed }
-
 data Observation { setup: Size, street: Size, level: F64 }
 
 data Numbered {
@@ -27,7 +25,7 @@ fn number(passes: [Pass]) -> Numbered {
   observations = passes.map(pass => Observation {
     setup: setups.get_or_insert(pass.setup, setups.size),
     street: streets.get_or_insert(pass.segment, streets.size),
-    level: mean_square_at_reference(pass).sqrt().ln(),
+    level: pass.roughness.mean_square.sqrt().ln(),
   })
 
   Numbered { observations, setups, streets }
@@ -146,17 +144,18 @@ pub fn streets_of(passes: [Pass], odd: [Size] = []) -> (Map<Text, Street>, Map<T
 fn street_of(passes: [Pass], gains: Map<Setup, F64>) -> Street {
   var meters = 0.0, longest_pass_meters = 0.0, squares = 0.0, fourths = 0.0
   for pass in passes {
-    mean_fourth = F64(pass.totals.fourths) / F64(pass.readings) * 225.0 / pass.mean_squared_speed
     meters += pass.meters
     longest_pass_meters = max(longest_pass_meters, pass.meters)
-    squares += pass.meters * mean_square_at_reference(pass) / gains[pass.setup].powi(2)
-    fourths += pass.meters * mean_fourth / gains[pass.setup].powi(4)
+    squares += pass.meters * pass.roughness.mean_square / gains[pass.setup].powi(2)
+    fourths += pass.meters * pass.roughness.mean_fourth / gains[pass.setup].powi(4)
   }
 
   Street {
-    score: (fourths / meters).sqrt().sqrt().round().to_int() else panic("it's finite"),
-    rms: (squares / meters).sqrt().round().to_int() else panic("it's finite"),
+    score: nearest((fourths / meters).sqrt().sqrt()),
+    rms: nearest((squares / meters).sqrt()),
     passes: passes.size,
     longest_pass_meters,
   }
 }
+
+fn nearest(mg: F64) -> Int { (mg + mg / 1e12).round().to_int() else panic("it's finite") }

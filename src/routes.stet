@@ -1,7 +1,7 @@
 // Reads the dispatcher's routes, picks the gentlest one that's on time, and eases its rough legs.
 import csv
+import ./passes { reference_kmh }
 import ./streets { StreetMap }
-import ./survey { reference_kmh }
 
 pub const eased_kmh = 10
 const eased_ms_per_meter = 3600.0 / F64(eased_kmh)

@@ -108,7 +108,7 @@ pub spec fn own_score_of(sample: Sample, gain: F64) -> Int {
   claim result >= 0
 
   fourths = 0.0 + sample.meters * sample.mean_fourth / gain.powi(4)
-  (fourths / (0.0 + sample.meters)).sqrt().sqrt().round().to_int() else 0
+  ((fourths / (0.0 + sample.meters)).sqrt().sqrt() * 1.000_000_000_001).round().to_int() else 0
 }
 
 fn calibrated_totals(survey: Survey, gains: [F64?]) -> List<Total> {
@@ -142,6 +142,8 @@ fn street_of(total: Total) -> Street {
   }
 }
 
+// A half is rounded up, even if its sums fell a last bit short. Otherwise the rows' speeds and
+// rates would decide which way it went.
 fn whole_mg(mg: F64) -> Int {
-  mg.round().to_int() else panic("swings, speeds and gains have limits")
+  (mg * 1.000_000_000_001).round().to_int() else panic("swings, speeds and gains have limits")
 }

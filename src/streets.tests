@@ -21,6 +21,12 @@ test "a score doesn't depend on the speed" {
   expect scores_of([ride("a", "Dam", 100), ride("a", "Dam", 200, kmh: 60.0)]) == ["Dam 100 100"]
 }
 
+test "a street of exactly 127.5 mg scores 128 at any speed and rate" {
+  (kmh, swing) = each((9.6, 102), (21.6, 153), (38.4, 204), (60.0, 255))
+  expect scores_of(["a,0,Dam,{kmh},{each(1..6)},{"{swing} -{swing} ".repeat(6)}"])
+    == ["Dam 128 128"]
+}
+
 // Rides a street whose swings at 15 km/h are 2.5 mg for each unit of each 5 m's `roughness`. Every
 // row has its own speed and rate. At 2.4 k² km/h, the speed law makes that k mg a unit.
 fn any_lawful_pass(bike: Str, segment: Str, roughness: [Int], edit rng: random.Rng) -> List<Text> {

@@ -3,10 +3,6 @@
 import ./flatness { min_mean_square }
 import ./passes { Pass, Setup, falls_short }
 
-// On a standard random road, mean squared vibration is proportional to speed. So a pass is scaled
-// to this speed before it's compared with another.
-pub const reference_kmh = 15.0
-
 // The reasons that a pass says nothing about its street. A pass is *sound* if it's neither too
 // short nor flat. Whether its bike is linked to the rest isn't known until all the logs are in.
 pub table Flaw | message: Str {
@@ -64,17 +60,12 @@ pub fn Survey.add_log(edit self, passes: [Pass]) {
     setup = @setups.position_or_insert(pass.setup, 0)
     @setups.value_at(setup) += 1
     segment = Segment { longest_pass_meters: max(segment.longest_pass_meters, pass.meters) }
-
-    // Squares grow with speed, so fourth powers grow with its square.
-    mean_square = pass.mean_square() * reference_kmh / pass.mean_speed
-    mean_fourth = F64(pass.totals.fourths) / F64(pass.readings) * reference_kmh.powi(2)
-      / pass.mean_squared_speed
     @samples.push(Sample {
       setup: u32(setup),
       street: u32(street),
       meters: pass.meters,
-      mean_square,
-      mean_fourth,
+      mean_square: pass.roughness.mean_square,
+      mean_fourth: pass.roughness.mean_fourth,
     })
   }
 }
