@@ -147,10 +147,13 @@ spec fn scaled_sums_of(rows: [Entry], baseline: i16) -> ScaledSums {
   sums = scaled_sums_of(rows[..rows.size - 1], baseline)
   (share, scale) = (meters_of(last) / size_of(last), 15.0 / last.speed_kmh)
   ScaledSums {
-    squares: sums.squares + share * scale * F64(squares_in(last.readings, baseline)),
-    fourths: sums.fourths + share * scale * scale * F64(fourths_in(last.readings, baseline)),
+    squares: sums.squares + share * scale * float_of(squares_in(last.readings, baseline)),
+    fourths: sums.fourths + share * scale * scale * float_of(fourths_in(last.readings, baseline)),
   }
 }
+
+// A spec's lists have no limit, but no row that fits in memory is clamped.
+spec fn float_of(total: Int) -> F64 { F64(i128(total.clamp(0, 1 << 120))) }
 
 spec fn meters_of(row: Entry) -> F64 { row.speed_kmh / 3.6 * size_of(row) / row.rate_hz }
 

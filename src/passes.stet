@@ -3,7 +3,7 @@ part pass_rules, proofs/passes
 
 import ./flatness
 import ./logs { Entry, Parser, Row, text_of }
-import ./vector_vibration
+import ./vector_vibration { Powers }
 import ./vibration { Totals, baseline_of, fourths_in, squares_in }
 
 const load_band_kg = 20
@@ -571,18 +571,23 @@ fn OpenPass.measure(self, jolt_threshold: u16, has_long_run: Bool) -> Pass {
   claim result.setup == @setup and result.has_long_run == has_long_run
 
   baseline = vector_vibration.baseline(@readings)
-  totals = vector_vibration.measure(@readings, baseline, jolt_threshold)
-  var from = 0, meters = 0.0, speeds = 0.0, squares = 0.0, fourths = 0.0
+  knocks = vector_vibration.find_knocks(@readings, baseline, jolt_threshold)
+  var from = 0, unscaled = Powers {}
+  var meters = 0.0, speeds = 0.0, squares = 0.0, fourths = 0.0
   for i, burst in @bursts {
     invariant from == readings_in(@rows[..i]).size
+    invariant unscaled.squares == squares_in(readings_in(@rows[..i]), baseline)
+    invariant unscaled.fourths == fourths_in(readings_in(@rows[..i]), baseline)
     invariant identical(Sums { meters, speeds }, sums_of(@rows[..i]))
     invariant identical(ScaledSums { squares, fourths }, scaled_sums_of(@rows[..i], baseline))
 
     meters += burst.meters
     speeds += F64(burst.size) * burst.speed_kmh
+    powers = vector_vibration.sum_powers(@readings[from..from + burst.size], baseline, knocks.peak)
+    unscaled.squares += powers.squares
+    unscaled.fourths += powers.fourths
 
     // Squares grow with speed, so fourth powers grow with its square.
-    powers = vector_vibration.measure(@readings[from..from + burst.size], baseline, u16.max_value())
     (meters_each, scale) = (burst.meters / F64(burst.size), reference_kmh / burst.speed_kmh)
     squares += meters_each * scale * F64(powers.squares)
     fourths += meters_each * scale * scale * F64(powers.fourths)
@@ -596,9 +601,9 @@ fn OpenPass.measure(self, jolt_threshold: u16, has_long_run: Bool) -> Pass {
     readings: @readings.size,
     meters,
     mean_speed: speeds / F64(@readings.size),
-    totals,
+    totals: vector_vibration.totals_of(unscaled, knocks),
     roughness: Roughness { mean_square: squares / meters, mean_fourth: fourths / meters },
-    peak_position: @position_of(totals.peak_index),
+    peak_position: @position_of(knocks.peak_index),
     has_flat_stretch: flatness.has_flat_stretch(@readings, meters),
     has_long_run,
   }

@@ -4,7 +4,8 @@ part proofs/vector_vibration
 import masks
 import cpu/simd512
 import ./vibration {
-  Totals, ends_jolting, fourth_of, fourths_in, is_within, jolts_in, square_of, squares_in, swing_of,
+  Totals, ends_jolting, fourth_of, fourths_in, is_first_peak, is_within, jolts_in, square_of,
+  squares_in, swing_of,
 }
 
 const row_size = 32
@@ -64,51 +65,85 @@ inline fn sum_of(block: [i16]) -> i32 {
   sum
 }
 
-pub simd fn measure(readings: [i16], baseline: i16, threshold: u16) -> Totals {
+// The two halves of a Totals. A pass's knocks are found all at once, and its powers a burst at a
+// time.
+pub data Knocks { peak: u16 = 0, peak_index: Size = 0, jolts: Size = 0 }
+pub data Powers { squares: i128 = 0, fourths: i128 = 0 }
+
+pub fn totals_of(powers: Powers, knocks: Knocks) -> Totals {
+  Powers { squares, fourths } = powers
+  Knocks { peak, peak_index, jolts } = knocks
+  Totals { squares, fourths, peak, peak_index, jolts }
+}
+
+pub fn measure(readings: [i16], baseline: i16, threshold: u16) -> Totals {
   claim result.is_right_for(readings, baseline, threshold)
   claim same as vibration.measure
 
-  simd512.enable()
-  var totals = Totals {}, peak_block: Size = 0
+  knocks = find_knocks(readings, baseline, threshold)
+  totals_of(sum_powers(readings, baseline, knocks.peak), knocks)
+}
+
+pub simd fn find_knocks(readings: [i16], baseline: i16, threshold: u16) -> Knocks {
+  claim is_first_peak(readings, baseline, result.peak, result.peak_index)
+  claim result.jolts == jolts_in(readings, baseline, threshold)
+
+  var knocks = Knocks {}, peak_block: Size = 0
   whole = readings.size.round_down(row_size)
   for start in 0..whole by block_size {
-    invariant totals.squares == squares_in(readings[..start], baseline)
-    invariant totals.fourths == fourths_in(readings[..start], baseline)
-    invariant totals.jolts == jolts_in(readings[..start], baseline, threshold)
-    invariant totals.peak_index == 0 and peak_block <= start and peak_block % row_size == 0
-    invariant is_peak(readings[..start], baseline, totals.peak)
-    invariant totals.peak == 0 or is_within(readings[..peak_block], baseline, totals.peak - 1)
+    invariant knocks.jolts == jolts_in(readings[..start], baseline, threshold)
+    invariant knocks.peak_index == 0 and peak_block <= start and peak_block % row_size == 0
+    invariant is_peak(readings[..start], baseline, knocks.peak)
+    invariant knocks.peak == 0 or is_within(readings[..peak_block], baseline, knocks.peak - 1)
 
     block = readings[start..min(start + block_size, whole)]
-    peak = add_powers(block, baseline, edit totals)
+    peak = peak_of(block, baseline)
 
     // Only a higher peak counts, so that a tie goes to the earlier block.
-    if peak > totals.peak { (totals.peak, peak_block) = (peak, start) }
+    if peak > knocks.peak { (knocks.peak, peak_block) = (peak, start) }
     if peak >= threshold {
       was_jolting = start > 0 and swing(readings[start - 1], baseline) >= threshold
-      totals.jolts += count_jolts(block, baseline, threshold, was_jolting)
+      knocks.jolts += count_jolts(block, baseline, threshold, was_jolting)
     }
 
     proof jolts_add_up(readings, start, start + block.size, baseline, threshold)
   }
 
-  if totals.peak > 0 {
-    totals.peak_index = peak_block + find_swing(readings[peak_block..whole], baseline, totals.peak)
+  if knocks.peak > 0 {
+    knocks.peak_index = peak_block + find_swing(readings[peak_block..whole], baseline, knocks.peak)
   }
 
   for index in whole..readings.size {
-    invariant totals.is_right_for(readings[..index], baseline, threshold)
+    invariant is_first_peak(readings[..index], baseline, knocks.peak, knocks.peak_index)
+    invariant knocks.jolts == jolts_in(readings[..index], baseline, threshold)
 
     size = swing(readings[index], baseline)
-    square = u64(size) * u64(size)
-    totals.squares += i128(square)
-    totals.fourths += i128(square * square)
-    if size > totals.peak { (totals.peak, totals.peak_index) = (size, index) }
+    if size > knocks.peak { (knocks.peak, knocks.peak_index) = (size, index) }
     was_jolting = index > 0 and swing(readings[index - 1], baseline) >= threshold
-    totals.jolts += Int(size >= threshold and not was_jolting)
+    knocks.jolts += Int(size >= threshold and not was_jolting)
   }
 
-  totals
+  knocks
+}
+
+// No swing is over `limit`. The lower that is, the more often the quick sums can be used.
+pub simd fn sum_powers(readings: [i16], baseline: i16, limit: u16) -> Powers {
+  proved require is_within(readings, baseline, limit)
+  claim result.squares == squares_in(readings, baseline)
+  claim result.fourths == fourths_in(readings, baseline)
+
+  simd512.enable()
+  var powers = Powers {}
+  whole = readings.size.round_down(row_size)
+  for start in 0..whole by block_size {
+    invariant powers.squares == squares_in(readings[..start], baseline)
+    invariant powers.fourths == fourths_in(readings[..start], baseline)
+
+    add_powers(readings[start..min(start + block_size, whole)], baseline, limit, edit powers)
+  }
+
+  add_large_powers(readings[whole..], baseline, edit powers)
+  powers
 }
 
 inline fn row_at(block: [i16], at: Size) -> [i16; row_size] {
@@ -127,25 +162,43 @@ inline fn swing(reading: i16, baseline: i16) -> u16 {
   u16.wrap(max(reading, baseline) -% min(reading, baseline))
 }
 
-// Adds the block's squares and fourth powers, and returns its largest swing.
-//
-// One instruction gives a² + b² for two neighbors, and another gives ab. Their fourth powers then
-// come to (a² + b²)² - 2(ab)². The sums are left to wrap, and are only used if the peak shows that
-// they didn't.
-inline fn add_powers(block: [i16], baseline: i16, edit totals: Totals) -> u16 {
-  proved require block.size <= block_size and block.size % row_size == 0
-  proved require 0 <= totals.squares <= 1 << 120 and 0 <= totals.fourths <= 1 << 120
-  claim has_added_powers(totals, old totals, block, baseline)
+inline fn peak_of(block: [i16], baseline: i16) -> u16 {
+  proved require block.size % row_size == 0
   claim is_peak(block, baseline, result)
   claim never panics
 
-  spec gaps_fit = is_within(block, baseline, 32_767)
   var lowest = [baseline; row_size], highest = [baseline; row_size]
+  for at in 0..block.size / row_size {
+    invariant have_the_extremes(lowest, highest, block[..row_size * at], baseline)
+
+    spec (was_lowest, was_highest) = (lowest, highest)
+    widen(edit lowest, edit highest, row_at(block, at))
+    proof extremes_widen(was_lowest, was_highest, lowest, highest, block, row_size * at, baseline)
+  }
+
+  peak = largest_swing(lowest, highest, baseline)
+  prove have_the_extremes(lowest, highest, block, baseline)
+  proof peak_of_extremes(lowest, highest, block, baseline, peak)
+  peak
+}
+
+// Adds the block's squares and fourth powers.
+//
+// One instruction gives a² + b² for two neighbors, and another gives ab. Their fourth powers then
+// come to (a² + b²)² - 2(ab)². The sums are left to wrap, and are only used if the limit shows that
+// they didn't.
+inline fn add_powers(block: [i16], baseline: i16, limit: u16, edit powers: Powers) {
+  proved require is_within(block, baseline, limit)
+  proved require block.size <= block_size and block.size % row_size == 0
+  proved require 0 <= powers.squares <= 1 << 120 and 0 <= powers.fourths <= 1 << 120
+  claim has_added_powers(powers, old powers, block, baseline)
+  claim never panics
+
+  spec gaps_fit = is_within(block, baseline, 32_767)
   var packed = [u64(0); 8], uppers = [u64(0); 8], plus = [u64(0); 8], minus = [0; 8]
   for at in 0..block.size / row_size {
     spec done = block[..row_size * at]
 
-    invariant have_the_extremes(lowest, highest, done, baseline)
     invariant if gaps_fit {
       wraps_to(squares_in(done, baseline), unpacked(packed, uppers))
     }
@@ -155,9 +208,6 @@ inline fn add_powers(block: [i16], baseline: i16, edit totals: Totals) -> u16 {
     }
 
     row = row_at(block, at)
-    spec (was_lowest, was_highest) = (lowest, highest)
-    widen(edit lowest, edit highest, row)
-    proof extremes_widen(was_lowest, was_highest, lowest, highest, block, row_size * at, baseline)
     (words, products) = pair_up(row, baseline)
 
     // `packed` adds two squares at a time, and `uppers` is what takes them apart again.
@@ -188,9 +238,6 @@ inline fn add_powers(block: [i16], baseline: i16, edit totals: Totals) -> u16 {
     }
   }
 
-  peak = largest_swing(lowest, highest, baseline)
-  prove have_the_extremes(lowest, highest, block, baseline)
-  proof peak_of_extremes(lowest, highest, block, baseline, peak)
   var squares: u64 = 0, fourths: u64 = 0
   for k in 0..8 {
     invariant wraps_to(unpacked(packed[..k], uppers[..k]), squares)
@@ -200,18 +247,16 @@ inline fn add_powers(block: [i16], baseline: i16, edit totals: Totals) -> u16 {
     fourths +%= plus[k] -% u64.wrap(minus[k]) *% 2
   }
 
-  prove if peak <= 32_767 { gaps_fit and squares == squares_in(block, baseline) }
-  proof fourths_are_limited(block, baseline, peak)
+  prove if limit <= 32_767 { gaps_fit and squares == squares_in(block, baseline) }
+  proof fourths_are_limited(block, baseline, limit)
 
-  // The fourth powers add up to no more than the peak's square times the sum of the squares.
-  if peak <= 32_767 and squares.checked_mul(u64(peak) * u64(peak)) is not none {
-    totals.squares += i128(squares)
-    totals.fourths += i128(fourths)
+  // The fourth powers add up to no more than the limit's square times the sum of the squares.
+  if limit <= 32_767 and squares.checked_mul(u64(limit) * u64(limit)) is not none {
+    powers.squares += i128(squares)
+    powers.fourths += i128(fourths)
   } else {
-    add_large_powers(block, baseline, edit totals)
+    add_large_powers(block, baseline, edit powers)
   }
-
-  peak
 }
 
 inline fn widen(edit lowest: [i16; row_size], edit highest: [i16; row_size], row: [i16; row_size]) {
@@ -294,10 +339,10 @@ inline fn dot_pairs(a: [i16; row_size], b: [i16; row_size]) -> [i32; pairs] {
 }
 
 // One fourth power can fill 64 bits, so the two halves of each are added up separately.
-inline fn add_large_powers(block: [i16], baseline: i16, edit totals: Totals) {
+inline fn add_large_powers(block: [i16], baseline: i16, edit powers: Powers) {
   require block.size <= block_size
-  proved require 0 <= totals.squares <= 1 << 120 and 0 <= totals.fourths <= 1 << 120
-  claim has_added_powers(totals, old totals, block, baseline)
+  proved require 0 <= powers.squares <= 1 << 120 and 0 <= powers.fourths <= 1 << 120
+  claim has_added_powers(powers, old powers, block, baseline)
 
   var squares: u64 = 0, low: u64 = 0, high: u64 = 0
   for i, reading in block {
@@ -312,8 +357,8 @@ inline fn add_large_powers(block: [i16], baseline: i16, edit totals: Totals) {
     high += fourth >> 32
   }
 
-  totals.squares += i128(squares)
-  totals.fourths += i128(high) * (1 << 32) + i128(low)
+  powers.squares += i128(squares)
+  powers.fourths += i128(high) * (1 << 32) + i128(low)
 }
 
 // Counts the swings that reach the threshold when the one before didn't.

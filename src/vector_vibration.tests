@@ -53,3 +53,11 @@ test "swings on either side of what the quick sums can hold give the plain versi
   readings = List.filled(count, i16(-size)) + List.filled(block_size, i16(0))
   expect measure(readings, 0, 1000) == vibration.measure(readings, 0, 1000)
 }
+
+test "a burst's powers are the plain version's, however high its pass's peak is" (seed: u32) {
+  var rng = random.new(seed)
+  spread = 1 << rng.below(15)
+  readings = List.filled_by(rng.below(500), _ => i16(rng.between(-spread, spread)))
+  Totals { squares, fourths, peak, .. } = vibration.measure(readings, 1, 1)
+  expect sum_powers(readings, 1, u16(rng.between(peak, 65_535))) == Powers { squares, fourths }
+}

@@ -29,6 +29,12 @@ proof fn only_lines_are_renumbered(rows: [Entry], lines_before: Int) {
   decreases rows.size
   claim readings_in(renumbered(rows, lines_before)) == readings_in(rows)
   claim identical(sums_of(renumbered(rows, lines_before)), sums_of(rows))
+  claim every baseline: i16 {
+    identical(
+      scaled_sums_of(renumbered(rows, lines_before), baseline),
+      scaled_sums_of(rows, baseline),
+    )
+  }
 
   if rows.size == 0 { return }
   only_lines_are_renumbered(rows[..rows.size - 1], lines_before)

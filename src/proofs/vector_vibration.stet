@@ -1,10 +1,9 @@
 // The terms and lemmas that prove the vector versions equal to the plain ones.
 part of vector_vibration
 
-spec fn has_added_powers(after: Totals, before: Totals, block: [i16], baseline: i16) -> Bool {
+spec fn has_added_powers(after: Powers, before: Powers, block: [i16], baseline: i16) -> Bool {
   after.squares == before.squares + squares_in(block, baseline)
     and after.fourths == before.fourths + fourths_in(block, baseline)
-    and after == Totals { ..before, squares: after.squares, fourths: after.fourths }
 }
 
 spec fn is_peak(readings: [i16], baseline: i16, peak: Int) -> Bool {
