@@ -1072,3 +1072,21 @@ test "a change of speed and rate within a pass doesn't skew a gain" with scenari
       == printed(["bike,load_kg,gain,passes", "molen,20-40,2.00,1", "tulp,20-40,0.50,1"])
   })
 }
+
+test "ditto marks in a file of routes are refused, in any column" with scenarios {
+  with_tool(() => {
+    write_log("log", [shaken("tulp,25,Kade,18,1", 100, 10), shaken("tulp,25,Brick,18,1", 300, 10)])
+    lines = each(
+      ["route,segment,meters,seconds", "kade,Kade,50,12", `",Brug,0,900`, `",Brick,50,12`],
+      [
+        "route,segment,meters,seconds,note",
+        `kade,Kade,25,6,"cake, tall"`,
+        `kade,Kade,25,6,"`,
+        `kade,Brug,0,900,"`,
+      ],
+    )
+    write_file("routes", lines.join("\n") + "\n")
+    expect run_command("route log --routes routes --within 10m")
+      == refused("routes: a cell can't hold a line break, on line 3 (its quote runs on to line 4)")
+  })
+}
