@@ -78,6 +78,55 @@ test "an impossible leg is refused" {
   expect routes_of([row]) fails csv.RecordError { line: 2, .. }
 }
 
+// Returns the lines of a good file with a column of notes, and the numbers of those that are legs.
+// Each leg takes as many seconds as its line's number.
+fn any_file(edit rng: random.Rng) -> (List<Text>, List<Int>) {
+  var lines = List<Text>.filled(rng.below(3), ""), numbers = List<Int>()
+  lines.push("route,segment,meters,seconds,note")
+  for _ in 0..rng.between(1, 8) {
+    if rng.below(4) == 0 { lines.push(" ".repeat(rng.below(3))) }
+    cells = List.filled_by(3, _ => ["Dam", `"Dam"`, ` "cake, tall" `, `"12"" cake"`][rng.below(4)])
+    numbers.push(lines.size + 1)
+    lines.push("{cells[0]},{cells[1]},10,{lines.size + 1},{cells[2]}")
+  }
+
+  (lines, numbers)
+}
+
+// Returns the first line number in the refusal, or none if the file is accepted.
+fn refused_line(file: Str) -> Int? {
+  _ = parse(file) catch e {
+    message = "{e}"
+    return message.cut_text("on line ").1?.cut(' ').0.to_int() else panic("it names a line")
+  }
+
+  none
+}
+
+test "each line is one leg, or the first that can't be is refused" (seed: u32) {
+  var rng = random.new(seed)
+  (lines, numbers) = any_file(edit rng)
+  ending = ["\n", "\r\n"][rng.below(2)]
+  legs = parse(lines.join(ending)).flat_map(route => route.legs)
+  expect legs.map(leg => leg.seconds.units / 1000).sorted() == numbers
+
+  // Any of the lines, even the header, may open a quote, close one or have a stray one.
+  var spoiled = copy lines
+  for edit line in spoiled {
+    if rng.below(2) == 0 { continue }
+    (start, rest) = (line.cut_last(',').0, line.cut(',').1 else "")
+    line = [
+      "\"{line}",
+      "{line}\"",
+      "\",{rest.replace(`"`, "")}",
+      "{start.replace(`"`, "")},\"",
+    ][rng.below(4)]
+  }
+
+  first = spoiled.find_where(line => not lines.has(line))
+  expect refused_line(spoiled.join(ending)) == first.map(i => i + 1)
+}
+
 test "no route gets gentler by swapping a street for an unmeasured one" (seed: u32) {
   var rng = random.new(seed)
   map = map_of(any_rows(edit rng))
