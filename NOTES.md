@@ -2,6 +2,8 @@
 
 ## Open questions about the spec
 - What should `--ease` advise if the eased route would be late? The ticket doesn't say, and rule 4 forbids advising it. For now no leg is eased: the answer is as without `--ease`, and a line on standard error gives the time that easing would need. Easing just some of the streets would take a rule for which come first.
+- Which line should be named for a cell of routes that holds a line break? The ticket says the one where its row starts, but its case 5 looks for line 4, and that row starts on line 3. For now the refusal names both that line and the next with a quote.
+- Is a row of routes whose cells are all empty, such as `,,,`, a blank line under rule 14? A spreadsheet saves a blank row that way, and it holds no leg, so it's skipped. A log refuses such a row.
 
 ## Rules that must always hold
 1. The jolt counts and peak positions that I see are exactly what a plain loop over my readings gives.
@@ -17,6 +19,7 @@
 11. The time and the dose that I'm told with `--ease` are just what the route would get if I wrote the eased times into my file of routes.
 12. Easing never makes a dose higher.
 13. If a pass's swings follow the speed law, the speeds and rates at which its parts were ridden and logged don't change its score.
+14. Each line of a file of routes, but for the header and blank lines, is one leg, or I get a refusal with a line number.
 
 ## Other rules
 - A log's format is the one that README.md gives. A last line with no line break is accepted as complete.

@@ -68,6 +68,7 @@ A pass doesn't count if it has no run of 5 m, if any 5 m stretch of it is flat (
 - GPS that wanders for 5 m during a stop, or straight into a real ride, still counts as riding.
 - Logs have no positions. So a pass that turns back can seem to cover a street, and a route that goes there and back along one can be called unmeasured.
 - A log that's cut inside its last reading can skew that pass.
+- No cell in a log or a file of routes may hold a line break, in any column. So a lone `"`, such as a ditto mark, is refused with its line.
 - A real pothole that a quarter of a street's passes or fewer hit can be set aside too.
 - A mishap can be missed if its street, or its bike, has few passes to compare.
 - Any ridden leg on another segment parts a visit, however short it is.

@@ -923,7 +923,7 @@ test "unmeasured streets are eased by their assumed score, ahead of the other li
 
 test "an eased street's name can't add a line, or act on the terminal" with scenarios {
   with_canals(() => {
-    write_routes(["a,\"St\u{1b}ee\ng\",50,10"])
+    write_routes(["a,\"St\u{1b}ee\rg\",50,10"])
     output = run_command("{ease} 1").stdout
     expect output.contains("km/h on: St") and output.lines().size == 6
     expect not output.contains("\u{1b}")

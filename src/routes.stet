@@ -21,13 +21,35 @@ Leg is csv.Csv
 
 pub data Route { name: Text, legs: List<Leg> }
 
-// All the rows with one name are one route, wherever they are in the file.
+pub data RunOnCell { line: Int, next_quote_line: Int }
+
+RunOnCell is Shown {
+  fn text(self) -> Text {
+    "a cell can't hold a line break, on line {@line} (its quote runs on to line {@next_quote_line})"
+  }
+}
+
+// Each row is one line. All the rows with one name are one route, wherever they are in the file.
 pub fn parse(text: Str) -> List<Route> {
+  lines = text.split('\n').list()
+  for i, line in lines {
+    // The library would read on to the next quote, and take the legs in between for one cell.
+    if line.count(`"`) % 2 == 1
+        and lines[i + 1..].find_where(later => later.has('"')) is some(gap) {
+      // Any other fault so far comes first.
+      _ = legs_in(lines[..i + 1]) catch csv.ParseError { kind: :unclosed_quote, .. } {}
+      fail RunOnCell { line: i + 1, next_quote_line: i + 2 + gap }
+    }
+  }
+
+  legs_in(lines).group_by(leg => copy leg.route).map((name, legs) => Route { name, legs })
+}
+
+fn legs_in(lines: [Str]) -> List<Leg> {
   // The library only skips a line that's empty.
-  tidy = text.split('\n').map(line => if line.is_blank() { "" } else { line }).join("\n")
+  tidy = lines.map(line => if line.is_blank() { "" } else { line }).join("\n")
   strict = csv.repair(tidy, ',', csv.Leniency { trim_around_quotes: true })
-  legs = csv.decode<Leg>(strict, ',', csv.RecordOptions { trim_cells: true })
-  legs.group_by(leg => copy leg.route).map((name, route_legs) => Route { name, legs: route_legs })
+  csv.decode<Leg>(strict, ',', csv.RecordOptions { trim_cells: true })
 }
 
 pub fn Route.seconds(self) -> Seconds { @legs.sum(leg => Seconds(leg.seconds)) }

@@ -78,6 +78,19 @@ test "an impossible leg is refused" {
   expect routes_of([row]) fails csv.RecordError { line: 2, .. }
 }
 
+test "a spreadsheet's blank row is skipped, but not a row with anything in it" {
+  expect routes_of([",,,", "a,Dam,5,5"]) == routes_of(["a,Dam,5,5"])
+  expect routes_of([",,,900", "a,Dam,5,5"]) fails csv.RecordError { line: 2, .. }
+}
+
+test "a stray quote, one that's never closed and an earlier fault keep their own reasons" {
+  ditto = `",Dam,5,5`
+  expect routes_of([`a,12" Dam,5,5`, ditto]) fails csv.ParseError { line: 2, kind: :bare_quote }
+  expect routes_of([ditto, "a,Dam,5,5"]) fails csv.ParseError { line: 2, kind: :unclosed_quote }
+  expect routes_of(["a,Dam,5,0", ditto, ditto]) fails csv.RecordError { line: 2, .. }
+  expect routes_of([ditto, "", "a,Dam,5,5", ditto]) fails RunOnCell { line: 2, next_quote_line: 5 }
+}
+
 // Returns the lines of a good file with a column of notes, and the numbers of those that are legs.
 // Each leg takes as many seconds as its line's number.
 fn any_file(edit rng: random.Rng) -> (List<Text>, List<Int>) {
