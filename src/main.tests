@@ -1090,3 +1090,30 @@ test "ditto marks in a file of routes are refused, in any column" with scenarios
       == refused("routes: a cell can't hold a line break, on line 3 (its quote runs on to line 4)")
   })
 }
+
+test "a pass of exactly three quarters measures a leg, for --ease too" with scenarios {
+  with_tool(() => {
+    write_log(
+      "log",
+      [shaken("tulp,25,Kade,12,1", 100, 8) + " 1100", shaken("tulp,25,Brick,12,1", 300, 12)]
+        + List.filled(27, shaken("tulp,25,Singel,10,2", 100, 2)),
+    )
+    write_routes([
+      "asphalt,Kade,40,12", "brick,Brick,40,12", "canal,Singel,100,40", "longer,Singel,100.001,40",
+    ])
+    expect run_command("route log --routes routes --within 1m") == printed([
+      "route    seconds  meters  unmeasured_m  dose  verdict",
+      "asphalt       12      40             0   186  recommended",
+      "brick         12      40             0   558  on time",
+      "canal         40     100             0   238  on time",
+      "longer        40     100           100  1948  on time",
+      "",
+      "Take asphalt: 12s of the 60s allowed.",
+    ])
+
+    write_routes(["a,Kade,40,12", "a,Singel,100,20"])
+    expect run_command("{ease} 1000").stdout.ends_with("Take a: 32s of the 600s allowed.\n")
+    write_routes(["a,Kade,40.001,12", "a,Singel,100.001,20"])
+    expect run_command("{ease} 1000").stdout.contains("km/h on: Kade; Singel\n")
+  })
+}
