@@ -179,6 +179,32 @@ test "legs that add up to just what a pass covers are covered, though floats add
   expect route.legs.sum(leg => F64(leg.meters)) > 120.0 and route.unmeasured_meters(map) == 0.0
 }
 
+test "any pass measures a visit that's a third longer, and none that's a millimeter more" (
+  seed: u32,
+) {
+  var rng = random.new(seed)
+  (rate_hz, kmh) = (rng.between(1, 20), rng.between(3, 30))
+  rows = List.filled_by(rng.between(3, 60), _ => (kmh + rng.below(3), rate_hz + rng.below(9)))
+  map = map_of(
+    rows.map(((speed, pairs)) => "a,0,Dam,{speed},{rate_hz},{"900 1100 ".repeat(pairs)}")
+  )
+
+  // The visit is worked out in whole picometers, rounded down, and is written as one leg or
+  // several.
+  var rest = rows.sum(((speed, pairs)) => speed * 2 * pairs) * 10.pow(13) / (27 * rate_hz)
+  var legs = List<Text>()
+  while rest > 0 {
+    part = if rng.below(2) == 0 { rest } else { rng.between(1, rest) }
+    legs.push("r,Dam,{part}e-12,600")
+    rest -= part
+  }
+
+  visit = legs.map(leg => leg[..])
+  expect routes_of(visit)[0].unmeasured_legs(map) == []
+  longer = routes_of(visit + ["r,Dam,0.001,1"])[0]
+  expect longer.unmeasured_legs(map) == longer.legs
+}
+
 test "the widest swings, on the longest and quickest legs, still have a dose" {
   map = map_of(["a,0,Dam,3,1,{"-32768 32767 ".repeat(9)}"])
   [route] = routes_of(List.filled(100, "r,New,1000000,36000")) else panic("that's one route")
