@@ -4,6 +4,7 @@
 - What should `--ease` advise if the eased route would be late? The ticket doesn't say, and rule 4 forbids advising it. For now no leg is eased: the answer is as without `--ease`, and a line on standard error gives the time that easing would need. Easing just some of the streets would take a rule for which come first.
 - Which line should be named for a cell of routes that holds a line break? The ticket says the one where its row starts, but its case 5 looks for line 4, and that row starts on line 3. For now the refusal names both that line and the next with a quote.
 - Is a row of routes whose cells are all empty, such as `,,,`, a blank line under rule 14? A spreadsheet saves a blank row that way, and it holds no leg, so it's skipped. A log refuses such a row.
+- Should rule 15 allow more than the ticket's trillionth for a pass of tens of thousands of rows? Their lengths can add up to fall shorter than that, as 41,387 rows of one reading do at 7 km/h and 400 Hz. Such a pass then needs under a nanometer more than three quarters. Adding them up another way would change last digits that `passes` prints, so it's left.
 
 ## Rules that must always hold
 1. The jolt counts and peak positions that I see are exactly what a plain loop over my readings gives.
@@ -20,6 +21,7 @@
 12. Easing never makes a dose higher.
 13. If a pass's swings follow the speed law, the speeds and rates at which its parts were ridden and logged don't change its score.
 14. Each line of a file of routes, but for the header and blank lines, is one leg, or I get a refusal with a line number.
+15. A pass that counts, and is three quarters as long as a visit, always measures it.
 
 ## Other rules
 - A log's format is the one that README.md gives. A last line with no line break is accepted as complete.
@@ -29,7 +31,7 @@
 - Blank lines are skipped, even above a header. Spaces around a cell or its quotes are dropped, but names otherwise have to match exactly, in case too. A log's cell may be quoted, but can't hold a line break.
 - A log may interleave bikes, but each bike's rows have to be in the order they were ridden. A pass never continues into another file, and a log that's named twice counts twice.
 - A bike is parked below 3 km/h. Its parked row ends its run, whatever load and segment the row names, and another bike's doesn't. A run also ends with its pass.
-- A run of exactly 5 m is kept. That limit, and the one for a brief pass, allow a trillionth for rounding.
+- A run of exactly 5 m is kept. That limit, and those for a brief pass and for covering a visit, allow a trillionth for rounding.
 - Passes are divided before their short runs are left out, so GPS that wanders onto another segment still ends a pass. A pass's start is its first row that's kept, and `passes` lists each log's in that order.
 - A stop doesn't end a pass, and nor does a change of rate.
 - Scores, the `rms` and gains scale each reading by its row's speed, and count it by its length. A pass's average, whether it's flat, and all that `passes` prints take the readings as they were logged, and count each equally.
@@ -50,7 +52,7 @@
 - `--keep-odd` comes after the command's name, as `--jolt` and `--routes` do.
 - A segment that was only ever parked on isn't listed.
 - All the rows with one route's name are one route. Nothing checks that its legs join up, or that the routes have the same ends.
-- A wait never parts a visit, whatever segment it names, and nor do other routes' rows. A ridden leg on another segment does, however short. A visit's meters are added up to the nearest nanometer.
+- A wait never parts a visit, whatever segment it names, and nor do other routes' rows. A ridden leg on another segment does, however short. A visit's meters are added up to the nearest nanometer, unless that would make it longer.
 - An unmeasured street is charged as the roughest measured one, or as 1,000 mg if that's worse. A route over one may still win, and the answer then says so.
 - Doses are compared as printed, in whole numbers. A tie goes to the route with the least unmeasured street, then the quickest, then the first.
 - A route's meters and unmeasured meters are rounded to the nearest, but anything above 0 shows as at least 1.

@@ -73,8 +73,12 @@ pub fn Route.ridden_segments(self) -> List<Text> {
   Set<Text>.of(@visits().map(visit => visit[0].segment)).keys()
 }
 
-// This is to the nearest nanometer, or a sum's last bit could decide whether a visit is covered.
-fn length_of(visit: [Leg]) -> F64 { (1e9 * visit.sum(leg => F64(leg.meters))).round() / 1e9 }
+// This is to the nearest nanometer, unless that's longer. Rounding up could add more than the
+// trillionth that a pass may fall short by.
+fn length_of(visit: [Leg]) -> F64 {
+  meters = visit.sum(leg => F64(leg.meters))
+  min(meters, (1e9 * meters).round() / 1e9)
+}
 
 // Returns the vibration dose: the fourth root of the fourth powers added up over time, in mg·s^¼.
 pub fn Route.dose(self, map: StreetMap) -> Int {
@@ -271,11 +275,13 @@ spec fn fourths_of(visit: [Leg], map: StreetMap) -> F64 {
 
 spec fn meters_of(visit: [Leg]) -> F64 {
   opaque
-  (1e9 * visit.sum(leg => F64(leg.meters))).round() / 1e9
+  meters = visit.sum(leg => F64(leg.meters))
+  min(meters, (1e9 * meters).round() / 1e9)
 }
 
 spec fn score_of(leg: Leg, meters: F64, map: StreetMap) -> Int {
-  if map.measured.get(leg.segment) is some(street) and street.longest_pass_meters >= 0.75 * meters {
+  if map.measured.get(leg.segment) is some(street)
+      and not (street.longest_pass_meters < 0.75 * meters * 0.999_999_999_999) {
     street.score
   } else {
     map.assumed_score

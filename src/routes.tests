@@ -179,6 +179,12 @@ test "legs that add up to just what a pass covers are covered, though floats add
   expect route.legs.sum(leg => F64(leg.meters)) > 120.0 and route.unmeasured_meters(map) == 0.0
 }
 
+test "rounding a visit's length doesn't take it past what a pass covers" {
+  // The pass is 50 m. A spreadsheet saves a third more than that as 66.6666666666667.
+  map = map_of(["a,0,Dam,18,1,{"900 1100 ".repeat(5)}"])
+  expect routes_of(["r,Dam,66.6666666666667,20"])[0].unmeasured_legs(map) == []
+}
+
 test "any pass measures a visit that's a third longer, and none that's a millimeter more" (
   seed: u32,
 ) {

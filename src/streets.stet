@@ -1,5 +1,6 @@
 // Scores each street segment, as a typical bike would feel it at the reference speed.
 import ./calibration { Calibration }
+import ./passes { falls_short }
 import ./survey { Flaw, Sample, Survey }
 
 const bad_cobbles_score = 1000
@@ -57,9 +58,11 @@ spec fn is_surveyed(name: Text, street: Street, survey: Survey, calibration: Cal
 // Whether a single pass has covered most of a segment that's this long.
 pub fn StreetMap.covers(self, segment: Str, meters: F64) -> Bool {
   claim result
-    == (@measured.has(segment) and @measured[segment].longest_pass_meters >= 0.75 * meters)
+    == (@measured.has(segment)
+      and not (@measured[segment].longest_pass_meters < 0.75 * meters * 0.999_999_999_999))
 
-  @measured.get(segment) is some(street) and street.longest_pass_meters >= min_coverage * meters
+  @measured.get(segment) is some(street)
+    and not falls_short(street.longest_pass_meters, min_coverage * meters)
 }
 
 // Returns the score that a route is charged for a segment that's this long.
