@@ -1117,3 +1117,22 @@ test "a pass of exactly three quarters measures a leg, for --ease too" with scen
     expect run_command("{ease} 1000").stdout.contains("km/h on: Kade; Singel\n")
   })
 }
+
+test "splitting an unmeasured leg doesn't win a tie for a slower route" with scenarios {
+  with_tool(() => {
+    write_log("log", [shaken("tulp,25,Kade,18,1", 100, 8)])
+    write_routes([
+      "bridge,Steeg,10.1,3", "bridge,Brug,0,300", "bridge,Steeg,20.2,6", "longer,Steeg,30.301,9",
+      "direct,Steeg,30.3,9",
+    ])
+    expect run_command("route log --routes routes --within 10m") == printed([
+      "route   seconds  meters  unmeasured_m  dose  verdict",
+      "bridge      309      30            30  1557  on time",
+      "longer        9      30            30  1557  on time",
+      "direct        9      30            30  1557  recommended",
+      "",
+      "Take direct: 9s of the 600s allowed.",
+      "Not fully measured, so assumed to score 1000: Steeg",
+    ])
+  })
+}
