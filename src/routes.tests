@@ -65,6 +65,33 @@ test "a tie goes to the measured route, then the quicker, then the first" {
   expect choice(1h, ["a,Brick,100,24", "b,Brick,100,24"]) == "a"
 }
 
+// Returns a route over `units` of unmeasured street, each 10^-`places` m long, in any legs and
+// visits. It's ridden at about a meter a minute.
+fn any_split(name: Str, units: Int, places: Int, edit rng: random.Rng) -> List<Text> {
+  cuts =
+    (List.filled_by(rng.below(10.pow(rng.below(3))), _ => rng.below(units)) + [0, units]).sorted()
+  List.filled_by(cuts.size - 1, i => {
+    part = cuts[i + 1] - cuts[i]
+    seconds = max(60.0 * F64(part) / F64(10.pow(places)), 0.001)
+    "{name},New {rng.below(2)},{part}e-{places},{seconds.to_fixed(3)}"
+  })
+}
+
+test "equal unmeasured lengths tie however they're split, and a millimeter more loses" (seed: u32) {
+  var rng = random.new(seed)
+  places = rng.below(13)
+  units = rng.between(10.pow(places), 10.pow(min(places + rng.between(1, 4), 15)))
+  slow = any_split("slow", units, places, edit rng) + ["slow,Bridge,0,300"]
+  quick = any_split("quick", units, places, edit rng)
+  for (extra, winner) in [("0", "quick"), ("0.001", "slow")] {
+    routes = routes_of((slow + quick + ["quick,New 0,{extra},1"]).map(leg => leg[..]))
+
+    // Rounding the legs' times may tip a dose, and then there's no tie.
+    if routes[0].dose(town()) != routes[1].dose(town()) { continue }
+    expect recommend(routes, town(), 1000h) is some(chosen) and routes[chosen].name == winner
+  }
+}
+
 test "an impossible leg is refused" {
   row = each(
     "a,Dam,-1,5",
