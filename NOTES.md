@@ -54,7 +54,7 @@
 - All the rows with one route's name are one route. Nothing checks that its legs join up, or that the routes have the same ends.
 - A wait never parts a visit, whatever segment it names, and nor do other routes' rows. A ridden leg on another segment does, however short. A visit's meters are added up to the nearest nanometer, unless that would make it longer.
 - An unmeasured street is charged as the roughest measured one, or as 1,000 mg if that's worse. A route over one may still win, and the answer then says so.
-- Doses are compared as printed, in whole numbers. A tie goes to the route with the least unmeasured street, then the quickest, then the first.
+- Doses are compared as printed, in whole numbers. A tie goes to the route with the least unmeasured street, then the quickest, then the first. Those lengths are compared to the nearest nanometer, however they're split into legs or visits.
 - A route's meters and unmeasured meters are rounded to the nearest, but anything above 0 shows as at least 1.
 - A route that takes exactly the limit is on time. If none is on time, the table is still printed.
 - `--ease` never changes which route is chosen, even if another would be gentler once eased, or would leave time to ease.

@@ -7,6 +7,7 @@ pub const eased_kmh = 10
 const eased_ms_per_meter = 3600.0 / F64(eased_kmh)
 
 pub type Seconds = Decimal(3)
+type ExactMeters = Decimal(12)
 
 type Name = Text where not it.is_blank(), "can't be blank"
 type LegMeters = F64 where 0.0 <= it <= 1_000_000.0, "must be from 0 to 1000000"
@@ -119,6 +120,17 @@ pub fn Route.unmeasured_meters(self, map: StreetMap) -> F64 {
   @unmeasured_legs(map).sum(leg => leg.meters)
 }
 
+// This adds whole picometers, since a sum of floats would depend on how the legs were split.
+fn Route.unmeasured_nanometers(self, map: StreetMap) -> i128 {
+  picometers = @unmeasured_legs(map).sum(leg => {
+    meters =
+      ExactMeters.from_float(leg.meters, :half_even) else panic("a leg's meters have a limit")
+    i128(meters.units)
+  })
+
+  (picometers + 500) / 1000
+}
+
 // Returns the position of the gentlest route that's on time. A tie goes to the one with the least
 // unmeasured street, then to the quickest, and then to the first.
 pub fn recommend(routes: [Route], map: StreetMap, limit: Duration) -> Size? {
@@ -134,7 +146,7 @@ pub fn recommend(routes: [Route], map: StreetMap, limit: Duration) -> Size? {
     }
   }
 
-  var best: Size? = none, best_rank = (0, 0.0, Seconds(0))
+  var best: Size? = none, best_rank = (0, i128(0), Seconds(0))
   for i, route in routes {
     invariant if best is some(leader) { leader < i and best_rank.0 == routes[leader].dose(map) }
 
@@ -146,7 +158,7 @@ pub fn recommend(routes: [Route], map: StreetMap, limit: Duration) -> Size? {
     }
 
     if not route.is_on_time(limit) { continue }
-    rank = (route.dose(map), route.unmeasured_meters(map), route.seconds())
+    rank = (route.dose(map), route.unmeasured_nanometers(map), route.seconds())
     if best is none or rank < best_rank { (best, best_rank) = (i, rank) }
   }
 

@@ -65,6 +65,15 @@ test "a tie goes to the measured route, then the quicker, then the first" {
   expect choice(1h, ["a,Brick,100,24", "b,Brick,100,24"]) == "a"
 }
 
+test "unmeasured lengths are compared to the nearest nanometer, even on the longest routes" {
+  thirds = List<Str>.filled(3, "slow,New,33.3333333333333,8") + ["slow,Bridge,0,5"]
+  expect choice(1h, thirds + [each("quick,New,100,24", "quick,New,100.0000000004,24")]) == "quick"
+  expect choice(1h, thirds + ["quick,New,100.0000000006,24"]) == "slow"
+
+  [route] = routes_of(List.filled(10_000, "r,New,1000000,36000")) else panic("that's one route")
+  expect route.unmeasured_nanometers(town()) == i128(10_000) * 1_000_000_000_000_000
+}
+
 // Returns a route over `units` of unmeasured street, each 10^-`places` m long, in any legs and
 // visits. It's ridden at about a meter a minute.
 fn any_split(name: Str, units: Int, places: Int, edit rng: random.Rng) -> List<Text> {
