@@ -1136,3 +1136,15 @@ test "splitting an unmeasured leg doesn't win a tie for a slower route" with sce
     ])
   })
 }
+
+test "a row of routes that isn't UTF-8 is refused with its line" with scenarios {
+  with_town(() => {
+    write_file("routes", concat([
+      "route,segment,meters,seconds\na,Kade,40,8\na,Cura",
+      [0xe7],
+      "aostraat,40,8\n",
+    ]))
+    expect run_command("route log --routes routes --within 1m")
+      == refused("routes: the data isn't valid UTF-8, on line 3")
+  })
+}
