@@ -1148,3 +1148,42 @@ test "a row of routes that isn't UTF-8 is refused with its line" with scenarios 
       == refused("routes: the data isn't valid UTF-8, on line 3")
   })
 }
+
+test "whatever is wrong with a file of routes, its first bad line is named" (seed: u32)
+    with scenarios {
+  var rng = random.new(seed)
+  good = List<Str>.filled(rng.below(3), "")
+    + ["route,segment,meters,seconds,note"]
+    + List<Str>.filled_by(
+      rng.below(8),
+      _ => ["a,Curaçaostraat,40,8,", `b,Dam,0,8,"é, €"`, " "][rng.below(3)],
+    )
+
+  // Each of these spoils any line that it's put at the start of.
+  faults: List<[u8]> = [
+    [0xe7],
+    [0x80],
+    [0xff, 0xfe],
+    [0xe2, 0x82],
+    [0xed, 0xa0, 0x80],
+    `"`,
+    `x"`,
+    "x\ry",
+    "x,x",
+  ]
+  var lines = good.map(line => line.bytes.list())
+  first = rng.below(lines.size)
+  for i in first..lines.size {
+    if i == first or rng.below(2) == 0 {
+      lines[i] = concat([faults[rng.below(faults.size)], lines[i]])
+    }
+  }
+
+  ending = ["\n", "\r\n"][rng.below(2)]
+  with_town(() => {
+    write_file("routes", lines.join(ending))
+    answer = run_command("route log --routes routes --within 1m")
+    expect answer.exit_code == 2 and answer.stdout == ""
+    expect answer.stderr.cut_text("on line ").1?.words().first()?.to_int() == first + 1
+  })
+}
