@@ -111,8 +111,8 @@ fn map_streets(files: Logs, keep_odd: Bool) -> StreetMap {
 }
 
 fn read_routes(file: cli.File) -> List<Route> {
-  text = io.read_text(file.path()) catch e { fail Failure.bad_input("{e.unquoted()}") }
-  routes.parse(text) catch e { fail Failure.bad_input("{file.text()}: {e}") }
+  contents = io.read(file.path()) catch e { fail Failure.bad_input("{e.unquoted()}") }
+  routes.parse(contents) catch e { fail Failure.bad_input("{file.text()}: {e}") }
 }
 
 fn print(text: [u8]) {

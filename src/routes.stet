@@ -31,19 +31,33 @@ RunOnCell is Shown {
 }
 
 // Each row is one line. All the rows with one name are one route, wherever they are in the file.
-pub fn parse(text: Str) -> List<Route> {
-  lines = text.split('\n').list()
-  for i, line in lines {
+// A bad file is refused at its first bad line.
+pub fn parse(file: [u8]) -> List<Route> {
+  raw_lines = file.split('\n').list()
+  var lines = List<Str>()
+  for i, raw in raw_lines {
+    line = raw.utf8() else {
+      refuse_other_faults(lines)
+      fail csv.ParseError { line: i + 1, kind: :invalid_utf8 }
+    }
+
+    lines.push(line)
+
     // The library would read on to the next quote, and take the legs in between for one cell.
     if line.count(`"`) % 2 == 1
-        and lines[i + 1..].find_where(later => later.has('"')) is some(gap) {
-      // Any other fault so far comes first.
-      _ = legs_in(lines[..i + 1]) catch csv.ParseError { kind: :unclosed_quote, .. } {}
+        and raw_lines[i + 1..].find_where(later => later.has('"')) is some(gap) {
+      refuse_other_faults(lines) catch csv.ParseError { kind: :unclosed_quote, .. } {}
       fail RunOnCell { line: i + 1, next_quote_line: i + 2 + gap }
     }
   }
 
   legs_in(lines).group_by(leg => copy leg.route).map((name, legs) => Route { name, legs })
+}
+
+// Takes a file's first lines, which may stop short of its header.
+fn refuse_other_faults(lines: [Str]) {
+  if lines.all(line => line.is_blank()) { return }
+  _ = legs_in(lines + [""])  // The last may end in a CR, which needs its LF.
 }
 
 fn legs_in(lines: [Str]) -> List<Leg> {

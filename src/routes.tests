@@ -127,6 +127,11 @@ test "a stray quote, one that's never closed and an earlier fault keep their own
   expect routes_of([ditto, "", "a,Dam,5,5", ditto]) fails RunOnCell { line: 2, next_quote_line: 5 }
 }
 
+test "a bad byte is refused on its own line, in a header or after CR LF" {
+  before = each("\n\n", "route,segment,meters,seconds\r\na,Dam,5,5\r\n")
+  expect parse(concat([before, [0xe7]])) fails csv.ParseError { line: 3, kind: :invalid_utf8 }
+}
+
 // Returns the lines of a good file with a column of notes, and the numbers of those that are legs.
 // Each leg takes as many seconds as its line's number.
 fn any_file(edit rng: random.Rng) -> (List<Text>, List<Int>) {
