@@ -1,7 +1,6 @@
 # Notes
 
 ## Open questions about the spec
-- What should `--ease` advise if the eased route would be late? The ticket doesn't say, and rule 4 forbids advising it. For now no leg is eased: the answer is as without `--ease`, and a line on standard error gives the time that easing would need. Easing just some of the streets would take a rule for which come first.
 - Which line should be named for a cell of routes that holds a line break? The ticket says the one where its row starts, but its case 5 looks for line 4, and that row starts on line 3. For now the refusal names both that line and the next with a quote.
 - Is a row of routes whose cells are all empty, such as `,,,`, a blank line under rule 14? A spreadsheet saves a blank row that way, and it holds no leg, so it's skipped. A log refuses such a row.
 - Should rule 15 allow more than the ticket's trillionth for a pass of tens of thousands of rows? Their lengths can add up to fall shorter than that, as 41,387 rows of one reading do at 7 km/h and 400 Hz. Such a pass then needs under a nanometer more than three quarters. Adding them up another way would change last digits that `passes` prints, so it's left.

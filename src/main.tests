@@ -1187,3 +1187,22 @@ test "whatever is wrong with a file of routes, its first bad line is named" (see
     expect answer.stderr.cut_text("on line ").1?.words().first()?.to_int() == first + 1
   })
 }
+
+test "no street is eased if there's only time to ease some of them" with scenarios {
+  with_tool(() => {
+    write_log("log", [
+      shaken("tulp,25,Brick,18,1", 300, 20),
+      shaken("tulp,25,Singel,18,1", 200, 20),
+    ])
+    write_routes(["canal,Brick,100,20", "canal,Singel,100,20"])
+    expect run_command("route log --routes routes --within 1m --ease 150") == CommandResult {
+      ..printed([
+        "route  seconds  meters  unmeasured_m  dose  verdict",
+        "canal       40     200             0   664  recommended",
+        "",
+        "Take canal: 40s of the 60s allowed.",
+      ]),
+      stderr: "bumpmap: no leg is eased, since the route would then take 72s of the 60s allowed\n",
+    }
+  })
+}
