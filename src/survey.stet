@@ -36,7 +36,7 @@ pub fn Survey.add_log(edit self, passes: [Pass]) {
     (old self).is_longest_from(passes, name, found.longest_pass_meters)
   }
 
-  // Every sound pass is kept, with its own segment, setup and length, and no other pass is.
+  // Every sound pass is kept, with its own segment, setup, length and roughness, and no other is.
   claim @has_added(old self, passes)
 
   for i, pass in passes {
@@ -127,6 +127,8 @@ spec fn Survey.is_sample_of(self, sample: Sample, pass: Pass) -> Bool {
   @segments.keys().get(sample.street) == pass.segment
     and @setups.keys().get(sample.setup) == pass.setup
     and identical(sample.meters, pass.meters)
+    and identical(sample.mean_square, pass.roughness.mean_square)
+    and identical(sample.mean_fourth, pass.roughness.mean_fourth)
 }
 
 spec fn is_sound(pass: Pass) -> Bool {
