@@ -9,8 +9,8 @@
 That prints, for some made-up rides:
 
     route            seconds  meters  unmeasured_m  dose  verdict
-    canals                36     150             0  1240  on time
-    main roads            49     210             0   611  recommended
+    canals                36     150             0  1239  on time
+    main roads            49     210             0   613  recommended
     over the bridge      119     125             0   330  late
     alley                 22      90            90  2146  on time
 
@@ -19,7 +19,7 @@ That prints, for some made-up rides:
 `--ease SCORE` tells the courier where to slow down, on streets that score that much or more. With `--ease 250`, the table is the same, and the advice is:
 
     Take main roads: 59.6s of the 60s allowed.
-    For a dose of 556 instead of 611, keep to 10 km/h on: Westerstraat
+    For a dose of 558 instead of 613, keep to 10 km/h on: Westerstraat
 
 SCORE is a whole number from 1 to 100,000. If easing would make the route late, as `--ease 100` would here, no leg is eased, and a line on standard error gives the time that it would need. With `--csv`, the option changes nothing.
 
@@ -34,9 +34,9 @@ One kerb or loose lid would outweigh every other pass on its street, so such **o
     ../tmp/bumpmap odd tulp.csv molen.csv kerb.csv
 
     start       segment      bike  load_kg  meters  score  usual  peak_mg  peak_line  peak_reading
-    kerb.csv:8  Rozengracht  tulp    20-40    61.9   1078    156     3339          9            42
+    kerb.csv:8  Rozengracht  tulp    20-40    61.9   1088    156     3339          9            42
 
-With those logs, `streets` scores Rozengracht 143 and notes "1 odd pass", and the advice ends with `Odd passes were set aside on: Rozengracht`. `--keep-odd` makes `bikes`, `streets` and `route` count the odd passes too, and Rozengracht then scores 762.
+With those logs, `streets` scores Rozengracht 143 and notes "1 odd pass", and the advice ends with `Odd passes were set aside on: Rozengracht`. `--keep-odd` makes `bikes`, `streets` and `route` count the odd passes too, and Rozengracht then scores 768.
 
 `--csv` prints just the table, as CSV, and a log named `-` is standard input. The exit code is 1 if no route is on time, 2 for bad input or options, and 3 if the output couldn't be written.
 
@@ -83,9 +83,9 @@ Memory grows by about 50 bytes for each pass, or 90 with `odd`, and the log that
 Each rule is in bold, followed by the parts of it that are proved and those that are only tested. A proof covers every input on which the code returns. Indexes and sums that the compiler couldn't prove safe are checked at run time. src/log_format.stet says what a log's lines mean, and src/pass_rules.stet says which passes they make.
 
 These are only tested, and several of the rules rely on them:
-- **The arithmetic of gains and scores.** That includes scaling a pass to 15 km/h, which passes are brief, and which bikes are linked to the main group.
+- **The arithmetic of gains and scores.** That includes which passes are brief, and which bikes are linked to the main group.
 - **What's printed,** and that options such as `--jolt`, `--keep-odd` and `--ease` reach the proved code as they were given.
-- **Reading a file of routes,** and refusing just the legs that are over 100 km/h.
+- **Reading a file of routes:** that each line is one leg or the first bad one is named, and that just the legs over 100 km/h are refused for their speed.
 - **Reading a log in parts,** on several cores: that it's cut at the ends of lines, and that every part is put back in order. (Within one part of a file that doesn't change, each byte is proved to be read once.)
 - **Checking a log's header, taking the quotes off cells,** and reading a load, speed or rate that isn't a plain decimal of up to eight characters.
 - **That the processor's instructions do what the proofs suppose.** The built program is compared with a separate version in Python, with and without AVX-512. The AVX-512 code is only tried on a machine that has it.
@@ -103,10 +103,10 @@ Only tested: that no reading in a parked row or a run under 5 m changes a printe
 
 **An unmeasured street is never smooth.** Proved:
 - A street is only measured if it has a pass with a run of at least 5 m, in which no flat stretch was found.
-- A visit is only measured if a single such pass is at least three quarters as long.
+- A visit is only measured if a single such pass is at least three quarters as long, allowing a trillionth and half a nanometer for rounding.
 - In a dose, each leg of an unmeasured visit is charged at least 1,000 mg, and at least every measured street's score. Any other leg is charged its own street's score.
 
-Only tested: that a street with a good pass does get measured, that splitting a leg at the same speed changes neither the dose nor the unmeasured meters, and that a higher score never makes a lower dose.
+Only tested: that a street with a good pass does get measured, even by exactly three quarters, that splitting a leg at the same speed changes neither the dose nor the unmeasured meters, and that a higher score never makes a lower dose.
 
 Finding a dead sensor is only tested too, where it's dead for at least 10 m and 64 readings, at a steady speed. Otherwise it can be missed, and its street then counts as measured.
 
@@ -137,4 +137,7 @@ Only tested: that the whole route's dose is then no higher, that the printed tim
 
 Only tested: which reason a refusal gives. A log or a file of routes that's been cut short is accepted, if what's left can be read.
 
-**Speed and bike are allowed for.** This is only tested. Gains and scores match a plain version's. Deleting or changing the brief passes changes no gain. Calibration finds the known gains and roughness of a made-up city to within 4%.
+**Speed and bike are allowed for.** Proved:
+- The mean square and mean fourth power that a pass brings to gains and scores come from its rows' exact totals, each scaled by its own row's speed and counted by its length.
+
+Only tested: that a pass whose swings follow the speed law then gets the same score at any speeds and rates. Gains and scores match a plain version's. Deleting or changing the brief passes changes no gain. Calibration finds the known gains and roughness of a made-up city to within 4%.
