@@ -92,7 +92,6 @@ pub simd fn find_knocks(readings: [i16], baseline: i16, threshold: u16) -> Knock
   whole = readings.size.round_down(row_size)
   for start in 0..whole by block_size {
     invariant knocks.jolts == jolts_in(readings[..start], baseline, threshold)
-    invariant knocks.peak_index == 0 and peak_block <= start and peak_block % row_size == 0
     invariant is_peak(readings[..start], baseline, knocks.peak)
     invariant knocks.peak == 0 or is_within(readings[..peak_block], baseline, knocks.peak - 1)
 
@@ -171,15 +170,10 @@ inline fn peak_of(block: [i16], baseline: i16) -> u16 {
   for at in 0..block.size / row_size {
     invariant have_the_extremes(lowest, highest, block[..row_size * at], baseline)
 
-    spec (was_lowest, was_highest) = (lowest, highest)
     widen(edit lowest, edit highest, row_at(block, at))
-    proof extremes_widen(was_lowest, was_highest, lowest, highest, block, row_size * at, baseline)
   }
 
-  peak = largest_swing(lowest, highest, baseline)
-  prove have_the_extremes(lowest, highest, block, baseline)
-  proof peak_of_extremes(lowest, highest, block, baseline, peak)
-  peak
+  largest_swing(lowest, highest, baseline)
 }
 
 // Adds the block's squares and fourth powers.

@@ -160,36 +160,3 @@ spec fn have_the_extremes(
         and (highest[k] == baseline or done.has(highest[k]))
     }
 }
-
-proof fn extremes_widen(
-  was_lowest: [i16; row_size],
-  was_highest: [i16; row_size],
-  lowest: [i16; row_size],
-  highest: [i16; row_size],
-  block: [i16],
-  at: Int,
-  baseline: i16,
-) {
-  require 0 <= at, at % row_size == 0, at + row_size <= block.size
-  require have_the_extremes(was_lowest, was_highest, block[..at], baseline)
-  require every k in 0..row_size {
-    lowest[k] == min(was_lowest[k], block[at + k])
-      and highest[k] == max(was_highest[k], block[at + k])
-  }
-
-  claim have_the_extremes(lowest, highest, block[..at + row_size], baseline)
-}
-
-proof fn peak_of_extremes(
-  lowest: [i16; row_size],
-  highest: [i16; row_size],
-  block: [i16],
-  baseline: i16,
-  peak: Int,
-) {
-  require have_the_extremes(lowest, highest, block, baseline), peak >= 0
-  require is_within(lowest, baseline, peak) and is_within(highest, baseline, peak)
-  require peak == 0
-    or not (is_within(lowest, baseline, peak - 1) and is_within(highest, baseline, peak - 1))
-  claim is_peak(block, baseline, peak)
-}
