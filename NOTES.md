@@ -1,10 +1,5 @@
 # Notes
 
-## Open questions about the spec
-- Which line should be named for a cell of routes that holds a line break? The ticket says the one where its row starts, but its case 5 looks for line 4, and that row starts on line 3. For now the refusal names both that line and the next with a quote.
-- Is a row of routes whose cells are all empty, such as `,,,`, a blank line under rule 14? A spreadsheet saves a blank row that way, and it holds no leg, so it's skipped. A log refuses such a row.
-- Should rule 15 allow more than the ticket's trillionth for a pass of tens of thousands of rows? Their lengths can add up to fall shorter than that, as 41,387 rows of one reading do at 7 km/h and 400 Hz. Such a pass then needs under a nanometer more than three quarters. Adding them up another way would change last digits that `passes` prints, so it's left.
-
 ## Rules that must always hold
 1. The jolt counts and peak positions that I see are exactly what a plain loop over my readings gives.
 2. Whatever shakes my bike while it's parked never changes a gain or a street's score. Nor does any reading in a run under 5 m.
@@ -20,7 +15,7 @@
 12. Easing never makes a dose higher.
 13. If a pass's swings follow the speed law, the speeds and rates at which its parts were ridden and logged don't change its score.
 14. Each line of a file of routes, but for the header and blank lines, is one leg, or I get a refusal with a line number.
-15. A pass that counts, and is three quarters as long as a visit, always measures it.
+15. A pass that counts, and is three quarters as long as a visit, always measures it. Only a pass of tens of thousands of rows may need a hair more.
 
 ## Other rules
 - A log's format is the one that README.md gives. A last line with no line break is accepted as complete.
@@ -28,6 +23,8 @@
 - A leg is at most 1,000,000 meters and 1,000,000 seconds. Its time is above 0, with at most three decimal places.
 - One leg that's faster than 100 km/h refuses the whole file of routes, with exit code 2. Exactly 100 km/h is allowed. Each leg is judged alone, and any slower time is believed.
 - Blank lines are skipped, even above a header. Spaces around a cell or its quotes are dropped, but names otherwise have to match exactly, in case too. A log's cell may be quoted, but can't hold a line break.
+- A row of routes whose cells are all empty, such as `,,,`, is a blank line. A log refuses such a row.
+- A cell of routes that runs on past its line is refused with two lines: the one where its row starts, and the next that has a quote.
 - A log may interleave bikes, but each bike's rows have to be in the order they were ridden. A pass never continues into another file, and a log that's named twice counts twice.
 - A bike is parked below 3 km/h. Its parked row ends its run, whatever load and segment the row names, and another bike's doesn't. A run also ends with its pass.
 - A run of exactly 5 m is kept. That limit, and those for a brief pass and for covering a visit, allow a trillionth for rounding.

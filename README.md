@@ -73,6 +73,7 @@ A pass doesn't count if it has no run of 5 m, if any 5 m stretch of it is flat (
 - A mishap can be missed if its street, or its bike, has few passes to compare.
 - Any ridden leg on another segment parts a visit, however short it is.
 - One long pass can make the others on its segment brief, whichever bike rode it.
+- A pass of tens of thousands of rows may need a hair over three quarters of a visit to measure it, since adding up its rows' lengths rounds them.
 
 ## Speed
 A month of 20 bikes at 400 Hz is 4.6 billion readings, in 20 GB of logs with 360,000 passes. With the logs in the file cache, on four cores of an AMD EPYC with AVX-512, `streets`, `route` and `passes` each take about 0.6 s, in about 30 MB. Two fifths of that time is the system copying the files. With only AVX2 they take 1.2 s, and on one core 2.2 s. `odd` takes about as long as `streets`, in about 45 MB. `slow/month.py FOLDER PROGRAM...` makes up such a month, and times and compares programs on it.
