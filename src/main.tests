@@ -1206,3 +1206,141 @@ test "no street is eased if there's only time to ease some of them" with scenari
     }
   })
 }
+
+// Each street has a pass of 50 m.
+fn with_two_streets(scene: fn()) {
+  with_tool(() => {
+    write_log("log", tour("tulp", [("Kade", 100), ("Brick", 300)]))
+    scene()
+  })
+}
+
+test "a route that's a millisecond late is still listed, and the quickest is named" with scenarios {
+  with_two_streets(() => {
+    write_routes(["canal,Kade,50,12", "canal,Brug,0,40.5", "bumpy,Brick,50,12"])
+    expect run_command("route log --routes routes --within 11999ms") == CommandResult {
+      ..printed([
+        "route  seconds  meters  unmeasured_m  dose  verdict",
+        "canal     52.5      50             0   186  late",
+        "bumpy       12      50             0   558  late",
+      ]),
+      exit_code: 1,
+      stderr: "bumpmap: no route arrives within 11.999s. The quickest is bumpy, at 12s\n",
+    }
+  })
+}
+
+test "a spreadsheet's file of routes is read, with its own order of columns and its blank rows"
+    with scenarios {
+  with_two_streets(() => {
+    lines: List<Str> = [
+      "\u{feff}seconds,note,meters,segment,route",
+      `12,"cake, 12"" tall",50,Kade,canal`,
+      ",,,,",
+      `12,,50, "Brick" ,bumpy`,
+      "  ",
+      "48,,0,Brug,canal",
+    ]
+
+    write_file("routes", lines.join("\r\n"))
+    expect run_command("route log --routes routes --within 1m") == printed([
+      "route  seconds  meters  unmeasured_m  dose  verdict",
+      "canal       60      50             0   186  recommended",
+      "bumpy       12      50             0   558  on time",
+      "",
+      "Take canal: 60s of the 60s allowed.",
+    ])
+  })
+}
+
+test "a cell that runs on is refused with its own line and the next quote's" with scenarios {
+  with_two_streets(() => {
+    write_routes(["canal,Kade,50,12", `",Brug,0,900`, "", "bumpy,Brick,50,12", `",Brug,0,5`, ""])
+    expect run_command("route log --routes routes --within 10m")
+      == refused("routes: a cell can't hold a line break, on line 3 (its quote runs on to line 6)")
+  })
+}
+
+test "a visit that's just too long is unmeasured, and a little is shown as 1 m" with scenarios {
+  with_two_streets(() => {
+    write_routes([
+      "third,Kade,66.6666666666667,16", "longer,Kade,66.667,16", "step,Kade,50,12",
+      "step,Stoep,0.25,0.06",
+    ])
+    expect run_command("route log --routes routes --within 1m --csv") == printed([
+      routes_heading,
+      "third,16,67,0,200,recommended",
+      "longer,16,67,67,2000,on time",
+      "step,12.06,50,1,497,on time",
+    ])
+  })
+}
+
+test "half a mg is rounded up at any speed, and half a flat pass measures nothing" with scenarios {
+  with_tool(() => {
+    write_log("log", [
+      shaken("tulp,25,Spui,9.6,1", 102, 12),
+      shaken("tulp,25,Rokin,21.6,2", 153, 12),
+      shaken("tulp,25,Kade,38.4,4", 204, 12),
+      shaken("tulp,25,Dam,60,5", 255, 12),
+      shaken("tulp,25,Amstel,18,8", 300, 32),
+      shaken("tulp,25,Amstel,18,8", 0, 32),
+    ])
+    expect run_command("streets log") == printed([
+      "segment    score      rms  passes  longest_m  note",
+      "Dam          128      128       1         40",
+      "Kade         128      128       1         32",
+      "Rokin        128      128       1         36",
+      "Spui         128      128       1         32",
+      "Amstel   unknown  unknown       0          0  flat readings",
+    ])
+  })
+}
+
+test "passes lines up the passes of interleaved bikes, with the jolts that were asked for"
+    with scenarios {
+  with_tool(() => {
+    rows: List<Str> = [
+      "tulp,25,Curaçao,18,2,1000 1600",
+      "molen,0,Dam,9,1,-499 499",
+      "tulp,25,Curaçao,18,2,1500 1000 400 500",
+    ]
+
+    expect run_command("passes - --jolt 500", input: header + rows.join("\n")) == printed([
+      "start    segment  bike   load_kg   kmh  meters  mean_square  fourth_total  jolts  peak_mg  peak_m  peak_line  peak_reading",
+      "stdin:2  Curaçao  tulp     20-40  18.0    15.0     203333.3  384200000000      2      600     2.5          2             2",
+      "stdin:3  Dam      molen     0-20   9.0     5.0     249001.0  124002996002      0      499     0.0          3             1",
+    ])
+  })
+}
+
+test "bikes has a row for each band of load, and no name that a spreadsheet would run"
+    with scenarios {
+  with_tool(() => {
+    write_log("log", [
+      shaken("=tulp,19.9,Dam,15,1", 400, 12),
+      shaken("=tulp,20,Dam,15,1", 100, 12),
+      shaken("molen,0,Spui,15,1", 100, 12),
+    ])
+    expect run_command("bikes log --csv") == printed([
+      "bike,load_kg,gain,passes",
+      `"'=tulp","0-20","2.00","1"`,
+      `"'=tulp","20-40","0.50","1"`,
+      "molen,0-20,unknown,0",
+    ])
+  })
+}
+
+test "a log is refused at its first bad row, even if that's parked" with scenarios {
+  with_two_streets(() => {
+    write_log("bad", [
+      "molen,0,Dam,15,1,1100 900",
+      "",
+      "molen,0,Dam,0,1,1000 32768",
+      "molen,0,,15,1,1100 900",
+    ])
+    expect run_command("passes log bad") == refused(
+      "bad: line 4: readings_mg must be whole numbers from -32768 to 32767, with spaces between them"
+    )
+  })
+}
