@@ -8,6 +8,7 @@ import ./log_files
 import ./odd_passes { OddPass }
 import ./passes { Pass }
 import ./report
+import ./route_files
 import ./routes { Route }
 import ./streets { StreetMap }
 import ./survey { Survey, TracedSurvey }
@@ -112,7 +113,7 @@ fn map_streets(files: Logs, keep_odd: Bool) -> StreetMap {
 
 fn read_routes(file: cli.File) -> List<Route> {
   contents = io.read(file.path()) catch e { fail Failure.bad_input("{e.unquoted()}") }
-  routes.parse(contents) catch e { fail Failure.bad_input("{file.text()}: {e}") }
+  route_files.parse(contents) catch e { fail Failure.bad_input("{file.text()}: {e}") }
 }
 
 fn print(text: [u8]) {

@@ -1,8 +1,10 @@
-// Makes up rides for the other modules' tests.
+// Makes up rides and routes for the other modules' tests.
 import random
 import ./calibration { Calibration }
 import ./logs { Parser }
 import ./passes { Pass, Recorder }
+import ./route_files
+import ./routes { Route }
 import ./streets { StreetMap }
 import ./survey { Survey }
 
@@ -81,4 +83,8 @@ pub fn survey_of(rows: [Text]) -> Survey {
 pub fn map_of(rows: [Text]) -> StreetMap {
   survey = survey_of(rows)
   StreetMap(survey, Calibration(survey))
+}
+
+pub fn routes_of(rows: [Str]) -> List<Route> {
+  route_files.parse("route,segment,meters,seconds\n" + rows.join("\n"))
 }

@@ -1,4 +1,4 @@
-// Reads the dispatcher's routes, picks the gentlest one that's on time, and eases its rough legs.
+// Picks the gentlest of the dispatcher's routes that's on time, and eases its rough legs.
 import csv
 import ./passes { reference_kmh }
 import ./streets { StreetMap }
@@ -18,54 +18,9 @@ type LegSeconds = Seconds where 0 < it <= 1_000_000, "must be above 0, and at mo
 pub data Leg { route: Name, segment: Name, meters: LegMeters, seconds: LegSeconds }
   where 36.0 * meters <= F64(seconds.units), "the leg is faster than 100 km/h"
 
-Leg is csv.Csv
+pub Leg is csv.Csv
 
 pub data Route { name: Text, legs: List<Leg> }
-
-pub data RunOnCell { line: Int, next_quote_line: Int }
-
-RunOnCell is Shown {
-  fn text(self) -> Text {
-    "a cell can't hold a line break, on line {@line} (its quote runs on to line {@next_quote_line})"
-  }
-}
-
-// Each row is one line. All the rows with one name are one route, wherever they are in the file.
-// A bad file is refused at its first bad line.
-pub fn parse(file: [u8]) -> List<Route> {
-  raw_lines = file.split('\n').list()
-  var lines = List<Str>()
-  for i, raw in raw_lines {
-    line = raw.utf8() else {
-      refuse_other_faults(lines)
-      fail csv.ParseError { line: i + 1, kind: :invalid_utf8 }
-    }
-
-    lines.push(line)
-
-    // The library would read on to the next quote, and take the legs in between for one cell.
-    if line.count(`"`) % 2 == 1
-        and raw_lines[i + 1..].find_where(later => later.has('"')) is some(gap) {
-      refuse_other_faults(lines) catch csv.ParseError { kind: :unclosed_quote, .. } {}
-      fail RunOnCell { line: i + 1, next_quote_line: i + 2 + gap }
-    }
-  }
-
-  legs_in(lines).group_by(leg => copy leg.route).map((name, legs) => Route { name, legs })
-}
-
-// Takes a file's first lines, which may stop short of its header.
-fn refuse_other_faults(lines: [Str]) {
-  if lines.all(line => line.is_blank()) { return }
-  _ = legs_in(lines + [""])  // The last may end in a CR, which needs its LF.
-}
-
-fn legs_in(lines: [Str]) -> List<Leg> {
-  // The library only skips a line that's empty.
-  tidy = lines.map(line => if line.is_blank() { "" } else { line }).join("\n")
-  strict = csv.repair(tidy, ',', csv.Leniency { trim_around_quotes: true })
-  csv.decode<Leg>(strict, ',', csv.RecordOptions { trim_cells: true })
-}
 
 pub fn Route.seconds(self) -> Seconds { @legs.sum(leg => Seconds(leg.seconds)) }
 
