@@ -5,7 +5,7 @@ import unicode { Align }
 import ./calibration { Calibration }
 import ./odd_passes { OddPass }
 import ./passes { Setup }
-import ./routes { Route, eased_kmh }
+import ./routes { Route, eased_kmh, meters_to_show }
 import ./streets { StreetMap }
 import ./survey { Origin, Survey }
 
@@ -123,8 +123,8 @@ pub fn routes_table(routes: [Route], map: StreetMap, limit: Duration, recommende
     rows.push([
       route.name,
       seconds_text(route),
-      meters_text(route.legs.sum(leg => F64(leg.meters))),
-      meters_text(route.unmeasured_meters(map)),
+      meters_text(meters_to_show(route.legs)),
+      meters_text(meters_to_show(route.unmeasured_legs(map))),
       "{route.dose(map)}",
       verdict,
     ])

@@ -43,11 +43,30 @@ pub fn Route.ridden_segments(self) -> List<Text> {
   Set<Text>.of(@visits().map(visit => visit[0].segment)).keys()
 }
 
-// This is to the nearest nanometer, unless that's longer. Rounding up could add more than the
-// trillionth that a pass may fall short by.
-fn length_of(visit: [Leg]) -> F64 {
+// Legs' meters are floats, whose sum can be a last bit off. So they're added up in three ways, and
+// each is for one job.
+
+// Returns the length that a route's table shows. That's in whole meters, so a plain sum will do.
+pub fn meters_to_show(legs: [Leg]) -> F64 { legs.sum(leg => F64(leg.meters)) }
+
+// Returns the length that a pass has to cover three quarters of. It's to the nearest nanometer,
+// unless that's longer, since rounding up could add more than the trillionth that a pass may fall
+// short by.
+fn meters_to_cover(visit: [Leg]) -> F64 {
   meters = visit.sum(leg => F64(leg.meters))
   min(meters, (1e9 * meters).round() / 1e9)
+}
+
+// Returns the length that breaks a tie between routes. It adds whole picometers, so that equal
+// lengths are equal however they were split into legs.
+fn nanometers_to_compare(legs: [Leg]) -> i128 {
+  picometers = legs.sum(leg => {
+    meters =
+      ExactMeters.from_float(leg.meters, :half_even) else panic("a leg's meters have a limit")
+    i128(meters.units)
+  })
+
+  (picometers + 500) / 1000
 }
 
 // Returns the vibration dose: the fourth root of the fourth powers added up over time, in mg·s^¼.
@@ -64,7 +83,7 @@ pub fn Route.dose(self, map: StreetMap) -> Int {
 fn charge_for(visit: [Leg], map: StreetMap) -> F64 {
   claim identical(result, fourths_of(visit, map))
 
-  meters = length_of(visit)
+  meters = meters_to_cover(visit)
   var total = 0.0
   for i, leg in visit {
     invariant identical(
@@ -82,22 +101,7 @@ fn charge_for(visit: [Leg], map: StreetMap) -> F64 {
 }
 
 pub fn Route.unmeasured_legs(self, map: StreetMap) -> List<Leg> {
-  @visits().filter(visit => not map.covers(visit[0].segment, length_of(visit))).flatten()
-}
-
-pub fn Route.unmeasured_meters(self, map: StreetMap) -> F64 {
-  @unmeasured_legs(map).sum(leg => leg.meters)
-}
-
-// This adds whole picometers, since a sum of floats would depend on how the legs were split.
-fn Route.unmeasured_nanometers(self, map: StreetMap) -> i128 {
-  picometers = @unmeasured_legs(map).sum(leg => {
-    meters =
-      ExactMeters.from_float(leg.meters, :half_even) else panic("a leg's meters have a limit")
-    i128(meters.units)
-  })
-
-  (picometers + 500) / 1000
+  @visits().filter(visit => not map.covers(visit[0].segment, meters_to_cover(visit))).flatten()
 }
 
 // Returns the position of the gentlest route that's on time. A tie goes to the one with the least
@@ -127,7 +131,7 @@ pub fn recommend(routes: [Route], map: StreetMap, limit: Duration) -> Size? {
     }
 
     if not route.is_on_time(limit) { continue }
-    rank = (route.dose(map), route.unmeasured_nanometers(map), route.seconds())
+    rank = (route.dose(map), nanometers_to_compare(route.unmeasured_legs(map)), route.seconds())
     if best is none or rank < best_rank { (best, best_rank) = (i, rank) }
   }
 
@@ -169,8 +173,8 @@ fn Route.rough_segments(self, map: StreetMap, rough_score: Int) -> Set<Text> {
     }
 
     segment = visit[0].segment
-    prove identical(length_of(visit), meters_of(visit))
-    if map.score_to_charge(segment, length_of(visit)) >= rough_score { rough.add(segment) }
+    prove identical(meters_to_cover(visit), meters_of(visit))
+    if map.score_to_charge(segment, meters_to_cover(visit)) >= rough_score { rough.add(segment) }
   }
 
   rough

@@ -8,6 +8,8 @@ fn town() -> StreetMap {
   }))
 }
 
+fn Route.unmeasured_meters(self, map: StreetMap) -> F64 { meters_to_show(@unmeasured_legs(map)) }
+
 fn choice(limit: Duration, rows: [Str]) -> Text? {
   routes = routes_of(rows)
   routes[try recommend(routes, town(), limit)].name
@@ -67,7 +69,8 @@ test "unmeasured lengths are compared to the nearest nanometer, even on the long
   expect choice(1h, thirds + ["quick,New,100.0000000006,24"]) == "slow"
 
   [route] = routes_of(List.filled(10_000, "r,New,1000000,36000")) else panic("that's one route")
-  expect route.unmeasured_nanometers(town()) == i128(10_000) * 1_000_000_000_000_000
+  expect nanometers_to_compare(route.unmeasured_legs(town()))
+    == i128(10_000) * 1_000_000_000_000_000
 }
 
 // Returns a route over `units` of unmeasured street, each 10^-`places` m long, in any legs and
