@@ -3,6 +3,7 @@ import cores
 import io
 import system
 import ./calibration { Calibration }
+import ./easing
 import ./listing { Listing }
 import ./log_files
 import ./odd_passes { OddPass }
@@ -165,7 +166,7 @@ fn advise(files: Logs, options: RouteOptions, as_csv: Bool) {
   if as_csv { return }
 
   planned = proposed[chosen]
-  eased = if options.ease is some(score) { planned.eased(map, score) } else { planned }
+  eased = if options.ease is some(score) { easing.eased(planned, map, score) } else { planned }
   if eased.is_on_time(options.limit) {
     print(report.advice(eased, planned, map, options.limit))
   } else {

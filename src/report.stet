@@ -3,9 +3,10 @@ import csv
 import printf
 import unicode { Align }
 import ./calibration { Calibration }
+import ./easing { eased_kmh, slowed_segments }
 import ./odd_passes { OddPass }
 import ./passes { Setup }
-import ./routes { Route, eased_kmh, meters_to_show }
+import ./routes { Route, meters_to_show }
 import ./streets { StreetMap }
 import ./survey { Origin, Survey }
 
@@ -147,7 +148,7 @@ pub fn routes_table(routes: [Route], map: StreetMap, limit: Duration, recommende
 pub fn advice(route: Route, planned: Route, map: StreetMap, limit: Duration) -> Text {
   name = printf.replace_control_chars(route.name)
   var text = "\nTake {name}: {seconds_text(route)}s of the {limit} allowed.\n"
-  eased = printf.replace_control_chars(route.segments_slower_than(planned).join("; "))
+  eased = printf.replace_control_chars(slowed_segments(route, planned).join("; "))
   if not eased.is_empty() {
     doses = "{route.dose(map)} instead of {planned.dose(map)}"
     text.add("For a dose of {doses}, keep to {eased_kmh} km/h on: {eased}\n")

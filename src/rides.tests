@@ -88,3 +88,10 @@ pub fn map_of(rows: [Text]) -> StreetMap {
 pub fn routes_of(rows: [Str]) -> List<Route> {
   route_files.parse("route,segment,meters,seconds\n" + rows.join("\n"))
 }
+
+// Each street has a pass of 100 m.
+pub fn town() -> StreetMap {
+  map_of([("Asphalt", 100), ("Brick", 300), ("Cobbles", 1000)].flat_map(((segment, swing)) => {
+    List.filled(12, ride("a", segment, swing))
+  }))
+}
