@@ -9,6 +9,7 @@ import ./log_files
 import ./odd_passes { OddPass }
 import ./passes { Pass }
 import ./report
+import ./route_choice
 import ./route_files
 import ./routes { Route }
 import ./streets { StreetMap }
@@ -160,7 +161,7 @@ fn advise(files: Logs, options: RouteOptions, as_csv: Bool) {
     else fail Failure.bad_input("{options.routes.text()}: there are no routes")
 
   map = map_streets(files, options.keep_odd)
-  recommended = routes.recommend(proposed, map, options.limit)
+  recommended = route_choice.recommend(proposed, map, options.limit)
   print(report.routes_table(proposed, map, options.limit, recommended).render(as_csv))
   chosen = recommended else fail Failure.all_late(report.all_late(quickest, options.limit))
   if as_csv { return }

@@ -3,6 +3,7 @@ import csv
 import printf
 import unicode { Align }
 import ./calibration { Calibration }
+import ./doses { dose_of, unmeasured_legs }
 import ./easing { eased_kmh, slowed_segments }
 import ./odd_passes { OddPass }
 import ./passes { Setup }
@@ -125,8 +126,8 @@ pub fn routes_table(routes: [Route], map: StreetMap, limit: Duration, recommende
       route.name,
       seconds_text(route),
       meters_text(meters_to_show(route.legs)),
-      meters_text(meters_to_show(route.unmeasured_legs(map))),
-      "{route.dose(map)}",
+      meters_text(meters_to_show(unmeasured_legs(route, map))),
+      "{dose_of(route, map)}",
       verdict,
     ])
   }
@@ -150,12 +151,12 @@ pub fn advice(route: Route, planned: Route, map: StreetMap, limit: Duration) -> 
   var text = "\nTake {name}: {seconds_text(route)}s of the {limit} allowed.\n"
   eased = printf.replace_control_chars(slowed_segments(route, planned).join("; "))
   if not eased.is_empty() {
-    doses = "{route.dose(map)} instead of {planned.dose(map)}"
+    doses = "{dose_of(route, map)} instead of {dose_of(planned, map)}"
     text.add("For a dose of {doses}, keep to {eased_kmh} km/h on: {eased}\n")
   }
 
   unmeasured =
-    Set.of(route.unmeasured_legs(map).map(leg => printf.replace_control_chars(leg.segment)))
+    Set.of(unmeasured_legs(route, map).map(leg => printf.replace_control_chars(leg.segment)))
   if not unmeasured.is_empty() {
     text.add(
       "Not fully measured, so assumed to score {map.assumed_score}: {unmeasured.keys().join("; ")}\n"

@@ -1,8 +1,6 @@
-// Picks the gentlest of the dispatcher's routes that's on time.
+// A route that the dispatcher proposes: its legs, its time, its visits and its lengths.
 import csv
-import ./passes { reference_kmh }
-import ./route_rules { fourths_at, fourths_of, meters_of, micros_of, score_of, visits_of }
-import ./streets { StreetMap }
+import ./route_rules { micros_of, visits_of }
 
 pub type Seconds = Decimal(3)
 type ExactMeters = Decimal(12)
@@ -57,7 +55,7 @@ pub fn meters_to_cover(visit: [Leg]) -> F64 {
 
 // Returns the length that breaks a tie between routes. It adds whole picometers, so that equal
 // lengths are equal however they were split into legs.
-fn nanometers_to_compare(legs: [Leg]) -> i128 {
+pub fn nanometers_to_compare(legs: [Leg]) -> i128 {
   picometers = legs.sum(leg => {
     meters =
       ExactMeters.from_float(leg.meters, :half_even) else panic("a leg's meters have a limit")
@@ -65,73 +63,4 @@ fn nanometers_to_compare(legs: [Leg]) -> i128 {
   })
 
   (picometers + 500) / 1000
-}
-
-// Returns the vibration dose: the fourth root of the fourth powers added up over time, in mg·s^¼.
-pub fn Route.dose(self, map: StreetMap) -> Int {
-  // Each leg is charged for its own street if one pass covers its whole visit, and otherwise as a
-  // rough one.
-  claim visits_of(self).sum(visit => fourths_of(visit, map)).sqrt().sqrt().round().to_int()
-    == result
-
-  total = @visits().sum(visit => charge_for(visit, map))
-  total.sqrt().sqrt().round().to_int() else panic("scores and legs have limits")
-}
-
-fn charge_for(visit: [Leg], map: StreetMap) -> F64 {
-  claim identical(result, fourths_of(visit, map))
-
-  meters = meters_to_cover(visit)
-  var total = 0.0
-  for i, leg in visit {
-    invariant identical(
-      total,
-      visit[..i].sum(done => fourths_at(score_of(done, meters_of(visit), map), done)),
-    )
-
-    seconds = F64(leg.seconds.units) / 1000.0
-    kmh = 3.6 * leg.meters / seconds
-    total += F64(map.score_to_charge(leg.segment, meters)).powi(4) * (kmh / reference_kmh).powi(2)
-      * seconds
-  }
-
-  total
-}
-
-pub fn Route.unmeasured_legs(self, map: StreetMap) -> List<Leg> {
-  @visits().filter(visit => not map.covers(visit[0].segment, meters_to_cover(visit))).flatten()
-}
-
-// Returns the position of the gentlest route that's on time. A tie goes to the one with the least
-// unmeasured street, then to the quickest, and then to the first.
-pub fn recommend(routes: [Route], map: StreetMap, limit: Duration) -> Size? {
-  // The legs of the recommended route, waits included, add up to no more than the limit.
-  claim if result is some(chosen) {
-    chosen < routes.size and micros_of(routes[chosen]) <= limit.micros()
-  }
-
-  // There's an answer whenever a route is on time, and none that's on time is gentler.
-  claim every route in routes {
-    if micros_of(route) <= limit.micros() {
-      result is some(chosen) and routes[chosen].dose(map) <= route.dose(map)
-    }
-  }
-
-  var best: Size? = none, best_rank = (0, i128(0), Seconds(0))
-  for i, route in routes {
-    invariant if best is some(leader) { leader < i and best_rank.0 == routes[leader].dose(map) }
-
-    // None of the routes so far is both on time and gentler than the best.
-    invariant every earlier in routes[..i] {
-      if micros_of(earlier) <= limit.micros() {
-        best is not none and best_rank.0 <= earlier.dose(map)
-      }
-    }
-
-    if not route.is_on_time(limit) { continue }
-    rank = (route.dose(map), nanometers_to_compare(route.unmeasured_legs(map)), route.seconds())
-    if best is none or rank < best_rank { (best, best_rank) = (i, rank) }
-  }
-
-  best
 }

@@ -1,12 +1,10 @@
 import random
 import ./easing
-import ./rides { any_rows, map_of, ride, routes_of, town }
+import ./rides { any_rows, map_of, routes_of, town }
+import ./routes { meters_to_show }
 
-fn Route.unmeasured_meters(self, map: StreetMap) -> F64 { meters_to_show(@unmeasured_legs(map)) }
-
-fn choice(limit: Duration, rows: [Str]) -> Text? {
-  routes = routes_of(rows)
-  routes[try recommend(routes, town(), limit)].name
+pub fn unmeasured_meters(route: Route, map: StreetMap) -> F64 {
+  meters_to_show(unmeasured_legs(route, map))
 }
 
 test "doses worked out by hand" {
@@ -20,78 +18,7 @@ test "doses worked out by hand" {
     "halves,Asphalt,50,12",
     "wait,Ferry,0,600",
     "unmeasured,New,100,24",
-  ]).map(route => route.dose(town())) == [221, 111, 2632, 221, 0, 2213]
-}
-
-test "the gentlest route wins only if it's on time, to the millisecond" {
-  rows: List<Str> = ["short,Brick,50,12", "long,Asphalt,100,24", "long,Bridge,0,6.001"]
-  expect choice(30001ms, rows) == "long"
-  expect choice(30000999us, rows) == "short"
-  expect choice(12s, rows) == "short"
-  expect choice(each(11999ms, 0s, -1s), rows) is none
-  expect choice(1h, []) is none
-}
-
-test "a route's rows count even when they're apart" {
-  expect choice(30s, ["a,Asphalt,50,24", "b,Brick,100,24", "a,Asphalt,50,24"]) == "b"
-}
-
-test "an unmeasured shortcut loses to a measured way over bricks" {
-  expect choice(1h, ["shortcut,New,20,5", "round,Brick,100,24"]) == "round"
-}
-
-test "cobbles don't look gentle because the sensor froze on them" {
-  // Each row is a second, or about 4 m.
-  brick = "a,0,Brick,15,400,{"1300 700 ".repeat(200)}"
-  live = "a,0,Cobbles,15,400,{"1500 500 ".repeat(200)}"
-  frozen = "a,0,Cobbles,15,400,{"1000 ".repeat(400)}"
-  map = map_of(List.filled(48, brick) + List.filled(2, live) + List.filled(46, frozen))
-  routes = routes_of(["cobbles,Cobbles,200,48", "brick,Brick,200,48"])
-  expect recommend(routes, map, 1m) == 1
-  expect routes[0].unmeasured_meters(map) == 200.0
-}
-
-test "a tie goes to the measured route, then the quicker, then the first" {
-  expect choice(1h, ["a,New,100,24", "b,Cobbles,100,24", "b,Bridge,0,5"]) == "b"
-  expect choice(1h, ["a,Brick,100,24", "a,Bridge,0,5", "b,Brick,100,24"]) == "b"
-  expect choice(1h, ["a,Brick,100,24", "b,Brick,100,24"]) == "a"
-}
-
-test "unmeasured lengths are compared to the nearest nanometer, even on the longest routes" {
-  thirds = List<Str>.filled(3, "slow,New,33.3333333333333,8") + ["slow,Bridge,0,5"]
-  expect choice(1h, thirds + [each("quick,New,100,24", "quick,New,100.0000000004,24")]) == "quick"
-  expect choice(1h, thirds + ["quick,New,100.0000000006,24"]) == "slow"
-
-  [route] = routes_of(List.filled(10_000, "r,New,1000000,36000")) else panic("that's one route")
-  expect nanometers_to_compare(route.unmeasured_legs(town()))
-    == i128(10_000) * 1_000_000_000_000_000
-}
-
-// Returns a route over `units` of unmeasured street, each 10^-`places` m long, in any legs and
-// visits. It's ridden at about a meter a minute.
-fn any_split(name: Str, units: Int, places: Int, edit rng: random.Rng) -> List<Text> {
-  cuts =
-    (List.filled_by(rng.below(10.pow(rng.below(3))), _ => rng.below(units)) + [0, units]).sorted()
-  List.filled_by(cuts.size - 1, i => {
-    part = cuts[i + 1] - cuts[i]
-    seconds = max(60.0 * F64(part) / F64(10.pow(places)), 0.001)
-    "{name},New {rng.below(2)},{part}e-{places},{seconds.to_fixed(3)}"
-  })
-}
-
-test "equal unmeasured lengths tie however they're split, and a millimeter more loses" (seed: u32) {
-  var rng = random.new(seed)
-  places = rng.below(13)
-  units = rng.between(10.pow(places), 10.pow(min(places + rng.between(1, 4), 15)))
-  slow = any_split("slow", units, places, edit rng) + ["slow,Bridge,0,300"]
-  quick = any_split("quick", units, places, edit rng)
-  for (extra, winner) in [("0", "quick"), ("0.001", "slow")] {
-    routes = routes_of((slow + quick + ["quick,New 0,{extra},1"]).map(leg => leg[..]))
-
-    // Rounding the legs' times may tip a dose, and then there's no tie.
-    if routes[0].dose(town()) != routes[1].dose(town()) { continue }
-    expect recommend(routes, town(), 1000h) is some(chosen) and routes[chosen].name == winner
-  }
+  ]).map(route => dose_of(route, town())) == [221, 111, 2632, 221, 0, 2213]
 }
 
 test "no route gets gentler by swapping a street for an unmeasured one" (seed: u32) {
@@ -109,34 +36,34 @@ test "no route gets gentler by swapping a street for an unmeasured one" (seed: u
 
     // Swapping just a part of an unmeasured visit would leave a shorter one, which may be covered.
     if route.visits().any(visit => visit.size > 1 and visit.has(leg))
-        and route.unmeasured_legs(map).has(leg) {
+        and unmeasured_legs(route, map).has(leg) {
       for edit other in blind.legs {
         if other.segment == leg.segment { other.segment = "New" }
       }
     }
 
-    expect blind.dose(map) >= route.dose(map)
+    expect dose_of(blind, map) >= dose_of(route, map)
   }
 }
 
 test "a leg that's too long for its street's passes is charged and listed as unmeasured" {
   [covered, longer, unknown] = routes_of(["a,Asphalt,133,32", "b,Asphalt,134,32", "c,New,134,32"])
     else panic("that's three routes")
-  expect [covered, longer].map(route => route.unmeasured_meters(town())) == [0.0, 134.0]
-  expect [covered, longer, unknown].map(route => route.dose(town())) == [238, 2384, 2384]
+  expect [covered, longer].map(route => unmeasured_meters(route, town())) == [0.0, 134.0]
+  expect [covered, longer, unknown].map(route => dose_of(route, town())) == [238, 2384, 2384]
 }
 
 test "legs that add up to just what a pass covers are covered, though floats add up to more" {
   map = map_of(["a,0,Dam,18,1,{"900 1100 ".repeat(9)}"])
   [route] =
     routes_of(["r,Dam,40.1,9", "r,Dam,40.2,9", "r,Dam,39.7,9"]) else panic("that's one route")
-  expect route.legs.sum(leg => F64(leg.meters)) > 120.0 and route.unmeasured_meters(map) == 0.0
+  expect route.legs.sum(leg => F64(leg.meters)) > 120.0 and unmeasured_meters(route, map) == 0.0
 }
 
 test "rounding a visit's length doesn't take it past what a pass covers" {
   // The pass is 50 m. A spreadsheet saves a third more than that as 66.6666666666667.
   map = map_of(["a,0,Dam,18,1,{"900 1100 ".repeat(5)}"])
-  expect routes_of(["r,Dam,66.6666666666667,20"])[0].unmeasured_legs(map) == []
+  expect unmeasured_legs(routes_of(["r,Dam,66.6666666666667,20"])[0], map) == []
 }
 
 test "any pass measures a visit that's a third longer, and none that's a millimeter more" (
@@ -160,15 +87,15 @@ test "any pass measures a visit that's a third longer, and none that's a millime
   }
 
   visit = legs.map(leg => leg[..])
-  expect routes_of(visit)[0].unmeasured_legs(map) == []
+  expect unmeasured_legs(routes_of(visit)[0], map) == []
   longer = routes_of(visit + ["r,Dam,0.001,1"])[0]
-  expect longer.unmeasured_legs(map) == longer.legs
+  expect unmeasured_legs(longer, map) == longer.legs
 }
 
 test "the widest swings, on the longest and quickest legs, still have a dose" {
   map = map_of(["a,0,Dam,3,1,{"-32768 32767 ".repeat(9)}"])
   [route] = routes_of(List.filled(100, "r,New,1000000,36000")) else panic("that's one route")
-  expect route.dose(map) > map.assumed_score
+  expect dose_of(route, map) > map.assumed_score
 }
 
 test "splitting a leg, with or without waits, never changes what's measured" (seed: u32) {
@@ -195,8 +122,8 @@ test "splitting a leg, with or without waits, never changes what's measured" (se
 
   (before, after) =
     (routes_of(whole.map(leg => leg[..]))[0], routes_of(split.map(leg => leg[..]))[0])
-  expect after.unmeasured_meters(map).to_fixed(1) == before.unmeasured_meters(map).to_fixed(1)
-  expect after.dose(map) == before.dose(map)
+  expect unmeasured_meters(after, map).to_fixed(1) == unmeasured_meters(before, map).to_fixed(1)
+  expect dose_of(after, map) == dose_of(before, map)
 }
 
 test "easing never makes a dose higher, or changes what's measured" (seed: u32) {
@@ -212,8 +139,8 @@ test "easing never makes a dose higher, or changes what's measured" (seed: u32) 
 
   [route] = routes_of(legs.map(leg => leg[..])) else panic("the legs have one name")
   eased = easing.eased(route, map, 1 + rng.below(map.assumed_score))
-  expect eased.dose(map) <= route.dose(map)
-  expect eased.unmeasured_meters(map) == route.unmeasured_meters(map)
+  expect dose_of(eased, map) <= dose_of(route, map)
+  expect unmeasured_meters(eased, map) == unmeasured_meters(route, map)
   for i, visit in eased.visits() {
     expect charge_for(visit, map) <= charge_for(route.visits()[i], map)
   }
