@@ -1,6 +1,6 @@
 import random
 import ./passes { Pass }
-import ./rides { any_rows, map_of, passes_of, ride, survey_of }
+import ./rides { any_rows, map_of, passes_of, ride, survey_of, wild_chain }
 
 fn gains_of(rows: [Text]) -> List<Text> {
   Calibration(survey_of(rows)).gains
@@ -80,12 +80,7 @@ test "a short or flat pass neither links a bike nor counts" {
 }
 
 test "gains that multiply out of all reason are refused" {
-  var rows = List<Text>()
-  for i in 0..6 {
-    rows.extend([ride("{i}", "s{i}", 30_000), ride("{i}", "s{i + 1}", 5)])
-  }
-
-  expect gains_of(rows) fails WildGain { .. }
+  expect gains_of(wild_chain()) fails WildGain { .. }
 }
 
 fn exact_gains(logs: [List<Pass>]) -> Map<Setup, F64> {

@@ -1,9 +1,7 @@
 import random
 import system { FakeDisk, FakeStdin }
 import ./plain_passes
-import ./rides { any_rows }
-
-const header = "bike,load_kg,segment,speed_kmh,rate_hz,readings_mg\n"
+import ./rides { any_rows, header }
 
 with Fs, Disk, FileInfo, FileControl = FakeDisk.new(), Stdin = FakeStdin.new("")
 

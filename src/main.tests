@@ -2,9 +2,10 @@
 import random
 import server/scenarios { CommandResult, run_command, write_file }
 import ./plain_streets
-import ./rides { any_busy_rows, any_rows, knock, laps, passes_of, ride, splitting_group }
-
-const header = "bike,load_kg,segment,speed_kmh,rate_hz,readings_mg\n"
+import ./rides {
+  any_busy_rows, any_rows, header, knock, laps, line_named_in, passes_of, ride, shaken,
+  splitting_group, tour, wild_chain,
+}
 
 fn with_tool(scene: fn()) { scenarios.run(main, autostart: false, scene) }
 
@@ -51,12 +52,7 @@ test "a bad log gives a message and no results" with scenarios {
 
 test "logs with a wild gain give a message and no results" with scenarios {
   with_tool(() => {
-    var rows = List<Text>()
-    for i in 0..6 {
-      rows.extend([ride("{i}", "s{i}", 30_000), ride("{i}", "s{i + 1}", 5)])
-    }
-
-    write_log("log", rows)
+    write_log("log", wild_chain())
     expect run_command(each("bikes log", "streets log", "odd log"))
       == refused("0 with 0-20 kg is over a million times off from the other bikes")
   })
@@ -281,11 +277,6 @@ test "blank lines, spaces and quotes change no answer" (seed: u32) with scenario
   })
 }
 
-// Returns a log row of `count` readings, each of which is `swing` mg from 1 g.
-fn shaken(labels: Str, swing: Int, count: Int) -> Text {
-  "{labels},{"{1000 + swing} {1000 - swing} ".repeat(count / 2).trim()}"
-}
-
 const streets_heading = "segment,score,rms,passes,longest_m,note"
 
 test "loading doesn't count as riding because GPS wandered for a second" with scenarios {
@@ -474,11 +465,6 @@ test "a route that can't be ridden is refused, and not called on time" with scen
     expect run_command("route log --routes routes --within 1m")
       == refused("routes: the leg is faster than 100 km/h, on line 3")
   })
-}
-
-// Returns a pass of 50 m for each segment and swing.
-fn tour(bike: Str, stops: [(Str, Int)]) -> List<Text> {
-  stops.map(((segment, swing)) => shaken("{bike},25,{segment},15,1", swing, 12))
 }
 
 fn with_kerb(scene: fn()) {
@@ -766,14 +752,10 @@ test "no reading of an odd pass changes a gain, a score or a dose" (seed: u32) w
   })
 }
 
-// Returns a pass of 100 m for each segment and swing.
-fn long_tour(stops: [(Str, Int)]) -> List<Text> {
-  stops.map(((segment, swing)) => shaken("tulp,25,{segment},15,1", swing, 24))
-}
-
 fn with_canals(scene: fn()) {
   with_tool(() => {
-    write_log("log", long_tour([("Dam", 100), ("Singel", 500), ("Spui", 499), ("Kade", 600)]))
+    streets: List<(Str, Int)> = [("Dam", 100), ("Singel", 500), ("Spui", 499), ("Kade", 600)]
+    write_log("log", tour("tulp", streets, meters: 100))
     write_routes(["canal,Dam,100,24", "canal,Singel,100,20", "quay,Kade,100,20", "quay,Spui,60,12"])
     scene()
   })
@@ -888,7 +870,7 @@ test "easing doesn't change which route is chosen" with scenarios {
 test "unmeasured streets are eased by their assumed score, ahead of the other lines"
     with scenarios {
   with_tool(() => {
-    write_log("log", long_tour([
+    streets: List<(Str, Int)> = [
       ("Dam", 100),
       ("Singel", 500),
       ("Dam", 100),
@@ -896,7 +878,9 @@ test "unmeasured streets are eased by their assumed score, ahead of the other li
       ("Dam", 100),
       ("Kade", 600),
       ("Dam", 900),
-    ]))
+    ]
+
+    write_log("log", tour("tulp", streets, meters: 100))
     write_routes([
       "north,Dam,100,20",
       "north,Steeg,50,10",
@@ -956,7 +940,7 @@ fn write_legs(legs: [PlainLeg]) {
   write_routes(legs.map(leg => "r,{leg.segment},{F64(leg.cm) / 100.0},{F64(leg.ms) / 1000.0}"))
 }
 
-// Eases the legs by the ticket's words, in whole numbers, for the log of `with_canals`.
+// The plain version of easing, in whole numbers, for the log of `with_canals`.
 fn plainly_eased(legs: [PlainLeg], rough_score: Int) -> List<PlainLeg> {
   scores = Map<Text, Int>.of_pairs([("Dam", 100), ("Singel", 500), ("Spui", 499), ("Kade", 600)])
   visits = legs.filter(leg => leg.cm > 0).chunks_by(leg => copy leg.segment)
@@ -1184,7 +1168,7 @@ test "whatever is wrong with a file of routes, its first bad line is named" (see
     write_file("routes", lines.join(ending))
     answer = run_command("route log --routes routes --within 1m")
     expect answer.exit_code == 2 and answer.stdout == ""
-    expect answer.stderr.cut_text("on line ").1?.words().first()?.to_int() == first + 1
+    expect line_named_in(answer.stderr) == first + 1
   })
 }
 

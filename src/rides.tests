@@ -1,4 +1,4 @@
-// Makes up rides and routes for the other modules' tests.
+// Makes up rides and routes for the other modules' tests, and has the helpers that they share.
 import random
 import ./calibration { Calibration }
 import ./logs { Parser }
@@ -8,9 +8,24 @@ import ./routes { Route }
 import ./streets { StreetMap }
 import ./survey { Survey }
 
-// Returns a log row of two seconds, in which every reading is `swing` mg from 1 g.
+pub const header = "bike,load_kg,segment,speed_kmh,rate_hz,readings_mg\n"
+
+// Returns a log row of `count` readings, each of which is `swing` mg from 1 g. `labels` has the
+// row's other cells.
+pub fn shaken(labels: Str, swing: Int, count: Int) -> Text {
+  "{labels},{"{1000 + swing} {1000 - swing} ".repeat(count / 2).trim()}"
+}
+
+// Returns such a row of two seconds.
 pub fn ride(bike: Str, segment: Str, swing: Int, kmh: F64 = 15.0, load_kg: Int = 0) -> Text {
-  "{bike},{load_kg},{segment},{kmh},1,{1000 + swing} {1000 - swing}"
+  shaken("{bike},{load_kg},{segment},{kmh},1", swing, 2)
+}
+
+// Returns a pass for each segment and swing. At 15 km/h and 1 Hz, six readings cover 25 m.
+pub fn tour(bike: Str, streets: [(Str, Int)], meters: Int = 50) -> List<Text> {
+  require meters % 25 == 0
+
+  streets.map(((segment, swing)) => shaken("{bike},25,{segment},15,1", swing, meters / 25 * 6))
 }
 
 // Returns a row as long as a `ride`, with an rms of 100 and a score of 224. Gains are fitted to the
@@ -31,6 +46,16 @@ pub fn splitting_group() -> List<Text> {
     + laps("b", "Kade", [100])
     + laps("c", "Rokin", [100, 100, 100, 900])
     + laps("c", "Spui", [100])
+}
+
+// Each of six bikes shakes 6,000 times as hard as the one before, so their gains are wild.
+pub fn wild_chain() -> List<Text> {
+  var rows = List<Text>()
+  for i in 0..6 {
+    rows.extend([ride("{i}", "s{i}", 30_000), ride("{i}", "s{i + 1}", 5)])
+  }
+
+  rows
 }
 
 // Returns valid rows, with few enough names that bikes meet and come back to the same streets.
@@ -94,4 +119,9 @@ pub fn town() -> StreetMap {
   map_of([("Asphalt", 100), ("Brick", 300), ("Cobbles", 1000)].flat_map(((segment, swing)) => {
     List.filled(12, ride("a", segment, swing))
   }))
+}
+
+// Returns the first line number in a refusal of a file of routes.
+pub fn line_named_in(message: Str) -> Int {
+  message.cut_text("on line ").1?.words().first()?.to_int() else panic("it names a line")
 }

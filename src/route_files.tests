@@ -1,5 +1,5 @@
 import random
-import ./rides { routes_of }
+import ./rides { line_named_in, routes_of }
 
 test "an impossible leg is refused" {
   row = each(
@@ -73,11 +73,7 @@ fn any_file(edit rng: random.Rng) -> (List<Text>, List<Int>) {
 
 // Returns the first line number in the refusal, or none if the file is accepted.
 fn refused_line(file: Str) -> Int? {
-  _ = parse(file) catch e {
-    message = "{e}"
-    return message.cut_text("on line ").1?.cut(' ').0.to_int() else panic("it names a line")
-  }
-
+  _ = parse(file) catch e { return line_named_in("{e}") }
   none
 }
 
