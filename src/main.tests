@@ -1,53 +1,65 @@
-// These tests run the real main on a simulated machine.
+// Runs the real main on a simulated machine, for the tests in commands/. Those have a file for each
+// subject, and these are the helpers that several of them use.
 import random
 import server/scenarios { CommandResult, run_command, write_file }
 import ./plain_streets
 import ./rides {
-  any_busy_rows, any_rows, header, knock, laps, line_named_in, passes_of, ride, shaken,
-  splitting_group, tour, wild_chain,
+  any_busy_rows, any_rows, header, knock, laps, passes_of, ride, shaken, splitting_group, tour,
+  wild_chain,
 }
 
-fn with_tool(scene: fn()) { scenarios.run(main, autostart: false, scene) }
+pub const streets_heading = "segment,score,rms,passes,longest_m,note"
+pub const routes_heading = "route,seconds,meters,unmeasured_m,dose,verdict"
+pub const ease = "route log --routes routes --within 10m --ease"
 
-fn write_log(name: Str, rows: [Text]) { write_file(name, header + rows.join("\n")) }
+pub fn with_tool(scene: fn()) { scenarios.run(main, autostart: false, scene) }
 
-fn printed(lines: [Str]) -> CommandResult { CommandResult { stdout: lines.join("\n") + "\n" } }
+pub fn write_log(name: Str, rows: [Text]) { write_file(name, header + rows.join("\n")) }
 
-fn refused(message: Str) -> CommandResult {
+pub fn write_routes(rows: [Text]) {
+  write_file("routes", "route,segment,meters,seconds\n" + rows.join("\n"))
+}
+
+// Asphalt scores 100 and Brick 300, and each has a pass of 100 m.
+pub fn with_town(scene: fn()) {
+  with_tool(() => {
+    write_log(
+      "log",
+      List.filled(12, ride("a", "Asphalt", 100)) + List.filled(12, ride("a", "Brick", 300)),
+    )
+    write_routes([
+      "direct,Brick,100,24", "canal,Asphalt,100,24", "canal,Bridge,0,40.5", "alley,Steeg,50,12",
+    ])
+    scene()
+  })
+}
+
+// Kade scores 100 and Brick 300, and each has a pass of 50 m.
+pub fn with_two_streets(scene: fn()) {
+  with_tool(() => {
+    write_log("log", tour("tulp", [("Kade", 100), ("Brick", 300)]))
+    scene()
+  })
+}
+
+pub fn printed(lines: [Str]) -> CommandResult { CommandResult { stdout: lines.join("\n") + "\n" } }
+
+pub fn refused(message: Str) -> CommandResult {
   CommandResult { exit_code: 2, stderr: "bumpmap: {message}\n" }
 }
 
-test "passes lists each pass's totals" with scenarios {
-  with_tool(() => {
-    write_log("log", ["a,25,Dam,18,2,1000 1000", "a,25,Dam,18,2,2000 0", "a,25,Spui,9,1,10 -10"])
-    expect run_command("passes log --csv") == printed([
-      "start,segment,bike,load_kg,kmh,meters,mean_square,fourth_total,jolts,peak_mg,peak_m,peak_line,peak_reading",
-      "log:2,Dam,a,20-40,18.0,10.0,500000.0,2000000000000,1,1000,5.0,3,1",
-      "log:4,Spui,a,20-40,9.0,5.0,100.0,20000,0,10,0.0,4,1",
-    ])
-    expect run_command("passes log --csv --jolt 10").stdout.ends_with(",20000,1,10,0.0,4,1\n")
-  })
+// Returns the cells of the rows below the heading.
+pub fn cells_of(command: Str) -> List<List<Text>> {
+  answer = run_command("{command} --csv")
+  expect answer.exit_code == 0
+  answer.stdout.lines()[1..].map(line => line.split(',').map(cell => copy cell))
 }
 
-test "a log may come from standard input, with a byte-order mark and CR LF" with scenarios {
-  with_tool(() => {
-    input = "\u{feff}{header}a,0,Dam,9,1,10 -10\n".replace("\n", "\r\n")
-    expect run_command("passes - --csv", input: input).stdout.ends_with(",20000,0,10,0.0,2,1\n")
-  })
-}
-
-test "a bad log gives a message and no results" with scenarios {
-  with_tool(() => {
-    write_log("good", ["a,0,Dam,9,1,1"])
-    write_log("bad", ["a,0,Dam,9,1,1", "", "a,0,Dam,fast,1,1"])
-    write_file("empty", "")
-    expect run_command("passes good bad")
-      == refused("bad: line 4: speed_kmh must be a number from 0 to 100")
-    expect run_command("passes empty")
-      == refused("empty: line 1: expected the header {header.trim()}")
-    expect run_command("passes good gone") == refused("gone: no such file or folder")
-    expect run_command(each("passes", "passes good --jolt 0")).exit_code == 2
-  })
+pub fn gains_and_scores(rows: [Text]) -> List<CommandResult> {
+  write_log("log", rows)
+  answers = ["bikes", "streets"].map(command => run_command("{command} log --csv"))
+  expect answers.all(answer => answer.exit_code == 0)
+  answers
 }
 
 test "logs with a wild gain give a message and no results" with scenarios {
@@ -89,45 +101,6 @@ test "streets lists the roughest first, and gives no score to the unmeasured" wi
       "Spui          90       90       1          8",
       "Dead     unknown  unknown       0          0  flat readings",
     ])
-  })
-}
-
-// Few names, so that the generated rows meet on the same streets.
-type Few = Int where 0 <= it <= 2
-data Step { is_parked: Bool, bike: Few, load: Few, street: Few, speed: Few, readings: [i16; 7] }
-
-fn Step.row(self) -> Text {
-  kmh = if @is_parked { ["0", "1.5", "2.99"][@speed] } else { ["3", "14.2", "25"][@speed] }
-  readings = @readings.map(reading => "{reading}").join(" ")
-  "bike {@bike},{15 * @load},street {@street},{kmh},1,{readings}"
-}
-
-// Each moving row is over 5 m, so no stop makes a short run.
-test "deleting the parked rows changes no gain and no score" (steps: List<Step>) with scenarios {
-  with_tool(() => {
-    write_log("all", steps.map(step => step.row()))
-    write_log("moving", steps.filter(step => not step.is_parked).map(step => step.row()))
-    for command in ["bikes", "streets"] {
-      output = run_command("{command} all")
-      expect output.stdout.contains("passes") and output == run_command("{command} moving")
-    }
-  })
-}
-
-fn write_routes(rows: [Text]) {
-  write_file("routes", "route,segment,meters,seconds\n" + rows.join("\n"))
-}
-
-fn with_town(scene: fn()) {
-  with_tool(() => {
-    write_log(
-      "log",
-      List.filled(12, ride("a", "Asphalt", 100)) + List.filled(12, ride("a", "Brick", 300)),
-    )
-    write_routes([
-      "direct,Brick,100,24", "canal,Asphalt,100,24", "canal,Bridge,0,40.5", "alley,Steeg,50,12",
-    ])
-    scene()
   })
 }
 
@@ -200,187 +173,6 @@ test "route recommends nothing when all are late" with scenarios {
     expect output.stdout.count("late") == 3 and not output.stdout.contains("Take")
   })
 }
-
-test "route refuses a bad file of routes" with scenarios {
-  with_town(() => {
-    expect run_command("route log --routes gone --within 1m")
-      == refused("gone: no such file or folder")
-    write_routes([])
-    expect run_command("route log --routes routes --within 1m")
-      == refused("routes: there are no routes")
-    write_routes(["a,Brick,100,24", "a,Brick,100,0"])
-    expect run_command("route log --routes routes --within 1m")
-      == refused("routes: seconds: must be above 0, and at most 1000000, on line 3")
-  })
-}
-
-test "a file of routes may have a line of spaces, or spaces around quotes" with scenarios {
-  with_town(() => {
-    write_routes(each(["direct,Brick,100,24", "  "], [`direct, "Brick", 100, 24`]))
-    expect run_command("route log --routes routes --within 1m --csv").stdout
-      .ends_with("\ndirect,24,100,0,664,recommended\n")
-  })
-}
-
-test "a log may have spaces around quotes" with scenarios {
-  with_tool(() => {
-    write_log("log", [each(`a, 0, "Dam, noord", 9, 1, 10 -10`, `a, 0, Dam, 9, 1, "10 -10"`)])
-    expect run_command("passes log --csv").stdout.ends_with(",20000,0,10,0.0,2,1\n")
-  })
-}
-
-test "blank lines before a log's header are skipped, and counted" with scenarios {
-  with_tool(() => {
-    write_file("log", "\n \r\n{header}a,0,Dam,9,1,10 -10\n")
-    expect run_command("passes log --csv").stdout.ends_with(",20000,0,10,0.0,4,1\n")
-    write_file("log", "\na,0,Dam,9,1,10 -10\n")
-    expect run_command("passes log") == refused("log: line 2: expected the header {header.trim()}")
-  })
-}
-
-// Rewrites plain CSV with blank lines anywhere, and with any cell quoted, padded or both.
-fn untidy(lines: [Text], edit rng: random.Rng) -> Text {
-  var text = ""
-  for line in lines {
-    while rng.below(4) == 0 { text.add(any_padding(edit rng) + "\n") }
-    cells = line.split(',').map(cell => {
-      quote = if rng.below(6) == 0 { `"` } else { "" }
-      "{any_padding(edit rng)}{quote}{cell}{quote}{any_padding(edit rng)}"
-    })
-
-    text.add(cells.join(",") + if rng.below(2) == 0 { "\n" } else { "\r\n" })
-  }
-
-  text + any_padding(edit rng)
-}
-
-fn any_padding(edit rng: random.Rng) -> Text { ["", "", " ", "  ", "\t"][rng.below(5)] }
-
-test "blank lines, spaces and quotes change no answer" (seed: u32) with scenarios {
-  var rng = random.new(seed)
-  log = [copy header.trim()] + any_rows(edit rng).first_items(12)
-  legs = ["route,segment,meters,seconds"] + List.filled_by(1 + rng.below(5), _ => {
-    "route {rng.below(3)},street {rng.below(4)},{rng.below(20)},{1 + rng.below(9)}.5"
-  })
-
-  (untidy_log, untidy_legs) = (untidy(log, edit rng), untidy(legs, edit rng))
-  with_tool(() => {
-    write_file("log", log.join("\n"))
-    write_file("routes", legs.join("\n"))
-    commands = ["bikes log", "streets log", "route log --routes routes --within 1m"]
-    answers = commands.map(command => run_command(command))
-    expect answers.all(answer => answer.exit_code == 0)
-
-    write_file("log", untidy_log)
-    write_file("routes", untidy_legs)
-    for i, command in commands { expect run_command(command) == answers[i] }
-  })
-}
-
-const streets_heading = "segment,score,rms,passes,longest_m,note"
-
-test "loading doesn't count as riding because GPS wandered for a second" with scenarios {
-  with_tool(() => {
-    write_log("log", [
-      shaken("tulp,25,Singel,15,4", 100, 48),
-      shaken("tulp,25,Singel,0,4", 10, 4),
-      shaken("tulp,25,Singel,3.1,4", 1500, 4),
-      shaken("tulp,25,Singel,0.4,4", 10, 4),
-      shaken("tulp,25,Singel,15,4", 100, 48),
-    ])
-    expect run_command("streets log --csv") == printed([streets_heading, "Singel,100,100,1,100,"])
-  })
-}
-
-test "a pass is listed without its short runs, or whole if it has no others" with scenarios {
-  with_tool(() => {
-    write_log("log", [
-      "tulp,25,Dam,3.6,2,4000 -2000",
-      "tulp,25,Dam,0,2,1000 1000",
-      "molen,25,Spui,9,2,1200 800",
-      "tulp,25,Dam,9,2,1100 900",
-      "molen,25,Spui,0,2,1000 1000",
-      "tulp,25,Dam,9,2,900 2100",
-      "tulp,70,Rokin,2.9,2,1000 1000",
-      "tulp,25,Dam,14.4,2,1000 9000",
-      "molen,25,Spui,9,2,1200 800",
-      "tulp,25,Dam,0,2,1000 1000",
-      "molen,25,Spui,0,2,1000 1000",
-      "tulp,25,Dam,18,2,2300 700 0 0",
-      "molen,25,Spui,9,2,1200 800",
-      "tulp,25,Dam,1,2,1000 1000",
-      "tulp,25,Dam,3.6,2,-3000 1000",
-    ])
-    expect run_command("passes log --csv") == printed([
-      "start,segment,bike,load_kg,kmh,meters,mean_square,fourth_total,jolts,peak_mg,peak_m,peak_line,peak_reading",
-      "log:4,Spui,molen,20-40,9.0,7.5,40000.0,9600000000,0,200,0.0,4,1",
-      "log:5,Dam,tulp,20-40,13.5,15.0,627500.0,6328600000000,2,1300,5.0,13,1",
-    ])
-  })
-}
-
-test "a bike that only stood on a street doesn't measure it" with scenarios {
-  with_tool(() => {
-    wander = "tulp,25,Singel,7.2,2,1020 980\ntulp,25,Singel,0,2,1020 980"
-    write_log("log", List<Text>.filled(4, wander) + [shaken("tulp,25,Dam,15,1", 200, 24)])
-    expect run_command("streets log --csv") == printed([
-      streets_heading,
-      "Dam,200,200,1,100,",
-      "Singel,unknown,unknown,0,0,pass under 5 m",
-    ])
-  })
-}
-
-// Returns the rows of a stop, in which GPS wanders for under 5 m at a time. Those rows have the
-// `labels` of a bike, a load and a segment. The parked ones have any load and segment.
-fn any_stop(bike: Str, labels: Str, swing: Int, edit rng: random.Rng) -> List<Text> {
-  var rows = List<Text>()
-  loop {
-    rows.push(shaken("{bike},{rng.below(60)},street {rng.below(4)},{rng.below(3)}.9,1", swing, 2))
-    if rng.below(3) == 0 { return rows }
-
-    // Each row is a quarter of a second, and at most 1.25 m.
-    for _ in 0..rng.between(1, 3) {
-      rows.push(shaken("{labels},{rng.between(3, 18)},8", swing, 2))
-    }
-  }
-}
-
-fn gains_and_scores(rows: [Text]) -> List<CommandResult> {
-  write_log("log", rows)
-  answers = ["bikes", "streets"].map(command => run_command("{command} log --csv"))
-  expect answers.all(answer => answer.exit_code == 0)
-  answers
-}
-
-test "nothing that's recorded at a stop changes a gain or a score" (seed: u32) with scenarios {
-  var rng = random.new(seed)
-  var riding = List<Text>(), stopping = List<Text>(), calm = List<Text>(), rough = List<Text>()
-  for _ in 0..rng.between(1, 8) {
-    bike = "bike {rng.below(2)}"
-    labels = "{bike},{rng.below(30)},street {rng.below(3)}"
-    row = shaken("{labels},{rng.between(9, 25)},1", rng.between(20, 900), 2 * rng.between(1, 3))
-    riding.push(row)
-
-    // A stop within a pass, or at either end of it, might as well not be there.
-    [before, after] = [0, 1].map(_ => any_stop(bike, labels, rng.below(9000), edit rng))
-      else panic("that's two stops")
-    stopping.append(before + [row] + after)
-
-    // One that wanders onto another street can end the pass, but its readings still don't matter.
-    (elsewhere, stop_seed) = ("{bike},{rng.below(30)},street {rng.below(4)}", rng.below(1000))
-    var first = random.new(stop_seed), second = random.new(stop_seed)
-    calm.append([row] + any_stop(bike, elsewhere, 20, edit first))
-    rough.append([row] + any_stop(bike, elsewhere, 9000, edit second))
-  }
-
-  with_tool(() => {
-    expect gains_and_scores(stopping) == gains_and_scores(riding)
-    expect gains_and_scores(rough) == gains_and_scores(calm)
-  })
-}
-
-const routes_heading = "route,seconds,meters,unmeasured_m,dose,verdict"
 
 test "splitting a leg doesn't hide an unmeasured street" with scenarios {
   with_tool(() => {
@@ -455,15 +247,6 @@ test "half of the longest sound pass calibrates a bike, and less still counts in
     ])
     expect run_command("streets log --csv")
       == printed([streets_heading, "Dam,376,293,3,100,", "Spui,100,100,1,100,"])
-  })
-}
-
-test "a route that can't be ridden is refused, and not called on time" with scenarios {
-  with_tool(() => {
-    write_log("log", [shaken("tulp,25,Singel,15,1", 100, 24)])
-    write_routes(["canal,Singel,100,24", "canal,Haarlemmerdijk,1000,4"])
-    expect run_command("route log --routes routes --within 1m")
-      == refused("routes: the leg is faster than 100 km/h, on line 3")
   })
 }
 
@@ -694,13 +477,6 @@ test "odd refuses what streets does, and lists nothing first" with scenarios {
   })
 }
 
-// Returns the cells of the rows below the heading.
-fn cells_of(command: Str) -> List<List<Text>> {
-  answer = run_command("{command} --csv")
-  expect answer.exit_code == 0
-  answer.stdout.lines()[1..].map(line => line.split(',').map(cell => copy cell))
-}
-
 test "odd lists just the passes that are set aside, as passes does" (seed: u32) with scenarios {
   var rng = random.new(seed)
   logs = [any_rows(edit rng).first_items(8) + any_busy_rows(edit rng), any_busy_rows(edit rng)]
@@ -767,8 +543,6 @@ const canals_table: List<Str> = [
   "quay        32     160             0  1480  on time",
   "",
 ]
-
-const ease = "route log --routes routes --within 10m --ease"
 
 test "--ease says where to slow down, and leaves the table as it was" with scenarios {
   with_canals(() => {
@@ -1057,24 +831,6 @@ test "a change of speed and rate within a pass doesn't skew a gain" with scenari
   })
 }
 
-test "ditto marks in a file of routes are refused, in any column" with scenarios {
-  with_tool(() => {
-    write_log("log", [shaken("tulp,25,Kade,18,1", 100, 10), shaken("tulp,25,Brick,18,1", 300, 10)])
-    lines = each(
-      ["route,segment,meters,seconds", "kade,Kade,50,12", `",Brug,0,900`, `",Brick,50,12`],
-      [
-        "route,segment,meters,seconds,note",
-        `kade,Kade,25,6,"cake, tall"`,
-        `kade,Kade,25,6,"`,
-        `kade,Brug,0,900,"`,
-      ],
-    )
-    write_file("routes", lines.join("\n") + "\n")
-    expect run_command("route log --routes routes --within 10m")
-      == refused("routes: a cell can't hold a line break, on line 3 (its quote runs on to line 4)")
-  })
-}
-
 test "a pass of exactly three quarters measures a leg, for --ease too" with scenarios {
   with_tool(() => {
     write_log(
@@ -1121,57 +877,6 @@ test "splitting an unmeasured leg doesn't win a tie for a slower route" with sce
   })
 }
 
-test "a row of routes that isn't UTF-8 is refused with its line" with scenarios {
-  with_town(() => {
-    write_file("routes", concat([
-      "route,segment,meters,seconds\na,Kade,40,8\na,Cura",
-      [0xe7],
-      "aostraat,40,8\n",
-    ]))
-    expect run_command("route log --routes routes --within 1m")
-      == refused("routes: the data isn't valid UTF-8, on line 3")
-  })
-}
-
-test "whatever is wrong with a file of routes, its first bad line is named" (seed: u32)
-    with scenarios {
-  var rng = random.new(seed)
-  good = List<Str>.filled(rng.below(3), "")
-    + ["route,segment,meters,seconds,note"]
-    + List<Str>.filled_by(
-      rng.below(8),
-      _ => ["a,Curaçaostraat,40,8,", `b,Dam,0,8,"é, €"`, " "][rng.below(3)],
-    )
-
-  // Each of these spoils any line that it's put at the start of.
-  faults: List<[u8]> = [
-    [0xe7],
-    [0x80],
-    [0xff, 0xfe],
-    [0xe2, 0x82],
-    [0xed, 0xa0, 0x80],
-    `"`,
-    `x"`,
-    "x\ry",
-    "x,x",
-  ]
-  var lines = good.map(line => line.bytes.list())
-  first = rng.below(lines.size)
-  for i in first..lines.size {
-    if i == first or rng.below(2) == 0 {
-      lines[i] = concat([faults[rng.below(faults.size)], lines[i]])
-    }
-  }
-
-  ending = ["\n", "\r\n"][rng.below(2)]
-  with_town(() => {
-    write_file("routes", lines.join(ending))
-    answer = run_command("route log --routes routes --within 1m")
-    expect answer.exit_code == 2 and answer.stdout == ""
-    expect line_named_in(answer.stderr) == first + 1
-  })
-}
-
 test "no street is eased if there's only time to ease some of them" with scenarios {
   with_tool(() => {
     write_log("log", [
@@ -1191,14 +896,6 @@ test "no street is eased if there's only time to ease some of them" with scenari
   })
 }
 
-// Each street has a pass of 50 m.
-fn with_two_streets(scene: fn()) {
-  with_tool(() => {
-    write_log("log", tour("tulp", [("Kade", 100), ("Brick", 300)]))
-    scene()
-  })
-}
-
 test "a route that's a millisecond late is still listed, and the quickest is named" with scenarios {
   with_two_streets(() => {
     write_routes(["canal,Kade,50,12", "canal,Brug,0,40.5", "bumpy,Brick,50,12"])
@@ -1211,37 +908,6 @@ test "a route that's a millisecond late is still listed, and the quickest is nam
       exit_code: 1,
       stderr: "bumpmap: no route arrives within 11.999s. The quickest is bumpy, at 12s\n",
     }
-  })
-}
-
-test "a spreadsheet's file of routes is read, with its own order of columns and its blank rows"
-    with scenarios {
-  with_two_streets(() => {
-    lines: List<Str> = [
-      "\u{feff}seconds,note,meters,segment,route",
-      `12,"cake, 12"" tall",50,Kade,canal`,
-      ",,,,",
-      `12,,50, "Brick" ,bumpy`,
-      "  ",
-      "48,,0,Brug,canal",
-    ]
-
-    write_file("routes", lines.join("\r\n"))
-    expect run_command("route log --routes routes --within 1m") == printed([
-      "route  seconds  meters  unmeasured_m  dose  verdict",
-      "canal       60      50             0   186  recommended",
-      "bumpy       12      50             0   558  on time",
-      "",
-      "Take canal: 60s of the 60s allowed.",
-    ])
-  })
-}
-
-test "a cell that runs on is refused with its own line and the next quote's" with scenarios {
-  with_two_streets(() => {
-    write_routes(["canal,Kade,50,12", `",Brug,0,900`, "", "bumpy,Brick,50,12", `",Brug,0,5`, ""])
-    expect run_command("route log --routes routes --within 10m")
-      == refused("routes: a cell can't hold a line break, on line 3 (its quote runs on to line 6)")
   })
 }
 
@@ -1281,23 +947,6 @@ test "half a mg is rounded up at any speed, and half a flat pass measures nothin
   })
 }
 
-test "passes lines up the passes of interleaved bikes, with the jolts that were asked for"
-    with scenarios {
-  with_tool(() => {
-    rows: List<Str> = [
-      "tulp,25,Curaçao,18,2,1000 1600",
-      "molen,0,Dam,9,1,-499 499",
-      "tulp,25,Curaçao,18,2,1500 1000 400 500",
-    ]
-
-    expect run_command("passes - --jolt 500", input: header + rows.join("\n")) == printed([
-      "start    segment  bike   load_kg   kmh  meters  mean_square  fourth_total  jolts  peak_mg  peak_m  peak_line  peak_reading",
-      "stdin:2  Curaçao  tulp     20-40  18.0    15.0     203333.3  384200000000      2      600     2.5          2             2",
-      "stdin:3  Dam      molen     0-20   9.0     5.0     249001.0  124002996002      0      499     0.0          3             1",
-    ])
-  })
-}
-
 test "bikes has a row for each band of load, and no name that a spreadsheet would run"
     with scenarios {
   with_tool(() => {
@@ -1312,19 +961,5 @@ test "bikes has a row for each band of load, and no name that a spreadsheet woul
       `"'=tulp","20-40","0.50","1"`,
       "molen,0-20,unknown,0",
     ])
-  })
-}
-
-test "a log is refused at its first bad row, even if that's parked" with scenarios {
-  with_two_streets(() => {
-    write_log("bad", [
-      "molen,0,Dam,15,1,1100 900",
-      "",
-      "molen,0,Dam,0,1,1000 32768",
-      "molen,0,,15,1,1100 900",
-    ])
-    expect run_command("passes log bad") == refused(
-      "bad: line 4: readings_mg must be whole numbers from -32768 to 32767, with spaces between them"
-    )
   })
 }
