@@ -99,8 +99,12 @@ test "no pass under half its segment's longest changes a gain, in any bit" (seed
   for edit passes in without { passes.retain(pass => not is_outdone(pass, sound)) }
   for edit passes in shaken {
     for edit pass in passes {
-      // A factor of 0 makes it flat.
-      if is_outdone(pass, sound) { pass.totals.squares *= rng.below(3) * 10 }
+      if not is_outdone(pass, sound) { continue }
+
+      // The fit reads the roughness. The totals say whether it's flat, as a factor of 0 makes it.
+      factor = rng.below(3) * 10
+      pass.roughness.mean_square *= F64(factor)
+      pass.totals.squares *= factor
     }
   }
 
