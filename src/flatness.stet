@@ -50,7 +50,7 @@ fn is_flat(readings: [i16]) -> Bool {
   }
 
   totals = vector_vibration.measure(readings, vector_vibration.baseline(readings), u16.max_value())
-  totals.squares < min_mean_square * readings.size
+  totals.powers.squares < min_mean_square * readings.size
 }
 
 proof fn ends_bound_gap(readings: [i16], baseline: i16) {

@@ -101,9 +101,9 @@ fn Listing.row_of(edit self, pass: Pass) -> Row {
       tenths_of(pass.mean_speed),
       tenths_of(pass.meters),
       tenths_of(pass.mean_square()),
-      pass.totals.fourths,
-      pass.totals.jolts,
-      pass.totals.peak,
+      pass.totals.powers.fourths,
+      pass.totals.extremes.jolts,
+      pass.totals.extremes.peak,
       tenths_of(pass.peak_position.meters),
       pass.peak_position.line,
       pass.peak_position.reading,

@@ -24,9 +24,9 @@ fn plain_row(log_name: Str, pass: Pass) -> List<Text> {
     pass.mean_speed.to_fixed(1),
     pass.meters.to_fixed(1),
     pass.mean_square().to_fixed(1),
-    "{pass.totals.fourths}",
-    "{pass.totals.jolts}",
-    "{pass.totals.peak}",
+    "{pass.totals.powers.fourths}",
+    "{pass.totals.extremes.jolts}",
+    "{pass.totals.extremes.peak}",
     pass.peak_position.meters.to_fixed(1),
     "{pass.peak_position.line}",
     "{pass.peak_position.reading}",

@@ -104,7 +104,7 @@ spec fn Pass.is_made_of(self, ride: Ride, jolt_threshold: u16) -> Bool {
     and identical(@roughness.mean_square, scaled.squares / sums.meters)
     and identical(@roughness.mean_fourth, scaled.fourths / sums.meters)
     and @totals.is_right_for(readings, baseline_of(readings), jolt_threshold)
-    and @peak_position.is_at(ride.rows, @totals.peak_index)
+    and @peak_position.is_at(ride.rows, @totals.extremes.peak_index)
     and @has_flat_stretch == flatness.is_flat_somewhere(readings, sums.meters)
 }
 

@@ -3,8 +3,8 @@ part pass_rules, proofs/passes
 
 import ./flatness
 import ./logs { Entry, Parser, Row, text_of }
-import ./vector_vibration { Powers }
-import ./vibration { Totals, baseline_of, fourths_in, squares_in }
+import ./vector_vibration
+import ./vibration { Powers, Totals, baseline_of, fourths_in, squares_in }
 
 const load_band_kg = 20
 
@@ -43,7 +43,7 @@ pub data Pass {
   has_long_run: Bool,  // If so, its short runs have been left out.
 }
 
-pub fn Pass.mean_square(self) -> F64 { F64(@totals.squares) / F64(@readings) }
+pub fn Pass.mean_square(self) -> F64 { F64(@totals.powers.squares) / F64(@readings) }
 
 // One row's share of a pass.
 type Burst { line: Size, size: Size, speed_kmh: F64, meters: F64, is_before_stop: Bool = false }
@@ -571,7 +571,7 @@ fn OpenPass.measure(self, jolt_threshold: u16, has_long_run: Bool) -> Pass {
   claim result.setup == @setup and result.has_long_run == has_long_run
 
   baseline = vector_vibration.baseline(@readings)
-  knocks = vector_vibration.find_knocks(@readings, baseline, jolt_threshold)
+  extremes = vector_vibration.find_extremes(@readings, baseline, jolt_threshold)
   var from = 0, unscaled = Powers {}
   var meters = 0.0, speeds = 0.0, squares = 0.0, fourths = 0.0
   for i, burst in @bursts {
@@ -583,7 +583,8 @@ fn OpenPass.measure(self, jolt_threshold: u16, has_long_run: Bool) -> Pass {
 
     meters += burst.meters
     speeds += F64(burst.size) * burst.speed_kmh
-    powers = vector_vibration.sum_powers(@readings[from..from + burst.size], baseline, knocks.peak)
+    powers =
+      vector_vibration.sum_powers(@readings[from..from + burst.size], baseline, extremes.peak)
     unscaled.squares += powers.squares
     unscaled.fourths += powers.fourths
 
@@ -601,9 +602,9 @@ fn OpenPass.measure(self, jolt_threshold: u16, has_long_run: Bool) -> Pass {
     readings: @readings.size,
     meters,
     mean_speed: speeds / F64(@readings.size),
-    totals: vector_vibration.totals_of(unscaled, knocks),
+    totals: Totals { powers: unscaled, extremes },
     roughness: Roughness { mean_square: squares / meters, mean_fourth: fourths / meters },
-    peak_position: @position_of(knocks.peak_index),
+    peak_position: @position_of(extremes.peak_index),
     has_flat_stretch: flatness.has_flat_stretch(@readings, meters),
     has_long_run,
   }

@@ -1,6 +1,7 @@
 import random
 import ./plain_passes
 import ./rides { any_rows, recorder_of }
+import ./vibration { Extremes }
 
 fn passes_in(rows: [Str]) -> List<Pass> { recorder_of("\n" + rows.join("\n"), 5).finish() }
 
@@ -12,7 +13,11 @@ fn outline(rows: [Str]) -> List<Text> {
 test "a pass is measured from its own baseline, across its rows" {
   [pass] = passes_in(["a,0,Dam,18,2,1001 999", "a,0,Dam,36,4,1000 1000 992 1008 1000 1000"])
     else panic("that's one pass")
-  expect pass.totals == Totals { squares: 130, fourths: 8194, peak: 8, peak_index: 4, jolts: 1 }
+  expect pass.totals == Totals {
+    powers: Powers { squares: 130, fourths: 8194 },
+    extremes: Extremes { peak: 8, peak_index: 4, jolts: 1 },
+  }
+
   expect pass.peak_position == Position { line: 3, reading: 3, meters: 10.0 }
   expect (pass.meters, pass.mean_speed) == (20.0, 31.5)
 }

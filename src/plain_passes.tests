@@ -114,7 +114,7 @@ fn pass_of(bursts: [Burst], jolt_threshold: u16, has_long_run: Bool) -> Pass {
     mean_speed: speeds / F64(readings.size),
     totals,
     roughness: roughness_of(bursts, vibration.baseline(readings), meters),
-    peak_position: positions[totals.peak_index],
+    peak_position: positions[totals.extremes.peak_index],
     has_flat_stretch: has_flat_stretch(readings, meters),
     has_long_run,
   }
@@ -125,8 +125,8 @@ fn roughness_of(bursts: [Burst], baseline: i16, meters: F64) -> Roughness {
   for burst in bursts {
     totals = vibration.measure(burst.readings, baseline, 1)
     (length, to_15_kmh) = (burst.meters() / F64(burst.readings.size), 15.0 / burst.row.speed_kmh)
-    squares += length * to_15_kmh * F64(totals.squares)
-    fourths += length * to_15_kmh * to_15_kmh * F64(totals.fourths)
+    squares += length * to_15_kmh * F64(totals.powers.squares)
+    fourths += length * to_15_kmh * to_15_kmh * F64(totals.powers.fourths)
   }
 
   Roughness { mean_square: squares / meters, mean_fourth: fourths / meters }
@@ -137,6 +137,6 @@ pub fn has_flat_stretch(readings: [i16], meters: F64) -> Bool {
   size = max(in_five_meters, 32)
   stretches = readings.chunks(size).filter(part => part.size == size) + [readings.last_items(size)]
   stretches.any(
-    part => vibration.measure(part, vibration.baseline(part), 1).squares < 25 * part.size
+    part => vibration.measure(part, vibration.baseline(part), 1).powers.squares < 25 * part.size
   )
 }

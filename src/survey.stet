@@ -133,7 +133,7 @@ spec fn Survey.is_sample_of(self, sample: Sample, pass: Pass) -> Bool {
 
 spec fn is_sound(pass: Pass) -> Bool {
   pass.has_long_run
-    and not (F64(pass.totals.squares) / F64(pass.readings) < 25.0)
+    and not (F64(pass.totals.powers.squares) / F64(pass.readings) < 25.0)
     and not pass.has_flat_stretch
 }
 
@@ -164,7 +164,7 @@ pub fn TracedSurvey.add_log(edit self, log: Size, passes: [Pass]) {
     @origins.push(Origin {
       log,
       line: pass.line,
-      peak_mg: pass.totals.peak,
+      peak_mg: pass.totals.extremes.peak,
       peak_line: pass.peak_position.line,
       peak_reading: pass.peak_position.reading,
     })
@@ -175,7 +175,7 @@ spec fn origins_in(passes: [Pass], log: Size) -> [Origin] {
   passes.filter(pass => is_sound(pass)).map(pass => Origin {
     log,
     line: pass.line,
-    peak_mg: pass.totals.peak,
+    peak_mg: pass.totals.extremes.peak,
     peak_line: pass.peak_position.line,
     peak_reading: pass.peak_position.reading,
   })

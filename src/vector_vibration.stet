@@ -1,11 +1,12 @@
-// The vector versions of `vibration.baseline` and `vibration.measure`, which the program runs.
+// The vector version of vibration.stet, which is the one that the program runs. A pass is measured
+// by `find_extremes`, and then by `sum_powers` on each row, since each has its own speed.
 part proofs/vector_vibration
 
 import masks
 import cpu/simd512
 import ./vibration {
-  Totals, ends_jolting, fourth_of, fourths_in, is_first_peak, is_within, jolts_in, square_of,
-  squares_in, swing_of,
+  Extremes, Powers, Totals, ends_jolting, fourth_of, fourths_in, is_first_peak, is_within, jolts_in,
+  square_of, squares_in, swing_of,
 }
 
 const row_size = 32
@@ -65,64 +66,55 @@ inline fn sum_of(block: [i16]) -> i32 {
   sum
 }
 
-// The two halves of a Totals. A pass's knocks are found all at once, and its powers a burst at a
-// time.
-pub data Knocks { peak: u16 = 0, peak_index: Size = 0, jolts: Size = 0 }
-pub data Powers { squares: i128 = 0, fourths: i128 = 0 }
-
-pub fn totals_of(powers: Powers, knocks: Knocks) -> Totals {
-  Powers { squares, fourths } = powers
-  Knocks { peak, peak_index, jolts } = knocks
-  Totals { squares, fourths, peak, peak_index, jolts }
-}
-
+// Takes both steps on readings that needn't be split into rows, as in the check for flatness.
 pub fn measure(readings: [i16], baseline: i16, threshold: u16) -> Totals {
   claim result.is_right_for(readings, baseline, threshold)
   claim same as vibration.measure
 
-  knocks = find_knocks(readings, baseline, threshold)
-  totals_of(sum_powers(readings, baseline, knocks.peak), knocks)
+  extremes = find_extremes(readings, baseline, threshold)
+  Totals { powers: sum_powers(readings, baseline, extremes.peak), extremes }
 }
 
-pub simd fn find_knocks(readings: [i16], baseline: i16, threshold: u16) -> Knocks {
+pub simd fn find_extremes(readings: [i16], baseline: i16, threshold: u16) -> Extremes {
   claim is_first_peak(readings, baseline, result.peak, result.peak_index)
   claim result.jolts == jolts_in(readings, baseline, threshold)
 
-  var knocks = Knocks {}, peak_block: Size = 0
+  var extremes = Extremes {}, peak_block: Size = 0
   whole = readings.size.round_down(row_size)
   for start in 0..whole by block_size {
-    invariant knocks.jolts == jolts_in(readings[..start], baseline, threshold)
-    invariant is_peak(readings[..start], baseline, knocks.peak)
-    invariant knocks.peak == 0 or is_within(readings[..peak_block], baseline, knocks.peak - 1)
+    invariant extremes.jolts == jolts_in(readings[..start], baseline, threshold)
+    invariant is_peak(readings[..start], baseline, extremes.peak)
+    invariant extremes.peak == 0 or is_within(readings[..peak_block], baseline, extremes.peak - 1)
 
     block = readings[start..min(start + block_size, whole)]
     peak = peak_of(block, baseline)
 
     // Only a higher peak counts, so that a tie goes to the earlier block.
-    if peak > knocks.peak { (knocks.peak, peak_block) = (peak, start) }
+    if peak > extremes.peak { (extremes.peak, peak_block) = (peak, start) }
     if peak >= threshold {
       was_jolting = start > 0 and swing(readings[start - 1], baseline) >= threshold
-      knocks.jolts += count_jolts(block, baseline, threshold, was_jolting)
+      extremes.jolts += count_jolts(block, baseline, threshold, was_jolting)
     }
 
     proof jolts_add_up(readings, start, start + block.size, baseline, threshold)
   }
 
-  if knocks.peak > 0 {
-    knocks.peak_index = peak_block + find_swing(readings[peak_block..whole], baseline, knocks.peak)
+  if extremes.peak > 0 {
+    extremes.peak_index =
+      peak_block + find_swing(readings[peak_block..whole], baseline, extremes.peak)
   }
 
   for index in whole..readings.size {
-    invariant is_first_peak(readings[..index], baseline, knocks.peak, knocks.peak_index)
-    invariant knocks.jolts == jolts_in(readings[..index], baseline, threshold)
+    invariant is_first_peak(readings[..index], baseline, extremes.peak, extremes.peak_index)
+    invariant extremes.jolts == jolts_in(readings[..index], baseline, threshold)
 
     size = swing(readings[index], baseline)
-    if size > knocks.peak { (knocks.peak, knocks.peak_index) = (size, index) }
+    if size > extremes.peak { (extremes.peak, extremes.peak_index) = (size, index) }
     was_jolting = index > 0 and swing(readings[index - 1], baseline) >= threshold
-    knocks.jolts += Int(size >= threshold and not was_jolting)
+    extremes.jolts += Int(size >= threshold and not was_jolting)
   }
 
-  knocks
+  extremes
 }
 
 // No swing is over `limit`. The lower that is, the more often the quick sums can be used.

@@ -21,15 +21,16 @@ test "a jolt at the edge of a block is counted once, and its first reading is th
   var readings = List.filled(2 * block_size + 5, i16(0))
   readings[start..start + each(1..4)].fill(-900)
   readings[readings.size - 1] = 900
-  totals = measure(readings, 0, 900)
-  expect (totals.jolts, totals.peak, totals.peak_index) == (2, 900, start)
+  expect measure(readings, 0, 900).extremes == Extremes { peak: 900, peak_index: start, jolts: 2 }
 }
 
 test "the widest swings don't overflow" {
   totals = measure(List.filled(5000, i16(-32_768)), 32_767, 65_535)
   square = i128(65_535 * 65_535)
-  expect totals
-    == Totals { squares: 5000 * square, fourths: 5000 * square * square, peak: 65_535, jolts: 1 }
+  expect totals == Totals {
+    powers: Powers { squares: 5000 * square, fourths: 5000 * square * square },
+    extremes: Extremes { peak: 65_535, jolts: 1 },
+  }
 }
 
 test "any readings give the plain version's baseline" (
@@ -58,6 +59,6 @@ test "a burst's powers are the plain version's, however high its pass's peak is"
   var rng = random.new(seed)
   spread = 1 << rng.below(15)
   readings = List.filled_by(rng.below(500), _ => i16(rng.between(-spread, spread)))
-  Totals { squares, fourths, peak, .. } = vibration.measure(readings, 1, 1)
-  expect sum_powers(readings, 1, u16(rng.between(peak, 65_535))) == Powers { squares, fourths }
+  Totals { powers, extremes } = vibration.measure(readings, 1, 1)
+  expect sum_powers(readings, 1, u16(rng.between(extremes.peak, 65_535))) == powers
 }

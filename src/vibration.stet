@@ -4,12 +4,18 @@
 // A reading is a vertical acceleration in thousandths of g (mg). Its *swing* is its distance from
 // the baseline, which takes out gravity and the sensor's offset.
 
-pub data Totals {
-  squares: i128 = 0,     // the sum of each swing squared
-  fourths: i128 = 0,     // the sum of each swing to the fourth power
+// The powers of a pass's rows can be added up, but its extremes have to be found all at once.
+pub data Totals { powers: Powers = Powers {}, extremes: Extremes = Extremes {} }
+
+pub data Powers {
+  squares: i128 = 0,  // the sum of each swing squared
+  fourths: i128 = 0,  // the sum of each swing to the fourth power
+}
+
+pub data Extremes {
   peak: u16 = 0,         // the largest swing
   peak_index: Size = 0,  // the first reading that has it
-  jolts: Size = 0,       // the number of unbroken runs of swings that reach the threshold
+  jolts: Size = 0,       // the number of unbroken series of swings that reach the threshold
 }
 
 // Returns the average reading, to the nearest mg. A half is rounded up.
@@ -35,14 +41,14 @@ pub fn measure(readings: [i16], baseline: i16, threshold: u16) -> Totals {
 
     swing = (Int(reading) - baseline).abs()
     square = i128(swing * swing)
-    totals.squares += square
-    totals.fourths += square * square
-    if swing > totals.peak {
-      totals.peak = u16(swing)
-      totals.peak_index = index
+    totals.powers.squares += square
+    totals.powers.fourths += square * square
+    if swing > totals.extremes.peak {
+      totals.extremes.peak = u16(swing)
+      totals.extremes.peak_index = index
     }
 
-    if swing >= threshold and not was_jolting { totals.jolts += 1 }
+    if swing >= threshold and not was_jolting { totals.extremes.jolts += 1 }
     was_jolting = swing >= threshold
   }
 
@@ -51,10 +57,10 @@ pub fn measure(readings: [i16], baseline: i16, threshold: u16) -> Totals {
 
 // What the totals mean. Both versions are proved to meet this, and it allows only one answer.
 pub spec fn Totals.is_right_for(self, readings: [i16], baseline: i16, threshold: u16) -> Bool {
-  @squares == squares_in(readings, baseline)
-    and @fourths == fourths_in(readings, baseline)
-    and is_first_peak(readings, baseline, @peak, @peak_index)
-    and @jolts == jolts_in(readings, baseline, threshold)
+  @powers.squares == squares_in(readings, baseline)
+    and @powers.fourths == fourths_in(readings, baseline)
+    and is_first_peak(readings, baseline, @extremes.peak, @extremes.peak_index)
+    and @extremes.jolts == jolts_in(readings, baseline, threshold)
 }
 
 pub spec fn baseline_of(readings: [i16]) -> i16 {

@@ -9,14 +9,17 @@ test "the baseline is the nearest whole number to the average" {
 }
 
 test "totals worked out by hand" {
-  expect measure([1001, 997, 1003, 1000, 998], 1000, 2)
-    == Totals { squares: 23, fourths: 179, peak: 3, peak_index: 1, jolts: 2 }
+  expect measure([1001, 997, 1003, 1000, 998], 1000, 2) == Totals {
+    powers: Powers { squares: 23, fourths: 179 },
+    extremes: Extremes { peak: 3, peak_index: 1, jolts: 2 },
+  }
+
   expect measure([], 0, 1) == Totals {}
 }
 
 test "one hard knock outweighs a buzz of the same mean square" {
   buzz = measure([10, -10, 10, -10], 0, 100)
   knock = measure([0, 20, 0, 0], 0, 100)
-  expect knock.squares == buzz.squares
-  expect knock.fourths == 4 * buzz.fourths
+  expect knock.powers.squares == buzz.powers.squares
+  expect knock.powers.fourths == 4 * buzz.powers.fourths
 }

@@ -270,7 +270,8 @@ proof fn totals_move(pass: Pass, before: Pass, ride: Ride, jolt_threshold: u16, 
 
   only_lines_are_renumbered(ride.rows, lines_before)
   position_moves(
-    pass.peak_position, before.peak_position, ride.rows, before.totals.peak_index, lines_before,
+    pass.peak_position, before.peak_position, ride.rows, before.totals.extremes.peak_index,
+    lines_before,
   )
 }
 
