@@ -21,7 +21,7 @@ pub fn Calibration.new(survey: Survey) -> Calibration {
   var observations = Observations.with_room(survey.samples.size)
   for sample in survey.samples {
     if survey.is_brief(sample) { continue }
-    observations.add(sample.setup, sample.street, sample.mean_square.sqrt().ln())
+    observations.add(sample.setup, sample.street, sample.roughness.scaled_square.sqrt().ln())
   }
 
   linked = largest_linked_group(observations, survey.segments)

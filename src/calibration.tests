@@ -103,7 +103,7 @@ test "no pass under half its segment's longest changes a gain, in any bit" (seed
 
       // The fit reads the roughness. The totals say whether it's flat, as a factor of 0 makes it.
       factor = rng.below(3) * 10
-      pass.roughness.mean_square *= F64(factor)
+      pass.roughness.scaled_square *= F64(factor)
       pass.totals.powers.squares *= factor
     }
   }

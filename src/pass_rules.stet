@@ -101,8 +101,8 @@ spec fn Pass.is_made_of(self, ride: Ride, jolt_threshold: u16) -> Bool {
     and @readings == readings.size
     and identical(@meters, sums.meters)
     and identical(@mean_speed, sums.speeds / F64(@readings))
-    and identical(@roughness.mean_square, scaled.squares / sums.meters)
-    and identical(@roughness.mean_fourth, scaled.fourths / sums.meters)
+    and identical(@roughness.scaled_square, scaled.squares / sums.meters)
+    and identical(@roughness.scaled_fourth, scaled.fourths / sums.meters)
     and @totals.is_right_for(readings, baseline_of(readings), jolt_threshold)
     and @peak_position.is_at(ride.rows, @totals.extremes.peak_index)
     and @has_flat_stretch == flatness.is_flat_somewhere(readings, sums.meters)

@@ -26,8 +26,9 @@ pub fn Setup.load_text(self) -> Text { "{@min_load_kg}-{@min_load_kg + load_band
 // Where a reading is in the log, and how far along its pass. `reading` counts from 1 in the line.
 pub data Position { line: Size, reading: Size, meters: F64 }
 
-// A pass's mean powers at the reference speed. Each reading counts by the length that it covers.
-pub data Roughness { mean_square: F64, mean_fourth: F64 }
+// The means of a pass's squared swings and fourth powers, scaled to the reference speed. Each
+// reading counts by the length that it covers.
+pub data Roughness { scaled_square: F64, scaled_fourth: F64 }
 
 pub data Pass {
   line: Size,  // where it starts
@@ -43,6 +44,7 @@ pub data Pass {
   has_long_run: Bool,  // If so, its short runs have been left out.
 }
 
+// This takes the readings as they were logged, and counts each equally.
 pub fn Pass.mean_square(self) -> F64 { F64(@totals.powers.squares) / F64(@readings) }
 
 // One row's share of a pass.
@@ -603,7 +605,7 @@ fn OpenPass.measure(self, jolt_threshold: u16, has_long_run: Bool) -> Pass {
     meters,
     mean_speed: speeds / F64(@readings.size),
     totals: Totals { powers: unscaled, extremes },
-    roughness: Roughness { mean_square: squares / meters, mean_fourth: fourths / meters },
+    roughness: Roughness { scaled_square: squares / meters, scaled_fourth: fourths / meters },
     peak_position: @position_of(extremes.peak_index),
     has_flat_stretch: flatness.has_flat_stretch(@readings, meters),
     has_long_run,

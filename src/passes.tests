@@ -25,8 +25,8 @@ test "a pass is measured from its own baseline, across its rows" {
 test "each row's swings are from the pass's average, at its own speed, and count by its length" {
   // The average is 1000. At 15 km/h, the squared swings are 1,500 for 2.5 m and 50 for 12.5 m.
   [pass] = passes_in(["a,0,Dam,9,1,1030", "a,0,Dam,30,2,990 990 990"]) else panic("that's one pass")
-  expect pass.roughness.mean_square.to_fixed(6) == "291.666667"
-  expect pass.roughness.mean_fourth.to_fixed(6) == "377083.333333"
+  expect pass.roughness.scaled_square.to_fixed(6) == "291.666667"
+  expect pass.roughness.scaled_fourth.to_fixed(6) == "377083.333333"
 }
 
 test "a new segment or band of load starts a new pass" {

@@ -129,7 +129,7 @@ fn roughness_of(bursts: [Burst], baseline: i16, meters: F64) -> Roughness {
     fourths += length * to_15_kmh * to_15_kmh * F64(totals.powers.fourths)
   }
 
-  Roughness { mean_square: squares / meters, mean_fourth: fourths / meters }
+  Roughness { scaled_square: squares / meters, scaled_fourth: fourths / meters }
 }
 
 pub fn has_flat_stretch(readings: [i16], meters: F64) -> Bool {

@@ -25,7 +25,7 @@ fn number(passes: [Pass]) -> Numbered {
   observations = passes.map(pass => Observation {
     setup: setups.get_or_insert(pass.setup, setups.size),
     street: streets.get_or_insert(pass.segment, streets.size),
-    level: pass.roughness.mean_square.sqrt().ln(),
+    level: pass.roughness.scaled_square.sqrt().ln(),
   })
 
   Numbered { observations, setups, streets }
@@ -146,8 +146,8 @@ fn street_of(passes: [Pass], gains: Map<Setup, F64>) -> Street {
   for pass in passes {
     meters += pass.meters
     longest_pass_meters = max(longest_pass_meters, pass.meters)
-    squares += pass.meters * pass.roughness.mean_square / gains[pass.setup].powi(2)
-    fourths += pass.meters * pass.roughness.mean_fourth / gains[pass.setup].powi(4)
+    squares += pass.meters * pass.roughness.scaled_square / gains[pass.setup].powi(2)
+    fourths += pass.meters * pass.roughness.scaled_fourth / gains[pass.setup].powi(4)
   }
 
   Street {

@@ -91,8 +91,8 @@ fn Total.add(edit self, sample: Sample, gain: F64) {
   if @passes == 0 or sample.meters > @longest_pass_meters { @longest_pass_meters = sample.meters }
   @passes += 1
   @meters += sample.meters
-  @squares += sample.meters * sample.mean_square / gain.powi(2)
-  @fourths += sample.meters * sample.mean_fourth / gain.powi(4)
+  @squares += sample.meters * sample.roughness.scaled_square / gain.powi(2)
+  @fourths += sample.meters * sample.roughness.scaled_fourth / gain.powi(4)
 }
 
 // Returns what a street would score from this pass alone.
@@ -110,7 +110,7 @@ pub spec fn own_score_of(sample: Sample, gain: F64) -> Int {
 
   claim result >= 0
 
-  fourths = 0.0 + sample.meters * sample.mean_fourth / gain.powi(4)
+  fourths = 0.0 + sample.meters * sample.roughness.scaled_fourth / gain.powi(4)
   ((fourths / (0.0 + sample.meters)).sqrt().sqrt() * 1.000_000_000_001).round().to_int() else 0
 }
 

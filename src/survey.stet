@@ -1,7 +1,7 @@
 // Keeps the little that calibration and scoring need from each pass, so that passes can be dropped
 // as soon as their log has been read.
 import ./flatness { min_mean_square }
-import ./passes { Pass, Setup, falls_short }
+import ./passes { Pass, Roughness, Setup, falls_short }
 
 // The reasons that a pass says nothing about its street. A pass is *sound* if it's neither too
 // short nor flat. Whether its bike is linked to the rest isn't known until all the logs are in.
@@ -16,8 +16,8 @@ pub data Segment {
   last_flaw: Flaw = :unlinked,     // of its last pass of any kind, if none of them counts
 }
 
-// What's kept of a sound pass. The means are at the reference speed.
-pub data Sample { setup: u32, street: u32, meters: F64, mean_square: F64, mean_fourth: F64 }
+// What's kept of a sound pass.
+pub data Sample { setup: u32, street: u32, meters: F64, roughness: Roughness }
 
 // Setups and segments are numbered by their positions in the maps.
 pub type Survey {
@@ -64,8 +64,7 @@ pub fn Survey.add_log(edit self, passes: [Pass]) {
       setup: u32(setup),
       street: u32(street),
       meters: pass.meters,
-      mean_square: pass.roughness.mean_square,
-      mean_fourth: pass.roughness.mean_fourth,
+      roughness: pass.roughness,
     })
   }
 }
@@ -127,8 +126,7 @@ spec fn Survey.is_sample_of(self, sample: Sample, pass: Pass) -> Bool {
   @segments.keys().get(sample.street) == pass.segment
     and @setups.keys().get(sample.setup) == pass.setup
     and identical(sample.meters, pass.meters)
-    and identical(sample.mean_square, pass.roughness.mean_square)
-    and identical(sample.mean_fourth, pass.roughness.mean_fourth)
+    and identical(sample.roughness, pass.roughness)
 }
 
 spec fn is_sound(pass: Pass) -> Bool {
