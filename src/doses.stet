@@ -1,7 +1,7 @@
 // Works out how hard a route shakes its load, and which of its legs nobody has measured.
-import ./passes { reference_kmh }
 import ./route_rules { fourths_at, fourths_of, meters_of, score_of, visits_of }
 import ./routes { Leg, Route, meters_to_cover }
+import ./speed_law
 import ./streets { StreetMap }
 
 // Returns the vibration dose: the fourth root of the fourth powers added up over time, in mg·s^¼.
@@ -28,8 +28,8 @@ fn charge_for(visit: [Leg], map: StreetMap) -> F64 {
 
     seconds = F64(leg.seconds.units) / 1000.0
     kmh = 3.6 * leg.meters / seconds
-    total += F64(map.score_to_charge(leg.segment, meters)).powi(4) * (kmh / reference_kmh).powi(2)
-      * seconds
+    score = map.score_to_charge(leg.segment, meters)
+    total += F64(score).powi(4) * speed_law.fourth_scale_to(kmh) * seconds
   }
 
   total

@@ -2,21 +2,16 @@
 part pass_rules, proofs/passes
 
 import ./flatness
+import ./lengths { falls_short }
 import ./logs { Entry, Parser, Row, text_of }
+import ./speed_law
 import ./vector_vibration
 import ./vibration { Powers, Totals, baseline_of, fourths_in, squares_in }
 
 const load_band_kg = 20
 
-// On a standard random road, mean squared vibration is proportional to speed. So a reading is
-// scaled to this speed before it's compared with another.
-pub const reference_kmh = 15.0
-
 // A bike's stops cut its pass into *runs*. A shorter one may be just GPS wandering during a stop.
 const min_run_meters = 5.0
-
-// Rows' lengths can add up to a last bit less than they should, and that isn't falling short.
-pub fn falls_short(meters: F64, needed: F64) -> Bool { meters < needed * 0.999_999_999_999 }
 
 // A load changes how the box shakes, so each bike is calibrated once for each band of load.
 pub data Setup { bike: Text, min_load_kg: Int }
@@ -590,8 +585,8 @@ fn OpenPass.measure(self, jolt_threshold: u16, has_long_run: Bool) -> Pass {
     unscaled.squares += powers.squares
     unscaled.fourths += powers.fourths
 
-    // Squares grow with speed, so fourth powers grow with its square.
-    (meters_each, scale) = (burst.meters / F64(burst.size), reference_kmh / burst.speed_kmh)
+    (meters_each, scale) =
+      (burst.meters / F64(burst.size), speed_law.square_scale_from(burst.speed_kmh))
     squares += meters_each * scale * F64(powers.squares)
     fourths += meters_each * scale * scale * F64(powers.fourths)
     from += burst.size

@@ -1,6 +1,6 @@
 // Scores each street segment, as a typical bike would feel it at the reference speed.
 import ./calibration { Calibration }
-import ./passes { falls_short }
+import ./lengths { falls_short }
 import ./survey { Flaw, Sample, Survey }
 
 const bad_cobbles_score = 1000

@@ -1,7 +1,8 @@
 // Keeps the little that calibration and scoring need from each pass, so that passes can be dropped
 // as soon as their log has been read.
 import ./flatness { min_mean_square }
-import ./passes { Pass, Roughness, Setup, falls_short }
+import ./lengths { falls_short }
+import ./passes { Pass, Roughness, Setup }
 
 // The reasons that a pass says nothing about its street. A pass is *sound* if it's neither too
 // short nor flat. Whether its bike is linked to the rest isn't known until all the logs are in.
