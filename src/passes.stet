@@ -6,7 +6,7 @@ import ./lengths { falls_short }
 import ./logs { Entry, Parser, Row, text_of }
 import ./speed_law
 import ./vector_vibration
-import ./vibration { Powers, Totals, baseline_of, fourths_in, squares_in }
+import ./vibration { Powers, Totals, baseline_of, fourths_in, is_within, squares_in }
 
 const load_band_kg = 20
 
@@ -569,42 +569,63 @@ fn OpenPass.measure(self, jolt_threshold: u16, has_long_run: Bool) -> Pass {
 
   baseline = vector_vibration.baseline(@readings)
   extremes = vector_vibration.find_extremes(@readings, baseline, jolt_threshold)
-  var from = 0, unscaled = Powers {}
-  var meters = 0.0, speeds = 0.0, squares = 0.0, fourths = 0.0
-  for i, burst in @bursts {
-    invariant from == readings_in(@rows[..i]).size
-    invariant unscaled.squares == squares_in(readings_in(@rows[..i]), baseline)
-    invariant unscaled.fourths == fourths_in(readings_in(@rows[..i]), baseline)
-    invariant identical(Sums { meters, speeds }, sums_of(@rows[..i]))
-    invariant identical(ScaledSums { squares, fourths }, scaled_sums_of(@rows[..i], baseline))
-
-    meters += burst.meters
-    speeds += F64(burst.size) * burst.speed_kmh
-    powers =
-      vector_vibration.sum_powers(@readings[from..from + burst.size], baseline, extremes.peak)
-    unscaled.squares += powers.squares
-    unscaled.fourths += powers.fourths
-
-    (meters_each, scale) =
-      (burst.meters / F64(burst.size), speed_law.square_scale_from(burst.speed_kmh))
-    squares += meters_each * scale * F64(powers.squares)
-    fourths += meters_each * scale * scale * F64(powers.fourths)
-    from += burst.size
-  }
-
+  tally = @tally(baseline, extremes.peak)
   Pass {
     line: @bursts[0].line,
     setup: @setup,
     segment: @segment,
     readings: @readings.size,
-    meters,
-    mean_speed: speeds / F64(@readings.size),
-    totals: Totals { powers: unscaled, extremes },
-    roughness: Roughness { scaled_square: squares / meters, scaled_fourth: fourths / meters },
+    meters: tally.meters,
+    mean_speed: tally.speeds / F64(@readings.size),
+    totals: Totals { powers: tally.powers, extremes },
+    roughness: tally.roughness(),
     peak_position: @position_of(extremes.peak_index),
-    has_flat_stretch: flatness.has_flat_stretch(@readings, meters),
+    has_flat_stretch: flatness.has_flat_stretch(@readings, tally.meters),
     has_long_run,
   }
+}
+
+fn OpenPass.tally(self, baseline: i16, peak: u16) -> Tally {
+  proved require is_within(@readings, baseline, peak)
+  claim result.is_of(@rows, baseline)
+
+  var tally = Tally {}, from = 0
+  for i, burst in @bursts {
+    invariant from == readings_in(@rows[..i]).size and tally.is_of(@rows[..i], baseline)
+
+    readings = @readings[from..from + burst.size]
+    tally.add(burst, vector_vibration.sum_powers(readings, baseline, peak))
+    from += burst.size
+  }
+
+  tally
+}
+
+// What a pass's bursts add up to.
+type Tally {
+  meters: F64 = 0.0,
+  speeds: F64 = 0.0,           // of each reading
+  powers: Powers = Powers {},  // as they were logged
+
+  // These are at the reference speed, and each reading's is times the length that it covers.
+  scaled_squares: F64 = 0.0,
+  scaled_fourths: F64 = 0.0,
+}
+
+inline fn Tally.add(edit self, burst: Burst, powers: Powers) {
+  @meters += burst.meters
+  @speeds += F64(burst.size) * burst.speed_kmh
+  @powers.squares += powers.squares
+  @powers.fourths += powers.fourths
+
+  meters_each = burst.meters / F64(burst.size)
+  scale = speed_law.square_scale_from(burst.speed_kmh)
+  @scaled_squares += meters_each * scale * F64(powers.squares)
+  @scaled_fourths += meters_each * scale * scale * F64(powers.fourths)
+}
+
+fn Tally.roughness(self) -> Roughness {
+  Roughness { scaled_square: @scaled_squares / @meters, scaled_fourth: @scaled_fourths / @meters }
 }
 
 fn OpenPass.position_of(self, index: Size) -> Position {

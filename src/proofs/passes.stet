@@ -11,6 +11,16 @@ spec fn are_bursts_of(bursts: [Burst], rows: [Entry]) -> Bool {
   }
 }
 
+spec fn Tally.is_of(self, rows: [Entry], baseline: i16) -> Bool {
+  @powers.squares == squares_in(readings_in(rows), baseline)
+    and @powers.fourths == fourths_in(readings_in(rows), baseline)
+    and identical(Sums { meters: @meters, speeds: @speeds }, sums_of(rows))
+    and identical(
+      ScaledSums { squares: @scaled_squares, fourths: @scaled_fourths },
+      scaled_sums_of(rows, baseline),
+    )
+}
+
 spec fn OpenPass.ride(self) -> Ride {
   Ride { segment: @segment.bytes, min_load_kg: @setup.min_load_kg, rows: @rows }
 }
