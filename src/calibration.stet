@@ -48,11 +48,11 @@ fn largest_linked_group(observations: Observations, segments: Map<Text, Segment>
   // The setups are in the order of their first observations, so brief passes can't even change how
   // the fit's sums are rounded.
   var setups = Set<Size>(), links = UnionFind(), setup_on = List<Size?>.filled(segments.size, none)
-  for run in observations.runs {
-    setups.add(run.setup)
-    for street in observations.streets[run.start..run.end] {
-      if setup_on[street] is some(other) { _ = links.union(run.setup, other) }
-      setup_on[street] = run.setup
+  for batch in observations.batches {
+    setups.add(batch.setup)
+    for street in observations.streets[batch.start..batch.end] {
+      if setup_on[street] is some(other) { _ = links.union(batch.setup, other) }
+      setup_on[street] = batch.setup
     }
   }
 

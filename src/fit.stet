@@ -6,14 +6,14 @@
 import math
 
 // Setups and streets are numbered from 0. A setup makes many observations in a row, so it's stored
-// once for each run of them.
+// once for each *batch* of them.
 pub type Observations {
-  pub readonly runs: List<Run> = [],
+  pub readonly batches: List<Batch> = [],
   pub readonly streets: List<u32> = [],
   levels: List<F64> = [],
 }
 
-pub data Run { setup: Size, start: Size, end: Size }
+pub data Batch { setup: Size, start: Size, end: Size }
 
 pub fn Observations.with_room(count: Size) -> Observations {
   var observations = Observations {}
@@ -23,11 +23,11 @@ pub fn Observations.with_room(count: Size) -> Observations {
 }
 
 pub fn Observations.add(edit self, setup: Size, street: Size, level: F64) {
-  if @runs.last()?.setup != setup {
-    @runs.push(Run { setup, start: @streets.size, end: @streets.size })
+  if @batches.last()?.setup != setup {
+    @batches.push(Batch { setup, start: @streets.size, end: @streets.size })
   }
 
-  @runs[@runs.size - 1].end += 1
+  @batches[@batches.size - 1].end += 1
   @streets.push(u32(street))
   @levels.push(level)
 }
@@ -37,17 +37,17 @@ const tolerance = 1e-10
 // Returns the offsets of the `linked` setups, which average 0. Shared streets have to link all of
 // those, and none of the others.
 pub fn offsets(seen: Observations, linked: [Size], setups: Size, streets: Size) -> List<F64> {
-  rides = linked_rides(seen, linked, setups)
+  batches = linked_batches(seen, linked, setups)
   var counts = List.filled(streets, 0.0)
-  for ride in rides {
-    for street in ride.streets { counts[street] += 1.0 }
+  for batch in batches {
+    for street in batch.streets { counts[street] += 1.0 }
   }
 
   var solution = List.filled(linked.size, 0.0)
-  var residual = excess_by_setup(rides, linked.size, counts, (ride, i) => ride.levels[i])
+  var residual = excess_by_setup(batches, linked.size, counts, (batch, i) => batch.levels[i])
   var direction = copy residual, error = math.dot(residual, residual)
   while error > tolerance * tolerance {
-    effect = excess_by_setup(rides, linked.size, counts, (ride, _) => direction[ride.setup])
+    effect = excess_by_setup(batches, linked.size, counts, (batch, _) => direction[batch.setup])
     step = error / math.dot(direction, effect)
     for i in 0..linked.size {
       solution[i] += step * direction[i]
@@ -66,44 +66,44 @@ pub fn offsets(seen: Observations, linked: [Size], setups: Size, streets: Size) 
   solution.map(offset => offset - average)
 }
 
-// A run of a linked setup, which is numbered by its position among those.
-type Ride { setup: Size, streets: [u32], levels: [F64] }
+// A batch of a linked setup, which is numbered by its position among those.
+type LinkedBatch { setup: Size, streets: [u32], levels: [F64] }
 
-fn linked_rides(seen: Observations, linked: [Size], setups: Size) -> List<Ride> {
-  var positions = List<Size?>.filled(setups, none), rides = List<Ride>()
+fn linked_batches(seen: Observations, linked: [Size], setups: Size) -> List<LinkedBatch> {
+  var positions = List<Size?>.filled(setups, none), batches = List<LinkedBatch>()
   for position, setup in linked { positions[setup] = position }
-  for run in seen.runs {
-    rides.push(Ride {
-      setup: positions[run.setup] else continue,
-      streets: seen.streets[run.start..run.end],
-      levels: seen.levels[run.start..run.end],
+  for batch in seen.batches {
+    batches.push(LinkedBatch {
+      setup: positions[batch.setup] else continue,
+      streets: seen.streets[batch.start..batch.end],
+      levels: seen.levels[batch.start..batch.end],
     })
   }
 
-  rides
+  batches
 }
 
 // Adds up, for each setup, how far its values are above the averages of their streets.
 inline fn excess_by_setup(
-  rides: [Ride],
+  batches: [LinkedBatch],
   setups: Size,
   counts: [F64],
-  value: fn(Ride, Size) -> F64,
+  value: fn(LinkedBatch, Size) -> F64,
 ) -> List<F64> {
   var averages = List.filled(counts.size, 0.0)
-  for ride in rides {
-    for i, street in ride.streets { averages[street] += value(ride, i) }
+  for batch in batches {
+    for i, street in batch.streets { averages[street] += value(batch, i) }
   }
 
   for street, count in counts { averages[street] /= count }
 
   // Only the differences between offsets can be known, so setup 0 is held at 0.
   var excess = List.filled(setups, 0.0)
-  for ride in rides {
-    if ride.setup == 0 { continue }
-    var sum = excess[ride.setup]
-    for i, street in ride.streets { sum += value(ride, i) - averages[street] }
-    excess[ride.setup] = sum
+  for batch in batches {
+    if batch.setup == 0 { continue }
+    var sum = excess[batch.setup]
+    for i, street in batch.streets { sum += value(batch, i) - averages[street] }
+    excess[batch.setup] = sum
   }
 
   excess

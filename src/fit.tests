@@ -3,9 +3,9 @@ import random
 data Observation { setup: Size, street: Size, level: F64 }
 
 fn offsets_of(observations: [Observation], setups: Size, streets: Size) -> List<F64> {
-  var batch = Observations.with_room(observations.size)
-  for seen in observations { batch.add(seen.setup, seen.street, seen.level) }
-  offsets(batch, List<Size>.filled_by(setups, setup => setup), setups, streets)
+  var stored = Observations.with_room(observations.size)
+  for seen in observations { stored.add(seen.setup, seen.street, seen.level) }
+  offsets(stored, List<Size>.filled_by(setups, setup => setup), setups, streets)
 }
 
 fn are_close(found: [F64], expected: [F64]) -> Bool {

@@ -165,7 +165,7 @@ fn Job.run(take self, options: Options) -> Part? {
 const alignment = vector_readings.window_size
 
 // Room for a line this long saves the buffer from doubling. A longer one still makes it grow.
-const usual_line_size = 1 << 13
+const line_room = 1 << 13
 
 fn read_span(
   file: io.File,
@@ -192,7 +192,7 @@ fn read_span(
 
   // The buffer has `waiting` bytes of an unfinished line, at `start`.
   var buffer = List<u8>(), start = 0, waiting = 0, at = from
-  buffer.reserve_exact(min(options.read_size, to - from) + usual_line_size)
+  buffer.reserve_exact(min(options.read_size, to - from) + line_room)
   while at < to {
     invariant from <= at <= max(from, to)
       and 0 <= start

@@ -69,7 +69,8 @@ const head_size = 64
 const no_head = [u8(0); head_size]
 
 // Parses lines that come after the header, and numbers them from 1. Each row is written over the
-// one before, so that a row costs no allocation.
+// one before, so that a row costs no allocation. Rows as loggers write them take a *quick* path,
+// and any others a *slow* one that reads them just the same.
 pub type Parser {
   pub readonly row: Row = Row {},  // Its `line` counts blank lines too.
   content: Content = :blank,
@@ -83,8 +84,8 @@ pub type Parser {
   // Neither cache is ever stale.
   claim @row.agrees_with_head(@head) and agrees_with_word(@row.rate_hz, @rate_word)
 
-// What the last line held. A usual row's readings are in the scanner.
-type Content = blank | parked | usual(count: Size) | odd(List<i16>)
+// What the last line held. The quick path leaves its readings in the scanner.
+type Content = blank | parked | quick(count: Size) | slow(List<i16>)
 
 pub fn Parser.new() -> Parser { Parser {} }
 
@@ -96,8 +97,8 @@ pub inline fn Parser.readings(self) -> [i16]? {
   match @content {
     :blank => none
     :parked => []
-    :usual(count) => @scanner.numbers[..count]
-    :odd(readings) => readings[..]
+    :quick(count) => @scanner.numbers[..count]
+    :slow(readings) => readings[..]
   }
 }
 
@@ -105,8 +106,8 @@ pub spec fn Parser.held(self) -> [i16]? {
   match @content {
     :blank => none
     :parked => []
-    :usual(count) => @scanner.numbers[..min(count, @scanner.numbers.size)]
-    :odd(readings) => readings[..]
+    :quick(count) => @scanner.numbers[..min(count, @scanner.numbers.size)]
+    :slow(readings) => readings[..]
   }
 }
 
@@ -166,25 +167,25 @@ inline fn Parser.read_content(edit self, text: [u8], at: Size) -> Size {
 
   prove next_of(text[at..], 0, '\n') == whole.size and text[at..][..whole.size] == whole
   prove text[at..].cut('\n').0 == whole
-  comma = @read_usual_labels(text[at..]) else @read_unquoted_labels(text[at..].cut('\n').0)
+  comma = @read_quick_labels(text[at..]) else @read_unquoted_labels(text[at..].cut('\n').0)
   if comma is some(offset) and @scanner.line_feed_after(text, at + offset) is some(line_feed) {
     proof labels_make_entry(@row, whole)
     proof readings_have_no_quotes(text[at + offset + 1..line_feed])
-    @read_usual_readings(text, at + offset, line_feed)
+    @read_quick_readings(text, at + offset, line_feed)
     return line_feed + 1
   }
 
   line = text[at..].cut('\n').0
   @content = :blank
   if not line.trim().is_empty() {
-    readings = @read_odd_line(line)
-    @content = if @row.is_parked() { :parked } else { :odd(readings) }
+    readings = @read_line_slowly(line)
+    @content = if @row.is_parked() { :parked } else { :slow(readings) }
   }
 
   at + line.size + 1
 }
 
-inline fn Parser.read_usual_readings(edit self, text: [u8], comma: Size, line_feed: Size) {
+inline fn Parser.read_quick_readings(edit self, text: [u8], comma: Size, line_feed: Size) {
   proved require @scanner.is_scan_of(text, comma) and 1 <= comma < line_feed < @scanner.end
   proved require @scanner.has_accepted(text, comma, line_feed)
     and plain_readings.is_valid(text[comma + 1..line_feed])
@@ -201,13 +202,13 @@ inline fn Parser.read_usual_readings(edit self, text: [u8], comma: Size, line_fe
     @content = :parked
   } else {
     count = @scanner.decode(text, comma, line_feed)
-    @content = :usual(count)
+    @content = :quick(count)
   }
 }
 
-// Returns the position of the comma before the readings, or none if the labels are long or odd.
-// This never has to search for the end of the line.
-inline fn Parser.read_usual_labels(edit self, text: [u8]) -> Size? {
+// Returns the position of the comma before the readings, or none if the labels are long, quoted or
+// not plain decimals. This never has to search for the end of the line.
+inline fn Parser.read_quick_labels(edit self, text: [u8]) -> Size? {
   spec line = text[..next_of(text, 0, '\n')]
   claim @row.is_edition_after(old @row) and @row.line == old @row.line
   claim if succeeds and result is some(comma) {
@@ -233,11 +234,11 @@ inline fn Parser.read_usual_labels(edit self, text: [u8]) -> Size? {
     proof start_alike(head, @head, 2)
   }
 
-  @row.speed_kmh = try usual_speed(text, ends[2] + 1, ends[3])
-  if @read_usual_rate(text, ends[3] + 1, ends[4]) { ends[4] } else { none }
+  @row.speed_kmh = try quick_speed(text, ends[2] + 1, ends[3])
+  if @read_quick_rate(text, ends[3] + 1, ends[4]) { ends[4] } else { none }
 }
 
-inline fn usual_speed(text: [u8], from: Int, comma: Int) -> Speed? {
+inline fn quick_speed(text: [u8], from: Int, comma: Int) -> Speed? {
   proved require 0 <= from <= comma <= text.size and from + 8 <= text.size
   claim if result is some(speed) { is_number(number_of(text[from..comma], 0.0, 100.0), speed) }
 
@@ -245,8 +246,8 @@ inline fn usual_speed(text: [u8], from: Int, comma: Int) -> Speed? {
 }
 
 // With its comma, the rate's cell is usually in one word, which is usually the last row's. Returns
-// false if it's long or odd.
-inline fn Parser.read_usual_rate(edit self, text: [u8], from: Int, comma: Int) -> Bool {
+// false if it's long, or isn't a plain decimal in range.
+inline fn Parser.read_quick_rate(edit self, text: [u8], from: Int, comma: Int) -> Bool {
   proved require 0 <= from and from + 8 <= text.size and comma == next_of(text, from, ',')
   claim identical(@row, Row { ..old @row, rate_hz: @row.rate_hz })
   claim if result {
@@ -292,7 +293,7 @@ inline fn first_commas(head: [u8; head_size]) -> [Int; 5] {
   ends
 }
 
-// Does what `read_usual_labels` does, for labels of any length.
+// Does what `read_quick_labels` does, for labels of any length.
 fn Parser.read_unquoted_labels(edit self, line: [u8]) -> Size? {
   claim @row.is_edition_after(old @row) and @row.line == old @row.line
   claim if succeeds {
@@ -311,7 +312,7 @@ fn Parser.read_unquoted_labels(edit self, line: [u8]) -> Size? {
 }
 
 // Reads any line that isn't blank, and returns its readings.
-fn Parser.read_odd_line(edit self, line: [u8]) -> List<i16> {
+fn Parser.read_line_slowly(edit self, line: [u8]) -> List<i16> {
   claim @row.is_edition_after(old @row) and @row.line == old @row.line
   claim if succeeds {
     @row.edition > 0 and @row.is_from(entry_of(line, @row.line), result)

@@ -4,7 +4,7 @@ import ./plain_passes
 import ./rides { any_rows }
 
 // Parses the lines as if the header came before them. The blank ones after them let the last row's
-// labels be read the usual way.
+// labels be read by the quick path.
 fn rows_in(text: [u8]) -> List<(Row, List<i16>)> {
   var parser = Parser(), rows = List<(Row, List<i16>)>()
   padded = concat(["\n", text, "\n".repeat(2 * head_size)])

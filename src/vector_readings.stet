@@ -52,7 +52,7 @@ pub type Scanner {
   negative: List<u64> = [],
 
   // These are for one row.
-  knocks: List<(Size, i16)> = [],  // the readings of five digits, and where their last digits are
+  long_readings: List<(Size, i16)> = [],  // those of five digits, and where their last digits are
   pairs: List<u8> = [],
   pub readonly numbers: List<i16> = [],
 }
@@ -253,16 +253,17 @@ inline fn ahead(bits: [u64], w: Size, distance: Int) -> u64 {
 }
 
 // Whether the readings between these two are all ones that a scanner can read, and it has their
-// knocks.
+// long readings.
 pub spec fn Scanner.has_accepted(self, text: [u8], comma: Int, line_feed: Int) -> Bool {
-  is_usual(text, comma, line_feed) and lists_knocks(@knocks, text, comma, line_feed)
+  is_scannable(text, comma, line_feed)
+    and lists_long_readings(@long_readings, text, comma, line_feed)
 }
 
 // Returns the end of the scanned line whose readings follow this comma or space, or none if there's
-// anything bad or unusual among them.
+// anything among them that's bad, or that only the plain version can read.
 pub inline fn Scanner.line_feed_after(edit self, text: [u8], comma: Size) -> Size? {
   proved require @is_scan_of(text, comma) and 1 <= comma < @end and text[comma] is ',' | ' '
-  claim identical(self, Scanner { ..old self, knocks: @knocks })
+  claim identical(self, Scanner { ..old self, long_readings: @long_readings })
   claim if result is some(line_feed) {
     comma < line_feed < @end
       and text[line_feed] == '\n'
@@ -274,12 +275,12 @@ pub inline fn Scanner.line_feed_after(edit self, text: [u8], comma: Size) -> Siz
   claim never panics
   claim terminates
 
-  @knocks.clear()
+  @long_readings.clear()
   var stop = @next_stop(comma + 1)
   while text[stop] != '\n' {
-    invariant comma < stop < @end and is_stop(text, stop) and @knocks.size < stop
-    invariant every p in comma + 1..stop { not is_stop(text, p) or is_knock(text, p) }
-    invariant lists_knocks(@knocks, text, comma, stop)
+    invariant comma < stop < @end and is_stop(text, stop) and @long_readings.size < stop
+    invariant every p in comma + 1..stop { not is_stop(text, p) or is_long_reading(text, p) }
+    invariant lists_long_readings(@long_readings, text, comma, stop)
     decreases text.size - stop
 
     if text[stop] == '\r' and text[stop + 1] == '\n' {
@@ -287,7 +288,7 @@ pub inline fn Scanner.line_feed_after(edit self, text: [u8], comma: Size) -> Siz
       return stop + 1
     }
 
-    @knocks.push((stop, try five_digits(text, stop)))
+    @long_readings.push((stop, try five_digits(text, stop)))
     stop = @next_stop(stop + 1)
   }
 
@@ -327,11 +328,14 @@ inline fn Scanner.next_stop(self, from: Size) -> Size {
   }
 }
 
-// Reads a knock, given the first stop in it. Returns none if that's anything else.
+// Reads a long reading, given the first stop in it. Returns none if that's anything else.
 inline fn five_digits(text: [u8], last: Size) -> i16? {
   proved require last + 1 < text.size and is_stop(text, last)
   proved require if is_digit_at(text, last) { last >= 5 and not is_digit_at(text, last - 5) }
-  claim if result is some(reading) { is_knock(text, last) and reading == number_at(text, last) }
+  claim if result is some(reading) {
+    is_long_reading(text, last) and reading == number_at(text, last)
+  }
+
   claim never panics
 
   if not text[last].is_digit() or text[last + 1].is_digit() { return none }
@@ -366,9 +370,9 @@ pub simd fn Scanner.decode(edit self, text: [u8], comma: Size, line_feed: Size) 
   prove has_pairs_before(@pairs[..count], text, comma, line_feed)
   join_pairs(@pairs[..count.round_up(window_size)], edit @numbers)
 
-  // All but the knocks are now right.
+  // All but the long readings are now right.
   prove @numbers[..count / 2] == decoded(text, comma, line_feed, comma + 1)
-  @put_in_knocks(
+  @put_in_long_readings(
     (comma - @origin) / window_size,
     proof_only(text),
     proof_only(comma),
@@ -410,8 +414,8 @@ inline fn Scanner.pack_row(edit self, text: [u8], comma: Size, line_feed: Size) 
   count - (@kept[last] & ~bits_below(line_feed - @origin)).count_ones()
 }
 
-// A knock's place among the numbers is half the count of the pairs before it.
-inline fn Scanner.put_in_knocks(
+// A long reading's place among the numbers is half the count of the pairs before it.
+inline fn Scanner.put_in_long_readings(
   edit self,
   first: Size,
   text: ProofOnly<List<u8>>,
@@ -420,7 +424,7 @@ inline fn Scanner.put_in_knocks(
 ) {
   spec count = runs_in(text, comma, line_feed)
   proved require is_ready(text, @origin, @kept, @negative, 64 * first, comma, line_feed)
-  proved require lists_knocks(@knocks, text, comma, line_feed)
+  proved require lists_long_readings(@long_readings, text, comma, line_feed)
     and line_feed - @origin < 64 * @kept.size
   proved require count <= @numbers.size
     and @numbers[..count] == decoded(text, comma, line_feed, comma + 1)
@@ -430,8 +434,8 @@ inline fn Scanner.put_in_knocks(
   claim terminates
 
   var window = first, pairs = 0
-  for i, (last_digit, reading) in @knocks {
-    spec exact_to = after_knocks(@knocks, comma, i)
+  for i, (last_digit, reading) in @long_readings {
+    spec exact_to = after_long_readings(@long_readings, comma, i)
 
     invariant first <= window
       and 64 * window <= exact_to - @origin
@@ -442,7 +446,7 @@ inline fn Scanner.put_in_knocks(
     prove comma < last_digit < line_feed
       and ends_run(text, last_digit)
       and reading == number_at(text, last_digit)
-      and has_no_knock(text, exact_to, last_digit)
+      and has_no_long_reading(text, exact_to, last_digit)
     while window < (last_digit - @origin) / window_size {
       invariant first <= window <= (last_digit - @origin) / 64
         and pairs == ones_in(@kept, 64 * first, 64 * window)
@@ -460,7 +464,7 @@ inline fn Scanner.put_in_knocks(
     place = (pairs + (@kept[window] & bits_below(last_digit - @origin)).count_ones()) / 2
     prove place == runs_in(text, comma, last_digit)
     proof short_numbers_are_exact(text, comma, line_feed, exact_to, last_digit)
-    proof knock_is_put_in(text, comma, line_feed, last_digit)
+    proof long_reading_is_put_in(text, comma, line_feed, last_digit)
     @numbers[place] = reading
   }
 }

@@ -1,7 +1,7 @@
 import random
 
 // Numbers of one to five digits, as a logger writes them. With `digits: 1` they're packed densely.
-fn usual_cell(seed: u32, count: u8, digits: Int) -> (Text, List<i16>) {
+fn scannable_cell(seed: u32, count: u8, digits: Int) -> (Text, List<i16>) {
   var rng = random.new(seed)
   numbers = List.filled_by(count, _ => {
     size = rng.below(min(10.pow(1 + rng.below(digits)), 32_768))
@@ -24,8 +24,13 @@ fn scanned(cell: Str, offset: Size = 0) -> List<i16> {
   scanner.numbers[..count].list()
 }
 
-test "the vector code reads a usual cell by itself" (seed: u32, count: u8, digits: u8, offset: u8) {
-  (cell, numbers) = usual_cell(seed, count, 1 + digits % 5)
+test "the vector code reads a scannable cell by itself" (
+  seed: u32,
+  count: u8,
+  digits: u8,
+  offset: u8,
+) {
+  (cell, numbers) = scannable_cell(seed, count, 1 + digits % 5)
   expect scanned(each("", "  ") + cell + each("", " ", "\r"), offset) == numbers
 }
 
@@ -36,12 +41,12 @@ fn expect_same_as_plain(cell: [u8]) {
 }
 
 test "a cell with one changed byte reads as in the plain version" (seed: u32, at: u8, byte: u8) {
-  var cell = usual_cell(seed, 60, 5).0.into_bytes()
+  var cell = scannable_cell(seed, 60, 5).0.into_bytes()
   cell[Int(at) % cell.size] = byte
   expect_same_as_plain(cell)
 }
 
-test "an odd word reads as in the plain version, on either side of a window's edge" {
+test "an awkward word reads as in the plain version, on either side of a window's edge" {
   word = each(
     "-9999",
     "0007",

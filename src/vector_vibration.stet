@@ -209,16 +209,19 @@ inline fn add_powers(block: [i16], baseline: i16, limit: u16, edit powers: Power
       }
 
       (lower, upper) = (words[k] & 0xffff_ffff, words[k] >> 32)
-      (even, odd) = (Int(products[2 * k]), Int(products[2 * k + 1]))
-      proof if gaps_fit { four_more(block, row, at, k, baseline, words[k], even, odd) }
+      (first, second) = (Int(products[2 * k]), Int(products[2 * k + 1]))
+      proof if gaps_fit {
+        four_more(block, row, at, k, baseline, words[k], first, second)
+      }
+
       spec before = (unpacked(packed, uppers), plus.sum() - 2 * minus.sum())
       packed[k] +%= words[k]
       uppers[k] +%= upper
       plus[k] +%= lower * lower +% upper * upper
-      minus[k] +%= even * even +% odd * odd
+      minus[k] +%= first * first +% second * second
       prove wraps_to(before.0 + lower + upper, unpacked(packed, uppers))
       prove wraps_to(
-        before.1 + lower * lower + upper * upper - 2 * (even * even + odd * odd),
+        before.1 + lower * lower + upper * upper - 2 * (first * first + second * second),
         plus.sum() - 2 * minus.sum(),
       )
     }

@@ -4,7 +4,7 @@ part of vector_readings
 // The number for each run of digits that ends in this range.
 spec fn numbers_in(text: [u8], from: Int, to: Int) -> [Int] { decoded(text, from, to, to) }
 
-// The same while the knocks are being put in. Those from `exact_to` on still lack a digit.
+// The same while the long readings are being put in. Those from `exact_to` on still lack a digit.
 spec fn decoded(text: [u8], from: Int, to: Int, exact_to: Int) -> [Int] {
   decreases max(to - from, 0)
   claim result.size == runs_in(text, from, to)
@@ -46,7 +46,7 @@ proof fn short_number_is_joined(text: [u8], last: Int) {
 }
 
 proof fn short_numbers_are_exact(text: [u8], from: Int, to: Int, exact_to: Int, further: Int) {
-  require has_no_knock(text, exact_to, further)
+  require has_no_long_reading(text, exact_to, further)
   decreases max(to - from, 0)
   claim decoded(text, from, to, exact_to) == decoded(text, from, to, further)
 
@@ -55,7 +55,7 @@ proof fn short_numbers_are_exact(text: [u8], from: Int, to: Int, exact_to: Int, 
   if exact_to < to <= further and is_digit_at(text, to - 1) { short_number_is_joined(text, to - 1) }
 }
 
-proof fn knock_is_put_in(text: [u8], from: Int, to: Int, last: Int) {
+proof fn long_reading_is_put_in(text: [u8], from: Int, to: Int, last: Int) {
   spec at = runs_in(text, from, last)
 
   require from <= last, ends_run(text, last)
@@ -69,7 +69,7 @@ proof fn knock_is_put_in(text: [u8], from: Int, to: Int, last: Int) {
         == decoded(text, from, to, last).with_item_at(at, number_at(text, last))
   }
 
-  if to > from { knock_is_put_in(text, from, to - 1, last) }
+  if to > from { long_reading_is_put_in(text, from, to - 1, last) }
 }
 
 spec fn ones_below(word: u64, k: Int) -> Int {
@@ -223,7 +223,7 @@ proof fn piece_is_packed(
   }
 }
 
-// The masks are right for a usual row, and keep nothing between `start` and its comma.
+// The masks are right for a scannable row, and keep nothing between `start` and its comma.
 spec fn is_ready(
   text: [u8],
   origin: Int,
@@ -236,7 +236,7 @@ spec fn is_ready(
   opaque
   0 <= start <= comma - origin
     and is_clear(kept, start, comma - origin)
-    and is_usual(text, comma, line_feed)
+    and is_scannable(text, comma, line_feed)
     and (every p in comma..line_feed { bit_at(kept, p - origin) == is_kept(text, p) })
     and every p in comma + 1..line_feed { bit_at(negative, p - origin) == is_negative(text, p) }
 }

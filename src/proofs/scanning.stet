@@ -274,33 +274,36 @@ spec fn number_at(text: [u8], last: Int) -> Int {
   if is_at(text, run_start(text, last) - 1, '-') { -size } else { size }
 }
 
-spec fn is_knock(text: [u8], p: Int) -> Bool {
+spec fn is_long_reading(text: [u8], p: Int) -> Bool {
   is_stop(text, p) and ends_run(text, p) and -32_768 <= number_at(text, p) <= 32_767
 }
 
-spec fn is_usual(text: [u8], comma: Int, line_feed: Int) -> Bool {
+spec fn is_scannable(text: [u8], comma: Int, line_feed: Int) -> Bool {
   comma < line_feed
     and (is_at(text, comma, ',') or is_at(text, comma, ' '))
     and is_at(text, line_feed, '\n')
     and every p in comma + 1..line_feed {
-      not is_stop(text, p) or is_knock(text, p) or (is_at(text, p, '\r') and p + 1 == line_feed)
+      not is_stop(text, p)
+        or is_long_reading(text, p)
+        or (is_at(text, p, '\r') and p + 1 == line_feed)
     }
 }
 
-spec fn has_no_knock(text: [u8], from: Int, to: Int) -> Bool {
+spec fn has_no_long_reading(text: [u8], from: Int, to: Int) -> Bool {
   from <= to and every p in from..to { not (is_stop(text, p) and is_digit_at(text, p)) }
 }
 
-spec fn after_knocks(knocks: [(Size, i16)], comma: Int, count: Int) -> Int {
-  if 0 < count <= knocks.size { knocks[count - 1].0 + 1 } else { comma + 1 }
+spec fn after_long_readings(long_readings: [(Size, i16)], comma: Int, count: Int) -> Int {
+  if 0 < count <= long_readings.size { long_readings[count - 1].0 + 1 } else { comma + 1 }
 }
 
-spec fn lists_knocks(knocks: [(Size, i16)], text: [u8], comma: Int, to: Int) -> Bool {
-  has_no_knock(text, after_knocks(knocks, comma, knocks.size), to) and every i in 0..knocks.size {
-    (last, reading) = knocks[i]
-    comma < last < to
-      and ends_run(text, last)
-      and reading == number_at(text, last)
-      and has_no_knock(text, after_knocks(knocks, comma, i), last)
-  }
+spec fn lists_long_readings(long_readings: [(Size, i16)], text: [u8], comma: Int, to: Int) -> Bool {
+  has_no_long_reading(text, after_long_readings(long_readings, comma, long_readings.size), to)
+    and every i in 0..long_readings.size {
+      (last, reading) = long_readings[i]
+      comma < last < to
+        and ends_run(text, last)
+        and reading == number_at(text, last)
+        and has_no_long_reading(text, after_long_readings(long_readings, comma, i), last)
+    }
 }

@@ -64,13 +64,13 @@ spec fn is_quad(
   k: Int,
   baseline: i16,
   word: u64,
-  even: Int,
-  odd: Int,
+  first: Int,
+  second: Int,
 ) -> Bool {
   require 0 <= k < 8
 
-  are_paired(row[4 * k], row[4 * k + 1], baseline, word & 0xffff_ffff, even)
-    and are_paired(row[4 * k + 2], row[4 * k + 3], baseline, word >> 32, odd)
+  are_paired(row[4 * k], row[4 * k + 1], baseline, word & 0xffff_ffff, first)
+    and are_paired(row[4 * k + 2], row[4 * k + 3], baseline, word >> 32, second)
 }
 
 proof fn gaps_pair_up(a: i16, b: i16, baseline: i16, squares: i32, product: i32) {
@@ -101,8 +101,8 @@ proof fn four_more(
   k: Int,
   baseline: i16,
   word: u64,
-  even: Int,
-  odd: Int,
+  first: Int,
+  second: Int,
 ) {
   spec at = row_size * rows + 4 * k
   spec lower = word & 0xffff_ffff
@@ -110,17 +110,17 @@ proof fn four_more(
 
   require 0 <= rows < block.size / row_size, 0 <= k < 8
   require every i in 0..row_size { row[i] == block[row_size * rows + i] }
-  require is_quad(row, k, baseline, word, even, odd)
+  require is_quad(row, k, baseline, word, first, second)
 
   claim squares_in(block[..at + 4], baseline) == squares_in(block[..at], baseline) + lower + upper
   claim fourths_in(block[..at + 4], baseline)
     == fourths_in(block[..at], baseline)
       + lower * lower
       + upper * upper
-      - 2 * (even * even + odd * odd)
+      - 2 * (first * first + second * second)
 
-  pair_has_fourths(block[at], block[at + 1], baseline, lower, even)
-  pair_has_fourths(block[at + 2], block[at + 3], baseline, upper, odd)
+  pair_has_fourths(block[at], block[at + 1], baseline, lower, first)
+  pair_has_fourths(block[at + 2], block[at + 3], baseline, upper, second)
   one_more(block, at + 1, baseline)
 }
 

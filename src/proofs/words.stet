@@ -1,4 +1,4 @@
-// The lemmas that prove that a usual row's runs of digits are the plain version's words.
+// The lemmas that prove that a scannable row's runs of digits are the plain version's words.
 part of vector_readings
 
 proof fn numbers_join(text: [u8], from: Int, middle: Int, to: Int, exact_to: Int) {
@@ -43,8 +43,8 @@ proof fn one_more_word(cell: [u8], end: Int, number: Int, later: [Int]) {
   claim plain.spells(cell, [number] + later)
 }
 
-proof fn usual_byte(text: [u8], comma: Int, line_feed: Int, p: Int) {
-  require is_usual(text, comma, line_feed), comma < p < line_feed
+proof fn scannable_byte(text: [u8], comma: Int, line_feed: Int, p: Int) {
+  require is_scannable(text, comma, line_feed), comma < p < line_feed
   claim is_digit_at(text, p)
     or text[p] is ' ' | '\r'
     or (text[p] == '-' and is_digit_at(text, p + 1) and not is_digit_at(text, p - 1))
@@ -53,7 +53,7 @@ proof fn usual_byte(text: [u8], comma: Int, line_feed: Int, p: Int) {
 
 // `from` isn't inside a word.
 proof fn rest_is_spelled(text: [u8], comma: Int, line_feed: Int, from: Int) {
-  require is_usual(text, comma, line_feed), comma < from <= line_feed
+  require is_scannable(text, comma, line_feed), comma < from <= line_feed
   require text[from] is ' ' | '\r' | '\n' or text[from - 1] is ' ' | '\r' | ','
   decreases line_feed - from
   claim plain.spells(text[from..line_feed], numbers_in(text, from, line_feed))
@@ -69,11 +69,11 @@ proof fn rest_is_spelled(text: [u8], comma: Int, line_feed: Int, from: Int) {
     return
   }
 
-  usual_byte(text, comma, line_feed, from)
+  scannable_byte(text, comma, line_feed, from)
   end = first_gap(text, from + Int(is_at(text, from, '-')))
   prove from < end <= line_feed and ends_run(text, end - 1)
-  usual_byte(text, comma, line_feed, end - 1)
-  if end < line_feed { usual_byte(text, comma, line_feed, end) }
+  scannable_byte(text, comma, line_feed, end - 1)
+  if end < line_feed { scannable_byte(text, comma, line_feed, end) }
   rest_is_spelled(text, comma, line_feed, end)
   word_has_value(text, from, end)
   first_word(cell, end - from)
@@ -85,7 +85,7 @@ proof fn rest_is_spelled(text: [u8], comma: Int, line_feed: Int, from: Int) {
 }
 
 proof fn row_is_spelled(text: [u8], comma: Int, line_feed: Int) {
-  require is_usual(text, comma, line_feed)
+  require is_scannable(text, comma, line_feed)
   claim plain.spells(text[comma + 1..line_feed], numbers_in(text, comma, line_feed))
 
   rest_is_spelled(text, comma, line_feed, comma + 1)
