@@ -41,6 +41,11 @@ pub fn Calibration.new(survey: Survey) -> Calibration {
 // Returns none for a setup that couldn't be compared with the rest.
 pub fn Calibration.gain(self, setup: Setup) -> F64? { @gains.get(setup) }
 
+// Returns the gain of each of the survey's setups, by the number that its samples have for it.
+pub fn Calibration.gains_by_number(self, survey: Survey) -> List<F64?> {
+  survey.setups.map((setup, _) => @gain(setup))
+}
+
 // Setups that share no street, even through others, can't be compared: a soft bike on cobbles reads
 // like a stiff one on asphalt. So only the group that covers the most streets is kept. A tie goes
 // to the one with the first street by name, so that the order of the logs doesn't matter.

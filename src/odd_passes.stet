@@ -37,7 +37,7 @@ pub fn set_aside(edit survey: Survey) -> (Calibration, List<OddPass>) {
 fn find(survey: Survey, calibration: Calibration) -> List<OddPass> {
   claim lists_odd(result, survey.samples.size, survey, gains_in(survey, calibration))
 
-  gains = survey.setups.map((setup, _) => calibration.gain(setup))
+  gains = calibration.gains_by_number(survey)
   usual_scores = scores_by_street(survey, gains).map(scores => usual_score(scores))
   var odd = List<OddPass>()
   for position, sample in survey.samples {

@@ -29,7 +29,7 @@ pub fn StreetMap.new(survey: Survey, calibration: Calibration) -> StreetMap {
   // A measured street has a sound pass by a calibrated bike, and isn't credited with a longer one.
   claim every name, street in result.measured { is_surveyed(name, street, survey, calibration) }
 
-  gains = survey.setups.map((setup, _) => calibration.gain(setup))
+  gains = calibration.gains_by_number(survey)
   totals = calibrated_totals(survey, gains)
   var measured = Map<Text, Street>(), unmeasured = Map<Text, Flaw>()
   for street, total in totals {
