@@ -2,11 +2,10 @@ import cli
 import cores
 import io
 import system
-import ./calibration { Calibration }
+import ./calibrated_survey { CalibratedSurvey }
 import ./easing
 import ./listing { Listing }
 import ./log_files
-import ./odd_passes { OddPass }
 import ./passes { Pass }
 import ./report
 import ./route_choice
@@ -93,24 +92,12 @@ fn read_survey(files: Logs) -> Survey {
   fold_logs(files, no_jolts, Survey(), (edit so_far, _, passes) => so_far.add_log(passes))
 }
 
-// Returns what's left of the survey, its calibration, and the passes that were set aside.
-fn calibrate(take survey: Survey, keep_odd: Bool) -> (Survey, Calibration, List<OddPass>) {
-  {
-    (calibration, odd) = if keep_odd {
-      (Calibration(survey), List<OddPass>())
-    } else {
-      odd_passes.set_aside(edit survey)
-    }
-
-    (survey, calibration, odd)
-  } catch e {
-    fail Failure.bad_input("{e}")
-  }
+fn calibrate(take survey: Survey, keep_odd: Bool) -> CalibratedSurvey {
+  CalibratedSurvey(survey, keep_odd) catch e { fail Failure.bad_input("{e}") }
 }
 
 fn map_streets(files: Logs, keep_odd: Bool) -> StreetMap {
-  (survey, calibration, _) = calibrate(read_survey(files), keep_odd)
-  StreetMap(survey, calibration)
+  calibrate(read_survey(files), keep_odd).street_map()
 }
 
 fn read_routes(file: cli.File) -> List<Route> {
@@ -145,8 +132,8 @@ fn list_odd(files: Logs, as_csv: Bool) {
   })
 
   (whole, origins) = traced.finish()
-  (survey, _, odd) = calibrate(whole, keep_odd: false)
-  print(report.odd_table(odd, survey, origins, files.map(name_of)).render(as_csv))
+  calibrated = calibrate(whole, keep_odd: false)
+  print(report.odd_table(calibrated, origins, files.map(name_of)).render(as_csv))
 }
 
 fn advise(files: Logs, options: RouteOptions, as_csv: Bool) {
@@ -180,8 +167,8 @@ fn run(options: Options) {
   match options.command {
     :passes(files, chosen) => list_passes(files, chosen.jolt, options.csv)
     :bikes(files, chosen) => {
-      (survey, calibration, _) = calibrate(read_survey(files), chosen.keep_odd)
-      print(report.bikes_table(survey, calibration).render(options.csv))
+      calibrated = calibrate(read_survey(files), chosen.keep_odd)
+      print(report.bikes_table(calibrated).render(options.csv))
     }
     :streets(files, chosen) => {
       print(report.streets_table(map_streets(files, chosen.keep_odd)).render(options.csv))

@@ -1,7 +1,7 @@
 import random
+import ./calibrated_survey { CalibratedSurvey }
 import ./plain_streets
 import ./rides { any_busy_rows, any_rows, laps, passes_of, ride, splitting_group, survey_of }
-import ./streets { StreetMap }
 
 expect usual_score([]) is none
 expect usual_score([1, 2, 900]) is none
@@ -50,44 +50,34 @@ test "any log has the plain version's odd passes" (seed: u32) {
   expect odd_in(rows) == plain_streets.odd_in(passes_of(rows)).values()
 }
 
-// Returns the survey and the calibration without the odd passes, and those passes.
-fn judged(rows: [Text]) -> (Survey, Calibration, List<OddPass>) {
-  var survey = survey_of(rows)
-  (calibration, odd) = set_aside(edit survey)
-  (survey, calibration, odd)
-}
-
-fn map_without_odd(rows: [Text]) -> StreetMap {
-  (survey, calibration, _) = judged(rows)
-  StreetMap(survey, calibration)
-}
+fn judged(rows: [Text]) -> CalibratedSurvey { CalibratedSurvey(survey_of(rows), keep_odd: false) }
 
 test "a pass stays brief when the longest is set aside, so it still links no bike" {
-  map = map_without_odd(
+  map = judged(
     laps("a", "Dam", [100, 100, 100], rows: 3)
       + laps("a", "Dam", [900], rows: 5)
       + laps("b", "Dam", [100], rows: 2)
       + laps("b", "Spui", [100])
-  )
+  ).street_map()
 
   expect map.measured["Dam"].passes == 3 and map.unmeasured["Spui"] == :unlinked
 }
 
 test "another group can become the main one, and its passes aren't judged" {
-  map = map_without_odd(splitting_group())
+  map = judged(splitting_group()).street_map()
   expect map.measured.map((segment, street) => "{segment} {street.passes}") == ["Rokin 4", "Spui 1"]
 }
 
 test "any log has the plain version's gains and streets, without its odd passes" (seed: u32) {
   var rng = random.new(seed)
   rows = any_busy_rows(edit rng) + any_rows(edit rng).first_items(rng.below(10))
-  (survey, calibration, _) = judged(rows)
-  map = StreetMap(survey, calibration)
+  calibrated = judged(rows)
+  map = calibrated.street_map()
 
   passes = passes_of(rows)
   odd = plain_streets.odd_in(passes).keys()
   gains = plain_streets.gains_of(passes, odd)
-  expect passes.all(pass => calibration.gain(pass.setup) == gains.get(pass.setup))
+  expect passes.all(pass => calibrated.calibration.gain(pass.setup) == gains.get(pass.setup))
   expect (map.measured, map.unmeasured) == plain_streets.streets_of(passes, odd)
 }
 
@@ -96,7 +86,7 @@ test "at most a quarter are set aside, and none that's gentler than one that's k
   rows = any_busy_rows(edit rng)
   whole = survey_of(rows)
   first = Calibration(whole)
-  (left, _, odd) = judged(rows)
+  CalibratedSurvey { survey: left, odd, .. } = judged(rows)
   expect left.samples.size + odd.size == whole.samples.size
   for street in 0..whole.segments.size {
     before = whole.samples.count(sample => sample.street == street and not whole.is_brief(sample))
@@ -113,7 +103,7 @@ test "at most a quarter are set aside, and none that's gentler than one that's k
 test "no brief pass changes a gain in the second fit either, in any bit" (seed: u32) {
   var rng = random.new(seed)
   rows = any_busy_rows(edit rng)
-  (survey, calibration, _) = judged(rows)
+  CalibratedSurvey { survey, calibration, .. } = judged(rows)
 
   // These are 5 m long, and any other sound pass is over 11 m.
   brief = survey.samples.map(sample => {
@@ -122,6 +112,6 @@ test "no brief pass changes a gain in the second fit either, in any bit" (seed: 
     "{ride(bike, segment, rng.below(9000), kmh: 9.0)}\n{ride(bike, "Depot", 0)}"
   })
 
-  (crowded, with_brief, _) = judged(brief + rows)
+  CalibratedSurvey { survey: crowded, calibration: with_brief, .. } = judged(brief + rows)
   expect crowded.setups.all((setup, _) => with_brief.gain(setup) == calibration.gain(setup))
 }

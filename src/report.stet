@@ -2,14 +2,13 @@
 import csv
 import printf
 import unicode { Align }
-import ./calibration { Calibration }
+import ./calibrated_survey { CalibratedSurvey }
 import ./doses { dose_of, unmeasured_legs }
 import ./easing { eased_kmh, slowed_segments }
-import ./odd_passes { OddPass }
 import ./passes { Setup }
 import ./routes { Route, meters_to_show }
 import ./streets { StreetMap }
-import ./survey { Origin, Survey }
+import ./survey { Origin }
 
 pub type Table { columns: List<(Text, Align)>, rows: List<List<Text>> }
 
@@ -25,7 +24,9 @@ pub fn Table.render(take self, as_csv: Bool) -> Text {
   writer.take_text()
 }
 
-pub fn bikes_table(survey: Survey, calibration: Calibration) -> Table {
+pub fn bikes_table(calibrated: CalibratedSurvey) -> Table {
+  survey = calibrated.survey
+  calibration = calibrated.calibration
   var counts = Map<Setup, Int>()
   for setup in survey.flawed_setups { counts[setup] = 0 }
   for setup, passes in survey.setups {
@@ -78,7 +79,8 @@ fn odd_note(count: Int) -> Text {
   }
 }
 
-pub fn odd_table(odd: [OddPass], survey: Survey, origins: [Origin], log_names: [Text]) -> Table {
+pub fn odd_table(calibrated: CalibratedSurvey, origins: [Origin], log_names: [Text]) -> Table {
+  survey = calibrated.survey
   Table {
     columns: [
       ("start", :left),
@@ -92,7 +94,7 @@ pub fn odd_table(odd: [OddPass], survey: Survey, origins: [Origin], log_names: [
       ("peak_line", :right),
       ("peak_reading", :right),
     ],
-    rows: odd.map(pass => {
+    rows: calibrated.odd.map(pass => {
       origin = origins[pass.position]
       setup = survey.setups.key_at(pass.sample.setup)
       [
