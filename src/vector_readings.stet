@@ -367,7 +367,6 @@ pub simd fn Scanner.decode(edit self, text: [u8], comma: Size, line_feed: Size) 
   prove are_kept(@kept, text, @origin, line_feed, @end - 1)
   count = @pack_row(text, comma, line_feed)
   proof row_is_packed(text, @origin, @kept, @negative, start, comma, line_feed, line_feed)
-  prove has_pairs_before(@pairs[..count], text, comma, line_feed)
   join_pairs(@pairs[..count.round_up(window_size)], edit @numbers)
 
   // All but the long readings are now right.

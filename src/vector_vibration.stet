@@ -96,6 +96,7 @@ pub simd fn find_extremes(readings: [i16], baseline: i16, threshold: u16) -> Ext
       extremes.jolts += count_jolts(block, baseline, threshold, was_jolting)
     }
 
+    // Blocks can be counted apart, given whether the reading before each was in a jolt.
     proof jolts_add_up(readings, start, start + block.size, baseline, threshold)
   }
 

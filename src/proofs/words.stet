@@ -23,24 +23,9 @@ proof fn word_has_value(text: [u8], from: Int, end: Int) {
   claim parsed_int(text[from..end]) == number_at(text, end - 1)
 }
 
-proof fn first_word(cell: [u8], end: Int) {
-  require 0 < end <= cell.size,
-    every i in 0..end { cell[i] > ' ' },
-    end == cell.size or cell[end] is ' ' | '\r'
-  claim cell.word_list() == [cell[..end]] + cell[end..].word_list()
-}
-
 proof fn space_is_skipped(cell: [u8]) {
   require cell.size > 0, cell[0] is ' ' | '\r'
   claim cell.word_list() == cell[1..].word_list()
-}
-
-proof fn one_more_word(cell: [u8], end: Int, number: Int, later: [Int]) {
-  require 0 < end <= cell.size, cell.word_list() == [cell[..end]] + cell[end..].word_list()
-  require parsed_int(cell[..end]) == number,
-    -32_768 <= number <= 32_767,
-    plain.spells(cell[end..], later)
-  claim plain.spells(cell, [number] + later)
 }
 
 proof fn scannable_byte(text: [u8], comma: Int, line_feed: Int, p: Int) {
@@ -64,24 +49,15 @@ proof fn rest_is_spelled(text: [u8], comma: Int, line_feed: Int, from: Int) {
     rest_is_spelled(text, comma, line_feed, from + 1)
     numbers_join(text, from, from + 1, line_feed, line_feed)
     space_is_skipped(cell)
-    prove cell[1..] == text[from + 1..line_feed]
-    prove numbers_in(text, from, line_feed) == numbers_in(text, from + 1, line_feed)
     return
   }
 
-  scannable_byte(text, comma, line_feed, from)
   end = first_gap(text, from + Int(is_at(text, from, '-')))
-  prove from < end <= line_feed and ends_run(text, end - 1)
   scannable_byte(text, comma, line_feed, end - 1)
-  if end < line_feed { scannable_byte(text, comma, line_feed, end) }
   rest_is_spelled(text, comma, line_feed, end)
   word_has_value(text, from, end)
-  first_word(cell, end - from)
-  prove cell[..end - from] == text[from..end] and cell[end - from..] == text[end..line_feed]
-  one_more_word(cell, end - from, number_at(text, end - 1), numbers_in(text, end, line_feed))
   numbers_join(text, from, from, end - 1, line_feed)
   numbers_join(text, from, end, line_feed, line_feed)
-  prove decoded(text, from, end, line_feed) == [number_at(text, end - 1)]
 }
 
 proof fn row_is_spelled(text: [u8], comma: Int, line_feed: Int) {
